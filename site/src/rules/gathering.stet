@@ -1,0 +1,161 @@
+// A gathering: its leaves in order, including those that are gone, and the folds that join them.
+import json { Json }
+import ./leaf { Leaf }
+
+// One sheet, folded to make the leaves at these two positions.
+pub data Fold { first: Size, last: Size }
+
+pub fn Fold.holds(self, at: Int) -> Bool { @first == at or @last == at }
+
+// Whether `inner` lies wholly inside this fold.
+pub fn Fold.encloses(self, inner: Fold) -> Bool { @first < inner.first and inner.last < @last }
+
+// Two sheets can share a gathering if one is inside the other, or if they lie side by side.
+fn can_coexist(a: Fold, b: Fold) -> Bool {
+  a.encloses(b) or b.encloses(a) or a.last < b.first or b.last < a.first
+}
+
+// Other files can read these fields but can't write them, and a file that's opened is tested
+// against the same claims. So there's no way to make a gathering that couldn't be sewn.
+pub type Gathering { pub readonly leaves: List<Leaf>, pub readonly folds: List<Fold> }
+  claim @leaves.size > 0, "a gathering needs a leaf"
+  claim every fold in @folds { fold.first < fold.last < @leaves.size },
+    "a fold must join two leaves"
+  // allow(slow-guard): A real gathering has a few dozen folds at most.
+  claim every i, a in @folds {
+    every j, b in @folds { i == j or can_coexist(a, b) }
+  },
+    "folds can't cross or share a leaf"
+
+pub Gathering is Json
+
+// Nests sheets to make `size` blank leaves. If that's odd, the last is a single leaf.
+pub fn Gathering.new(size: Size) -> Gathering {
+  require size > 0
+  claim result.leaves.size == size and result.folds.size == size / 2
+  claim every leaf in result.leaves { leaf == Leaf {} }
+
+  sheets = size / 2
+  Gathering {
+    leaves: List.filled(size, Leaf {}),
+    folds: List.filled_by(sheets, depth => Fold { first: depth, last: 2 * sheets - 1 - depth }),
+  }
+}
+
+pub fn Gathering.are_joined(self, a: Int, b: Int) -> Bool {
+  @folds.any(fold => a != b and fold.holds(a) and fold.holds(b))
+}
+
+// The position of the leaf that's joined to this one, or none for a single leaf.
+pub fn Gathering.mate_of(self, at: Int) -> Size? {
+  claim every other in 0..@leaves.size { (result == some(other)) == @are_joined(at, other) }
+
+  fold = try @folds.first_where(fold => fold.holds(at))
+  if fold.first == at { fold.last } else { fold.first }
+}
+
+pub fn Gathering.can_join(self, a: Size, b: Size) -> Bool {
+  wanted = Fold { first: min(a, b), last: max(a, b) }
+  a != b and wanted.last < @leaves.size and @folds.all(fold => can_coexist(fold, wanted))
+}
+
+// Makes two single leaves into one sheet. Returns false, and changes nothing, if it can't be done.
+pub fn Gathering.join(edit self, a: Size, b: Size) -> Bool {
+  claim result == old @can_join(a, b)
+  claim @leaves == old @leaves
+  claim if result { @are_joined(a, b) } else { @folds == old @folds }
+  claim every fold in old @folds { @folds.has(fold) }
+
+  if not @can_join(a, b) { return false }
+  @folds.push(Fold { first: min(a, b), last: max(a, b) })
+  true
+}
+
+// Makes a leaf and its mate into two single leaves.
+pub fn Gathering.separate(edit self, at: Int) {
+  claim @leaves == old @leaves
+  claim @folds == (old @folds).filter(fold => not fold.holds(at))
+
+  @folds.retain(fold => not fold.holds(at))
+}
+
+pub fn Gathering.set_leaf(edit self, at: Size, take leaf: Leaf) {
+  require at < @leaves.size
+  claim @folds == old @folds and @leaves.size == old @leaves.size
+  claim every i, now in @leaves {
+    now == if i == at { old leaf } else { old @leaves[i] }
+  }
+
+  @leaves[at] = leaf
+}
+
+// Where a leaf ends up when another is put in at `at`.
+fn after_insert(position: Size, at: Size) -> Size {
+  if position < at { position } else { position + 1 }
+}
+
+// Where a leaf ends up when the one at `at` is taken out.
+fn after_remove(position: Size, at: Size) -> Size {
+  if position > at { position - 1 } else { position }
+}
+
+// Puts in a single leaf, which gets the position `at`. Leaves that were joined stay joined.
+pub fn Gathering.insert(edit self, at: Size, take leaf: Leaf) {
+  require at <= @leaves.size
+  claim @leaves == old @leaves[..at] + [old leaf] + old @leaves[at..]
+  claim @folds.size == old @folds.size
+  claim every fold in old @folds {
+    @are_joined(after_insert(fold.first, at), after_insert(fold.last, at))
+  }
+
+  @leaves.insert(at, leaf)
+  @folds = @folds.map(fold => Fold {
+    first: after_insert(fold.first, at),
+    last: after_insert(fold.last, at),
+  })
+}
+
+// Takes out a leaf that was entered by mistake. Its mate becomes single, and other pairs stay.
+pub fn Gathering.remove(edit self, at: Size) {
+  require at < @leaves.size and @leaves.size > 1
+  claim @leaves == old @leaves[..at] + old @leaves[at + 1..]
+  claim every fold in old @folds {
+    fold.holds(at) or @are_joined(after_remove(fold.first, at), after_remove(fold.last, at))
+  }
+
+  @separate(at)
+  @leaves.remove(at)
+  @folds = @folds.map(fold => Fold {
+    first: after_remove(fold.first, at),
+    last: after_remove(fold.last, at),
+  })
+}
+
+// Puts a new sheet around the leaves in `from..to`, which may be none of them. Returns false, and
+// changes nothing, if that sheet would cross another.
+pub fn Gathering.wrap(edit self, from: Size, to: Size, leaf: Leaf) -> Bool {
+  require from <= to <= @leaves.size
+  claim if not result { self == old self }
+  claim if result { @are_joined(from, to + 1) }
+  claim if result {
+    @leaves == old @leaves[..from] + [leaf] + old @leaves[from..to] + [leaf] + old @leaves[to..]
+  }
+
+  var wrapped = self
+  wrapped.insert(to, leaf)
+  wrapped.insert(from, leaf)
+  if not wrapped.join(from, to + 1) { return false }
+  self = wrapped
+  true
+}
+
+// The brief's rules for folds, in its own terms. They hold for every gathering.
+pub proof fn a_leaf_has_at_most_one_mate(gathering: Gathering, leaf: Int, a: Int, b: Int) {
+  require gathering.are_joined(leaf, a) and gathering.are_joined(leaf, b)
+  claim a == b
+}
+
+pub proof fn folds_never_cross(gathering: Gathering, a: Int, b: Int, c: Int, d: Int) {
+  require a < b < c < d
+  claim not (gathering.are_joined(a, c) and gathering.are_joined(b, d))
+}

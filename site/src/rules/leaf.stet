@@ -1,0 +1,53 @@
+// One physical leaf, and what a cataloger has seen on it.
+//
+// A text is tied to its leaf by being stored in it. Nothing refers to a leaf by the number that's
+// written on it, so that number can be wrong, repeated or missing without harm.
+import json { Json }
+
+// A cancelled leaf was cut out before it was written, so no text went with it. A replacement was
+// inserted to supply the text of a lost leaf.
+pub table Status | label: Str    | is_original: Bool | survives: Bool {
+  original       | "Original"    | true              | true
+  lost           | "Lost"        | true              | false
+  cancelled      | "Cancelled"   | true              | false
+  inserted       | "Inserted"    | false             | true
+  replacement    | "Replacement" | false             | true
+}
+
+pub table Side | label: Str | letter: Str {
+  recto        | "Recto"    | "r"
+  verso        | "Verso"    | "v"
+}
+
+// What happens at a mark. A mark that `borders_gap` has text missing before or after it.
+pub table Event | verb: Str            | opens: Bool | closes: Bool | borders_gap: Bool {
+  begins        | "begins"             | true        | false        | false
+  begins_midway | "begins imperfectly" | true        | false        | true
+  breaks_off    | "breaks off"         | false       | true         | true
+  resumes       | "resumes"            | true        | false        | true
+  ends          | "ends"               | false       | true         | false
+  new_scribe    | "starts writing"     | false       | false        | false
+}
+
+pub type Line = Int where 1 <= it <= 999, "Give a line from 1 to 999."
+pub type Estimate = Int where 1 <= it <= 999, "Give a number of leaves from 1 to 999."
+
+// `name` is a text's title, or a scribe's name. `missing` is how many leaves the cataloger thinks
+// the absent text would fill, and `words` quotes the manuscript at this point.
+pub data Mark {
+  event: Event,
+  name: Text,
+  side: Side = :recto,
+  line: Line? = none,
+  missing: Estimate? = none,
+  words: Text = "",
+}
+
+pub data Leaf {
+  status: Status = :original,
+  number: Text = "",
+  marks: List<Mark> = [],
+  note: Text = "",
+} where status.survives or marks.is_empty(), "a leaf that's gone can't have text on it"
+
+pub Leaf is Json
