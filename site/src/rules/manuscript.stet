@@ -1,0 +1,143 @@
+// A manuscript as the cataloger has entered it, and the changes that can be made to one.
+import json { Json }
+import ./gathering { Gathering }
+import ./leaf { Leaf, Mark, Status }
+
+// A paginated book has a number on each side. Only the recto's is entered, so those go up by two.
+pub table Numbering | label: Str | step: Int {
+  leaves            | "Leaves"   | 1
+  pages             | "Pages"    | 2
+}
+
+pub data Details {
+  shelfmark: Text = "",
+  name: Text = "",
+  repository: Text = "",
+  origin: Text = "",
+  date: Text = "",
+  material: Text = "",
+  dimensions: Text = "",
+}
+
+pub data Manuscript {
+  details: Details = Details {},
+  numbering: Numbering = :leaves,
+  gatherings: List<Gathering>,
+}
+
+pub Manuscript is Json
+
+// Where a leaf is: its gathering's position, and its own position in that.
+pub data Place { gathering: Size, leaf: Size }
+
+pub fn Manuscript.has(self, place: Place) -> Bool {
+  place.gathering < @gatherings.size and place.leaf < @gatherings[place.gathering].leaves.size
+}
+
+pub fn Manuscript.leaf_at(self, place: Place) -> read Leaf {
+  require @has(place)
+
+  @gatherings[place.gathering].leaves[place.leaf]
+}
+
+// All the leaves, from the front of the book to the back.
+pub fn Manuscript.leaves(self) -> List<Leaf> { @gatherings.flat_map(gathering => gathering.leaves) }
+
+// The place of each of `leaves()`.
+pub fn Manuscript.places(self) -> List<Place> {
+  var places = List<Place>()
+  for index, gathering in @gatherings {
+    for leaf in 0..gathering.leaves.size { places.push(Place { gathering: index, leaf }) }
+  }
+
+  places
+}
+
+// Whether two manuscripts have the same folds and leaves, with the same texts and scribes on each
+// leaf. Only their written numbers may differ.
+spec fn same_but_for_numbers(a: Manuscript, b: Manuscript) -> Bool {
+  a.gatherings.size == b.gatherings.size and every index, gathering in a.gatherings {
+    other = b.gatherings[index]
+    gathering.folds == other.folds
+      and gathering.leaves.size == other.leaves.size
+      and every at, leaf in gathering.leaves {
+        leaf.status == other.leaves[at].status and leaf.marks == other.leaves[at].marks
+      }
+  }
+}
+
+// Corrects the number that's written on one leaf.
+pub fn Manuscript.renumber(edit self, place: Place, number: Str) {
+  require @has(place)
+  claim same_but_for_numbers(self, old self)
+  claim @leaf_at(place).number == number
+  claim every other: Place {
+    if @has(other) and other != place { @leaf_at(other) == old @leaf_at(other) }
+  }
+
+  leaf = Leaf { ..@leaf_at(place), number }
+  @gatherings[place.gathering].set_leaf(place.leaf, leaf)
+}
+
+// Writes a number on each of these leaves.
+pub fn Manuscript.renumber_all(edit self, numbers: [(Place, Text)]) {
+  require numbers.all(((place, _)) => @has(place))
+  claim same_but_for_numbers(self, old self)
+
+  for (place, number) in numbers {
+    invariant same_but_for_numbers(self, old self)
+
+    @renumber(place, number)
+  }
+}
+
+// Returns false, and changes nothing, if the leaf would be gone while it has text on it.
+pub fn Manuscript.set_status(edit self, place: Place, status: Status) -> Bool {
+  require @has(place)
+  claim result == (status.survives or old @leaf_at(place).marks.is_empty())
+  claim if result { @leaf_at(place).status == status } else { self == old self }
+  claim @leaf_at(place).marks == old @leaf_at(place).marks
+
+  if not status.survives and not @leaf_at(place).marks.is_empty() { return false }
+  @set_leaf(place, Leaf { ..@leaf_at(place), status })
+  true
+}
+
+pub fn Manuscript.set_note(edit self, place: Place, note: Str) {
+  @set_leaf(place, Leaf { ..@leaf_at(place), note })
+}
+
+// The leaf has to be one that survives.
+pub fn Manuscript.add_mark(edit self, place: Place, mark: Mark) {
+  leaf = @leaf_at(place)
+  @set_leaf(place, Leaf { ..leaf, marks: leaf.marks + [mark] })
+}
+
+pub fn Manuscript.remove_mark(edit self, place: Place, index: Size) {
+  var leaf = copy @leaf_at(place)
+  leaf.marks.remove(index)
+  @set_leaf(place, leaf)
+}
+
+fn Manuscript.set_leaf(edit self, place: Place, take leaf: Leaf) {
+  @gatherings[place.gathering].set_leaf(place.leaf, leaf)
+}
+
+// A gathering goes with its last leaf.
+pub fn Manuscript.remove_leaf(edit self, place: Place) {
+  if @gatherings[place.gathering].leaves.size == 1 {
+    @gatherings.remove(place.gathering)
+  } else {
+    @gatherings[place.gathering].remove(place.leaf)
+  }
+}
+
+// Rebinds a gathering at another position. Its texts and numbers go with it.
+pub fn Manuscript.move_gathering(edit self, from: Size, to: Size) {
+  require from < @gatherings.size and to < @gatherings.size
+  claim is_permutation(@gatherings, old @gatherings)
+  claim @gatherings[to] == old @gatherings[from]
+
+  moved = @gatherings.remove(from)
+  @gatherings.insert(to, moved)
+}
