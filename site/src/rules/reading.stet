@@ -1,0 +1,95 @@
+// Reads through the book's marks in order, to find which leaves each text fills.
+import ./leaf { Leaf, Line, Mark, Side }
+
+// A spot in the book. `leaf` is a position among all its leaves, including those that are gone.
+pub data Point { leaf: Size, side: Side, line: Line? = none }
+
+// Counts sides from the front of the book.
+pub fn Point.page(self) -> Int { 2 * @leaf + Int(@side) }
+
+pub data PlacedMark { leaf: Size, mark: Mark }
+
+pub fn PlacedMark.point(self) -> Point { Point { leaf: @leaf, side: @mark.side, line: @mark.line } }
+
+// An unbroken stretch of one text. It has no `opening` or `closing` if that hasn't been marked yet.
+// One that's never closed is taken to run until another opens, or else to the end of the book.
+pub data Passage { title: Text, from: Point, to: Point, opening: Mark?, closing: Mark? }
+
+// The marks where texts start and stop, in the order that a reader meets them.
+pub fn text_marks(leaves: [Leaf]) -> List<PlacedMark> {
+  var ordered = List<PlacedMark>()
+  for at, leaf in leaves {
+    for side in Side.all {
+      var waiting = leaf.marks.filter(mark => mark.side == side and mark.event != :new_scribe)
+      while not waiting.is_empty() {
+        next = next_on_page(waiting, ordered)
+        ordered.push(PlacedMark { leaf: at, mark: waiting.remove(next) })
+      }
+    }
+  }
+
+  ordered
+}
+
+// Line numbers decide which of a page's marks comes next. Where they're missing or equal, a text
+// that's running stops before another starts.
+fn next_on_page(waiting: [Mark], earlier: [PlacedMark]) -> Size {
+  top_line = waiting.filter_map(mark => mark.line).min()
+  ranks = waiting.map(mark => {
+    is_running = latest_of(mark.name, earlier)?.event.opens else false
+    stops_here = waiting.any(other => other.name == mark.name and other.event.closes)
+    (
+      mark.line is not none and mark.line != top_line,
+      not (mark.event.closes and is_running),
+      not mark.event.opens,
+      not stops_here,
+      mark.event != :resumes,
+    )
+  })
+
+  best = ranks.min() else panic("no marks are waiting")
+  ranks.find(best) else panic("the least rank is one of them")
+}
+
+// The last of these marks that belongs to a text.
+pub fn latest_of(title: Str, marks: [PlacedMark]) -> Mark? {
+  marks.last_where(placed => placed.mark.name == title)?.mark
+}
+
+pub fn passages(leaves: [Leaf], marks: [PlacedMark]) -> List<Passage> {
+  var found = List<Passage>()
+  for index, placed in marks {
+    (title, from) = (placed.mark.name, placed.point())
+    if placed.mark.event.opens {
+      found.push(passage_from(placed, marks[index + 1..], leaves))
+    } else if not (latest_of(title, marks[..index])?.event.opens else false) {
+      found.push(Passage { title, from, to: from, opening: none, closing: placed.mark })
+    }
+  }
+
+  found
+}
+
+fn passage_from(start: PlacedMark, later: [PlacedMark], leaves: [Leaf]) -> Passage {
+  (title, from, opening) = (start.mark.name, start.point(), start.mark)
+  if later.first_where(placed => placed.mark.name == title) is some(next)
+      and next.mark.event.closes {
+    return Passage { title, from, to: next.point(), opening, closing: next.mark }
+  }
+
+  to = later.first_where(placed => placed.mark.event.opens)?.point() else last_page(leaves)
+  Passage { title, from, to, opening, closing: none }
+}
+
+// The back of the last of these leaves that survives. There has to be one.
+pub fn last_page(leaves: [Leaf]) -> Point {
+  leaf = leaves.find_last_where(leaf => leaf.status.survives) else panic("no leaf survives")
+  Point { leaf, side: :verso }
+}
+
+// Each text's title, in the order that they first appear.
+pub fn titles(marks: [PlacedMark]) -> List<Text> {
+  var found = List<Text>()
+  for placed in marks { found.push_unique(placed.mark.name) }
+  found
+}
