@@ -1,0 +1,158 @@
+// Compares the gaps in the text with the leaves that are physically lost.
+//
+// The marks cut the book into stretches. A stretch that follows a break, or leads to a resumption,
+// is a gap, and is compared with all the leaves that are lost in it. In any other stretch, each
+// run of lost leaves is a loss that the text doesn't show.
+import ./leaf { Event, Leaf }
+import ./reading { Passage, PlacedMark }
+
+pub table Verdict | label: Str               | is_settled: Bool {
+  agrees          | "Agrees"                 | true
+  unestimated     | "Loss fits, no estimate" | true
+  supplied        | "Replaced"               | true
+  no_loss         | "No leaf is lost"        | false
+  away_from_loss  | "Not at the loss"        | false
+  too_few_lost    | "Too few leaves lost"    | false
+  too_many_lost   | "Too many leaves lost"   | false
+  runs_on         | "Text runs on"           | false
+  outside_texts   | "Outside any text"       | false
+}
+
+// A gap, a loss, or both. `leaf` is its first lost leaf, or else the leaf that has its mark.
+// `missing` is the cataloger's estimate, and `within` is the text that runs across a loss.
+pub data Lacuna {
+  leaf: Size,
+  lost: Size,
+  verdict: Verdict,
+  broken: PlacedMark? = none,
+  resumed: PlacedMark? = none,
+  missing: Int? = none,
+  within: Text? = none,
+}
+
+fn is_lost(leaf: Leaf) -> Bool { leaf.status == :lost }
+
+pub fn compare(leaves: [Leaf], marks: [PlacedMark], passages: [Passage]) -> List<Lacuna> {
+  // No lost leaf is overlooked, or counted twice.
+  claim result.sum(lacuna => lacuna.lost) == leaves.count(is_lost)
+
+  borders = marks.filter(placed => not is_aside(placed.mark.name, marks, leaves))
+  var found = List<Lacuna>(), from = 0
+  for index in 0..borders.size + 1 {
+    invariant 0 <= from <= leaves.size and (index <= borders.size or from == leaves.size)
+    invariant found.sum(lacuna => lacuna.lost) == leaves[..from].count(is_lost)
+
+    to = borders.get(index)?.leaf else leaves.size
+    broken = only_if(borders.get(index - 1), [:breaks_off])
+    resumed = only_if(borders.get(index), [:resumes, :begins_midway])
+    if broken is none and resumed is none {
+      found.append(losses(leaves, from, to, passages))
+    } else {
+      found.push(gap(leaves, from, to, broken, resumed))
+    }
+
+    from = to
+  }
+
+  found
+}
+
+fn only_if(placed: PlacedMark?, events: [Event]) -> PlacedMark? {
+  found = try placed
+  if events.has(found.mark.event) { found } else { none }
+}
+
+// A whole text that's on inserted leaves, such as a verse on a slip, has no bearing on the gaps in
+// the texts around it.
+fn is_aside(title: Str, marks: [PlacedMark], leaves: [Leaf]) -> Bool {
+  own = marks.filter(placed => placed.mark.name == title)
+  own.any(placed => placed.mark.event == :ends) and own.all(placed => {
+    leaves[placed.leaf].status == :inserted and not placed.mark.event.borders_gap
+  })
+}
+
+fn gap(leaves: [Leaf], from: Size, to: Size, broken: PlacedMark?, resumed: PlacedMark?) -> Lacuna {
+  require from <= to <= leaves.size
+  claim result.lost == leaves[from..to].count(is_lost)
+
+  stretch = leaves[from..to]
+  lost = stretch.count(is_lost)
+  estimates = [broken?.mark.missing, resumed?.mark.missing].filter_map(estimate => estimate)
+  missing = if estimates.is_empty() {
+    none
+  } else {
+    some(estimates.sum(leaf_count => Int(leaf_count)))
+  }
+
+  is_at_loss = (broken.map(it => breaks_at_loss(it, leaves)) else true)
+    and (resumed.map(it => resumes_at_loss(it, leaves)) else true)
+
+  unexplained_at = if broken is none { to } else { from }
+  leaf = stretch.find_where(is_lost).map(offset => from + offset) else unexplained_at
+  Lacuna { leaf, lost, verdict: judge_gap(lost, missing, is_at_loss), broken, resumed, missing }
+}
+
+// Whether a leaf held some of the book's text when it was first written.
+fn was_written(leaf: Leaf) -> Bool { leaf.status is :original | :lost }
+
+// Losing leaves can only break a text at the end of a verso.
+fn breaks_at_loss(broken: PlacedMark, leaves: [Leaf]) -> Bool {
+  next = leaves[broken.leaf + 1..].first_where(was_written) else return false
+  broken.mark.side == :verso and is_lost(next)
+}
+
+// After lost leaves, the text picks up on the first line of a recto.
+fn resumes_at_loss(resumed: PlacedMark, leaves: [Leaf]) -> Bool {
+  previous = leaves[..resumed.leaf].last_where(was_written) else return false
+  resumed.mark.side == :recto and (resumed.mark.line else 1) == 1 and is_lost(previous)
+}
+
+fn judge_gap(lost: Size, missing: Int?, is_at_loss: Bool) -> Verdict {
+  // A gap is never passed over unless lost leaves account for it, and never queried if they do.
+  claim result.is_settled
+    == (lost > 0 and is_at_loss and (missing is none or missing == some(lost)))
+
+  if lost == 0 { return :no_loss }
+  if not is_at_loss { return :away_from_loss }
+  estimate = missing else return :unestimated
+  if lost < estimate { :too_few_lost } else if lost > estimate { :too_many_lost } else { :agrees }
+}
+
+// The runs of lost leaves in a stretch that has no gap.
+fn losses(leaves: [Leaf], from: Size, to: Size, passages: [Passage]) -> List<Lacuna> {
+  require from <= to <= leaves.size
+  claim result.sum(lacuna => lacuna.lost) == leaves[from..to].count(is_lost)
+
+  var found = List<Lacuna>(), start = from
+  while start < to {
+    invariant from <= start <= to
+    invariant found.sum(lacuna => lacuna.lost) == leaves[from..start].count(is_lost)
+
+    length = leaves[start..to].find_where(leaf => leaf.status.survives) else (to - start)
+    end = start + max(length, 1)
+    if leaves[start..end].any(is_lost) { found.push(loss(leaves, start, end, passages)) }
+    start = end
+  }
+
+  found
+}
+
+fn loss(leaves: [Leaf], from: Size, to: Size, passages: [Passage]) -> Lacuna {
+  require from <= to <= leaves.size
+  claim result.lost == leaves[from..to].count(is_lost)
+
+  within = passages.last_where(passage => passage.from.leaf < from and to <= passage.to.leaf)?.title
+  is_replaced = [from - 1, to].any(beside => leaves.get(beside)?.status == :replacement)
+  Lacuna {
+    leaf: from + (leaves[from..to].find_where(is_lost) else panic("the run has a lost leaf")),
+    lost: leaves[from..to].count(is_lost),
+    verdict: if is_replaced {
+      :supplied
+    } else if within is none {
+      :outside_texts
+    } else {
+      :runs_on
+    },
+    within,
+  }
+}

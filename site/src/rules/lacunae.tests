@@ -1,0 +1,69 @@
+import ./sketch { sketch }
+
+fn lacunae_of(leaves: [Leaf]) -> List<Lacuna> {
+  marks = reading.text_marks(leaves)
+  compare(leaves, marks, reading.passages(leaves, marks))
+}
+
+// Each lacuna's verdict, its number of lost leaves, and where it's shown.
+fn judged(row: Str) -> List<Text> {
+  lacunae_of(sketch(row)).map(lacuna => "{lacuna.verdict.name} {lacuna.lost} at {lacuna.leaf}")
+}
+
+test "a gap is compared with the leaves that are lost in it" {
+  expect judged("<A A]=2 x x [A A>") == ["agrees 2 at 2"]
+  expect judged("<A A]=3 x x [A A>") == ["too_few_lost 2 at 2"]
+  expect judged("<A A]=1 x x [A A>") == ["too_many_lost 2 at 2"]
+  expect judged("<A A] x x [A A>") == ["unestimated 2 at 2"]
+  expect judged("<A A]=2 [A A>") == ["no_loss 0 at 1"]
+}
+
+test "a book can be defective at either end" {
+  expect judged("x (A=1 A] x x") == ["agrees 1 at 0", "unestimated 2 at 3"]
+  expect judged("o (A A]") == ["no_loss 0 at 1", "no_loss 0 at 2"]
+}
+
+test "one loss can take the end of a text and the start of the next" {
+  expect judged("<A A]=1 x x x (B=2 B>") == ["agrees 3 at 2"]
+}
+
+test "a cancelled leaf explains no gap, and needs no explaining" {
+  expect judged("<A c A>").is_empty()
+  expect judged("<A A] c [A A>") == ["no_loss 0 at 1"]
+  expect judged("<A A]=1 c x c [A A>") == ["agrees 1 at 3"]
+}
+
+test "each loss that the text doesn't show is listed" {
+  expect judged("x <A x c x o x A> x <B,B>")
+    == ["outside_texts 1 at 0", "runs_on 2 at 2", "runs_on 1 at 6", "outside_texts 1 at 8"]
+}
+
+test "a replacement makes a loss good, but any other insertion doesn't" {
+  expect judged("<A x r o r x A>") == ["supplied 1 at 1", "supplied 1 at 5"]
+  expect judged("<A x i A>") == ["runs_on 1 at 1"]
+}
+
+test "a text on a slip doesn't split the gap that it's bound into" {
+  expect judged("<A A]=1 i:<B,B> x [A A>") == ["agrees 1 at 3"]
+}
+
+test "a gap has to start and stop at the edges of the loss" {
+  expect judged("<A A] o x [A A>") == ["away_from_loss 1 at 3"]
+  expect judged("<A A] x o [A A>") == ["away_from_loss 1 at 2"]
+
+  // The break is on a recto, the resumption is on a verso, and the resumption is down the page.
+  for (at, side, line) in [(1, leaf.Side.recto, 1), (3, :verso, 1), (3, :recto, 2)] {
+    var leaves = sketch("<A A] x [A A>")
+    leaves[at].marks[0].side = side
+    leaves[at].marks[0].line = line
+    expect lacunae_of(leaves).map(lacuna => lacuna.verdict) == [:away_from_loss]
+  }
+}
+
+test "every break and resumption is in exactly one lacuna" (leaves: List<Leaf>) {
+  marks = leaves.flat_map(leaf => leaf.marks)
+  found = lacunae_of(leaves)
+  expect found.count(it => it.broken is not none) == marks.count(mark => mark.event == :breaks_off)
+  expect found.count(it => it.resumed is not none)
+    == marks.count(mark => mark.event is :resumes | :begins_midway)
+}
