@@ -1,0 +1,122 @@
+// Everything that can be worked out from a manuscript, gathered in one pass for the page to show.
+import ./foliation { Irregularity }
+import ./lacunae { Lacuna }
+import ./leaf { Leaf }
+import ./manuscript { Manuscript, Place }
+import ./reading { Passage, PlacedMark, Point }
+import ./scribes { Stint }
+import ./tally { Tally }
+
+// `leaves`, `places` and `folios` run in step, and the other lists refer to a leaf by its position
+// in them.
+pub data Survey {
+  book: Manuscript,
+  leaves: List<Leaf>,
+  places: List<Place>,
+  folios: List<Size>,
+  tally: Tally,
+  marks: List<PlacedMark>,
+  passages: List<Passage>,
+  titles: List<Text>,
+  stints: List<Stint>,
+  scribes: List<Text>,
+  lacunae: List<Lacuna>,
+  irregularities: List<Irregularity>,
+}
+
+pub fn Survey.new(book: Manuscript) -> Survey {
+  claim result.leaves == book.leaves()
+  claim result.tally.surviving == book.leaves().count(leaf => leaf.status.survives)
+  claim result.tally.original - result.tally.lost + result.tally.inserted == result.tally.surviving
+
+  leaves = book.leaves()
+  marks = reading.text_marks(leaves)
+  passages = reading.passages(leaves, marks)
+  stints = scribes.stints(leaves)
+  Survey {
+    book,
+    leaves,
+    places: book.places(),
+    folios: tally.count_folios(leaves),
+    tally: tally.tally(leaves),
+    marks,
+    passages,
+    titles: reading.titles(marks),
+    stints,
+    scribes: scribes.names(stints),
+    lacunae: lacunae.compare(leaves, marks, passages),
+    irregularities: foliation.irregularities(leaves, book.numbering),
+  }
+}
+
+// The position of a gathering's first leaf among all the leaves.
+pub fn Survey.start_of(self, gathering: Size) -> Size {
+  @book.gatherings[..gathering].sum(earlier => earlier.leaves.size)
+}
+
+pub fn Survey.position_of(self, place: Place) -> Size { @start_of(place.gathering) + place.leaf }
+
+pub fn Survey.mate_of(self, leaf: Size) -> Size? {
+  place = @places[leaf]
+  @start_of(place.gathering) + try @book.gatherings[place.gathering].mate_of(place.leaf)
+}
+
+// Names a leaf: "f. 12" if it survives, and otherwise by its place, as in "leaf 4 of gathering II".
+pub fn Survey.cite_leaf(self, leaf: Size) -> Text {
+  if @leaves[leaf].status.survives { return "f. {@folios[leaf]}" }
+  place = @places[leaf]
+  "leaf {place.leaf + 1} of gathering {roman(place.gathering + 1)}"
+}
+
+// Says where a leaf that's gone used to be, as in "after f. 10".
+pub fn Survey.cite_loss(self, leaf: Size) -> Text {
+  if @folios[leaf] == 0 { "at the front of the book" } else { "after f. {@folios[leaf]}" }
+}
+
+// Gives a folio, a side and any line, as in "16v:18".
+pub fn Survey.cite(self, point: Point) -> Text {
+  line = point.line.map(number => ":{number}") else ""
+  "{@folios[point.leaf]}{point.side.letter}{line}"
+}
+
+pub fn Survey.cite_span(self, from: Point, to: Point) -> Text { span(@cite(from), @cite(to)) }
+
+// A start or an end that hasn't been marked is a question mark.
+pub fn Survey.cite_passage(self, passage: Passage) -> Text {
+  if passage.opening is none { return "?–{@cite(passage.to)}" }
+  if passage.closing is none { return "{@cite(passage.from)}–?" }
+  @cite_span(passage.from, passage.to)
+}
+
+// The folios of a gathering, as in "ff. 8–13", or none if the whole of it is gone.
+pub fn Survey.cite_gathering(self, gathering: Size) -> Text? {
+  start = @start_of(gathering)
+  leaves = @book.gatherings[gathering].leaves
+  first = try leaves.find_where(leaf => leaf.status.survives)
+  cite_folios(@folios[start + first], @folios[start + leaves.size - 1])
+}
+
+pub fn cite_folios(first: Int, last: Int) -> Text {
+  if first == last { "f. {first}" } else { "ff. {first}–{last}" }
+}
+
+pub fn span(first: Str, last: Str) -> Text {
+  if first == last { first } else { "{first}–{last}" }
+}
+
+const numerals: List<(Int, Text)> = [
+  (1000, "M"), (900, "CM"), (500, "D"), (400, "CD"), (100, "C"), (90, "XC"), (50, "L"), (40, "XL"),
+  (10, "X"), (9, "IX"), (5, "V"), (4, "IV"), (1, "I"),
+]
+
+pub fn roman(number: Size) -> Text {
+  var written = "", left = number
+  for (worth, numeral) in numerals {
+    written.add(numeral.repeat(left / worth))
+    left %= worth
+  }
+
+  written
+}
+
+expect [1, 4, 9, 14, 26, 49].map(n => roman(n)) == ["I", "IV", "IX", "XIV", "XXVI", "XLIX"]
