@@ -1,0 +1,25 @@
+// Something in the evidence that doesn't add up, put into words for the cataloger.
+
+pub table Topic | label: Str {
+  text          | "Text"
+  numbers       | "Numbering"
+  structure     | "Structure"
+}
+
+// `leaf` is a position among all the leaves, and `location` says where that is. `finding` names
+// the kind of problem with its figures, and `subject` is the text that it concerns, if any. Neither
+// mentions a folio, so they stay the same when leaves are added elsewhere.
+pub data Discrepancy {
+  leaf: Size,
+  topic: Topic,
+  finding: Text,
+  subject: Text = "",
+  location: Text,
+  title: Text,
+  advice: Text,
+}
+
+pub fn leaves(count: Int) -> Text { count.with_noun("leaf", "leaves") }
+
+// Gives "1 leaf is" or "2 leaves are".
+pub fn leaves_are(count: Int) -> Text { count.with_noun("leaf is", "leaves are") }

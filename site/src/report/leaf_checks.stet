@@ -1,0 +1,105 @@
+// Discrepancies in the written numbers, and in how the gatherings are made up.
+import ../rules/foliation { Irregularity }
+import ../rules/leaf { Status }
+import ../rules/survey { Survey }
+import ./discrepancy { Discrepancy, leaves, leaves_are }
+
+pub fn find(survey: Survey) -> List<Discrepancy> {
+  var found = survey.irregularities.filter_map(odd => from_number(odd, survey))
+  for leaf in 0..survey.leaves.size {
+    for (finding, title, advice) in oddities(leaf, survey) {
+      location = "at {survey.cite_leaf(leaf)}"
+      found.push(Discrepancy { leaf, topic: :structure, finding, location, title, advice })
+    }
+  }
+
+  found
+}
+
+fn from_number(odd: Irregularity, survey: Survey) -> Discrepancy? {
+  number = survey.leaves[odd.leaf].number
+  previous = odd.previous.map(at => copy survey.leaves[at].number)
+  move = previous.map(last => "go from {last} to {number}") else "start at {number}"
+  (kind, title, advice) = match odd.step {
+    :in_order | :counts_losses => return none
+    :repeats => (
+      "repeats",
+      "The number {number} is used twice",
+      "If the second is a known double, enter it as {number}bis.",
+    )
+    :goes_back => (
+      "goes_back",
+      "The numbers {move}",
+      "A new sequence may start here, or the gatherings may be bound out of order.",
+    )
+    :wrong_side => (
+      "wrong_side",
+      "The page numbers {move}, which is a page out",
+      "Enter the number on each recto. A page may have been missed, or counted twice.",
+    )
+    :skips(skipped, lost) => (
+      "skips {skipped} {lost}",
+      "The numbers {move}, skipping {leaves(skipped)}, but {if lost == 0 { "none is" } else { leaves_are(lost) }} lost",
+      "Leaves may have gone since the book was numbered, or whoever numbered it may have slipped.",
+    )
+    :passes_over(uncounted) => (
+      "passes_over {uncounted}",
+      "The numbers {move}, passing over {leaves(uncounted)}",
+      "What wasn't counted may be blank, or may have been inserted later.",
+    )
+    :stray => (
+      "stray",
+      "The number {number} is out of sequence",
+      "The other numbers agree with each other, so this one may be misread or miswritten.",
+    )
+  }
+
+  finding = "{kind} {previous else "start"} {number}"
+  location = "at {survey.cite_leaf(odd.leaf)}"
+  Discrepancy { leaf: odd.leaf, topic: :numbers, finding, location, title, advice }
+}
+
+// Each finding, title and piece of advice for what's odd about a leaf's place in its gathering.
+fn oddities(leaf: Size, survey: Survey) -> List<(Text, Text, Text)> {
+  status = survey.leaves[leaf].status
+  mate = survey.mate_of(leaf).map(at => survey.leaves[at].status)
+  var found = List<(Text, Text, Text)>()
+  if status == :original and mate is none {
+    found.push(
+      (
+        "single",
+        "An original leaf has no mate",
+        "Look for a stub in the other half of the gathering. Its mate may be lost, or it may always have been single.",
+      )
+    )
+  }
+
+  if not status.is_original and (mate?.is_original else false) {
+    found.push(
+      (
+        "mixed_sheet",
+        "A later leaf is joined to an original one",
+        "One sheet can't be both. If this was pasted to a stub, enter the lost leaf, and then this as a single leaf.",
+      )
+    )
+  }
+
+  if status == :replacement and replaces_nothing(leaf, survey) {
+    found.push(
+      (
+        "replaces_nothing",
+        "A replacement stands where no leaf is lost",
+        "Add the lost leaf beside it, or record it as inserted.",
+      )
+    )
+  }
+
+  found
+}
+
+// A run of replacements is reported once, at its first leaf.
+fn replaces_nothing(leaf: Size, survey: Survey) -> Bool {
+  before: Status? = survey.leaves.get(leaf - 1)?.status
+  after: Status? = survey.leaves[leaf..].first_where(it => it.status != :replacement)?.status
+  before != :replacement and before != :lost and after != :lost
+}

@@ -1,0 +1,158 @@
+// Discrepancies between the texts and the leaves, and among the texts' own marks.
+import ../rules/lacunae { Lacuna }
+import ../rules/reading { PlacedMark }
+import ../rules/survey { Survey }
+import ./discrepancy { Discrepancy, leaves, leaves_are }
+
+pub fn find(survey: Survey) -> List<Discrepancy> {
+  survey.lacunae.filter_map(lacuna => from_lacuna(lacuna, survey))
+    + unfinished(survey)
+    + out_of_turn(survey)
+}
+
+// What the text does at a lacuna, as in "Gísla saga breaks off at 10v and resumes at 11r".
+pub fn tell_text(lacuna: Lacuna, survey: Survey) -> Text {
+  match (lacuna.broken, lacuna.resumed) {
+    (some(broken), some(resumed)) => {
+      subject = if broken.mark.name == resumed.mark.name { "" } else { "{resumed.mark.name} " }
+      "{broken.mark.name} {tell(broken, survey)} and {subject}{tell(resumed, survey)}"
+    }
+    (some(only), none) | (none, some(only)) => "{only.mark.name} {tell(only, survey)}"
+    (none, none) => lacuna.within.map(title => "{title} has no break") else "No text is recorded"
+  }
+}
+
+fn tell(placed: PlacedMark, survey: Survey) -> Text {
+  "{placed.mark.event.verb} at {survey.cite(placed.point())}"
+}
+
+pub fn locate(lacuna: Lacuna, survey: Survey) -> Text {
+  if lacuna.lost > 0 { survey.cite_loss(lacuna.leaf) } else { "at {survey.cite_leaf(lacuna.leaf)}" }
+}
+
+fn from_lacuna(lacuna: Lacuna, survey: Survey) -> Discrepancy? {
+  subject = lacuna.broken?.mark.name else (lacuna.resumed?.mark.name else (lacuna.within else ""))
+  (lost, missing) = (lacuna.lost, lacuna.missing else 0)
+  lacking = "{subject} lacks text for about {leaves(missing)}"
+  (title, advice) = match lacuna.verdict {
+    :agrees | :unestimated | :supplied => return none
+    :no_loss => ("{subject} has a gap, but no leaf is lost", where_to_look(lacuna, survey))
+    :away_from_loss => (
+      "The gap in {subject} doesn't meet the lost leaves",
+      "A loss breaks a text at the foot of the verso before it, and the text picks up at the top of the next recto. Check the marks, and which leaf is lost.",
+    )
+    :too_few_lost => (
+      "{lacking}, but only {leaves_are(lost)} lost",
+      "Look for signs of another loss here, or check the estimate.",
+    )
+    :too_many_lost => (
+      "{lacking}, but {leaves_are(lost)} lost",
+      "The other leaves may have been blank, or have held a text that's now wholly lost.",
+    )
+    :runs_on => (
+      "{leaves_are(lost)} lost, but {subject} has no break",
+      "Read across the join. If nothing is missing, the scribe cancelled what was cut out.",
+    )
+    :outside_texts => (
+      "{leaves_are(lost)} lost where no text is recorded",
+      "What's gone may have been blank, or have held a text that's now wholly lost.",
+    )
+  }
+
+  finding = "{lacuna.verdict.name} {lost} {missing}"
+  location = locate(lacuna, survey)
+  Discrepancy { leaf: lacuna.leaf, topic: :text, finding, subject, location, title, advice }
+}
+
+// A whole sheet can go without leaving a trace, but only from the middle of a gathering, or from
+// between two.
+fn where_to_look(lacuna: Lacuna, survey: Survey) -> Text {
+  otherwise = "the scribe stopped here, or copied from a defective book."
+  if lacuna.broken is none and lacuna.leaf == 0 {
+    return "Leaves may be gone from the front. Otherwise {otherwise}"
+  }
+
+  before = if lacuna.broken is none { lacuna.leaf - 1 } else { lacuna.leaf }
+  mark = lacuna.broken?.mark else lacuna.resumed?.mark
+  is_at_edge = mark?.side == if lacuna.broken is none { :recto } else { :verso }
+  if is_at_edge and survey.mate_of(before) == before + 1 {
+    "This is the middle of a gathering, where a sheet can fall out and leave no trace. Otherwise {otherwise}"
+  } else if is_at_edge
+      and survey.places.get(before + 1)?.gathering != survey.places[before].gathering {
+    "A gathering ends here, so a whole one may be gone, or an outer sheet. Otherwise {otherwise}"
+  } else {
+    "Look for a stub. Otherwise {otherwise}"
+  }
+}
+
+fn unfinished(survey: Survey) -> List<Discrepancy> {
+  survey.passages.filter(it => it.opening is none or it.closing is none).map(passage => {
+    (finding, title, advice) = if passage.opening is none {
+      (
+        "no_start",
+        "{passage.title} stops, but its start isn't marked",
+        "Mark where it begins or resumes.",
+      )
+    } else {
+      (
+        "no_end",
+        "{passage.title} starts, but its end isn't marked",
+        "Mark where it ends or breaks off.",
+      )
+    }
+
+    (leaf, subject) = (passage.from.leaf, passage.title)
+    location = "at {survey.cite_leaf(leaf)}"
+    Discrepancy { leaf, topic: :text, finding, subject, location, title, advice }
+  })
+}
+
+// Finds texts that resume without having broken off, or that start in the middle of another.
+fn out_of_turn(survey: Survey) -> List<Discrepancy> {
+  var found = List<Discrepancy>()
+  for index, placed in survey.marks {
+    if not placed.mark.event.opens { continue }
+    (leaf, subject) = (placed.leaf, placed.mark.name)
+    location = "at {survey.cite_leaf(leaf)}"
+    if placed.mark.event == :resumes
+        and reading.latest_of(subject, survey.marks[..index])?.event != :breaks_off {
+      title = "{subject} resumes, but hasn't broken off"
+      advice =
+        "Mark the break. If it comes later in the book, the gatherings may be bound out of order."
+      found.push(Discrepancy {
+        leaf,
+        topic: :text,
+        finding: "no_break",
+        subject,
+        location,
+        title,
+        advice,
+      })
+    }
+
+    if survey.leaves[leaf].status != :inserted and interrupted(index, survey) is some(other) {
+      title = "{subject} starts in the middle of {other}"
+      advice = "Check the two texts' leaves and lines, or mark where the first breaks off."
+      found.push(Discrepancy {
+        leaf,
+        topic: :text,
+        finding: "overlap",
+        subject,
+        location,
+        title,
+        advice,
+      })
+    }
+  }
+
+  found
+}
+
+// A text that opened before this mark and closes after it.
+fn interrupted(index: Size, survey: Survey) -> Text? {
+  (earlier, later) = (survey.marks[..index], survey.marks[index..])
+  survey.titles.first_where(title => {
+    is_open = reading.latest_of(title, earlier)?.event.opens else false
+    is_open and (later.first_where(next => next.mark.name == title)?.mark.event.closes else false)
+  })
+}
