@@ -5,6 +5,8 @@
 :root {
   --font-heading: "Iowan Old Style", "Palatino Linotype", Palatino, "Book Antiqua", Georgia, "Liberation Serif", serif;
   --radius: 6px;
+  --toolbar-height: 3.25rem;
+  --page-margin: 1.5rem;
   --desk: light-dark(#f5efe3, #1b1714);
   --sheet: light-dark(#fffdf8, #26211c);
   --rule: light-dark(#e2d8c4, #3d352c);
@@ -13,6 +15,7 @@
   --verdigris: light-dark(#2c6e5c, #7cc7b1);
   --gold: light-dark(#c98a00, #f0b93c);
   --azure: light-dark(#2f5f96, #8fb8e8);
+  scroll-padding-block: 10rem 6rem;
 }
 
 body { background: var(--desk) }
@@ -27,11 +30,40 @@ h1, h2, h3 { font-family: var(--font-heading) }
 .tint-5 { --tint: #56682a }
 
 .workspace {
-  max-width: 110rem;
-  margin-inline: auto;
-  padding: 1.25rem 1.5rem 3rem;
+  display: grid;
+  grid-template-columns: minmax(0, 1fr) 24rem;
+  align-items: start;
 }
 
-@media (max-width: 40rem) {
-  .workspace { padding-inline: 0.75rem }
+.workspace > main { padding: 1.25rem var(--page-margin) 3rem }
+
+/* The margin holds the discrepancies, or else the selected leaf. */
+.margin {
+  position: sticky;
+  top: var(--toolbar-height);
+  height: calc(100dvh - var(--toolbar-height));
+  padding: 1.25rem;
+  overflow-y: auto;
+  background: var(--sheet);
+  border-left: 1px solid var(--rule);
+}
+
+@media (max-width: 56rem) {
+  :root { --page-margin: 0.75rem }
+  .workspace { display: block }
+  .margin { position: static; height: auto; border-left: 0; border-top: 1px solid var(--rule) }
+
+  /* The leaf's form covers the lower half of the screen, and the diagram scrolls above it. */
+  .workspace:has(.has-leaf) > main { padding-bottom: 55dvh }
+  :root:has(.has-leaf) { scroll-padding-bottom: 60dvh }
+
+  .margin.has-leaf {
+    position: fixed;
+    inset: auto 0 0;
+    z-index: 2;
+    height: 52dvh;
+    padding: 0.75rem;
+    border-radius: 12px 12px 0 0;
+    box-shadow: 0 -4px 20px #0003;
+  }
 }

@@ -1,15 +1,25 @@
 // A cataloger's form that reconciles a manuscript's gatherings, written numbers and texts.
 import widgets/tooltips
+import ./desk
 import ./views/diagram { Diagram }
 import ./views/heading { Heading }
+import ./views/inspector { Inspector }
+import ./views/queries { QueryList }
+import ./views/toolbar { Toolbar }
 
 view Page() {
   <div class="app">
+    <Toolbar/>
     <div class="workspace">
       <main>
         <Heading/>
         <Diagram/>
       </main>
+      if desk.selected is some(place) {
+        <aside class="margin has-leaf" aria-label="Selected leaf"><Inspector place={place}/></aside>
+      } else {
+        <aside class="margin" aria-label="Discrepancies"><QueryList/></aside>
+      }
     </div>
     <tooltips.Tooltips/>
   </div>

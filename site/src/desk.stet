@@ -1,13 +1,71 @@
-// What's on the cataloger's desk: the manuscript, and the leaf that's being looked at.
+// What's on the cataloger's desk: the open manuscript, the leaf that's being looked at, and the
+// steps that can be undone. Every change is saved in the browser at once.
+import storage
+import extra/undo
 import ./report/discrepancies
 import ./rules/example
-import ./rules/manuscript { Place }
+import ./rules/manuscript { Manuscript, Place }
+import ./rules/shelf { Shelf }
 import ./rules/survey { Survey }
 
-pub var book = example.manuscript()
-pub var selected: Place? = none
+// Undo brings back the selection too, since a place means nothing without its manuscript.
+data Version { book: Manuscript, selected: Place? }
 
+const max_undo_steps = 200
+
+var history = undo.History<Version>.new(max_steps: max_undo_steps)
+var chosen: Place? = none
+
+live store =
+  storage.slot("manuscripts", Shelf(example.manuscript()), on.outside_change: start_afresh())
+
+pub live book = copy @store.value.open_book()
 pub live survey = Survey(@book)
 pub live open_discrepancies = discrepancies.find(@survey)
+pub live selected = if @chosen is some(place) and @book.has(place) { some(place) } else { none }
+pub live can_undo = @history.can_undo()
+pub live can_redo = @history.can_redo()
 
-pub fn select(place: Place?) { @selected = place }
+pub fn select(place: Place?) { @chosen = place }
+
+// Selects a leaf by its position in the book, and scrolls to it.
+pub fn show_leaf(position: Int) {
+  @chosen = @survey.places.get(position) else return
+  Window.scroll_into_view("leaf-{position}")
+}
+
+// Makes a change as one step of Undo.
+pub fn change(make: fn(edit Manuscript)) {
+  var changed = copy @book
+  make(edit changed)
+  if changed == @book { return }
+  @history.record(Version { book: @book, selected: @selected })
+  save(changed)
+}
+
+pub fn undo_change() {
+  var version = Version { book: @book, selected: @selected }
+  if @history.undo(edit version) { restore(version) }
+}
+
+pub fn redo_change() {
+  var version = Version { book: @book, selected: @selected }
+  if @history.redo(edit version) { restore(version) }
+}
+
+fn restore(version: Version) {
+  save(version.book)
+  @chosen = version.selected
+}
+
+fn save(revised: Manuscript) {
+  var shelf = copy @store.value
+  shelf.revise(revised)
+  @store.set(shelf)
+}
+
+// When another tab has saved, places may have moved, and Undo would erase that tab's work.
+fn start_afresh() {
+  @history.clear()
+  @chosen = none
+}

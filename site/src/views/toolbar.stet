@@ -1,0 +1,30 @@
+// The bar along the top of the page.
+import icons { Icon }
+import ../desk
+
+pub view Toolbar() {
+  <header class="toolbar">
+    <span class="wordmark">
+      <span class="capital" aria-hidden="true">"Þ"</span>
+      <span class="wide-only">"Saga Manuscript Description"</span>
+    </span>
+    <button
+      class="ghost icon"
+      aria-label="Undo"
+      data-tip="Undo"
+      disabled={not desk.can_undo}
+      on.click={desk.undo_change()}
+    >
+      <Icon name={icons.undo_2}/>
+    </button>
+    <button
+      class="ghost icon"
+      aria-label="Redo"
+      data-tip="Redo"
+      disabled={not desk.can_redo}
+      on.click={desk.redo_change()}
+    >
+      <Icon name={icons.redo_2}/>
+    </button>
+  </header>
+}
