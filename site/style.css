@@ -29,6 +29,16 @@ h1, h2, h3 { font-family: var(--font-heading) }
 .tint-4 { --tint: #8f3a55 }
 .tint-5 { --tint: #56682a }
 
+/* A titled part of the leaf's form. */
+.part { display: grid; grid-template-columns: minmax(0, 1fr); gap: 0.5rem; padding-top: 0.75rem; border-top: 1px solid var(--rule) }
+.part h3 { margin: 0; font-size: 1.05rem }
+
+/* Two fields side by side. */
+.pair { display: grid; grid-template-columns: repeat(2, minmax(0, 1fr)); align-items: start; gap: 0.75rem }
+
+/* Toasts keep clear of the margin. */
+.toasts { --toasts-inset: auto auto 1rem 1rem }
+
 .workspace {
   display: grid;
   grid-template-columns: minmax(0, 1fr) 24rem;

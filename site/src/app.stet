@@ -1,7 +1,9 @@
 // A cataloger's form that reconciles a manuscript's gatherings, written numbers and texts.
+import widgets/toasts
 import widgets/tooltips
 import ./desk
 import ./views/diagram { Diagram }
+import ./views/gathering_forms { AddGatherings, ReorderGatherings }
 import ./views/heading { Heading }
 import ./views/inspector { Inspector }
 import ./views/queries { QueryList }
@@ -21,6 +23,15 @@ view Page() {
         <aside class="margin" aria-label="Discrepancies"><QueryList/></aside>
       }
     </div>
+    if desk.form is some(form) { <OpenForm form={form}/> }
+    <toasts.ToastList/>
     <tooltips.Tooltips/>
   </div>
+}
+
+view OpenForm(form: desk.Form) {
+  match form {
+    :add_gatherings(at) => <AddGatherings at={at}/>
+    :reorder => <ReorderGatherings/>
+  }
 }

@@ -11,10 +11,14 @@ import ./rules/survey { Survey }
 // Undo brings back the selection too, since a place means nothing without its manuscript.
 data Version { book: Manuscript, selected: Place? }
 
+// A dialog that's open.
+pub type Form = add_gatherings(at: Size) | reorder
+
 const max_undo_steps = 200
 
 var history = undo.History<Version>.new(max_steps: max_undo_steps)
 var chosen: Place? = none
+pub var form: Form? = none
 
 live store =
   storage.slot("manuscripts", Shelf(example.manuscript()), on.outside_change: start_afresh())
@@ -27,6 +31,9 @@ pub live can_undo = @history.can_undo()
 pub live can_redo = @history.can_redo()
 
 pub fn select(place: Place?) { @chosen = place }
+
+pub fn open_form(wanted: Form) { @form = wanted }
+pub fn close_form() { @form = none }
 
 // Selects a leaf by its position in the book, and scrolls to it.
 pub fn show_leaf(position: Int) {
@@ -67,5 +74,6 @@ fn save(revised: Manuscript) {
 // When another tab has saved, places may have moved, and Undo would erase that tab's work.
 fn start_afresh() {
   @history.clear()
+  @form = none
   @chosen = none
 }

@@ -132,12 +132,13 @@ pub fn Manuscript.remove_leaf(edit self, place: Place) {
   }
 }
 
-// Rebinds a gathering at another position. Its texts and numbers go with it.
-pub fn Manuscript.move_gathering(edit self, from: Size, to: Size) {
-  require from < @gatherings.size and to < @gatherings.size
-  claim is_permutation(@gatherings, old @gatherings)
-  claim @gatherings[to] == old @gatherings[from]
+// Rebinds the gatherings, each with its texts and numbers. `order` has their old positions, and has
+// to name each of them once.
+pub fn Manuscript.reorder(edit self, order: [Size]) {
+  require order.size == @gatherings.size
+  require every was in 0..order.size { order.has(was) }
+  claim @gatherings.size == old @gatherings.size
+  claim every at, was in order { @gatherings[at] == old @gatherings[was] }
 
-  moved = @gatherings.remove(from)
-  @gatherings.insert(to, moved)
+  @gatherings = order.map(was => @gatherings[was])
 }

@@ -26,7 +26,7 @@ test "a leaf can't be lost until its marks are removed" {
 
 test "a text moves with its gathering" {
   var book = with_saga()
-  book.move_gathering(1, 0)
+  book.reorder([1, 0])
   expect marked_leaves(book) == [true, false, false]
 }
 

@@ -1,3 +1,6 @@
+.tools { display: flex; flex-wrap: wrap; align-items: center; gap: 0.4rem; margin-bottom: 0.75rem }
+.tools p { margin: 0 auto 0 0; font-size: 0.88rem }
+
 .gatherings { display: flex; flex-wrap: wrap; gap: 0.875rem }
 
 /* This takes up the slack in the last row, so that a lone gathering isn't stretched across it. */

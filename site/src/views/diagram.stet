@@ -1,4 +1,5 @@
 // Draws each gathering: its leaves, the folds that pair them, and the texts and scribes on them.
+import icons { Icon }
 import ../desk
 import ../report/drawing { Band }
 import ../rules/gathering { Gathering }
@@ -6,6 +7,7 @@ import ../rules/leaf { Leaf, Status }
 import ../rules/manuscript { Place }
 import ../rules/survey { roman }
 import ../rules/tally
+import ./gathering_forms { GatheringMenu }
 
 const hue_count = 6
 
@@ -13,6 +15,32 @@ live text_bands = drawing.text_bands(desk.survey)
 live scribe_bands = drawing.scribe_bands(desk.survey)
 
 pub view Diagram() {
+  if desk.book.gatherings.is_empty() {
+    <div class="empty">
+      <h2>"Start with the gatherings"</h2>
+      <p>
+        "A gathering is a few sheets, folded together and sewn through the fold. Most have eight leaves."
+      </p>
+      <button class="primary" on.click={desk.open_form(:add_gatherings(0))}>
+        "Add gatherings"
+      </button>
+    </div>
+    return
+  }
+
+  <div class="tools">
+    <p class="muted">"Pick a leaf to number it, mark it lost, or say where a saga starts."</p>
+    <button class="small" on.click={desk.open_form(:add_gatherings(desk.book.gatherings.size))}>
+      <Icon name={icons.plus}/>"Add gatherings"
+    </button>
+    <button
+      class="small"
+      disabled={desk.book.gatherings.size < 2}
+      on.click={desk.open_form(:reorder)}
+    >
+      <Icon name={icons.arrow_up_down}/>"Reorder"
+    </button>
+  </div>
   <div class="gatherings">
     for index, gathering in desk.book.gatherings key index {
       <GatheringFigure index={index} gathering={gathering}/>
@@ -37,6 +65,7 @@ view GatheringFigure(index: Size, gathering: Gathering) {
       <h2>{roman(index + 1)}</h2>
       <span class="folios">{desk.survey.cite_gathering(index) else "wholly lost"}</span>
       <span class="sum">{sum(gathering.leaves)}</span>
+      <GatheringMenu index={index}/>
     </figcaption>
     <div class="scroller">
       <div class="plate">

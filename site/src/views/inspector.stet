@@ -5,6 +5,7 @@ import ../desk
 import ../rules/leaf { Leaf, Status }
 import ../rules/manuscript { Place }
 import ../rules/survey { roman }
+import ./fold_form { FoldForm }
 import ./queries { LeafQueries }
 
 pub view Inspector(place: Place) {
@@ -53,6 +54,7 @@ view StepButton(label: Str, to: Int, children: view()) {
 view LeafForm(place: Place, leaf: Leaf) {
   <StatusField place={place} leaf={leaf}/>
   if leaf.status.survives { <NumberField place={place} number={leaf.number}/> }
+  <FoldForm place={place}/>
   <label>
     "Note on this leaf"
     <textarea

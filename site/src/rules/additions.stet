@@ -1,0 +1,34 @@
+// The ways to add leaves next to one that's already there.
+import ./gathering { Gathering }
+import ./leaf { Leaf }
+
+pub table Addition | label: Str {
+  leaf_after       | "leaf after this"
+  leaf_before      | "leaf before this"
+  sheet_inside     | "sheet inside this"
+  sheet_outside    | "sheet around this"
+  sheet_after      | "sheet after this"
+}
+
+// Adds one copy of `leaf`, or two for a sheet, and returns the position of the first. A sheet that
+// goes inside a single leaf just follows it.
+pub fn add(edit gathering: Gathering, at: Size, addition: Addition, leaf: Leaf) -> Size {
+  require at < gathering.leaves.size
+
+  mate = gathering.mate_of(at) else at
+  (first, last) = (min(at, mate), max(at, mate))
+  (from, to) = match addition {
+    :leaf_before => (at, at)
+    :leaf_after | :sheet_after => (at + 1, at + 1)
+    :sheet_inside => (first + 1, max(first + 1, last))
+    :sheet_outside => (first, last + 1)
+  }
+
+  if addition is :leaf_before | :leaf_after {
+    gathering.insert(from, leaf)
+  } else if not gathering.wrap(from, to, leaf) {
+    panic("a sheet that follows another's line can't cross a fold")
+  }
+
+  from
+}

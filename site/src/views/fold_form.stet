@@ -1,0 +1,91 @@
+// The part of a leaf's form that joins it to another, adds leaves around it, or removes it.
+import widgets/toasts
+import ../desk
+import ../rules/additions { Addition }
+import ../rules/leaf { Leaf, Status }
+import ../rules/manuscript { Place }
+import ../rules/survey { roman }
+
+pub view FoldForm(place: Place) {
+  <section class="part">
+    <h3>"Fold"</h3>
+    <Mate place={place}/>
+    <AddLeaves place={place}/>
+    <button class="small ghost danger" on.click={remove(place)}>
+      "Remove this leaf from the record"
+    </button>
+  </section>
+}
+
+view Mate(place: Place) {
+  live gathering = desk.book.gatherings[place.gathering]
+  live start = desk.survey.start_of(place.gathering)
+  live candidates = List
+    .filled_by(@gathering.leaves.size, at => at)
+    .filter(at => @gathering.can_join(place.leaf, at))
+
+  <div class="mate">
+    if @gathering.mate_of(place.leaf) is some(mate) {
+      <p>
+        "Joined to "
+        <button class="link" aria-label="Go to its mate" on.click={desk.show_leaf(@start + mate)}>
+          {desk.survey.cite_leaf(@start + mate)}
+        </button>
+      </p>
+      <button
+        class="small"
+        on.click={desk.change(book => book.gatherings[place.gathering].separate(place.leaf))}
+      >
+        "Separate"
+      </button>
+    } else if @candidates.is_empty() {
+      <p>"A single leaf. No other can be joined to it without crossing a fold."</p>
+    } else {
+      <p>"A single leaf."</p>
+      for at in @candidates {
+        <button class="small" on.click={join(place, at)}>
+          "Join to {desk.survey.cite_leaf(@start + at)}"
+        </button>
+      }
+    }
+  </div>
+}
+
+fn join(place: Place, other: Size) {
+  desk.change(book => _ = book.gatherings[place.gathering].join(place.leaf, other))
+}
+
+view AddLeaves(place: Place) {
+  var status = Status.lost
+  var addition = Addition.leaf_after
+
+  <form class="add-leaves" on.submit={add(place, @addition, @status)}>
+    <select aria-label="Kind to add" value={edit @status}>
+      for choice in Status.all { <option value={choice.name}>{choice.label}</option> }
+    </select>
+    <select aria-label="Where to add" value={edit @addition}>
+      for choice in Addition.all { <option value={choice.name}>{choice.label}</option> }
+    </select>
+    <button>"Add"</button>
+  </form>
+}
+
+fn add(place: Place, addition: Addition, status: Status) {
+  var first = place.leaf
+  desk.change(book => {
+    first =
+      additions.add(edit book.gatherings[place.gathering], place.leaf, addition, Leaf { status })
+  })
+
+  desk.select(Place { ..place, leaf: first })
+}
+
+fn remove(place: Place) {
+  marks = desk.book.leaf_at(place).marks.size
+  also = if marks > 0 { ", with its {marks.with_noun("mark", "marks")}" } else { "" }
+  desk.change(book => book.remove_leaf(place))
+  desk.select(none)
+  toasts.show(
+    "Removed leaf {place.leaf + 1} of gathering {roman(place.gathering + 1)}{also}. Undo brings it back."
+  )
+}
