@@ -6,6 +6,7 @@ import ./views/diagram { Diagram }
 import ./views/gathering_forms { AddGatherings, ReorderGatherings }
 import ./views/heading { Heading }
 import ./views/inspector { Inspector }
+import ./views/marks { MarkForm }
 import ./views/queries { QueryList }
 import ./views/toolbar { Toolbar }
 
@@ -33,5 +34,6 @@ view OpenForm(form: desk.Form) {
   match form {
     :add_gatherings(at) => <AddGatherings at={at}/>
     :reorder => <ReorderGatherings/>
+    :mark(place, index, mark) => <MarkForm place={place} index={index} mark={mark}/>
   }
 }

@@ -4,6 +4,7 @@ import storage
 import extra/undo
 import ./report/discrepancies
 import ./rules/example
+import ./rules/leaf { Mark }
 import ./rules/manuscript { Manuscript, Place }
 import ./rules/shelf { Shelf }
 import ./rules/survey { Survey }
@@ -12,7 +13,7 @@ import ./rules/survey { Survey }
 data Version { book: Manuscript, selected: Place? }
 
 // A dialog that's open.
-pub type Form = add_gatherings(at: Size) | reorder
+pub type Form = add_gatherings(at: Size) | reorder | mark(place: Place, index: Size?, mark: Mark)
 
 const max_undo_steps = 200
 

@@ -6,6 +6,7 @@ import ../rules/leaf { Leaf, Status }
 import ../rules/manuscript { Place }
 import ../rules/survey { roman }
 import ./fold_form { FoldForm }
+import ./marks { MarkList }
 import ./queries { LeafQueries }
 
 pub view Inspector(place: Place) {
@@ -34,8 +35,7 @@ pub view Inspector(place: Place) {
         <Icon name={icons.x}/>
       </button>
     </header>
-    <LeafQueries position={@position}/>
-    <LeafForm key={@position} place={place} leaf={@leaf}/>
+    <LeafForm key={@position} place={place} position={@position} leaf={@leaf}/>
   </div>
 }
 
@@ -51,9 +51,11 @@ view StepButton(label: Str, to: Int, children: view()) {
   </button>
 }
 
-view LeafForm(place: Place, leaf: Leaf) {
+view LeafForm(place: Place, position: Size, leaf: Leaf) {
   <StatusField place={place} leaf={leaf}/>
   if leaf.status.survives { <NumberField place={place} number={leaf.number}/> }
+  <LeafQueries position={position}/>
+  if leaf.status.survives { <MarkList place={place} marks={leaf.marks}/> }
   <FoldForm place={place}/>
   <label>
     "Note on this leaf"

@@ -1,0 +1,65 @@
+// The names of texts and scribes. Marks belong to the same text if they have the same title.
+import unicode
+import ./leaf { Event }
+import ./manuscript { Manuscript }
+
+pub table Role | noun: Str {
+  text         | "Title"
+  scribe       | "Scribe"
+}
+
+pub fn role_of(event: Event) -> Role {
+  if event == :new_scribe { :scribe } else { :text }
+}
+
+// Offered while a title is being typed.
+const well_known_sagas: List<Text> = [
+  "Auðunar þáttr", "Bandamanna saga", "Bárðar saga Snæfellsáss", "Bjarnar saga Hítdœlakappa",
+  "Droplaugarsona saga", "Egils saga", "Eiríks saga rauða", "Eyrbyggja saga", "Finnboga saga",
+  "Fóstbrœðra saga", "Gísla saga", "Grettis saga", "Grœnlendinga saga", "Gunnlaugs saga",
+  "Hallfreðar saga", "Heiðarvíga saga", "Hervarar saga", "Hrafnkels saga", "Hrólfs saga kraka",
+  "Hœnsa-Þóris saga", "Kjalnesinga saga", "Kormáks saga", "Laxdœla saga", "Ljósvetninga saga",
+  "Njáls saga", "Orkneyinga saga", "Sturlunga saga", "Sverris saga", "Vápnfirðinga saga",
+  "Vatnsdœla saga", "Víga-Glúms saga", "Vǫlsunga saga", "Þorsteins þáttr stangarhǫggs",
+]
+
+fn in_use(book: Manuscript, role: Role) -> List<Text> {
+  var names = List<Text>()
+  for leaf in book.leaves() {
+    for mark in leaf.marks {
+      if role_of(mark.event) == role { names.push_unique(mark.name) }
+    }
+  }
+
+  names
+}
+
+// The names that the book already has, and then some that it might need.
+pub fn suggestions(book: Manuscript, role: Role) -> List<Text> {
+  var names = in_use(book, role)
+  if role == :text {
+    for title in well_known_sagas { names.push_unique(title) }
+  } else {
+    names.push(next_scribe(book))
+  }
+
+  names
+}
+
+// The first of "Hand A", "Hand B" and so on that's free.
+pub fn next_scribe(book: Manuscript) -> Text {
+  taken = in_use(book, :scribe)
+  for letter in "ABCDEFGHIJKLMNOPQRSTUVWXYZ".chars {
+    if not taken.has("Hand {letter}") { return "Hand {letter}" }
+  }
+
+  "Hand {taken.size + 1}"
+}
+
+// Gives the book's own spelling of a name that differs from it only in capitals or spacing, so that
+// a slip of the finger doesn't split a saga in two.
+pub fn spelling(book: Manuscript, role: Role, typed: Str) -> Text {
+  tidy = unicode.trim(typed).words().list().join(" ")
+  key = unicode.name_key(tidy)
+  in_use(book, role).first_where(name => unicode.name_key(name) == key) else tidy
+}

@@ -1,0 +1,80 @@
+import test_tabs { css, open_tab }
+
+with test_tabs
+
+test "marking a break and a resumption accounts for a lost leaf" {
+  tab = open_tab("/")
+  tab.click("f. 45")
+  tab.click("Breaks off")
+  expect tab.value("Title") == "Auðunar þáttr"
+  tab.type("Missing text, in leaves", "1")
+  tab.click("Save mark")
+  expect tab.texts(css(".marks .at")) == ["45v"]
+  expect tab.texts(css(".marks .what")) == ["Auðunar þáttr breaks off, lacking about 1 leaf"]
+
+  // The title is retyped carelessly, and is still taken for the same text.
+  tab.click("f. 46")
+  tab.click("Resumes")
+  tab.type("Title", " auðunar  ÞÁTTR")
+  tab.click("Save mark")
+  expect tab.texts(css(".marks .what")) == ["Auðunar þáttr resumes"]
+  tab.click("Close this leaf")
+  expect tab.texts(css(".query .topic button"))
+    == ["at f. 17", "after f. 28", "at f. 40", "at f. 41"]
+}
+
+test "a mark needs a name, and Cancel adds nothing" {
+  tab = open_tab("/")
+  tab.click("f. 2")
+  tab.click("Text begins")
+  tab.click("Save mark")
+  expect tab.is_visible("Give the text a title.")
+  tab.type("Title", "Egils saga")
+  tab.type("Line", "0")
+  tab.click("Save mark")
+  expect tab.count(css("dialog")) == 1
+  tab.click("Cancel")
+  expect tab.count(css("dialog")) == 0 and tab.is_disabled("Undo")
+}
+
+test "a title is suggested without its accents" {
+  tab = open_tab("/")
+  tab.click("f. 2")
+  tab.click("Text begins")
+  tab.type("Title", "njal")
+  tab.click(css("[role=option]", text: "Njáls saga"))
+  expect tab.value("Title") == "Njáls saga"
+}
+
+test "a mark can be moved to another leaf, and removed" {
+  tab = open_tab("/")
+  tab.click("f. 34")
+  tab.click("Edit: Hand B starts writing")
+  tab.type("Leaf", "f. 36")
+  tab.type("Side", "Verso")
+  tab.type("Line", "7")
+  tab.click("Save mark")
+  expect tab.texts(css(".inspector h2")) == ["Folio 36"]
+    and tab.texts(css(".marks .at")) == ["36v:7"]
+  tab.click("Remove: Hand B starts writing")
+  expect tab.count(css(".marks li")) == 0
+  tab.click("f. 34")
+  expect tab.texts(css(".marks .what")) == ["Bandamanna saga begins"]
+}
+
+test "an estimate is dropped when a break is changed to an end" {
+  tab = open_tab("/")
+  tab.click("f. 28")
+  tab.click("Edit: Hrafnkels saga breaks off")
+  tab.type("What happens", "Text ends")
+  tab.click("Save mark")
+  expect tab.texts(css(".marks .what")) == ["Hrafnkels saga ends"]
+}
+
+test "a new scribe is offered the next free letter" {
+  tab = open_tab("/")
+  tab.click("f. 44")
+  tab.click("New scribe")
+  tab.click("Save mark")
+  expect tab.texts(css("[aria-label='Gathering VII'] .scribes .band")) == ["Hand D"]
+}
