@@ -7,6 +7,7 @@ import ./views/gathering_forms { AddGatherings, ReorderGatherings }
 import ./views/heading { Heading }
 import ./views/inspector { Inspector }
 import ./views/marks { MarkForm }
+import ./views/numbers { NumberRun }
 import ./views/queries { QueryList }
 import ./views/toolbar { Toolbar }
 
@@ -34,6 +35,7 @@ view OpenForm(form: desk.Form) {
   match form {
     :add_gatherings(at) => <AddGatherings at={at}/>
     :reorder => <ReorderGatherings/>
+    :number_run(from) => <NumberRun place={from}/>
     :mark(place, index, mark) => <MarkForm place={place} index={index} mark={mark}/>
   }
 }

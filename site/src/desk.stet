@@ -13,7 +13,11 @@ import ./rules/survey { Survey }
 data Version { book: Manuscript, selected: Place? }
 
 // A dialog that's open.
-pub type Form = add_gatherings(at: Size) | reorder | mark(place: Place, index: Size?, mark: Mark)
+pub type Form =
+  | add_gatherings(at: Size)
+  | reorder
+  | number_run(from: Place)
+  | mark(place: Place, index: Size?, mark: Mark)
 
 const max_undo_steps = 200
 

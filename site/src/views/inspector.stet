@@ -7,6 +7,7 @@ import ../rules/manuscript { Place }
 import ../rules/survey { roman }
 import ./fold_form { FoldForm }
 import ./marks { MarkList }
+import ./numbers { NumberField }
 import ./queries { LeafQueries }
 
 pub view Inspector(place: Place) {
@@ -100,21 +101,4 @@ view StatusField(place: Place, leaf: Leaf) {
       <small class="muted">{explain(leaf.status)}</small>
     }
   </div>
-}
-
-view NumberField(place: Place, number: Text) {
-  <label>
-    if desk.book.numbering == :pages {
-      "Page number written on the recto"
-    } else {
-      "Number written on the leaf"
-    }
-    <input
-      id="written-number"
-      autocomplete="off"
-      placeholder="None"
-      value={number}
-      on.change={desk.change(book => book.renumber(place, unicode.trim(value)))}
-    />
-  </label>
 }

@@ -1,0 +1,130 @@
+// Entering the numbers that are written on the leaves, one at a time or in a run.
+import unicode
+import ../desk
+import ../rules/foliation { Sequence }
+import ../rules/manuscript { Numbering, Place }
+import ../rules/survey { span }
+import ./form_dialog { FormDialog }
+
+type FirstNumber = Int where 1 <= it <= 99_999, "Give a number from 1 to 99,999."
+
+table Extent | label: Str {
+  book       | "The end of the book"
+  gathering  | "The end of this gathering"
+}
+
+pub view NumberField(place: Place, number: Text) {
+  <div class="number-field">
+    <label>
+      if desk.book.numbering == :pages {
+        "Page number on the recto"
+      } else {
+        "Number written on the leaf"
+      }
+      <input
+        id="written-number"
+        autocomplete="off"
+        placeholder="None"
+        value={number}
+        on.change={renumber(place, value)}
+        on.keydown.enter={renumber_and_move_on(place, value)}
+      />
+    </label>
+    <button on.click={desk.open_form(:number_run(place))}>"Number a run…"</button>
+  </div>
+}
+
+fn renumber(place: Place, typed: Str) {
+  desk.change(book => book.renumber(place, unicode.trim(typed)))
+}
+
+fn renumber_and_move_on(place: Place, typed: Str) {
+  renumber(place, typed)
+  from = desk.survey.position_of(place) + 1
+  offset = desk.survey.leaves[from..].find_where(leaf => leaf.status.survives) else return
+  desk.show_leaf(from + offset)
+  Window.focus("written-number")
+}
+
+pub view NumberRun(place: Place) {
+  live start = desk.survey.position_of(place)
+
+  var first = likely_first(place)
+  var numbering = desk.book.numbering
+  var extent = Extent.book
+  var counts_lost = false
+  var counts_inserted = true
+
+  // Each leaf that will be numbered, by its position in the book, and its number.
+  live planned = if @first is some(number) {
+    end = if @extent == :book {
+      desk.survey.leaves.size
+    } else {
+      desk.survey.start_of(place.gathering + 1)
+    }
+
+    sequence = Sequence {
+      first: number,
+      counts_lost: @counts_lost,
+      counts_inserted: @counts_inserted,
+    }
+
+    numbers = sequence.numbers(desk.survey.leaves[@start..end], @numbering)
+    numbers.map(((offset, written)) => (@start + offset, written))
+  } else {
+    List<(Int, Text)>()
+  }
+
+  fn apply() {
+    numbers = @planned.map(((position, written)) => (desk.survey.places[position], written))
+    desk.change(book => {
+      book.numbering = @numbering
+      book.renumber_all(numbers)
+    })
+
+    desk.close_form()
+  }
+
+  <FormDialog
+    title="Number a run from {desk.survey.cite_leaf(@start)}"
+    accept="Number them"
+    on.accept={apply()}
+  >
+    <div class="pair">
+      <label>"First number" <input required inputmode="numeric" value={edit @first}/></label>
+      <label>
+        "This book numbers its"
+        <select value={edit @numbering}>
+          for choice in Numbering.all { <option value={choice.name}>{choice.label}</option> }
+        </select>
+      </label>
+    </div>
+    <label>
+      "Up to"
+      <select value={edit @extent}>
+        for choice in Extent.all { <option value={choice.name}>{choice.label}</option> }
+      </select>
+    </label>
+    <label>
+      <input type="checkbox" checked={edit @counts_inserted}/>"Number inserted leaves too"
+    </label>
+    <label>
+      <input type="checkbox" checked={edit @counts_lost}/>"Leave out numbers for lost leaves"
+    </label>
+    <p class="alert" role="status">{preview(@planned)}</p>
+  </FormDialog>
+}
+
+// The leaf's own number if it has one, and otherwise the one that the true count would give it.
+fn likely_first(place: Place) -> FirstNumber? {
+  folio = desk.survey.folios[desk.survey.position_of(place)]
+  written = foliation.value_of(desk.book.leaf_at(place).number)
+  FirstNumber.of(written else (1 + (folio - 1) * desk.book.numbering.step))
+}
+
+fn preview(planned: [(Int, Text)]) -> Text {
+  (some(first), some(last)) =
+    (planned.first(), planned.last()) else return "No leaf will be numbered."
+  folios = survey.cite_folios(desk.survey.folios[first.0], desk.survey.folios[last.0])
+  "This writes {span(first.1, last.1)} on {folios}. Every text stays on its own leaf."
+}
