@@ -1,4 +1,5 @@
 // A cataloger's form that reconciles a manuscript's gatherings, written numbers and texts.
+import widgets/tabs
 import widgets/toasts
 import widgets/tooltips
 import ./desk
@@ -8,8 +9,17 @@ import ./views/heading { Heading }
 import ./views/inspector { Inspector }
 import ./views/marks { MarkForm }
 import ./views/numbers { NumberRun }
-import ./views/queries { QueryList }
+import ./views/queries { ExplainForm, QueryList }
+import ./views/tables { Concordance, RenameForm, TextsAndGaps }
 import ./views/toolbar { Toolbar }
+
+table Section | label: Str {
+  gatherings  | "Gatherings"
+  texts       | "Texts and gaps"
+  leaves      | "Leaves"
+}
+
+var section = Section.gatherings
 
 view Page() {
   <div class="app">
@@ -17,7 +27,7 @@ view Page() {
     <div class="workspace">
       <main>
         <Heading/>
-        <Diagram/>
+        <Sections/>
       </main>
       if desk.selected is some(place) {
         <aside class="margin has-leaf" aria-label="Selected leaf"><Inspector place={place}/></aside>
@@ -31,10 +41,31 @@ view Page() {
   </div>
 }
 
+view Sections() {
+  <tabs.Tabs
+    id="sections"
+    aria-label="Sections"
+    items={Section.all}
+    selected={@section}
+    on.select={@section = value}
+  >
+    view label(item) { {item.label} }
+  </tabs.Tabs>
+  <tabs.Panel id="sections">
+    match @section {
+      :gatherings => <Diagram/>
+      :texts => <TextsAndGaps/>
+      :leaves => <Concordance/>
+    }
+  </tabs.Panel>
+}
+
 view OpenForm(form: desk.Form) {
   match form {
     :add_gatherings(at) => <AddGatherings at={at}/>
     :reorder => <ReorderGatherings/>
+    :rename(role, name) => <RenameForm role={role} name={name}/>
+    :explain(found) => <ExplainForm found={found}/>
     :number_run(from) => <NumberRun place={from}/>
     :mark(place, index, mark) => <MarkForm place={place} index={index} mark={mark}/>
   }

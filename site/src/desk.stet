@@ -3,9 +3,11 @@
 import storage
 import extra/undo
 import ./report/discrepancies
+import ./report/discrepancy { Discrepancy }
 import ./rules/example
 import ./rules/leaf { Mark }
 import ./rules/manuscript { Manuscript, Place }
+import ./rules/names { Role }
 import ./rules/shelf { Shelf }
 import ./rules/survey { Survey }
 
@@ -16,6 +18,8 @@ data Version { book: Manuscript, selected: Place? }
 pub type Form =
   | add_gatherings(at: Size)
   | reorder
+  | rename(role: Role, name: Text)
+  | explain(Discrepancy)
   | number_run(from: Place)
   | mark(place: Place, index: Size?, mark: Mark)
 
@@ -30,7 +34,8 @@ live store =
 
 pub live book = copy @store.value.open_book()
 pub live survey = Survey(@book)
-pub live open_discrepancies = discrepancies.find(@survey)
+pub live all_discrepancies = discrepancies.find(@survey)
+pub live open_discrepancies = @all_discrepancies.filter(found => found.explanation is none)
 pub live selected = if @chosen is some(place) and @book.has(place) { some(place) } else { none }
 pub live can_undo = @history.can_undo()
 pub live can_redo = @history.can_redo()

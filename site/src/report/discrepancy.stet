@@ -17,6 +17,7 @@ pub data Discrepancy {
   location: Text,
   title: Text,
   advice: Text,
+  explanation: Text? = none,
 }
 
 pub fn leaves(count: Int) -> Text { count.with_noun("leaf", "leaves") }

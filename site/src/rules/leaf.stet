@@ -43,11 +43,15 @@ pub data Mark {
   words: Text = "",
 }
 
+// The cataloger's answer to a discrepancy at a leaf, which is known by its finding and subject.
+pub data Explanation { finding: Text, subject: Text, text: Text }
+
 pub data Leaf {
   status: Status = :original,
   number: Text = "",
   marks: List<Mark> = [],
   note: Text = "",
+  explanations: List<Explanation> = [],
 } where status.survives or marks.is_empty(), "a leaf that's gone can't have text on it"
 
 pub Leaf is Json

@@ -1,7 +1,7 @@
 // A manuscript as the cataloger has entered it, and the changes that can be made to one.
 import json { Json }
 import ./gathering { Gathering }
-import ./leaf { Leaf, Mark, Status }
+import ./leaf { Explanation, Leaf, Mark, Status }
 
 // A paginated book has a number on each side. Only the recto's is entered, so those go up by two.
 pub table Numbering | label: Str | step: Int {
@@ -105,6 +105,16 @@ pub fn Manuscript.set_status(edit self, place: Place, status: Status) -> Bool {
 
 pub fn Manuscript.set_note(edit self, place: Place, note: Str) {
   @set_leaf(place, Leaf { ..@leaf_at(place), note })
+}
+
+// Replaces any earlier explanation of the same discrepancy. A blank one just withdraws that.
+pub fn Manuscript.explain(edit self, place: Place, explanation: Explanation) {
+  var leaf = copy @leaf_at(place)
+  leaf.explanations.retain(
+    it => it.finding != explanation.finding or it.subject != explanation.subject
+  )
+  if not explanation.text.is_empty() { leaf.explanations.push(explanation) }
+  @set_leaf(place, leaf)
 }
 
 // The leaf has to be one that survives.

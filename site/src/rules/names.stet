@@ -1,6 +1,6 @@
 // The names of texts and scribes. Marks belong to the same text if they have the same title.
 import unicode
-import ./leaf { Event }
+import ./leaf { Event, Leaf }
 import ./manuscript { Manuscript }
 
 pub table Role | noun: Str {
@@ -59,7 +59,34 @@ pub fn next_scribe(book: Manuscript) -> Text {
 // Gives the book's own spelling of a name that differs from it only in capitals or spacing, so that
 // a slip of the finger doesn't split a saga in two.
 pub fn spelling(book: Manuscript, role: Role, typed: Str) -> Text {
+  spelled_as(in_use(book, role), typed)
+}
+
+fn spelled_as(known: [Text], typed: Str) -> Text {
   tidy = unicode.trim(typed).words().list().join(" ")
   key = unicode.name_key(tidy)
-  in_use(book, role).first_where(name => unicode.name_key(name) == key) else tidy
+  known.first_where(name => unicode.name_key(name) == key) else tidy
+}
+
+// Changes a name on all its marks, and on the explanations that concern it. A blank is ignored.
+pub fn rename(edit book: Manuscript, role: Role, name: Str, typed: Str) {
+  new_name = spelled_as(in_use(book, role).filter(other => other != name), typed)
+  if new_name.is_empty() { return }
+  for edit gathering in book.gatherings {
+    for at in 0..gathering.leaves.size {
+      gathering.set_leaf(at, renamed(gathering.leaves[at], role, name, new_name))
+    }
+  }
+}
+
+fn renamed(take leaf: Leaf, role: Role, name: Str, new_name: Str) -> Leaf {
+  for edit mark in leaf.marks {
+    if role_of(mark.event) == role and mark.name == name { mark.name = new_name }
+  }
+
+  for edit explanation in leaf.explanations {
+    if role == :text and explanation.subject == name { explanation.subject = new_name }
+  }
+
+  leaf
 }

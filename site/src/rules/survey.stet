@@ -68,6 +68,11 @@ pub fn Survey.cite_leaf(self, leaf: Size) -> Text {
   "leaf {place.leaf + 1} of gathering {roman(place.gathering + 1)}"
 }
 
+// Gives a leaf's gathering and its position there, as in "II.4".
+pub fn Survey.cite_place(self, leaf: Size) -> Text {
+  "{roman(@places[leaf].gathering + 1)}.{@places[leaf].leaf + 1}"
+}
+
 // Says where a leaf that's gone used to be, as in "after f. 10".
 pub fn Survey.cite_loss(self, leaf: Size) -> Text {
   if @folios[leaf] == 0 { "at the front of the book" } else { "after f. {@folios[leaf]}" }

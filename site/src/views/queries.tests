@@ -1,0 +1,38 @@
+import test_tabs { BrowserTab, css, open_tab }
+
+with test_tabs
+
+const short_loss = "Hrafnkels saga lacks text for about 3 leaves, but only 1 leaf is lost"
+
+fn explain_short_loss(tab: BrowserTab) {
+  tab.click("Explain: {short_loss}")
+  tab.type("What you found", "This version is abridged.")
+  tab.click("Save explanation")
+}
+
+test "an explained discrepancy is set aside until its explanation is blanked" {
+  tab = open_tab("/")
+  expect tab.count(css("button.is-queried")) == 5
+  explain_short_loss(tab)
+  expect tab.texts(css(".queries .badge")) == ["4"] and tab.count(css("button.is-queried")) == 4
+  expect tab.texts(css(".is-explained h3")) == [short_loss]
+  tab.click("Reword: {short_loss}")
+  expect tab.value("What you found") == "This version is abridged."
+  tab.type("What you found", " ")
+  tab.click("Save explanation")
+  expect tab.texts(css(".queries .badge")) == ["5"]
+}
+
+test "an explanation outlasts a change elsewhere, but not a change to its own figures" {
+  tab = open_tab("/")
+  explain_short_loss(tab)
+  tab.click("f. 2")
+  tab.click("Cancelled")
+  tab.click("Close this leaf")
+  expect tab.texts(css(".is-explained .topic button")) == ["after f. 27"]
+  tab.click("after f. 27")
+  tab.click("Add")
+  tab.click("Close this leaf")
+  expect tab.count(css(".is-explained")) == 0
+  expect tab.is_visible("Hrafnkels saga lacks text for about 3 leaves, but only 2 leaves are lost")
+}

@@ -1,0 +1,69 @@
+import test_tabs { BrowserTab, css, open_tab }
+
+with test_tabs
+
+fn cells(tab: BrowserTab, table: Str, column: Int) -> List<Text> {
+  tab.texts(css("table[aria-label='{table}'] tbody td:nth-child({column})"))
+}
+
+test "every gap is set beside its loss" {
+  tab = open_tab("/")
+  tab.click("Texts and gaps")
+  table = "Gaps against losses"
+  expect cells(tab, table, 1) == [
+    "at the front of the book",
+    "after f. 10",
+    "after f. 28",
+    "after f. 30",
+    "at f. 40",
+    "after f. 45",
+  ]
+  expect cells(tab, table, 2)[..2]
+    == ["Gísla saga begins imperfectly at 1r", "Gísla saga breaks off at 10v and resumes at 11r"]
+  expect cells(tab, table, 3) == ["1", "2", "3", "0", "2", "0"]
+  expect cells(tab, table, 4) == ["1", "2", "1", "1", "0", "1"]
+  expect cells(tab, table, 5)
+    == ["Agrees", "Agrees", "Too few leaves lost", "Replaced", "No leaf is lost", "Text runs on"]
+}
+
+test "each text and scribe is listed with its folios" {
+  tab = open_tab("/")
+  tab.click("Texts and gaps")
+  expect cells(tab, "Texts", 2)
+    == ["1r–10v, 11r–15v:18", "15v:19–28v, 29r–33v:24", "20r–20v", "34r–40v, 41r–43v", "44r–49r:11"]
+  expect cells(tab, "Texts", 3) == [
+    "begins imperfectly, 1 gap",
+    "1 gap, partly supplied",
+    "complete",
+    "1 gap",
+    "runs across a loss",
+  ]
+  expect cells(tab, "Scribes", 1) == ["Hand A", "Hand C", "Hand B"]
+  expect cells(tab, "Scribes", 2) == ["1r–19v, 21r–30v, 32r–33v", "20r–20v, 31r–31v", "34r–49v"]
+}
+
+test "renaming changes every mark, and can make two scribes one" {
+  tab = open_tab("/")
+  tab.click("Texts and gaps")
+  tab.click("Rename Gísla saga")
+  tab.type("Title", "  ")
+  tab.click("Rename it")
+  tab.type("Title", "Gísla Saga")
+  tab.click("Rename it")
+  expect cells(tab, "Texts", 1)[..2] == ["Gísla Saga", "Hrafnkels saga"]
+  tab.click("Rename Hand C")
+  tab.type("Scribe", "hand b")
+  tab.click("Rename it")
+  expect cells(tab, "Scribes", 2) == ["1r–19v, 21r–30v, 32r–33v", "20r–20v, 31r–31v, 34r–49v"]
+}
+
+test "the concordance gives each leaf's folio, written number and mate" {
+  tab = open_tab("/")
+  tab.click("Leaves")
+  expect cells(tab, "Leaves", 1)[10..14] == ["II.3", "II.4", "II.5", "II.6"]
+  expect cells(tab, "Leaves", 2)[10..14] == ["10", "", "", "11"]
+  expect cells(tab, "Leaves", 3)[10..14] == ["10", "", "", "13"]
+  expect cells(tab, "Leaves", 5)[10..14] == ["II.6", "II.5", "II.4", "II.3"]
+  tab.click(css("td:first-child button", text: "II.6"))
+  expect tab.texts(css(".inspector h2")) == ["Folio 11"]
+}
