@@ -13,6 +13,7 @@
   --ink: light-dark(#4a3824, #dccbb0);
   --rubric: light-dark(#a82f1f, #f0917f);
   --verdigris: light-dark(#2c6e5c, #7cc7b1);
+  --background: var(--sheet);
   --secondary: light-dark(#ece3d0, #3a3229);
   --gold: light-dark(#c98a00, #f0b93c);
   --azure: light-dark(#2f5f96, #8fb8e8);
@@ -48,6 +49,8 @@ h1, h2, h3 { font-family: var(--font-heading) }
 
 .workspace > main { padding: 1.25rem var(--page-margin) 3rem }
 
+[role="tabpanel"] { margin-top: 0.875rem }
+
 /* The margin holds the discrepancies, or else the selected leaf. */
 .margin {
   position: sticky;
@@ -77,4 +80,13 @@ h1, h2, h3 { font-family: var(--font-heading) }
     border-radius: 12px 12px 0 0;
     box-shadow: 0 -4px 20px #0003;
   }
+}
+
+/* A printout has just the section that's showing. */
+@media print {
+  body { background: none }
+  .workspace { display: block }
+  .workspace > main { padding: 0 }
+  .toolbar, .margin, .tools, [role="tablist"], main:has(.entry) .heading { display: none !important }
+  .gathering { break-inside: avoid; print-color-adjust: exact }
 }

@@ -3,6 +3,7 @@ import widgets/tabs
 import widgets/toasts
 import widgets/tooltips
 import ./desk
+import ./views/catalog { Catalog, DetailsForm }
 import ./views/diagram { Diagram }
 import ./views/gathering_forms { AddGatherings, ReorderGatherings }
 import ./views/heading { Heading }
@@ -17,6 +18,7 @@ table Section | label: Str {
   gatherings  | "Gatherings"
   texts       | "Texts and gaps"
   leaves      | "Leaves"
+  description | "Description"
 }
 
 var section = Section.gatherings
@@ -56,6 +58,7 @@ view Sections() {
       :gatherings => <Diagram/>
       :texts => <TextsAndGaps/>
       :leaves => <Concordance/>
+      :description => <Catalog/>
     }
   </tabs.Panel>
 }
@@ -64,6 +67,7 @@ view OpenForm(form: desk.Form) {
   match form {
     :add_gatherings(at) => <AddGatherings at={at}/>
     :reorder => <ReorderGatherings/>
+    :details => <DetailsForm/>
     :rename(role, name) => <RenameForm role={role} name={name}/>
     :explain(found) => <ExplainForm found={found}/>
     :number_run(from) => <NumberRun place={from}/>

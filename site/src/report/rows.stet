@@ -3,6 +3,7 @@
 import fields
 import ../rules/lacunae { Verdict }
 import ../rules/survey { Survey }
+import ./discrepancy
 import ./text_checks
 
 pub data LacunaRow {
@@ -36,13 +37,16 @@ pub LeafRow is fields.Fields
 pub fn lacunae(survey: Survey) -> List<LacunaRow> {
   List.filled_by(survey.lacunae.size, id => {
     lacuna = survey.lacunae[id]
-    is_gap = lacuna.broken is not none or lacuna.resumed is not none
     LacunaRow {
       id,
       leaf: lacuna.leaf,
       location: text_checks.locate(lacuna, survey),
       text: text_checks.tell_text(lacuna, survey),
-      missing: if is_gap { lacuna.missing.map(count => "{count}") else "?" } else { "0" },
+      missing: if lacuna.within is not none {
+        "none"
+      } else {
+        lacuna.missing.map(count => discrepancy.leaves(count)) else "unknown"
+      },
       lost: lacuna.lost,
       verdict: lacuna.verdict,
     }
@@ -89,7 +93,7 @@ pub fn scribes(survey: Survey) -> List<ScribeRow> {
 
 pub fn leaves(survey: Survey) -> List<LeafRow> {
   List.filled_by(survey.leaves.size, at => {
-    (leaf, place) = (survey.leaves[at], survey.places[at])
+    leaf = survey.leaves[at]
     LeafRow {
       leaf: at,
       folio: if leaf.status.survives { survey.folios[at] } else { none },

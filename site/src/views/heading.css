@@ -8,6 +8,7 @@
 }
 
 hgroup { min-width: 0; overflow-wrap: anywhere }
+hgroup button { margin-left: 0.25rem; font-size: 0.85rem }
 h1 { font-size: 2rem; line-height: 1.1 }
 
 .tally { display: flex; align-items: baseline; gap: 0.75rem; margin: 0 }

@@ -1,5 +1,6 @@
 // The manuscript's name, and the sum that accounts for its leaves.
 import ../desk
+import ../report/description { join_given, shelfmark }
 
 pub view Heading() {
   live details = desk.book.details
@@ -7,10 +8,11 @@ pub view Heading() {
 
   <header class="heading">
     <hgroup>
-      <h1>
-        if @details.shelfmark.is_empty() { "Untitled manuscript" } else { {@details.shelfmark} }
-      </h1>
-      <p>{[@details.name, @details.repository].filter(part => not part.is_empty()).join(" · ")}</p>
+      <h1>{shelfmark(@details)}</h1>
+      <p>
+        "{join_given([@details.name, @details.repository], " · ")} "
+        <button class="link" on.click={desk.open_form(:details)}>"Edit details"</button>
+      </p>
     </hgroup>
     <p class="tally">
       <Term count={@counts.original} label="original"/>

@@ -16,11 +16,11 @@ pub view TextsAndGaps() {
 
 view Lacunae() {
   live columns = [
-    column("location", "Where", sortable: false),
+    column("location", "Where", sortable: false, width: 180),
     column("text", "In the text", sortable: false, cell_class: "wrap"),
-    column("missing", "Leaves of text", sortable: false, numeric: true),
-    column("lost", "Leaves lost", sortable: false),
-    column("verdict", "Finding", sortable: false),
+    column("missing", "Text missing", sortable: false, width: 110, numeric: true),
+    column("lost", "Leaves lost", sortable: false, width: 110),
+    column("verdict", "Finding", sortable: false, width: 190),
   ]
 
   live table =
@@ -113,15 +113,17 @@ pub view Concordance() {
 
   live table = data_table.table(rows.leaves(desk.survey), row => "{row.leaf}", @columns)
 
-  <DataTable table={@table} label="Leaves" empty="There are no gatherings yet.">
-    view cell(row, field) {
-      if field == "place" {
-        <LeafLink leaf={row.leaf} label={row.place}/>
-      } else {
-        "{@table.cell_text(row, field)}"
+  <section>
+    <DataTable table={@table} label="Leaves" empty="There are no gatherings yet.">
+      view cell(row, field) {
+        if field == "place" {
+          <LeafLink leaf={row.leaf} label={row.place}/>
+        } else {
+          "{@table.cell_text(row, field)}"
+        }
       }
-    }
-  </DataTable>
+    </DataTable>
+  </section>
 }
 
 view LeafLink(leaf: Size, label: Str) {

@@ -20,7 +20,7 @@ test "every gap is set beside its loss" {
   ]
   expect cells(tab, table, 2)[..2]
     == ["Gísla saga begins imperfectly at 1r", "Gísla saga breaks off at 10v and resumes at 11r"]
-  expect cells(tab, table, 3) == ["1", "2", "3", "0", "2", "0"]
+  expect cells(tab, table, 3) == ["1 leaf", "2 leaves", "3 leaves", "none", "2 leaves", "none"]
   expect cells(tab, table, 4) == ["1", "2", "1", "1", "0", "1"]
   expect cells(tab, table, 5)
     == ["Agrees", "Agrees", "Too few leaves lost", "Replaced", "No leaf is lost", "Text runs on"]

@@ -1,0 +1,138 @@
+// The catalog description.
+import ../rules/foliation
+import ../rules/manuscript { Details }
+import ../rules/survey { Survey, cite_folios, span }
+import ./collation
+import ./discrepancy { Discrepancy, leaves }
+import ./rows
+import ./text_checks
+
+pub data Part { key title: Text, paragraphs: List<Text> }
+pub data Description { heading: Text, summary: Text, parts: List<Part> }
+
+pub fn shelfmark(details: Details) -> Text {
+  if details.shelfmark.is_empty() { "Untitled manuscript" } else { details.shelfmark }
+}
+
+// Joins those of these pieces that aren't blank.
+pub fn join_given(pieces: [Text], between: Str) -> Text {
+  pieces.filter(piece => not piece.is_empty()).join(between)
+}
+
+// A part that has nothing to say is left out.
+pub fn describe(survey: Survey, found: [Discrepancy]) -> Description {
+  details = survey.book.details
+  parts = [
+    Part { title: "Contents", paragraphs: contents(survey) },
+    Part { title: "Extent", paragraphs: [extent(survey)] },
+    Part { title: "Collation", paragraphs: gatherings(survey) },
+    Part { title: "Numbering", paragraphs: numbering(survey) },
+    Part { title: "Lacunae", paragraphs: lacunae(survey) },
+    Part {
+      title: "Scribes",
+      paragraphs: rows.scribes(survey).map(row => "{row.scribe}: {row.extent}."),
+    },
+    Part { title: "Notes", paragraphs: notes(survey) },
+    Part { title: "Explained", paragraphs: explained(found) },
+    Part { title: "To examine", paragraphs: unexplained(found) },
+  ]
+
+  Description {
+    heading: join_given([shelfmark(details), details.name], ", "),
+    summary: join_given(
+      [details.repository, details.origin, details.date, details.material, details.dimensions],
+      " · ",
+    ),
+    parts: parts.filter(part => not part.paragraphs.is_empty()),
+  }
+}
+
+pub fn Description.plain_text(self) -> Text {
+  parts = @parts.map(part => "{part.title}\n{part.paragraphs.join("\n")}")
+  join_given([join_given([@heading, @summary], "\n")] + parts, "\n\n") + "\n"
+}
+
+fn contents(survey: Survey) -> List<Text> {
+  texts = rows.texts(survey)
+  List.filled_by(texts.size, index => {
+    text = texts[index]
+    "{index + 1}. {text.title} ({text.extent}): {text.state}.{quotations(text.title, survey)}"
+  })
+}
+
+fn quotations(title: Str, survey: Survey) -> Text {
+  quoted =
+    survey.marks.filter(placed => placed.mark.name == title and not placed.mark.words.is_empty())
+  quoted
+    .map(placed => {
+      " It {placed.mark.event.verb} at {survey.cite(placed.point())}, “{placed.mark.words}”."
+    })
+    .join("")
+}
+
+pub fn extent(survey: Survey) -> Text {
+  counts = survey.tally
+  cancelled = survey.leaves.count(leaf => leaf.status == :cancelled)
+  of_which = if cancelled > 0 { " ({cancelled} of them cancelled)" } else { "" }
+  "{leaves(counts.surviving)}: {counts.original} original, less {counts.lost} lost{of_which}, plus {counts.inserted} inserted."
+}
+
+fn gatherings(survey: Survey) -> List<Text> {
+  count = survey.book.gatherings.size
+  if count == 0 { return [] }
+  ["{count.with_noun("gathering", "gatherings")}: {collation.formula(survey)}."]
+    + List.filled_by(count, index => collation.describe(survey, index))
+}
+
+pub fn numbering(survey: Survey) -> List<Text> {
+  runs = foliation.runs(survey.leaves, survey.book.numbering)
+  if runs.is_empty() { return [] }
+  stretches = runs.map(run => {
+    (first, last) = (survey.leaves[run.first].number, survey.leaves[run.last].number)
+    written = if first.is_empty() { "unnumbered" } else { "as {span(first, last)}" }
+    "{cite_folios(survey.folios[run.first], survey.folios[run.last])} {written}"
+  })
+
+  kind = if survey.book.numbering == :pages {
+    "Page numbers written on the rectos"
+  } else {
+    "Written numbers"
+  }
+
+  older = survey.irregularities.filter(odd => odd.step == :counts_losses).map(odd => {
+    "The numbers count the loss before {survey.cite_leaf(odd.leaf)}, so they are older than it."
+  })
+
+  ["Leaves are cited here by their true count. {kind}: {stretches.join("; ")}."] + older
+}
+
+fn lacunae(survey: Survey) -> List<Text> {
+  survey.lacunae.map(lacuna => {
+    loss = if lacuna.lost == 0 {
+      "No leaf is known to be lost"
+    } else {
+      "{leaves(lacuna.lost)} lost {survey.cite_loss(lacuna.leaf)}"
+    }
+
+    replaced = if lacuna.verdict == :supplied { ", and replaced" } else { "" }
+    estimate = lacuna.missing.map(count => ", lacking text for about {leaves(count)}") else ""
+    "{loss}{replaced}. {text_checks.tell_text(lacuna, survey)}{estimate}."
+  })
+}
+
+pub fn notes(survey: Survey) -> List<Text> {
+  var found = List<Text>()
+  for at, leaf in survey.leaves {
+    if not leaf.note.is_empty() { found.push("On {survey.cite_leaf(at)}: {leaf.note}") }
+  }
+
+  found
+}
+
+pub fn explained(found: [Discrepancy]) -> List<Text> {
+  found.filter_map(it => it.explanation.map(text => "{it.title} ({it.location}). {text}"))
+}
+
+pub fn unexplained(found: [Discrepancy]) -> List<Text> {
+  found.filter(it => it.explanation is none).map(it => "{it.title} ({it.location}).")
+}
