@@ -7,11 +7,33 @@ import ./discrepancy { Discrepancy, leaves }
 import ./rows
 import ./text_checks
 
-pub data Part { key title: Text, paragraphs: List<Text> }
+pub table Rubric | label: Str {
+  contents       | "Contents"
+  extent         | "Extent"
+  collation      | "Collation"
+  numbering      | "Numbering"
+  lacunae        | "Lacunae"
+  scribes        | "Scribes"
+  notes          | "Notes"
+  explained      | "Explained"
+  to_examine     | "To examine"
+}
+
+pub data Part { key rubric: Rubric, paragraphs: List<Text> }
 pub data Description { heading: Text, summary: Text, parts: List<Part> }
 
 pub fn shelfmark(details: Details) -> Text {
   if details.shelfmark.is_empty() { "Untitled manuscript" } else { details.shelfmark }
+}
+
+// A name for a file about this manuscript, without its extension.
+pub fn file_stem(details: Details) -> Text {
+  var stem = ""
+  for letter in shelfmark(details).chars {
+    stem.push_char(if letter is '/' | '\\' | ':' | '.' { ' ' } else { letter })
+  }
+
+  stem.words().list().join("-")
 }
 
 // Joins those of these pieces that aren't blank.
@@ -23,18 +45,18 @@ pub fn join_given(pieces: [Text], between: Str) -> Text {
 pub fn describe(survey: Survey, found: [Discrepancy]) -> Description {
   details = survey.book.details
   parts = [
-    Part { title: "Contents", paragraphs: contents(survey) },
-    Part { title: "Extent", paragraphs: [extent(survey)] },
-    Part { title: "Collation", paragraphs: gatherings(survey) },
-    Part { title: "Numbering", paragraphs: numbering(survey) },
-    Part { title: "Lacunae", paragraphs: lacunae(survey) },
+    Part { rubric: :contents, paragraphs: contents(survey) },
+    Part { rubric: :extent, paragraphs: [extent(survey)] },
+    Part { rubric: :collation, paragraphs: gatherings(survey) },
+    Part { rubric: :numbering, paragraphs: numbering(survey) },
+    Part { rubric: :lacunae, paragraphs: lacunae(survey) },
     Part {
-      title: "Scribes",
+      rubric: :scribes,
       paragraphs: rows.scribes(survey).map(row => "{row.scribe}: {row.extent}."),
     },
-    Part { title: "Notes", paragraphs: notes(survey) },
-    Part { title: "Explained", paragraphs: explained(found) },
-    Part { title: "To examine", paragraphs: unexplained(found) },
+    Part { rubric: :notes, paragraphs: notes(survey) },
+    Part { rubric: :explained, paragraphs: explained(found) },
+    Part { rubric: :to_examine, paragraphs: unexplained(found) },
   ]
 
   Description {
@@ -47,8 +69,12 @@ pub fn describe(survey: Survey, found: [Discrepancy]) -> Description {
   }
 }
 
+pub fn Description.part(self, rubric: Rubric) -> List<Text> {
+  @parts.first_where(part => part.rubric == rubric)?.paragraphs else []
+}
+
 pub fn Description.plain_text(self) -> Text {
-  parts = @parts.map(part => "{part.title}\n{part.paragraphs.join("\n")}")
+  parts = @parts.map(part => "{part.rubric.label}\n{part.paragraphs.join("\n")}")
   join_given([join_given([@heading, @summary], "\n")] + parts, "\n\n") + "\n"
 }
 
@@ -70,7 +96,7 @@ fn quotations(title: Str, survey: Survey) -> Text {
     .join("")
 }
 
-pub fn extent(survey: Survey) -> Text {
+fn extent(survey: Survey) -> Text {
   counts = survey.tally
   cancelled = survey.leaves.count(leaf => leaf.status == :cancelled)
   of_which = if cancelled > 0 { " ({cancelled} of them cancelled)" } else { "" }
@@ -84,7 +110,7 @@ fn gatherings(survey: Survey) -> List<Text> {
     + List.filled_by(count, index => collation.describe(survey, index))
 }
 
-pub fn numbering(survey: Survey) -> List<Text> {
+fn numbering(survey: Survey) -> List<Text> {
   runs = foliation.runs(survey.leaves, survey.book.numbering)
   if runs.is_empty() { return [] }
   stretches = runs.map(run => {
@@ -120,7 +146,7 @@ fn lacunae(survey: Survey) -> List<Text> {
   })
 }
 
-pub fn notes(survey: Survey) -> List<Text> {
+fn notes(survey: Survey) -> List<Text> {
   var found = List<Text>()
   for at, leaf in survey.leaves {
     if not leaf.note.is_empty() { found.push("On {survey.cite_leaf(at)}: {leaf.note}") }
@@ -129,10 +155,10 @@ pub fn notes(survey: Survey) -> List<Text> {
   found
 }
 
-pub fn explained(found: [Discrepancy]) -> List<Text> {
+fn explained(found: [Discrepancy]) -> List<Text> {
   found.filter_map(it => it.explanation.map(text => "{it.title} ({it.location}). {text}"))
 }
 
-pub fn unexplained(found: [Discrepancy]) -> List<Text> {
+fn unexplained(found: [Discrepancy]) -> List<Text> {
   found.filter(it => it.explanation is none).map(it => "{it.title} ({it.location}).")
 }

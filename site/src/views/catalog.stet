@@ -1,9 +1,11 @@
 // The catalog description, with the form for the details that head it.
+import browser
 import icons { Icon }
 import unicode
 import widgets/toasts
 import ../desk
 import ../report/description
+import ../report/tei
 import ../rules/manuscript { Details }
 import ./form_dialog { FormDialog }
 
@@ -14,20 +16,28 @@ pub view Catalog() {
     <button class="small" on.click={copy_entry()}>
       <Icon name={icons.clipboard_copy}/>"Copy as text"
     </button>
+    <button class="small" on.click={download_tei()}>
+      <Icon name={icons.code_xml}/>"Download TEI"
+    </button>
     <button class="small" on.click={Window.print()}><Icon name={icons.printer}/>"Print"</button>
   </div>
   <article class="entry">
     <h2>{@entry.heading}</h2>
     <p class="summary">{@entry.summary}</p>
     for part in @entry.parts {
-      <section aria-label={part.title}>
-        <h3>{part.title}</h3>
+      <section aria-label={part.rubric.label}>
+        <h3>{part.rubric.label}</h3>
         <div>
           for index, paragraph in part.paragraphs key index { <p>{paragraph}</p> }
         </div>
       </section>
     }
   </article>
+}
+
+fn download_tei() {
+  name = "{description.file_stem(desk.book.details)}.xml"
+  Files.download(File([tei.write(desk.survey, @entry)], name))
 }
 
 action copy_entry() {

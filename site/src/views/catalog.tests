@@ -71,3 +71,27 @@ test "the details head the description, and the copy has all that's shown" {
 
   for paragraph in tab.texts(css(".entry p")) { expect copied.lines().has(paragraph) }
 }
+
+test "the TEI file has each text's place, and escapes what was typed" {
+  tab = open_description()
+  tab.click("Edit details")
+  tab.type("Known as", "Ink & <quill>")
+  tab.type("Origin", "")
+  tab.click("Save details")
+  tab.click("Download TEI")
+  file = tab.downloads()[0]
+  expect file.name == "Example-1-4to.xml"
+  lines = file.text().lines().map(line => Text(line.trim()))
+  expect lines.has("<msName>Ink &amp; &lt;quill&gt;</msName>")
+  expect lines.has("<origDate>c. 1400</origDate>")
+    and not lines.any(line => line.contains("origPlace"))
+  first_item = lines.find("<msItem>") else panic("there's no item")
+  expect lines[first_item + 1..first_item + 7] == [
+    `<locus from="1r" to="10v">1r–10v</locus>`,
+    `<locus from="11r" to="15v:18">11r–15v:18</locus>`,
+    "<title>Gísla saga</title>",
+    "<explicit>Lúkum vér hér Gísla sǫgu Súrssonar</explicit>",
+    "<note>begins imperfectly, 1 gap</note>",
+    "</msItem>",
+  ]
+}
