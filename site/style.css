@@ -49,6 +49,7 @@ h1, h2, h3 { font-family: var(--font-heading) }
 
 .workspace > main { padding: 1.25rem var(--page-margin) 3rem }
 
+main > .alert { margin-bottom: 1rem }
 [role="tabpanel"] { margin-top: 0.875rem }
 
 /* The margin holds the discrepancies, or else the selected leaf. */

@@ -2,32 +2,25 @@
 import widgets/tabs
 import widgets/toasts
 import widgets/tooltips
-import ./desk
+import ./desk { Section }
 import ./views/catalog { Catalog, DetailsForm }
 import ./views/diagram { Diagram }
 import ./views/gathering_forms { AddGatherings, ReorderGatherings }
 import ./views/heading { Heading }
 import ./views/inspector { Inspector }
+import ./views/library { DeleteForm }
 import ./views/marks { MarkForm }
 import ./views/numbers { NumberRun }
 import ./views/queries { ExplainForm, QueryList }
 import ./views/tables { Concordance, RenameForm, TextsAndGaps }
 import ./views/toolbar { Toolbar }
 
-table Section | label: Str {
-  gatherings  | "Gatherings"
-  texts       | "Texts and gaps"
-  leaves      | "Leaves"
-  description | "Description"
-}
-
-var section = Section.gatherings
-
 view Page() {
   <div class="app">
     <Toolbar/>
     <div class="workspace">
       <main>
+        <StorageWarning/>
         <Heading/>
         <Sections/>
       </main>
@@ -43,18 +36,30 @@ view Page() {
   </div>
 }
 
+view StorageWarning() {
+  if desk.has_save_failed {
+    <p class="alert danger" role="alert">
+      "This browser couldn't keep your latest changes. Save a file before you leave."
+    </p>
+  } else if desk.is_unreadable {
+    <p class="alert warning" role="alert">
+      "The work that was kept in this browser couldn't be read, so this is the example."
+    </p>
+  }
+}
+
 view Sections() {
   <tabs.Tabs
     id="sections"
     aria-label="Sections"
     items={Section.all}
-    selected={@section}
-    on.select={@section = value}
+    selected={desk.section}
+    on.select={desk.show_section(value)}
   >
     view label(item) { {item.label} }
   </tabs.Tabs>
   <tabs.Panel id="sections">
-    match @section {
+    match desk.section {
       :gatherings => <Diagram/>
       :texts => <TextsAndGaps/>
       :leaves => <Concordance/>
@@ -67,6 +72,7 @@ view OpenForm(form: desk.Form) {
   match form {
     :add_gatherings(at) => <AddGatherings at={at}/>
     :reorder => <ReorderGatherings/>
+    :delete => <DeleteForm/>
     :details => <DetailsForm/>
     :rename(role, name) => <RenameForm role={role} name={name}/>
     :explain(found) => <ExplainForm found={found}/>

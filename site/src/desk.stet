@@ -18,22 +18,39 @@ data Version { book: Manuscript, selected: Place? }
 pub type Form =
   | add_gatherings(at: Size)
   | reorder
+  | delete
   | details
   | rename(role: Role, name: Text)
   | explain(Discrepancy)
   | number_run(from: Place)
   | mark(place: Place, index: Size?, mark: Mark)
 
+pub table Section | label: Str {
+  gatherings      | "Gatherings"
+  texts           | "Texts and gaps"
+  leaves          | "Leaves"
+  description     | "Description"
+}
+
 const max_undo_steps = 200
 
 var history = undo.History<Version>.new(max_steps: max_undo_steps)
 var chosen: Place? = none
+pub var section = Section.gatherings
 pub var form: Form? = none
 
-live store =
-  storage.slot("manuscripts", Shelf(example.manuscript()), on.outside_change: start_afresh())
+live store = storage.slot(
+  "manuscripts",
+  Shelf(example.manuscript()),
+  area: :unsent,
+  shows_notice: false,
+  on.outside_change: start_afresh(),
+)
 
-pub live book = copy @store.value.open_book()
+pub live shelf = @store.value
+pub live is_unreadable = @store.is_unreadable
+pub live has_save_failed = @store.has_failed
+pub live book = copy @shelf.open_book()
 pub live survey = Survey(@book)
 pub live all_discrepancies = discrepancies.find(@survey)
 pub live open_discrepancies = @all_discrepancies.filter(found => found.explanation is none)
@@ -43,6 +60,7 @@ pub live can_redo = @history.can_redo()
 
 pub fn select(place: Place?) { @chosen = place }
 
+pub fn show_section(wanted: Section) { @section = wanted }
 pub fn open_form(wanted: Form) { @form = wanted }
 pub fn close_form() { @form = none }
 
@@ -77,9 +95,18 @@ fn restore(version: Version) {
 }
 
 fn save(revised: Manuscript) {
-  var shelf = copy @store.value
-  shelf.revise(revised)
-  @store.set(shelf)
+  var changed = copy @shelf
+  changed.revise(revised)
+  @store.set(changed)
+}
+
+// Adds, opens or deletes a manuscript.
+pub fn change_shelf(make: fn(edit Shelf)) {
+  var changed = copy @shelf
+  make(edit changed)
+  if changed != @shelf { @history.clear() }
+  @store.set(changed)
+  (@form, @chosen, @section) = (none, none, :gatherings)
 }
 
 // When another tab has saved, places may have moved, and Undo would erase that tab's work.

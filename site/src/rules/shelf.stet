@@ -20,3 +20,28 @@ pub fn Shelf.revise(edit self, take book: Manuscript) {
 
   @books[@open] = book
 }
+
+// Adds a manuscript, and opens it.
+pub fn Shelf.add(edit self, take book: Manuscript) {
+  claim @books == old @books + [old book] and @open == old @books.size
+
+  @books.push(book)
+  @open = @books.size - 1
+}
+
+pub fn Shelf.take_down(edit self, index: Size) {
+  require index < @books.size
+
+  @open = index
+}
+
+// Deletes the open manuscript. If that was the only one, a blank one takes its place.
+pub fn Shelf.discard(edit self) {
+  claim if old @books.size > 1 {
+    @books == old @books[..old @open] + old @books[old @open + 1..]
+  }
+
+  @books.remove(@open)
+  if @books.is_empty() { @books.push(Manuscript { gatherings: [] }) }
+  @open = min(@open, @books.size - 1)
+}

@@ -1,6 +1,7 @@
 // The bar along the top of the page.
 import icons { Icon }
 import ../desk
+import ./library { Library }
 
 pub view Toolbar() {
   <header class="toolbar">
@@ -26,5 +27,6 @@ pub view Toolbar() {
     >
       <Icon name={icons.redo_2}/>
     </button>
+    <Library/>
   </header>
 }

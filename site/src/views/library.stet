@@ -1,0 +1,83 @@
+// Keeping several manuscripts, and moving them in and out as files.
+import browser
+import icons { Icon }
+import json
+import uploads
+import widgets/menus
+import widgets/toasts
+import ../desk
+import ../report/description { file_stem, shelfmark }
+import ../rules/example
+import ../rules/manuscript { Manuscript }
+import ./form_dialog { FormDialog }
+
+pub view Library() {
+  <button class="primary small" on.click={start_new()}><Icon name={icons.plus}/>"New"</button>
+  <menus.Menu class="ghost small" aria-label="Manuscripts">
+    view label() {
+      <Icon name={icons.library}/><span class="wide-only">"Manuscripts"</span>
+    }
+    for index, book in desk.shelf.books key index {
+      <menus.RadioItem
+        checked={index == desk.shelf.open}
+        on.click={desk.change_shelf(shelf => shelf.take_down(index))}
+      >
+        {shelfmark(book.details)}
+      </menus.RadioItem>
+    }
+    <hr/>
+    <menus.MenuItem on.click={desk.change_shelf(shelf => shelf.add(example.manuscript()))}>
+      "Add the example"
+    </menus.MenuItem>
+    <menus.MenuItem on.click={desk.open_form(:delete)}>"Delete this manuscript…"</menus.MenuItem>
+  </menus.Menu>
+  <uploads.FileButton
+    class="ghost small"
+    aria-label="Open a file"
+    accept=".json"
+    multiple={false}
+    on.files={for file in value { open_file(file) }}
+  >
+    <Icon name={icons.folder_open}/><span class="wide-only">"Open a file"</span>
+  </uploads.FileButton>
+  <button class="ghost small" aria-label="Save a file" on.click={save_file()}>
+    <Icon name={icons.download}/><span class="wide-only">"Save a file"</span>
+  </button>
+}
+
+fn start_new() {
+  desk.change_shelf(shelf => shelf.add(Manuscript { gatherings: [] }))
+  desk.open_form(:details)
+}
+
+fn save_file() {
+  Files.download(File([json.encode(desk.book)], "{file_stem(desk.book.details)}.json"))
+}
+
+// A file is added beside the other manuscripts, so opening one never overwrites any work.
+action open_file(file: File) {
+  queue if running
+
+  text = await Files.read_text(file) else ""
+  book = json.decode<Manuscript>(text) catch problem {
+    toasts.show(
+      "That isn't a manuscript that this page can open ({problem}).",
+      kind: :error,
+      duration: 12s,
+    )
+    return
+  }
+
+  desk.change_shelf(shelf => shelf.add(book))
+  toasts.show("Opened {shelfmark(book.details)}.", kind: :success)
+}
+
+pub view DeleteForm() {
+  <FormDialog
+    title="Delete {shelfmark(desk.book.details)}?"
+    accept="Delete it"
+    on.accept={desk.change_shelf(shelf => shelf.discard())}
+  >
+    <p>"This can't be undone. To keep a copy, save a file first."</p>
+  </FormDialog>
+}

@@ -1,0 +1,91 @@
+import test_tabs { css, open_tab, role }
+
+with test_tabs
+
+test "a new manuscript is described from nothing, and the example is still there" {
+  tab = open_tab("/")
+  tab.click("Description")
+  tab.click("New")
+  tab.type("Shelfmark", "Lbs 1 8vo")
+  tab.click("Save details")
+  tab.click("Add gatherings")
+  tab.type("Leaves in each", "4")
+  tab.click("Add them")
+  tab.click("f. 4")
+  tab.click("Lost")
+  tab.click("f. 1")
+  tab.click("Text begins")
+  tab.type("Title", "Njáls saga")
+  tab.click("Save mark")
+  tab.click("f. 3")
+  tab.click("Breaks off")
+  tab.click("Save mark")
+  tab.click("Description")
+  expect tab.texts(css(".entry section p")) == [
+    "1. Njáls saga (1r–3v): ends imperfectly.",
+    "3 leaves: 4 original, less 1 lost, plus 0 inserted.",
+    "1 gathering: I⁴⁻¹.",
+    "I, ff. 1–3. Sheets: 1+lost, 2+3. 1 leaf lost after f. 3.",
+    "Leaves are cited here by their true count. Written numbers: ff. 1–3 unnumbered.",
+    "1 leaf lost after f. 3. Njáls saga breaks off at 3v.",
+  ]
+
+  // Undo mustn't carry one manuscript's steps over to another.
+  tab.click("Manuscripts")
+  tab.click("Example 1 4to")
+  expect tab.texts(css(".term-surviving")) == ["49 surviving"] and tab.is_disabled("Undo")
+}
+
+test "a saved file opens as the same manuscript in another browser" {
+  tab = open_tab("/")
+  tab.click("f. 3")
+  tab.click("Lost")
+  tab.click("Save a file")
+  other = open_tab("/", browser: "laptop")
+  other.add_file("saved.json", "application/json", tab.downloads()[0].body)
+  other.type(css("input[type=file]"), "saved.json")
+  for each_tab in [tab, other] { each_tab.click("Description") }
+  expect other.texts(css(".entry p")) == tab.texts(css(".entry p"))
+  other.click("Manuscripts")
+  expect other.count(role(:menuitemradio)) == 2
+}
+
+test "a file whose folds cross is refused" {
+  tab = open_tab("/")
+  folds = `[{"first": 0, "last": 2}, {"first": 1, "last": 3}]`
+  file = `{"gatherings": [{"leaves": [{}, {}, {}, {}], "folds": ` + folds + "}]}"
+  tab.add_file("crossed.json", "application/json", file.bytes)
+  tab.type(css("input[type=file]"), "crossed.json")
+  expect tab.has_text(css(".toast"), "folds can't cross or share a leaf")
+  expect tab.texts(css("h1")) == ["Example 1 4to"]
+}
+
+test "deleting asks first, and the last manuscript leaves a blank one" {
+  tab = open_tab("/")
+  for answer in ["Cancel", "Delete it"] {
+    expect tab.texts(css("h1")) == ["Example 1 4to"]
+    tab.click("Manuscripts")
+    tab.click("Delete this manuscript…")
+    tab.click(answer)
+  }
+
+  tab.reload()
+  expect tab.texts(css("h1")) == ["Untitled manuscript"]
+}
+
+test "saved work that can't be read is reported" {
+  tab = open_tab("/")
+  expect tab.count(css("main .alert")) == 0
+  tab.store(:unsent, "manuscripts", `{"books": []`)
+  tab.reload()
+  expect tab.has_text(css("main .alert"), "couldn't be read")
+}
+
+test "work that can't be saved stays on the page, with a warning" {
+  tab = open_tab("/")
+  tab.set_storage_full(true)
+  tab.click("f. 3")
+  tab.click("Lost")
+  expect tab.texts(css(".term-lost")) == ["8 lost"]
+  expect tab.has_text(css("main .alert"), "Save a file")
+}
