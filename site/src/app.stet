@@ -8,6 +8,7 @@ import ./views/diagram { Diagram }
 import ./views/gathering_forms { AddGatherings, ReorderGatherings }
 import ./views/heading { Heading }
 import ./views/inspector { Inspector }
+import ./views/keys
 import ./views/library { DeleteForm }
 import ./views/marks { MarkForm }
 import ./views/numbers { NumberRun }
@@ -16,7 +17,7 @@ import ./views/tables { Concordance, RenameForm, TextsAndGaps }
 import ./views/toolbar { Toolbar }
 
 view Page() {
-  <div class="app">
+  <div class="app" on.keydown={keys.press(event)}>
     <Toolbar/>
     <div class="workspace">
       <main>
@@ -72,6 +73,7 @@ view OpenForm(form: desk.Form) {
   match form {
     :add_gatherings(at) => <AddGatherings at={at}/>
     :reorder => <ReorderGatherings/>
+    :help => <keys.Help/>
     :delete => <DeleteForm/>
     :details => <DetailsForm/>
     :rename(role, name) => <RenameForm role={role} name={name}/>

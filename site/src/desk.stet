@@ -18,6 +18,7 @@ data Version { book: Manuscript, selected: Place? }
 pub type Form =
   | add_gatherings(at: Size)
   | reorder
+  | help
   | delete
   | details
   | rename(role: Role, name: Text)

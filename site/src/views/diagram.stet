@@ -117,6 +117,7 @@ fn label_for(band: Band) -> Text {
   if band.to - band.from > 1.0 { band.name } else { band.name.strip_prefix("Hand ") else band.name }
 }
 
+// Tab stops only at the first leaf of each gathering, and the arrows reach the rest.
 view LeafButton(leaf: Leaf, place: Place, position: Size, is_picked: Bool) {
   live is_queried = desk.open_discrepancies.any(found => found.leaf == position)
   live opening = leaf.marks.first_where(mark => mark.event == :begins)?.name
@@ -129,6 +130,7 @@ view LeafButton(leaf: Leaf, place: Place, position: Size, is_picked: Bool) {
     aria-label={desk.survey.cite_leaf(position)}
     aria-description="{leaf.status.label}{if @is_queried { ", to examine" } else { "" }}"
     aria-pressed={desk.selected == place}
+    tabindex={if place.leaf == 0 or desk.selected == place { 0 } else { -1 }}
     on.click={desk.select(place)}
   >
     if leaf.status.survives {

@@ -1,4 +1,4 @@
-.inspector { display: grid; grid-template-columns: minmax(0, 1fr); gap: 0.9rem }
+.inspector { display: grid; grid-template-columns: minmax(0, 1fr); gap: 0.9rem; outline: none }
 .inspector > header { display: flex; align-items: center }
 hgroup { margin-right: auto }
 hgroup p { margin: 0; font-size: 0.85rem }

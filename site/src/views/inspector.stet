@@ -14,7 +14,7 @@ pub view Inspector(place: Place) {
   live position = desk.survey.position_of(place)
   live leaf = copy desk.book.leaf_at(place)
 
-  <div class="inspector">
+  <div class="inspector" id="inspector" tabindex="-1">
     <header>
       <hgroup>
         <h2>

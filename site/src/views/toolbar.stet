@@ -28,5 +28,13 @@ pub view Toolbar() {
       <Icon name={icons.redo_2}/>
     </button>
     <Library/>
+    <button
+      class="ghost icon"
+      aria-label="How it works"
+      data-tip="How it works"
+      on.click={desk.open_form(:help)}
+    >
+      <Icon name={icons.circle_question_mark}/>
+    </button>
   </header>
 }

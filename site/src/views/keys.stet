@@ -1,0 +1,78 @@
+// Keyboard shortcuts, and the help that lists them.
+import widgets/dialog
+import widgets/shortcuts { Command }
+import ../desk
+
+type Action = undo | redo | previous_leaf | next_leaf | mate | number | close | help
+
+const leaf_commands: List<Command<Action>> = [
+  Command { id: :previous_leaf, label: "Previous leaf", keys: "left" },
+  Command { id: :next_leaf, label: "Next leaf", keys: "right" },
+  Command { id: :mate, label: "The leaf that's joined to this one", keys: "m" },
+  Command { id: :number, label: "Type this leaf's number", keys: "n" },
+  Command { id: :close, label: "Close this leaf", keys: "escape" },
+]
+
+const page_commands: List<Command<Action>> = [
+  Command { id: :undo, label: "Undo", keys: "mod+z" },
+  Command { id: :redo, label: "Redo", keys: "mod+shift+z" },
+  Command { id: :help, label: "Help", keys: "?" },
+]
+
+var listener = shortcuts.Listener()
+
+live commands = if desk.selected is none { page_commands } else { leaf_commands + page_commands }
+live position = desk.selected.map(place => desk.survey.position_of(place))
+
+pub fn press(key: KeyEvent) {
+  match @listener.press(key, @commands) else return {
+    :undo => desk.undo_change()
+    :redo => desk.redo_change()
+    :help => desk.open_form(:help)
+    :previous_leaf => go_to((@position else return) - 1)
+    :next_leaf => go_to((@position else return) + 1)
+    :mate => go_to(desk.survey.mate_of(@position else return) else return)
+    :number => Window.focus("written-number")
+    :close => close(key.in_text_field)
+  }
+}
+
+// In a field, Escape only leaves the field. That saves what was typed, which closing would lose.
+fn close(is_in_field: Bool) {
+  leaf = @position else return
+  if is_in_field { return Window.focus("inspector") }
+  desk.select(none)
+  Window.focus("leaf-{leaf}")
+}
+
+fn go_to(leaf: Int) {
+  desk.show_leaf(leaf)
+  Window.focus("leaf-{leaf}")
+}
+
+pub view Help() {
+  <dialog.Dialog class="help" aria-label="How it works" on.close={desk.close_form()}>
+    <h2>"How it works"</h2>
+    <p>
+      "A medieval book is sewn from gatherings of folded sheets, and each sheet makes two joined "
+      "leaves. When leaves fall out, the folds, the old page numbers and the text each tell part of "
+      "the story. This form checks that they agree."
+    </p>
+    <ol>
+      <li>
+        "Add the gatherings as they were first sewn, and mark the leaves that are lost or inserted."
+      </li>
+      <li>"Enter the numbers that are written on the leaves, slips and all."</li>
+      <li>
+        "Mark where each text begins, breaks off, resumes and ends, and where the scribe changes."
+      </li>
+      <li>"Correct or explain each discrepancy, and then copy the description."</li>
+    </ol>
+    <p>
+      "A reference such as 15v:18 means the back of the fifteenth surviving leaf, line 18. Your work "
+      "is kept only in this browser, so save a file of anything that matters."
+    </p>
+    <shortcuts.Sheet commands={leaf_commands + page_commands}/>
+    <footer><button on.click={desk.close_form()}>"Close"</button></footer>
+  </dialog.Dialog>
+}
