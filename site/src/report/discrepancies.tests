@@ -2,19 +2,7 @@ import ../rules/example
 import ../rules/gathering { Gathering }
 import ../rules/leaf { Leaf }
 import ../rules/manuscript { Manuscript }
-import ../rules/sketch { sketch }
-
-// Sews each row into a gathering of nested sheets.
-fn bind(rows: [Str]) -> Manuscript {
-  gatherings = rows.map(row => {
-    leaves = sketch(row)
-    var gathering = Gathering(leaves.size)
-    for at, leaf in leaves { gathering.set_leaf(at, leaf) }
-    gathering
-  })
-
-  Manuscript { gatherings }
-}
+import ../rules/sketch { bind }
 
 fn told(book: Manuscript) -> List<Text> {
   find(Survey(book)).map(found => "{found.title}, {found.location}")
@@ -44,6 +32,11 @@ test "marks that don't pair up are reported" {
 
   expect told(bind(["<A <B A> B>"])) == ["B starts in the middle of A, at f. 2"]
   expect told(bind(["x [A A> o"])) == ["A resumes, but hasn't broken off, at f. 1"]
+}
+
+test "a gap that two texts share names them both" {
+  expect told(bind(["<A,A]=1 x (B=2 B>"]))
+    == ["A and B lack text for about 3 leaves, but only 1 leaf is lost, after f. 1"]
 }
 
 test "a gathering that's oddly made up is reported" {

@@ -2,6 +2,7 @@
 // leads to.
 import fields
 import ../rules/lacunae { Verdict }
+import ../rules/reading { Passage }
 import ../rules/survey { Survey }
 import ./discrepancy
 import ./text_checks
@@ -70,7 +71,9 @@ fn state_of(title: Str, survey: Survey) -> Text {
   passages = survey.passages.filter(passage => passage.title == title)
   var parts = List<Text>()
   if passages[0].opening?.event.borders_gap else false { parts.push("begins imperfectly") }
-  gaps = passages[1..].count(passage => passage.opening?.event.borders_gap else false)
+  gaps = List
+    .filled_by(passages.size - 1, at => has_gap_between(passages[at], passages[at + 1]))
+    .count(is_gap => is_gap)
   if gaps > 0 { parts.push(gaps.with_noun("gap", "gaps")) }
   if passages.last()?.closing?.event == :breaks_off { parts.push("ends imperfectly") }
   if passages.any(it => it.opening is none or it.closing is none) { parts.push("not fully marked") }
@@ -81,6 +84,10 @@ fn state_of(title: Str, survey: Survey) -> Text {
   }
 
   if parts.is_empty() { "complete" } else { parts.join(", ") }
+}
+
+fn has_gap_between(first: Passage, next: Passage) -> Bool {
+  first.closing?.event == :breaks_off or (next.opening?.event.borders_gap else false)
 }
 
 pub fn scribes(survey: Survey) -> List<ScribeRow> {

@@ -33,13 +33,13 @@ pub fn locate(lacuna: Lacuna, survey: Survey) -> Text {
 fn from_lacuna(lacuna: Lacuna, survey: Survey) -> Discrepancy? {
   subject = lacuna.broken?.mark.name else (lacuna.resumed?.mark.name else (lacuna.within else ""))
   (lost, missing) = (lacuna.lost, lacuna.missing else 0)
-  lacking = "{subject} lacks text for about {leaves(missing)}"
+  lacking = "{who_lacks(lacuna, subject)} text for about {leaves(missing)}"
   (title, advice) = match lacuna.verdict {
     :agrees | :unestimated | :supplied => return none
     :no_loss => ("{subject} has a gap, but no leaf is lost", where_to_look(lacuna, survey))
     :away_from_loss => (
       "The gap in {subject} doesn't meet the lost leaves",
-      "A loss breaks a text at the foot of the verso before it, and the text picks up at the top of the next recto. Check the marks, and which leaf is lost.",
+      "A loss breaks a text at the foot of the verso before it, and the text picks up at the top of the next recto. Check the marks, and the leaves between them.",
     )
     :too_few_lost => (
       "{lacking}, but only {leaves_are(lost)} lost",
@@ -62,6 +62,12 @@ fn from_lacuna(lacuna: Lacuna, survey: Survey) -> Discrepancy? {
   finding = "{lacuna.verdict.name} {lost} {missing}"
   location = locate(lacuna, survey)
   Discrepancy { leaf: lacuna.leaf, topic: :text, finding, subject, location, title, advice }
+}
+
+// One gap can take the end of a text and the start of the next.
+fn who_lacks(lacuna: Lacuna, subject: Str) -> Text {
+  next = lacuna.resumed?.mark.name else subject
+  if next == subject { "{subject} lacks" } else { "{subject} and {next} lack" }
 }
 
 // A whole sheet can go without leaving a trace, but only from the middle of a gathering, or from

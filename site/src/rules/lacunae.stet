@@ -32,15 +32,27 @@ pub data Lacuna {
 
 fn is_lost(leaf: Leaf) -> Bool { leaf.status == :lost }
 
+spec fn adds_up(lacuna: Lacuna) -> Bool {
+  lacuna.lost > 0 and (lacuna.missing is none or lacuna.missing == some(lacuna.lost))
+}
+
 pub fn compare(leaves: [Leaf], marks: [PlacedMark], passages: [Passage]) -> List<Lacuna> {
   // No lost leaf is overlooked, or counted twice.
   claim result.sum(lacuna => lacuna.lost) == leaves.count(is_lost)
+
+  // Nothing is passed as settled if no leaf is lost there, or if the estimate disagrees.
+  claim every lacuna in result {
+    if lacuna.verdict.is_settled { adds_up(lacuna) }
+  }
 
   borders = marks.filter(placed => not is_aside(placed.mark.name, marks, leaves))
   var found = List<Lacuna>(), from = 0
   for index in 0..borders.size + 1 {
     invariant 0 <= from <= leaves.size and (index <= borders.size or from == leaves.size)
     invariant found.sum(lacuna => lacuna.lost) == leaves[..from].count(is_lost)
+    invariant every lacuna in found {
+      if lacuna.verdict.is_settled { adds_up(lacuna) }
+    }
 
     to = borders.get(index)?.leaf else leaves.size
     broken = only_if(borders.get(index - 1), [:breaks_off])
@@ -74,6 +86,7 @@ fn is_aside(title: Str, marks: [PlacedMark], leaves: [Leaf]) -> Bool {
 fn gap(leaves: [Leaf], from: Size, to: Size, broken: PlacedMark?, resumed: PlacedMark?) -> Lacuna {
   require from <= to <= leaves.size
   claim result.lost == leaves[from..to].count(is_lost)
+  claim if result.verdict.is_settled { adds_up(result) }
 
   stretch = leaves[from..to]
   lost = stretch.count(is_lost)
@@ -86,6 +99,7 @@ fn gap(leaves: [Leaf], from: Size, to: Size, broken: PlacedMark?, resumed: Place
 
   is_at_loss = (broken.map(it => breaks_at_loss(it, leaves)) else true)
     and (resumed.map(it => resumes_at_loss(it, leaves)) else true)
+    and not has_leaf_astray(broken, resumed, leaves)
 
   unexplained_at = if broken is none { to } else { from }
   leaf = stretch.find_where(is_lost).map(offset => from + offset) else unexplained_at
@@ -107,6 +121,14 @@ fn resumes_at_loss(resumed: PlacedMark, leaves: [Leaf]) -> Bool {
   resumed.mark.side == :recto and (resumed.mark.line else 1) == 1 and is_lost(previous)
 }
 
+// Between one text's break and its resumption, there's no room for an original leaf that survives.
+fn has_leaf_astray(broken: PlacedMark?, resumed: PlacedMark?, leaves: [Leaf]) -> Bool {
+  (some(first), some(last)) = (broken, resumed) else return false
+  first.mark.name == last.mark.name
+    and first.leaf < last.leaf
+    and leaves[first.leaf + 1..last.leaf].any(leaf => leaf.status == :original)
+}
+
 fn judge_gap(lost: Size, missing: Int?, is_at_loss: Bool) -> Verdict {
   // A gap is never passed over unless lost leaves account for it, and never queried if they do.
   claim result.is_settled
@@ -122,11 +144,13 @@ fn judge_gap(lost: Size, missing: Int?, is_at_loss: Bool) -> Verdict {
 fn losses(leaves: [Leaf], from: Size, to: Size, passages: [Passage]) -> List<Lacuna> {
   require from <= to <= leaves.size
   claim result.sum(lacuna => lacuna.lost) == leaves[from..to].count(is_lost)
+  claim every lacuna in result { adds_up(lacuna) }
 
   var found = List<Lacuna>(), start = from
   while start < to {
     invariant from <= start <= to
     invariant found.sum(lacuna => lacuna.lost) == leaves[from..start].count(is_lost)
+    invariant every lacuna in found { adds_up(lacuna) }
 
     length = leaves[start..to].find_where(leaf => leaf.status.survives) else (to - start)
     end = start + max(length, 1)
@@ -139,7 +163,7 @@ fn losses(leaves: [Leaf], from: Size, to: Size, passages: [Passage]) -> List<Lac
 
 fn loss(leaves: [Leaf], from: Size, to: Size, passages: [Passage]) -> Lacuna {
   require from <= to <= leaves.size
-  claim result.lost == leaves[from..to].count(is_lost)
+  claim result.lost == leaves[from..to].count(is_lost) and result.missing is none
 
   within = passages.last_where(passage => passage.from.leaf < from and to <= passage.to.leaf)?.title
   is_replaced = [from - 1, to].any(beside => leaves.get(beside)?.status == :replacement)

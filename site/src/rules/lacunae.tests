@@ -50,6 +50,8 @@ test "a text on a slip doesn't split the gap that it's bound into" {
 test "a gap has to start and stop at the edges of the loss" {
   expect judged("<A A] o x [A A>") == ["away_from_loss 1 at 3"]
   expect judged("<A A] x o [A A>") == ["away_from_loss 1 at 2"]
+  expect judged("<A A] x o x [A A>") == ["away_from_loss 2 at 2"]
+  expect judged("<A A] x o x (B B>") == ["unestimated 2 at 2"]
 
   // The break is on a recto, the resumption is on a verso, and the resumption is down the page.
   for (at, side, line) in [(1, leaf.Side.recto, 1), (3, :verso, 1), (3, :recto, 2)] {

@@ -8,9 +8,23 @@
 //     <A  begins    (A  begins imperfectly    [A  resumes    A]  breaks off    A>  ends
 //
 // A mark can end with an estimate of the missing leaves, as in "A]=2".
+import ./gathering { Gathering }
 import ./leaf { Estimate, Event, Leaf, Mark, Status }
+import ./manuscript { Manuscript }
 
 pub fn sketch(row: Str) -> List<Leaf> { row.words().list().map(word => sketch_leaf(word)) }
+
+// Sews each row into a gathering of nested sheets.
+pub fn bind(rows: [Str]) -> Manuscript {
+  gatherings = rows.map(row => {
+    leaves = sketch(row)
+    var gathering = Gathering(leaves.size)
+    for at, leaf in leaves { gathering.set_leaf(at, leaf) }
+    gathering
+  })
+
+  Manuscript { gatherings }
+}
 
 fn sketch_leaf(word: Str) -> Leaf {
   match word {

@@ -19,9 +19,11 @@ const page_commands: List<Command<Action>> = [
   Command { id: :help, label: "Help", keys: "?" },
 ]
 
+const all_commands = leaf_commands + page_commands
+
 var listener = shortcuts.Listener()
 
-live commands = if desk.selected is none { page_commands } else { leaf_commands + page_commands }
+live commands = if desk.selected is none { page_commands } else { all_commands }
 live position = desk.selected.map(place => desk.survey.position_of(place))
 
 pub fn press(key: KeyEvent) {
@@ -72,7 +74,7 @@ pub view Help() {
       "A reference such as 15v:18 means the back of the fifteenth surviving leaf, line 18. Your work "
       "is kept only in this browser, so save a file of anything that matters."
     </p>
-    <shortcuts.Sheet commands={leaf_commands + page_commands}/>
+    <shortcuts.Sheet commands={all_commands}/>
     <footer><button on.click={desk.close_form()}>"Close"</button></footer>
   </dialog.Dialog>
 }
