@@ -30,7 +30,7 @@ test "a gathering is drawn from its own leaves, numbers, texts and scribes" {
     == ["Hrafnkels saga", "Bandamanna saga", "A", "C", "Hand A", "Hand B"]
   expect tab.attribute(css("[aria-label='Gathering II'] .texts .left-torn"), "style")
     == "left: 62.5%; width: 37.5%;"
-  expect tab.texts(css(".initial")) == ["H", "A", "B", "A"]
+  expect tab.texts(css(".initial")) == ["H", "V", "B", "A"]
 }
 
 test "picking a leaf shows the one that's joined to it" {
@@ -39,4 +39,39 @@ test "picking a leaf shows the one that's joined to it" {
   expect tab.texts(css(".is-picked .folio")) == ["15", "21"]
   tab.click("f. 20")
   expect tab.texts(css(".is-picked .folio")) == ["20"]
+}
+
+test "the count of discrepancies stays in sight, and leads back to the list" {
+  tab = open_tab("/")
+  tab.click("f. 3")
+  tab.click("Lost")
+  tab.click("6 to examine")
+  expect tab.count(css(".query")) == 6
+}
+
+test "every section fits a phone, and a leaf isn't hidden by its own form" {
+  set_time_limit(120s)
+  tab = open_tab("/")
+  tab.resize(360, 740)
+  for section in ["Texts and gaps", "Leaves", "Description", "Gatherings"] {
+    tab.click(section)
+    expect not tab.overflows_horizontally(css("html"))
+  }
+
+  tab.click("f. 15")
+  leaf = tab.bounding_box("f. 15")
+  expect 0.0 < leaf.y and leaf.y + leaf.height < tab.bounding_box(css(".margin")).y
+}
+
+test "random use never breaks the page, or the sum of its leaves" {
+  set_time_limit(180s)
+  tab = open_tab("/")
+  for _ in 0..6 {
+    tab.run_random_steps(25)
+    tab.reload()
+    [original, lost, inserted, surviving] =
+      tab.texts(css(".term b")).filter_map(it => it.to_int()) else panic("the sum has four terms")
+    expect original - lost + inserted == surviving
+    expect tab.count(css(".leaf .folio")) == surviving and tab.count(css(".leaf .absence")) == lost
+  }
 }

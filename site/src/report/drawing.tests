@@ -25,6 +25,6 @@ test "a text's band is torn at a gap, and shares a page with the next text" {
   expect shown(clip(bands, 16, 9)) == [
     "Gísla saga cut 0.00 1.75 whole",
     "Hrafnkels saga whole 1.75 9.00 cut",
-    "A verse whole 6.00 7.00 whole",
+    "Vísa whole 6.00 7.00 whole",
   ]
 }

@@ -9,7 +9,7 @@ const gisli = "Gísla saga"
 const hrafnkell = "Hrafnkels saga"
 const confederates = "Bandamanna saga"
 const audun = "Auðunar þáttr"
-const verse = "A verse"
+const verse = "Vísa"
 
 const details = Details {
   shelfmark: "Example 1 4to",

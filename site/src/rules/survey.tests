@@ -7,7 +7,7 @@ test "the example's leaves add up, and its texts are where they were entered" {
     "Gísla saga 1r–10v",
     "Gísla saga 11r–15v:18",
     "Hrafnkels saga 15v:19–28v",
-    "A verse 20r–20v",
+    "Vísa 20r–20v",
     "Hrafnkels saga 29r–33v:24",
     "Bandamanna saga 34r–40v",
     "Bandamanna saga 41r–43v",

@@ -142,6 +142,7 @@ button.leaf[aria-pressed="true"] { box-shadow: 0 0 0 2px var(--gold), 0 0 0 4px 
 /* The folds. */
 .folds { display: block; width: 100%; height: auto }
 .folds path { fill: none; stroke: var(--ink); stroke-width: 2.25 }
+.folds .is-original { stroke-linecap: square }
 .folds circle { fill: var(--rubric) }
 .folds .is-lost { stroke: var(--rubric); stroke-width: 1.5; stroke-dasharray: 4 4 }
 .folds .is-cancelled { stroke: var(--muted-foreground); stroke-width: 1.5; stroke-dasharray: 1.5 3 }

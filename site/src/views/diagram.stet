@@ -131,7 +131,7 @@ view LeafButton(leaf: Leaf, place: Place, position: Size, is_picked: Bool) {
     aria-description="{leaf.status.label}{if @is_queried { ", to examine" } else { "" }}"
     aria-pressed={desk.selected == place}
     tabindex={if place.leaf == 0 or desk.selected == place { 0 } else { -1 }}
-    on.click={desk.select(place)}
+    on.click={desk.show_leaf(position)}
   >
     if leaf.status.survives {
       <span class="written">{leaf.number}</span>

@@ -12,6 +12,7 @@ pub view Heading() {
       <p>
         "{join_given([@details.name, @details.repository], " · ")} "
         <button class="link" on.click={desk.open_form(:details)}>"Edit details"</button>
+        if not desk.book.gatherings.is_empty() { <OpenCount/> }
       </p>
     </hgroup>
     <p class="tally">
@@ -24,6 +25,25 @@ pub view Heading() {
       <Term count={@counts.surviving} label="surviving"/>
     </p>
   </header>
+}
+
+// The list of discrepancies is out of sight while a leaf is open, and on a phone.
+view OpenCount() {
+  live count = desk.open_discrepancies.size
+
+  fn show_list() {
+    desk.select(none)
+    Window.focus("queries")
+  }
+
+  <button
+    class="badge open-count"
+    class.danger={@count > 0}
+    class.success={@count == 0}
+    on.click={show_list()}
+  >
+    if @count == 0 { "Nothing to examine" } else { "{@count} to examine" }
+  </button>
 }
 
 view Term(count: Size, label: Literal) {

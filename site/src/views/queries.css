@@ -1,4 +1,4 @@
-.queries { display: grid; grid-template-columns: minmax(0, 1fr); gap: 0.9rem }
+.queries { display: grid; grid-template-columns: minmax(0, 1fr); gap: 0.9rem; outline: none }
 h2 { display: flex; align-items: center; gap: 0.5rem; margin: 0; font-size: 1.4rem }
 .badge { font-family: var(--font-sans) }
 

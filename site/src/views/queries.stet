@@ -9,7 +9,7 @@ import ./form_dialog { FormDialog }
 pub view QueryList() {
   live explained = desk.all_discrepancies.filter(found => found.explanation is not none)
 
-  <div class="queries" tabindex="-1">
+  <div class="queries" id="queries" tabindex="-1">
     <h2>"To examine " <span class="badge">"{desk.open_discrepancies.size}"</span></h2>
     if desk.open_discrepancies.is_empty() {
       <p class="all-clear">
