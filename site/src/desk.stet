@@ -2,6 +2,7 @@
 // steps that can be undone. Every change is saved in the browser at once.
 import storage
 import extra/undo
+import widgets/toasts
 import ./report/discrepancies
 import ./report/discrepancy { Discrepancy }
 import ./rules/example
@@ -98,7 +99,7 @@ fn restore(version: Version) {
 fn save(revised: Manuscript) {
   var changed = copy @shelf
   changed.revise(revised)
-  @store.set(changed)
+  keep(changed)
 }
 
 // Adds, opens or deletes a manuscript.
@@ -106,8 +107,26 @@ pub fn change_shelf(make: fn(edit Shelf)) {
   var changed = copy @shelf
   make(edit changed)
   if changed != @shelf { @history.clear() }
-  @store.set(changed)
+  keep(changed)
   (@form, @chosen, @section) = (none, none, :gatherings)
+}
+
+// A tab that was asleep may have missed another's work, and mustn't save over it.
+fn keep(changed: Shelf) {
+  known = copy @shelf
+  was_current = @store.change(saved => {
+    if saved != known { return false }
+    saved = changed
+    true
+  })
+
+  if not was_current {
+    start_afresh()
+    toasts.show(
+      "Another tab had changed your work, so that wasn't done. Try it again.",
+      kind: :warning,
+    )
+  }
 }
 
 // When another tab has saved, places may have moved, and Undo would erase that tab's work.

@@ -10,7 +10,7 @@
 hgroup { min-width: 0; overflow-wrap: anywhere }
 hgroup p { display: flex; flex-wrap: wrap; align-items: center; gap: 0.25rem 0.6rem }
 hgroup button { font-size: 0.85rem }
-.open-count { width: auto; padding: 0.1rem 0.5rem; cursor: pointer }
+.open-count { min-height: 0; height: auto; padding: 0.1rem 0.5rem; cursor: pointer }
 h1 { font-size: 2rem; line-height: 1.1 }
 
 .tally { display: flex; align-items: baseline; gap: 0.75rem; margin: 0 }

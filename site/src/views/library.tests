@@ -86,6 +86,18 @@ test "work that can't be saved stays on the page, with a warning" {
   tab.set_storage_full(true)
   tab.click("f. 3")
   tab.click("Lost")
-  expect tab.texts(css(".term-lost")) == ["8 lost"]
+  tab.click("f. 4")
+  tab.click("Lost")
+  expect tab.texts(css(".term-lost")) == ["9 lost"]
   expect tab.has_text(css("main .alert"), "Save a file")
+}
+
+test "a tab that has missed another's work doesn't save over it" {
+  tab = open_tab("/")
+  tab.click("f. 3")
+  newer = `{"books": [{"details": {"shelfmark": "Newer"}, "gatherings": []}], "open": 0}`
+  tab.store(:unsent, "manuscripts", newer, is_heard: false)
+  tab.click("Lost")
+  expect tab.has_text(css(".toast"), "Another tab had changed your work")
+  expect tab.texts(css("h1")) == ["Newer"] and tab.is_disabled("Undo")
 }
