@@ -75,3 +75,16 @@ test "random use never breaks the page, or the sum of its leaves" {
     expect tab.count(css(".leaf .folio")) == surviving and tab.count(css(".leaf .absence")) == lost
   }
 }
+
+test "dashes, highlights and question marks are drawn on the right leaves" {
+  tab = open_tab("/")
+  expect tab.texts(css("button.is-queried .folio")) == ["17", "40", "41"]
+  expect tab.count(css("[aria-label='leaf 7 of gathering IV'].is-queried")) == 1
+
+  // The seventh leaf stands at 6½ × 48, and its fold is the second of four from the outside.
+  expect tab.attribute(css("[aria-label='Gathering IV'] path.is-lost"), "d")
+    == "M312 0V0Q312 42 270 42H192"
+  tab.click("f. 24")
+  expect tab.count(css("path.is-picked")) == 2
+  expect tab.attribute(css("path.is-picked.is-original"), "d") == "M72 0V0Q72 42 114 42H192"
+}

@@ -1,7 +1,7 @@
 import ../rules/example
 import ../rules/gathering { Gathering }
 import ../rules/leaf { Leaf }
-import ../rules/manuscript { Manuscript }
+import ../rules/manuscript { Manuscript, Numbering }
 import ../rules/sketch { bind }
 
 fn told(book: Manuscript) -> List<Text> {
@@ -63,4 +63,31 @@ test "every lacuna that isn't settled is listed, in any book" (leaves: List<Leaf
       found.any(it => it.leaf == lacuna.leaf and it.finding.starts_with(lacuna.verdict.name))
     expect is_listed != lacuna.verdict.is_settled
   }
+}
+
+test "each kind of mismatch gives its own figures" {
+  expect told(bind(["<A,A]=1 x x [A,A>"]))
+    == ["A lacks text for about 1 leaf, but 2 leaves are lost, after f. 1"]
+  expect told(bind(["<A,A] o x [A,A>"]))
+    == ["The gap in A doesn't meet the lost leaves, after f. 2"]
+  expect told(bind(["x x"]))
+    == ["2 leaves are lost where no text is recorded, at the front of the book"]
+}
+
+fn told_of_numbers(numbers: [Str], numbering: Numbering = :leaves) -> List<Text> {
+  var book = Manuscript { numbering, gatherings: [Gathering(numbers.size)] }
+  for at, place in book.places() { book.renumber(place, numbers[at]) }
+  told(book)
+}
+
+test "each slip in the numbers is told with the numbers themselves" {
+  expect told_of_numbers(["1", "", "", "2"])
+    == ["The numbers go from 1 to 2, passing over 2 leaves, at f. 4"]
+  expect told_of_numbers(["1", "1"]) == ["The number 1 is used twice, at f. 2"]
+  expect told_of_numbers(["5", "2"]) == ["The number 5 is out of sequence, at f. 1"]
+  expect told_of_numbers(["3", "4"])
+    == ["The numbers start at 3, skipping 2 leaves, but none is lost, at f. 1"]
+  expect told_of_numbers(["1", "2", "3", "1"]) == ["The numbers go from 3 to 1, at f. 4"]
+  expect told_of_numbers(["1", "4"], numbering: :pages)
+    == ["The page numbers go from 1 to 4, which is a page out, at f. 2"]
 }

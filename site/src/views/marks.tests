@@ -78,3 +78,13 @@ test "a new scribe is offered the next free letter" {
   tab.click("Save mark")
   expect tab.texts(css("[aria-label='Gathering VII'] .scribes .band")) == ["Hand D"]
 }
+
+test "the words at a mark are quoted in the description" {
+  tab = open_tab("/")
+  tab.click("f. 20")
+  tab.click("Edit: Vísa ends")
+  tab.type("Last words", "at sumri")
+  tab.click("Save mark")
+  tab.click("Description")
+  expect tab.is_visible("3. Vísa (20r–20v): complete. It ends at 20v, “at sumri”.")
+}

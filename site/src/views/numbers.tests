@@ -43,3 +43,13 @@ test "a book can be paginated" {
   tab.click("Close this leaf")
   expect tab.texts(css(".query .topic button")) == ["after f. 28", "at f. 40", "after f. 45"]
 }
+
+test "a run can pass over an inserted leaf" {
+  tab = open_tab("/")
+  tab.click("f. 19")
+  tab.click("Number a run…")
+  tab.type("First number", "1")
+  tab.click("Number inserted leaves too")
+  tab.click("Number them")
+  expect tab.texts(css(".written"))[18..22] == ["1", "", "2", "3"]
+}

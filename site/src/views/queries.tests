@@ -36,3 +36,13 @@ test "an explanation outlasts a change elsewhere, but not a change to its own fi
   expect tab.count(css(".is-explained")) == 0
   expect tab.is_visible("Hrafnkels saga lacks text for about 3 leaves, but only 2 leaves are lost")
 }
+
+test "an explanation follows its text to a new title" {
+  tab = open_tab("/")
+  explain_short_loss(tab)
+  tab.click("Texts and gaps")
+  tab.click("Rename Hrafnkels saga")
+  tab.type("Title", "Hrafnkatla")
+  tab.click("Rename it")
+  expect tab.texts(css(".is-explained h3")) == [short_loss.replace("Hrafnkels saga", "Hrafnkatla")]
+}

@@ -84,3 +84,15 @@ test "a dialog closes if another tab changes the manuscript under it" {
   second.click("Remove this gathering")
   expect first.count(css("dialog")) == 0 and first.count(css(".gathering")) == 6
 }
+
+test "an inserted leaf adds to the surviving count, and moves the later folios" {
+  tab = open_tab("/")
+  tab.click("f. 2")
+  tab.type("Kind to add", "Inserted")
+  tab.type("Where to add", "leaf before this")
+  tab.click("Add")
+  expect tab.texts(css(".tally")) == ["54 original − 7 lost + 3 inserted = 50 surviving"]
+  expect tab.texts(css(".written"))[..3] == ["1", "", "2"]
+  tab.click("f. 11")
+  expect tab.texts(css(".marks .what")) == ["Gísla saga breaks off, lacking about 2 leaves"]
+}
