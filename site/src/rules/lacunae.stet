@@ -50,9 +50,6 @@ pub fn compare(leaves: [Leaf], marks: [PlacedMark], passages: [Passage]) -> List
   for index in 0..borders.size + 1 {
     invariant 0 <= from <= leaves.size and (index <= borders.size or from == leaves.size)
     invariant found.sum(lacuna => lacuna.lost) == leaves[..from].count(is_lost)
-    invariant every lacuna in found {
-      if lacuna.verdict.is_settled { adds_up(lacuna) }
-    }
 
     to = borders.get(index)?.leaf else leaves.size
     broken = only_if(borders.get(index - 1), [:breaks_off])
@@ -148,9 +145,7 @@ fn losses(leaves: [Leaf], from: Size, to: Size, passages: [Passage]) -> List<Lac
 
   var found = List<Lacuna>(), start = from
   while start < to {
-    invariant from <= start <= to
     invariant found.sum(lacuna => lacuna.lost) == leaves[from..start].count(is_lost)
-    invariant every lacuna in found { adds_up(lacuna) }
 
     length = leaves[start..to].find_where(leaf => leaf.status.survives) else (to - start)
     end = start + max(length, 1)

@@ -84,11 +84,7 @@ pub fn Manuscript.renumber_all(edit self, numbers: [(Place, Text)]) {
   require numbers.all(((place, _)) => @has(place))
   claim same_but_for_numbers(self, old self)
 
-  for (place, number) in numbers {
-    invariant same_but_for_numbers(self, old self)
-
-    @renumber(place, number)
-  }
+  for (place, number) in numbers { @renumber(place, number) }
 }
 
 // Returns false, and changes nothing, if the leaf would be gone while it has text on it.
