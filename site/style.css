@@ -14,7 +14,7 @@
   --rubric: light-dark(#a82f1f, #f0917f);
   --verdigris: light-dark(#2c6e5c, #7cc7b1);
   --background: var(--sheet);
-  --secondary: light-dark(#f0e8d7, #3a3229);
+  --secondary: light-dark(#f0e8d7, #352e26);
   --gold: light-dark(#c98a00, #f0b93c);
   --azure: light-dark(#2f5f96, #8fb8e8);
   scroll-padding-block: 10rem 6rem;
