@@ -48,6 +48,7 @@ fn close(is_in_field: Bool) {
 }
 
 fn go_to(leaf: Int) {
+  if not (0 <= leaf < desk.survey.leaves.size) { return }
   desk.show_leaf(leaf)
   Window.focus("leaf-{leaf}")
 }
