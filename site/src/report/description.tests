@@ -1,0 +1,60 @@
+import ../rules/gathering { Gathering }
+import ../rules/manuscript { Manuscript }
+import ../rules/names
+import ../rules/sketch { sketch }
+import ./discrepancies
+
+// A row's original leaves are nested sheets, and its later ones are single.
+fn sew(row: Str) -> Gathering {
+  sketched = sketch(row)
+  var gathering = Gathering(max(sketched.count(leaf => leaf.status.is_original), 1))
+  for at, leaf in sketched {
+    if leaf.status.is_original { gathering.set_leaf(at, leaf) } else { gathering.insert(at, leaf) }
+  }
+
+  if gathering.leaves.size > sketched.size { gathering.remove(sketched.size) }
+  gathering
+}
+
+fn entry_for(sketches: [Str]) -> Description {
+  var book = Manuscript { gatherings: sketches.map(row => sew(row)) }
+  for title in ["Egils saga", "Gísla saga", "Njáls saga"] {
+    names.rename(edit book, :text, title[..1], title)
+  }
+
+  surveyed = Survey(book)
+  describe(surveyed, discrepancies.find(surveyed))
+}
+
+test "a break doesn't take in a loss from further on" {
+  entry = entry_for(["<E E]=3 x o o o o o", "o o o x x o o o"])
+  expect entry.part(:lacunae) == [
+    "1 leaf lost after f. 2. Egils saga breaks off at 2v, lacking text for about 3 leaves.",
+    "2 leaves lost after f. 10. No text is recorded.",
+  ]
+
+  expect entry.part(:to_examine) == [
+    "Egils saga lacks text for about 3 leaves, but only 1 leaf is lost (after f. 2).",
+    "2 leaves are lost where no text is recorded (after f. 10).",
+  ]
+}
+
+test "two texts don't share a gap across surviving leaves" {
+  entry = entry_for(["<E E]=1 x o o x (G=1 G>"])
+  expect entry.part(:lacunae) == [
+    "1 leaf lost after f. 2. Egils saga breaks off at 2v, lacking text for about 1 leaf.",
+    "1 leaf lost after f. 4. Gísla saga begins imperfectly at 5r, lacking text for about 1 leaf.",
+  ]
+
+  expect entry.part(:to_examine).is_empty()
+}
+
+test "an imperfect beginning doesn't take in a loss from further back" {
+  entry = entry_for(["o x o o x (G o G>"])
+  expect entry.part(:lacunae) == [
+    "1 leaf lost after f. 1. No text is recorded.",
+    "1 leaf lost after f. 3. Gísla saga begins imperfectly at 4r.",
+  ]
+
+  expect entry.part(:to_examine) == ["1 leaf is lost where no text is recorded (after f. 1)."]
+}
