@@ -18,9 +18,12 @@ pub table Verdict | label: Str               | is_settled: Bool {
   outside_texts   | "Outside any text"       | false
 }
 
-// A gap, a loss, or both. `leaf` is its first lost leaf, or else the leaf that has its mark.
-// `missing` is the cataloger's estimate, and `within` is the text that runs across a loss.
+// A gap, a loss, or both, which takes the lost leaves in `from..to`. `leaf` is the first of those,
+// or else the leaf that has its mark. `missing` is the cataloger's estimate, and `within` is the
+// text that runs across a loss.
 pub data Lacuna {
+  from: Size,
+  to: Size,
   leaf: Size,
   lost: Size,
   verdict: Verdict,
@@ -36,6 +39,24 @@ spec fn adds_up(lacuna: Lacuna) -> Bool {
   lacuna.lost > 0 and (lacuna.missing is none or lacuna.missing == some(lacuna.lost))
 }
 
+// Whether its marks reach each of its lost leaves without passing an original leaf that survives.
+spec fn is_within_reach(lacuna: Lacuna, leaves: [Leaf]) -> Bool {
+  every at in lacuna.from..lacuna.to {
+    (if lacuna.broken is some(broken) { is_clear(leaves, broken.leaf, at) })
+      and (if lacuna.resumed is some(resumed) { is_clear(leaves, at, resumed.leaf) })
+  }
+}
+
+spec fn is_clear(leaves: [Leaf], first: Int, last: Int) -> Bool {
+  every at, leaf in leaves {
+    if first < at < last { leaf.status != :original }
+  }
+}
+
+spec fn is_within_one_text(lacuna: Lacuna) -> Bool {
+  lacuna.resumed?.mark.event == :resumes and lacuna.broken?.mark.name == lacuna.resumed?.mark.name
+}
+
 pub fn compare(leaves: [Leaf], marks: [PlacedMark], passages: [Passage]) -> List<Lacuna> {
   // No lost leaf is overlooked, or counted twice.
   claim result.sum(lacuna => lacuna.lost) == leaves.count(is_lost)
@@ -43,6 +64,18 @@ pub fn compare(leaves: [Leaf], marks: [PlacedMark], passages: [Passage]) -> List
   // Nothing is passed as settled if no leaf is lost there, or if the estimate disagrees.
   claim every lacuna in result {
     if lacuna.verdict.is_settled { adds_up(lacuna) }
+  }
+
+  // A gap takes in no distant loss, unless one text breaks off before it and resumes after it, and
+  // then it's queried.
+  claim every lacuna in result {
+    lacuna.from <= lacuna.to <= leaves.size
+      and lacuna.lost == leaves[lacuna.from..lacuna.to].count(is_lost)
+  }
+
+  claim every lacuna in result {
+    is_within_reach(lacuna, leaves)
+      or (is_within_one_text(lacuna) and not lacuna.verdict.is_settled)
   }
 
   borders = marks.filter(placed => not is_aside(placed.mark.name, marks, leaves))
@@ -100,7 +133,16 @@ fn gap(leaves: [Leaf], from: Size, to: Size, broken: PlacedMark?, resumed: Place
 
   unexplained_at = if broken is none { to } else { from }
   leaf = stretch.find_where(is_lost).map(offset => from + offset) else unexplained_at
-  Lacuna { leaf, lost, verdict: judge_gap(lost, missing, is_at_loss), broken, resumed, missing }
+  Lacuna {
+    from,
+    to,
+    leaf,
+    lost,
+    verdict: judge_gap(lost, missing, is_at_loss),
+    broken,
+    resumed,
+    missing,
+  }
 }
 
 // Whether a leaf held some of the book's text when it was first written.
@@ -163,6 +205,8 @@ fn loss(leaves: [Leaf], from: Size, to: Size, passages: [Passage]) -> Lacuna {
   within = passages.last_where(passage => passage.from.leaf < from and to <= passage.to.leaf)?.title
   is_replaced = [from - 1, to].any(beside => leaves.get(beside)?.status == :replacement)
   Lacuna {
+    from,
+    to,
     leaf: from + (leaves[from..to].find_where(is_lost) else panic("the run has a lost leaf")),
     lost: leaves[from..to].count(is_lost),
     verdict: if is_replaced {

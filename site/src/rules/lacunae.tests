@@ -1,4 +1,4 @@
-import ./sketch { sketch }
+import ./sketch { random_rows, sketch }
 
 fn lacunae_of(leaves: [Leaf]) -> List<Lacuna> {
   marks = reading.text_marks(leaves)
@@ -68,4 +68,37 @@ test "every break and resumption is in exactly one lacuna" (leaves: List<Leaf>) 
   expect found.count(it => it.broken is not none) == marks.count(mark => mark.event == :breaks_off)
   expect found.count(it => it.resumed is not none)
     == marks.count(mark => mark.event is :resumes | :begins_midway)
+}
+
+// Walks away from a mark, as far as an original leaf or the next mark that counts.
+fn lost_in_reach(leaves: [Leaf], start: Int, step: Int) -> Int {
+  marks = reading.text_marks(leaves)
+  var at = start + step, lost = 0
+  while leaves.get(at) is some(leaf) {
+    if leaf.status == :original { break }
+    if leaf.marks.any(mark => not is_aside(mark.name, marks, leaves)) { break }
+    if leaf.status == :lost { lost += 1 }
+    at += step
+  }
+
+  lost
+}
+
+fn takes_what_it_reaches(row: Str) -> Bool {
+  leaves = sketch(row)
+  lacunae_of(leaves).all(gap => match (gap.broken, gap.resumed) {
+    (some(broken), some(resumed)) => {
+      between = leaves[min(broken.leaf + 1, resumed.leaf)..resumed.leaf]
+      is_one_text = resumed.mark.event == :resumes and resumed.mark.name == broken.mark.name
+      gap.lost == between.count(leaf => leaf.status == :lost)
+        and (is_one_text or between.all(leaf => leaf.status != :original))
+    }
+    (some(broken), none) => gap.lost == lost_in_reach(leaves, broken.leaf, 1)
+    (none, some(resumed)) => gap.lost == lost_in_reach(leaves, resumed.leaf, -1)
+    (none, none) => true
+  })
+}
+
+test "a gap takes all the lost leaves that it reaches, and no others" (seed: Int) {
+  expect random_rows(seed).filter(row => not takes_what_it_reaches(row)) == []
 }

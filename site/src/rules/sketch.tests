@@ -2,12 +2,13 @@
 //
 // Each word is a leaf, and "o", "x", "c", "i" and "r" are bare ones: original, lost, cancelled,
 // inserted and replacement. Any other word lists a leaf's marks, with commas between them, and may
-// start with "i:" for an inserted leaf. Marks that open are on the recto, and those that close on
-// the verso.
+// start with "i:" for an inserted leaf or "r:" for a replacement. Marks that open are on the recto,
+// and those that close on the verso.
 //
 //     <A  begins    (A  begins imperfectly    [A  resumes    A]  breaks off    A>  ends
 //
 // A mark can end with an estimate of the missing leaves, as in "A]=2".
+import random
 import ./gathering { Gathering }
 import ./leaf { Estimate, Event, Leaf, Mark, Status }
 import ./manuscript { Manuscript }
@@ -26,6 +27,28 @@ pub fn bind(rows: [Str]) -> Manuscript {
   Manuscript { gatherings }
 }
 
+// Short rows with many losses and only two texts, so that their marks often meet.
+pub fn random_rows(seed: Int) -> List<Text> {
+  bare = "o o x x x c i r r".words().list()
+  kinds = ["", "", "", "i:", "r:"]
+  marked = "<A (A [A [A A] A] A]=1 A]=2 A> [A,A] <B (B=1 [B B] B> <B,B>".words().list()
+  var rng = random.new(seed), rows = List<Text>()
+  for _ in 0..40 {
+    var row = ""
+    for _ in 0..rng.between(1, 10) {
+      if rng.chance(0.65) {
+        row.add("{bare[rng.below(bare.size)]} ")
+      } else {
+        row.add("{kinds[rng.below(kinds.size)]}{marked[rng.below(marked.size)]} ")
+      }
+    }
+
+    rows.push(row)
+  }
+
+  rows
+}
+
 fn sketch_leaf(word: Str) -> Leaf {
   match word {
     "o" => Leaf {}
@@ -34,9 +57,9 @@ fn sketch_leaf(word: Str) -> Leaf {
     "i" => Leaf { status: :inserted }
     "r" => Leaf { status: :replacement }
     else => {
-      status: Status = if word.starts_with("i:") { :inserted } else { :original }
-      marks = (word.strip_prefix("i:") else word).split(',').list().map(part => sketch_mark(part))
-      Leaf { status, marks }
+      (kind, rest) = word.cut(':')
+      status: Status = if rest is none { :original } else { sketch_leaf(kind).status }
+      Leaf { status, marks: (rest else word).split(',').list().map(part => sketch_mark(part)) }
     }
   }
 }
