@@ -1,8 +1,9 @@
 // Compares the gaps in the text with the leaves that are physically lost.
 //
-// The marks cut the book into stretches. A stretch that follows a break, or leads to a resumption,
-// is a gap, and is compared with all the leaves that are lost in it. In any other stretch, each
-// run of lost leaves is a loss that the text doesn't show.
+// The marks cut the book into stretches. A break opens a gap at the start of one, and a resumption
+// or an imperfect beginning closes a gap at its end. A gap reaches as far as the nearest original
+// leaf that survives, and is compared with the leaves that are lost in it. Any other run of lost
+// leaves is a loss that the text doesn't show.
 import ./leaf { Event, Leaf }
 import ./reading { Passage, PlacedMark }
 
@@ -34,9 +35,18 @@ pub data Lacuna {
 }
 
 fn is_lost(leaf: Leaf) -> Bool { leaf.status == :lost }
+fn is_intact(leaf: Leaf) -> Bool { leaf.status == :original }
 
 spec fn adds_up(lacuna: Lacuna) -> Bool {
   lacuna.lost > 0 and (lacuna.missing is none or lacuna.missing == some(lacuna.lost))
+}
+
+// Only a text's break and its own resumption can enclose a distant loss, and then they're queried.
+spec fn takes_no_distant_loss(lacuna: Lacuna, leaves: [Leaf]) -> Bool {
+  lacuna.from <= lacuna.to <= leaves.size
+    and lacuna.lost == leaves[lacuna.from..lacuna.to].count(is_lost)
+    and (is_within_reach(lacuna, leaves)
+      or (is_within_one_text(lacuna) and not lacuna.verdict.is_settled))
 }
 
 // Whether its marks reach each of its lost leaves without passing an original leaf that survives.
@@ -58,6 +68,8 @@ spec fn is_within_one_text(lacuna: Lacuna) -> Bool {
 }
 
 pub fn compare(leaves: [Leaf], marks: [PlacedMark], passages: [Passage]) -> List<Lacuna> {
+  require marks.all(placed => leaves[placed.leaf].status.survives)
+
   // No lost leaf is overlooked, or counted twice.
   claim result.sum(lacuna => lacuna.lost) == leaves.count(is_lost)
 
@@ -66,36 +78,58 @@ pub fn compare(leaves: [Leaf], marks: [PlacedMark], passages: [Passage]) -> List
     if lacuna.verdict.is_settled { adds_up(lacuna) }
   }
 
-  // A gap takes in no distant loss, unless one text breaks off before it and resumes after it, and
-  // then it's queried.
-  claim every lacuna in result {
-    lacuna.from <= lacuna.to <= leaves.size
-      and lacuna.lost == leaves[lacuna.from..lacuna.to].count(is_lost)
-  }
-
-  claim every lacuna in result {
-    is_within_reach(lacuna, leaves)
-      or (is_within_one_text(lacuna) and not lacuna.verdict.is_settled)
-  }
+  claim every lacuna in result { takes_no_distant_loss(lacuna, leaves) }
 
   borders = marks.filter(placed => not is_aside(placed.mark.name, marks, leaves))
   var found = List<Lacuna>(), from = 0
   for index in 0..borders.size + 1 {
     invariant 0 <= from <= leaves.size and (index <= borders.size or from == leaves.size)
     invariant found.sum(lacuna => lacuna.lost) == leaves[..from].count(is_lost)
+    invariant if 0 < index <= borders.size { from == borders[index - 1].leaf }
 
     to = borders.get(index)?.leaf else leaves.size
     broken = only_if(borders.get(index - 1), [:breaks_off])
     resumed = only_if(borders.get(index), [:resumes, :begins_midway])
-    if broken is none and resumed is none {
-      found.append(losses(leaves, from, to, passages))
-    } else {
-      found.push(gap(leaves, from, to, broken, resumed))
-    }
-
+    after_mark = if index == 0 or from == to { from } else { from + 1 }
+    found.append(compare_stretch(leaves, after_mark, to, broken, resumed, passages))
     from = to
   }
 
+  found
+}
+
+// `from..to` has the leaves between two marks.
+fn compare_stretch(
+  leaves: [Leaf],
+  from: Size,
+  to: Size,
+  broken: PlacedMark?,
+  resumed: PlacedMark?,
+  passages: [Passage],
+) -> List<Lacuna> {
+  require from <= to <= leaves.size
+  proved require if broken is some(first) { from <= first.leaf + 1 }
+  proved require if resumed is some(last) { to == last.leaf }
+  claim result.sum(lacuna => lacuna.lost) == leaves[from..to].count(is_lost)
+  claim every lacuna in result {
+    takes_no_distant_loss(lacuna, leaves) and if lacuna.verdict.is_settled { adds_up(lacuna) }
+  }
+
+  stretch = leaves[from..to]
+  if broken is some(first) and resumed is some(last) {
+    is_one_text = last.mark.event == :resumes and last.mark.name == first.mark.name
+    if is_one_text or not stretch.any(is_intact) { return [gap(leaves, from, to, broken, resumed)] }
+  }
+
+  first_intact = stretch.find_where(is_intact).map(offset => from + offset) else to
+  past_intact = stretch.find_last_where(is_intact).map(offset => from + offset + 1) else from
+  start = if broken is none { from } else { first_intact }
+  end = if resumed is none { to } else { past_intact }
+
+  var found = List<Lacuna>()
+  if broken is not none { found.push(gap(leaves, from, start, broken, none)) }
+  found.append(losses(leaves, start, end, passages))
+  if resumed is not none { found.push(gap(leaves, end, to, none, resumed)) }
   found
 }
 
@@ -127,11 +161,13 @@ fn gap(leaves: [Leaf], from: Size, to: Size, broken: PlacedMark?, resumed: Place
     some(estimates.sum(leaf_count => Int(leaf_count)))
   }
 
-  is_at_loss = (broken.map(it => breaks_at_loss(it, leaves)) else true)
-    and (resumed.map(it => resumes_at_loss(it, leaves)) else true)
-    and not has_leaf_astray(broken, resumed, leaves)
+  // Losing leaves breaks a text at the foot of a verso, and it picks up at the top of a recto, with
+  // no original leaf left between.
+  is_at_loss = (broken.map(it => it.mark.side == :verso) else true)
+    and (resumed.map(it => it.mark.side == :recto and (it.mark.line else 1) == 1) else true)
+    and not stretch.any(is_intact)
 
-  unexplained_at = if broken is none { to } else { from }
+  unexplained_at = broken?.leaf else to
   leaf = stretch.find_where(is_lost).map(offset => from + offset) else unexplained_at
   Lacuna {
     from,
@@ -143,29 +179,6 @@ fn gap(leaves: [Leaf], from: Size, to: Size, broken: PlacedMark?, resumed: Place
     resumed,
     missing,
   }
-}
-
-// Whether a leaf held some of the book's text when it was first written.
-fn was_written(leaf: Leaf) -> Bool { leaf.status is :original | :lost }
-
-// Losing leaves can only break a text at the end of a verso.
-fn breaks_at_loss(broken: PlacedMark, leaves: [Leaf]) -> Bool {
-  next = leaves[broken.leaf + 1..].first_where(was_written) else return false
-  broken.mark.side == :verso and is_lost(next)
-}
-
-// After lost leaves, the text picks up on the first line of a recto.
-fn resumes_at_loss(resumed: PlacedMark, leaves: [Leaf]) -> Bool {
-  previous = leaves[..resumed.leaf].last_where(was_written) else return false
-  resumed.mark.side == :recto and (resumed.mark.line else 1) == 1 and is_lost(previous)
-}
-
-// Between one text's break and its resumption, there's no room for an original leaf that survives.
-fn has_leaf_astray(broken: PlacedMark?, resumed: PlacedMark?, leaves: [Leaf]) -> Bool {
-  (some(first), some(last)) = (broken, resumed) else return false
-  first.mark.name == last.mark.name
-    and first.leaf < last.leaf
-    and leaves[first.leaf + 1..last.leaf].any(leaf => leaf.status == :original)
 }
 
 fn judge_gap(lost: Size, missing: Int?, is_at_loss: Bool) -> Verdict {
@@ -183,7 +196,7 @@ fn judge_gap(lost: Size, missing: Int?, is_at_loss: Bool) -> Verdict {
 fn losses(leaves: [Leaf], from: Size, to: Size, passages: [Passage]) -> List<Lacuna> {
   require from <= to <= leaves.size
   claim result.sum(lacuna => lacuna.lost) == leaves[from..to].count(is_lost)
-  claim every lacuna in result { adds_up(lacuna) }
+  claim every lacuna in result { adds_up(lacuna) and takes_no_distant_loss(lacuna, leaves) }
 
   var found = List<Lacuna>(), start = from
   while start < to {

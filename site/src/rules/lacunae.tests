@@ -47,11 +47,23 @@ test "a text on a slip doesn't split the gap that it's bound into" {
   expect judged("<A A]=1 i:<B,B> x [A A>") == ["agrees 1 at 3"]
 }
 
+test "an original leaf parts a break from any mark but its own text's resumption" {
+  for next in ["(B B>", "[B B>", "(A A>"] {
+    expect judged("<A A] x o x {next}") == ["unestimated 1 at 2", "unestimated 1 at 4"]
+    expect judged("<A A] x i x {next}") == ["unestimated 2 at 2"]
+    expect judged("<A A] o x o {next}")
+      == ["no_loss 0 at 1", "outside_texts 1 at 3", "no_loss 0 at 5"]
+  }
+}
+
+test "a gap stops at the next mark" {
+  expect judged("<A A] r:<B x B>") == ["no_loss 0 at 1", "supplied 1 at 3"]
+}
+
 test "a gap has to start and stop at the edges of the loss" {
   expect judged("<A A] o x [A A>") == ["away_from_loss 1 at 3"]
   expect judged("<A A] x o [A A>") == ["away_from_loss 1 at 2"]
   expect judged("<A A] x o x [A A>") == ["away_from_loss 2 at 2"]
-  expect judged("<A A] x o x (B B>") == ["unestimated 2 at 2"]
 
   // The break is on a recto, the resumption is on a verso, and the resumption is down the page.
   for (at, side, line) in [(1, leaf.Side.recto, 1), (3, :verso, 1), (3, :recto, 2)] {
