@@ -58,3 +58,23 @@ test "an imperfect beginning doesn't take in a loss from further back" {
 
   expect entry.part(:to_examine) == ["1 leaf is lost where no text is recorded (after f. 1)."]
 }
+
+test "a gap's lost leaves are each given after their own folio" {
+  entry = entry_for(["<E o E]=2 x i x [E o E>"])
+  expect entry.part(:lacunae) == [
+    "1 leaf lost after f. 3, 1 leaf lost after f. 4. Egils saga breaks off at 3v and resumes at 5r, lacking text for about 2 leaves.",
+  ]
+
+  expect entry.part(:to_examine).is_empty()
+}
+
+test "a query about such a gap gives each place too" {
+  entry = entry_for(["x x i x (E=1 o E>"])
+  expect entry.part(:lacunae) == [
+    "2 leaves lost at the front of the book, 1 leaf lost after f. 1. Egils saga begins imperfectly at 2r, lacking text for about 1 leaf.",
+  ]
+
+  expect entry.part(:to_examine) == [
+    "Egils saga lacks text for about 1 leaf, but 3 leaves are lost (at the front of the book and after f. 1).",
+  ]
+}
