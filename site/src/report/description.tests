@@ -1,7 +1,7 @@
 import ../rules/gathering { Gathering }
 import ../rules/manuscript { Manuscript }
 import ../rules/names
-import ../rules/sketch { sketch }
+import ../rules/sketch { random_rows, sketch }
 import ./discrepancies
 
 // A row's original leaves are nested sheets, and its later ones are single.
@@ -77,4 +77,30 @@ test "a query about such a gap gives each place too" {
   expect entry.part(:to_examine) == [
     "Egils saga lacks text for about 1 leaf, but 3 leaves are lost (at the front of the book and after f. 1).",
   ]
+}
+
+// Counts the lost leaves that follow each folio, without looking at any text.
+fn true_losses(row: Str) -> List<Text> {
+  var counts = Map<Int, Int>(), folio = 0
+  for leaf in sketch(row) {
+    if leaf.status.survives { folio += 1 }
+    if leaf.status == :lost { counts.get_or_insert(folio, 0) += 1 }
+  }
+
+  counts.map((after, count) => {
+    place = if after == 0 { "at the front of the book" } else { "after f. {after}" }
+    "{count.with_noun("leaf", "leaves")} lost {place}"
+  })
+}
+
+fn stated_losses(row: Str) -> List<Text> {
+  entry_for([row]).part(:lacunae).flat_map(paragraph => {
+    clauses = paragraph.replace("f. ", "f ").replace(". ", ", ").split_text(", ").list()
+    losses = clauses.filter(clause => clause.contains(" lost "))
+    losses.map(clause => clause.replace("after f ", "after f. "))
+  })
+}
+
+test "Lacunae reports every lost leaf once, and just where it's lost" (seed: Int) {
+  expect random_rows(seed).filter(row => stated_losses(row) != true_losses(row)) == []
 }
