@@ -137,7 +137,9 @@ fn lacunae(survey: Survey) -> List<Text> {
     loss = if lacuna.lost == 0 {
       "No leaf is known to be lost"
     } else {
-      "{leaves(lacuna.lost)} lost {survey.cite_loss(lacuna.leaf)}"
+      survey.runs_of(lacuna)
+        .map(run => "{leaves(run.lost)} lost {survey.cite_loss(run.from)}")
+        .join(", ")
     }
 
     replaced = if lacuna.verdict == :supplied { ", and replaced" } else { "" }

@@ -27,7 +27,8 @@ fn tell(placed: PlacedMark, survey: Survey) -> Text {
 }
 
 pub fn locate(lacuna: Lacuna, survey: Survey) -> Text {
-  if lacuna.lost > 0 { survey.cite_loss(lacuna.leaf) } else { "at {survey.cite_leaf(lacuna.leaf)}" }
+  if lacuna.lost == 0 { return "at {survey.cite_leaf(lacuna.leaf)}" }
+  survey.runs_of(lacuna).map(run => survey.cite_loss(run.from)).join(" and ")
 }
 
 fn from_lacuna(lacuna: Lacuna, survey: Survey) -> Discrepancy? {

@@ -128,7 +128,7 @@ fn compare_stretch(
 
   var found = List<Lacuna>()
   if broken is not none { found.push(gap(leaves, from, start, broken, none)) }
-  found.append(losses(leaves, start, end, passages))
+  found.append(runs(leaves, start, end).map(run => loss(leaves, run, passages)))
   if resumed is not none { found.push(gap(leaves, end, to, none, resumed)) }
   found
 }
@@ -192,36 +192,46 @@ fn judge_gap(lost: Size, missing: Int?, is_at_loss: Bool) -> Verdict {
   if lost < estimate { :too_few_lost } else if lost > estimate { :too_many_lost } else { :agrees }
 }
 
-// The runs of lost leaves in a stretch that has no gap.
-fn losses(leaves: [Leaf], from: Size, to: Size, passages: [Passage]) -> List<Lacuna> {
-  require from <= to <= leaves.size
-  claim result.sum(lacuna => lacuna.lost) == leaves[from..to].count(is_lost)
-  claim every lacuna in result { adds_up(lacuna) and takes_no_distant_loss(lacuna, leaves) }
+// The leaves in `from..to` are all gone, so they follow the same folio, and `lost` of them are
+// lost.
+pub data Run { from: Size, to: Size, lost: Size }
 
-  var found = List<Lacuna>(), start = from
+// The places where leaves are lost in `from..to`.
+pub fn runs(leaves: [Leaf], from: Size, to: Size) -> List<Run> {
+  require from <= to <= leaves.size
+  claim result.sum(run => run.lost) == leaves[from..to].count(is_lost)
+  claim every run in result {
+    from <= run.from < run.to <= to
+      and 0 < run.lost == leaves[run.from..run.to].count(is_lost)
+      and leaves[run.from..run.to].all(leaf => not leaf.status.survives)
+  }
+
+  var found = List<Run>(), start = from
   while start < to {
-    invariant found.sum(lacuna => lacuna.lost) == leaves[from..start].count(is_lost)
+    invariant found.sum(run => run.lost) == leaves[from..start].count(is_lost)
 
     length = leaves[start..to].find_where(leaf => leaf.status.survives) else (to - start)
     end = start + max(length, 1)
-    if leaves[start..end].any(is_lost) { found.push(loss(leaves, start, end, passages)) }
+    lost = leaves[start..end].count(is_lost)
+    if lost > 0 { found.push(Run { from: start, to: end, lost }) }
     start = end
   }
 
   found
 }
 
-fn loss(leaves: [Leaf], from: Size, to: Size, passages: [Passage]) -> Lacuna {
-  require from <= to <= leaves.size
-  claim result.lost == leaves[from..to].count(is_lost) and result.missing is none
+// A run that no gap takes.
+fn loss(leaves: [Leaf], run: Run, passages: [Passage]) -> Lacuna {
+  claim result.lost == run.lost and result.missing is none
 
+  Run { from, to, lost } = run
   within = passages.last_where(passage => passage.from.leaf < from and to <= passage.to.leaf)?.title
   is_replaced = [from - 1, to].any(beside => leaves.get(beside)?.status == :replacement)
   Lacuna {
     from,
     to,
     leaf: from + (leaves[from..to].find_where(is_lost) else panic("the run has a lost leaf")),
-    lost: leaves[from..to].count(is_lost),
+    lost,
     verdict: if is_replaced {
       :supplied
     } else if within is none {

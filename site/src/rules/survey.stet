@@ -1,6 +1,6 @@
 // Everything that can be worked out from a manuscript, gathered in one pass for the page to show.
 import ./foliation { Irregularity }
-import ./lacunae { Lacuna }
+import ./lacunae { Lacuna, Run }
 import ./leaf { Leaf }
 import ./manuscript { Manuscript, Place }
 import ./reading { Passage, PlacedMark, Point }
@@ -59,6 +59,11 @@ pub fn Survey.position_of(self, place: Place) -> Size { @start_of(place.gatherin
 pub fn Survey.mate_of(self, leaf: Size) -> Size? {
   place = @places[leaf]
   @start_of(place.gathering) + try @book.gatherings[place.gathering].mate_of(place.leaf)
+}
+
+// The places where a lacuna's leaves are lost.
+pub fn Survey.runs_of(self, lacuna: Lacuna) -> List<Run> {
+  lacunae.runs(@leaves, lacuna.from, lacuna.to)
 }
 
 // Names a leaf: "f. 12" if it survives, and otherwise by its place, as in "leaf 4 of gathering II".

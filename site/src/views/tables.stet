@@ -16,7 +16,7 @@ pub view TextsAndGaps() {
 
 view Lacunae() {
   live columns = [
-    column("location", "Where", sortable: false, width: 180),
+    column("location", "Where", sortable: false, width: 180, cell_class: "wrap"),
     column("text", "In the text", sortable: false, cell_class: "wrap"),
     column("missing", "Text missing", sortable: false, width: 110, numeric: true),
     column("lost", "Leaves lost", sortable: false, width: 110),
