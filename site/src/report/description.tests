@@ -104,3 +104,18 @@ fn stated_losses(row: Str) -> List<Text> {
 test "Lacunae reports every lost leaf once, and just where it's lost" (seed: Int) {
   expect random_rows(seed).filter(row => stated_losses(row) != true_losses(row)) == []
 }
+
+test "a gap that replacements fill is called replaced" {
+  entry = entry_for(["<N o N]=2 x x r r [N o N>"])
+  expect entry.part(:contents) == ["1. Njáls saga (1r–3v, 6r–8v): partly supplied."]
+  expect entry.part(:lacunae)
+    == ["2 leaves lost after f. 3, and replaced. Njáls saga breaks off at 3v and resumes at 6r."]
+  expect entry.part(:to_examine).is_empty()
+}
+
+test "a gap that's queried stays queried, whatever replacements it holds" {
+  entry = entry_for(["<N o N]=3 x x r r [N o N>"])
+  expect entry.part(:contents) == ["1. Njáls saga (1r–3v, 6r–8v): 1 gap."]
+  expect entry.part(:to_examine)
+    == ["Njáls saga lacks text for about 3 leaves, but only 2 leaves are lost (after f. 3)."]
+}
