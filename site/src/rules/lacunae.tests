@@ -114,3 +114,25 @@ fn takes_what_it_reaches(row: Str) -> Bool {
 test "a gap takes all the lost leaves that it reaches, and no others" (seed: Int) {
   expect random_rows(seed).filter(row => not takes_what_it_reaches(row)) == []
 }
+
+// Each gap is judged again with its unmarked replacements as slips, which make nothing good.
+fn gaps_heed_replacements(row: Str) -> Bool {
+  words = row.words().list()
+  otherwise = lacunae_of(sketch(words.map(word => if word == "r" { "i" } else { word }).join(" ")))
+  every index, gap in lacunae_of(sketch(row)) {
+    marks = [gap.broken, gap.resumed].filter_map(placed => placed)
+    inside = words[gap.from..gap.to].filter(word => word != "c").join(" ")
+    is_filled = (" {inside} ".contains(" r x ") or " {inside} ".contains(" x r "))
+      and not marks.any(placed => words[placed.leaf].starts_with("r:"))
+    plain = otherwise[index].verdict
+    marks.is_empty()
+      or (plain != :supplied
+        and gap.verdict == if is_filled and plain.is_settled { :supplied } else { plain })
+  }
+}
+
+test "a gap is replaced just when it would pass, and a whole supply is beside its loss" (
+  seed: Int,
+) {
+  expect random_rows(seed).filter(row => not gaps_heed_replacements(row)) == []
+}
