@@ -142,9 +142,10 @@ fn lacunae(survey: Survey) -> List<Text> {
         .join(", ")
     }
 
-    replaced = if lacuna.verdict == :supplied { ", and replaced" } else { "" }
+    text = text_checks.tell_text(lacuna, survey)
+    if lacuna.verdict == :supplied { return "{loss}, and replaced. {text}." }
     estimate = lacuna.missing.map(count => ", lacking text for about {leaves(count)}") else ""
-    "{loss}{replaced}. {text_checks.tell_text(lacuna, survey)}{estimate}."
+    "{loss}. {text}{estimate}."
   })
 }
 

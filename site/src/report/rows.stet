@@ -1,8 +1,9 @@
 // The rows of the page's tables. Each has `leaf`, the position in the book of the leaf that it
 // leads to.
 import fields
-import ../rules/lacunae { Verdict }
-import ../rules/reading { Passage }
+import ../rules/lacunae { Lacuna, Verdict }
+import ../rules/leaf { Mark }
+import ../rules/reading { Passage, PlacedMark, Point }
 import ../rules/survey { Survey }
 import ./discrepancy
 import ./text_checks
@@ -43,7 +44,7 @@ pub fn lacunae(survey: Survey) -> List<LacunaRow> {
       leaf: lacuna.leaf,
       location: text_checks.locate(lacuna, survey),
       text: text_checks.tell_text(lacuna, survey),
-      missing: if lacuna.within is not none {
+      missing: if lacuna.verdict is :runs_on | :supplied and not lacuna.titles().is_empty() {
         "none"
       } else {
         lacuna.missing.map(count => discrepancy.leaves(count)) else "unknown"
@@ -69,25 +70,30 @@ pub fn texts(survey: Survey) -> List<TextRow> {
 // Says how much of a text is there, as in "Begins imperfectly, 2 gaps".
 fn state_of(title: Str, survey: Survey) -> Text {
   passages = survey.passages.filter(passage => passage.title == title)
-  var parts = List<Text>()
-  if passages[0].opening?.event.borders_gap else false { parts.push("begins imperfectly") }
+  own = survey.lacunae.filter(lacuna => lacuna.titles().has(title))
+  lacks_before = passages.map(passage => lacks_text_at(passage.from, passage.opening, own))
+  lacks_after = passages.map(passage => lacks_text_at(passage.to, passage.closing, own))
   gaps = List
-    .filled_by(passages.size - 1, at => has_gap_between(passages[at], passages[at + 1]))
+    .filled_by(passages.size - 1, at => lacks_after[at] or lacks_before[at + 1])
     .count(is_gap => is_gap)
+
+  var parts = List<Text>()
+  if lacks_before[0] { parts.push("begins imperfectly") }
   if gaps > 0 { parts.push(gaps.with_noun("gap", "gaps")) }
-  if passages.last()?.closing?.event == :breaks_off { parts.push("ends imperfectly") }
+  if lacks_after[passages.size - 1] { parts.push("ends imperfectly") }
   if passages.any(it => it.opening is none or it.closing is none) { parts.push("not fully marked") }
-  for lacuna in survey.lacunae.filter(it => it.within == title) {
-    parts.push_unique(
-      if lacuna.verdict == :supplied { "partly supplied" } else { "runs across a loss" }
-    )
+  for lacuna in own {
+    if lacuna.verdict == :supplied { parts.push_unique("partly supplied") }
+    if lacuna.verdict == :runs_on { parts.push_unique("runs across a loss") }
   }
 
   if parts.is_empty() { "complete" } else { parts.join(", ") }
 }
 
-fn has_gap_between(first: Passage, next: Passage) -> Bool {
-  first.closing?.event == :breaks_off or (next.opening?.event.borders_gap else false)
+// Whether a passage's mark borders a gap that hasn't been replaced.
+fn lacks_text_at(point: Point, mark: Mark?, found: [Lacuna]) -> Bool {
+  placed = PlacedMark { leaf: point.leaf, mark: mark else return false }
+  found.any(it => it.verdict != :supplied and (it.broken == placed or it.resumed == placed))
 }
 
 pub fn scribes(survey: Survey) -> List<ScribeRow> {

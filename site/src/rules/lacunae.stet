@@ -34,8 +34,14 @@ pub data Lacuna {
   within: Text? = none,
 }
 
+// The texts that it concerns.
+pub fn Lacuna.titles(self) -> List<Text> {
+  [@broken?.mark.name, @resumed?.mark.name, @within].filter_map(title => title)
+}
+
 fn is_lost(leaf: Leaf) -> Bool { leaf.status == :lost }
 fn is_intact(leaf: Leaf) -> Bool { leaf.status == :original }
+fn is_replacement(leaf: Leaf) -> Bool { leaf.status == :replacement }
 
 spec fn adds_up(lacuna: Lacuna) -> Bool {
   lacuna.lost > 0 and (lacuna.missing is none or lacuna.missing == some(lacuna.lost))
@@ -128,7 +134,7 @@ fn compare_stretch(
 
   var found = List<Lacuna>()
   if broken is not none { found.push(gap(leaves, from, start, broken, none)) }
-  found.append(runs(leaves, start, end).map(run => loss(leaves, run, passages)))
+  found.append(losses(leaves, start, end, passages))
   if resumed is not none { found.push(gap(leaves, end, to, none, resumed)) }
   found
 }
@@ -167,18 +173,16 @@ fn gap(leaves: [Leaf], from: Size, to: Size, broken: PlacedMark?, resumed: Place
     and (resumed.map(it => it.mark.side == :recto and (it.mark.line else 1) == 1) else true)
     and not stretch.any(is_intact)
 
+  // If the gap's own mark is on a replacement, the supply is itself defective.
+  is_replaced = [broken, resumed].all(
+    placed => placed.map(it => not is_replacement(leaves[it.leaf])) else true
+  ) and runs(stretch, 0, stretch.size).any(run => not run.replacements(stretch).is_empty())
+
+  judged = judge_gap(lost, missing, is_at_loss)
+  verdict: Verdict = if judged.is_settled and is_replaced { :supplied } else { judged }
   unexplained_at = broken?.leaf else to
   leaf = stretch.find_where(is_lost).map(offset => from + offset) else unexplained_at
-  Lacuna {
-    from,
-    to,
-    leaf,
-    lost,
-    verdict: judge_gap(lost, missing, is_at_loss),
-    broken,
-    resumed,
-    missing,
-  }
+  Lacuna { from, to, leaf, lost, verdict, broken, resumed, missing }
 }
 
 fn judge_gap(lost: Size, missing: Int?, is_at_loss: Bool) -> Verdict {
@@ -195,6 +199,11 @@ fn judge_gap(lost: Size, missing: Int?, is_at_loss: Bool) -> Verdict {
 // The leaves in `from..to` are all gone, so they follow the same folio, and `lost` of them are
 // lost.
 pub data Run { from: Size, to: Size, lost: Size }
+
+// The positions of the replacements that stand just before and after it.
+fn Run.replacements(self, leaves: [Leaf]) -> List<Int> {
+  [@from - 1, @to].filter(beside => leaves.get(beside)?.status == :replacement)
+}
 
 // The places where leaves are lost in `from..to`.
 pub fn runs(leaves: [Leaf], from: Size, to: Size) -> List<Run> {
@@ -220,13 +229,21 @@ pub fn runs(leaves: [Leaf], from: Size, to: Size) -> List<Run> {
   found
 }
 
-// A run that no gap takes.
+// The runs of lost leaves in a stretch that no gap takes.
+fn losses(leaves: [Leaf], from: Size, to: Size, passages: [Passage]) -> List<Lacuna> {
+  require from <= to <= leaves.size
+  claim result.sum(lacuna => lacuna.lost) == leaves[from..to].count(is_lost)
+  claim every lacuna in result { adds_up(lacuna) and takes_no_distant_loss(lacuna, leaves) }
+
+  runs(leaves, from, to).map(run => loss(leaves, run, passages))
+}
+
 fn loss(leaves: [Leaf], run: Run, passages: [Passage]) -> Lacuna {
   claim result.lost == run.lost and result.missing is none
 
   Run { from, to, lost } = run
   within = passages.last_where(passage => passage.from.leaf < from and to <= passage.to.leaf)?.title
-  is_replaced = [from - 1, to].any(beside => leaves.get(beside)?.status == :replacement)
+  is_replaced = not run.replacements(leaves).is_empty()
   Lacuna {
     from,
     to,

@@ -43,6 +43,17 @@ test "a replacement makes a loss good, but any other insertion doesn't" {
   expect judged("<A x i A>") == ["runs_on 1 at 1"]
 }
 
+test "a replacement makes a gap good only from inside it, and beside its lost leaves" {
+  expect judged("<A A]=2 r x x [A A>") == ["supplied 2 at 3"]
+  expect judged("<A A] x c r [A A>") == ["supplied 1 at 2"]
+  expect judged("<A A] x i r [A A>") == ["unestimated 1 at 2"]
+  expect judged("<A A] x r:<B B>") == ["unestimated 1 at 2"]
+  expect judged("<B r:B> x (A A>") == ["unestimated 1 at 2"]
+  expect judged("<A A] x r r:[A A>") == ["unestimated 1 at 2"]
+  expect judged("<A r:A] r x [A A>") == ["unestimated 1 at 3"]
+  expect judged("<A A] x r o [A A>") == ["away_from_loss 1 at 2"]
+}
+
 test "a text on a slip doesn't split the gap that it's bound into" {
   expect judged("<A A]=1 i:<B,B> x [A A>") == ["agrees 1 at 3"]
 }
