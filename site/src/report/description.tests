@@ -119,3 +119,22 @@ test "a gap that's queried stays queried, whatever replacements it holds" {
   expect entry.part(:to_examine)
     == ["Njáls saga lacks text for about 3 leaves, but only 2 leaves are lost (after f. 3)."]
 }
+
+test "a gap stays a gap if the text resumes on its replacement" {
+  entry = entry_for(["<N o N]=2 x x r:[N r o o N>"])
+  expect entry.part(:contents) == ["1. Njáls saga (1r–3v, 4r–8v): 1 gap, partly supplied."]
+  expect entry.part(:lacunae) == [
+    "2 leaves lost after f. 3. Njáls saga breaks off at 3v and resumes at 4r, lacking text for about 2 leaves.",
+  ]
+}
+
+test "a text that begins on replacements is supplied, and is named at their loss" {
+  partly = entry_for(["x x x x", "r:<N r r r", "o o o N>"])
+  wholly = entry_for(["x x x x", "r:<N r r r:N>", "o o o o"])
+  expect partly.part(:contents) == ["1. Njáls saga (1r–8v): partly supplied."]
+  expect wholly.part(:contents) == ["1. Njáls saga (1r–4v): wholly supplied."]
+  for entry in [partly, wholly] {
+    expect entry.part(:lacunae)
+      == ["4 leaves lost at the front of the book, and replaced. Njáls saga has no break."]
+  }
+}
