@@ -1,4 +1,4 @@
-import ../rules/sketch { bind }
+import ../rules/sketch { bind, random_rows }
 
 fn state(row: Str) -> Text { texts(Survey(bind([row])))[0].state }
 
@@ -26,4 +26,42 @@ test "a text that breaks off around another keeps its gap until both sides are s
   expect state("<A A] x r <B,B> x [A A>") == "1 gap, partly supplied"
   expect state("<A A] x <B,B> x r [A A>") == "1 gap, partly supplied"
   expect state("<A A] x r <B,B> x r [A A>") == "partly supplied"
+}
+
+// The leaves that a text is surely on: those with its marks, and those between a start and a stop.
+fn known_leaves(title: Str, survey: Survey) -> List<Size> {
+  var known = List<Size>(), opened: Size? = none
+  for placed in survey.marks.filter(it => it.mark.name == title) {
+    from = if placed.mark.event.closes { opened else placed.leaf } else { placed.leaf }
+    for at in from..=placed.leaf { known.push(at) }
+    opened = if placed.mark.event.opens { placed.leaf } else { none }
+  }
+
+  known
+}
+
+fn supplies_are_told(row: Str) -> Bool {
+  survey = Survey(bind([row]))
+  texts(survey).all(text => {
+    known = known_leaves(text.title, survey)
+    statuses = known.map(at => survey.leaves[at].status)
+    is_partly = text.state.contains("partly supplied")
+    is_wholly = text.state.contains("wholly supplied")
+    is_all_new = statuses.all(status => status is not :original | :inserted)
+    beside = survey.lacunae.filter(it => {
+      known.any(
+        at => survey.leaves[at].status == :replacement and (at + 1 == it.from or at == it.to)
+      )
+    })
+
+    (is_partly != is_wholly or not statuses.has(:replacement))
+      and not (is_wholly and statuses.has(:original))
+      and (is_wholly or not is_all_new or text.state.contains("not fully marked"))
+      and (row.contains("r") or not (is_partly or is_wholly))
+      and beside.all(it => not it.titles().is_empty())
+  })
+}
+
+test "a text on a replacement is always called supplied, and its loss names a text" (seed: Int) {
+  expect random_rows(seed).filter(row => not supplies_are_told(row)) == []
 }
