@@ -77,16 +77,22 @@ fn state_of(title: Str, survey: Survey) -> Text {
     .filled_by(passages.size - 1, at => lacks_after[at] or lacks_before[at + 1])
     .count(is_gap => is_gap)
 
+  are_replacements = passages
+    .flat_map(passage => reading.leaves_of(passage, survey.passages, survey.leaves))
+    .map(at => survey.leaves[at].status == :replacement)
+  supplied = if are_replacements.has(false) { "partly supplied" } else { "wholly supplied" }
+
   var parts = List<Text>()
   if lacks_before[0] { parts.push("begins imperfectly") }
   if gaps > 0 { parts.push(gaps.with_noun("gap", "gaps")) }
   if lacks_after[passages.size - 1] { parts.push("ends imperfectly") }
   if passages.any(it => it.opening is none or it.closing is none) { parts.push("not fully marked") }
   for lacuna in own {
-    if lacuna.verdict == :supplied { parts.push_unique("partly supplied") }
+    if lacuna.verdict == :supplied { parts.push_unique(supplied) }
     if lacuna.verdict == :runs_on { parts.push_unique("runs across a loss") }
   }
 
+  if are_replacements.has(true) { parts.push_unique(supplied) }
   if parts.is_empty() { "complete" } else { parts.join(", ") }
 }
 

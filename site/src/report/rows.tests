@@ -28,6 +28,30 @@ test "a text that breaks off around another keeps its gap until both sides are s
   expect state("<A A] x r <B,B> x r [A A>") == "partly supplied"
 }
 
+test "a text is wholly supplied if every leaf of its own is a replacement" {
+  expect state("r:<A x c r:A>") == "wholly supplied"
+  expect state("r:<A,A] x r:[A,A>") == "1 gap, wholly supplied"
+  expect state("r:<A,A] x [A,A>") == "1 gap, partly supplied"
+  expect state("r:<A i r:A>") == "partly supplied"
+  expect states("r:<A i:<B i i:B> r:A>") == ["wholly supplied", "complete"]
+}
+
+test "a text that isn't closed isn't on the leaf where the next one starts" {
+  expect states("<A o r:<B r:B>") == ["not fully marked", "wholly supplied"]
+  expect states("r:<A r <B B>") == ["not fully marked, wholly supplied", "complete"]
+}
+
+fn told(row: Str) -> List<Text> {
+  lacunae(Survey(bind([row]))).map(it => "{it.text}: {it.missing}")
+}
+
+test "a replaced loss names the text across it, or else the first on its replacement" {
+  expect told("r:<A,A>,<B x B>") == ["B has no break: none"]
+  expect told("<A r:A>,<B,B> x r:<C,C>") == ["A has no break: none"]
+  expect told("<A,A> r x r:<B,B>") == ["B has no break: none"]
+  expect told("<A,A> x r <B,B>") == ["No text is recorded: unknown"]
+}
+
 // The leaves that a text is surely on: those with its marks, and those between a start and a stop.
 fn known_leaves(title: Str, survey: Survey) -> List<Size> {
   var known = List<Size>(), opened: Size? = none

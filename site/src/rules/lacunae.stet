@@ -21,7 +21,7 @@ pub table Verdict | label: Str               | is_settled: Bool {
 
 // A gap, a loss, or both, which takes the lost leaves in `from..to`. `leaf` is the first of those,
 // or else the leaf that has its mark. `missing` is the cataloger's estimate, and `within` is the
-// text that runs across a loss.
+// text that runs across a loss, or else the first that's on its replacement.
 pub data Lacuna {
   from: Size,
   to: Size,
@@ -170,7 +170,7 @@ fn gap(leaves: [Leaf], from: Size, to: Size, broken: PlacedMark?, resumed: Place
   // Losing leaves breaks a text at the foot of a verso, and it picks up at the top of a recto, with
   // no original leaf left between.
   is_at_loss = (broken.map(it => it.mark.side == :verso) else true)
-    and (resumed.map(it => it.mark.side == :recto and (it.mark.line else 1) == 1) else true)
+    and (resumed.map(it => it.point().starts_leaf()) else true)
     and not stretch.any(is_intact)
 
   // If the gap's own mark is on a replacement, the supply is itself defective.
@@ -242,14 +242,16 @@ fn loss(leaves: [Leaf], run: Run, passages: [Passage]) -> Lacuna {
   claim result.lost == run.lost and result.missing is none
 
   Run { from, to, lost } = run
-  within = passages.last_where(passage => passage.from.leaf < from and to <= passage.to.leaf)?.title
-  is_replaced = not run.replacements(leaves).is_empty()
+  replacements = run.replacements(leaves)
+  across = passages.last_where(passage => passage.from.leaf < from and to <= passage.to.leaf)?.title
+  supplied = passages.first_where(passage => replacements.any(at => passage.covers(at)))?.title
+  within = if across is none { supplied } else { across }
   Lacuna {
     from,
     to,
     leaf: from + (leaves[from..to].find_where(is_lost) else panic("the run has a lost leaf")),
     lost,
-    verdict: if is_replaced {
+    verdict: if not replacements.is_empty() {
       :supplied
     } else if within is none {
       :outside_texts

@@ -7,6 +7,9 @@ pub data Point { leaf: Size, side: Side, line: Line? = none }
 // Counts sides from the front of the book.
 pub fn Point.page(self) -> Int { 2 * @leaf + Int(@side) }
 
+// A recto's mark that has no line is taken to be on its first.
+pub fn Point.starts_leaf(self) -> Bool { @side == :recto and (@line else 1) == 1 }
+
 pub data PlacedMark { leaf: Size, mark: Mark }
 
 pub fn PlacedMark.point(self) -> Point { Point { leaf: @leaf, side: @mark.side, line: @mark.line } }
@@ -14,6 +17,12 @@ pub fn PlacedMark.point(self) -> Point { Point { leaf: @leaf, side: @mark.side, 
 // An unbroken stretch of one text. It has no `opening` or `closing` if that hasn't been marked yet.
 // One that's never closed is taken to run until another opens, or else to the end of the book.
 pub data Passage { title: Text, from: Point, to: Point, opening: Mark?, closing: Mark? }
+
+// One that's never closed stops short of a leaf that the next one starts.
+pub fn Passage.covers(self, leaf: Int) -> Bool {
+  stops_short = @closing is none and @to.starts_leaf()
+  leaf == @from.leaf or @from.leaf < leaf < @to.leaf or (leaf == @to.leaf and not stops_short)
+}
 
 // The marks where texts start and stop, in the order that a reader meets them.
 pub fn text_marks(leaves: [Leaf]) -> List<PlacedMark> {
@@ -85,6 +94,18 @@ fn passage_from(start: PlacedMark, later: [PlacedMark], leaves: [Leaf]) -> Passa
 pub fn last_page(leaves: [Leaf]) -> Point {
   leaf = leaves.find_last_where(leaf => leaf.status.survives) else panic("no leaf survives")
   Point { leaf, side: :verso }
+}
+
+// The surviving leaves that a passage is on. A slip that has its own text isn't one of them.
+pub fn leaves_of(passage: Passage, all: [Passage], leaves: [Leaf]) -> List<Size> {
+  inner = all.filter(it => passage.from.leaf < it.from.leaf and it.to.leaf < passage.to.leaf)
+  var found = List<Size>()
+  for at in passage.from.leaf..=passage.to.leaf {
+    is_aside = leaves[at].status == :inserted and inner.any(it => it.covers(at))
+    if leaves[at].status.survives and passage.covers(at) and not is_aside { found.push(at) }
+  }
+
+  found
 }
 
 // Each text's title, in the order that they first appear.
