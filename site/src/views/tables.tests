@@ -1,4 +1,6 @@
+import json
 import test_tabs { BrowserTab, css, open_tab }
+import ../rules/sketch { bind }
 
 with test_tabs
 
@@ -24,6 +26,47 @@ test "every gap is set beside its loss" {
   expect cells(tab, table, 4) == ["1", "2", "1", "1", "0", "1"]
   expect cells(tab, table, 5)
     == ["Agrees", "Agrees", "Too few leaves lost", "Replaced", "No leaf is lost", "Text runs on"]
+}
+
+test "the tables and the TEI follow a book with scattered losses and supplies" {
+  book = bind(["x x", "r:<A r:A>", "<B B]=2 x x", "r r", "[B B]=3 x o", "o x o x i i x (C=2 C> o"])
+  tab = open_tab("/")
+  tab.add_file("book.json", "application/json", json.encode(book).bytes)
+  tab.type(css("input[type=file]"), "book.json")
+  tab.click("Texts and gaps")
+  table = "Gaps against losses"
+  expect cells(tab, table, 1) == [
+    "at the front of the book",
+    "after f. 4",
+    "after f. 8",
+    "after f. 10",
+    "after f. 11 and after f. 13",
+  ]
+  expect cells(tab, table, 2) == [
+    "A has no break",
+    "B breaks off at 4v and resumes at 7r",
+    "B breaks off at 8v",
+    "No text is recorded",
+    "C begins imperfectly at 14r",
+  ]
+  expect cells(tab, table, 3) == ["none", "none", "3 leaves", "unknown", "2 leaves"]
+  expect cells(tab, table, 4) == ["2", "2", "1", "1", "2"]
+  expect cells(tab, table, 5)
+    == ["Replaced", "Replaced", "Too few leaves lost", "Outside any text", "Agrees"]
+  expect cells(tab, "Texts", 3)
+    == ["wholly supplied", "ends imperfectly, partly supplied", "begins imperfectly"]
+  expect tab.texts(css(".query h3")) == [
+    "B lacks text for about 3 leaves, but only 1 leaf is lost",
+    "1 leaf is lost where no text is recorded",
+  ]
+
+  tab.click("Description")
+  tab.click("Download TEI")
+  lines = tab.downloads()[0].text().lines().map(line => Text(line.trim()))
+  expect lines.has("<note>wholly supplied</note>")
+  expect lines.has(
+    "<p>2 leaves lost after f. 4, and replaced. B breaks off at 4v and resumes at 7r.</p>"
+  )
 }
 
 test "each text and scribe is listed with its folios" {
