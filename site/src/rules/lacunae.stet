@@ -41,7 +41,6 @@ pub fn Lacuna.titles(self) -> List<Text> {
 
 fn is_lost(leaf: Leaf) -> Bool { leaf.status == :lost }
 fn is_intact(leaf: Leaf) -> Bool { leaf.status == :original }
-fn is_replacement(leaf: Leaf) -> Bool { leaf.status == :replacement }
 
 spec fn adds_up(lacuna: Lacuna) -> Bool {
   lacuna.lost > 0 and (lacuna.missing is none or lacuna.missing == some(lacuna.lost))
@@ -55,7 +54,7 @@ spec fn takes_no_distant_loss(lacuna: Lacuna, leaves: [Leaf]) -> Bool {
       or (is_within_one_text(lacuna) and not lacuna.verdict.is_settled))
 }
 
-// Whether its marks reach each of its lost leaves without passing an original leaf that survives.
+// Whether its marks reach each of its leaves without passing an original leaf that survives.
 spec fn is_within_reach(lacuna: Lacuna, leaves: [Leaf]) -> Bool {
   every at in lacuna.from..lacuna.to {
     (if lacuna.broken is some(broken) { is_clear(leaves, broken.leaf, at) })
@@ -84,6 +83,7 @@ pub fn compare(leaves: [Leaf], marks: [PlacedMark], passages: [Passage]) -> List
     if lacuna.verdict.is_settled { adds_up(lacuna) }
   }
 
+  // Nor is a gap passed on a loss that a surviving original leaf parts from it.
   claim every lacuna in result { takes_no_distant_loss(lacuna, leaves) }
 
   borders = marks.filter(placed => not is_aside(placed.mark.name, marks, leaves))
@@ -174,12 +174,12 @@ fn gap(leaves: [Leaf], from: Size, to: Size, broken: PlacedMark?, resumed: Place
     and not stretch.any(is_intact)
 
   // If the gap's own mark is on a replacement, the supply is itself defective.
-  is_replaced = [broken, resumed].all(
-    placed => placed.map(it => not is_replacement(leaves[it.leaf])) else true
-  ) and runs(stretch, 0, stretch.size).any(run => not run.replacements(stretch).is_empty())
+  marked = [broken?.leaf, resumed?.leaf].filter_map(at => at)
+  is_defective = marked.any(at => leaves[at].status == :replacement)
+  has_supply = runs(stretch, 0, stretch.size).any(run => not run.replacements(stretch).is_empty())
+  var verdict = judge_gap(lost, missing, is_at_loss)
+  if verdict.is_settled and has_supply and not is_defective { verdict = :supplied }
 
-  judged = judge_gap(lost, missing, is_at_loss)
-  verdict: Verdict = if judged.is_settled and is_replaced { :supplied } else { judged }
   unexplained_at = broken?.leaf else to
   leaf = stretch.find_where(is_lost).map(offset => from + offset) else unexplained_at
   Lacuna { from, to, leaf, lost, verdict, broken, resumed, missing }
@@ -196,8 +196,7 @@ fn judge_gap(lost: Size, missing: Int?, is_at_loss: Bool) -> Verdict {
   if lost < estimate { :too_few_lost } else if lost > estimate { :too_many_lost } else { :agrees }
 }
 
-// The leaves in `from..to` are all gone, so they follow the same folio, and `lost` of them are
-// lost.
+// Leaves that are gone from one place, after the same folio. `lost` leaves out the cancelled ones.
 pub data Run { from: Size, to: Size, lost: Size }
 
 // The positions of the replacements that stand just before and after it.
