@@ -53,36 +53,57 @@ pub fn Manuscript.places(self) -> List<Place> {
   places
 }
 
-// Whether two manuscripts have the same folds and leaves, with the same texts and scribes on each
-// leaf. Only their written numbers may differ.
+// Whether two manuscripts can differ only in what's recorded of their leaves.
+pub spec fn is_bound_alike(a: Manuscript, b: Manuscript) -> Bool {
+  a.details == b.details
+    and a.numbering == b.numbering
+    and a.gatherings.size == b.gatherings.size
+    and every index, gathering in a.gatherings {
+      other = b.gatherings[index]
+      gathering.folds == other.folds and gathering.leaves.size == other.leaves.size
+    }
+}
+
+// Whether two manuscripts can differ only in the leaf at `place`.
+spec fn same_but_for_leaf(a: Manuscript, b: Manuscript, place: Place) -> Bool {
+  is_bound_alike(a, b) and every other: Place {
+    if a.has(other) and other != place { a.leaf_at(other) == b.leaf_at(other) }
+  }
+}
+
+// Whether two manuscripts can differ only in their written numbers. So each leaf has the same texts
+// and scribes in both, and the same status, note and explanations.
 spec fn same_but_for_numbers(a: Manuscript, b: Manuscript) -> Bool {
-  a.gatherings.size == b.gatherings.size and every index, gathering in a.gatherings {
-    other = b.gatherings[index]
-    gathering.folds == other.folds
-      and gathering.leaves.size == other.leaves.size
-      and every at, leaf in gathering.leaves {
-        leaf.status == other.leaves[at].status and leaf.marks == other.leaves[at].marks
-      }
+  is_bound_alike(a, b) and every place: Place {
+    if a.has(place) {
+      a.leaf_at(place) == Leaf { ..b.leaf_at(place), number: a.leaf_at(place).number }
+    }
   }
 }
 
 // Corrects the number that's written on one leaf.
 pub fn Manuscript.renumber(edit self, place: Place, number: Str) {
   require @has(place)
-  claim same_but_for_numbers(self, old self)
+  claim same_but_for_numbers(self, old self) and same_but_for_leaf(self, old self, place)
   claim @leaf_at(place).number == number
-  claim every other: Place {
-    if @has(other) and other != place { @leaf_at(other) == old @leaf_at(other) }
-  }
 
   leaf = Leaf { ..@leaf_at(place), number }
   @gatherings[place.gathering].set_leaf(place.leaf, leaf)
 }
 
-// Writes a number on each of these leaves.
+// Writes a number on each of these leaves. One that's named twice gets the later number.
 pub fn Manuscript.renumber_all(edit self, numbers: [(Place, Text)]) {
   require numbers.all(((place, _)) => @has(place))
   claim same_but_for_numbers(self, old self)
+  claim every at, given in numbers {
+    is_last = every later in at + 1..numbers.size { numbers[later].0 != given.0 }
+    if is_last { @leaf_at(given.0).number == given.1 }
+  }
+
+  claim every place: Place {
+    is_named = any given in numbers { given.0 == place }
+    if @has(place) and not is_named { @leaf_at(place) == old @leaf_at(place) }
+  }
 
   for (place, number) in numbers { @renumber(place, number) }
 }
