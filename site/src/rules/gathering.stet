@@ -115,13 +115,22 @@ pub fn Gathering.insert(edit self, at: Size, take leaf: Leaf) {
   })
 }
 
+// Whether `after` is `before` without its leaf `at`. The other leaves are the same, in the same
+// order, and two of them are joined just if they were.
+pub spec fn lacks_only(after: Gathering, before: Gathering, at: Size) -> Bool {
+  after.leaves == before.leaves.without(at) and every a in 0..before.leaves.size {
+    every b in 0..before.leaves.size {
+      if a != at and b != at {
+        after.are_joined(after_remove(a, at), after_remove(b, at)) == before.are_joined(a, b)
+      }
+    }
+  }
+}
+
 // Takes out a leaf that was entered by mistake. Its mate becomes single, and other pairs stay.
 pub fn Gathering.remove(edit self, at: Size) {
   require at < @leaves.size and @leaves.size > 1
-  claim @leaves == old @leaves[..at] + old @leaves[at + 1..]
-  claim every fold in old @folds {
-    fold.holds(at) or @are_joined(after_remove(fold.first, at), after_remove(fold.last, at))
-  }
+  claim lacks_only(self, old self, at)
 
   @separate(at)
   @leaves.remove(at)

@@ -112,8 +112,12 @@ pub fn Manuscript.renumber_all(edit self, numbers: [(Place, Text)]) {
 pub fn Manuscript.set_status(edit self, place: Place, status: Status) -> Bool {
   require @has(place)
   claim result == (status.survives or old @leaf_at(place).marks.is_empty())
-  claim if result { @leaf_at(place).status == status } else { self == old self }
-  claim @leaf_at(place).marks == old @leaf_at(place).marks
+  claim same_but_for_leaf(self, old self, place)
+  claim if result {
+    @leaf_at(place) == Leaf { ..old @leaf_at(place), status }
+  } else {
+    self == old self
+  }
 
   if not status.survives and not @leaf_at(place).marks.is_empty() { return false }
   @set_leaf(place, Leaf { ..@leaf_at(place), status })
@@ -121,11 +125,26 @@ pub fn Manuscript.set_status(edit self, place: Place, status: Status) -> Bool {
 }
 
 pub fn Manuscript.set_note(edit self, place: Place, note: Str) {
+  require @has(place)
+  claim same_but_for_leaf(self, old self, place)
+  claim @leaf_at(place) == Leaf { ..old @leaf_at(place), note }
+
   @set_leaf(place, Leaf { ..@leaf_at(place), note })
 }
 
 // Replaces any earlier explanation of the same discrepancy. A blank one just withdraws that.
 pub fn Manuscript.explain(edit self, place: Place, explanation: Explanation) {
+  require @has(place)
+  spec others = (old @leaf_at(place)).explanations.filter(it => {
+    (it.finding, it.subject) != (explanation.finding, explanation.subject)
+  })
+
+  claim same_but_for_leaf(self, old self, place)
+  claim @leaf_at(place)
+    == Leaf { ..old @leaf_at(place), explanations: @leaf_at(place).explanations }
+  claim @leaf_at(place).explanations
+    == if explanation.text.is_empty() { others } else { others + [explanation] }
+
   var leaf = copy @leaf_at(place)
   leaf.explanations.retain(
     it => it.finding != explanation.finding or it.subject != explanation.subject
@@ -134,13 +153,22 @@ pub fn Manuscript.explain(edit self, place: Place, explanation: Explanation) {
   @set_leaf(place, leaf)
 }
 
-// The leaf has to be one that survives.
 pub fn Manuscript.add_mark(edit self, place: Place, mark: Mark) {
+  require @has(place) and @leaf_at(place).status.survives
+  claim same_but_for_leaf(self, old self, place)
+  claim @leaf_at(place) == Leaf { ..old @leaf_at(place), marks: @leaf_at(place).marks }
+  claim @leaf_at(place).marks == old @leaf_at(place).marks + [mark]
+
   leaf = @leaf_at(place)
   @set_leaf(place, Leaf { ..leaf, marks: leaf.marks + [mark] })
 }
 
 pub fn Manuscript.remove_mark(edit self, place: Place, index: Size) {
+  require @has(place) and index < @leaf_at(place).marks.size
+  claim same_but_for_leaf(self, old self, place)
+  claim @leaf_at(place) == Leaf { ..old @leaf_at(place), marks: @leaf_at(place).marks }
+  claim @leaf_at(place).marks == (old @leaf_at(place)).marks.without(index)
+
   var leaf = copy @leaf_at(place)
   leaf.marks.remove(index)
   @set_leaf(place, leaf)
@@ -152,6 +180,17 @@ fn Manuscript.set_leaf(edit self, place: Place, take leaf: Leaf) {
 
 // A gathering goes with its last leaf.
 pub fn Manuscript.remove_leaf(edit self, place: Place) {
+  require @has(place)
+  spec before = old @gatherings[place.gathering]
+  claim @details == old @details and @numbering == old @numbering
+  claim if before.leaves.size == 1 {
+    @gatherings == (old @gatherings).without(place.gathering)
+  } else {
+    after = @gatherings[place.gathering]
+    @gatherings == (old @gatherings).with_item_at(place.gathering, after)
+      and gathering.lacks_only(after, before, place.leaf)
+  }
+
   if @gatherings[place.gathering].leaves.size == 1 {
     @gatherings.remove(place.gathering)
   } else {
@@ -164,6 +203,7 @@ pub fn Manuscript.remove_leaf(edit self, place: Place) {
 pub fn Manuscript.reorder(edit self, order: [Size]) {
   require order.size == @gatherings.size
   require every was in 0..order.size { order.has(was) }
+  claim @details == old @details and @numbering == old @numbering
   claim @gatherings.size == old @gatherings.size
   claim every at, was in order { @gatherings[at] == old @gatherings[was] }
 

@@ -1,6 +1,7 @@
 // The names of texts and scribes. Marks belong to the same text if they have the same title.
 import unicode
-import ./leaf { Event, Leaf }
+import ./gathering { Gathering }
+import ./leaf { Event, Explanation, Leaf, Mark }
 import ./manuscript { Manuscript }
 
 pub table Role | noun: Str {
@@ -70,16 +71,59 @@ fn spelled_as(known: [Text], typed: Str) -> Text {
 
 // Changes a name on all its marks, and on the explanations that concern it. A blank is ignored.
 pub fn rename(edit book: Manuscript, role: Role, name: Str, typed: Str) {
-  new_name = spelled_as(in_use(book, role).filter(other => other != name), typed)
-  if new_name.is_empty() { return }
-  for edit gathering in book.gatherings {
-    for at in 0..gathering.leaves.size {
-      gathering.set_leaf(at, renamed(gathering.leaves[at], role, name, new_name))
+  spec wanted = respelling(old book, role, name, typed)
+  claim if wanted.is_empty() {
+    book == old book
+  } else {
+    manuscript.is_bound_alike(book, old book) and every index, gathering in book.gatherings {
+      are_renamed(gathering.leaves, old book.gatherings[index].leaves, role, name, wanted)
     }
+  }
+
+  new_name = respelling(book, role, name, typed)
+  if new_name.is_empty() { return }
+  for edit gathering in book.gatherings { rename_in(edit gathering, role, name, new_name) }
+}
+
+// A name can be given other capitals, so its own spelling isn't one to keep to.
+fn respelling(book: Manuscript, role: Role, name: Str, typed: Str) -> Text {
+  spelled_as(in_use(book, role).filter(other => other != name), typed)
+}
+
+fn rename_in(edit gathering: Gathering, role: Role, name: Str, new_name: Str) {
+  claim gathering.folds == old gathering.folds
+  claim are_renamed(gathering.leaves, old gathering.leaves, role, name, new_name)
+
+  for at in 0..gathering.leaves.size {
+    gathering.set_leaf(at, renamed(gathering.leaves[at], role, name, new_name))
   }
 }
 
+spec fn are_renamed(after: [Leaf], before: [Leaf], role: Role, name: Str, new_name: Str) -> Bool {
+  after.size == before.size
+    and every at, leaf in after { is_renamed(leaf, before[at], role, name, new_name) }
+}
+
+// Whether a leaf has changed in nothing but this name, wherever it had that.
+spec fn is_renamed(after: Leaf, before: Leaf, role: Role, name: Str, new_name: Str) -> Bool {
+  after.status == before.status
+    and after == Leaf { ..before, marks: after.marks, explanations: after.explanations }
+    and after.marks == before.marks.map(mark => {
+      is_meant = mark.name == name and (mark.event == :new_scribe) == (role == :scribe)
+      if is_meant { Mark { ..mark, name: new_name } } else { mark }
+    })
+    and after.explanations == before.explanations.map(given => {
+      if role == :text and given.subject == name {
+        Explanation { ..given, subject: new_name }
+      } else {
+        given
+      }
+    })
+}
+
 fn renamed(take leaf: Leaf, role: Role, name: Str, new_name: Str) -> Leaf {
+  claim is_renamed(result, old leaf, role, name, new_name)
+
   for edit mark in leaf.marks {
     if role_of(mark.event) == role and mark.name == name { mark.name = new_name }
   }
