@@ -1,5 +1,5 @@
 // The ways to add leaves next to one that's already there.
-import ./gathering { Gathering }
+import ./gathering { Fold, Gathering, has_new_leaf, has_new_sheet }
 import ./leaf { Leaf }
 
 pub table Addition | label: Str {
@@ -14,6 +14,19 @@ pub table Addition | label: Str {
 // goes inside a single leaf just follows it.
 pub fn add(edit gathering: Gathering, at: Size, addition: Addition, leaf: Leaf) -> Size {
   require at < gathering.leaves.size
+  spec own = (old gathering).folds.first_where(fold => fold.holds(at))
+    else Fold { first: at, last: at }
+  claim never panics
+  claim match addition {
+    :leaf_before => result == at and has_new_leaf(gathering, old gathering, at, leaf)
+    :leaf_after => result == at + 1 and has_new_leaf(gathering, old gathering, at + 1, leaf)
+    :sheet_after =>
+      result == at + 1 and has_new_sheet(gathering, old gathering, at + 1, at + 1, leaf)
+    :sheet_inside => result == own.first + 1
+      and has_new_sheet(gathering, old gathering, result, max(result, own.last), leaf)
+    :sheet_outside =>
+      result == own.first and has_new_sheet(gathering, old gathering, result, own.last + 1, leaf)
+  }
 
   mate = gathering.mate_of(at) else at
   (first, last) = (min(at, mate), max(at, mate))

@@ -34,6 +34,7 @@ pub fn Gathering.new(size: Size) -> Gathering {
   require size > 0
   claim result.leaves.size == size and result.folds.size == size / 2
   claim every leaf in result.leaves { leaf == Leaf {} }
+  claim every at in 0..size / 2 { result.are_joined(at, size / 2 * 2 - 1 - at) }
 
   sheets = size / 2
   Gathering {
@@ -54,7 +55,15 @@ pub fn Gathering.mate_of(self, at: Int) -> Size? {
   if fold.first == at { fold.last } else { fold.first }
 }
 
+// Two leaves can be joined if both are single, and no sheet has just one leaf between them.
 pub fn Gathering.can_join(self, a: Size, b: Size) -> Bool {
+  spec low = min(a, b)
+  spec high = max(a, b)
+  claim result
+    == (low < high < @leaves.size and every fold in @folds {
+      not (fold.holds(a) or fold.holds(b)) and (low < fold.first < high) == (low < fold.last < high)
+    })
+
   wanted = Fold { first: min(a, b), last: max(a, b) }
   a != b and wanted.last < @leaves.size and @folds.all(fold => can_coexist(fold, wanted))
 }
@@ -65,6 +74,7 @@ pub fn Gathering.join(edit self, a: Size, b: Size) -> Bool {
   claim @leaves == old @leaves
   claim if result { @are_joined(a, b) } else { @folds == old @folds }
   claim every fold in old @folds { @folds.has(fold) }
+  claim every fold in @folds { (old @folds).has(fold) or (fold.holds(a) and fold.holds(b)) }
 
   if not @can_join(a, b) { return false }
   @folds.push(Fold { first: min(a, b), last: max(a, b) })
@@ -99,32 +109,38 @@ fn after_remove(position: Size, at: Size) -> Size {
   if position > at { position - 1 } else { position }
 }
 
+// Whether `fewer` is `more` without its leaf `at`. The other leaves are the same, in the same
+// order, and two of them are joined in one just if they are in the other.
+pub spec fn lacks_only(fewer: Gathering, more: Gathering, at: Size) -> Bool {
+  fewer.leaves == more.leaves.without(at) and every a in 0..more.leaves.size {
+    every b in 0..more.leaves.size {
+      if a != at and b != at {
+        fewer.are_joined(after_remove(a, at), after_remove(b, at)) == more.are_joined(a, b)
+      }
+    }
+  }
+}
+
+// Whether `after` is `before` with a single leaf put in at `at`, and with just the same pairs.
+pub spec fn has_new_leaf(after: Gathering, before: Gathering, at: Size, leaf: Leaf) -> Bool {
+  at <= before.leaves.size
+    and after.leaves == before.leaves[..at] + [leaf] + before.leaves[at..]
+    and after.folds.size == before.folds.size
+    and every fold in before.folds {
+      after.are_joined(after_insert(fold.first, at), after_insert(fold.last, at))
+    }
+}
+
 // Puts in a single leaf, which gets the position `at`. Leaves that were joined stay joined.
 pub fn Gathering.insert(edit self, at: Size, take leaf: Leaf) {
   require at <= @leaves.size
-  claim @leaves == old @leaves[..at] + [old leaf] + old @leaves[at..]
-  claim @folds.size == old @folds.size
-  claim every fold in old @folds {
-    @are_joined(after_insert(fold.first, at), after_insert(fold.last, at))
-  }
+  claim has_new_leaf(self, old self, at, old leaf)
 
   @leaves.insert(at, leaf)
   @folds = @folds.map(fold => Fold {
     first: after_insert(fold.first, at),
     last: after_insert(fold.last, at),
   })
-}
-
-// Whether `after` is `before` without its leaf `at`. The other leaves are the same, in the same
-// order, and two of them are joined just if they were.
-pub spec fn lacks_only(after: Gathering, before: Gathering, at: Size) -> Bool {
-  after.leaves == before.leaves.without(at) and every a in 0..before.leaves.size {
-    every b in 0..before.leaves.size {
-      if a != at and b != at {
-        after.are_joined(after_remove(a, at), after_remove(b, at)) == before.are_joined(a, b)
-      }
-    }
-  }
 }
 
 // Takes out a leaf that was entered by mistake. Its mate becomes single, and other pairs stay.
@@ -140,15 +156,35 @@ pub fn Gathering.remove(edit self, at: Size) {
   })
 }
 
+// Whether `after` is `before` with a sheet put around its leaves in `from..to`, and with just the
+// same pairs otherwise.
+pub spec fn has_new_sheet(
+  after: Gathering,
+  before: Gathering,
+  from: Size,
+  to: Size,
+  leaf: Leaf,
+) -> Bool {
+  kept = before.leaves
+  from <= to <= kept.size
+    and after.leaves == kept[..from] + [leaf] + kept[from..to] + [leaf] + kept[to..]
+    and after.are_joined(from, to + 1)
+    and after.folds.size == before.folds.size + 1
+    and every fold in before.folds {
+      after.are_joined(after_wrap(fold.first, from, to), after_wrap(fold.last, from, to))
+    }
+}
+
+spec fn after_wrap(position: Int, from: Int, to: Int) -> Int {
+  if position < from { position } else if position < to { position + 1 } else { position + 2 }
+}
+
 // Puts a new sheet around the leaves in `from..to`, which may be none of them. Returns false, and
 // changes nothing, if that sheet would cross another.
 pub fn Gathering.wrap(edit self, from: Size, to: Size, leaf: Leaf) -> Bool {
   require from <= to <= @leaves.size
-  claim if not result { self == old self }
-  claim if result { @are_joined(from, to + 1) }
-  claim if result {
-    @leaves == old @leaves[..from] + [leaf] + old @leaves[from..to] + [leaf] + old @leaves[to..]
-  }
+  claim result == every fold in old @folds { (from <= fold.first < to) == (from <= fold.last < to) }
+  claim if result { has_new_sheet(self, old self, from, to, leaf) } else { self == old self }
 
   var wrapped = self
   wrapped.insert(to, leaf)
