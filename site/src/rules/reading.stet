@@ -24,13 +24,76 @@ pub fn Passage.covers(self, leaf: Int) -> Bool {
   leaf == @from.leaf or @from.leaf < leaf < @to.leaf or (leaf == @to.leaf and not stops_short)
 }
 
+// Whether these are the leaves' text marks and no others, each just once and at the leaf that has
+// it.
+pub spec fn are_marks_of(marks: [PlacedMark], leaves: [Leaf]) -> Bool {
+  are_on_their_leaves = every placed in marks {
+    placed.leaf < leaves.size and leaves[placed.leaf].marks.has(placed.mark)
+  }
+
+  are_on_their_leaves
+    and every placed: PlacedMark { marks.count_of(placed) == times_marked(placed, leaves) }
+}
+
+// Whether they go by leaf, then by side, and then by line wherever two marks both have one.
+pub spec fn are_in_order(marks: [PlacedMark]) -> Bool {
+  every later, placed in marks {
+    every earlier in 0..later { may_precede(marks[earlier], placed.leaf, placed.mark) }
+  }
+}
+
+spec fn may_precede(placed: PlacedMark, leaf: Int, mark: Mark) -> Bool {
+  if placed.leaf != leaf { return placed.leaf < leaf }
+  if placed.mark.side != mark.side { return placed.mark.side == :recto }
+  not is_below(placed.mark, mark)
+}
+
+spec fn is_below(mark: Mark, other: Mark) -> Bool {
+  mark.line is some(line) and other.line is some(other_line) and line > other_line
+}
+
+spec fn times_marked(placed: PlacedMark, leaves: [Leaf]) -> Int {
+  if placed.leaf >= leaves.size or placed.mark.event == :new_scribe { return 0 }
+  leaves[placed.leaf].marks.count_of(placed.mark)
+}
+
 // The marks where texts start and stop, in the order that a reader meets them.
 pub fn text_marks(leaves: [Leaf]) -> List<PlacedMark> {
+  claim are_marks_of(result, leaves) and are_in_order(result)
+
   var ordered = List<PlacedMark>()
   for at, leaf in leaves {
-    for side in Side.all {
+    invariant are_marks_of(ordered, leaves[..at]) and are_in_order(ordered)
+
+    for done, side in Side.all {
+      invariant are_in_order(ordered)
+      invariant every placed in ordered {
+        placed.leaf < at or (placed.leaf == at and Int(placed.mark.side) < done)
+      }
+
+      invariant every placed: PlacedMark {
+        is_read = placed.leaf < at or (placed.leaf == at and Int(placed.mark.side) < done)
+        ordered.count_of(placed) == if is_read { times_marked(placed, leaves) } else { 0 }
+      }
+
       var waiting = leaf.marks.filter(mark => mark.side == side and mark.event != :new_scribe)
       while not waiting.is_empty() {
+        invariant are_in_order(ordered)
+        invariant every mark in waiting { mark.side == side }
+        invariant every placed in ordered {
+          placed.leaf < at or (placed.leaf == at and Int(placed.mark.side) <= done)
+        }
+
+        invariant every placed in ordered {
+          every mark in waiting { may_precede(placed, at, mark) }
+        }
+
+        invariant every placed: PlacedMark {
+          is_read = placed.leaf < at or (placed.leaf == at and Int(placed.mark.side) <= done)
+          left = if placed.leaf == at { waiting.count_of(placed.mark) } else { 0 }
+          ordered.count_of(placed) + left == if is_read { times_marked(placed, leaves) } else { 0 }
+        }
+
         next = next_on_page(waiting, ordered)
         ordered.push(PlacedMark { leaf: at, mark: waiting.remove(next) })
       }
@@ -43,6 +106,8 @@ pub fn text_marks(leaves: [Leaf]) -> List<PlacedMark> {
 // Line numbers decide which of a page's marks comes next. Where they're missing or equal, a text
 // that's running stops before another starts.
 fn next_on_page(waiting: [Mark], earlier: [PlacedMark]) -> Size {
+  claim result < waiting.size and every other in waiting { not is_below(waiting[result], other) }
+
   top_line = waiting.filter_map(mark => mark.line).min()
   ranks = waiting.map(mark => {
     is_running = latest_of(mark.name, earlier)?.event.opens else false
