@@ -4,6 +4,9 @@
 // or an imperfect beginning closes a gap at its end. A gap reaches as far as the nearest original
 // leaf that survives, and is compared with the leaves that are lost in it. Any other run of lost
 // leaves is a loss that the text doesn't show.
+import ./gap_rules {
+  adds_up, count_lost, is_edge, runs_share_out, share_out, takes_no_distant_loss,
+}
 import ./leaf { Event, Leaf }
 import ./reading { Passage, PlacedMark }
 
@@ -42,41 +45,13 @@ pub fn Lacuna.titles(self) -> List<Text> {
 fn is_lost(leaf: Leaf) -> Bool { leaf.status == :lost }
 fn is_intact(leaf: Leaf) -> Bool { leaf.status == :original }
 
-spec fn adds_up(lacuna: Lacuna) -> Bool {
-  lacuna.lost > 0 and (lacuna.missing is none or lacuna.missing == some(lacuna.lost))
-}
-
-// Only a text's break and its own resumption can enclose a distant loss, and then they're queried.
-spec fn takes_no_distant_loss(lacuna: Lacuna, leaves: [Leaf]) -> Bool {
-  lacuna.from <= lacuna.to <= leaves.size
-    and lacuna.lost == leaves[lacuna.from..lacuna.to].count(is_lost)
-    and (is_within_reach(lacuna, leaves)
-      or (is_within_one_text(lacuna) and not lacuna.verdict.is_settled))
-}
-
-// Whether its marks reach each of its leaves without passing an original leaf that survives.
-spec fn is_within_reach(lacuna: Lacuna, leaves: [Leaf]) -> Bool {
-  every at in lacuna.from..lacuna.to {
-    (if lacuna.broken is some(broken) { is_clear(leaves, broken.leaf, at) })
-      and (if lacuna.resumed is some(resumed) { is_clear(leaves, at, resumed.leaf) })
-  }
-}
-
-spec fn is_clear(leaves: [Leaf], first: Int, last: Int) -> Bool {
-  every at, leaf in leaves {
-    if first < at < last { leaf.status != :original }
-  }
-}
-
-spec fn is_within_one_text(lacuna: Lacuna) -> Bool {
-  lacuna.resumed?.mark.event == :resumes and lacuna.broken?.mark.name == lacuna.resumed?.mark.name
-}
-
 pub fn compare(leaves: [Leaf], marks: [PlacedMark], passages: [Passage]) -> List<Lacuna> {
   require marks.all(placed => leaves[placed.leaf].status.survives)
 
-  // No lost leaf is overlooked, or counted twice.
-  claim result.sum(lacuna => lacuna.lost) == leaves.count(is_lost)
+  // No lost leaf is overlooked, or counted twice, and those that are lost together stay together.
+  claim result.sum(lacuna => lacuna.lost) == count_lost(leaves)
+  claim share_out(result, leaves, 0, leaves.size)
+  claim every lacuna in result { is_edge(leaves, lacuna.from) and is_edge(leaves, lacuna.to) }
 
   // Nothing is passed as settled if no leaf is lost there, or if the estimate disagrees.
   claim every lacuna in result {
@@ -89,8 +64,10 @@ pub fn compare(leaves: [Leaf], marks: [PlacedMark], passages: [Passage]) -> List
   borders = marks.filter(placed => not is_aside(placed.mark.name, marks, leaves))
   var found = List<Lacuna>(), from = 0
   for index in 0..borders.size + 1 {
+    invariant index > 0 or from == 0
     invariant 0 <= from <= leaves.size and (index <= borders.size or from == leaves.size)
-    invariant found.sum(lacuna => lacuna.lost) == leaves[..from].count(is_lost)
+    invariant found.sum(lacuna => lacuna.lost) == count_lost(leaves[..from])
+    invariant share_out(found, leaves, 0, from)
     invariant if 0 < index <= borders.size { from == borders[index - 1].leaf }
 
     to = borders.get(index)?.leaf else leaves.size
@@ -116,7 +93,10 @@ fn compare_stretch(
   require from <= to <= leaves.size
   proved require if broken is some(first) { from <= first.leaf + 1 }
   proved require if resumed is some(last) { to == last.leaf }
-  claim result.sum(lacuna => lacuna.lost) == leaves[from..to].count(is_lost)
+  proved require is_edge(leaves, from) and is_edge(leaves, to)
+  claim result.sum(lacuna => lacuna.lost) == count_lost(leaves[from..to])
+  claim share_out(result, leaves, from, to)
+  claim every lacuna in result { is_edge(leaves, lacuna.from) and is_edge(leaves, lacuna.to) }
   claim every lacuna in result {
     takes_no_distant_loss(lacuna, leaves) and if lacuna.verdict.is_settled { adds_up(lacuna) }
   }
@@ -155,7 +135,7 @@ fn is_aside(title: Str, marks: [PlacedMark], leaves: [Leaf]) -> Bool {
 
 fn gap(leaves: [Leaf], from: Size, to: Size, broken: PlacedMark?, resumed: PlacedMark?) -> Lacuna {
   require from <= to <= leaves.size
-  claim result.lost == leaves[from..to].count(is_lost)
+  claim result.lost == count_lost(leaves[from..to])
   claim if result.verdict.is_settled { adds_up(result) }
 
   stretch = leaves[from..to]
@@ -207,16 +187,23 @@ fn Run.replacements(self, leaves: [Leaf]) -> List<Int> {
 // The places where leaves are lost in `from..to`.
 pub fn runs(leaves: [Leaf], from: Size, to: Size) -> List<Run> {
   require from <= to <= leaves.size
-  claim result.sum(run => run.lost) == leaves[from..to].count(is_lost)
+  claim result.sum(run => run.lost) == count_lost(leaves[from..to])
+  claim runs_share_out(result, leaves, from, to)
+  claim every run in result {
+    (run.from == from or is_edge(leaves, run.from)) and (run.to == to or is_edge(leaves, run.to))
+  }
+
   claim every run in result {
     from <= run.from < run.to <= to
-      and 0 < run.lost == leaves[run.from..run.to].count(is_lost)
+      and 0 < run.lost == count_lost(leaves[run.from..run.to])
       and leaves[run.from..run.to].all(leaf => not leaf.status.survives)
   }
 
   var found = List<Run>(), start = from
   while start < to {
-    invariant found.sum(run => run.lost) == leaves[from..start].count(is_lost)
+    invariant runs_share_out(found, leaves, from, start)
+    invariant start == from or start == to or is_edge(leaves, start)
+    invariant found.sum(run => run.lost) == count_lost(leaves[from..start])
 
     length = leaves[start..to].find_where(leaf => leaf.status.survives) else (to - start)
     end = start + max(length, 1)
@@ -231,7 +218,13 @@ pub fn runs(leaves: [Leaf], from: Size, to: Size) -> List<Run> {
 // The runs of lost leaves in a stretch that no gap takes.
 fn losses(leaves: [Leaf], from: Size, to: Size, passages: [Passage]) -> List<Lacuna> {
   require from <= to <= leaves.size
-  claim result.sum(lacuna => lacuna.lost) == leaves[from..to].count(is_lost)
+  claim result.sum(lacuna => lacuna.lost) == count_lost(leaves[from..to])
+  claim share_out(result, leaves, from, to)
+  claim every lacuna in result {
+    (lacuna.from == from or is_edge(leaves, lacuna.from))
+      and (lacuna.to == to or is_edge(leaves, lacuna.to))
+  }
+
   claim every lacuna in result { adds_up(lacuna) and takes_no_distant_loss(lacuna, leaves) }
 
   runs(leaves, from, to).map(run => loss(leaves, run, passages))
