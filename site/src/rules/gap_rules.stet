@@ -2,6 +2,7 @@
 // leaf by leaf, and share no helper with the code that they check.
 import ./lacunae { Lacuna, Run }
 import ./leaf { Leaf }
+import ./reading { PlacedMark }
 
 pub spec fn count_lost(leaves: [Leaf]) -> Int { leaves.count(leaf => leaf.status == :lost) }
 
@@ -68,4 +69,60 @@ pub spec fn runs_share_out(found: [Run], leaves: [Leaf], from: Int, to: Int) -> 
 // place.
 pub spec fn is_edge(leaves: [Leaf], at: Int) -> Bool {
   at <= 0 or at >= leaves.size or leaves[at - 1].status.survives or leaves[at].status.survives
+}
+
+// The marks that a gap stops at. Those of a whole text on inserted leaves aren't among them.
+pub spec fn borders_among(marks: [PlacedMark], leaves: [Leaf]) -> [PlacedMark] {
+  marks.filter(placed => not is_on_slips(placed.mark.name, marks, leaves))
+}
+
+pub spec fn is_on_slips(title: Str, marks: [PlacedMark], leaves: [Leaf]) -> Bool {
+  has_end = any placed in marks { placed.mark.name == title and placed.mark.event == :ends }
+  has_end and every placed in marks {
+    if placed.mark.name == title {
+      leaves.get(placed.leaf)?.status == :inserted
+        and placed.mark.event is :begins | :ends | :new_scribe
+    }
+  }
+}
+
+pub spec fn is_break(placed: PlacedMark) -> Bool { placed.mark.event == :breaks_off }
+
+pub spec fn picks_up(placed: PlacedMark) -> Bool { placed.mark.event is :resumes | :begins_midway }
+
+// Whether two marks that follow each other make one gap.
+pub spec fn share_a_gap(first: PlacedMark, last: PlacedMark, leaves: [Leaf]) -> Bool {
+  is_own = last.mark.event == :resumes and last.mark.name == first.mark.name
+  is_break(first) and picks_up(last) and (is_own or is_clear(leaves, first.leaf, last.leaf))
+}
+
+// Whether a lacuna that lies between these two marks has just those that reach its leaves.
+pub spec fn has_marks_in_reach(
+  lacuna: Lacuna,
+  before: PlacedMark?,
+  after: PlacedMark?,
+  leaves: [Leaf],
+) -> Bool {
+  is_shared = before is some(first) and after is some(last) and share_a_gap(first, last, leaves)
+  every at in lacuna.from..lacuna.to {
+    reaches_on = before is some(first) and is_break(first) and is_clear(leaves, first.leaf, at)
+    reaches_back = after is some(last) and picks_up(last) and is_clear(leaves, at, last.leaf)
+    lacuna.broken == (if is_shared or reaches_on { before } else { none })
+      and lacuna.resumed == (if is_shared or reaches_back { after } else { none })
+  }
+}
+
+// Whether a lacuna lies between two neighboring marks, or an end of the book, and is taken by
+// whichever of them reach it.
+pub spec fn is_taken_by_its_neighbors(
+  lacuna: Lacuna,
+  borders: [PlacedMark],
+  leaves: [Leaf],
+) -> Bool {
+  lacuna.from == lacuna.to or any index in 0..borders.size + 1 {
+    (before, after) = (borders.get(index - 1), borders.get(index))
+    (before?.leaf else -1) < lacuna.from
+      and lacuna.to <= (after?.leaf else leaves.size)
+      and has_marks_in_reach(lacuna, before, after, leaves)
+  }
 }

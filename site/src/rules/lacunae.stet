@@ -5,7 +5,8 @@
 // leaf that survives, and is compared with the leaves that are lost in it. Any other run of lost
 // leaves is a loss that the text doesn't show.
 import ./gap_rules {
-  adds_up, count_lost, is_edge, runs_share_out, share_out, takes_no_distant_loss,
+  adds_up, borders_among, has_marks_in_reach, is_break, is_taken_by_its_neighbors, picks_up,
+  share_a_gap, count_lost, is_edge, runs_share_out, share_out, takes_no_distant_loss,
 }
 import ./leaf { Event, Leaf }
 import ./reading { Passage, PlacedMark }
@@ -47,6 +48,7 @@ fn is_intact(leaf: Leaf) -> Bool { leaf.status == :original }
 
 pub fn compare(leaves: [Leaf], marks: [PlacedMark], passages: [Passage]) -> List<Lacuna> {
   require marks.all(placed => leaves[placed.leaf].status.survives)
+  spec stops = borders_among(marks, leaves)
 
   // No lost leaf is overlooked, or counted twice, and those that are lost together stay together.
   claim result.sum(lacuna => lacuna.lost) == count_lost(leaves)
@@ -61,13 +63,51 @@ pub fn compare(leaves: [Leaf], marks: [PlacedMark], passages: [Passage]) -> List
   // Nor is a gap passed on a loss that a surviving original leaf parts from it.
   claim every lacuna in result { takes_no_distant_loss(lacuna, leaves) }
 
+  // Each break, resumption and imperfect beginning is in just one gap.
+  claim result.filter_map(lacuna => lacuna.broken) == marks.filter(is_break)
+  claim result.filter_map(lacuna => lacuna.resumed) == marks.filter(picks_up)
+
+  // A gap takes all the leaves that its marks reach, and stops at the next mark.
+  claim every lacuna in result { is_taken_by_its_neighbors(lacuna, stops, leaves) }
+
+  // Two marks have the same gap just when they should.
+  claim every lacuna in result {
+    if lacuna.broken is some(first) and lacuna.resumed is some(last) {
+      share_a_gap(first, last, leaves)
+    }
+  }
+
+  claim every index in 1..stops.size {
+    if share_a_gap(stops[index - 1], stops[index], leaves) {
+      any lacuna in result {
+        lacuna.broken == stops[index - 1] and lacuna.resumed == stops[index]
+      }
+    }
+  }
+
   borders = marks.filter(placed => not is_aside(placed.mark.name, marks, leaves))
+  prove borders == stops
+  prove borders.filter(is_break) == marks.filter(is_break)
+  prove borders.filter(picks_up) == marks.filter(picks_up)
   var found = List<Lacuna>(), from = 0
   for index in 0..borders.size + 1 {
     invariant index > 0 or from == 0
     invariant 0 <= from <= leaves.size and (index <= borders.size or from == leaves.size)
     invariant found.sum(lacuna => lacuna.lost) == count_lost(leaves[..from])
     invariant share_out(found, leaves, 0, from)
+    invariant found.filter_map(lacuna => lacuna.broken)
+      == borders[..max(index - 1, 0)].filter(is_break)
+    invariant found.filter_map(lacuna => lacuna.resumed)
+      == borders[..min(index, borders.size)].filter(picks_up)
+    invariant every lacuna in found { is_taken_by_its_neighbors(lacuna, borders, leaves) }
+    invariant every done in 1..min(index, borders.size) {
+      if share_a_gap(borders[done - 1], borders[done], leaves) {
+        any lacuna in found {
+          lacuna.broken == borders[done - 1] and lacuna.resumed == borders[done]
+        }
+      }
+    }
+
     invariant if 0 < index <= borders.size { from == borders[index - 1].leaf }
 
     to = borders.get(index)?.leaf else leaves.size
@@ -91,10 +131,26 @@ fn compare_stretch(
   passages: [Passage],
 ) -> List<Lacuna> {
   require from <= to <= leaves.size
-  proved require if broken is some(first) { from <= first.leaf + 1 }
-  proved require if resumed is some(last) { to == last.leaf }
+  proved require if broken is some(first) {
+    is_break(first) and (from == first.leaf + 1 or from == to == first.leaf)
+  }
+
+  proved require if resumed is some(last) { picks_up(last) and to == last.leaf }
   proved require is_edge(leaves, from) and is_edge(leaves, to)
   claim result.sum(lacuna => lacuna.lost) == count_lost(leaves[from..to])
+  spec is_shared =
+    broken is some(first) and resumed is some(last) and share_a_gap(first, last, leaves)
+  claim result.filter_map(lacuna => lacuna.broken)
+    == if broken is some(first) { [first] } else { [] }
+  claim result.filter_map(lacuna => lacuna.resumed)
+    == if resumed is some(last) { [last] } else { [] }
+  claim every lacuna in result { has_marks_in_reach(lacuna, broken, resumed, leaves) }
+  claim if is_shared {
+    result.size == 1 and result[0].broken == broken and result[0].resumed == resumed
+  } else {
+    every lacuna in result { lacuna.broken is none or lacuna.resumed is none }
+  }
+
   claim share_out(result, leaves, from, to)
   claim every lacuna in result { is_edge(leaves, lacuna.from) and is_edge(leaves, lacuna.to) }
   claim every lacuna in result {
@@ -127,6 +183,8 @@ fn only_if(placed: PlacedMark?, events: [Event]) -> PlacedMark? {
 // A whole text that's on inserted leaves, such as a verse on a slip, has no bearing on the gaps in
 // the texts around it.
 fn is_aside(title: Str, marks: [PlacedMark], leaves: [Leaf]) -> Bool {
+  claim result == gap_rules.is_on_slips(title, marks, leaves)
+
   own = marks.filter(placed => placed.mark.name == title)
   own.any(placed => placed.mark.event == :ends) and own.all(placed => {
     leaves[placed.leaf].status == :inserted and not placed.mark.event.borders_gap
@@ -135,6 +193,8 @@ fn is_aside(title: Str, marks: [PlacedMark], leaves: [Leaf]) -> Bool {
 
 fn gap(leaves: [Leaf], from: Size, to: Size, broken: PlacedMark?, resumed: PlacedMark?) -> Lacuna {
   require from <= to <= leaves.size
+  claim result.from == from and result.to == to
+  claim result.broken == broken and result.resumed == resumed
   claim result.lost == count_lost(leaves[from..to])
   claim if result.verdict.is_settled { adds_up(result) }
 
@@ -225,6 +285,8 @@ fn losses(leaves: [Leaf], from: Size, to: Size, passages: [Passage]) -> List<Lac
       and (lacuna.to == to or is_edge(leaves, lacuna.to))
   }
 
+  claim result.filter_map(lacuna => lacuna.broken) == []
+  claim result.filter_map(lacuna => lacuna.resumed) == []
   claim every lacuna in result { adds_up(lacuna) and takes_no_distant_loss(lacuna, leaves) }
 
   runs(leaves, from, to).map(run => loss(leaves, run, passages))
