@@ -126,3 +126,85 @@ pub spec fn is_taken_by_its_neighbors(
       and has_marks_in_reach(lacuna, before, after, leaves)
   }
 }
+
+// Whether a lacuna's figures, its place and its finding are those that the evidence gives.
+pub spec fn is_judged_rightly(lacuna: Lacuna, leaves: [Leaf]) -> Bool {
+  is_gap = lacuna.broken is not none or lacuna.resumed is not none
+  has_its_estimate(lacuna)
+    and is_shown_at_its_place(lacuna, leaves)
+    and if is_gap { is_gap_judged(lacuna, leaves) } else { is_loss_judged(lacuna, leaves) }
+}
+
+spec fn has_its_estimate(lacuna: Lacuna) -> Bool {
+  match (lacuna.broken?.mark.missing, lacuna.resumed?.mark.missing) {
+    (some(first), some(last)) => lacuna.missing is some(total) and total == first + last
+    (some(only), none) | (none, some(only)) => lacuna.missing is some(total) and total == only
+    (none, none) => lacuna.missing is none
+  }
+}
+
+spec fn is_shown_at_its_place(lacuna: Lacuna, leaves: [Leaf]) -> Bool {
+  if lacuna.lost == 0 {
+    return lacuna.leaf == lacuna.broken?.leaf or lacuna.leaf == lacuna.resumed?.leaf
+  }
+
+  lacuna.from <= lacuna.leaf < lacuna.to and leaves.get(lacuna.leaf)?.status == :lost
+}
+
+spec fn is_gap_judged(gap: Lacuna, leaves: [Leaf]) -> Bool {
+  stops_on_verso = if gap.broken is some(first) { first.mark.side == :verso }
+  starts_at_top = if gap.resumed is some(last) {
+    last.mark.side == :recto and (last.mark.line is none or last.mark.line == 1)
+  }
+
+  meets_loss =
+    gap.lost > 0 and stops_on_verso and starts_at_top and is_clear(leaves, gap.from - 1, gap.to)
+  is_replaced = gap.from <= gap.to <= leaves.size
+    and holds_supply(leaves[gap.from..gap.to])
+    and not is_on_replacement(gap.broken, leaves)
+    and not is_on_replacement(gap.resumed, leaves)
+
+  match gap.verdict {
+    :no_loss => gap.lost == 0
+    :away_from_loss => gap.lost > 0 and not meets_loss
+    :too_few_lost => meets_loss and gap.missing is some(estimate) and gap.lost < estimate
+    :too_many_lost => meets_loss and gap.missing is some(estimate) and gap.lost > estimate
+    :agrees => meets_loss and gap.missing == gap.lost and not is_replaced
+    :unestimated => meets_loss and gap.missing is none and not is_replaced
+    :supplied => meets_loss and adds_up(gap) and is_replaced
+    :runs_on | :outside_texts => false
+  }
+}
+
+spec fn is_on_replacement(placed: PlacedMark?, leaves: [Leaf]) -> Bool {
+  placed is some(it) and leaves.get(it.leaf)?.status == :replacement
+}
+
+pub spec fn holds_supply(stretch: [Leaf]) -> Bool {
+  any supply in 0..stretch.size {
+    any at in 0..stretch.size { makes_good(supply, at, stretch) }
+  }
+}
+
+// A loss that no gap takes is queried, unless it has been made good.
+spec fn is_loss_judged(loss: Lacuna, leaves: [Leaf]) -> Bool {
+  is_replaced = any supply in 0..leaves.size {
+    any at in loss.from..loss.to { makes_good(supply, at, leaves) }
+  }
+
+  loss.lost > 0 and match loss.verdict {
+    :supplied => is_replaced
+    :runs_on => not is_replaced and loss.within is not none
+    :outside_texts => not is_replaced and loss.within is none
+    else => false
+  }
+}
+
+// Whether a replacement stands beside a lost leaf, with no surviving leaf between them.
+pub spec fn makes_good(supply: Int, lost: Int, leaves: [Leaf]) -> Bool {
+  leaves.get(supply)?.status == :replacement
+    and leaves.get(lost)?.status == :lost
+    and every at, leaf in leaves {
+      if supply < at < lost or lost < at < supply { not leaf.status.survives }
+    }
+}

@@ -5,8 +5,9 @@
 // leaf that survives, and is compared with the leaves that are lost in it. Any other run of lost
 // leaves is a loss that the text doesn't show.
 import ./gap_rules {
-  adds_up, borders_among, has_marks_in_reach, is_break, is_taken_by_its_neighbors, picks_up,
-  share_a_gap, count_lost, is_edge, runs_share_out, share_out, takes_no_distant_loss,
+  adds_up, borders_among, has_marks_in_reach, is_break, is_judged_rightly,
+  is_taken_by_its_neighbors, picks_up, share_a_gap, count_lost, is_edge, runs_share_out, share_out,
+  takes_no_distant_loss,
 }
 import ./leaf { Event, Leaf }
 import ./reading { Passage, PlacedMark }
@@ -62,6 +63,9 @@ pub fn compare(leaves: [Leaf], marks: [PlacedMark], passages: [Passage]) -> List
 
   // Nor is a gap passed on a loss that a surviving original leaf parts from it.
   claim every lacuna in result { takes_no_distant_loss(lacuna, leaves) }
+
+  // Each has the estimates of its own marks, and the finding that the rules give it.
+  claim every lacuna in result { is_judged_rightly(lacuna, leaves) }
 
   // Each break, resumption and imperfect beginning is in just one gap.
   claim result.filter_map(lacuna => lacuna.broken) == marks.filter(is_break)
@@ -144,6 +148,7 @@ fn compare_stretch(
     == if broken is some(first) { [first] } else { [] }
   claim result.filter_map(lacuna => lacuna.resumed)
     == if resumed is some(last) { [last] } else { [] }
+  claim every lacuna in result { is_judged_rightly(lacuna, leaves) }
   claim every lacuna in result { has_marks_in_reach(lacuna, broken, resumed, leaves) }
   claim if is_shared {
     result.size == 1 and result[0].broken == broken and result[0].resumed == resumed
@@ -193,6 +198,8 @@ fn is_aside(title: Str, marks: [PlacedMark], leaves: [Leaf]) -> Bool {
 
 fn gap(leaves: [Leaf], from: Size, to: Size, broken: PlacedMark?, resumed: PlacedMark?) -> Lacuna {
   require from <= to <= leaves.size
+  proved require broken is not none or if resumed is some(last) { to == last.leaf } else { false }
+  claim is_judged_rightly(result, leaves)
   claim result.from == from and result.to == to
   claim result.broken == broken and result.resumed == resumed
   claim result.lost == count_lost(leaves[from..to])
@@ -216,13 +223,18 @@ fn gap(leaves: [Leaf], from: Size, to: Size, broken: PlacedMark?, resumed: Place
   // If the gap's own mark is on a replacement, the supply is itself defective.
   marked = [broken?.leaf, resumed?.leaf].filter_map(at => at)
   is_defective = marked.any(at => leaves[at].status == :replacement)
-  has_supply = runs(stretch, 0, stretch.size).any(run => not run.replacements(stretch).is_empty())
   var verdict = judge_gap(lost, missing, is_at_loss)
-  if verdict.is_settled and has_supply and not is_defective { verdict = :supplied }
+  if verdict.is_settled and not is_defective and has_supply(stretch) { verdict = :supplied }
 
   unexplained_at = broken?.leaf else to
   leaf = stretch.find_where(is_lost).map(offset => from + offset) else unexplained_at
   Lacuna { from, to, leaf, lost, verdict, broken, resumed, missing }
+}
+
+fn has_supply(stretch: [Leaf]) -> Bool {
+  claim result == gap_rules.holds_supply(stretch)
+
+  runs(stretch, 0, stretch.size).any(run => not run.replacements(stretch).is_empty())
 }
 
 fn judge_gap(lost: Size, missing: Int?, is_at_loss: Bool) -> Verdict {
@@ -283,6 +295,10 @@ fn losses(leaves: [Leaf], from: Size, to: Size, passages: [Passage]) -> List<Lac
   claim every lacuna in result {
     (lacuna.from == from or is_edge(leaves, lacuna.from))
       and (lacuna.to == to or is_edge(leaves, lacuna.to))
+  }
+
+  claim if is_edge(leaves, from) and is_edge(leaves, to) {
+    every lacuna in result { is_judged_rightly(lacuna, leaves) }
   }
 
   claim result.filter_map(lacuna => lacuna.broken) == []
