@@ -43,11 +43,42 @@ pub fn Manuscript.leaf_at(self, place: Place) -> read Leaf {
 // All the leaves, from the front of the book to the back.
 pub fn Manuscript.leaves(self) -> List<Leaf> { @gatherings.flat_map(gathering => gathering.leaves) }
 
+// How many leaves come before this place.
+pub spec fn position_in(gatherings: [Gathering], place: Place) -> Int {
+  gatherings[..min(place.gathering, gatherings.size)].sum(earlier => earlier.leaves.size)
+    + place.leaf
+}
+
+// Whether `places` and `leaves` both go through the whole book, from the front, and keep in step.
+pub spec fn run_in_step(places: [Place], leaves: [Leaf], book: Manuscript) -> Bool {
+  leaves.size == book.gatherings.sum(gathering => gathering.leaves.size)
+    and lead_to(places, leaves, book)
+}
+
+spec fn lead_to(places: [Place], leaves: [Leaf], book: Manuscript) -> Bool {
+  places.size == leaves.size and every at, place in places {
+    book.has(place)
+      and book.leaf_at(place) == leaves[at]
+      and position_in(book.gatherings, place) == at
+  }
+}
+
 // The place of each of `leaves()`.
 pub fn Manuscript.places(self) -> List<Place> {
+  claim run_in_step(result, @leaves(), self)
+
   var places = List<Place>()
   for index, gathering in @gatherings {
-    for leaf in 0..gathering.leaves.size { places.push(Place { gathering: index, leaf }) }
+    spec done = @gatherings[..index].flat_map(earlier => earlier.leaves)
+
+    invariant places.size == done.size == @gatherings[..index].sum(earlier => earlier.leaves.size)
+    invariant lead_to(places, done, self)
+
+    for leaf in 0..gathering.leaves.size {
+      invariant lead_to(places, done + gathering.leaves[..leaf], self)
+
+      places.push(Place { gathering: index, leaf })
+    }
   }
 
   places

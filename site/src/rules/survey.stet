@@ -1,5 +1,6 @@
 // Everything that can be worked out from a manuscript, gathered in one pass for the page to show.
 import ./foliation { Irregularity }
+import ./gap_rules
 import ./lacunae { Lacuna, Run }
 import ./leaf { Leaf }
 import ./manuscript { Manuscript, Place }
@@ -9,23 +10,39 @@ import ./tally { Tally }
 
 // `leaves`, `places` and `folios` run in step, and the other lists refer to a leaf by its position
 // in them.
-pub data Survey {
-  book: Manuscript,
-  leaves: List<Leaf>,
-  places: List<Place>,
-  folios: List<Size>,
-  tally: Tally,
-  marks: List<PlacedMark>,
-  passages: List<Passage>,
-  titles: List<Text>,
-  stints: List<Stint>,
-  scribes: List<Text>,
-  lacunae: List<Lacuna>,
-  irregularities: List<Irregularity>,
+pub type Survey {
+  pub readonly book: Manuscript,
+  pub readonly leaves: List<Leaf>,
+  pub readonly places: List<Place>,
+  pub readonly folios: List<Size>,
+  pub readonly tally: Tally,
+  pub readonly marks: List<PlacedMark>,
+  pub readonly passages: List<Passage>,
+  pub readonly titles: List<Text>,
+  pub readonly stints: List<Stint>,
+  pub readonly scribes: List<Text>,
+  pub readonly lacunae: List<Lacuna>,
+  pub readonly irregularities: List<Irregularity>,
 }
+  claim manuscript.run_in_step(@places, @leaves, @book)
+  claim @folios.size == @leaves.size and every at, folio in @folios {
+    folio == @leaves[..at + 1].count(leaf => leaf.status.survives)
+  }
+  claim reading.are_marks_of(@marks, @leaves) and reading.are_in_order(@marks)
+  claim gap_rules.share_out(@lacunae, @leaves, 0, @leaves.size)
+  claim every lacuna in @lacunae {
+    gap_rules.is_edge(@leaves, lacuna.from)
+      and gap_rules.is_edge(@leaves, lacuna.to)
+      and gap_rules.takes_no_distant_loss(lacuna, @leaves)
+      and gap_rules.is_judged_rightly(lacuna, @leaves)
+  }
 
 pub fn Survey.new(book: Manuscript) -> Survey {
-  claim result.leaves == book.leaves()
+  claim result.book == book and result.leaves == book.leaves()
+  claim result.lacunae == lacunae.compare(result.leaves, result.marks, result.passages)
+  claim result.irregularities == foliation.irregularities(result.leaves, book.numbering)
+  claim result.stints == scribes.stints(result.leaves)
+  claim result.tally == tally.tally(result.leaves)
   claim result.tally.surviving == book.leaves().count(leaf => leaf.status.survives)
   claim result.tally.original - result.tally.lost + result.tally.inserted == result.tally.surviving
 
@@ -54,9 +71,22 @@ pub fn Survey.start_of(self, gathering: Size) -> Size {
   @book.gatherings[..gathering].sum(earlier => earlier.leaves.size)
 }
 
-pub fn Survey.position_of(self, place: Place) -> Size { @start_of(place.gathering) + place.leaf }
+pub fn Survey.position_of(self, place: Place) -> Size {
+  claim if @book.has(place) { @places.get(result) == place }
+
+  @start_of(place.gathering) + place.leaf
+}
 
 pub fn Survey.mate_of(self, leaf: Size) -> Size? {
+  require leaf < @leaves.size
+  spec own = @places[leaf]
+  claim if result is some(mate) { mate < @leaves.size }
+  claim every at, other in @places {
+    (result == some(at))
+      == (other.gathering == own.gathering
+        and @book.gatherings[own.gathering].are_joined(own.leaf, other.leaf))
+  }
+
   place = @places[leaf]
   @start_of(place.gathering) + try @book.gatherings[place.gathering].mate_of(place.leaf)
 }
