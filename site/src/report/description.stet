@@ -1,5 +1,6 @@
 // The catalog description.
 import ../rules/foliation
+import ../rules/lacunae { Lacuna }
 import ../rules/manuscript { Details }
 import ../rules/survey { Survey, cite_folios, span }
 import ./collation
@@ -43,6 +44,8 @@ pub fn join_given(pieces: [Text], between: Str) -> Text {
 
 // A part that has nothing to say is left out.
 pub fn describe(survey: Survey, found: [Discrepancy]) -> Description {
+  claim tell_every_loss(result.part(:lacunae), survey)
+
   details = survey.book.details
   parts = [
     Part { rubric: :contents, paragraphs: contents(survey) },
@@ -132,16 +135,42 @@ fn numbering(survey: Survey) -> List<Text> {
   ["Leaves are cited here by their true count. {kind}: {stretches.join("; ")}."] + older
 }
 
-fn lacunae(survey: Survey) -> List<Text> {
-  survey.lacunae.map(lacuna => {
-    loss = if lacuna.lost == 0 {
-      "No leaf is known to be lost"
-    } else {
-      survey.runs_of(lacuna)
-        .map(run => "{leaves(run.lost)} lost {survey.cite_loss(run.from)}")
-        .join(", ")
-    }
+// What's true of the place where this leaf was, as in "2 leaves lost after f. 10".
+spec fn true_loss(survey: Survey, at: Size) -> [u8] {
+  folio = survey.folios.get(at) else 0
+  count = survey.lost_after(folio)
+  place = if folio == 0 { "at the front of the book" } else { "after f. {folio}" }
+  "{count.with_noun("leaf", "leaves")} lost {place}"
+}
 
+spec fn true_losses(survey: Survey, lacuna: Lacuna) -> [u8] {
+  if lacuna.lost == 0 { return "No leaf is known to be lost" }
+  survey.runs_of(lacuna).map(run => true_loss(survey, run.from)).join(", ")
+}
+
+// Whether each lacuna has a paragraph, whose first sentence gives its losses and any supply.
+spec fn tell_every_loss(paragraphs: [Text], survey: Survey) -> Bool {
+  paragraphs.size == survey.lacunae.size and every index, lacuna in survey.lacunae {
+    ending = if lacuna.verdict == :supplied { ", and replaced. " } else { ". " }
+    paragraphs[index].starts_with(true_losses(survey, lacuna) + ending)
+  }
+}
+
+fn tell_losses(lacuna: Lacuna, survey: Survey) -> Text {
+  proved require survey.lacunae.has(lacuna)
+  claim result == true_losses(survey, lacuna)
+
+  if lacuna.lost == 0 { return "No leaf is known to be lost" }
+  survey.runs_of(lacuna)
+    .map(run => "{leaves(run.lost)} lost {survey.cite_loss(run.from)}")
+    .join(", ")
+}
+
+fn lacunae(survey: Survey) -> List<Text> {
+  claim tell_every_loss(result, survey)
+
+  survey.lacunae.map(lacuna => {
+    loss = tell_losses(lacuna, survey)
     text = text_checks.tell_text(lacuna, survey)
     if lacuna.verdict == :supplied { return "{loss}, and replaced. {text}." }
     estimate = lacuna.missing.map(count => ", lacking text for about {leaves(count)}") else ""

@@ -27,11 +27,15 @@ fn tell(placed: PlacedMark, survey: Survey) -> Text {
 }
 
 pub fn locate(lacuna: Lacuna, survey: Survey) -> Text {
+  proved require survey.lacunae.has(lacuna)
+
   if lacuna.lost == 0 { return "at {survey.cite_leaf(lacuna.leaf)}" }
   survey.runs_of(lacuna).map(run => survey.cite_loss(run.from)).join(" and ")
 }
 
 fn from_lacuna(lacuna: Lacuna, survey: Survey) -> Discrepancy? {
+  proved require survey.lacunae.has(lacuna)
+
   subject = lacuna.broken?.mark.name else (lacuna.resumed?.mark.name else (lacuna.within else ""))
   (lost, missing) = (lacuna.lost, lacuna.missing else 0)
   lacking = "{who_lacks(lacuna, subject)} text for about {leaves(missing)}"

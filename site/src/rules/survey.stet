@@ -8,6 +8,8 @@ import ./reading { Passage, PlacedMark, Point }
 import ./scribes { Stint }
 import ./tally { Tally }
 
+part proofs/survey
+
 // `leaves`, `places` and `folios` run in step, and the other lists refer to a leaf by its position
 // in them.
 pub type Survey {
@@ -91,9 +93,51 @@ pub fn Survey.mate_of(self, leaf: Size) -> Size? {
   @start_of(place.gathering) + try @book.gatherings[place.gathering].mate_of(place.leaf)
 }
 
+// How many leaves are lost just after this folio, in the whole book. The front of it is folio 0.
+pub spec fn Survey.lost_after(self, folio: Int) -> Int {
+  range_list(0, @leaves.size).count(at => @leaves[at].status == :lost and @folios[at] == folio)
+}
+
 // The places where a lacuna's leaves are lost.
 pub fn Survey.runs_of(self, lacuna: Lacuna) -> List<Run> {
-  lacunae.runs(@leaves, lacuna.from, lacuna.to)
+  proved require @lacunae.has(lacuna)
+  claim gap_rules.runs_share_out(result, @leaves, lacuna.from, lacuna.to)
+  claim result.sum(run => run.lost) == lacuna.lost
+  claim every run in result { run.lost > 0 and is_whole_place(self, run) }
+
+  found = lacunae.runs(@leaves, lacuna.from, lacuna.to)
+  prove every run in found { is_whole_place(self, run) } by { a_run_has_its_own_folio(self, run) }
+  found
+}
+
+// Whether a run has all the leaves that are gone after its folio, and no others.
+spec fn is_whole_place(survey: Survey, run: Run) -> Bool {
+  run.from < survey.leaves.size
+    and run.lost == survey.lost_after(survey.folios[run.from])
+    and every at, leaf in survey.leaves {
+      if not leaf.status.survives {
+        (run.from <= at < run.to) == (survey.folios[at] == survey.folios[run.from])
+      }
+    }
+}
+
+// Every lost leaf is in a run that's cited by the leaf's own folio.
+pub proof fn no_loss_goes_untold(survey: Survey, at: Size) {
+  require at < survey.leaves.size and survey.leaves[at].status == :lost
+  claim any lacuna in survey.lacunae {
+    lacuna.lost > 0
+      and any run in survey.runs_of(lacuna) { survey.folios[run.from] == survey.folios[at] }
+  }
+}
+
+// No two runs are cited by the same folio, whether they're in the same lacuna or not.
+pub proof fn no_loss_is_told_twice(survey: Survey, a: Size, b: Size, run_a: Size, run_b: Size) {
+  require a < survey.lacunae.size and b < survey.lacunae.size
+  claim if survey.runs_of(survey.lacunae[a]).get(run_a) is some(first)
+      and survey.runs_of(survey.lacunae[b]).get(run_b) is some(second)
+      and survey.folios[first.from] == survey.folios[second.from] {
+    a == b and run_a == run_b
+  }
 }
 
 // Names a leaf: "f. 12" if it survives, and otherwise by its place, as in "leaf 4 of gathering II".

@@ -1,0 +1,42 @@
+// The lemmas that survey.stet uses.
+part of survey
+
+proof fn a_run_has_its_own_folio(survey: Survey, run: Run) {
+  require run.from < run.to <= survey.leaves.size
+  require every at in run.from..run.to { not survey.leaves[at].status.survives }
+  require gap_rules.is_edge(survey.leaves, run.from) and gap_rules.is_edge(survey.leaves, run.to)
+  require run.lost == gap_rules.count_lost(survey.leaves[run.from..run.to])
+  claim is_whole_place(survey, run)
+
+  (leaves, folios) = (survey.leaves, survey.folios)
+  prove every at in run.from..run.to { folios[at] == folios[run.from] } by {
+    folios_rise(survey, run.from, at)
+  }
+
+  prove every at in run.to..leaves.size { folios[at] > folios[run.from] } by {
+    folios_rise(survey, run.from, at)
+  }
+
+  prove every at in 0..run.from { leaves[at].status.survives or folios[at] < folios[run.from] } by {
+    folios_rise(survey, at, run.from)
+  }
+
+  prove range_list(0, run.from)
+      .count(at => leaves[at].status == :lost and folios[at] == folios[run.from])
+    == 0
+  prove range_list(run.to, leaves.size)
+      .count(at => leaves[at].status == :lost and folios[at] == folios[run.from])
+    == 0
+  prove range_list(run.from, run.to)
+      .count(at => leaves[at].status == :lost and folios[at] == folios[run.from])
+    == run.lost
+}
+
+proof fn folios_rise(survey: Survey, first: Int, last: Int) {
+  require 0 <= first <= last < survey.leaves.size
+  claim survey.folios[first] <= survey.folios[last]
+  claim (survey.folios[first] == survey.folios[last])
+    == every at in first + 1..last + 1 { not survey.leaves[at].status.survives }
+
+  if first < last { folios_rise(survey, first, last - 1) }
+}
