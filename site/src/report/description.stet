@@ -45,6 +45,13 @@ pub fn join_given(pieces: [Text], between: Str) -> Text {
 // A part that has nothing to say is left out.
 pub fn describe(survey: Survey, found: [Discrepancy]) -> Description {
   claim tell_every_loss(result.part(:lacunae), survey)
+  claim result.part(:to_examine).size == found.count(it => it.explanation is none)
+  claim every it in found {
+    match it.explanation {
+      some(text) => result.part(:explained).has("{it.title} ({it.location}). {text}")
+      none => result.part(:to_examine).has("{it.title} ({it.location}).")
+    }
+  }
 
   details = survey.book.details
   parts = [

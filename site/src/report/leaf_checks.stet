@@ -4,7 +4,17 @@ import ../rules/leaf { Status }
 import ../rules/survey { Survey }
 import ./discrepancy { Discrepancy, leaves, leaves_are }
 
+// Whether each slip that was found in the written numbers is among these discrepancies.
+pub spec fn list_every_slip(all: [Discrepancy], survey: Survey) -> Bool {
+  every odd in survey.irregularities {
+    odd.step is :in_order | :counts_losses
+      or any found in all { found.leaf == odd.leaf and found.topic == :numbers }
+  }
+}
+
 pub fn find(survey: Survey) -> List<Discrepancy> {
+  claim list_every_slip(result, survey)
+
   var found = survey.irregularities.filter_map(odd => from_number(odd, survey))
   for leaf in 0..survey.leaves.size {
     for (finding, title, advice) in oddities(leaf, survey) {

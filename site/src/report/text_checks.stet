@@ -4,7 +4,26 @@ import ../rules/reading { PlacedMark }
 import ../rules/survey { Survey }
 import ./discrepancy { Discrepancy, leaves, leaves_are }
 
+// Whether a discrepancy is about this lacuna. It has the lacuna's figures, so an explanation of it
+// lapses when they change.
+pub spec fn is_query_of(found: Discrepancy, lacuna: Lacuna) -> Bool {
+  found.leaf == lacuna.leaf
+    and found.topic == :text
+    and found.subject == (lacuna.titles().first() else "")
+    and found.finding == "{lacuna.verdict.name} {lacuna.lost} {lacuna.missing else 0}"
+}
+
+// Whether each gap or loss that's queried is among these discrepancies.
+pub spec fn list_every_query(all: [Discrepancy], survey: Survey) -> Bool {
+  every lacuna in survey.lacunae {
+    lacuna.verdict.is_settled or any found in all { is_query_of(found, lacuna) }
+  }
+}
+
 pub fn find(survey: Survey) -> List<Discrepancy> {
+  claim list_every_query(result, survey)
+  claim result.size >= survey.lacunae.count(lacuna => not lacuna.verdict.is_settled)
+
   survey.lacunae.filter_map(lacuna => from_lacuna(lacuna, survey))
     + unfinished(survey)
     + out_of_turn(survey)
@@ -35,6 +54,8 @@ pub fn locate(lacuna: Lacuna, survey: Survey) -> Text {
 
 fn from_lacuna(lacuna: Lacuna, survey: Survey) -> Discrepancy? {
   proved require survey.lacunae.has(lacuna)
+  claim (result is none) == lacuna.verdict.is_settled
+  claim if result is some(found) { is_query_of(found, lacuna) }
 
   subject = lacuna.broken?.mark.name else (lacuna.resumed?.mark.name else (lacuna.within else ""))
   (lost, missing) = (lacuna.lost, lacuna.missing else 0)
