@@ -130,9 +130,61 @@ pub fn latest_of(title: Str, marks: [PlacedMark]) -> Mark? {
   marks.last_where(placed => placed.mark.name == title)?.mark
 }
 
+// Where the text that opens at this mark stops, if its next mark is one that closes it.
+pub spec fn stop_after(marks: [PlacedMark], index: Int) -> PlacedMark? {
+  start = try marks.get(index)
+  next = try marks[index + 1..].first_where(placed => placed.mark.name == start.mark.name)
+  if start.mark.event.opens and next.mark.event.closes { next } else { none }
+}
+
+// Whether this passage starts or stops at a mark, and goes on from a start as far as its stop.
+spec fn is_passage_at(passage: Passage, marks: [PlacedMark], index: Int) -> Bool {
+  placed = marks.get(index) else return false
+  if not placed.mark.event.opens { return stops_at(passage, placed) }
+  starts_at(passage, placed) and match stop_after(marks, index) {
+    some(stop) => stops_at(passage, stop)
+    none => passage.closing is none
+  }
+}
+
+spec fn starts_at(passage: Passage, placed: PlacedMark) -> Bool {
+  passage.title == placed.mark.name
+    and passage.from == placed.point()
+    and passage.opening == placed.mark
+}
+
+spec fn stops_at(passage: Passage, placed: PlacedMark) -> Bool {
+  passage.title == placed.mark.name
+    and passage.to == placed.point()
+    and passage.closing == placed.mark
+    and passage.from.leaf <= passage.to.leaf
+}
+
+// Whether every mark starts or stops one of these passages, and every passage is at a mark.
+pub spec fn are_passages_of(all: [Passage], marks: [PlacedMark]) -> Bool {
+  has_each = every index in 0..marks.size {
+    any passage in all { is_passage_at(passage, marks, index) }
+  }
+
+  has_each and every passage in all {
+    any index in 0..marks.size { is_passage_at(passage, marks, index) }
+  }
+}
+
 pub fn passages(leaves: [Leaf], marks: [PlacedMark]) -> List<Passage> {
+  proved require are_in_order(marks) and every placed in marks { placed.mark.event != :new_scribe }
+  claim are_passages_of(result, marks)
+
   var found = List<Passage>()
   for index, placed in marks {
+    invariant every done in 0..index {
+      any passage in found { is_passage_at(passage, marks, done) }
+    }
+
+    invariant every passage in found {
+      any done in 0..index { is_passage_at(passage, marks, done) }
+    }
+
     (title, from) = (placed.mark.name, placed.point())
     if placed.mark.event.opens {
       found.push(passage_from(placed, marks[index + 1..], leaves))
@@ -175,6 +227,11 @@ pub fn leaves_of(passage: Passage, all: [Passage], leaves: [Leaf]) -> List<Size>
 
 // Each text's title, in the order that they first appear.
 pub fn titles(marks: [PlacedMark]) -> List<Text> {
+  claim every placed in marks { result.count_of(placed.mark.name) == 1 }
+  claim every title in result {
+    any placed in marks { placed.mark.name == title }
+  }
+
   var found = List<Text>()
   for placed in marks { found.push_unique(placed.mark.name) }
   found
