@@ -5,7 +5,7 @@ import ../rules/manuscript { Details }
 import ../rules/survey { Survey, cite_folios, span }
 import ./collation
 import ./discrepancy { Discrepancy, leaves }
-import ./rows
+import ./rows { TextRow }
 import ./text_checks
 
 pub table Rubric | label: Str {
@@ -44,6 +44,7 @@ pub fn join_given(pieces: [Text], between: Str) -> Text {
 
 // A part that has nothing to say is left out.
 pub fn describe(survey: Survey, found: [Discrepancy]) -> Description {
+  claim tell_every_text(result.part(:contents), rows.texts(survey))
   claim tell_every_loss(result.part(:lacunae), survey)
   claim result.part(:to_examine).size == found.count(it => it.explanation is none)
   claim every it in found {
@@ -88,7 +89,16 @@ pub fn Description.plain_text(self) -> Text {
   join_given([join_given([@heading, @summary], "\n")] + parts, "\n\n") + "\n"
 }
 
+// Whether each text has a paragraph, which gives its title, its folios and its state.
+spec fn tell_every_text(paragraphs: [Text], texts: [TextRow]) -> Bool {
+  paragraphs.size == texts.size and every index, text in texts {
+    paragraphs[index].starts_with("{index + 1}. {text.title} ({text.extent}): {text.state}.")
+  }
+}
+
 fn contents(survey: Survey) -> List<Text> {
+  claim tell_every_text(result, rows.texts(survey))
+
   texts = rows.texts(survey)
   List.filled_by(texts.size, index => {
     text = texts[index]

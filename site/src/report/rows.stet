@@ -1,12 +1,15 @@
 // The rows of the page's tables. Each has `leaf`, the position in the book of the leaf that it
 // leads to.
 import fields
+import ../rules/gap_rules
 import ../rules/lacunae { Lacuna, Verdict }
-import ../rules/leaf { Mark }
+import ../rules/leaf { Mark, Status }
 import ../rules/reading { Passage, PlacedMark, Point }
 import ../rules/survey { Survey }
 import ./discrepancy
 import ./text_checks
+
+part proofs/rows
 
 pub data LacunaRow {
   id: Size,
@@ -55,7 +58,40 @@ pub fn lacunae(survey: Survey) -> List<LacunaRow> {
   })
 }
 
+spec fn stands_on(title: Str, status: Status, survey: Survey) -> Bool {
+  any at, leaf in survey.leaves {
+    leaf.status == status and reading.is_on(title, at, survey.marks)
+  }
+}
+
+// A text on a replacement is called supplied, and only partly so if it's on an original leaf too.
+spec fn tells_of_supply(state: Str, title: Str, survey: Survey) -> Bool {
+  if stands_on(title, :replacement, survey) {
+    state != "complete"
+      and (state.contains("partly supplied")
+        or (state.contains("wholly supplied") and not stands_on(title, :original, survey)))
+  }
+}
+
+// Whether a text has no gap, and has each of its starts and stops marked.
+spec fn is_whole(title: Str, survey: Survey) -> Bool {
+  is_marked = every passage in survey.passages {
+    if passage.title == title { passage.opening is not none and passage.closing is not none }
+  }
+
+  is_marked and every placed in survey.marks {
+    if placed.mark.name == title { placed.mark.event is :begins | :ends }
+  }
+}
+
+spec fn is_true_state(state: Str, title: Str, survey: Survey) -> Bool {
+  tells_of_supply(state, title, survey) and if state == "complete" { is_whole(title, survey) }
+}
+
 pub fn texts(survey: Survey) -> List<TextRow> {
+  claim result.map(row => row.title) == survey.titles
+  claim every row in result { is_true_state(row.state, row.title, survey) }
+
   survey.titles.map(title => {
     passages = survey.passages.filter(passage => passage.title == title)
     TextRow {
@@ -69,6 +105,27 @@ pub fn texts(survey: Survey) -> List<TextRow> {
 
 // Says how much of a text is there, as in "Begins imperfectly, 2 gaps".
 fn state_of(title: Str, survey: Survey) -> Text {
+  claim is_true_state(result, title, survey)
+
+  parts = defects_of(title, survey)
+  prove every part in parts { parts.join(", ").contains(part) } by {
+    a_join_has_each_part(parts, part)
+  }
+
+  if parts.is_empty() { "complete" } else { parts.join(", ") }
+}
+
+// The ways in which a text falls short of complete.
+fn defects_of(title: Str, survey: Survey) -> List<Text> {
+  // Each has a space in it, so none can be taken for "complete".
+  claim every part in result { part.has(' ') }
+  claim if result.is_empty() { is_whole(title, survey) }
+  claim if stands_on(title, :replacement, survey) {
+    result.has("partly supplied") or result.has("wholly supplied")
+  }
+
+  claim if stands_on(title, :original, survey) { not result.has("wholly supplied") }
+
   passages = survey.passages.filter(passage => passage.title == title)
   own = survey.lacunae.filter(lacuna => lacuna.titles().has(title))
   lacks_before = passages.map(passage => lacks_text_at(passage.from, passage.opening, own))
@@ -77,9 +134,7 @@ fn state_of(title: Str, survey: Survey) -> Text {
     .filled_by(passages.size - 1, at => lacks_after[at] or lacks_before[at + 1])
     .count(is_gap => is_gap)
 
-  are_replacements = passages
-    .flat_map(passage => reading.leaves_of(passage, survey.passages, survey.leaves))
-    .map(at => survey.leaves[at].status == :replacement)
+  are_replacements = leaves_with(title, survey).map(at => survey.leaves[at].status == :replacement)
   supplied = if are_replacements.has(false) { "partly supplied" } else { "wholly supplied" }
 
   var parts = List<Text>()
@@ -87,13 +142,67 @@ fn state_of(title: Str, survey: Survey) -> Text {
   if gaps > 0 { parts.push(gaps.with_noun("gap", "gaps")) }
   if lacks_after[passages.size - 1] { parts.push("ends imperfectly") }
   if passages.any(it => it.opening is none or it.closing is none) { parts.push("not fully marked") }
-  for lacuna in own {
+  prove if parts.is_empty() {
+    every at in 0..passages.size { not lacks_before[at] and not lacks_after[at] }
+  }
+
+  spec was_empty = parts.is_empty()
+  for done, lacuna in own {
+    invariant if parts.is_empty() {
+      was_empty and every earlier in own[..done] { earlier.verdict is not :supplied | :runs_on }
+    }
+
     if lacuna.verdict == :supplied { parts.push_unique(supplied) }
     if lacuna.verdict == :runs_on { parts.push_unique("runs across a loss") }
   }
 
+  prove every placed in survey.marks {
+    if parts.is_empty() and placed.mark.name == title { placed.mark.event is :begins | :ends }
+  } by {
+    a_mark_has_its_gap(survey, placed)
+    a_mark_has_its_passage(survey, placed)
+  }
+
   if are_replacements.has(true) { parts.push_unique(supplied) }
-  if parts.is_empty() { "complete" } else { parts.join(", ") }
+  parts
+}
+
+// The surviving leaves that a text is on.
+fn leaves_with(title: Str, survey: Survey) -> List<Size> {
+  claim every at, leaf in survey.leaves {
+    if reading.is_on(title, at, survey.marks) and leaf.status is :original | :replacement {
+      result.has(at)
+    }
+  }
+
+  prove every at in 0..survey.leaves.size {
+    if reading.is_on(title, at, survey.marks) {
+      any passage in survey.passages {
+        passage.title == title and reading.surely_spans(passage, at)
+      }
+    }
+  } by {
+    reading.a_text_is_in_its_passages(survey.passages, survey.marks, title, at)
+  }
+
+  var found = List<Size>()
+  for index, passage in survey.passages {
+    invariant every done in survey.passages[..index] {
+      every at, leaf in survey.leaves {
+        if done.title == title
+            and reading.surely_spans(done, at)
+            and leaf.status is :original | :replacement {
+          found.has(at)
+        }
+      }
+    }
+
+    if passage.title == title {
+      found.append(reading.leaves_of(passage, survey.passages, survey.leaves))
+    }
+  }
+
+  found
 }
 
 // Whether a passage's mark borders a gap that hasn't been replaced.

@@ -137,23 +137,33 @@ pub spec fn stop_after(marks: [PlacedMark], index: Int) -> PlacedMark? {
   if start.mark.event.opens and next.mark.event.closes { next } else { none }
 }
 
+// Whether a text is surely on this leaf, which has its mark or lies between its start and its stop.
+pub spec fn is_on(title: Str, leaf: Int, marks: [PlacedMark]) -> Bool {
+  any index, placed in marks {
+    last = stop_after(marks, index) else placed
+    placed.mark.name == title and placed.leaf <= leaf <= last.leaf
+  }
+}
+
 // Whether this passage starts or stops at a mark, and goes on from a start as far as its stop.
 spec fn is_passage_at(passage: Passage, marks: [PlacedMark], index: Int) -> Bool {
   placed = marks.get(index) else return false
   if not placed.mark.event.opens { return stops_at(passage, placed) }
-  starts_at(passage, placed) and match stop_after(marks, index) {
-    some(stop) => stops_at(passage, stop)
-    none => passage.closing is none
-  }
+  starts_at(passage, placed)
+    and passage.from.leaf <= passage.to.leaf
+    and match stop_after(marks, index) {
+      some(stop) => stops_at(passage, stop)
+      none => passage.closing is none
+    }
 }
 
-spec fn starts_at(passage: Passage, placed: PlacedMark) -> Bool {
+pub spec fn starts_at(passage: Passage, placed: PlacedMark) -> Bool {
   passage.title == placed.mark.name
     and passage.from == placed.point()
     and passage.opening == placed.mark
 }
 
-spec fn stops_at(passage: Passage, placed: PlacedMark) -> Bool {
+pub spec fn stops_at(passage: Passage, placed: PlacedMark) -> Bool {
   passage.title == placed.mark.name
     and passage.to == placed.point()
     and passage.closing == placed.mark
@@ -172,6 +182,7 @@ pub spec fn are_passages_of(all: [Passage], marks: [PlacedMark]) -> Bool {
 }
 
 pub fn passages(leaves: [Leaf], marks: [PlacedMark]) -> List<Passage> {
+  proved require every placed in marks { leaves.get(placed.leaf)?.status.survives == true }
   proved require are_in_order(marks) and every placed in marks { placed.mark.event != :new_scribe }
   claim are_passages_of(result, marks)
 
@@ -213,8 +224,27 @@ pub fn last_page(leaves: [Leaf]) -> Point {
   Point { leaf, side: :verso }
 }
 
+// Where a passage's end isn't marked, only its first leaf is sure.
+pub spec fn surely_spans(passage: Passage, leaf: Int) -> Bool {
+  passage.from.leaf <= leaf <= passage.to.leaf
+    and (passage.closing is not none or leaf == passage.from.leaf)
+}
+
+pub proof fn a_text_is_in_its_passages(all: [Passage], marks: [PlacedMark], title: Str, leaf: Int) {
+  require are_passages_of(all, marks) and is_on(title, leaf, marks)
+  claim any passage in all { passage.title == title and surely_spans(passage, leaf) }
+}
+
 // The surviving leaves that a passage is on. A slip that has its own text isn't one of them.
 pub fn leaves_of(passage: Passage, all: [Passage], leaves: [Leaf]) -> List<Size> {
+  claim every at in result {
+    passage.from.leaf <= at <= passage.to.leaf and at < leaves.size and leaves[at].status.survives
+  }
+
+  claim every at, leaf in leaves {
+    if surely_spans(passage, at) and leaf.status is :original | :replacement { result.has(at) }
+  }
+
   inner = all.filter(it => passage.from.leaf < it.from.leaf and it.to.leaf < passage.to.leaf)
   var found = List<Size>()
   for at in passage.from.leaf..=passage.to.leaf {

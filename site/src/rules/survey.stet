@@ -33,6 +33,8 @@ pub type Survey {
   claim reading.are_marks_of(@marks, @leaves) and reading.are_in_order(@marks)
   claim reading.are_passages_of(@passages, @marks)
   claim every placed in @marks { @titles.count_of(placed.mark.name) == 1 }
+  claim @lacunae.filter_map(lacuna => lacuna.broken) == @marks.filter(gap_rules.is_break)
+  claim @lacunae.filter_map(lacuna => lacuna.resumed) == @marks.filter(gap_rules.picks_up)
   claim gap_rules.share_out(@lacunae, @leaves, 0, @leaves.size)
   claim every lacuna in @lacunae {
     gap_rules.is_edge(@leaves, lacuna.from)

@@ -1,0 +1,23 @@
+// The lemmas that rows.stet uses.
+part of rows
+
+proof fn a_join_has_each_part(parts: [Text], part: Str) {
+  require parts.has(part)
+  claim parts.join(", ").contains(part)
+}
+
+proof fn a_mark_has_its_gap(survey: Survey, placed: PlacedMark) {
+  require survey.marks.has(placed)
+  claim placed.mark.event is :begins | :ends
+    or any lacuna in survey.lacunae { lacuna.broken == placed or lacuna.resumed == placed }
+
+  prove if gap_rules.is_break(placed) { survey.marks.filter(gap_rules.is_break).has(placed) }
+  prove if gap_rules.picks_up(placed) { survey.marks.filter(gap_rules.picks_up).has(placed) }
+}
+
+proof fn a_mark_has_its_passage(survey: Survey, placed: PlacedMark) {
+  require survey.marks.has(placed)
+  claim any passage in survey.passages {
+    reading.starts_at(passage, placed) or reading.stops_at(passage, placed)
+  }
+}
