@@ -46,6 +46,18 @@ test "a gathering that's oddly made up is reported" {
   expect told(bind(["r r", "x x"])).is_empty()
 }
 
+test "a replacement isn't queried if only cancelled leaves part it from its loss" {
+  expect told(bind(["<A,A> x", "c c", "r r"])).is_empty()
+  expect told(bind(["r r", "c c", "x <A,A>"])).is_empty()
+  expect told(bind(["x x", "r r", "c c", "r r"])).is_empty()
+  expect told(bind(["o c", "r r", "c c", "r r"]))
+    == ["A replacement stands where no leaf is lost, at f. 2"]
+  expect told(bind(["x x", "i r"])) == [
+    "2 leaves are lost where no text is recorded, at the front of the book",
+    "A replacement stands where no leaf is lost, at f. 2",
+  ]
+}
+
 test "the advice for a gap depends on where in the gathering it falls" {
   expect advice(["<A A] [A A>"]).starts_with("This is the middle of a gathering")
   expect advice(["<A A]", "[A A>"]).starts_with("A gathering ends here")

@@ -1,5 +1,6 @@
 // Discrepancies in the written numbers, and in how the gatherings are made up.
 import ../rules/foliation { Irregularity }
+import ../rules/gap_rules
 import ../rules/leaf { Status }
 import ../rules/survey { Survey }
 import ./discrepancy { Discrepancy, leaves, leaves_are }
@@ -107,9 +108,15 @@ fn oddities(leaf: Size, survey: Survey) -> List<(Text, Text, Text)> {
   found
 }
 
-// A run of replacements is reported once, at its first leaf.
+// A run of replacements is reported once, at its first leaf. Cancelled leaves are passed over.
 fn replaces_nothing(leaf: Size, survey: Survey) -> Bool {
-  before: Status? = survey.leaves.get(leaf - 1)?.status
-  after: Status? = survey.leaves[leaf..].first_where(it => it.status != :replacement)?.status
+  // One that makes a loss good is never said to stand where none is lost.
+  claim if result {
+    every lost in 0..survey.leaves.size { not gap_rules.makes_good(leaf, lost, survey.leaves) }
+  }
+
+  before: Status? = survey.leaves[..leaf].last_where(it => it.status != :cancelled)?.status
+  after: Status? =
+    survey.leaves[leaf..].first_where(it => it.status is not :replacement | :cancelled)?.status
   before != :replacement and before != :lost and after != :lost
 }
