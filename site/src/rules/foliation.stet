@@ -81,10 +81,33 @@ fn has_label(leaf: Leaf) -> Bool { not leaf.number.is_empty() and value_of(leaf.
 // How to number many leaves at once.
 pub data Sequence { first: Int, counts_lost: Bool, counts_inserted: Bool }
 
+spec fn Sequence.counts(self, leaf: Leaf) -> Bool {
+  leaf.status == :original
+    or (@counts_lost and leaf.status == :lost)
+    or (@counts_inserted and leaf.status is :inserted | :replacement)
+}
+
+spec fn Sequence.number_after(self, earlier: [Leaf], numbering: Numbering) -> Int {
+  counted = earlier.count(leaf => @counts(leaf))
+  @first + if numbering == :pages { 2 * counted } else { counted }
+}
+
 // The number that a sequence gives to each of these leaves, by its position among them.
 pub fn Sequence.numbers(self, leaves: [Leaf], numbering: Numbering) -> List<(Size, Text)> {
+  // It numbers each leaf that it counts and that survives, just once, and numbers no other.
+  claim every at in 1..result.size { result[at - 1].0 < result[at].0 }
+  claim every at, leaf in leaves {
+    (leaf.status.survives and @counts(leaf)) == any given in result { given.0 == at }
+  }
+
+  claim every given in result {
+    given.0 < leaves.size and given.1 == "{@number_after(leaves[..given.0], numbering)}"
+  }
+
   var numbers = List<(Size, Text)>(), next = @first
   for at, leaf in leaves {
+    invariant next == @number_after(leaves[..at], numbering)
+
     is_counted = match leaf.status {
       :original => true
       :lost => @counts_lost

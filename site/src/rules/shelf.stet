@@ -31,6 +31,7 @@ pub fn Shelf.add(edit self, take book: Manuscript) {
 
 pub fn Shelf.take_down(edit self, index: Size) {
   require index < @books.size
+  claim @books == old @books and @open == index
 
   @open = index
 }
@@ -39,6 +40,8 @@ pub fn Shelf.take_down(edit self, index: Size) {
 pub fn Shelf.discard(edit self) {
   claim if old @books.size > 1 {
     @books == old @books[..old @open] + old @books[old @open + 1..]
+  } else {
+    @books == [Manuscript { gatherings: [] }]
   }
 
   @books.remove(@open)

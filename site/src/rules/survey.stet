@@ -163,6 +163,12 @@ pub fn Survey.cite_loss(self, leaf: Size) -> Text {
 
 // Gives a folio, a side and any line, as in "16v:18".
 pub fn Survey.cite(self, point: Point) -> Text {
+  require point.leaf < @leaves.size
+
+  // It goes by the true count, whatever is written on the leaves.
+  spec folio = @leaves[..point.leaf + 1].count(leaf => leaf.status.survives)
+  claim result.starts_with(if point.side == :recto { "{folio}r" } else { "{folio}v" })
+
   line = point.line.map(number => ":{number}") else ""
   "{@folios[point.leaf]}{point.side.letter}{line}"
 }
