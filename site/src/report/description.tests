@@ -1,7 +1,7 @@
 import ../rules/gathering { Gathering }
 import ../rules/manuscript { Manuscript }
 import ../rules/names
-import ../rules/sketch { random_rows, sketch }
+import ../rules/sketch { random_books, random_rows, sketch }
 import ./discrepancies
 
 // A row's original leaves are nested sheets, and its later ones are single.
@@ -16,14 +16,18 @@ fn sew(row: Str) -> Gathering {
   gathering
 }
 
+fn entry_of(book: Manuscript) -> Description {
+  surveyed = Survey(book)
+  describe(surveyed, discrepancies.find(surveyed))
+}
+
 fn entry_for(sketches: [Str]) -> Description {
   var book = Manuscript { gatherings: sketches.map(row => sew(row)) }
   for title in ["Egils saga", "Gísla saga", "Njáls saga"] {
     names.rename(edit book, :text, title[..1], title)
   }
 
-  surveyed = Survey(book)
-  describe(surveyed, discrepancies.find(surveyed))
+  entry_of(book)
 }
 
 test "a break doesn't take in a loss from further on" {
@@ -138,3 +142,27 @@ test "a text that begins on replacements is supplied, and is named at their loss
       == ["4 leaves lost at the front of the book, and replaced. Njáls saga has no break."]
   }
 }
+
+test "other written numbers change nothing that's said of the texts, losses, folds or scribes" (
+  seed: Int,
+) {
+  for book in random_books(seed) {
+    var renumbered = copy book
+    places = book.places()
+    renumbered.renumber_all(List.filled_by(places.size, at => (places[at], "{places.size - at}")))
+    (before, after) = (entry_of(book), entry_of(renumbered))
+    for rubric in [Rubric.contents, :extent, :collation, :lacunae, :scribes, :notes] {
+      expect after.part(rubric) == before.part(rubric)
+    }
+  }
+}
+
+test "a paginated book's numbers are called page numbers" {
+  var book = Manuscript { numbering: :pages, gatherings: [Gathering(4)] }
+  for at, place in book.places() { book.renumber(place, ["1", "3", "4", "6"][at]) }
+  expect entry_of(book).part(:numbering) == [
+    "Leaves are cited here by their true count. Page numbers written on the rectos: ff. 1–2 as 1–3; ff. 3–4 as 4–6.",
+  ]
+}
+
+expect file_stem(Details { shelfmark: `../AM 162 A: fol.\θ` }) == "AM-162-A-fol-θ"

@@ -1,4 +1,5 @@
 import ../rules/example
+import ../rules/sketch { random_books }
 
 fn shown(bands: [Band]) -> List<Text> {
   bands.map(band => {
@@ -27,4 +28,27 @@ test "a text's band is torn at a gap, and shares a page with the next text" {
     "Hrafnkels saga whole 1.75 9.00 cut",
     "Vísa whole 6.00 7.00 whole",
   ]
+}
+
+test "in any book, each text is drawn from its first leaf to its last, and each leaf has a line" (
+  seed: Int,
+) {
+  for book in random_books(seed) {
+    survey = Survey(book)
+    spans = survey.passages.map(it => (it.from, it.to)) + survey.stints.map(it => (it.from, it.to))
+    for index, band in text_bands(survey) + scribe_bands(survey) {
+      (from, to) = spans[index]
+      expect F64(from.page()) <= 2.0 * band.from < F64(from.page() + 1)
+      expect F64(to.page()) < 2.0 * band.to <= F64(to.page() + 1)
+      expect band.from < band.to
+    }
+
+    for gathering in book.gatherings {
+      expect strokes(gathering).size == gathering.leaves.size
+      for outer in gathering.folds {
+        inside = gathering.folds.filter(fold => outer.first < fold.first < outer.last)
+        expect inside.all(fold => depth(fold, gathering) < depth(outer, gathering))
+      }
+    }
+  }
 }

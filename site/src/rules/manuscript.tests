@@ -1,3 +1,5 @@
+import ./sketch { random_books }
+
 const saga = Mark { event: :begins, name: "Njáls saga" }
 const second_leaf = Place { gathering: 1, leaf: 0 }
 
@@ -34,4 +36,18 @@ test "removing a gathering's only leaf removes the gathering" {
   var book = with_saga()
   book.remove_leaf(Place { gathering: 0, leaf: 0 })
   expect book.places() == [Place { gathering: 0, leaf: 0 }, Place { gathering: 0, leaf: 1 }]
+}
+
+test "a saved file reads back as the same manuscript" (seed: Int, any_book: Manuscript) {
+  for book in random_books(seed) + [any_book] {
+    expect json.decode<Manuscript>(json.encode(book)) == book
+  }
+}
+
+test "a file can't put a text on a leaf that's gone" {
+  file = `{"gatherings": [{"folds": [], "leaves": [{"status": "STATUS", "marks": [MARK]}]}]}`
+  for status in Status.all {
+    text = file.replace("STATUS", status.name).replace("MARK", `{"event": "begins", "name": "A"}`)
+    expect (json.try_decode<Manuscript>(text) is none) == (status is :lost | :cancelled)
+  }
 }

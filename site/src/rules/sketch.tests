@@ -9,9 +9,10 @@
 //
 // A mark can end with an estimate of the missing leaves, as in "A]=2".
 import random
+import ./additions { Addition }
 import ./gathering { Gathering }
-import ./leaf { Estimate, Event, Leaf, Mark, Status }
-import ./manuscript { Manuscript }
+import ./leaf { Estimate, Event, Leaf, Line, Mark, Side, Status }
+import ./manuscript { Manuscript, Numbering }
 
 pub fn sketch(row: Str) -> List<Leaf> { row.words().list().map(word => sketch_leaf(word)) }
 
@@ -47,6 +48,41 @@ pub fn random_rows(seed: Int) -> List<Text> {
   }
 
   rows
+}
+
+// Books of a few such rows, with marks on any side and line, and with scribes, written numbers,
+// notes and leaves that were added by hand.
+pub fn random_books(seed: Int) -> List<Manuscript> {
+  var rng = random.new(seed), books = List<Manuscript>()
+  for rows in random_rows(seed).chunks(4) {
+    var book = bind(rows[..rng.between(1, rows.size)].map(row => row[..]))
+    book.numbering = Numbering.all[rng.below(Numbering.all.size)]
+    for edit gathering in book.gatherings {
+      added = Leaf { status: Status.all[rng.below(Status.all.size)] }
+      addition = Addition.all[rng.below(Addition.all.size)]
+      _ = additions.add(edit gathering, rng.below(gathering.leaves.size), addition, added)
+      for at, leaf in copy gathering.leaves { gathering.set_leaf(at, written_on(leaf, edit rng)) }
+    }
+
+    books.push(book)
+  }
+
+  books
+}
+
+fn written_on(take leaf: Leaf, edit rng: random.Rng) -> Leaf {
+  leaf.number = ["", "1", "2", "3", "5", "2bis"][rng.below(6)]
+  if rng.chance(0.1) { leaf.note = "Torn & <stained>" }
+  while leaf.status.survives and rng.chance(0.2) {
+    leaf.marks.push(Mark { event: :new_scribe, name: "Hand {rng.below(3)}" })
+  }
+
+  for edit mark in leaf.marks {
+    if rng.chance(0.3) { mark.side = Side.all[rng.below(2)] }
+    if rng.chance(0.3) { mark.line = Line.of(rng.between(1, 3)) }
+  }
+
+  leaf
 }
 
 fn sketch_leaf(word: Str) -> Leaf {
