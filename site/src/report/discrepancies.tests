@@ -1,6 +1,6 @@
 import ../rules/example
 import ../rules/gathering { Gathering }
-import ../rules/leaf { Leaf }
+import ../rules/leaf { Explanation, Leaf }
 import ../rules/manuscript { Manuscript, Numbering }
 import ../rules/sketch { bind }
 
@@ -32,6 +32,12 @@ test "marks that don't pair up are reported" {
 
   expect told(bind(["<A <B A> B>"])) == ["B starts in the middle of A, at f. 2"]
   expect told(bind(["x [A A> o"])) == ["A resumes, but hasn't broken off, at f. 1"]
+  expect told(bind(["<A A> x [A,A>"])) == ["A resumes, but hasn't broken off, at f. 3"]
+}
+
+test "only a text on an inserted leaf may start in the middle of another" {
+  expect told(bind(["<A o", "i:<B i:B>", "o A>"])).is_empty()
+  expect told(bind(["<A x", "r:<B r:B>", "o A>"])) == ["B starts in the middle of A, at f. 2"]
 }
 
 test "a gap that two texts share names them both" {
@@ -41,6 +47,7 @@ test "a gap that two texts share names them both" {
 
 test "a gathering that's oddly made up is reported" {
   expect told(bind(["o o o"])) == ["An original leaf has no mate, at f. 3"]
+  expect told(bind(["c i"])) == ["A later leaf is joined to an original one, at f. 1"]
   expect told(bind(["o i"])) == ["A later leaf is joined to an original one, at f. 2"]
   expect told(bind(["o o", "r r"])) == ["A replacement stands where no leaf is lost, at f. 3"]
   expect told(bind(["r r", "x x"])).is_empty()
@@ -102,4 +109,23 @@ test "each slip in the numbers is told with the numbers themselves" {
   expect told_of_numbers(["1", "2", "3", "1"]) == ["The numbers go from 3 to 1, at f. 4"]
   expect told_of_numbers(["1", "4"], numbering: :pages)
     == ["The page numbers go from 1 to 4, which is a page out, at f. 2"]
+}
+
+// For each discrepancy in the numbers, whether it's explained.
+fn are_explained(book: Manuscript) -> List<Bool> {
+  find(Survey(book)).filter(it => it.topic == :numbers).map(it => it.explanation is not none)
+}
+
+test "an explanation of the numbers lapses when either of them changes, or the leaves between" {
+  var book = bind(["o c c o"])
+  [first, second, _, last] = book.places() else panic("there are four leaves")
+  book.renumber_all([(first, "1"), (last, "6")])
+  finding = find(Survey(book))[0].finding
+  book.explain(last, Explanation { finding, subject: "", text: "A slip." })
+  expect are_explained(book) == [true]
+
+  var shifted = copy book
+  shifted.renumber_all([(first, "2"), (last, "7")])
+  expect are_explained(shifted) == [false, false]
+  expect book.set_status(second, :lost) and are_explained(book) == [false]
 }

@@ -46,6 +46,7 @@ fn told(row: Str) -> List<Text> {
 }
 
 test "a replaced loss names the text across it, or else the first on its replacement" {
+  expect told("<A <B x r B> A>") == ["B has no break: none"]
   expect told("r:<A,A>,<B x B>") == ["B has no break: none"]
   expect told("<A r:A>,<B,B> x r:<C,C>") == ["A has no break: none"]
   expect told("<A,A> r x r:<B,B>") == ["B has no break: none"]
@@ -88,4 +89,10 @@ fn supplies_are_told(row: Str) -> Bool {
 
 test "a text on a replacement is always called supplied, and its loss names a text" (seed: Int) {
   expect random_rows(seed).filter(row => not supplies_are_told(row)) == []
+}
+
+test "a leaf that's gone shows no number, though it had one" {
+  var book = bind(["o x"])
+  for place in book.places() { book.renumber(place, "7") }
+  expect leaves(Survey(book)).map(row => (row.folio, row.number)) == [(1, "7"), (none, "")]
 }

@@ -25,7 +25,21 @@ test "a jump is matched with the leaves that are lost there" {
   expect steps("4 5") == [(0, :skips(3, 0))]
 }
 
+test "numbers that count a loss may count an insertion beside it, or pass over it" {
+  expect steps("1 x i 3") == [] and steps("1 x i 4") == [(3, :counts_losses)]
+  expect steps("1 x x i 4") == [(4, :counts_losses)] and steps("1 x x i 5") == [(4, :counts_losses)]
+  expect steps("1 x x i 6") == [(4, :skips(3, 2))]
+}
+
+test "a number that's left on a lost leaf, or is too long for a folio's, is outside the sequence" {
+  var leaves = numbered("1 9 2")
+  leaves[1].status = :lost
+  expect irregularities(leaves, :leaves).is_empty()
+  expect steps("1 9223372036854775807 2").is_empty()
+}
+
 test "each slip is reported once" {
+  expect steps("0 1") == [(0, :goes_back)]
   expect steps("1 2 2 3") == [(2, :repeats)]
   expect steps("1 2 3 2 3") == [(3, :goes_back)]
   expect steps("1 o o 2 3") == [(3, :passes_over(2))]

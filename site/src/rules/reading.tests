@@ -41,6 +41,16 @@ test "marks that have no lines are read in the order that makes sense" {
     == ["A resumes", "A ends", "C begins", "C breaks off"]
 }
 
+test "a text that's whole on one page comes before one that runs on from it" {
+  marks = [
+    Mark { event: :begins, name: "B" },
+    Mark { event: :begins, name: "A" },
+    Mark { event: :ends, name: "A" },
+  ]
+
+  expect order_on_page("o", marks) == ["A begins", "A ends", "B begins"]
+}
+
 test "line numbers come first, even if the texts then overlap" {
   marks = [Mark { event: :ends, name: "A", line: 20 }, Mark { event: :begins, name: "B", line: 3 }]
   expect order_on_page("<A", marks) == ["B begins", "A ends"]

@@ -23,6 +23,12 @@ test "a stint stops on the line, side or surviving leaf before the next hand" {
   expect names(stints(leaves)) == ["A", "B", "C"]
 }
 
+test "hands that change on one page share it by lines" {
+  marks = [change("A", :recto, 3), change("B", :recto, 9), change("C", :recto, 9)]
+  expect stints([Leaf { marks }]).map(stint => (stint.scribe, stint.to.side, stint.to.line))
+    == [("A", :recto, 8), ("B", :recto, 9), ("C", :verso, none)]
+}
+
 test "no stint stops before it starts, or on a leaf that's gone" (leaves: List<Leaf>) {
   for stint in stints(leaves) {
     expect stint.from.page() <= stint.to.page() and leaves[stint.to.leaf].status.survives
