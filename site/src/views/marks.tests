@@ -62,6 +62,40 @@ test "a mark can be moved to another leaf, and removed" {
   expect tab.texts(css(".marks .what")) == ["Bandamanna saga begins"]
 }
 
+test "saving a mark as it stands loses none of its line, estimate or words" {
+  tab = open_tab("/")
+  tab.click("Description")
+  before = tab.texts(css(".entry p"))
+  tab.click("Gatherings")
+  for (folio, mark) in [("f. 10", "Gísla saga breaks off"), ("f. 15", "Gísla saga ends")] {
+    tab.click(folio)
+    tab.click("Edit: {mark}")
+    tab.click("Save mark")
+  }
+
+  tab.click("Description")
+  expect tab.texts(css(".entry p")) == before
+}
+
+test "removing one of a leaf's marks leaves the others" {
+  tab = open_tab("/")
+  tab.click("f. 20")
+  tab.click("Remove: Vísa ends")
+  expect tab.texts(css(".marks .what")) == ["Vísa begins", "Hand C starts writing"]
+}
+
+test "Undo can't move the leaves under a mark that's being changed" {
+  tab = open_tab("/")
+  tab.click("f. 2")
+  tab.click("Remove this leaf from the record")
+  tab.click("f. 27")
+  tab.click("Edit: Hrafnkels saga breaks off")
+  tab.press_in("Save mark", "ctrl+z")
+  tab.click("Save mark")
+  expect tab.texts(css(".term-surviving")) == ["48 surviving"]
+  expect tab.texts(css(".marks .at")) == ["27v"]
+}
+
 test "an estimate is dropped when a break is changed to an end" {
   tab = open_tab("/")
   tab.click("f. 28")

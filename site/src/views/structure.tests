@@ -55,6 +55,18 @@ test "gatherings are added where the menu says, and a bad count is refused" {
   expect tab.texts(css(".tally")) == ["66 original − 19 lost + 2 inserted = 49 surviving"]
 }
 
+test "a gathering's menu adds before that gathering, and removes just that one" {
+  tab = open_tab("/")
+  tab.click("Change gathering III")
+  tab.click("Remove this gathering")
+  tab.click("Change gathering II")
+  tab.click("Add gatherings before…")
+  tab.type("Leaves in each", "2")
+  tab.click("Add them")
+  expect tab.texts(css(".gathering .sum"))[..4]
+    == ["8 − 1 = 7 leaves", "2 leaves", "8 − 2 = 6 leaves", "8 − 1 = 7 leaves"]
+}
+
 test "removing every gathering leaves a page that says what to do" {
   tab = open_tab("/")
   for _ in 0..7 {
@@ -83,6 +95,14 @@ test "a dialog closes if another tab changes the manuscript under it" {
   second.click("Change gathering VII")
   second.click("Remove this gathering")
   expect first.count(css("dialog")) == 0 and first.count(css(".gathering")) == 6
+}
+
+test "a leaf's form closes if another tab moves the leaves under it" {
+  (first, second) = (open_tab("/"), open_tab("/"))
+  first.click("f. 5")
+  second.click("f. 2")
+  second.click("Remove this leaf from the record")
+  expect first.count(css(".inspector")) == 0 and first.count(css(".leaf .folio")) == 48
 }
 
 test "an inserted leaf adds to the surviving count, and moves the later folios" {
