@@ -131,6 +131,7 @@ pub spec fn is_taken_by_its_neighbors(
 pub spec fn is_judged_rightly(lacuna: Lacuna, leaves: [Leaf]) -> Bool {
   is_gap = lacuna.broken is not none or lacuna.resumed is not none
   has_its_estimate(lacuna)
+    and lacuna.verdict.is_settled == (lacuna.verdict is :agrees | :unestimated | :supplied)
     and is_shown_at_its_place(lacuna, leaves)
     and if is_gap { is_gap_judged(lacuna, leaves) } else { is_loss_judged(lacuna, leaves) }
 }
