@@ -175,16 +175,6 @@ fn leaves_with(title: Str, survey: Survey) -> List<Size> {
     }
   }
 
-  prove every at in 0..survey.leaves.size {
-    if reading.is_on(title, at, survey.marks) {
-      any passage in survey.passages {
-        passage.title == title and reading.surely_spans(passage, at)
-      }
-    }
-  } by {
-    reading.a_text_is_in_its_passages(survey.passages, survey.marks, title, at)
-  }
-
   var found = List<Size>()
   for index, passage in survey.passages {
     invariant every done in survey.passages[..index] {

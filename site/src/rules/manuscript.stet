@@ -72,7 +72,6 @@ pub fn Manuscript.places(self) -> List<Place> {
     spec done = @gatherings[..index].flat_map(earlier => earlier.leaves)
 
     invariant places.size == done.size == @gatherings[..index].sum(earlier => earlier.leaves.size)
-    invariant lead_to(places, done, self)
 
     for leaf in 0..gathering.leaves.size {
       invariant lead_to(places, done + gathering.leaves[..leaf], self)

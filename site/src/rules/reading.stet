@@ -63,14 +63,10 @@ pub fn text_marks(leaves: [Leaf]) -> List<PlacedMark> {
 
   var ordered = List<PlacedMark>()
   for at, leaf in leaves {
+    // The earlier leaves have been read in full. Below, each mark is either read or still waiting.
     invariant are_marks_of(ordered, leaves[..at]) and are_in_order(ordered)
 
     for done, side in Side.all {
-      invariant are_in_order(ordered)
-      invariant every placed in ordered {
-        placed.leaf < at or (placed.leaf == at and Int(placed.mark.side) < done)
-      }
-
       invariant every placed: PlacedMark {
         is_read = placed.leaf < at or (placed.leaf == at and Int(placed.mark.side) < done)
         ordered.count_of(placed) == if is_read { times_marked(placed, leaves) } else { 0 }
@@ -78,11 +74,7 @@ pub fn text_marks(leaves: [Leaf]) -> List<PlacedMark> {
 
       var waiting = leaf.marks.filter(mark => mark.side == side and mark.event != :new_scribe)
       while not waiting.is_empty() {
-        invariant are_in_order(ordered)
         invariant every mark in waiting { mark.side == side }
-        invariant every placed in ordered {
-          placed.leaf < at or (placed.leaf == at and Int(placed.mark.side) <= done)
-        }
 
         invariant every placed in ordered {
           every mark in waiting { may_precede(placed, at, mark) }
@@ -228,11 +220,6 @@ pub fn last_page(leaves: [Leaf]) -> Point {
 pub spec fn surely_spans(passage: Passage, leaf: Int) -> Bool {
   passage.from.leaf <= leaf <= passage.to.leaf
     and (passage.closing is not none or leaf == passage.from.leaf)
-}
-
-pub proof fn a_text_is_in_its_passages(all: [Passage], marks: [PlacedMark], title: Str, leaf: Int) {
-  require are_passages_of(all, marks) and is_on(title, leaf, marks)
-  claim any passage in all { passage.title == title and surely_spans(passage, leaf) }
 }
 
 // The surviving leaves that a passage is on. A slip that has its own text isn't one of them.

@@ -11,7 +11,6 @@ proof fn a_mark_has_its_gap(survey: Survey, placed: PlacedMark) {
   claim placed.mark.event is :begins | :ends
     or any lacuna in survey.lacunae { lacuna.broken == placed or lacuna.resumed == placed }
 
-  prove if gap_rules.is_break(placed) { survey.marks.filter(gap_rules.is_break).has(placed) }
   prove if gap_rules.picks_up(placed) { survey.marks.filter(gap_rules.picks_up).has(placed) }
 }
 

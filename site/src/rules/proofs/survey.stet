@@ -1,6 +1,7 @@
 // The lemmas that survey.stet uses.
 part of survey
 
+// A folio only rises at a surviving leaf, and a run has one on each side, or an end of the book.
 proof fn a_run_has_its_own_folio(survey: Survey, run: Run) {
   require run.from < run.to <= survey.leaves.size
   require every at in run.from..run.to { not survey.leaves[at].status.survives }
@@ -13,13 +14,9 @@ proof fn a_run_has_its_own_folio(survey: Survey, run: Run) {
     folios_rise(survey, run.from, at)
   }
 
-  prove every at in run.to..leaves.size { folios[at] > folios[run.from] } by {
-    folios_rise(survey, run.from, at)
-  }
+  prove every at in run.to..leaves.size { folios[at] > folios[run.from] }
 
-  prove every at in 0..run.from { leaves[at].status.survives or folios[at] < folios[run.from] } by {
-    folios_rise(survey, at, run.from)
-  }
+  prove every at in 0..run.from { leaves[at].status.survives or folios[at] < folios[run.from] }
 
   prove range_list(0, run.from)
       .count(at => leaves[at].status == :lost and folios[at] == folios[run.from])
