@@ -5,8 +5,8 @@
 // leaf that survives, and is compared with the leaves that are lost in it. Any other run of lost
 // leaves is a loss that the text doesn't show.
 import ./gap_rules {
-  adds_up, borders_among, has_marks_in_reach, is_break, is_judged_rightly,
-  is_taken_by_its_neighbors, picks_up, share_a_gap, count_lost, is_edge, runs_share_out, share_out,
+  adds_up, borders_among, count_lost, has_marks_in_reach, is_break, is_edge, is_judged_rightly,
+  is_taken_by_its_neighbors, picks_up, runs_share_out, share_a_gap, share_out,
   takes_no_distant_loss,
 }
 import ./leaf { Event, Leaf }

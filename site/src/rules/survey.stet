@@ -26,6 +26,7 @@ pub type Survey {
   pub readonly lacunae: List<Lacuna>,
   pub readonly irregularities: List<Irregularity>,
 }
+  // Only this file can make a Survey, so the reports can rely on all of these.
   claim manuscript.run_in_step(@places, @leaves, @book)
   claim @folios.size == @leaves.size and every at, folio in @folios {
     folio == @leaves[..at + 1].count(leaf => leaf.status.survives)
