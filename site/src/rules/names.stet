@@ -63,8 +63,10 @@ pub fn spelling(book: Manuscript, role: Role, typed: Str) -> Text {
   spelled_as(in_use(book, role), typed)
 }
 
+fn tidied(typed: Str) -> Text { unicode.trim(typed).words().list().join(" ") }
+
 fn spelled_as(known: [Text], typed: Str) -> Text {
-  tidy = unicode.trim(typed).words().list().join(" ")
+  tidy = tidied(typed)
   key = unicode.name_key(tidy)
   known.first_where(name => unicode.name_key(name) == key) else tidy
 }
@@ -82,6 +84,39 @@ pub fn rename(edit book: Manuscript, role: Role, name: Str, typed: Str) {
 
   new_name = respelling(book, role, name, typed)
   if new_name.is_empty() { return }
+  rename_throughout(edit book, role, name, new_name)
+}
+
+// Gives each name its first spelling, since a file may have been written elsewhere.
+pub fn unify_spellings(edit book: Manuscript) {
+  claim keeps_marks_in_place(book, old book)
+
+  for role in Role.all {
+    var spellings = Map<Text, Text>()
+    for name in in_use(book, role) {
+      first = spellings.get_or_insert(unicode.name_key(tidied(name)), name)
+      if first == name { continue }
+      rename_throughout(edit book, role, name, first)
+    }
+  }
+}
+
+// Whether each leaf has the same status, number and marks, but for the marks' names.
+spec fn keeps_marks_in_place(after: Manuscript, before: Manuscript) -> Bool {
+  manuscript.is_bound_alike(after, before) and every index, gathering in after.gatherings {
+    every at, leaf in gathering.leaves {
+      was = before.gatherings[index].leaves[at]
+      leaf.status == was.status
+        and leaf.number == was.number
+        and leaf.marks.size == was.marks.size
+        and every order, mark in leaf.marks { mark == Mark { ..was.marks[order], name: mark.name } }
+    }
+  }
+}
+
+fn rename_throughout(edit book: Manuscript, role: Role, name: Str, new_name: Str) {
+  claim keeps_marks_in_place(book, old book)
+
   for edit gathering in book.gatherings { rename_in(edit gathering, role, name, new_name) }
 }
 

@@ -1,4 +1,4 @@
-import ./sketch { bind }
+import ./sketch { bind, random_books }
 
 // The scribe has the same name as the first text.
 fn renamed_to(role: Role, typed: Str) -> List<Text> {
@@ -14,4 +14,22 @@ test "a new name is tidied, and takes the spelling of another of its kind" {
   expect renamed_to(:text, "a") == ["a", "A", "a", "B", "B"]
   expect renamed_to(:scribe, "b") == ["A", "b", "A", "B", "B"]
   expect renamed_to(:text, " ") == ["A", "A", "A", "B", "B"]
+}
+
+test "spellings are unified among texts and among scribes, but not between them" {
+  var book = bind(["<A a>", "<B,B>"])
+  for name in ["b  c", "a", "B C"] {
+    book.add_mark(book.places()[2], Mark { event: :new_scribe, name })
+  }
+
+  unify_spellings(edit book)
+  expect in_use(book, :text) == ["A", "B"] and in_use(book, :scribe) == ["b  c", "a"]
+}
+
+test "a book that spells each name in one way is opened as it is" (seed: Int) {
+  for book in random_books(seed) {
+    var opened = copy book
+    unify_spellings(edit opened)
+    expect opened == book
+  }
 }

@@ -9,6 +9,7 @@ import ../desk
 import ../report/description { file_stem, shelfmark }
 import ../rules/example
 import ../rules/manuscript { Manuscript }
+import ../rules/names
 import ./form_dialog { FormDialog }
 
 pub view Library() {
@@ -59,7 +60,7 @@ action open_file(file: File) {
   queue if running
 
   text = await Files.read_text(file) else ""
-  book = json.decode<Manuscript>(text) catch problem {
+  var book = json.decode<Manuscript>(text) catch problem {
     toasts.show(
       "That isn't a manuscript that this page can open ({problem}).",
       kind: :error,
@@ -68,6 +69,7 @@ action open_file(file: File) {
     return
   }
 
+  names.unify_spellings(edit book)
   desk.change_shelf(shelf => shelf.add(book))
   toasts.show("Opened {shelfmark(book.details)}.", kind: :success)
 }

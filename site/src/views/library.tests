@@ -1,4 +1,6 @@
+import json
 import test_tabs { css, open_tab, role }
+import ../rules/sketch { bind }
 
 with test_tabs
 
@@ -100,4 +102,12 @@ test "a tab that has missed another's work doesn't save over it" {
   tab.click("Lost")
   expect tab.has_text(css(".toast"), "Another tab had changed your work")
   expect tab.texts(css("h1")) == ["Newer"] and tab.is_disabled("Undo")
+}
+
+test "a file's titles are one text, whatever their capitals" {
+  tab = open_tab("/")
+  tab.add_file("book.json", "application/json", json.encode(bind(["<A a] x [A,a>"])).bytes)
+  tab.type(css("input[type=file]"), "book.json")
+  tab.click("Description")
+  expect tab.texts(css(".entry [aria-label='Contents'] p")) == ["1. A (1r–2v, 3r–3v): 1 gap."]
 }
