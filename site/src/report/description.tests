@@ -166,3 +166,11 @@ test "a paginated book's numbers are called page numbers" {
 }
 
 expect file_stem(Details { shelfmark: `../AM 162 A: fol.\θ` }) == "AM-162-A-fol-θ"
+
+test "a saga that has lost a leaf isn't complete, though a verse on a slip breaks off there" {
+  entry = entry_for(["<E o i:<V,V] x E>"])
+  expect entry.part(:contents)
+    == ["1. Egils saga (1r–4v): runs across a loss.", "2. V (3r–3v): ends imperfectly."]
+  expect entry.part(:lacunae) == ["1 leaf lost after f. 3. V breaks off at 3v."]
+  expect entry.part(:to_examine) == ["1 leaf is lost, but Egils saga has no break (after f. 3)."]
+}
