@@ -8,6 +8,7 @@ import ./text_checks
 // They're in the order of the book, and have any explanations that the cataloger has given.
 pub fn find(survey: Survey) -> List<Discrepancy> {
   claim text_checks.list_every_query(result, survey) and leaf_checks.list_every_slip(result, survey)
+  claim text_checks.query_every_text_at_its_loss(result, survey)
   claim every at in 1..result.size { result[at - 1].leaf <= result[at].leaf }
 
   // Nothing is set aside unless the cataloger has explained that very finding, at that leaf.

@@ -84,8 +84,17 @@ spec fn is_whole(title: Str, survey: Survey) -> Bool {
   }
 }
 
+spec fn has_lost_nothing(title: Str, survey: Survey) -> Bool {
+  every passage in survey.passages {
+    every at in 0..survey.leaves.size {
+      if passage.title == title { not gap_rules.has_lost(passage, at, survey.leaves) }
+    }
+  }
+}
+
 spec fn is_true_state(state: Str, title: Str, survey: Survey) -> Bool {
-  tells_of_supply(state, title, survey) and if state == "complete" { is_whole(title, survey) }
+  tells_of_supply(state, title, survey)
+    and if state == "complete" { is_whole(title, survey) and has_lost_nothing(title, survey) }
 }
 
 pub fn texts(survey: Survey) -> List<TextRow> {
@@ -119,7 +128,7 @@ fn state_of(title: Str, survey: Survey) -> Text {
 fn defects_of(title: Str, survey: Survey) -> List<Text> {
   // Each has a space in it, so none can be taken for "complete".
   claim every part in result { part.has(' ') }
-  claim if result.is_empty() { is_whole(title, survey) }
+  claim if result.is_empty() { is_whole(title, survey) and has_lost_nothing(title, survey) }
   claim if stands_on(title, :replacement, survey) {
     result.has("partly supplied") or result.has("wholly supplied")
   }

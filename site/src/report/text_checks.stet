@@ -1,4 +1,5 @@
 // Discrepancies between the texts and the leaves, and among the texts' own marks.
+import ../rules/gap_rules
 import ../rules/lacunae { Lacuna }
 import ../rules/reading { PlacedMark }
 import ../rules/survey { Survey }
@@ -20,8 +21,22 @@ pub spec fn list_every_query(all: [Discrepancy], survey: Survey) -> Bool {
   }
 }
 
+// Whether each text is queried wherever it has lost a leaf, with no break and no replacement.
+pub spec fn query_every_text_at_its_loss(all: [Discrepancy], survey: Survey) -> Bool {
+  every passage in survey.passages {
+    every at, folio in survey.folios {
+      if gap_rules.has_lost(passage, at, survey.leaves)
+          and not gap_rules.is_made_good(at, survey.leaves) {
+        any found in all {
+          found.subject == passage.title and survey.folios.get(found.leaf) == folio
+        }
+      }
+    }
+  }
+}
+
 pub fn find(survey: Survey) -> List<Discrepancy> {
-  claim list_every_query(result, survey)
+  claim list_every_query(result, survey) and query_every_text_at_its_loss(result, survey)
   claim result.size >= survey.lacunae.count(lacuna => not lacuna.verdict.is_settled)
 
   survey.lacunae.filter_map(lacuna => from_lacuna(lacuna, survey))

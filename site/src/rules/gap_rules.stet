@@ -2,7 +2,7 @@
 // leaf by leaf, and share no helper with the code that they check.
 import ./lacunae { Lacuna, Run }
 import ./leaf { Leaf }
-import ./reading { PlacedMark }
+import ./reading { Passage, PlacedMark }
 
 pub spec fn count_lost(leaves: [Leaf]) -> Int { leaves.count(leaf => leaf.status == :lost) }
 
@@ -208,4 +208,19 @@ pub spec fn makes_good(supply: Int, lost: Int, leaves: [Leaf]) -> Bool {
     and every at, leaf in leaves {
       if supply < at < lost or lost < at < supply { not leaf.status.survives }
     }
+}
+
+// Whether the leaf `at` is lost from between a passage's marked start and stop. Only original
+// leaves are lost, so a passage that's all on inserted leaves has lost none.
+pub spec fn has_lost(passage: Passage, at: Int, leaves: [Leaf]) -> Bool {
+  passage.closing is not none
+    and passage.from.leaf < at < passage.to.leaf
+    and leaves.get(at)?.status == :lost
+    and any own, leaf in leaves {
+      passage.from.leaf <= own <= passage.to.leaf and leaf.status is :original | :replacement
+    }
+}
+
+pub spec fn is_made_good(lost: Int, leaves: [Leaf]) -> Bool {
+  any supply in 0..leaves.size { makes_good(supply, lost, leaves) }
 }
