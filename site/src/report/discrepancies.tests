@@ -40,6 +40,16 @@ test "only a text on an inserted leaf may start in the middle of another" {
   expect told(bind(["<A x", "r:<B r:B>", "o A>"])) == ["B starts in the middle of A, at f. 2"]
 }
 
+test "each text that runs across a loss is queried once, unless the loss is replaced" {
+  expect told(bind(["<A <B x x B> A>"])) == [
+    "B starts in the middle of A, at f. 2",
+    "2 leaves are lost, but B has no break, after f. 2",
+    "2 leaves are lost, but A has no break, after f. 2",
+  ]
+
+  expect told(bind(["<A o", "i i:<B,B]", "x x", "r r", "o A>"])).is_empty()
+}
+
 test "a gap that two texts share names them both" {
   expect told(bind(["<A,A]=1 x (B=2 B>"]))
     == ["A and B lack text for about 3 leaves, but only 1 leaf is lost, after f. 1"]

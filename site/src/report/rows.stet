@@ -136,7 +136,7 @@ fn defects_of(title: Str, survey: Survey) -> List<Text> {
   claim if stands_on(title, :original, survey) { not result.has("wholly supplied") }
 
   passages = survey.passages.filter(passage => passage.title == title)
-  own = survey.lacunae.filter(lacuna => lacuna.titles().has(title))
+  own = (survey.lacunae + survey.crossings).filter(lacuna => lacuna.titles().has(title))
   lacks_before = passages.map(passage => lacks_text_at(passage.from, passage.opening, own))
   lacks_after = passages.map(passage => lacks_text_at(passage.to, passage.closing, own))
   gaps = List
@@ -172,6 +172,7 @@ fn defects_of(title: Str, survey: Survey) -> List<Text> {
     a_mark_has_its_passage(survey, placed)
   }
 
+  proof a_loss_has_its_crossing(survey, title)
   if are_replacements.has(true) { parts.push_unique(supplied) }
   parts
 }

@@ -96,3 +96,11 @@ test "a leaf that's gone shows no number, though it had one" {
   for place in book.places() { book.renumber(place, "7") }
   expect leaves(Survey(book)).map(row => (row.folio, row.number)) == [(1, "7"), (none, "")]
 }
+
+test "a loss is charged to each text that runs across it, unless that's all on inserted leaves" {
+  expect states("<A x i:(B,B> A>") == ["runs across a loss", "begins imperfectly"]
+  expect states("<A <B x B> A>") == ["runs across a loss", "runs across a loss"]
+  expect state("<A i:<B o x A>") == "runs across a loss"
+  expect state("<A i:<B,B]=3 x r A>") == "partly supplied"
+  expect states("<A A] i:<B x i:B> [A A>") == ["1 gap", "complete"]
+}

@@ -5,6 +5,8 @@ import ../rules/reading { PlacedMark }
 import ../rules/survey { Survey }
 import ./discrepancy { Discrepancy, leaves, leaves_are }
 
+part proofs/text_checks
+
 // Whether a discrepancy is about this lacuna. It has the lacuna's figures, so an explanation of it
 // lapses when they change.
 pub spec fn is_query_of(found: Discrepancy, lacuna: Lacuna) -> Bool {
@@ -39,9 +41,24 @@ pub fn find(survey: Survey) -> List<Discrepancy> {
   claim list_every_query(result, survey) and query_every_text_at_its_loss(result, survey)
   claim result.size >= survey.lacunae.count(lacuna => not lacuna.verdict.is_settled)
 
-  survey.lacunae.filter_map(lacuna => from_lacuna(lacuna, survey))
+  all = survey.lacunae.filter_map(lacuna => from_lacuna(lacuna, locate(lacuna, survey), survey))
+    + other_crossings(survey)
     + unfinished(survey)
     + out_of_turn(survey)
+  proof crossings_cover_every_loss(all, survey)
+  all
+}
+
+// A text is queried at its loss even if the lacuna there names another.
+fn other_crossings(survey: Survey) -> List<Discrepancy> {
+  claim every loss in survey.crossings {
+    survey.lacunae.has(loss)
+      or loss.verdict.is_settled
+      or any found in result { is_query_of(found, loss) }
+  }
+
+  others = survey.crossings.filter(loss => not survey.lacunae.has(loss))
+  others.filter_map(loss => from_lacuna(loss, survey.cite_loss(loss.leaf), survey))
 }
 
 // What the text does at a lacuna, as in "Gísla saga breaks off at 10v and resumes at 11r".
@@ -67,8 +84,7 @@ pub fn locate(lacuna: Lacuna, survey: Survey) -> Text {
   survey.runs_of(lacuna).map(run => survey.cite_loss(run.from)).join(" and ")
 }
 
-fn from_lacuna(lacuna: Lacuna, survey: Survey) -> Discrepancy? {
-  proved require survey.lacunae.has(lacuna)
+fn from_lacuna(lacuna: Lacuna, location: Str, survey: Survey) -> Discrepancy? {
   claim (result is none) == lacuna.verdict.is_settled
   claim if result is some(found) { is_query_of(found, lacuna) }
 
@@ -101,7 +117,6 @@ fn from_lacuna(lacuna: Lacuna, survey: Survey) -> Discrepancy? {
   }
 
   finding = "{lacuna.verdict.name} {lost} {missing}"
-  location = locate(lacuna, survey)
   Discrepancy { leaf: lacuna.leaf, topic: :text, finding, subject, location, title, advice }
 }
 

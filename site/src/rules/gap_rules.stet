@@ -224,3 +224,32 @@ pub spec fn has_lost(passage: Passage, at: Int, leaves: [Leaf]) -> Bool {
 pub spec fn is_made_good(lost: Int, leaves: [Leaf]) -> Bool {
   any supply in 0..leaves.size { makes_good(supply, lost, leaves) }
 }
+
+// Whether these are the losses that each passage has had, and no others.
+pub spec fn are_crossings(found: [Lacuna], passages: [Passage], leaves: [Leaf]) -> Bool {
+  has_each = every passage in passages {
+    every at in 0..leaves.size {
+      if has_lost(passage, at, leaves) {
+        any loss in found { loss.within == passage.title and loss.from <= at < loss.to }
+      }
+    }
+  }
+
+  has_each and every loss in found {
+    any passage in passages { is_loss_of(loss, passage, leaves) }
+  }
+}
+
+pub spec fn is_loss_of(loss: Lacuna, passage: Passage, leaves: [Leaf]) -> Bool {
+  has_lost(passage, loss.leaf, leaves)
+    and loss.within == passage.title
+    and is_bare_loss(loss, leaves)
+    and is_judged_rightly(loss, leaves)
+}
+
+// Whether a lacuna has no mark, and no leaf that survives.
+pub spec fn is_bare_loss(loss: Lacuna, leaves: [Leaf]) -> Bool {
+  loss.broken is none
+    and loss.resumed is none
+    and every at in loss.from..loss.to { leaves.get(at)?.status.survives == false }
+}

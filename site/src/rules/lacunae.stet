@@ -304,6 +304,13 @@ fn losses(leaves: [Leaf], from: Size, to: Size, passages: [Passage]) -> List<Lac
   claim result.filter_map(lacuna => lacuna.broken) == []
   claim result.filter_map(lacuna => lacuna.resumed) == []
   claim every lacuna in result { adds_up(lacuna) and takes_no_distant_loss(lacuna, leaves) }
+  claim every lacuna in result { gap_rules.is_bare_loss(lacuna, leaves) }
+  claim if passages is [only]
+      and only.from.leaf <= from
+      and to <= only.to.leaf
+      and leaves.get(from)?.status.survives == true {
+    every lacuna in result { lacuna.within == only.title }
+  }
 
   runs(leaves, from, to).map(run => loss(leaves, run, passages))
 }
@@ -330,4 +337,28 @@ fn loss(leaves: [Leaf], run: Run, passages: [Passage]) -> Lacuna {
     },
     within,
   }
+}
+
+// Each loss, once for each text that's marked as running across it. Where one text lies inside
+// another, the lacuna there names only one of them.
+pub fn crossings(leaves: [Leaf], passages: [Passage]) -> List<Lacuna> {
+  proved require every passage in passages { reading.has_surviving_ends(passage, leaves) }
+  claim gap_rules.are_crossings(result, passages, leaves)
+
+  passages.flat_map(passage => losses_of(passage, leaves))
+}
+
+fn losses_of(passage: Passage, leaves: [Leaf]) -> List<Lacuna> {
+  proved require reading.has_surviving_ends(passage, leaves)
+  claim every found in result { gap_rules.is_loss_of(found, passage, leaves) }
+  claim every at in 0..leaves.size {
+    if gap_rules.has_lost(passage, at, leaves) {
+      any found in result { found.from <= at < found.to }
+    }
+  }
+
+  (first, last) = (passage.from.leaf, passage.to.leaf)
+  if passage.closing is none or last <= first { return [] }
+  if not leaves[first..last + 1].any(leaf => leaf.status is :original | :replacement) { return [] }
+  losses(leaves, first, last, [passage])
 }

@@ -173,10 +173,16 @@ pub spec fn are_passages_of(all: [Passage], marks: [PlacedMark]) -> Bool {
   }
 }
 
+pub spec fn has_surviving_ends(passage: Passage, leaves: [Leaf]) -> Bool {
+  leaves.get(passage.from.leaf)?.status.survives == true
+    and leaves.get(passage.to.leaf)?.status.survives == true
+}
+
 pub fn passages(leaves: [Leaf], marks: [PlacedMark]) -> List<Passage> {
   proved require every placed in marks { leaves.get(placed.leaf)?.status.survives == true }
   proved require are_in_order(marks) and every placed in marks { placed.mark.event != :new_scribe }
   claim are_passages_of(result, marks)
+  claim every passage in result { has_surviving_ends(passage, leaves) }
 
   var found = List<Passage>()
   for index, placed in marks {
@@ -187,6 +193,8 @@ pub fn passages(leaves: [Leaf], marks: [PlacedMark]) -> List<Passage> {
     invariant every passage in found {
       any done in 0..index { is_passage_at(passage, marks, done) }
     }
+
+    invariant every passage in found { has_surviving_ends(passage, leaves) }
 
     (title, from) = (placed.mark.name, placed.point())
     if placed.mark.event.opens {

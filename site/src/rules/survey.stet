@@ -24,6 +24,7 @@ pub type Survey {
   pub readonly stints: List<Stint>,
   pub readonly scribes: List<Text>,
   pub readonly lacunae: List<Lacuna>,
+  pub readonly crossings: List<Lacuna>,
   pub readonly irregularities: List<Irregularity>,
 }
   // Only this file can make a Survey, so the reports can rely on all of these.
@@ -43,6 +44,7 @@ pub type Survey {
       and gap_rules.takes_no_distant_loss(lacuna, @leaves)
       and gap_rules.is_judged_rightly(lacuna, @leaves)
   }
+  claim gap_rules.are_crossings(@crossings, @passages, @leaves)
 
 pub fn Survey.new(book: Manuscript) -> Survey {
   claim result.book == book and result.leaves == book.leaves()
@@ -69,6 +71,7 @@ pub fn Survey.new(book: Manuscript) -> Survey {
     stints,
     scribes: scribes.names(stints),
     lacunae: lacunae.compare(leaves, marks, passages),
+    crossings: lacunae.crossings(leaves, passages),
     irregularities: foliation.irregularities(leaves, book.numbering),
   }
 }

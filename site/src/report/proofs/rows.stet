@@ -20,3 +20,9 @@ proof fn a_mark_has_its_passage(survey: Survey, placed: PlacedMark) {
     reading.starts_at(passage, placed) or reading.stops_at(passage, placed)
   }
 }
+
+proof fn a_loss_has_its_crossing(survey: Survey, title: Str) {
+  claim has_lost_nothing(title, survey) or any loss in survey.crossings {
+    loss.titles().has(title) and loss.verdict is :supplied | :runs_on
+  }
+}
