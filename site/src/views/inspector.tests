@@ -66,3 +66,20 @@ test "two tabs share the manuscript, and neither can undo the other's work" {
   expect first.texts(css(".tally")) == ["53 original − 8 lost + 3 inserted = 48 surviving"]
   expect first.is_disabled("Undo") and not second.is_disabled("Undo")
 }
+
+test "a note that's still being typed outlasts a reload" {
+  tab = open_tab("/")
+  tab.click("f. 2")
+  tab.type("Note on this leaf", "Stained at the foot")
+  tab.reload()
+  tab.click("f. 2")
+  expect tab.value("Note on this leaf") == "Stained at the foot"
+}
+
+test "the click after a corrected number reaches its button" {
+  tab = open_tab("/")
+  tab.click("f. 17")
+  tab.type(number_field, "19")
+  tab.click("Text begins")
+  expect tab.texts(css("dialog h2")) == ["Add a mark"]
+}
