@@ -83,3 +83,25 @@ test "the click after a corrected number reaches its button" {
   tab.click("Text begins")
   expect tab.texts(css("dialog h2")) == ["Add a mark"]
 }
+
+test "each field that has no Save button keeps what's typed, however the visit ends" {
+  fields = [number_field, "Note on this leaf"]
+  field = fields[each(0..fields.size)]
+  tab = open_tab("/")
+  tab.click("f. 2")
+  expect tab.count(css(".workspace input, .workspace textarea")) == fields.size
+  tab.type(field, " 2 bis ")
+  expect tab.value(field) == " 2 bis "
+  other = open_tab("/")
+  match each(0..3) {
+    0 => tab.reload()
+    1 => tab.close()
+    else => {
+      other.click("f. 5")
+      other.click("Lost")
+    }
+  }
+
+  other.click("f. 2")
+  expect other.value(field) == "2 bis"
+}
