@@ -1,6 +1,7 @@
 // What's on the cataloger's desk: the open manuscript, the leaf that's being looked at, and the
 // steps that can be undone. Every change is saved in the browser at once.
 import storage
+import unicode
 import extra/undo
 import widgets/toasts
 import ./report/discrepancies
@@ -14,6 +15,9 @@ import ./rules/survey { Survey }
 
 // Undo brings back the selection too, since a place means nothing without its manuscript.
 data Version { book: Manuscript, selected: Place? }
+
+// What's in the field that's being typed in, and what Undo will bring back.
+data Typing { text: Text, before: Version }
 
 // A dialog that's open.
 pub type Form =
@@ -37,6 +41,7 @@ pub table Section | label: Str {
 const max_undo_steps = 200
 
 var history = undo.History<Version>.new(max_steps: max_undo_steps)
+var typing: Typing? = none
 var chosen: Place? = none
 pub var section = Section.gatherings
 pub var form: Form? = none
@@ -57,8 +62,9 @@ pub live survey = Survey(@book)
 pub live all_discrepancies = discrepancies.find(@survey)
 pub live open_discrepancies = @all_discrepancies.filter(found => found.explanation is none)
 pub live selected = if @chosen is some(place) and @book.has(place) { some(place) } else { none }
-pub live can_undo = @history.can_undo()
-pub live can_redo = @history.can_redo()
+live has_typed = @typing is some(begun) and begun.before.book != @book
+pub live can_undo = @history.can_undo() or @has_typed
+pub live can_redo = @history.can_redo() and not @has_typed
 
 pub fn select(place: Place?) { @chosen = place }
 
@@ -74,6 +80,7 @@ pub fn show_leaf(position: Int) {
 
 // Makes a change as one step of Undo.
 pub fn change(make: fn(edit Manuscript)) {
+  finish_typing()
   var changed = copy @book
   make(edit changed)
   if changed == @book { return }
@@ -81,12 +88,33 @@ pub fn change(make: fn(edit Manuscript)) {
   save(changed)
 }
 
+// Saves a field at each key, trimmed. All the keys up to `finish_typing` are one step of Undo.
+pub fn type_in(text: Str, put: fn(edit Manuscript, Str)) {
+  before = @typing?.before else Version { book: @book, selected: @selected }
+  @typing = Typing { text, before }
+  var changed = copy @book
+  put(edit changed, unicode.trim(text))
+  save(changed)
+}
+
+// What a field should show. Trimming it at each key would swallow the spaces between words.
+pub fn as_typed(saved: Str) -> Text {
+  if @typing is some(begun) and unicode.trim(begun.text) == saved { begun.text } else { saved }
+}
+
+pub fn finish_typing() {
+  if @has_typed and @typing is some(begun) { @history.record(begun.before) }
+  @typing = none
+}
+
 pub fn undo_change() {
+  finish_typing()
   var version = Version { book: @book, selected: @selected }
   if @history.undo(edit version) { restore(version) }
 }
 
 pub fn redo_change() {
+  finish_typing()
   var version = Version { book: @book, selected: @selected }
   if @history.redo(edit version) { restore(version) }
 }
@@ -106,7 +134,7 @@ fn save(revised: Manuscript) {
 pub fn change_shelf(make: fn(edit Shelf)) {
   var changed = copy @shelf
   make(edit changed)
-  if changed != @shelf { @history.clear() }
+  if changed != @shelf { forget_steps() }
   keep(changed)
   (@form, @chosen, @section) = (none, none, :gatherings)
 }
@@ -131,7 +159,12 @@ fn keep(changed: Shelf) {
 
 // When another tab has saved, places may have moved, and Undo would erase that tab's work.
 fn start_afresh() {
-  @history.clear()
+  forget_steps()
   @form = none
   @chosen = none
+}
+
+fn forget_steps() {
+  @history.clear()
+  @typing = none
 }

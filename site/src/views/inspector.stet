@@ -1,6 +1,5 @@
 // The form for the selected leaf.
 import icons { Icon }
-import unicode
 import ../desk
 import ../rules/leaf { Leaf, Status }
 import ../rules/manuscript { Place }
@@ -62,8 +61,9 @@ view LeafForm(place: Place, position: Size, leaf: Leaf) {
     "Note on this leaf"
     <textarea
       rows="2"
-      value={leaf.note}
-      on.change={desk.change(book => book.set_note(place, unicode.trim(value)))}
+      value={desk.as_typed(leaf.note)}
+      on.input={desk.type_in(value, (book, note) => book.set_note(place, note))}
+      on.blur={desk.finish_typing()}
     ></textarea>
   </label>
 }

@@ -105,3 +105,28 @@ test "each field that has no Save button keeps what's typed, however the visit e
   other.click("f. 2")
   expect other.value(field) == "2 bis"
 }
+
+test "each visit to a field is one step of Undo, unless it changes nothing" {
+  tab = open_tab("/")
+  tab.click("f. 2")
+  tab.type(number_field, "2 ")
+  expect tab.is_disabled("Undo")
+  tab.type("Note on this leaf", "Badly torn")
+  expect tab.is_enabled("Undo")
+  tab.type(number_field, "202")
+  tab.click("Undo")
+  expect tab.value(number_field) == "2" and tab.value("Note on this leaf") == "Badly torn"
+  tab.click("Undo")
+  expect tab.value("Note on this leaf") == "" and tab.is_disabled("Undo")
+  tab.type(number_field, "7")
+  expect tab.is_disabled("Redo")
+}
+
+test "typing that another tab interrupts leaves no Undo that would erase that tab's work" {
+  (first, second) = (open_tab("/"), open_tab("/"))
+  first.click("f. 2")
+  first.type("Note on this leaf", "Torn")
+  second.click("f. 4")
+  second.click("Lost")
+  expect first.texts(css(".term-lost")) == ["8 lost"] and first.is_disabled("Undo")
+}

@@ -1,5 +1,4 @@
 // Entering the numbers that are written on the leaves, one at a time or in a run.
-import unicode
 import ../desk
 import ../rules/foliation { Sequence }
 import ../rules/manuscript { Numbering, Place }
@@ -25,21 +24,18 @@ pub view NumberField(place: Place, number: Text) {
         id="written-number"
         autocomplete="off"
         placeholder="None"
-        value={number}
-        on.change={renumber(place, value)}
-        on.keydown.enter={renumber_and_move_on(place, value)}
+        value={desk.as_typed(number)}
+        on.input={desk.type_in(value, (book, typed) => book.renumber(place, typed))}
+        on.blur={desk.finish_typing()}
+        on.keydown.enter={move_on(place)}
       />
     </label>
     <button on.click={desk.open_form(:number_run(place))}>"Number a run…"</button>
   </div>
 }
 
-fn renumber(place: Place, typed: Str) {
-  desk.change(book => book.renumber(place, unicode.trim(typed)))
-}
-
-fn renumber_and_move_on(place: Place, typed: Str) {
-  renumber(place, typed)
+fn move_on(place: Place) {
+  desk.finish_typing()
   from = desk.survey.position_of(place) + 1
   offset = desk.survey.leaves[from..].find_where(leaf => leaf.status.survives) else return
   desk.show_leaf(from + offset)
