@@ -172,9 +172,17 @@ fn unfinished(survey: Survey) -> List<Discrepancy> {
 // Finds texts that resume without having broken off, or that start in the middle of another.
 fn out_of_turn(survey: Survey) -> List<Discrepancy> {
   var found = List<Discrepancy>()
+
+  // The texts that opened before this mark and close after it.
+  var running = List<Text>()
   for index, placed in survey.marks {
-    if not placed.mark.event.opens { continue }
     (leaf, subject) = (placed.leaf, placed.mark.name)
+    running.retain(title => title != subject)
+    if not placed.mark.event.opens { continue }
+    interrupted = survey.titles.first_where(title => running.has(title))
+    next = survey.marks[index + 1..].first_where(later => later.mark.name == subject)
+    if next?.mark.event.closes else false { running.push(subject) }
+
     location = "at {survey.cite_leaf(leaf)}"
     if placed.mark.event == :resumes
         and reading.latest_of(subject, survey.marks[..index])?.event != :breaks_off {
@@ -192,7 +200,7 @@ fn out_of_turn(survey: Survey) -> List<Discrepancy> {
       })
     }
 
-    if survey.leaves[leaf].status != :inserted and interrupted(index, survey) is some(other) {
+    if survey.leaves[leaf].status != :inserted and interrupted is some(other) {
       title = "{subject} starts in the middle of {other}"
       advice = "Check the two texts' leaves and lines, or mark where the first breaks off."
       found.push(Discrepancy {
@@ -208,13 +216,4 @@ fn out_of_turn(survey: Survey) -> List<Discrepancy> {
   }
 
   found
-}
-
-// A text that opened before this mark and closes after it.
-fn interrupted(index: Size, survey: Survey) -> Text? {
-  (earlier, later) = (survey.marks[..index], survey.marks[index..])
-  survey.titles.first_where(title => {
-    is_open = reading.latest_of(title, earlier)?.event.opens else false
-    is_open and (later.first_where(next => next.mark.name == title)?.mark.event.closes else false)
-  })
 }
