@@ -122,3 +122,16 @@ test "the words at a mark are quoted in the description" {
   tab.click("Description")
   expect tab.is_visible("3. Vísa (20r–20v): complete. It ends at 20v, “at sumri”.")
 }
+
+test "editing a mark doesn't swap two scribes who start on one page" {
+  tab = open_tab("/")
+  tab.click("f. 34")
+  tab.click("New scribe")
+  tab.click("Save mark")
+  tab.click("Description")
+  scribes = css(".entry [aria-label='Scribes'] p")
+  expect tab.texts(scribes)[2..] == ["Hand B: 34r.", "Hand D: 34r–49v."]
+  tab.click("Edit: Hand B starts writing")
+  tab.click("Save mark")
+  expect tab.texts(scribes)[2..] == ["Hand B: 34r.", "Hand D: 34r–49v."]
+}
