@@ -204,6 +204,30 @@ pub fn Manuscript.remove_mark(edit self, place: Place, index: Size) {
   @set_leaf(place, leaf)
 }
 
+// Replaces a mark with one on the leaf `to`. If that's the same leaf, it keeps its turn, which
+// orders the marks that have no lines.
+pub fn Manuscript.change_mark(edit self, place: Place, index: Size, to: Place, mark: Mark) {
+  require @has(place) and index < @leaf_at(place).marks.size
+  require @has(to) and @leaf_at(to).status.survives
+  spec before = old @leaf_at(place).marks
+  claim is_bound_alike(self, old self)
+  claim if to == place {
+    @leaf_at(place).marks == before.with_item_at(index, mark)
+  } else {
+    @leaf_at(place).marks == before.without(index)
+      and @leaf_at(to).marks == old @leaf_at(to).marks + [mark]
+  }
+
+  claim @leaf_at(place) == Leaf { ..old @leaf_at(place), marks: @leaf_at(place).marks }
+  claim @leaf_at(to) == Leaf { ..old @leaf_at(to), marks: @leaf_at(to).marks }
+  claim every other: Place {
+    if @has(other) and other != place and other != to { @leaf_at(other) == old @leaf_at(other) }
+  }
+
+  @remove_mark(place, index)
+  @add_mark(to, mark)
+}
+
 fn Manuscript.set_leaf(edit self, place: Place, take leaf: Leaf) {
   @gatherings[place.gathering].set_leaf(place.leaf, leaf)
 }

@@ -114,16 +114,22 @@ pub view MarkForm(place: Place, index: Size?, mark: Mark) {
     @was_sent = true
     if not @has_name { return }
     target = desk.survey.places[@position]
-    desk.change(book => {
-      if index is some(replaced) { book.remove_mark(place, replaced) }
-      book.add_mark(target, Mark {
-        event: @kind,
-        name: names.spelling(book, @role, @name),
-        side: @side,
-        line: @line,
-        missing: if @takes_estimate { @missing } else { none },
-        words: if @role == :text { unicode.trim(@words) } else { "" },
-      })
+
+    // A name that only this mark has can be given other capitals.
+    var others = copy desk.book
+    if index is some(own) { others.remove_mark(place, own) }
+    entered = Mark {
+      event: @kind,
+      name: names.spelling(others, @role, @name),
+      side: @side,
+      line: @line,
+      missing: if @takes_estimate { @missing } else { none },
+      words: if @role == :text { unicode.trim(@words) } else { "" },
+    }
+
+    desk.change(book => match index {
+      some(replaced) => book.change_mark(place, replaced, target, entered)
+      none => book.add_mark(target, entered)
     })
 
     desk.show_leaf(@position)
