@@ -224,8 +224,14 @@ pub fn Manuscript.change_mark(edit self, place: Place, index: Size, to: Place, m
     if @has(other) and other != place and other != to { @leaf_at(other) == old @leaf_at(other) }
   }
 
-  @remove_mark(place, index)
-  @add_mark(to, mark)
+  if to == place {
+    var leaf = copy @leaf_at(place)
+    leaf.marks[index] = mark
+    @set_leaf(place, leaf)
+  } else {
+    @remove_mark(place, index)
+    @add_mark(to, mark)
+  }
 }
 
 fn Manuscript.set_leaf(edit self, place: Place, take leaf: Leaf) {
