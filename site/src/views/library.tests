@@ -111,3 +111,12 @@ test "a file's titles are one text, whatever their capitals" {
   tab.click("Description")
   expect tab.texts(css(".entry [aria-label='Contents'] p")) == ["1. A (1r–2v, 3r–3v): 1 gap."]
 }
+
+test "the warning that work isn't saved is in sight from far down the book" {
+  tab = open_tab("/")
+  tab.resize(1000, 700)
+  tab.set_storage_full(true)
+  tab.click("f. 47")
+  tab.click("Lost")
+  expect 0.0 < tab.bounding_box(css("main .alert")).y < 700.0
+}
