@@ -120,3 +120,19 @@ test "the warning that work isn't saved is in sight from far down the book" {
   tab.click("Lost")
   expect 0.0 < tab.bounding_box(css("main .alert")).y < 700.0
 }
+
+test "nothing covers that warning, in any section or size of window" {
+  set_time_limit(120s)
+  tab = open_tab("/")
+  tab.resize(each(360, 1280), 600)
+  tab.set_storage_full(true)
+  tab.click("f. 47")
+  tab.click("Lost")
+  for section in ["Texts and gaps", "Leaves", "Description", "Gatherings"] {
+    tab.click(section)
+    tab.scroll_by(css(".wordmark"), 0.0, 400.0)
+    (toolbar, warning) =
+      (tab.bounding_box(css(".toolbar:has(.wordmark)")), tab.bounding_box(css("main .alert")))
+    expect toolbar.y + toolbar.height <= warning.y and warning.y + warning.height < 280.0
+  }
+}
