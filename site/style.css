@@ -49,7 +49,10 @@ h1, h2, h3 { font-family: var(--font-heading) }
 
 .workspace > main { padding: 1.25rem var(--page-margin) 3rem }
 
-main > .alert { margin-bottom: 1rem }
+/* A warning about saving stays in sight, and a leaf that's scrolled to keeps clear of it. */
+main > .alert { position: sticky; top: calc(var(--toolbar-height) + 0.25rem); z-index: 3; margin-bottom: 1rem }
+:root:has(main > .alert) { scroll-padding-top: 12rem }
+
 [role="tabpanel"] { margin-top: 0.875rem }
 
 /* The margin holds the discrepancies, or else the selected leaf. */
@@ -88,6 +91,6 @@ main > .alert { margin-bottom: 1rem }
   body { background: none }
   .workspace { display: block }
   .workspace > main { padding: 0 }
-  .toolbar, .margin, .tools, [role="tablist"], main:has(.entry) .heading { display: none !important }
+  .toolbar, .margin, .tools, main > .alert, [role="tablist"], main:has(.entry) .heading { display: none !important }
   .gathering { break-inside: avoid; print-color-adjust: exact }
 }

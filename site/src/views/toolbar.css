@@ -1,7 +1,7 @@
 .toolbar {
   position: sticky;
   top: 0;
-  z-index: 3;
+  z-index: 4;
   display: flex;
   align-items: center;
   gap: 0.25rem;
