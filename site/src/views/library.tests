@@ -94,11 +94,12 @@ test "work that can't be saved stays on the page, with a warning" {
   expect tab.has_text(css("main .alert"), "Save a file")
 }
 
+const newer_shelf = `{"books": [{"details": {"shelfmark": "Newer"}, "gatherings": []}], "open": 0}`
+
 test "a tab that has missed another's work doesn't save over it" {
   tab = open_tab("/")
   tab.click("f. 3")
-  newer = `{"books": [{"details": {"shelfmark": "Newer"}, "gatherings": []}], "open": 0}`
-  tab.store(:unsent, "manuscripts", newer, is_heard: false)
+  tab.store(:unsent, "manuscripts", newer_shelf, is_heard: false)
   tab.click("Lost")
   expect tab.has_text(css(".toast"), "Another tab had changed your work")
   expect tab.texts(css("h1")) == ["Newer"] and tab.is_disabled("Undo")
@@ -135,4 +136,11 @@ test "nothing covers that warning, in any section or size of window" {
       (tab.bounding_box(css(".toolbar:has(.wordmark)")), tab.bounding_box(css("main .alert")))
     expect toolbar.y + toolbar.height <= warning.y and warning.y + warning.height < 280.0
   }
+}
+
+test "New, when it's refused, doesn't offer another manuscript's details to type over" {
+  tab = open_tab("/")
+  tab.store(:unsent, "manuscripts", newer_shelf, is_heard: false)
+  tab.click("New")
+  expect tab.texts(css("h1")) == ["Newer"] and tab.count(css("dialog")) == 0
 }
