@@ -1,5 +1,7 @@
 import json
 import test_tabs { css, open_tab, role }
+import ../rules/example
+import ../rules/shelf { Shelf }
 import ../rules/sketch { bind }
 
 with test_tabs
@@ -143,4 +145,36 @@ test "New, when it's refused, doesn't offer another manuscript's details to type
   tab.store(:unsent, "manuscripts", newer_shelf, is_heard: false)
   tab.click("New")
   expect tab.texts(css("h1")) == ["Newer"] and tab.count(css("dialog")) == 0
+}
+
+test "whichever change is refused, the page says just that and goes no further" {
+  set_time_limit(120s)
+  var book = example.manuscript()
+  book.details.shelfmark = "Newer"
+  newer = json.encode(Shelf(book))
+  tab = open_tab("/")
+  tab.click("f. 3")
+  tab.store(:unsent, "manuscripts", newer, is_heard: false)
+  changes: List<List<Text>> = [
+    ["New"],
+    ["Add"],
+    ["Separate"],
+    ["Remove this leaf from the record"],
+    ["New scribe", "Save mark"],
+    ["Number a run…", "Number them"],
+    ["Add gatherings", "Add them"],
+    ["Change gathering II", "Remove this gathering"],
+    ["Manuscripts", "Delete this manuscript…", "Delete it"],
+  ]
+
+  if changes.get(each(0..changes.size + 1)) is some(clicks) {
+    for target in clicks { tab.click(target) }
+  } else {
+    tab.add_file("book.json", "application/json", json.encode(bind(["o o"])).bytes)
+    tab.type(css("input[type=file]"), "book.json")
+  }
+
+  expect tab.count(css(".toast")) == 1 and tab.has_text(css(".toast"), "that wasn't done")
+  expect tab.count(css("dialog, .inspector")) == 0
+  expect tab.stored(:unsent, "manuscripts") == newer
 }
