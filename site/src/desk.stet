@@ -78,12 +78,12 @@ pub fn show_leaf(position: Int) {
   Window.scroll_into_view("leaf-{position}")
 }
 
-// Makes a change as one step of Undo.
-pub fn change(make: fn(edit Manuscript)) {
+// Makes a change as one step of Undo. Returns false if it was refused, as `keep` explains.
+pub fn change(make: fn(edit Manuscript)) -> ignorable Bool {
   finish_typing()
   var changed = copy @book
   make(edit changed)
-  if changed == @book { return }
+  if changed == @book { return true }
   @history.record(Version { book: @book, selected: @selected })
   save(changed)
 }
@@ -120,27 +120,26 @@ pub fn redo_change() {
 }
 
 fn restore(version: Version) {
-  save(version.book)
-  @chosen = version.selected
+  if save(version.book) { @chosen = version.selected }
 }
 
-fn save(revised: Manuscript) {
+fn save(revised: Manuscript) -> ignorable Bool {
   var changed = copy @shelf
   changed.revise(revised)
   keep(changed)
 }
 
-// Adds, opens or deletes a manuscript.
-pub fn change_shelf(make: fn(edit Shelf)) {
+// Adds, opens or deletes a manuscript. Returns false if that was refused.
+pub fn change_shelf(make: fn(edit Shelf)) -> ignorable Bool {
   var changed = copy @shelf
   make(edit changed)
   if changed != @shelf { forget_steps() }
-  keep(changed)
   (@form, @chosen, @section) = (none, none, :gatherings)
+  keep(changed)
 }
 
 // A tab that was asleep may have missed another's work, and mustn't save over it.
-fn keep(changed: Shelf) {
+fn keep(changed: Shelf) -> Bool {
   known = copy @shelf
   was_current = @store.change(saved => {
     if saved != known { return false }
@@ -155,6 +154,8 @@ fn keep(changed: Shelf) {
       kind: :warning,
     )
   }
+
+  was_current
 }
 
 // When another tab has saved, places may have moved, and Undo would erase that tab's work.

@@ -72,18 +72,18 @@ view AddLeaves(place: Place) {
 
 fn add(place: Place, addition: Addition, status: Status) {
   var first = place.leaf
-  desk.change(book => {
+  was_added = desk.change(book => {
     first =
       additions.add(edit book.gatherings[place.gathering], place.leaf, addition, Leaf { status })
   })
 
-  desk.select(Place { ..place, leaf: first })
+  if was_added { desk.select(Place { ..place, leaf: first }) }
 }
 
 fn remove(place: Place) {
   marks = desk.book.leaf_at(place).marks.size
   also = if marks > 0 { ", with its {marks.with_noun("mark", "marks")}" } else { "" }
-  desk.change(book => book.remove_leaf(place))
+  if not desk.change(book => book.remove_leaf(place)) { return }
   desk.select(none)
   toasts.show(
     "Removed leaf {place.leaf + 1} of gathering {roman(place.gathering + 1)}{also}. Undo brings it back."

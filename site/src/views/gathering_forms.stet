@@ -27,7 +27,7 @@ pub view GatheringMenu(index: Size) {
 }
 
 fn remove(index: Size) {
-  desk.change(book => book.gatherings.remove(index))
+  if not desk.change(book => book.gatherings.remove(index)) { return }
   desk.select(none)
   toasts.show("Removed gathering {roman(index + 1)}. Undo brings it back.")
 }

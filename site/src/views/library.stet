@@ -47,7 +47,7 @@ pub view Library() {
 }
 
 fn start_new() {
-  desk.change_shelf(shelf => shelf.add(Manuscript { gatherings: [] }))
+  if not desk.change_shelf(shelf => shelf.add(Manuscript { gatherings: [] })) { return }
   desk.open_form(:details)
 }
 
@@ -70,7 +70,7 @@ action open_file(file: File) {
   }
 
   names.unify_spellings(edit book)
-  desk.change_shelf(shelf => shelf.add(book))
+  if not desk.change_shelf(shelf => shelf.add(book)) { return }
   toasts.show("Opened {shelfmark(book.details)}.", kind: :success)
 }
 

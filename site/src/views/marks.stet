@@ -127,12 +127,12 @@ pub view MarkForm(place: Place, index: Size?, mark: Mark) {
       words: if @role == :text { unicode.trim(@words) } else { "" },
     }
 
-    desk.change(book => match index {
+    was_saved = desk.change(book => match index {
       some(replaced) => book.change_mark(place, replaced, target, entered)
       none => book.add_mark(target, entered)
     })
 
-    desk.show_leaf(@position)
+    if was_saved { desk.show_leaf(@position) }
     desk.close_form()
   }
 
