@@ -1,4 +1,6 @@
+import json
 import test_tabs { BrowserTab, css, open_tab }
+import ../rules/sketch { bind }
 
 with test_tabs
 
@@ -45,4 +47,14 @@ test "an explanation follows its text to a new title" {
   tab.type("Title", "Hrafnkatla")
   tab.click("Rename it")
   expect tab.texts(css(".is-explained h3")) == [short_loss.replace("Hrafnkels saga", "Hrafnkatla")]
+}
+
+test "explaining one end of a one-leaf fragment leaves the other to examine" {
+  tab = open_tab("/")
+  tab.add_file("book.json", "application/json", json.encode(bind(["(A,A]"])).bytes)
+  tab.type(css("input[type=file]"), "book.json")
+  tab.click(css(".query:first-of-type .advice button"))
+  tab.type("What you found", "The exemplar lacked the start.")
+  tab.click("Save explanation")
+  expect tab.texts(css(".is-explained h3")) == ["A has a gap, but no leaf is lost"]
 }
