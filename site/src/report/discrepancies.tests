@@ -2,7 +2,7 @@ import ../rules/example
 import ../rules/gathering { Gathering }
 import ../rules/leaf { Explanation, Leaf }
 import ../rules/manuscript { Manuscript, Numbering }
-import ../rules/sketch { bind }
+import ../rules/sketch { bind, random_books }
 
 fn told(book: Manuscript) -> List<Text> {
   find(Survey(book)).map(found => "{found.title}, {found.location}")
@@ -138,4 +138,32 @@ test "an explanation of the numbers lapses when either of them changes, or the l
   shifted.renumber_all([(first, "2"), (last, "7")])
   expect are_explained(shifted) == [false, false]
   expect book.set_status(second, :lost) and are_explained(book) == [false]
+}
+
+// Explains each discrepancy in turn, in words of its own.
+fn is_explained_one_by_one(take book: Manuscript) -> Bool {
+  all = find(Survey(book))
+  var expected: List<Text?> = List.filled(all.size, none)
+  for at, found in all {
+    book.explain(book.places()[found.leaf], found.answer("Reason {at}"))
+    expected[at] = "Reason {at}"
+    if find(Survey(book)).map(it => it.explanation) != expected { return false }
+  }
+
+  true
+}
+
+test "an explanation sets aside just its own discrepancy, however crowded the leaf" (
+  marks: List<(leaf.Event, leaf.Side)>,
+) {
+  var book = bind([each("o o o", "x o x", "<B o B>")])
+  for (event, side) in marks[..min(marks.size, 8)] {
+    book.add_mark(book.places()[1], leaf.Mark { event, side, name: "A" })
+  }
+
+  expect is_explained_one_by_one(book)
+}
+
+test "an explanation sets aside just its own discrepancy, in any book" (seed: Int) {
+  expect is_explained_one_by_one(random_books(seed)[0])
 }

@@ -1,4 +1,5 @@
 // Something in the evidence that doesn't add up, put into words for the cataloger.
+import ../rules/leaf { Explanation }
 
 pub table Topic | label: Str {
   text          | "Text"
@@ -18,6 +19,11 @@ pub data Discrepancy {
   title: Text,
   advice: Text,
   explanation: Text? = none,
+}
+
+// What's kept on its leaf when the cataloger explains it.
+pub fn Discrepancy.answer(self, text: Str) -> Explanation {
+  Explanation { finding: @finding, subject: @subject, text }
 }
 
 pub fn leaves(count: Int) -> Text { count.with_noun("leaf", "leaves") }

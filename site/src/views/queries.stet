@@ -3,7 +3,6 @@ import icons { Icon }
 import unicode
 import ../desk
 import ../report/discrepancy { Discrepancy }
-import ../rules/leaf { Explanation }
 import ./form_dialog { FormDialog }
 
 pub view QueryList() {
@@ -64,12 +63,7 @@ pub view ExplainForm(found: Discrepancy) {
   var text = found.explanation else ""
 
   fn save() {
-    explanation = Explanation {
-      finding: found.finding,
-      subject: found.subject,
-      text: unicode.trim(@text),
-    }
-
+    explanation = found.answer(unicode.trim(@text))
     desk.change(book => book.explain(desk.survey.places[found.leaf], explanation))
     desk.close_form()
   }
