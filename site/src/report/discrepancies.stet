@@ -1,5 +1,6 @@
 // The list of discrepancies to examine.
 import ../rules/leaf { Explanation }
+import ../rules/reading { PlacedMark }
 import ../rules/survey { Survey }
 import ./discrepancy { Discrepancy }
 import ./leaf_checks
@@ -11,26 +12,53 @@ pub fn find(survey: Survey) -> List<Discrepancy> {
   claim text_checks.query_every_text_at_its_loss(result, survey)
   claim every at in 1..result.size { result[at - 1].leaf <= result[at].leaf }
 
-  // Nothing is set aside unless the cataloger has explained that very finding, at that leaf.
+  // Nothing is set aside unless the cataloger has explained that very finding, at that leaf and
+  // mark.
   claim every found in result { has_its_explanation(found, survey) }
 
   var all = text_checks.find(survey) + leaf_checks.find(survey)
+  tell_apart(edit all, survey)
   for edit found in all {
-    found.explanation = survey.leaves[found.leaf].explanations.first_where(given => {
-      given.finding == found.finding and given.subject == found.subject
-    })?.text
+    given = survey.leaves[found.leaf].explanations
+    found.explanation = given.first_where(it => it.covers(found.answer("")))?.text
   }
 
   all.sorted_by(found => found.leaf)
 }
 
+// Where a leaf has the same finding twice, each says which mark it's about.
+fn tell_apart(edit all: List<Discrepancy>, survey: Survey) {
+  claim all.size == old all.size
+  claim every at, found in all {
+    found == Discrepancy { ..old all[at], repeat: found.repeat, location: found.location }
+  }
+
+  plain = copy all
+  for at, found in plain {
+    mark = found.mark else continue
+    if plain.count(it => are_alike(it, found)) == 1 { continue }
+    point = PlacedMark { leaf: found.leaf, mark }.point()
+    all[at].location = "where it {mark.event.verb} at {survey.cite(point)}"
+    all[at].repeat =
+      plain[..at].count(it => it.leaf == found.leaf and it.answer("") == found.answer(""))
+  }
+}
+
+fn are_alike(a: Discrepancy, b: Discrepancy) -> Bool {
+  a.leaf == b.leaf and a.finding == b.finding and a.subject == b.subject
+}
+
 spec fn has_its_explanation(found: Discrepancy, survey: Survey) -> Bool {
   leaf = survey.leaves.get(found.leaf) else return false
-  (finding, subject) = (found.finding, found.subject)
   match found.explanation {
-    some(text) => leaf.explanations.has(Explanation { finding, subject, text })
-    none => every given in leaf.explanations {
-      (given.finding, given.subject) != (finding, subject)
-    }
+    some(text) => any given in leaf.explanations { is_about(given, found) and given.text == text }
+    none => every given in leaf.explanations { not is_about(given, found) }
   }
+}
+
+spec fn is_about(given: Explanation, found: Discrepancy) -> Bool {
+  (given.finding, given.subject) == (found.finding, found.subject)
+    and if given.mark is some(key) {
+      found.mark?.event == key.event and found.mark?.side == key.side and found.repeat == key.repeat
+    }
 }

@@ -167,3 +167,28 @@ test "an explanation sets aside just its own discrepancy, however crowded the le
 test "an explanation sets aside just its own discrepancy, in any book" (seed: Int) {
   expect is_explained_one_by_one(random_books(seed)[0])
 }
+
+fn reasons(book: Manuscript) -> List<Text> {
+  find(Survey(book)).map(it => "{it.location}: {it.explanation else "open"}")
+}
+
+test "an explanation stays with its mark when another is added or settled, or it's given a line" {
+  var book = bind(["o <A,A]"])
+  [before, place] = book.places() else panic("there are two leaves")
+  book.explain(place, find(Survey(book))[0].answer("Unfinished"))
+  book.change_mark(place, 0, place, leaf.Mark { event: :begins_midway, name: "A" })
+  book.change_mark(place, 1, place, leaf.Mark { ..book.leaf_at(place).marks[1], line: 9 })
+  expect reasons(book)
+    == ["where it begins imperfectly at 2r: open", "where it breaks off at 2v:9: Unfinished"]
+  book.explain(place, find(Survey(book))[0].answer("Bad exemplar"))
+  expect book.set_status(before, :lost) and reasons(book) == ["at f. 1: Unfinished"]
+}
+
+test "a saved explanation that names no mark holds for both gaps, until one is reworded" {
+  var book = bind(["(A,A] o"])
+  place = book.places()[0]
+  book.explain(place, Explanation { finding: "no_loss 0 0", subject: "A", text: "Old" })
+  expect find(Survey(book)).map(it => it.explanation else "open") == ["Old", "Old"]
+  book.explain(place, find(Survey(book))[1].answer("New"))
+  expect find(Survey(book)).map(it => it.explanation else "open") == ["open", "New"]
+}

@@ -1,5 +1,5 @@
 // Something in the evidence that doesn't add up, put into words for the cataloger.
-import ../rules/leaf { Explanation }
+import ../rules/leaf { Explanation, Mark, MarkKey }
 
 pub table Topic | label: Str {
   text          | "Text"
@@ -9,12 +9,15 @@ pub table Topic | label: Str {
 
 // `leaf` is a position among all the leaves, and `location` says where that is. `finding` names
 // the kind of problem with its figures, and `subject` is the text that it concerns, if any. Neither
-// mentions a folio, so they stay the same when leaves are added elsewhere.
+// mentions a folio, so they stay the same when leaves are added elsewhere. `mark` is the one on
+// that leaf that it's about, and `repeat` is as in a MarkKey.
 pub data Discrepancy {
   leaf: Size,
   topic: Topic,
   finding: Text,
   subject: Text = "",
+  mark: Mark? = none,
+  repeat: Size = 0,
   location: Text,
   title: Text,
   advice: Text,
@@ -23,7 +26,8 @@ pub data Discrepancy {
 
 // What's kept on its leaf when the cataloger explains it.
 pub fn Discrepancy.answer(self, text: Str) -> Explanation {
-  Explanation { finding: @finding, subject: @subject, text }
+  key = @mark.map(it => MarkKey { event: it.event, side: it.side, repeat: @repeat })
+  Explanation { finding: @finding, subject: @subject, text, mark: key }
 }
 
 pub fn leaves(count: Int) -> Text { count.with_noun("leaf", "leaves") }

@@ -117,7 +117,8 @@ fn from_lacuna(lacuna: Lacuna, location: Str, survey: Survey) -> Discrepancy? {
   }
 
   finding = "{lacuna.verdict.name} {lost} {missing}"
-  Discrepancy { leaf: lacuna.leaf, topic: :text, finding, subject, location, title, advice }
+  mark = if lost > 0 { none } else { lacuna.broken?.mark else lacuna.resumed?.mark }
+  Discrepancy { leaf: lacuna.leaf, topic: :text, finding, subject, mark, location, title, advice }
 }
 
 // One gap can take the end of a text and the start of the next.
@@ -165,7 +166,8 @@ fn unfinished(survey: Survey) -> List<Discrepancy> {
 
     (leaf, subject) = (passage.from.leaf, passage.title)
     location = "at {survey.cite_leaf(leaf)}"
-    Discrepancy { leaf, topic: :text, finding, subject, location, title, advice }
+    mark = passage.opening else passage.closing
+    Discrepancy { leaf, topic: :text, finding, subject, mark, location, title, advice }
   })
 }
 
@@ -194,6 +196,7 @@ fn out_of_turn(survey: Survey) -> List<Discrepancy> {
         topic: :text,
         finding: "no_break",
         subject,
+        mark: placed.mark,
         location,
         title,
         advice,
@@ -208,6 +211,7 @@ fn out_of_turn(survey: Survey) -> List<Discrepancy> {
         topic: :text,
         finding: "overlap",
         subject,
+        mark: placed.mark,
         location,
         title,
         advice,

@@ -43,8 +43,19 @@ pub data Mark {
   words: Text = "",
 }
 
-// The cataloger's answer to a discrepancy at a leaf, which is known by its finding and subject.
-pub data Explanation { finding: Text, subject: Text, text: Text }
+// Which of a text's marks on a leaf a discrepancy is about. It has no line, so that one can be
+// added later. `repeat` counts the earlier discrepancies that are alike in all else.
+pub data MarkKey { event: Event, side: Side, repeat: Size }
+
+// The cataloger's answer to a discrepancy at a leaf, which is known by its finding, subject and
+// mark.
+pub data Explanation { finding: Text, subject: Text, text: Text, mark: MarkKey? = none }
+
+// Whether this answers the discrepancy that `other` is for. Older saved work names no marks, and
+// its explanations hold for any.
+pub fn Explanation.covers(self, other: Explanation) -> Bool {
+  @finding == other.finding and @subject == other.subject and (@mark is none or @mark == other.mark)
+}
 
 pub data Leaf {
   status: Status = :original,

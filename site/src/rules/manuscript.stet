@@ -167,6 +167,7 @@ pub fn Manuscript.explain(edit self, place: Place, explanation: Explanation) {
   require @has(place)
   spec others = (old @leaf_at(place)).explanations.filter(it => {
     (it.finding, it.subject) != (explanation.finding, explanation.subject)
+      or (it.mark is not none and it.mark != explanation.mark)
   })
 
   claim same_but_for_leaf(self, old self, place)
@@ -176,9 +177,7 @@ pub fn Manuscript.explain(edit self, place: Place, explanation: Explanation) {
     == if explanation.text.is_empty() { others } else { others + [explanation] }
 
   var leaf = copy @leaf_at(place)
-  leaf.explanations.retain(
-    it => it.finding != explanation.finding or it.subject != explanation.subject
-  )
+  leaf.explanations.retain(it => not it.covers(explanation))
   if not explanation.text.is_empty() { leaf.explanations.push(explanation) }
   @set_leaf(place, leaf)
 }
