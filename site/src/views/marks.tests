@@ -1,4 +1,7 @@
-import test_tabs { css, open_tab }
+import json
+import test_tabs { BrowserTab, css, open_tab }
+import ../rules/manuscript { Manuscript }
+import ../rules/sketch { bind }
 
 with test_tabs
 
@@ -134,4 +137,19 @@ test "editing a mark doesn't swap two scribes who start on one page" {
   tab.click("Edit: Hand B starts writing")
   tab.click("Save mark")
   expect tab.texts(scribes)[2..] == ["Hand B: 34r.", "Hand D: 34r–49v."]
+}
+
+fn open_book(book: Manuscript) -> BrowserTab {
+  tab = open_tab("/")
+  tab.add_file("book.json", "application/json", json.encode(book).bytes)
+  tab.type(css("input[type=file]"), "book.json")
+  tab
+}
+
+test "an estimate that a file has on a resumption outlasts an edit" {
+  tab = open_book(bind(["<A,A] x [A=3 A>"]))
+  tab.click("f. 2")
+  tab.click("Edit: A resumes")
+  tab.click("Save mark")
+  expect tab.texts(css(".open-count")) == ["1 to examine"]
 }
