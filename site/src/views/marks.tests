@@ -153,3 +153,23 @@ test "an estimate that a file has on a resumption outlasts an edit" {
   tab.click("Save mark")
   expect tab.texts(css(".open-count")) == ["1 to examine"]
 }
+
+test "saving any kind of mark as it stands changes nothing" {
+  event = Event.all[each(0..Event.all.size)]
+  words = if event == :new_scribe { "" } else { "ok mælti" }
+  var book = bind(["o o"])
+  book.add_mark(book.places()[1], Mark {
+    event,
+    name: "A",
+    side: :verso,
+    line: 4,
+    missing: 2,
+    words,
+  })
+
+  tab = open_book(book)
+  tab.click("f. 2")
+  tab.click("Edit: A {event.verb}")
+  tab.click("Save mark")
+  expect tab.count(css("dialog")) == 0 and tab.is_disabled("Undo")
+}
