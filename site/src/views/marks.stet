@@ -107,8 +107,10 @@ pub view MarkForm(place: Place, index: Size?, mark: Mark) {
   live role = names.role_of(@kind)
   live has_name = not unicode.trim(@name).is_empty()
 
-  // A gap's size is asked for where it opens, so that it isn't entered twice.
-  live takes_estimate = @kind is :breaks_off | :begins_midway
+  // A gap's size is asked for where it opens, so that it isn't entered twice. A file may give it
+  // elsewhere.
+  live takes_estimate =
+    @kind is :breaks_off | :begins_midway or (@kind == mark.event and mark.missing is not none)
 
   fn save() {
     @was_sent = true
