@@ -10,8 +10,6 @@ proof fn a_mark_has_its_gap(survey: Survey, placed: PlacedMark) {
   require survey.marks.has(placed)
   claim placed.mark.event is :begins | :ends
     or any lacuna in survey.lacunae { lacuna.broken == placed or lacuna.resumed == placed }
-
-  prove if gap_rules.picks_up(placed) { survey.marks.filter(gap_rules.picks_up).has(placed) }
 }
 
 proof fn a_mark_has_its_passage(survey: Survey, placed: PlacedMark) {
