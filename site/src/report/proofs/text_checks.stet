@@ -8,15 +8,23 @@ proof fn crossings_cover_every_loss(all: [Discrepancy], survey: Survey) {
 
   claim query_every_text_at_its_loss(all, survey)
 
-  prove every loss in survey.crossings {
-    every at in loss.from..loss.to { survey.folios.get(at) == survey.folios.get(loss.leaf) }
+  prove every loss in survey.crossings { speaks_for_its_leaves(loss, survey) } by {
+    a_crossing_speaks_for_its_leaves(loss, survey)
   }
+}
 
-  prove every loss in survey.crossings {
-    every at in loss.from..loss.to {
-      if loss.verdict.is_settled and survey.leaves.get(at)?.status == :lost {
-        gap_rules.is_made_good(at, survey.leaves)
-      }
+// Whether a loss's folio and finding hold for each leaf that's lost in it.
+spec fn speaks_for_its_leaves(loss: Lacuna, survey: Survey) -> Bool {
+  every at, folio in survey.folios {
+    if loss.from <= at < loss.to and survey.leaves.get(at)?.status == :lost {
+      survey.folios.get(loss.leaf) == folio
+        and loss.titles().first() == loss.within
+        and if loss.verdict.is_settled { gap_rules.is_made_good(at, survey.leaves) }
     }
   }
+}
+
+proof fn a_crossing_speaks_for_its_leaves(loss: Lacuna, survey: Survey) {
+  require survey.crossings.has(loss)
+  claim speaks_for_its_leaves(loss, survey)
 }
