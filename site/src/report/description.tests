@@ -174,3 +174,42 @@ test "a saga that has lost a leaf isn't complete, though a verse on a slip break
   expect entry.part(:lacunae) == ["1 leaf lost after f. 3. V breaks off at 3v."]
   expect entry.part(:to_examine) == ["1 leaf is lost, but Egils saga has no break (after f. 3)."]
 }
+
+test "a gap is queried if only one of its places has a replacement" {
+  entry = entry_for(["<N o N]=3 x r i x x [N N>"])
+  expect entry.part(:contents) == ["1. Njáls saga (1r–3v, 6r–7v): 1 gap."]
+  expect entry.part(:lacunae) == [
+    "1 leaf lost after f. 3, 2 leaves lost after f. 5. Njáls saga breaks off at 3v and resumes at 6r, lacking text for about 3 leaves.",
+  ]
+
+  expect entry.part(:to_examine)
+    == ["Only part of the gap in Njáls saga is replaced (after f. 3 and after f. 5)."]
+}
+
+test "such a gap is queried for its estimate alone, if that's wrong" {
+  expect entry_for(["<N o N]=4 x r i x x [N N>"]).part(:to_examine) == [
+    "Njáls saga lacks text for about 4 leaves, but only 3 leaves are lost (after f. 3 and after f. 5).",
+  ]
+}
+
+test "a gap is replaced if each place has a replacement, and one may serve two" {
+  each_own = entry_for(["<N o N]=3 x r i x x r [N N>"])
+  shared = entry_for(["<N o N]=3 x r x x [N N>"])
+  expect each_own.part(:contents) == ["1. Njáls saga (1r–3v, 7r–8v): partly supplied."]
+  expect shared.part(:contents) == ["1. Njáls saga (1r–3v, 5r–6v): partly supplied."]
+  for entry in [each_own, shared] {
+    expect entry.part(:lacunae)[0].contains(", and replaced. ")
+    expect entry.part(:to_examine).is_empty()
+  }
+}
+
+test "a text still begins imperfectly if only part of its beginning is replaced" {
+  entry = entry_for(["x x i x r (N o N>"])
+  expect entry.part(:contents) == ["1. Njáls saga (3r–5v): begins imperfectly."]
+  expect entry.part(:lacunae) == [
+    "2 leaves lost at the front of the book, 1 leaf lost after f. 1. Njáls saga begins imperfectly at 3r.",
+  ]
+
+  expect entry.part(:to_examine)
+    == ["Only part of the gap in Njáls saga is replaced (at the front of the book and after f. 1)."]
+}
