@@ -1,7 +1,7 @@
 import ../rules/gathering { Gathering }
 import ../rules/manuscript { Manuscript }
 import ../rules/names
-import ../rules/sketch { random_books, random_rows, sketch }
+import ../rules/sketch { random_books, random_gaps, random_rows, sketch }
 import ./discrepancies
 
 // A row's original leaves are nested sheets, and its later ones are single.
@@ -212,4 +212,22 @@ test "a text still begins imperfectly if only part of its beginning is replaced"
 
   expect entry.part(:to_examine)
     == ["Only part of the gap in Njáls saga is replaced (at the front of the book and after f. 1)."]
+}
+
+// The places that Lacunae calls replaced, though neither folio beside them is a replacement.
+fn falsely_replaced(row: Str) -> List<Text> {
+  folios = sketch(row).filter(leaf => leaf.status.survives)
+  told = entry_for([row]).part(:lacunae).filter(it => it.contains(", and replaced. "))
+  var found = List<Text>()
+  for after in 0..=folios.size {
+    place = if after == 0 { "at the front of the book," } else { "after f. {after}," }
+    is_supplied = [after - 1, after].any(at => folios.get(at)?.status == :replacement)
+    if not is_supplied and told.any(it => it.contains(place)) { found.push(place) }
+  }
+
+  found
+}
+
+test "no lost leaf is called replaced unless a replacement stands beside its place" (seed: Int) {
+  expect random_gaps(seed).filter(row => not falsely_replaced(row).is_empty()) == []
 }

@@ -225,6 +225,15 @@ pub spec fn is_made_good(lost: Int, leaves: [Leaf]) -> Bool {
   any supply in 0..leaves.size { makes_good(supply, lost, leaves) }
 }
 
+// Whether a lacuna that's called replaced has a replacement beside every leaf that's lost in it.
+pub spec fn is_honest_of_supply(lacuna: Lacuna, leaves: [Leaf]) -> Bool {
+  every at, leaf in leaves {
+    if lacuna.verdict == :supplied and lacuna.from <= at < lacuna.to and leaf.status == :lost {
+      is_made_good(at, leaves)
+    }
+  }
+}
+
 // Whether these are the losses that each passage has had, and no others.
 pub spec fn are_crossings(found: [Lacuna], passages: [Passage], leaves: [Leaf]) -> Bool {
   has_each = every passage in passages {

@@ -50,7 +50,18 @@ pub fn random_rows(seed: Int) -> List<Text> {
   rows
 }
 
-// Books of a few such rows, with marks on any side and line, and with scribes, written numbers,
+// Rows that have one long gap, in which slips and replacements often part the losses.
+pub fn random_gaps(seed: Int) -> List<Text> {
+  inside = "x x x c i r r i:<C,C>".words().list()
+  (fronts, backs) = (["", "<A,A]", "<A,A]=3", "r:<A,A]"], ["", "[A,A>", "(B,B>", "r:<B,B>"])
+  var rng = random.new(seed)
+  List.filled_by(40, _ => {
+    gap = List.filled_by(rng.between(1, 8), _ => inside[rng.below(inside.size)]).join(" ")
+    "{fronts[rng.below(fronts.size)]} {gap} {backs[rng.below(backs.size)]}"
+  })
+}
+
+// Books of a few random rows, with marks on any side and line, and with scribes, written numbers,
 // notes and leaves that were added by hand.
 pub fn random_books(seed: Int) -> List<Manuscript> {
   var rng = random.new(seed), books = List<Manuscript>()

@@ -45,6 +45,8 @@ pub type Survey {
       and gap_rules.is_judged_rightly(lacuna, @leaves)
   }
   claim gap_rules.are_crossings(@crossings, @passages, @leaves)
+  // No lost leaf is called replaced unless a replacement stands beside the place where it was lost.
+  claim every lacuna in @lacunae { gap_rules.is_honest_of_supply(lacuna, @leaves) }
 
 pub fn Survey.new(book: Manuscript) -> Survey {
   claim result.book == book and result.leaves == book.leaves()
