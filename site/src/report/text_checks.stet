@@ -93,6 +93,10 @@ fn from_lacuna(lacuna: Lacuna, location: Str, survey: Survey) -> Discrepancy? {
   lacking = "{who_lacks(lacuna, subject)} text for about {leaves(missing)}"
   (title, advice) = match lacuna.verdict {
     :agrees | :unestimated | :supplied => return none
+    :partly_supplied => (
+      "Only part of the gap in {subject} is replaced",
+      "Some of its lost leaves have no replacement beside them. Check whether their text is supplied elsewhere in the gap.",
+    )
     :no_loss => ("{subject} has a gap, but no leaf is lost", where_to_look(lacuna, survey))
     :away_from_loss => (
       "The gap in {subject} doesn't meet the lost leaves",

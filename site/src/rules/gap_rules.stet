@@ -160,19 +160,21 @@ spec fn is_gap_judged(gap: Lacuna, leaves: [Leaf]) -> Bool {
 
   meets_loss =
     gap.lost > 0 and stops_on_verso and starts_at_top and is_clear(leaves, gap.from - 1, gap.to)
-  is_replaced = gap.from <= gap.to <= leaves.size
+  has_supply = gap.from <= gap.to <= leaves.size
     and holds_supply(leaves[gap.from..gap.to])
     and not is_on_replacement(gap.broken, leaves)
     and not is_on_replacement(gap.resumed, leaves)
+  is_replaced = has_supply and is_all_made_good(leaves[gap.from..gap.to])
 
   match gap.verdict {
     :no_loss => gap.lost == 0
     :away_from_loss => gap.lost > 0 and not meets_loss
     :too_few_lost => meets_loss and gap.missing is some(estimate) and gap.lost < estimate
     :too_many_lost => meets_loss and gap.missing is some(estimate) and gap.lost > estimate
-    :agrees => meets_loss and gap.missing == gap.lost and not is_replaced
-    :unestimated => meets_loss and gap.missing is none and not is_replaced
+    :agrees => meets_loss and gap.missing == gap.lost and not has_supply
+    :unestimated => meets_loss and gap.missing is none and not has_supply
     :supplied => meets_loss and adds_up(gap) and is_replaced
+    :partly_supplied => meets_loss and adds_up(gap) and has_supply and not is_replaced
     :runs_on | :outside_texts => false
   }
 }
@@ -184,6 +186,12 @@ spec fn is_on_replacement(placed: PlacedMark?, leaves: [Leaf]) -> Bool {
 pub spec fn holds_supply(stretch: [Leaf]) -> Bool {
   any supply in 0..stretch.size {
     any at in 0..stretch.size { makes_good(supply, at, stretch) }
+  }
+}
+
+pub spec fn is_all_made_good(stretch: [Leaf]) -> Bool {
+  every at, leaf in stretch {
+    if leaf.status == :lost { is_made_good(at, stretch) }
   }
 }
 

@@ -5,8 +5,8 @@
 // leaf that survives, and is compared with the leaves that are lost in it. Any other run of lost
 // leaves is a loss that the text doesn't show.
 import ./gap_rules {
-  adds_up, borders_among, count_lost, has_marks_in_reach, is_break, is_edge, is_judged_rightly,
-  is_taken_by_its_neighbors, picks_up, runs_share_out, share_a_gap, share_out,
+  adds_up, borders_among, count_lost, has_marks_in_reach, is_break, is_edge, is_honest_of_supply,
+  is_judged_rightly, is_taken_by_its_neighbors, picks_up, runs_share_out, share_a_gap, share_out,
   takes_no_distant_loss,
 }
 import ./leaf { Event, Leaf }
@@ -16,6 +16,7 @@ pub table Verdict | label: Str               | is_settled: Bool {
   agrees          | "Agrees"                 | true
   unestimated     | "Loss fits, no estimate" | true
   supplied        | "Replaced"               | true
+  partly_supplied | "Partly replaced"        | false
   no_loss         | "No leaf is lost"        | false
   away_from_loss  | "Not at the loss"        | false
   too_few_lost    | "Too few leaves lost"    | false
@@ -66,6 +67,7 @@ pub fn compare(leaves: [Leaf], marks: [PlacedMark], passages: [Passage]) -> List
 
   // Each has the estimates of its own marks, and the finding that the rules give it.
   claim every lacuna in result { is_judged_rightly(lacuna, leaves) }
+  claim every lacuna in result { is_honest_of_supply(lacuna, leaves) }
 
   // Each break, resumption and imperfect beginning is in just one gap.
   claim result.filter_map(lacuna => lacuna.broken) == marks.filter(is_break)
@@ -149,6 +151,7 @@ fn compare_stretch(
   claim result.filter_map(lacuna => lacuna.resumed)
     == if resumed is some(last) { [last] } else { [] }
   claim every lacuna in result { is_judged_rightly(lacuna, leaves) }
+  claim every lacuna in result { is_honest_of_supply(lacuna, leaves) }
   claim every lacuna in result { has_marks_in_reach(lacuna, broken, resumed, leaves) }
   claim if is_shared {
     result.size == 1 and result[0].broken == broken and result[0].resumed == resumed
@@ -200,6 +203,7 @@ fn gap(leaves: [Leaf], from: Size, to: Size, broken: PlacedMark?, resumed: Place
   require from <= to <= leaves.size
   proved require broken is not none or if resumed is some(last) { to == last.leaf } else { false }
   claim is_judged_rightly(result, leaves)
+  claim is_honest_of_supply(result, leaves)
   claim result.from == from and result.to == to
   claim result.broken == broken and result.resumed == resumed
   claim result.lost == count_lost(leaves[from..to])
@@ -224,7 +228,9 @@ fn gap(leaves: [Leaf], from: Size, to: Size, broken: PlacedMark?, resumed: Place
   marked = [broken?.leaf, resumed?.leaf].filter_map(at => at)
   is_defective = marked.any(at => leaves[at].status == :replacement)
   var verdict = judge_gap(lost, missing, is_at_loss)
-  if verdict.is_settled and not is_defective and has_supply(stretch) { verdict = :supplied }
+  if verdict.is_settled and not is_defective and has_supply(stretch) {
+    verdict = if is_all_supplied(stretch) { :supplied } else { :partly_supplied }
+  }
 
   unexplained_at = broken?.leaf else to
   leaf = stretch.find_where(is_lost).map(offset => from + offset) else unexplained_at
@@ -235,6 +241,12 @@ fn has_supply(stretch: [Leaf]) -> Bool {
   claim result == gap_rules.holds_supply(stretch)
 
   runs(stretch, 0, stretch.size).any(run => not run.replacements(stretch).is_empty())
+}
+
+fn is_all_supplied(stretch: [Leaf]) -> Bool {
+  claim result == gap_rules.is_all_made_good(stretch)
+
+  runs(stretch, 0, stretch.size).all(run => not run.replacements(stretch).is_empty())
 }
 
 fn judge_gap(lost: Size, missing: Int?, is_at_loss: Bool) -> Verdict {
@@ -305,6 +317,7 @@ fn losses(leaves: [Leaf], from: Size, to: Size, passages: [Passage]) -> List<Lac
   claim result.filter_map(lacuna => lacuna.resumed) == []
   claim every lacuna in result { adds_up(lacuna) and takes_no_distant_loss(lacuna, leaves) }
   claim every lacuna in result { gap_rules.is_bare_loss(lacuna, leaves) }
+  claim every lacuna in result { is_honest_of_supply(lacuna, leaves) }
   claim if passages is [only]
       and only.from.leaf <= from
       and to <= only.to.leaf

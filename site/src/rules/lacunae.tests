@@ -1,4 +1,4 @@
-import ./sketch { random_rows, sketch }
+import ./sketch { random_gaps, random_rows, sketch }
 
 fn lacunae_of(leaves: [Leaf]) -> List<Lacuna> {
   marks = reading.text_marks(leaves)
@@ -52,6 +52,14 @@ test "a replacement makes a gap good only from inside it, and beside its lost le
   expect judged("<A A] x r r:[A A>") == ["unestimated 1 at 2"]
   expect judged("<A r:A] r x [A A>") == ["unestimated 1 at 3"]
   expect judged("<A A] x r o [A A>") == ["away_from_loss 1 at 2"]
+}
+
+test "a gap is only partly replaced if one of its places has no replacement in the gap" {
+  expect judged("<A A] x r i x [A A>") == ["partly_supplied 2 at 2"]
+  expect judged("<A A] x i:<B,B> c r c x [A A>") == ["partly_supplied 2 at 2"]
+  expect judged("<A A] r x i x r:<B B>") == ["partly_supplied 2 at 3"]
+  expect judged("<A A] x r i x r:[A A>") == ["unestimated 2 at 2"]
+  expect judged("<A A] x r i c [A A>") == ["supplied 1 at 2"]
 }
 
 test "a text on a slip doesn't split the gap that it's bound into" {
@@ -126,6 +134,16 @@ test "a gap takes all the lost leaves that it reaches, and no others" (seed: Int
   expect random_rows(seed).filter(row => not takes_what_it_reaches(row)) == []
 }
 
+// Whether some lost leaves in these words have no "r" on either side.
+fn has_bare_place(inside: Str) -> Bool {
+  var rest = " {inside} "
+  while rest.contains(" r x ") or rest.contains(" x r ") {
+    rest = rest.replace(" r x ", " r ").replace(" x r ", " r ")
+  }
+
+  rest.contains(" x ")
+}
+
 // Each gap is judged again with its unmarked replacements as slips, which make nothing good.
 fn gaps_heed_replacements(row: Str) -> Bool {
   words = row.words().list()
@@ -136,14 +154,16 @@ fn gaps_heed_replacements(row: Str) -> Bool {
     is_filled = (" {inside} ".contains(" r x ") or " {inside} ".contains(" x r "))
       and not marks.any(placed => words[placed.leaf].starts_with("r:"))
     plain = otherwise[index].verdict
+    filled: Verdict = if has_bare_place(inside) { :partly_supplied } else { :supplied }
     marks.is_empty()
-      or (plain != :supplied
-        and gap.verdict == if is_filled and plain.is_settled { :supplied } else { plain })
+      or (plain is not :supplied | :partly_supplied
+        and gap.verdict == if is_filled and plain.is_settled { filled } else { plain })
   }
 }
 
-test "a gap is replaced just when it would pass, and a whole supply is beside its loss" (
+test "a gap is replaced just when it would pass, and a whole supply is beside each loss" (
   seed: Int,
 ) {
-  expect random_rows(seed).filter(row => not gaps_heed_replacements(row)) == []
+  rows = random_rows(seed) + random_gaps(seed)
+  expect rows.filter(row => not gaps_heed_replacements(row)) == []
 }

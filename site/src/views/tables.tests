@@ -69,6 +69,27 @@ test "the tables and the TEI follow a book with scattered losses and supplies" {
   )
 }
 
+test "a gap that's partly replaced is a queried gap in the tables and the TEI, until explained" {
+  book = bind(["<A o A]=3 x", "r i", "x x [A A>"])
+  tab = open_tab("/")
+  tab.add_file("book.json", "application/json", json.encode(book).bytes)
+  tab.type(css("input[type=file]"), "book.json")
+  tab.click("Texts and gaps")
+  expect cells(tab, "Gaps against losses", 3) == ["3 leaves"]
+  expect tab.texts(css("td .badge.danger")) == ["Partly replaced"]
+  expect cells(tab, "Texts", 3) == ["1 gap"]
+  tab.click("Explain: Only part of the gap in A is replaced")
+  tab.type("What you found", "One leaf has it all.")
+  tab.click("Save explanation")
+  expect tab.texts(css(".open-count")) == ["Nothing to examine"]
+
+  tab.click("Description")
+  tab.click("Download TEI")
+  tei = tab.downloads()[0].text()
+  expect tei.contains("<note>1 gap</note>") and not tei.contains("and replaced")
+  expect tei.contains("is replaced (after f. 3 and after f. 5). One leaf has it all.")
+}
+
 test "each text and scribe is listed with its folios" {
   tab = open_tab("/")
   tab.click("Texts and gaps")
