@@ -231,3 +231,10 @@ fn falsely_replaced(row: Str) -> List<Text> {
 test "no lost leaf is called replaced unless a replacement stands beside its place" (seed: Int) {
   expect random_gaps(seed).filter(row => not falsely_replaced(row).is_empty()) == []
 }
+
+test "a saga that starts on a slip and runs on over another's leaves is queried" {
+  expect entry_for(["<E o i:<G o G> E> o"]).part(:to_examine)
+    == ["Gísla saga starts in the middle of Egils saga (at f. 3)."]
+  expect entry_for(["<E o i:<G,G> o o E> o"]).part(:to_examine).is_empty()
+  expect entry_for(["<E E> i:<G o G> o o"]).part(:to_examine).is_empty()
+}
