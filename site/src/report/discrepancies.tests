@@ -2,7 +2,7 @@ import ../rules/example
 import ../rules/gathering { Gathering }
 import ../rules/leaf { Explanation, Leaf }
 import ../rules/manuscript { Manuscript, Numbering }
-import ../rules/sketch { bind, random_books }
+import ../rules/sketch { bind, random_books, random_nestings }
 
 fn told(book: Manuscript) -> List<Text> {
   find(Survey(book)).map(found => "{found.title}, {found.location}")
@@ -38,6 +38,47 @@ test "marks that don't pair up are reported" {
 test "only a text on an inserted leaf may start in the middle of another" {
   expect told(bind(["<A o", "i:<B i:B>", "o A>"])).is_empty()
   expect told(bind(["<A x", "r:<B r:B>", "o A>"])) == ["B starts in the middle of A, at f. 2"]
+}
+
+// Where the text that opens at this mark is marked as stopping, as a position among the marks.
+fn marked_stop(start: Size, survey: Survey) -> Size? {
+  marks = survey.marks
+  if not marks[start].mark.event.opens { return none }
+  for later in start + 1..marks.size {
+    if marks[later].mark.name != marks[start].mark.name { continue }
+    return if marks[later].mark.event.closes { later } else { none }
+  }
+
+  none
+}
+
+// The leaf and title of each start that lies inside another text, and isn't let off.
+fn true_overlaps(survey: Survey) -> List<(Size, Text)> {
+  var found = List<(Size, Text)>()
+  for start, placed in survey.marks {
+    is_inside = any earlier in 0..start { (marked_stop(earlier, survey) else 0) > start }
+    last = survey.marks[marked_stop(start, survey) else start].leaf
+    is_let_off = every at in placed.leaf..=last {
+      survey.leaves[at].status is :inserted | :lost | :cancelled
+    }
+
+    if placed.mark.event.opens and is_inside and not is_let_off {
+      found.push((placed.leaf, placed.mark.name))
+    }
+  }
+
+  found
+}
+
+fn overlaps_are_told(book: Manuscript) -> Bool {
+  survey = Survey(book)
+  overlaps = find(survey).filter(it => it.finding == "overlap")
+  overlaps.map(it => (it.leaf, it.subject)) == true_overlaps(survey)
+}
+
+test "a start in the middle of another text is queried, unless it keeps to slips" (seed: Int) {
+  expect random_nestings(seed).filter(row => not overlaps_are_told(bind([row]))) == []
+  expect random_books(seed).all(book => overlaps_are_told(book))
 }
 
 test "each text that runs across a loss is queried once, unless the loss is replaced" {

@@ -61,6 +61,15 @@ pub fn random_gaps(seed: Int) -> List<Text> {
   })
 }
 
+// Rows in which other texts start and stop inside a long one, often on slips.
+pub fn random_nestings(seed: Int) -> List<Text> {
+  inside = "o x c i i r i:<B i:<B i:[B i:B> i:B] <B B> r:B> i:<C,C> i:(C C> A],[A".words().list()
+  var rng = random.new(seed)
+  List.filled_by(40, _ => {
+    "<A {List.filled_by(rng.between(1, 8), _ => inside[rng.below(inside.size)]).join(" ")} A>"
+  })
+}
+
 // Books of a few random rows, with marks on any side and line, and with scribes, written numbers,
 // notes and leaves that were added by hand.
 pub fn random_books(seed: Int) -> List<Manuscript> {
