@@ -35,7 +35,9 @@ test "marks that don't pair up are reported" {
   expect told(bind(["<A A> x [A,A>"])) == ["A resumes, but hasn't broken off, at f. 3"]
 }
 
-test "only a text on an inserted leaf may start in the middle of another" {
+test "only a text that keeps to inserted leaves may start in the middle of another" {
+  expect told(bind(["<A o", "i:<B r:B>", "x A>"])).has("B starts in the middle of A, at f. 3")
+  expect told(bind(["<A o", "i:<B i", "o A>"])) == ["B starts, but its end isn't marked, at f. 3"]
   expect told(bind(["<A o", "i:<B i:B>", "o A>"])).is_empty()
   expect told(bind(["<A x", "r:<B r:B>", "o A>"])) == ["B starts in the middle of A, at f. 2"]
 }

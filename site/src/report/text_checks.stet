@@ -187,7 +187,8 @@ fn out_of_turn(survey: Survey) -> List<Discrepancy> {
     if not placed.mark.event.opens { continue }
     interrupted = survey.titles.first_where(title => running.has(title))
     next = survey.marks[index + 1..].first_where(later => later.mark.name == subject)
-    if next?.mark.event.closes else false { running.push(subject) }
+    stop = if next?.mark.event.closes else false { next?.leaf } else { none }
+    if stop is not none { running.push(subject) }
 
     location = "at {survey.cite_leaf(leaf)}"
     if placed.mark.event == :resumes
@@ -207,7 +208,7 @@ fn out_of_turn(survey: Survey) -> List<Discrepancy> {
       })
     }
 
-    if survey.leaves[leaf].status != :inserted and interrupted is some(other) {
+    if interrupted is some(other) and not keeps_to_slips(leaf, stop else leaf, survey) {
       title = "{subject} starts in the middle of {other}"
       advice = "Check the two texts' leaves and lines, or mark where the first breaks off."
       found.push(Discrepancy {
@@ -224,4 +225,9 @@ fn out_of_turn(survey: Survey) -> List<Discrepancy> {
   }
 
   found
+}
+
+// A passage that's all on inserted leaves claims none of the leaves of the text around it.
+fn keeps_to_slips(first: Size, last: Size, survey: Survey) -> Bool {
+  survey.leaves[first..last + 1].all(leaf => leaf.status == :inserted or not leaf.status.survives)
 }
