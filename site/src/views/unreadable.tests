@@ -1,5 +1,5 @@
 import test_tabs { BrowserTab, css }
-import ./browsing { fragment, listed, lose, lost, open_with, shelved, shown }
+import ./browsing { choose, fragment, listed, lose, lost, open_with, shelved, shown }
 
 with test_tabs
 
@@ -16,7 +16,9 @@ fn one_damaged(open: Int) -> Text {
   shelved([fragment("AM 1"), crossed("AM 2"), fragment("AM 3")], open)
 }
 
-fn is_warned(tab: BrowserTab) -> Bool { tab.has_text(css("main .alert"), "couldn't be read") }
+fn is_warned(tab: BrowserTab) -> Bool {
+  tab.count(css("main .alert"), showing: "couldn't be read") == 1
+}
 
 fn rescued(tab: BrowserTab) -> Text {
   tab.click("Save the unreadable work")
@@ -73,4 +75,44 @@ test "work that an earlier version set aside is offered too" {
   discard(tab)
   tab.reload()
   expect listed(tab) == ["AM 1"] and not is_warned(tab)
+}
+
+type Harm = cut | drop_byte | brace | quote | digit
+
+// Damages a manuscript's text at one place. A cut takes all that follows it too.
+fn harmed(books: [Text], victim: Size, harm: Harm, place: u16) -> Text {
+  own = books[victim]
+  at = 1 + Int(place) % (own.size - 1)
+  damaged = own[..at] + match harm {
+    :cut => return "\{\"books\":[{(books[..victim] + [Text(own[..at])]).join(",")}"
+    :drop_byte => own[at + 1..]
+    :brace => "\{{own[at..]}"
+    :quote => "\"{own[at..]}"
+    :digit => "9{own[at..]}"
+  }
+
+  shelved(books[..victim] + [damaged] + books[victim + 1..], victim)
+}
+
+test "whatever is damaged and however, every other manuscript stays as it was" (
+  harm: Harm,
+  place: u16,
+) {
+  set_time_limit(120s)
+  shelfmarks: List<Text> = ["AM 1", "AM 2", "AM 3"]
+  books = shelfmarks.map(it => fragment(it))
+  victim = Int(place) % 3
+  tab = open_with(harmed(books, victim, harm, place))
+  tab.click("New")
+  tab.reload()
+
+  // The damaged one is either still listed, or else kept.
+  intact = if harm == :cut { victim } else { 3 }
+  expect listed(tab).size == 4 or (is_warned(tab) and not rescued(tab).is_empty())
+  for at in 0..intact {
+    if at == victim { continue }
+    choose(tab, shelfmarks[at])
+    tab.click("Save a file")
+    expect tab.downloads().last()?.text() == books[at]
+  }
 }
