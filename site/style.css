@@ -53,6 +53,10 @@ h1, h2, h3 { font-family: var(--font-heading) }
 main > .alert { position: sticky; top: calc(var(--toolbar-height) + 0.25rem); z-index: 3; margin-bottom: 1rem }
 :root:has(main > .alert) { scroll-padding-top: 12rem }
 
+/* The one about unreadable work may stay for weeks, so it scrolls away with the heading. */
+main > .unreadable { position: static; flex-wrap: wrap; align-items: center }
+.unreadable p { flex: 1 1 18rem }
+
 [role="tabpanel"] { margin-top: 0.875rem }
 
 /* The margin holds the discrepancies, or else the selected leaf. */

@@ -3,6 +3,7 @@ import widgets/tabs
 import widgets/toasts
 import widgets/tooltips
 import ./desk { Section }
+import ./keeping
 import ./views/catalog { Catalog, DetailsForm }
 import ./views/diagram { Diagram }
 import ./views/gathering_forms { AddGatherings, ReorderGatherings }
@@ -15,6 +16,7 @@ import ./views/numbers { NumberRun }
 import ./views/queries { ExplainForm, QueryList }
 import ./views/tables { Concordance, RenameForm, TextsAndGaps }
 import ./views/toolbar { Toolbar }
+import ./views/unreadable { DiscardForm, UnreadableWarning }
 
 view Page() {
   <div class="app" on.keydown={keys.press(event)}>
@@ -38,15 +40,12 @@ view Page() {
 }
 
 view StorageWarning() {
-  if desk.has_save_failed {
+  if keeping.has_failed {
     <p class="alert danger" role="alert">
       "This browser couldn't keep your latest changes. Save a file before you leave."
     </p>
-  } else if desk.is_unreadable {
-    <p class="alert warning" role="alert">
-      "The work that was kept in this browser couldn't be read, so this is the example."
-    </p>
   }
+  if not keeping.unreadable.is_empty() { <UnreadableWarning/> }
 }
 
 view Sections() {
@@ -75,6 +74,7 @@ view OpenForm(form: desk.Form) {
     :reorder => <ReorderGatherings/>
     :help => <keys.Help/>
     :delete => <DeleteForm/>
+    :discard(pieces) => <DiscardForm pieces={pieces}/>
     :details => <DetailsForm/>
     :rename(role, name) => <RenameForm role={role} name={name}/>
     :explain(found) => <ExplainForm found={found}/>

@@ -4,9 +4,9 @@ import storage
 import unicode
 import extra/undo
 import widgets/toasts
+import ./keeping
 import ./report/discrepancies
 import ./report/discrepancy { Discrepancy }
-import ./rules/example
 import ./rules/leaf { Mark }
 import ./rules/manuscript { Manuscript, Place }
 import ./rules/names { Role }
@@ -25,6 +25,7 @@ pub type Form =
   | reorder
   | help
   | delete
+  | discard(pieces: List<Text>)
   | details
   | rename(role: Role, name: Text)
   | explain(Discrepancy)
@@ -46,18 +47,9 @@ var chosen: Place? = none
 pub var section = Section.gatherings
 pub var form: Form? = none
 
-live store = storage.slot(
-  "manuscripts",
-  Shelf(example.manuscript()),
-  area: :unsent,
-  shows_notice: false,
-  on.outside_change: start_afresh(),
-)
+live other_tabs = storage.watch(keeping.shelf_key, on.outside_change: hear_other_tabs())
 
-pub live shelf = @store.value
-pub live is_unreadable = @store.is_unreadable
-pub live has_save_failed = @store.has_failed
-pub live book = copy @shelf.open_book()
+pub live book = copy keeping.shelf.open_book()
 pub live survey = Survey(@book)
 pub live all_discrepancies = discrepancies.find(@survey)
 pub live open_discrepancies = @all_discrepancies.filter(found => found.explanation is none)
@@ -123,39 +115,40 @@ fn restore(version: Version) {
   if save(version.book) { @chosen = version.selected }
 }
 
-fn save(revised: Manuscript) -> ignorable Bool {
-  var changed = copy @shelf
-  changed.revise(revised)
-  keep(changed)
-}
+fn save(revised: Manuscript) -> ignorable Bool { keep(shelf => shelf.revise(revised)) }
 
 // Adds, opens or deletes a manuscript. Returns false if that was refused.
 pub fn change_shelf(make: fn(edit Shelf)) -> ignorable Bool {
-  var changed = copy @shelf
-  make(edit changed)
-  if changed != @shelf { forget_steps() }
+  before = copy keeping.shelf
   (@form, @chosen, @section) = (none, none, :gatherings)
-  keep(changed)
+  was_kept = keep(make)
+  if keeping.shelf != before { forget_steps() }
+  was_kept
+}
+
+pub fn discard_unreadable(pieces: [Text]) {
+  hear_other_tabs()
+  keeping.discard(pieces)
+  close_form()
 }
 
 // A tab that was asleep may have missed another's work, and mustn't save over it.
-fn keep(changed: Shelf) -> Bool {
-  known = copy @shelf
-  was_current = @store.change(saved => {
-    if saved != known { return false }
-    saved = changed
-    true
-  })
-
-  if not was_current {
+fn keep(make: fn(edit Shelf)) -> Bool {
+  if keeping.catch_up() {
     start_afresh()
     toasts.show(
       "Another tab had changed your work, so that wasn't done. Try it again.",
       kind: :warning,
     )
+    return false
   }
 
-  was_current
+  keeping.change(make)
+  true
+}
+
+fn hear_other_tabs() {
+  if keeping.catch_up() { start_afresh() }
 }
 
 // When another tab has saved, places may have moved, and Undo would erase that tab's work.

@@ -1,13 +1,23 @@
 // The manuscripts that are kept in this browser. One of them is always open.
-import json { Json }
 import ./manuscript { Manuscript }
 
-pub type Shelf { pub readonly books: List<Manuscript>, pub readonly open: Size }
+// `unreadable` has the stored text that couldn't be read, until that's set aside or discarded.
+pub type Shelf {
+  pub readonly books: List<Manuscript>,
+  pub readonly open: Size,
+  pub readonly unreadable: List<Text> = [],
+}
   claim @open < @books.size
 
-pub Shelf is Json
-
 pub fn Shelf.new(take book: Manuscript) -> Shelf { Shelf { books: [book], open: 0 } }
+
+pub fn Shelf.of(take books: List<Manuscript>, open: Size, take unreadable: List<Text>) -> Shelf {
+  require open < books.size
+
+  Shelf { books, open, unreadable }
+}
+
+pub fn Shelf.let_go(edit self, pieces: [Text]) { @unreadable.retain(it => not pieces.has(it)) }
 
 pub fn Shelf.open_book(self) -> read Manuscript { @books[@open] }
 

@@ -6,6 +6,7 @@ import uploads
 import widgets/menus
 import widgets/toasts
 import ../desk
+import ../keeping
 import ../report/description { file_stem, shelfmark }
 import ../rules/example
 import ../rules/manuscript { Manuscript }
@@ -18,9 +19,9 @@ pub view Library() {
     view label() {
       <Icon name={icons.library}/><span class="wide-only">"Manuscripts"</span>
     }
-    for index, book in desk.shelf.books key index {
+    for index, book in keeping.shelf.books key index {
       <menus.RadioItem
-        checked={index == desk.shelf.open}
+        checked={index == keeping.shelf.open}
         on.click={desk.change_shelf(shelf => shelf.take_down(index))}
       >
         {shelfmark(book.details)}

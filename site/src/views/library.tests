@@ -3,6 +3,7 @@ import test_tabs { css, open_tab, role }
 import ../rules/example
 import ../rules/shelf { Shelf }
 import ../rules/sketch { bind }
+import ../rules/stored
 
 with test_tabs
 
@@ -151,7 +152,7 @@ test "whichever change is refused, the page says just that and goes no further" 
   set_time_limit(120s)
   var book = example.manuscript()
   book.details.shelfmark = "Newer"
-  newer = json.encode(Shelf(book))
+  newer = stored.write(Shelf(book))
   tab = open_tab("/")
   tab.click("f. 3")
   tab.store(:unsent, "manuscripts", newer, is_heard: false)

@@ -1,4 +1,4 @@
-import test_tabs { BrowserTab, css }
+import test_tabs { BrowserTab, css, open_tab }
 import ./browsing { choose, fragment, listed, lose, lost, open_with, shelved, shown }
 
 with test_tabs
@@ -75,6 +75,43 @@ test "work that an earlier version set aside is offered too" {
   discard(tab)
   tab.reload()
   expect listed(tab) == ["AM 1"] and not is_warned(tab)
+}
+
+test "later damage replaces nothing, even with no edit between" {
+  tab = open_with(cut_short)
+  tab.store(:unsent, "manuscripts.unread", "older")
+  tab.store(:unsent, "manuscripts", one_damaged(0))
+  tab.reload()
+  tab.reload()
+  expect rescued(tab) == "older\n\n{cut_short}\n\n{crossed("AM 2")}"
+}
+
+test "unreadable work that there's no room to copy is saved with the rest" {
+  tab = open_tab("/")
+  tab.store(:unsent, "manuscripts", one_damaged(0), is_heard: false)
+  tab.set_storage_full(true)
+  tab.reload()
+  lose(tab, "f. 2")
+  expect is_warned(tab) and tab.has_text(css("main .alert"), "Save a file")
+  tab.set_storage_full(false)
+  lose(tab, "f. 2")
+  tab.reload()
+  expect lost(tab) == "2 lost" and rescued(tab) == crossed("AM 2")
+}
+
+test "discarding clears every tab's warning, but keeps what was damaged since the question" {
+  first = open_with(one_damaged(0))
+  second = open_tab("/")
+  expect is_warned(second)
+  first.click("Discard it")
+  first.store(:unsent, "manuscripts.unread", "later", is_heard: false)
+  first.click(css("dialog button.primary"))
+  expect rescued(first) == "later"
+  discard(first)
+  lose(second, "f. 2")
+  first.reload()
+  expect not is_warned(first) and not is_warned(second)
+  expect first.stored_keys(:unsent) == ["manuscripts"]
 }
 
 type Harm = cut | drop_byte | brace | quote | digit
