@@ -53,3 +53,104 @@ test "a tab keeps its manuscript when another is deleted, and is told when its o
   expect shown(first) == "Untitled manuscript" and first.count(css("dialog")) == 0
   expect first.is_disabled("Undo") and second.count(css(".toast")) == 0
 }
+
+type Move = pick(u8) | add | rename | undo | start_typing | remove | reload | reopen
+type Moves = List<(Bool, Move)> where it.size <= 12
+
+// A plain account of a tab. `book` is a position among all the manuscripts that there have been.
+data Seat { book: Size, earlier_names: List<Text> = [], is_typing: Bool = false }
+
+// A manuscript that has been deleted has no name.
+data Model { names: List<Text?>, seats: List<Seat>, last_opened: Size }
+
+fn Model.standing(self) -> List<Size> {
+  List.filled_by(@names.size, at => Size(at)).filter(at => @names[at] is not none)
+}
+
+fn Model.open(edit self, seat: Size, book: Size) {
+  if @seats[seat].book != book { @seats[seat] = Seat { book } }
+  @last_opened = book
+}
+
+fn Model.add(edit self, seat: Size) {
+  @names.push("Untitled manuscript")
+  @open(seat, @names.size - 1)
+}
+
+// Returns the name that it had. Only a tab on the same manuscript is disturbed.
+fn Model.rename(edit self, seat: Size, name: Text?) -> Text {
+  book = @seats[seat].book
+  if @seats[1 - seat].book == book { @seats[1 - seat] = Seat { book } }
+  replace(edit @names[book], name) else panic("a tab's manuscript has a name")
+}
+
+fn make(move: Move, seat: Size, name: Text, edit tab: BrowserTab, edit model: Model) {
+  if replace(edit model.seats[seat].is_typing, false) { tab.click("Cancel") }
+  (own, standing) = (model.seats[seat].book, model.standing())
+  match move {
+    :pick(number) => {
+      at = Int(number) % standing.size
+      choose(tab, css("[role=menuitemradio]:nth-of-type({at + 1})"))
+      model.open(seat, standing[at])
+    }
+    :add => {
+      tab.click("New")
+      tab.click("Cancel")
+      model.add(seat)
+    }
+    :rename => {
+      tab.click("Edit details")
+      tab.type("Shelfmark", name)
+      tab.click("Save details")
+      earlier = model.rename(seat, name)
+      model.seats[seat].earlier_names.push(earlier)
+    }
+    :undo => {
+      _ = model.rename(seat, model.seats[seat].earlier_names.pop() else return)
+      tab.click("Undo")
+    }
+    :start_typing => {
+      tab.click("Edit details")
+      tab.type("Origin", "Hólar")
+      model.seats[seat].is_typing = true
+    }
+    :remove => {
+      delete(tab)
+      _ = model.rename(seat, none)
+      next = standing.first_where(at => at > own) else standing.last_where(at => at < own)
+      if next is some(book) { model.open(seat, book) } else { model.add(seat) }
+      if model.seats[1 - seat].book == own { model.open(1 - seat, model.last_opened) }
+    }
+    :reload => {
+      tab.reload()
+      model.seats[seat] = Seat { book: own }
+    }
+    :reopen => {
+      tab.close()
+      tab = open_tab("/")
+      model.seats[seat] = Seat { book: model.last_opened }
+    }
+  }
+}
+
+test "two tabs agree with a plain model, whatever is done in each" (moves: Moves) {
+  set_time_limit(180s)
+  first = open_with(shelved([fragment("AM 1"), fragment("AM 2"), fragment("AM 2")], 1))
+  var tabs = [first, open_tab("/")]
+  seats: List<Seat> = [Seat { book: 1 }, Seat { book: 1 }]
+  var model = Model { names: ["AM 1", "AM 2", "AM 2"], seats, last_opened: 1 }
+  for turn, (is_second, move) in moves {
+    mover = if is_second { 1 } else { 0 }
+    make(move, mover, "Lbs {turn}", edit tabs[mover], edit model)
+    for at, seat in model.seats {
+      expect shown(tabs[at]) == model.names[seat.book]
+      expect tabs[at].count(css("dialog")) == if seat.is_typing { 1 } else { 0 }
+      if seat.is_typing {
+        expect tabs[at].value("Origin") == "Hólar"
+      } else {
+        expect tabs[at].is_disabled("Undo") == seat.earlier_names.is_empty()
+        expect listed(tabs[at]) == model.names.filter_map(name => name)
+      }
+    }
+  }
+}
