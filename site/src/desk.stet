@@ -5,10 +5,11 @@ import unicode
 import extra/undo
 import widgets/toasts
 import ./keeping
+import ./report/description
 import ./report/discrepancies
 import ./report/discrepancy { Discrepancy }
 import ./rules/leaf { Mark }
-import ./rules/manuscript { Manuscript, Place }
+import ./rules/manuscript { Details, Manuscript, Place }
 import ./rules/names { Role }
 import ./rules/shelf { Shelf }
 import ./rules/survey { Survey }
@@ -119,10 +120,10 @@ fn save(revised: Manuscript) -> ignorable Bool { keep(shelf => shelf.revise(revi
 
 // Adds, opens or deletes a manuscript. Returns false if that was refused.
 pub fn change_shelf(make: fn(edit Shelf)) -> ignorable Bool {
-  before = copy keeping.shelf
+  before = copy keeping.shelf.open
   (@form, @chosen, @section) = (none, none, :gatherings)
   was_kept = keep(make)
-  if keeping.shelf != before { forget_steps() }
+  if keeping.shelf.open != before { forget_steps() }
   was_kept
 }
 
@@ -132,26 +133,53 @@ pub fn discard_unreadable(pieces: [Text]) {
   close_form()
 }
 
-// A tab that was asleep may have missed another's work, and mustn't save over it.
+// A tab that was asleep may have missed another's work on its manuscript, and mustn't save over it.
 fn keep(make: fn(edit Shelf)) -> Bool {
-  if keeping.catch_up() {
-    start_afresh()
-    toasts.show(
+  match keeping.catch_up() {
+    :untouched => {
+      keeping.change(make)
+      return true
+    }
+    :deleted(shelfmark) => tell_of_deletion(shelfmark)
+    :changed | :missing => toasts.show(
       "Another tab had changed your work, so that wasn't done. Try it again.",
       kind: :warning,
     )
-    return false
   }
 
-  keeping.change(make)
-  true
+  start_afresh()
+  false
 }
 
 fn hear_other_tabs() {
-  if keeping.catch_up() { start_afresh() }
+  match keeping.catch_up() {
+    :untouched => return
+    :changed => {}
+    :deleted(shelfmark) => tell_of_deletion(shelfmark)
+    :missing => tell_of_switch("This tab's manuscript can no longer be read")
+  }
+
+  start_afresh()
 }
 
-// When another tab has saved, places may have moved, and Undo would erase that tab's work.
+// A browser may unload a tab that's in the background, and load it again when it's next shown.
+task tell_of_deletion_while_away {
+  if keeping.shelf.deleted.get(keeping.open_before_load) is some(shelfmark) {
+    tell_of_deletion(shelfmark)
+  }
+}
+
+fn tell_of_deletion(shelfmark: Str) {
+  tell_of_switch("{description.shelfmark(Details { shelfmark })} was deleted in another tab")
+}
+
+// It stays until it's dismissed, since nobody may be looking at this tab.
+fn tell_of_switch(cause: Str) {
+  toasts.show("{cause}, so another manuscript is open here.", kind: :warning, duration: 0s)
+}
+
+// When another tab has changed this manuscript, places may have moved, and Undo would erase that
+// tab's work.
 fn start_afresh() {
   forget_steps()
   @form = none

@@ -1,7 +1,7 @@
 // Keeps the shelf in the browser, and beside it any work that couldn't be read.
 //
 // It doesn't use a storage.slot, which keeps only the last text that it couldn't read.
-import ./rules/shelf { Shelf }
+import ./rules/shelf { Fate, Shelf }
 import ./rules/stored
 
 pub const shelf_key = "manuscripts"
@@ -10,15 +10,31 @@ pub const shelf_key = "manuscripts"
 // replace it. Earlier versions of the page used this very key.
 const aside_key = "manuscripts.unread"
 
+// This one is in the tab's own storage, and has the id of its manuscript.
+const open_key = "open manuscript"
+
 // What the browser held when this tab last read or wrote it.
 var known = Storage.get(:unsent, shelf_key)
 var aside = read_aside()
-pub var shelf = stored.read(@known)
+pub var open_before_load = Storage.get(:session, open_key) else ""
+pub var shelf = load()
 pub var has_failed = false
 
 pub live unreadable = @aside.values() + @shelf.unreadable
 
+fn load() -> Shelf {
+  var found = stored.read(@known)
+  found.return_to(@open_before_load)
+  found
+}
+
 task keep_unreadable_work { set_aside() }
+
+task remember_open_manuscript {
+  restart on @shelf.open
+
+  _ = Storage.set(:session, open_key, @shelf.open)
+}
 
 // Changes the shelf, and saves it. If the browser refuses, the change stays on the page.
 pub fn change(make: fn(edit Shelf)) {
@@ -32,16 +48,16 @@ fn save() {
   if not @has_failed { @known = text }
 }
 
-// Takes in what other tabs have saved. Returns false if the shelf was up to date.
-pub fn catch_up() -> Bool {
+// Takes in what other tabs have saved.
+pub fn catch_up() -> Fate {
   @aside = read_aside()
   latest = Storage.get(:unsent, shelf_key)
-  if latest == @known { return false }
-  @shelf = stored.read(latest)
+  if latest == @known { return :untouched }
+  fate = @shelf.follow(stored.read(latest))
   @known = latest
   @has_failed = false
   set_aside()
-  true
+  fate
 }
 
 fn read_aside() -> Map<Text, Text> {

@@ -1,42 +1,81 @@
 // The text that a shelf is stored as. Damage to one manuscript in it never hides another.
+import crc
+import format { Flat }
 import json { Json, RawJson }
 import ./example
 import ./manuscript { Manuscript }
 import ./shelf { Shelf }
 
-pub data Stored { books: List<Manuscript>, open: Size = 0, unreadable: List<Text> = [] }
+// The id is inside the manuscript's own text, so it outlasts any damage that the manuscript does.
+// Earlier versions of the page wrote none.
+pub data Volume { id: Text? = none, book: Flat<Manuscript> }
+pub Volume is Json
+
+// `open` is the position of the manuscript that was last opened.
+pub data Stored {
+  books: List<Volume>,
+  open: Size = 0,
+  deleted: Map<Text, Text> = Map(),
+  unreadable: List<Text> = [],
+}
+
 pub Stored is Json { is_saved = true }
 
 // The same, with each manuscript left to be read by itself.
-data Outline { books: List<RawJson>, open: Size, unreadable: List<Text> = [] }
+data Outline {
+  books: List<RawJson>,
+  open: Size,
+  deleted: Map<Text, Text> = Map(),
+  unreadable: List<Text> = [],
+}
+
 Outline is Json
 
 // What a manuscript's text can start with. Inside a JSON string, these quotes would be escaped.
-const first_names: List<Text> = [`"details"`, `"numbering"`, `"gatherings"`]
+const first_names: List<Text> = [`"id"`, `"details"`, `"numbering"`, `"gatherings"`]
 
-pub fn write(shelf: Shelf) -> Text {
-  json.encode(Stored { books: shelf.books, open: shelf.open, unreadable: shelf.unreadable })
+pub fn write(kept: Shelf) -> Text {
+  json.encode(Stored {
+    books: kept.books.map((id, book) => Volume { id, book: Flat(book) }),
+    open: kept.books.position(kept.last_opened) else panic("it's on the shelf"),
+    deleted: kept.deleted,
+    unreadable: kept.unreadable,
+  })
 }
 
 // Gives every manuscript that can be read, or else the example, and keeps whatever can't be.
 pub fn read(text: Str?) -> Shelf {
-  given = text else return Shelf(example.manuscript())
-  var found = json.decode_saved<Stored>(given) catch _ { read_one_by_one(given) }
-  if found.books.is_empty() {
-    found = Stored { books: [example.manuscript()], unreadable: [given] }
+  given = text else return shelve(just_the_example([]))
+  found = json.decode_saved<Stored>(given) catch _ { read_one_by_one(given) }
+  shelve(if found.books.is_empty() { just_the_example([given]) } else { found })
+}
+
+fn just_the_example(take unreadable: List<Text>) -> Stored {
+  Stored { books: [Volume { id: "first", book: Flat(example.manuscript()) }], unreadable }
+}
+
+// A manuscript that has no id gets one from its contents, so that all tabs give it the same.
+fn shelve(take found: Stored) -> Shelf {
+  require not found.books.is_empty()
+
+  var books = Map<Text, Manuscript>()
+  for volume in found.books {
+    id = volume.id else "{crc.crc32(0, json.encode(volume.book.value))}"
+    books[shelf.free_id(id, books)] = volume.book.value
   }
 
-  Shelf.of(found.books, min(found.open, found.books.size - 1), found.unreadable)
+  open = copy books.key_at(min(found.open, books.size - 1))
+  Shelf(books, open, found.deleted, found.unreadable)
 }
 
 fn read_one_by_one(text: Str) -> Stored {
   outline = json.decode_strict<Outline>(text) catch _ { return salvage(text) }
-  var found = Stored { books: [], unreadable: outline.unreadable }
+  var found = Stored { books: [], deleted: outline.deleted, unreadable: outline.unreadable }
   for at, raw in outline.books {
-    book = json.decode_saved<Manuscript>(raw.text()) catch _ {
+    book = json.decode_saved<Volume>(raw.text()) catch _ {
       // If just a field's name is damaged, the rest of the manuscript can still be read.
       found.unreadable.push(raw.text())
-      json.try_decode<Manuscript>(raw.text()) else continue
+      json.try_decode<Volume>(raw.text()) else continue
     }
 
     if at <= outline.open { found.open = found.books.size }
@@ -53,7 +92,7 @@ fn salvage(text: Str) -> Stored {
 }
 
 // The manuscript that this text starts with, whatever follows it.
-fn book_at(text: Str) -> Manuscript? {
+fn book_at(text: Str) -> Volume? {
   if not first_names.any(name => text[1..].trim_start().starts_with(name)) { return none }
   var depth = 0, is_quoted = false, is_escaped = false
   for at, byte in text.bytes {
@@ -70,7 +109,7 @@ fn book_at(text: Str) -> Manuscript? {
       else => {}
     }
 
-    if depth == 0 { return json.try_decode<Manuscript>(text[..at + 1]) }
+    if depth == 0 { return json.try_decode<Volume>(text[..at + 1]) }
   }
 
   none

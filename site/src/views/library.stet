@@ -2,6 +2,7 @@
 import browser
 import icons { Icon }
 import json
+import page
 import uploads
 import widgets/menus
 import widgets/toasts
@@ -19,18 +20,13 @@ pub view Library() {
     view label() {
       <Icon name={icons.library}/><span class="wide-only">"Manuscripts"</span>
     }
-    for index, book in keeping.shelf.books key index {
-      <menus.RadioItem
-        checked={index == keeping.shelf.open}
-        on.click={desk.change_shelf(shelf => shelf.take_down(index))}
-      >
+    for id, book in keeping.shelf.books key id {
+      <menus.RadioItem checked={id == keeping.shelf.open} on.click={take_down(id)}>
         {shelfmark(book.details)}
       </menus.RadioItem>
     }
     <hr/>
-    <menus.MenuItem on.click={desk.change_shelf(shelf => shelf.add(example.manuscript()))}>
-      "Add the example"
-    </menus.MenuItem>
+    <menus.MenuItem on.click={add(example.manuscript())}>"Add the example"</menus.MenuItem>
     <menus.MenuItem on.click={desk.open_form(:delete)}>"Delete this manuscript…"</menus.MenuItem>
   </menus.Menu>
   <uploads.FileButton
@@ -47,8 +43,21 @@ pub view Library() {
   </button>
 }
 
+// A tab that was asleep may still list a manuscript that has gone.
+fn take_down(id: Text) {
+  var is_there = true
+  desk.change_shelf(shelf => is_there = shelf.take_down(id))
+  if not is_there {
+    toasts.show("That manuscript is no longer there.", kind: :warning)
+  }
+}
+
+fn add(book: Manuscript) -> ignorable Bool {
+  desk.change_shelf(shelf => shelf.add(book, page.uuid()))
+}
+
 fn start_new() {
-  if not desk.change_shelf(shelf => shelf.add(Manuscript { gatherings: [] })) { return }
+  if not add(Manuscript { gatherings: [] }) { return }
   desk.open_form(:details)
 }
 
@@ -71,7 +80,7 @@ action open_file(file: File) {
   }
 
   names.unify_spellings(edit book)
-  if not desk.change_shelf(shelf => shelf.add(book)) { return }
+  if not add(book) { return }
   toasts.show("Opened {shelfmark(book.details)}.", kind: :success)
 }
 
@@ -79,7 +88,7 @@ pub view DeleteForm() {
   <FormDialog
     title="Delete {shelfmark(desk.book.details)}?"
     accept="Delete it"
-    on.accept={desk.change_shelf(shelf => shelf.discard())}
+    on.accept={desk.change_shelf(shelf => shelf.discard(page.uuid()))}
   >
     <p>"This can't be undone. To keep a copy, save a file first."</p>
   </FormDialog>

@@ -1,7 +1,5 @@
 import json
 import test_tabs { css, open_tab, role }
-import ../rules/example
-import ../rules/shelf { Shelf }
 import ../rules/sketch { bind }
 import ../rules/stored
 
@@ -150,9 +148,7 @@ test "New, when it's refused, doesn't offer another manuscript's details to type
 
 test "whichever change is refused, the page says just that and goes no further" {
   set_time_limit(120s)
-  var book = example.manuscript()
-  book.details.shelfmark = "Newer"
-  newer = stored.write(Shelf(book))
+  newer = stored.write(stored.read(none)).replace("Example 1 4to", "Newer")
   tab = open_tab("/")
   tab.click("f. 3")
   tab.store(:unsent, "manuscripts", newer, is_heard: false)

@@ -54,6 +54,67 @@ test "a tab keeps its manuscript when another is deleted, and is told when its o
   expect first.is_disabled("Undo") and second.count(css(".toast")) == 0
 }
 
+// Does something in one tab while the other is asleep, and so doesn't hear of it.
+fn unheard_by(sleeper: BrowserTab, work: fn(BrowserTab)) {
+  elsewhere = open_tab("/", browser: "elsewhere")
+  elsewhere.store(:unsent, "manuscripts", sleeper.stored(:unsent, "manuscripts"), is_heard: false)
+  elsewhere.reload()
+  work(elsewhere)
+  sleeper.store(:unsent, "manuscripts", elsewhere.stored(:unsent, "manuscripts"), is_heard: false)
+}
+
+test "a tab that has missed work on another manuscript goes on, and keeps that work" {
+  (tab, _) = two_tabs()
+  lose(tab, "f. 1")
+  unheard_by(tab, other => {
+    choose(other, "Example 1 4to")
+    lose(other, "f. 3")
+  })
+
+  lose(tab, "f. 2")
+  expect lost(tab) == "2 lost" and tab.count(css(".toast")) == 0
+  for _ in 0..2 { tab.click("Undo") }
+  expect lost(tab) == "0 lost"
+  choose(tab, "Example 1 4to")
+  expect lost(tab) == "8 lost"
+}
+
+test "a tab that has missed its manuscript's deletion is told, and edits no other" {
+  (tab, _) = two_tabs()
+  tab.click("f. 2")
+  unheard_by(tab, other => delete(other))
+  if each(true, false) { tab.click("Lost") } else { tab.reload() }
+  expect tab.count(css(".toast")) == 1 and tab.has_text(css(".toast"), "AM 1 was deleted")
+  expect listed(tab) == ["Example 1 4to"] and lost(tab) == "7 lost"
+  tab.reload()
+  expect tab.count(css(".toast")) == 0
+}
+
+test "a tab that still lists a deleted manuscript opens no other in its place" {
+  (tab, _) = two_tabs()
+  unheard_by(tab, other => {
+    choose(other, "Example 1 4to")
+    delete(other)
+    choose(other, "Add the example")
+  })
+
+  choose(tab, "Example 1 4to")
+  expect shown(tab) == "AM 1" and tab.has_text(css(".toast"), "no longer there")
+}
+
+test "damage to another manuscript leaves a tab alone, and damage to its own isn't a deletion" {
+  (first, second) = two_tabs()
+  choose(second, "Example 1 4to")
+  lose(first, "f. 2")
+  saved = first.stored(:unsent, "manuscripts") else ""
+  for tab in [first, second] {
+    tab.store(:unsent, "manuscripts", saved.replace("Hvalnes", `"`))
+  }
+
+  expect lost(first) == "1 lost" and first.is_enabled("Undo") and first.count(css(".toast")) == 0
+  expect shown(second) == "AM 1" and second.has_text(css(".toast"), "can no longer be read")
+}
+
 type Move = pick(u8) | add | rename | undo | start_typing | remove | reload | reopen
 type Moves = List<(Bool, Move)> where it.size <= 12
 
