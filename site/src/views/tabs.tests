@@ -115,6 +115,19 @@ test "damage to another manuscript leaves a tab alone, and damage to its own isn
   expect shown(second) == "AM 1" and second.has_text(css(".toast"), "can no longer be read")
 }
 
+test "work that couldn't be saved outlasts another tab's work on another manuscript" {
+  (first, second) = two_tabs()
+  choose(second, "Example 1 4to")
+  first.set_storage_full(true)
+  lose(first, "f. 2")
+  first.set_storage_full(false)
+  delete(second)
+  expect lost(first) == "1 lost" and first.is_enabled("Undo")
+  expect first.has_text(css("main .alert"), "Save a file")
+  lose(first, "f. 2")
+  expect lost(second) == "2 lost" and first.count(css("main .alert")) == 0
+}
+
 type Move = pick(u8) | add | rename | undo | start_typing | remove | reload | reopen
 type Moves = List<(Bool, Move)> where it.size <= 12
 
