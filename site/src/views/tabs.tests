@@ -128,6 +128,27 @@ test "work that couldn't be saved outlasts another tab's work on another manuscr
   expect lost(second) == "2 lost" and first.count(css("main .alert")) == 0
 }
 
+test "no kind of unsaved work is lost to any work on another manuscript" {
+  (first, second) = two_tabs()
+  choose(second, "Example 1 4to")
+  first.set_storage_full(true)
+  if each(true, false) { first.click("New") } else { first.click("Edit details") }
+  first.type("Shelfmark", "Unsaved")
+  first.click("Save details")
+  if each(true, false) { choose(first, "Example 1 4to") }
+  first.set_storage_full(false)
+  lose(second, "f. 3")
+  match each(0..3) {
+    0 => second.click("Undo")
+    1 => choose(second, "Add the example")
+    else => delete(second)
+  }
+
+  expect listed(first).has("Unsaved") and first.has_text(css("main .alert"), "Save a file")
+  choose(first, "Unsaved")
+  expect listed(second) == listed(first)
+}
+
 type Move = pick(u8) | add | rename | undo | start_typing | remove | reload | reopen
 type Moves = List<(Bool, Move)> where it.size <= 12
 
