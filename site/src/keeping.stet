@@ -53,9 +53,10 @@ pub fn catch_up() -> Fate {
   @aside = read_aside()
   latest = Storage.get(:unsent, shelf_key)
   if latest == @known { return :untouched }
-  fate = @shelf.follow(stored.read(latest))
+  var theirs = stored.read(latest)
+  if @has_failed { @has_failed = theirs.carry_over(stored.read(@known), @shelf) }
+  fate = @shelf.follow(theirs)
   @known = latest
-  @has_failed = false
   set_aside()
   fate
 }

@@ -101,6 +101,26 @@ pub fn Shelf.discard(edit self, blank_id: Str) {
   (@open, @last_opened) = (next, next)
 }
 
+// Adds the work that a tab has done since `base` but couldn't save, on each manuscript that no other
+// tab has changed. Returns whether there was any.
+pub fn Shelf.carry_over(edit self, base: Shelf, unsaved: Shelf) -> Bool {
+  claim every id: Text {
+    is_free = (old @books).get(id) == base.books.get(id)
+    @books.get(id)
+      == if is_free and unsaved.books.has(id) { unsaved.books.get(id) } else { (old @books).get(id) }
+  }
+
+  var has_any = false
+  for id, book in unsaved.books {
+    if @books.get(id) == base.books.get(id) and @books.get(id) != book {
+      @books[id] = book
+      has_any = true
+    }
+  }
+
+  has_any
+}
+
 // Takes in what other tabs have saved. This tab stays on its own manuscript, unless that has gone.
 pub fn Shelf.follow(edit self, take latest: Shelf) -> Fate {
   spec own = old @open
