@@ -67,7 +67,8 @@ pub view Help() {
       </li>
       <li>"Enter the numbers that are written on the leaves, slips and all."</li>
       <li>
-        "Mark where each text begins, breaks off, resumes and ends, and where the scribe changes."
+        "Mark where each text begins, breaks off, resumes and ends, and where the scribe changes. "
+        "One title is one text, so give two verses different titles."
       </li>
       <li>"Correct or explain each discrepancy, and then copy the description."</li>
     </ol>
