@@ -33,9 +33,8 @@ pub fn Shelf.open_book(self) -> read Manuscript { @books[@open] }
 
 // Whether two shelves have the same manuscripts, but for the one with this id.
 spec fn same_but_for(id: Str, a: Shelf, b: Shelf) -> Bool {
-  a.unreadable == b.unreadable and every other: Text {
-    other == id or a.books.get(other) == b.books.get(other)
-  }
+  a.unreadable == b.unreadable
+    and every other: Text { other == id or a.books.get(other) == b.books.get(other) }
 }
 
 // Replaces the open manuscript, and leaves the others alone.
@@ -68,7 +67,10 @@ pub fn Shelf.add(edit self, take book: Manuscript, new_id: Str) {
 // Returns false if there's no such manuscript.
 pub fn Shelf.take_down(edit self, id: Str) -> Bool {
   claim result == @books.has(id)
-  claim identical(self, if result { Shelf { ..old self, open: id, last_opened: id } } else { old self })
+  claim identical(
+    self,
+    if result { Shelf { ..old self, open: id, last_opened: id } } else { old self },
+  )
 
   if not @books.has(id) { return false }
   (@open, @last_opened) = (id, id)
@@ -88,6 +90,7 @@ pub fn Shelf.discard(edit self, blank_id: Str) {
   claim not @books.has(gone) and @deleted.get(gone) == (old @open_book()).details.shelfmark
   claim if old @books.size > 1 {
     same_but_for(gone, self, old self)
+      and @books.entry_list() == (old @books).entry_list().filter(entry => entry.key != gone)
   } else {
     @books.size == 1 and @open_book() == Manuscript { gatherings: [] }
   }
@@ -101,13 +104,17 @@ pub fn Shelf.discard(edit self, blank_id: Str) {
   (@open, @last_opened) = (next, next)
 }
 
-// Adds the work that a tab has done since `base` but couldn't save, on each manuscript that no other
-// tab has changed. Returns whether there was any.
+// Adds the work that a tab has done since `base` but couldn't save, on each manuscript that no
+// other tab has changed. Returns whether there was any.
 pub fn Shelf.carry_over(edit self, base: Shelf, unsaved: Shelf) -> Bool {
   claim every id: Text {
     is_free = (old @books).get(id) == base.books.get(id)
     @books.get(id)
-      == if is_free and unsaved.books.has(id) { unsaved.books.get(id) } else { (old @books).get(id) }
+      == if is_free and unsaved.books.has(id) {
+        unsaved.books.get(id)
+      } else {
+        (old @books).get(id)
+      }
   }
 
   var has_any = false
@@ -131,7 +138,11 @@ pub fn Shelf.follow(edit self, take latest: Shelf) -> Fate {
 
   fate: Fate = match latest.books.get(@open) {
     some(book) => if book == @open_book() { :untouched } else { :changed }
-    none => if latest.deleted.get(@open) is some(shelfmark) { :deleted(shelfmark) } else { :missing }
+    none => if latest.deleted.get(@open) is some(shelfmark) {
+      :deleted(shelfmark)
+    } else {
+      :missing
+    }
   }
 
   latest.return_to(@open)
