@@ -22,7 +22,7 @@ fn entry_of(book: Manuscript) -> Description {
 }
 
 fn entry_for(sketches: [Str]) -> Description {
-  var book = Manuscript { gatherings: sketches.map(row => sew(row)) }
+  var book = Manuscript(sketches.map(row => sew(row)))
   for title in ["Egils saga", "Gísla saga", "Njáls saga"] {
     names.rename(edit book, :text, title[..1], title)
   }
@@ -158,7 +158,7 @@ test "other written numbers change nothing that's said of the texts, losses, fol
 }
 
 test "a paginated book's numbers are called page numbers" {
-  var book = Manuscript { numbering: :pages, gatherings: [Gathering(4)] }
+  var book = Manuscript([Gathering(4)], numbering: :pages)
   for at, place in book.places() { book.renumber(place, ["1", "3", "4", "6"][at]) }
   expect entry_of(book).part(:numbering) == [
     "Leaves are cited here by their true count. Page numbers written on the rectos: ff. 1–2 as 1–3; ff. 3–4 as 4–6.",

@@ -128,7 +128,7 @@ test "the advice for a gap depends on where in the gathering it falls" {
 test "every lacuna that isn't settled is listed, in any book" (leaves: List<Leaf>) {
   var gathering = Gathering(1)
   for leaf in leaves { gathering.insert(0, leaf) }
-  survey = Survey(Manuscript { gatherings: [gathering] })
+  survey = Survey(Manuscript([gathering]))
   found = find(survey)
   for lacuna in survey.lacunae {
     is_listed =
@@ -147,7 +147,7 @@ test "each kind of mismatch gives its own figures" {
 }
 
 fn told_of_numbers(numbers: [Str], numbering: Numbering = :leaves) -> List<Text> {
-  var book = Manuscript { numbering, gatherings: [Gathering(numbers.size)] }
+  var book = Manuscript([Gathering(numbers.size)], numbering: numbering)
   for at, place in book.places() { book.renumber(place, numbers[at]) }
   told(book)
 }

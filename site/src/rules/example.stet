@@ -32,6 +32,9 @@ const losses: List<(Size, Size, Status)> = [
   (7, 8, :cancelled),
 ]
 
+const slip = Leaf { status: :inserted, note: "A paper slip, 17th century." }
+const supply = Leaf { status: :replacement, note: "Paper, 17th century." }
+
 // These rows count a gathering's inserted leaves too.
 const marks: List<(Size, Size, Mark)> = [
   (1, 2, Mark { event: :begins_midway, name: gisli, missing: 1 }),
@@ -79,10 +82,10 @@ const marks: List<(Size, Size, Mark)> = [
 ]
 
 pub fn manuscript() -> Manuscript {
-  var book = Manuscript { details, gatherings: [8, 8, 8, 8, 8, 6, 8].map(size => Gathering(size)) }
+  var book = Manuscript([8, 8, 8, 8, 8, 6, 8].map(size => Gathering(size)), details: details)
   for (gathering, leaf, status) in losses { _ = book.set_status(at(gathering, leaf), status) }
-  book.gatherings[2].insert(6, Leaf { status: :inserted, note: "A paper slip, 17th century." })
-  book.gatherings[4].insert(2, Leaf { status: :replacement, note: "Paper, 17th century." })
+  _ = book.add_leaves(at(3, 6), :leaf_after, slip)
+  _ = book.add_leaves(at(5, 2), :leaf_after, supply)
   for (gathering, leaf, mark) in marks { book.add_mark(at(gathering, leaf), mark) }
 
   number_from(edit book, at(1, 2), 1)

@@ -1,5 +1,6 @@
 // A manuscript as the cataloger has entered it, and the changes that can be made to one.
 import json { Json }
+import ./additions { Addition }
 import ./gathering { Gathering }
 import ./leaf { Explanation, Leaf, Mark, Status }
 
@@ -19,13 +20,21 @@ pub data Details {
   dimensions: Text = "",
 }
 
-pub data Manuscript {
-  details: Details = Details {},
-  numbering: Numbering = :leaves,
-  gatherings: List<Gathering>,
+pub type Manuscript {
+  pub details: Details = Details {},
+  pub numbering: Numbering = :leaves,
+  pub readonly gatherings: List<Gathering>,
 }
 
 pub Manuscript is Json
+
+pub fn Manuscript.new(
+  take gatherings: List<Gathering>,
+  details: Details = Details {},
+  numbering: Numbering = :leaves,
+) -> Manuscript {
+  Manuscript { details, numbering, gatherings }
+}
 
 // Where a leaf is: its gathering's position, and its own position in that.
 pub data Place { gathering: Size, leaf: Size }
@@ -237,6 +246,43 @@ fn Manuscript.set_leaf(edit self, place: Place, take leaf: Leaf) {
   @gatherings[place.gathering].set_leaf(place.leaf, leaf)
 }
 
+// Replaces a gathering with one that has as many leaves.
+pub fn Manuscript.set_gathering(edit self, index: Size, take revised: Gathering) {
+  require index < @gatherings.size
+  proved require revised.leaves.size == @gatherings[index].leaves.size
+
+  @gatherings[index] = revised
+}
+
+// Returns false, and changes nothing, if this leaf can't be joined to that one of its gathering.
+pub fn Manuscript.join(edit self, place: Place, other: Size) -> Bool {
+  @gatherings[place.gathering].join(place.leaf, other)
+}
+
+pub fn Manuscript.separate(edit self, place: Place) {
+  @gatherings[place.gathering].separate(place.leaf)
+}
+
+// Adds a leaf or a sheet by the one at `place`, and returns where the first new leaf is.
+pub fn Manuscript.add_leaves(edit self, place: Place, addition: Addition, leaf: Leaf) -> Place {
+  require @has(place)
+
+  first = additions.add(edit @gatherings[place.gathering], place.leaf, addition, leaf)
+  Place { ..place, leaf: first }
+}
+
+pub fn Manuscript.add_gatherings(edit self, index: Size, take added: List<Gathering>) {
+  require index <= @gatherings.size
+
+  @gatherings.replace_range(index, index, added)
+}
+
+pub fn Manuscript.remove_gathering(edit self, index: Size) {
+  require index < @gatherings.size
+
+  @gatherings.remove(index)
+}
+
 // A gathering goes with its last leaf.
 pub fn Manuscript.remove_leaf(edit self, place: Place) {
   require @has(place)
@@ -251,7 +297,7 @@ pub fn Manuscript.remove_leaf(edit self, place: Place) {
   }
 
   if @gatherings[place.gathering].leaves.size == 1 {
-    @gatherings.remove(place.gathering)
+    @remove_gathering(place.gathering)
   } else {
     @gatherings[place.gathering].remove(place.leaf)
   }

@@ -117,7 +117,11 @@ spec fn keeps_marks_in_place(after: Manuscript, before: Manuscript) -> Bool {
 fn rename_throughout(edit book: Manuscript, role: Role, name: Str, new_name: Str) {
   claim keeps_marks_in_place(book, old book)
 
-  for edit gathering in book.gatherings { rename_in(edit gathering, role, name, new_name) }
+  for index in 0..book.gatherings.size {
+    var gathering = copy book.gatherings[index]
+    rename_in(edit gathering, role, name, new_name)
+    book.set_gathering(index, gathering)
+  }
 }
 
 // A name can be given other capitals, so its own spelling isn't one to keep to.

@@ -92,13 +92,13 @@ pub fn Shelf.discard(edit self, blank_id: Str) {
     same_but_for(gone, self, old self)
       and @books.entry_list() == (old @books).entry_list().filter(entry => entry.key != gone)
   } else {
-    @books.size == 1 and @open_book() == Manuscript { gatherings: [] }
+    @books.size == 1 and @open_book() == Manuscript([])
   }
 
   id = copy @open
   at = @books.position(id) else panic("the open manuscript is on the shelf")
   @deleted[id] = @open_book().details.shelfmark
-  if @books.size == 1 { @add(Manuscript { gatherings: [] }, blank_id) }
+  if @books.size == 1 { @add(Manuscript([]), blank_id) }
   next = copy @books.key_at(if at + 1 < @books.size { at + 1 } else { at - 1 })
   @books.retain((other, _) => other != id)
   (@open, @last_opened) = (next, next)

@@ -25,7 +25,7 @@ pub fn bind(rows: [Str]) -> Manuscript {
     gathering
   })
 
-  Manuscript { gatherings }
+  Manuscript(gatherings)
 }
 
 // Short rows with many losses and only two texts, so that their marks often meet.
@@ -75,16 +75,16 @@ pub fn random_nestings(seed: Int) -> List<Text> {
 pub fn random_books(seed: Int) -> List<Manuscript> {
   var rng = random.new(seed), books = List<Manuscript>()
   for rows in random_rows(seed).chunks(4) {
-    var book = bind(rows[..rng.between(1, rows.size)].map(row => row[..]))
-    book.numbering = Numbering.all[rng.below(Numbering.all.size)]
-    for edit gathering in book.gatherings {
+    var gatherings = bind(rows[..rng.between(1, rows.size)].map(row => row[..])).gatherings
+    numbering = Numbering.all[rng.below(Numbering.all.size)]
+    for edit gathering in gatherings {
       added = Leaf { status: Status.all[rng.below(Status.all.size)] }
       addition = Addition.all[rng.below(Addition.all.size)]
       _ = additions.add(edit gathering, rng.below(gathering.leaves.size), addition, added)
       for at, leaf in copy gathering.leaves { gathering.set_leaf(at, written_on(leaf, edit rng)) }
     }
 
-    books.push(book)
+    books.push(Manuscript(gatherings, numbering: numbering))
   }
 
   books

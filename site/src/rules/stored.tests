@@ -4,7 +4,7 @@ import ./sketch { bind, random_books }
 // Its name looks like JSON, and like the start of another manuscript.
 fn awkward(shelfmark: Str) -> Manuscript {
   name = `} \" {"gatherings": []} \`
-  Manuscript { ..bind(["<A,A> x"]), details: Details { shelfmark, name } }
+  Manuscript(bind(["<A,A> x"]).gatherings, details: Details { shelfmark, name })
 }
 
 // The same manuscripts with ids, or as earlier versions of the page wrote them.

@@ -5,7 +5,7 @@ import ../rules/manuscript { Details, Manuscript }
 import ../rules/sketch { bind }
 
 pub fn fragment(shelfmark: Str) -> Text {
-  json.encode(Manuscript { ..bind(["o o o o"]), details: Details { shelfmark } })
+  json.encode(Manuscript(bind(["o o o o"]).gatherings, details: Details { shelfmark }))
 }
 
 // The stored text, as the first version of the page wrote it.

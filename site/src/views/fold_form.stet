@@ -32,12 +32,7 @@ view Mate(place: Place) {
           {desk.survey.cite_leaf(@start + mate)}
         </button>
       </p>
-      <button
-        class="small"
-        on.click={desk.change(book => book.gatherings[place.gathering].separate(place.leaf))}
-      >
-        "Separate"
-      </button>
+      <button class="small" on.click={desk.change(book => book.separate(place))}>"Separate"</button>
     } else if @candidates.is_empty() {
       <p>"A single leaf. No other can be joined to it without crossing a fold."</p>
     } else {
@@ -51,9 +46,7 @@ view Mate(place: Place) {
   </div>
 }
 
-fn join(place: Place, other: Size) {
-  desk.change(book => _ = book.gatherings[place.gathering].join(place.leaf, other))
-}
+fn join(place: Place, other: Size) { desk.change(book => _ = book.join(place, other)) }
 
 view AddLeaves(place: Place) {
   var status = Status.lost
@@ -71,13 +64,9 @@ view AddLeaves(place: Place) {
 }
 
 fn add(place: Place, addition: Addition, status: Status) {
-  var first = place.leaf
-  was_added = desk.change(book => {
-    first =
-      additions.add(edit book.gatherings[place.gathering], place.leaf, addition, Leaf { status })
-  })
-
-  if was_added { desk.select(Place { ..place, leaf: first }) }
+  var first = place
+  was_added = desk.change(book => first = book.add_leaves(place, addition, Leaf { status }))
+  if was_added { desk.select(first) }
 }
 
 fn remove(place: Place) {

@@ -27,7 +27,7 @@ pub view GatheringMenu(index: Size) {
 }
 
 fn remove(index: Size) {
-  if not desk.change(book => book.gatherings.remove(index)) { return }
+  if not desk.change(book => book.remove_gathering(index)) { return }
   desk.select(none)
   toasts.show("Removed gathering {roman(index + 1)}. Undo brings it back.")
 }
@@ -44,7 +44,7 @@ pub view AddGatherings(at: Size) {
       for leaf in 0..leaves { added.set_leaf(leaf, Leaf { status: :lost }) }
     }
 
-    desk.change(book => book.gatherings.replace_range(at, at, List.filled(gatherings, added)))
+    desk.change(book => book.add_gatherings(at, List.filled(gatherings, added)))
     desk.select(none)
     desk.close_form()
   }

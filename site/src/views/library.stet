@@ -57,7 +57,7 @@ fn add(book: Manuscript) -> ignorable Bool {
 }
 
 fn start_new() {
-  if not add(Manuscript { gatherings: [] }) { return }
+  if not add(Manuscript([])) { return }
   desk.open_form(:details)
 }
 
