@@ -3,6 +3,7 @@ import json { Json }
 import ./additions { Addition }
 import ./gathering { Gathering }
 import ./leaf { Explanation, Leaf, Mark, Status }
+import ./order
 
 // A paginated book has a number on each side. Only the recto's is entered, so those go up by two.
 pub table Numbering | label: Str | step: Int {
@@ -20,11 +21,15 @@ pub data Details {
   dimensions: Text = "",
 }
 
+// The gatherings are as they're bound. `reading_order` is none while they're read that way too.
 pub type Manuscript {
   pub details: Details = Details {},
   pub numbering: Numbering = :leaves,
   pub readonly gatherings: List<Gathering>,
+  pub readonly reading_order: List<Size>? = none,
 }
+  claim order.fits(@reading_order, count_leaves(@gatherings)),
+    "the reading order must have each leaf once"
 
 pub Manuscript is Json
 
@@ -51,6 +56,23 @@ pub fn Manuscript.leaf_at(self, place: Place) -> read Leaf {
 
 // All the leaves, from the front of the book to the back.
 pub fn Manuscript.leaves(self) -> List<Leaf> { @gatherings.flat_map(gathering => gathering.leaves) }
+
+fn count_leaves(gatherings: [Gathering]) -> Size {
+  gatherings.sum(gathering => gathering.leaves.size)
+}
+
+// The position of a gathering's first leaf among all the leaves.
+pub fn Manuscript.start_of(self, gathering: Size) -> Size { count_leaves(@gatherings[..gathering]) }
+
+// The leaves' positions, in the order that they're read.
+pub fn Manuscript.order(self) -> List<Size> {
+  @reading_order else order.as_bound(count_leaves(@gatherings))
+}
+
+// Each leaf's turn, by its position.
+pub fn Manuscript.turns(self) -> List<Size> { order.turns(@order()) }
+
+pub fn Manuscript.is_read_as_bound(self) -> Bool { @order().is_sorted() }
 
 // How many leaves come before this place.
 pub spec fn position_in(gatherings: [Gathering], place: Place) -> Int {
@@ -96,6 +118,7 @@ pub fn Manuscript.places(self) -> List<Place> {
 pub spec fn is_bound_alike(a: Manuscript, b: Manuscript) -> Bool {
   a.details == b.details
     and a.numbering == b.numbering
+    and a.reading_order == b.reading_order
     and a.gatherings.size == b.gatherings.size
     and every index, gathering in a.gatherings {
       other = b.gatherings[index]
@@ -263,24 +286,42 @@ pub fn Manuscript.separate(edit self, place: Place) {
   @gatherings[place.gathering].separate(place.leaf)
 }
 
-// Adds a leaf or a sheet by the one at `place`, and returns where the first new leaf is.
+// Adds a leaf or a sheet by the one at `place`, and returns where the first new leaf is. A new leaf
+// is read just after the one before it in its gathering, or else just before the one after it.
 pub fn Manuscript.add_leaves(edit self, place: Place, addition: Addition, leaf: Leaf) -> Place {
   require @has(place)
 
+  start = @start_of(place.gathering)
+  var ranks = @turns()
   first = additions.add(edit @gatherings[place.gathering], place.leaf, addition, leaf)
+  ranks.insert(start + first, ranks[start + max(first - 1, 0)])
+  if @gatherings[place.gathering].mate_of(first) is some(second) {
+    ranks.insert(start + second, ranks[start + second - 1])
+  }
+
+  @reading_order = order.by_rank(ranks)
   Place { ..place, leaf: first }
 }
 
+// They're read just before the leaf that's bound after them, or else last.
 pub fn Manuscript.add_gatherings(edit self, index: Size, take added: List<Gathering>) {
   require index <= @gatherings.size
 
+  start = @start_of(index)
+  var ranks = @turns()
+  rank = ranks.get(start) else ranks.size
+  ranks.replace_range(start, start, List.filled(count_leaves(added), rank))
   @gatherings.replace_range(index, index, added)
+  @reading_order = order.by_rank(ranks)
 }
 
 pub fn Manuscript.remove_gathering(edit self, index: Size) {
   require index < @gatherings.size
 
+  var ranks = @turns()
+  ranks.remove_range(@start_of(index), @start_of(index + 1))
   @gatherings.remove(index)
+  @reading_order = order.by_rank(ranks)
 }
 
 // A gathering goes with its last leaf.
@@ -299,18 +340,48 @@ pub fn Manuscript.remove_leaf(edit self, place: Place) {
   if @gatherings[place.gathering].leaves.size == 1 {
     @remove_gathering(place.gathering)
   } else {
+    var ranks = @turns()
+    ranks.remove(@start_of(place.gathering) + place.leaf)
     @gatherings[place.gathering].remove(place.leaf)
+    @reading_order = order.by_rank(ranks)
   }
 }
 
-// Rebinds the gatherings, each with its texts and numbers. `order` has their old positions, and has
-// to name each of them once.
-pub fn Manuscript.reorder(edit self, order: [Size]) {
-  require order.size == @gatherings.size
-  require every was in 0..order.size { order.has(was) }
+// Rebinds the gatherings, each with its texts and numbers. `binding` has their old positions, and
+// has to name each of them once. A book that's read as bound still is, and any other is read as
+// before.
+pub fn Manuscript.reorder(edit self, binding: [Size]) {
+  require binding.size == @gatherings.size
+  require every was in 0..binding.size { binding.has(was) }
   claim @details == old @details and @numbering == old @numbering
   claim @gatherings.size == old @gatherings.size
-  claim every at, was in order { @gatherings[at] == old @gatherings[was] }
+  claim every at, was in binding { @gatherings[at] == old @gatherings[was] }
 
-  @gatherings = order.map(was => @gatherings[was])
+  turns = @turns()
+  ranks = binding.flat_map(was => turns[@start_of(was)..@start_of(was + 1)].list())
+  @reading_order = if @is_read_as_bound() { none } else { order.by_rank(ranks) }
+  @gatherings = binding.map(was => @gatherings[was])
 }
+
+// Why a run of leaves can't be read where it's wanted.
+pub table Refusal | reason: Str {
+  ends_too_soon   | "The run can't end before it starts."
+  follows_itself  | "The run can't be read after one of its own leaves."
+}
+
+// Has the leaves that are bound at `first..=last` read after another, or else at the front.
+pub fn Manuscript.read_after(edit self, first: Size, last: Size, after: Size?) {
+  require [first, last, after else 0].all(at => at < count_leaves(@gatherings))
+
+  if last < first { fail Refusal.ends_too_soon }
+  if after is some(own) and first <= own <= last { fail Refusal.follows_itself }
+  turns = @turns()
+
+  // The other leaves' ranks are odd, which leaves room for the run between any two.
+  rank = after.map(at => 2 * turns[at] + 2) else 0
+  @reading_order = order.by_rank(List.filled_by(turns.size, at => {
+    if first <= at <= last { rank } else { 2 * turns[at] + 1 }
+  }))
+}
+
+pub fn Manuscript.read_as_bound(edit self) { @reading_order = none }

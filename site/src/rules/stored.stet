@@ -32,7 +32,13 @@ data Outline {
 Outline is Json
 
 // What a manuscript's text can start with. Inside a JSON string, these quotes would be escaped.
-const first_names: List<Text> = [`"id"`, `"details"`, `"numbering"`, `"gatherings"`]
+const first_names: List<Text> = [
+  `"id"`,
+  `"details"`,
+  `"numbering"`,
+  `"gatherings"`,
+  `"reading_order"`,
+]
 
 pub fn write(kept: Shelf) -> Text {
   json.encode(Stored {

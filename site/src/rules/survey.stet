@@ -79,9 +79,7 @@ pub fn Survey.new(book: Manuscript) -> Survey {
 }
 
 // The position of a gathering's first leaf among all the leaves.
-pub fn Survey.start_of(self, gathering: Size) -> Size {
-  @book.gatherings[..gathering].sum(earlier => earlier.leaves.size)
-}
+pub fn Survey.start_of(self, gathering: Size) -> Size { @book.start_of(gathering) }
 
 pub fn Survey.position_of(self, place: Place) -> Size {
   claim if @book.has(place) { @places.get(result) == place }

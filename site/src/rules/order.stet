@@ -1,0 +1,56 @@
+// The order in which a book's leaves are read. A leaf's *position* counts the leaves that are bound
+// before it, and its *turn* counts those that are read before it. An order lists the positions,
+// turn by turn.
+
+// Whether an order has each of `count` leaves exactly once.
+pub spec fn has_each_once(order: [Size], count: Int) -> Bool {
+  order.size == count
+    and order.all_distinct(at => at)
+    and (every at in order { at < count })
+    and every at in 0..count { order.has(at) }
+}
+
+// The same test, for a file that's opened. None stands for the bound order.
+pub fn fits(given: List<Size>?, count: Int) -> Bool {
+  claim result == if given is some(order) { has_each_once(order, count) }
+
+  order = given else return true
+  if order.size != count { return false }
+  var is_read = List.filled(count, false)
+  for turn, at in order {
+    invariant every leaf, flag in is_read { flag == order[..turn].has(leaf) }
+
+    if at >= count or is_read[at] { return false }
+    is_read[at] = true
+  }
+
+  not is_read.has(false)
+}
+
+pub fn as_bound(count: Size) -> List<Size> { List.filled_by(count, at => at) }
+
+// Each leaf's turn, by its position.
+pub fn turns(order: [Size]) -> List<Size> {
+  proved require has_each_once(order, order.size)
+  claim are_inverse(order, result)
+
+  var found = as_bound(order.size)
+  for turn, at in order { found[at] = turn }
+  found
+}
+
+pub spec fn are_inverse(order: [Size], turns: [Size]) -> Bool {
+  order.size == turns.size
+    and (every turn, at in order { at < turns.size and turns[at] == turn })
+    and every at, turn in turns { turn < order.size and order[turn] == at }
+}
+
+// Reads the leaves from the lowest rank to the highest, and those of one rank as they're bound. An
+// edit only has to give each leaf a rank, so none can be missed or repeated. The bound order is
+// given as none.
+pub fn by_rank(ranks: [Size]) -> List<Size>? {
+  claim if result is some(order) { has_each_once(order, ranks.size) }
+
+  if ranks.is_sorted() { return none }
+  as_bound(ranks.size).sorted_by(at => ranks[at])
+}
