@@ -154,7 +154,7 @@ fn numbering(survey: Survey) -> List<Text> {
 
 // What's true of the place where this leaf was, as in "2 leaves lost after f. 10".
 spec fn true_loss(survey: Survey, at: Size) -> [u8] {
-  folio = survey.folios.get(at) else 0
+  folio = survey.read_folios.get(at) else 0
   count = survey.lost_after(folio)
   place = if folio == 0 { "at the front of the book" } else { "after f. {folio}" }
   "{count.with_noun("leaf", "leaves")} lost {place}"

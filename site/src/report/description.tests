@@ -16,19 +16,21 @@ fn sew(row: Str) -> Gathering {
   gathering
 }
 
-fn entry_of(book: Manuscript) -> Description {
+pub fn entry_of(book: Manuscript) -> Description {
   surveyed = Survey(book)
   describe(surveyed, discrepancies.find(surveyed))
 }
 
-fn entry_for(sketches: [Str]) -> Description {
+pub fn book_for(sketches: [Str]) -> Manuscript {
   var book = Manuscript(sketches.map(row => sew(row)))
   for title in ["Egils saga", "Gísla saga", "Njáls saga"] {
     names.rename(edit book, :text, title[..1], title)
   }
 
-  entry_of(book)
+  book
 }
+
+fn entry_for(sketches: [Str]) -> Description { entry_of(book_for(sketches)) }
 
 test "a break doesn't take in a loss from further on" {
   entry = entry_for(["<E E]=3 x o o o o o", "o o o x x o o o"])

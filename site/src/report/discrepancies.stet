@@ -6,11 +6,13 @@ import ./discrepancy { Discrepancy }
 import ./leaf_checks
 import ./text_checks
 
-// They're in the order of the book, and have any explanations that the cataloger has given.
+// They're in reading order, and have any explanations that the cataloger has given.
 pub fn find(survey: Survey) -> List<Discrepancy> {
   claim text_checks.list_every_query(result, survey) and leaf_checks.list_every_slip(result, survey)
   claim text_checks.query_every_text_at_its_loss(result, survey)
-  claim every at in 1..result.size { result[at - 1].leaf <= result[at].leaf }
+  claim every at in 1..result.size {
+    survey.turns[result[at - 1].leaf] <= survey.turns[result[at].leaf]
+  }
 
   // Nothing is set aside unless the cataloger has explained that very finding, at that leaf and
   // mark.
@@ -23,7 +25,7 @@ pub fn find(survey: Survey) -> List<Discrepancy> {
     found.explanation = given.first_where(it => it.covers(found.answer("")))?.text
   }
 
-  all.sorted_by(found => found.leaf)
+  all.sorted_by(found => survey.turns[found.leaf])
 }
 
 // Where a leaf has the same finding twice, each says which mark it's about.
@@ -37,7 +39,7 @@ fn tell_apart(edit all: List<Discrepancy>, survey: Survey) {
   for at, found in plain {
     mark = found.mark else continue
     if plain.count(it => are_alike(it, found)) == 1 { continue }
-    point = PlacedMark { leaf: found.leaf, mark }.point()
+    point = PlacedMark { leaf: survey.turns[found.leaf], mark }.point()
     all[at].location = "where it {mark.event.verb} at {survey.cite(point)}"
     all[at].repeat =
       plain[..at].count(it => it.leaf == found.leaf and it.answer("") == found.answer(""))

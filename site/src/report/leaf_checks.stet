@@ -95,7 +95,7 @@ fn oddities(leaf: Size, survey: Survey) -> List<(Text, Text, Text)> {
     )
   }
 
-  if status == :replacement and replaces_nothing(leaf, survey) {
+  if status == :replacement and replaces_nothing(survey.turns[leaf], survey) {
     found.push(
       (
         "replaces_nothing",
@@ -109,14 +109,14 @@ fn oddities(leaf: Size, survey: Survey) -> List<(Text, Text, Text)> {
 }
 
 // A run of replacements is reported once, at its first leaf. Cancelled leaves are passed over.
-fn replaces_nothing(leaf: Size, survey: Survey) -> Bool {
+fn replaces_nothing(turn: Size, survey: Survey) -> Bool {
   // One that makes a loss good is never said to stand where none is lost.
   claim if result {
-    every lost in 0..survey.leaves.size { not gap_rules.makes_good(leaf, lost, survey.leaves) }
+    every lost in 0..survey.as_read.size { not gap_rules.makes_good(turn, lost, survey.as_read) }
   }
 
-  before: Status? = survey.leaves[..leaf].last_where(it => it.status != :cancelled)?.status
+  before: Status? = survey.as_read[..turn].last_where(it => it.status != :cancelled)?.status
   after: Status? =
-    survey.leaves[leaf..].first_where(it => it.status is not :replacement | :cancelled)?.status
+    survey.as_read[turn..].first_where(it => it.status is not :replacement | :cancelled)?.status
   before != :replacement and before != :lost and after != :lost
 }

@@ -44,7 +44,7 @@ pub fn lacunae(survey: Survey) -> List<LacunaRow> {
     lacuna = survey.lacunae[id]
     LacunaRow {
       id,
-      leaf: lacuna.leaf,
+      leaf: survey.order[lacuna.leaf],
       location: text_checks.locate(lacuna, survey),
       text: text_checks.tell_text(lacuna, survey),
       missing: if lacuna.verdict is :runs_on | :supplied and not lacuna.titles().is_empty() {
@@ -59,7 +59,7 @@ pub fn lacunae(survey: Survey) -> List<LacunaRow> {
 }
 
 spec fn stands_on(title: Str, status: Status, survey: Survey) -> Bool {
-  any at, leaf in survey.leaves {
+  any at, leaf in survey.as_read {
     leaf.status == status and reading.is_on(title, at, survey.marks)
   }
 }
@@ -86,8 +86,8 @@ spec fn is_whole(title: Str, survey: Survey) -> Bool {
 
 spec fn has_lost_nothing(title: Str, survey: Survey) -> Bool {
   every passage in survey.passages {
-    every at in 0..survey.leaves.size {
-      if passage.title == title { not gap_rules.has_lost(passage, at, survey.leaves) }
+    every at in 0..survey.as_read.size {
+      if passage.title == title { not gap_rules.has_lost(passage, at, survey.as_read) }
     }
   }
 }
@@ -104,7 +104,7 @@ pub fn texts(survey: Survey) -> List<TextRow> {
   survey.titles.map(title => {
     passages = survey.passages.filter(passage => passage.title == title)
     TextRow {
-      leaf: passages[0].from.leaf,
+      leaf: survey.order[passages[0].from.leaf],
       title,
       extent: passages.map(passage => survey.cite_passage(passage)).join(", "),
       state: state_of(title, survey),
@@ -143,7 +143,7 @@ fn defects_of(title: Str, survey: Survey) -> List<Text> {
     .filled_by(passages.size - 1, at => lacks_after[at] or lacks_before[at + 1])
     .count(is_gap => is_gap)
 
-  are_replacements = leaves_with(title, survey).map(at => survey.leaves[at].status == :replacement)
+  are_replacements = leaves_with(title, survey).map(at => survey.as_read[at].status == :replacement)
   supplied = if are_replacements.has(false) { "partly supplied" } else { "wholly supplied" }
 
   var parts = List<Text>()
@@ -179,7 +179,7 @@ fn defects_of(title: Str, survey: Survey) -> List<Text> {
 
 // The surviving leaves that a text is on.
 fn leaves_with(title: Str, survey: Survey) -> List<Size> {
-  claim every at, leaf in survey.leaves {
+  claim every at, leaf in survey.as_read {
     if reading.is_on(title, at, survey.marks) and leaf.status is :original | :replacement {
       result.has(at)
     }
@@ -188,7 +188,7 @@ fn leaves_with(title: Str, survey: Survey) -> List<Size> {
   var found = List<Size>()
   for index, passage in survey.passages {
     invariant every done in survey.passages[..index] {
-      every at, leaf in survey.leaves {
+      every at, leaf in survey.as_read {
         if done.title == title
             and reading.surely_spans(done, at)
             and leaf.status is :original | :replacement {
@@ -198,7 +198,7 @@ fn leaves_with(title: Str, survey: Survey) -> List<Size> {
     }
 
     if passage.title == title {
-      found.append(reading.leaves_of(passage, survey.passages, survey.leaves))
+      found.append(reading.leaves_of(passage, survey.passages, survey.as_read))
     }
   }
 
@@ -214,8 +214,8 @@ fn lacks_text_at(point: Point, mark: Mark?, found: [Lacuna]) -> Bool {
 pub fn scribes(survey: Survey) -> List<ScribeRow> {
   survey.scribes.map(scribe => {
     stints = survey.stints.filter(stint => stint.scribe == scribe)
-    extent = stints.map(stint => survey.cite_span(stint.from, stint.to)).join(", ")
-    ScribeRow { leaf: stints[0].from.leaf, scribe, extent }
+    extent = stints.map(stint => survey.cite_spans(stint.from, stint.to)).join(", ")
+    ScribeRow { leaf: survey.order[stints[0].from.leaf], scribe, extent }
   })
 }
 

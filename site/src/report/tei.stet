@@ -51,9 +51,16 @@ fn physical(survey: Survey, entry: Description) -> Xml {
 }
 
 fn item(text: TextRow, survey: Survey) -> Xml {
-  places = survey.passages.filter(it => it.title == text.title).map(it => locus(it, survey))
+  places = survey.passages.filter(it => it.title == text.title).flat_map(it => loci(it, survey))
   quoted = survey.marks.filter(it => it.mark.name == text.title).map(it => quotation(it.mark))
   nest("msItem", places + [say("title", text.title)] + quoted + [say("note", text.state)])
+}
+
+// Each of a passage's spans has its own, if both its ends are marked.
+fn loci(passage: Passage, survey: Survey) -> List<Xml> {
+  if passage.opening is none or passage.closing is none { return [locus(passage, survey)] }
+  spans = survey.spans(passage.from, passage.to)
+  spans.map(part => locus(Passage { ..passage, from: part.from, to: part.to }, survey))
 }
 
 // An end that hasn't been marked is only a guess, so it isn't given as an attribute.

@@ -9,8 +9,8 @@ part proofs/text_checks
 
 // Whether a discrepancy is about this lacuna. It has the lacuna's figures, so an explanation of it
 // lapses when they change.
-pub spec fn is_query_of(found: Discrepancy, lacuna: Lacuna) -> Bool {
-  found.leaf == lacuna.leaf
+pub spec fn is_query_of(found: Discrepancy, lacuna: Lacuna, survey: Survey) -> Bool {
+  survey.order.get(lacuna.leaf) == found.leaf
     and found.topic == :text
     and found.subject == (lacuna.titles().first() else "")
     and found.finding == "{lacuna.verdict.name} {lacuna.lost} {lacuna.missing else 0}"
@@ -19,18 +19,18 @@ pub spec fn is_query_of(found: Discrepancy, lacuna: Lacuna) -> Bool {
 // Whether each gap or loss that's queried is among these discrepancies.
 pub spec fn list_every_query(all: [Discrepancy], survey: Survey) -> Bool {
   every lacuna in survey.lacunae {
-    lacuna.verdict.is_settled or any found in all { is_query_of(found, lacuna) }
+    lacuna.verdict.is_settled or any found in all { is_query_of(found, lacuna, survey) }
   }
 }
 
 // Whether each text is queried wherever it has lost a leaf, with no break and no replacement.
 pub spec fn query_every_text_at_its_loss(all: [Discrepancy], survey: Survey) -> Bool {
   every passage in survey.passages {
-    every at, folio in survey.folios {
-      if gap_rules.has_lost(passage, at, survey.leaves)
-          and not gap_rules.is_made_good(at, survey.leaves) {
+    every at, folio in survey.read_folios {
+      if gap_rules.has_lost(passage, at, survey.as_read)
+          and not gap_rules.is_made_good(at, survey.as_read) {
         any found in all {
-          found.subject == passage.title and survey.folios.get(found.leaf) == folio
+          found.subject == passage.title and survey.turns.get(found.leaf) is some(turn) and survey.read_folios.get(turn) == folio
         }
       }
     }
@@ -54,7 +54,7 @@ fn other_crossings(survey: Survey) -> List<Discrepancy> {
   claim every loss in survey.crossings {
     survey.lacunae.has(loss)
       or loss.verdict.is_settled
-      or any found in result { is_query_of(found, loss) }
+      or any found in result { is_query_of(found, loss, survey) }
   }
 
   others = survey.crossings.filter(loss => not survey.lacunae.has(loss))
@@ -80,13 +80,13 @@ fn tell(placed: PlacedMark, survey: Survey) -> Text {
 pub fn locate(lacuna: Lacuna, survey: Survey) -> Text {
   proved require survey.lacunae.has(lacuna)
 
-  if lacuna.lost == 0 { return "at {survey.cite_leaf(lacuna.leaf)}" }
+  if lacuna.lost == 0 { return "at {survey.cite_leaf(survey.order[lacuna.leaf])}" }
   survey.runs_of(lacuna).map(run => survey.cite_loss(run.from)).join(" and ")
 }
 
 fn from_lacuna(lacuna: Lacuna, location: Str, survey: Survey) -> Discrepancy? {
   claim (result is none) == lacuna.verdict.is_settled
-  claim if result is some(found) { is_query_of(found, lacuna) }
+  claim if result is some(found) { is_query_of(found, lacuna, survey) }
 
   subject = lacuna.broken?.mark.name else (lacuna.resumed?.mark.name else (lacuna.within else ""))
   (lost, missing) = (lacuna.lost, lacuna.missing else 0)
@@ -122,7 +122,8 @@ fn from_lacuna(lacuna: Lacuna, location: Str, survey: Survey) -> Discrepancy? {
 
   finding = "{lacuna.verdict.name} {lost} {missing}"
   mark = if lost > 0 { none } else { lacuna.broken?.mark else lacuna.resumed?.mark }
-  Discrepancy { leaf: lacuna.leaf, topic: :text, finding, subject, mark, location, title, advice }
+  leaf = survey.order[lacuna.leaf]
+  Discrepancy { leaf, topic: :text, finding, subject, mark, location, title, advice }
 }
 
 // One gap can take the end of a text and the start of the next.
@@ -139,13 +140,14 @@ fn where_to_look(lacuna: Lacuna, survey: Survey) -> Text {
     return "Leaves may be gone from the front. Otherwise {otherwise}"
   }
 
-  before = if lacuna.broken is none { lacuna.leaf - 1 } else { lacuna.leaf }
+  turn = if lacuna.broken is none { lacuna.leaf - 1 } else { lacuna.leaf }
+  (before, after) = (survey.order[turn], survey.order.get(turn + 1))
   mark = lacuna.broken?.mark else lacuna.resumed?.mark
   is_at_edge = mark?.side == if lacuna.broken is none { :recto } else { :verso }
-  if is_at_edge and survey.mate_of(before) == before + 1 {
+  if is_at_edge and after is not none and survey.mate_of(before) == after {
     "This is the middle of a gathering, where a sheet can fall out and leave no trace. Otherwise {otherwise}"
   } else if is_at_edge
-      and survey.places.get(before + 1)?.gathering != survey.places[before].gathering {
+      and after.map(at => survey.places[at].gathering) != survey.places[before].gathering {
     "A gathering ends here, so a whole one may be gone, or an outer sheet. Otherwise {otherwise}"
   } else {
     "Look for a stub. Otherwise {otherwise}"
@@ -168,7 +170,7 @@ fn unfinished(survey: Survey) -> List<Discrepancy> {
       )
     }
 
-    (leaf, subject) = (passage.from.leaf, passage.title)
+    (leaf, subject) = (survey.order[passage.from.leaf], passage.title)
     location = "at {survey.cite_leaf(leaf)}"
     mark = passage.opening else passage.closing
     Discrepancy { leaf, topic: :text, finding, subject, mark, location, title, advice }
@@ -182,7 +184,7 @@ fn out_of_turn(survey: Survey) -> List<Discrepancy> {
   // The texts that opened before this mark and close after it.
   var running = List<Text>()
   for index, placed in survey.marks {
-    (leaf, subject) = (placed.leaf, placed.mark.name)
+    (leaf, subject) = (survey.order[placed.leaf], placed.mark.name)
     running.retain(title => title != subject)
     if not placed.mark.event.opens { continue }
     interrupted = survey.titles.first_where(title => running.has(title))
@@ -208,7 +210,7 @@ fn out_of_turn(survey: Survey) -> List<Discrepancy> {
       })
     }
 
-    if interrupted is some(other) and not keeps_to_slips(leaf, stop else leaf, survey) {
+    if interrupted is some(other) and not keeps_to_slips(placed.leaf, stop else placed.leaf, survey) {
       title = "{subject} starts in the middle of {other}"
       advice = "Check the two texts' leaves and lines, or mark where the first breaks off."
       found.push(Discrepancy {
@@ -229,5 +231,5 @@ fn out_of_turn(survey: Survey) -> List<Discrepancy> {
 
 // A passage that's all on inserted leaves claims none of the leaves of the text around it.
 fn keeps_to_slips(first: Size, last: Size, survey: Survey) -> Bool {
-  survey.leaves[first..last + 1].all(leaf => leaf.status == :inserted or not leaf.status.survives)
+  survey.as_read[first..last + 1].all(leaf => leaf.status == :inserted or not leaf.status.survives)
 }

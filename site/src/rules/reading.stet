@@ -1,7 +1,7 @@
 // Reads through the book's marks in order, to find which leaves each text fills.
 import ./leaf { Leaf, Line, Mark, Side }
 
-// A spot in the book. `leaf` is a position among all its leaves, including those that are gone.
+// A spot in the book. `leaf` is a turn among all its leaves as read, including those that are gone.
 pub data Point { leaf: Size, side: Side, line: Line? = none }
 
 // Counts sides from the front of the book.

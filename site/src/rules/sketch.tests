@@ -90,6 +90,28 @@ pub fn random_books(seed: Int) -> List<Manuscript> {
   books
 }
 
+// Has a run of leaves read after another, or else at the front. All three are counted as bound,
+// from 1, and lost leaves count too.
+pub fn move(edit book: Manuscript, first: Size, last: Size, after: Size?) {
+  book.read_after(first - 1, last - 1, after.map(at => at - 1)) catch _ { panic("it was refused") }
+}
+
+// The same books, each with a few runs of leaves read elsewhere.
+pub fn random_misbound_books(seed: Int) -> List<Manuscript> {
+  var rng = random.new(seed), books = random_books(seed)
+  for edit book in books {
+    count = book.leaves().size
+    for _ in 0..rng.between(1, 4) {
+      first = rng.between(1, count)
+      last = min(first + rng.below(5), count)
+      after = rng.between(1, count)
+      move(edit book, first, last, if first <= after <= last { none } else { after })
+    }
+  }
+
+  books
+}
+
 fn written_on(take leaf: Leaf, edit rng: random.Rng) -> Leaf {
   leaf.number = ["", "1", "2", "3", "5", "2bis"][rng.below(6)]
   if rng.chance(0.1) { leaf.note = "Torn & <stained>" }

@@ -4,19 +4,26 @@ import ./gap_rules
 import ./lacunae { Lacuna, Run }
 import ./leaf { Leaf }
 import ./manuscript { Manuscript, Place }
+import ./order
 import ./reading { Passage, PlacedMark, Point }
 import ./scribes { Stint }
 import ./tally { Tally }
 
 part proofs/survey
 
-// `leaves`, `places` and `folios` run in step, and the other lists refer to a leaf by its position
-// in them.
+// `leaves`, `places`, `folios` and `turns` run in step, as bound, and a leaf's *position* is its
+// index in them. `order`, `as_read` and `read_folios` run in step too, as read, and its index in
+// those is its *turn*. Marks, passages, stints, lacunae and crossings refer to a leaf by its turn.
+// Irregularities, and whatever the page selects, refer to it by its position.
 pub type Survey {
   pub readonly book: Manuscript,
   pub readonly leaves: List<Leaf>,
   pub readonly places: List<Place>,
   pub readonly folios: List<Size>,
+  pub readonly turns: List<Size>,
+  pub readonly order: List<Size>,
+  pub readonly as_read: List<Leaf>,
+  pub readonly read_folios: List<Size>,
   pub readonly tally: Tally,
   pub readonly marks: List<PlacedMark>,
   pub readonly passages: List<Passage>,
@@ -32,50 +39,90 @@ pub type Survey {
   claim @folios.size == @leaves.size and every at, folio in @folios {
     folio == @leaves[..at + 1].count(leaf => leaf.status.survives)
   }
-  claim reading.are_marks_of(@marks, @leaves) and reading.are_in_order(@marks)
+  claim @order.size == @leaves.size and order.are_inverse(@order, @turns)
+  claim @as_read.size == @order.size and every turn, at in @order { @as_read[turn] == @leaves[at] }
+  claim are_folios_as_read(@read_folios, @order, @as_read, @folios)
+  claim reading.are_marks_of(@marks, @as_read) and reading.are_in_order(@marks)
   claim reading.are_passages_of(@passages, @marks)
   claim every placed in @marks { @titles.count_of(placed.mark.name) == 1 }
   claim @lacunae.filter_map(lacuna => lacuna.broken) == @marks.filter(gap_rules.is_break)
   claim @lacunae.filter_map(lacuna => lacuna.resumed) == @marks.filter(gap_rules.picks_up)
-  claim gap_rules.share_out(@lacunae, @leaves, 0, @leaves.size)
+  claim gap_rules.share_out(@lacunae, @as_read, 0, @as_read.size)
   claim every lacuna in @lacunae {
-    gap_rules.is_edge(@leaves, lacuna.from)
-      and gap_rules.is_edge(@leaves, lacuna.to)
-      and gap_rules.takes_no_distant_loss(lacuna, @leaves)
-      and gap_rules.is_judged_rightly(lacuna, @leaves)
+    gap_rules.is_edge(@as_read, lacuna.from)
+      and gap_rules.is_edge(@as_read, lacuna.to)
+      and gap_rules.takes_no_distant_loss(lacuna, @as_read)
+      and gap_rules.is_judged_rightly(lacuna, @as_read)
   }
-  claim gap_rules.are_crossings(@crossings, @passages, @leaves)
+  claim gap_rules.are_crossings(@crossings, @passages, @as_read)
   // No lost leaf is called replaced unless a replacement stands beside the place where it was lost.
-  claim every lacuna in @lacunae { gap_rules.is_honest_of_supply(lacuna, @leaves) }
+  claim every lacuna in @lacunae { gap_rules.is_honest_of_supply(lacuna, @as_read) }
 
 pub fn Survey.new(book: Manuscript) -> Survey {
   claim result.book == book and result.leaves == book.leaves()
-  claim result.lacunae == lacunae.compare(result.leaves, result.marks, result.passages)
+  claim result.order == book.order()
+  claim result.lacunae == lacunae.compare(result.as_read, result.marks, result.passages)
   claim result.irregularities == foliation.irregularities(result.leaves, book.numbering)
-  claim result.stints == scribes.stints(result.leaves)
+  claim result.stints == scribes.stints(result.as_read)
   claim result.tally == tally.tally(result.leaves)
   claim result.tally.surviving == book.leaves().count(leaf => leaf.status.survives)
   claim result.tally.original - result.tally.lost + result.tally.inserted == result.tally.surviving
 
   leaves = book.leaves()
-  marks = reading.text_marks(leaves)
-  passages = reading.passages(leaves, marks)
-  stints = scribes.stints(leaves)
+  folios = tally.count_folios(leaves)
+  positions = book.order()
+  as_read = positions.map(at => leaves[at])
+  marks = reading.text_marks(as_read)
+  passages = reading.passages(as_read, marks)
+  stints = scribes.stints(as_read)
   Survey {
     book,
     leaves,
     places: book.places(),
-    folios: tally.count_folios(leaves),
+    folios,
+    turns: order.turns(positions),
+    order: positions,
+    as_read,
+    read_folios: folios_as_read(positions, as_read, folios),
     tally: tally.tally(leaves),
     marks,
     passages,
     titles: reading.titles(marks),
     stints,
     scribes: scribes.names(stints),
-    lacunae: lacunae.compare(leaves, marks, passages),
-    crossings: lacunae.crossings(leaves, passages),
+    lacunae: lacunae.compare(as_read, marks, passages),
+    crossings: lacunae.crossings(as_read, passages),
     irregularities: foliation.irregularities(leaves, book.numbering),
   }
+}
+
+// Whether each surviving leaf has its own folio, and each other has that of the surviving leaf
+// that's read before it, or 0 if there's none.
+spec fn are_folios_as_read(
+  found: [Size],
+  positions: [Size],
+  as_read: [Leaf],
+  folios: [Size],
+) -> Bool {
+  found.size == positions.size == as_read.size and every turn, folio in found {
+    if as_read[turn].status.survives {
+      folios.get(positions[turn]) == folio
+    } else {
+      folio == (found.get(turn - 1) else 0)
+    }
+  }
+}
+
+fn folios_as_read(positions: [Size], as_read: [Leaf], folios: [Size]) -> List<Size> {
+  require positions.size == as_read.size
+  claim are_folios_as_read(result, positions, as_read, folios)
+
+  var found = List<Size>()
+  for turn, at in positions {
+    found.push(if as_read[turn].status.survives { folios[at] } else { found.last() else 0 })
+  }
+
+  found
 }
 
 // The position of a gathering's first leaf among all the leaves.
@@ -86,6 +133,8 @@ pub fn Survey.position_of(self, place: Place) -> Size {
 
   @start_of(place.gathering) + place.leaf
 }
+
+pub fn Survey.turn_of(self, place: Place) -> Size { @turns[@position_of(place)] }
 
 pub fn Survey.mate_of(self, leaf: Size) -> Size? {
   require leaf < @leaves.size
@@ -101,40 +150,42 @@ pub fn Survey.mate_of(self, leaf: Size) -> Size? {
   @start_of(place.gathering) + try @book.gatherings[place.gathering].mate_of(place.leaf)
 }
 
-// How many leaves are lost just after this folio, in the whole book. The front of it is folio 0.
+// How many leaves are lost just after this folio, as the book is read. The front of it is folio 0.
 pub spec fn Survey.lost_after(self, folio: Int) -> Int {
-  range_list(0, @leaves.size).count(at => @leaves[at].status == :lost and @folios[at] == folio)
+  range_list(0, @as_read.size)
+    .count(at => @as_read[at].status == :lost and @read_folios[at] == folio)
 }
 
 // The places where a lacuna's leaves are lost.
 pub fn Survey.runs_of(self, lacuna: Lacuna) -> List<Run> {
   proved require @lacunae.has(lacuna)
-  claim gap_rules.runs_share_out(result, @leaves, lacuna.from, lacuna.to)
+  claim gap_rules.runs_share_out(result, @as_read, lacuna.from, lacuna.to)
   claim result.sum(run => run.lost) == lacuna.lost
   claim every run in result { run.lost > 0 and is_whole_place(self, run) }
 
-  found = lacunae.runs(@leaves, lacuna.from, lacuna.to)
+  found = lacunae.runs(@as_read, lacuna.from, lacuna.to)
   prove every run in found { is_whole_place(self, run) } by { a_run_has_its_own_folio(self, run) }
   found
 }
 
 // Whether a run has all the leaves that are gone after its folio, and no others.
 spec fn is_whole_place(survey: Survey, run: Run) -> Bool {
-  run.from < survey.leaves.size
-    and run.lost == survey.lost_after(survey.folios[run.from])
-    and every at, leaf in survey.leaves {
+  run.from < survey.as_read.size
+    and run.lost == survey.lost_after(survey.read_folios[run.from])
+    and every at, leaf in survey.as_read {
       if not leaf.status.survives {
-        (run.from <= at < run.to) == (survey.folios[at] == survey.folios[run.from])
+        (run.from <= at < run.to) == (survey.read_folios[at] == survey.read_folios[run.from])
       }
     }
 }
 
 // Every lost leaf is in a run that's cited by the leaf's own folio.
 pub proof fn no_loss_goes_untold(survey: Survey, at: Size) {
-  require at < survey.leaves.size and survey.leaves[at].status == :lost
+  require at < survey.as_read.size and survey.as_read[at].status == :lost
   claim any lacuna in survey.lacunae {
-    lacuna.lost > 0
-      and any run in survey.runs_of(lacuna) { survey.folios[run.from] == survey.folios[at] }
+    lacuna.lost > 0 and any run in survey.runs_of(lacuna) {
+      survey.read_folios[run.from] == survey.read_folios[at]
+    }
   }
 }
 
@@ -143,7 +194,7 @@ pub proof fn no_loss_is_told_twice(survey: Survey, a: Size, b: Size, run_a: Size
   require a < survey.lacunae.size and b < survey.lacunae.size
   claim if survey.runs_of(survey.lacunae[a]).get(run_a) is some(first)
       and survey.runs_of(survey.lacunae[b]).get(run_b) is some(second)
-      and survey.folios[first.from] == survey.folios[second.from] {
+      and survey.read_folios[first.from] == survey.read_folios[second.from] {
     a == b and run_a == run_b
   }
 }
@@ -160,30 +211,52 @@ pub fn Survey.cite_place(self, leaf: Size) -> Text {
   "{roman(@places[leaf].gathering + 1)}.{@places[leaf].leaf + 1}"
 }
 
-// Says where a leaf that's gone used to be, as in "after f. 10".
-pub fn Survey.cite_loss(self, leaf: Size) -> Text {
-  if @folios[leaf] == 0 { "at the front of the book" } else { "after f. {@folios[leaf]}" }
+// Says where a leaf that's gone used to be read, as in "after f. 10".
+pub fn Survey.cite_loss(self, turn: Size) -> Text {
+  if @read_folios[turn] == 0 { "at the front of the book" } else { "after f. {@read_folios[turn]}" }
 }
 
 // Gives a folio, a side and any line, as in "16v:18".
 pub fn Survey.cite(self, point: Point) -> Text {
   require point.leaf < @leaves.size
 
-  // It goes by the true count, whatever is written on the leaves.
-  spec folio = @leaves[..point.leaf + 1].count(leaf => leaf.status.survives)
+  // It goes by the true count as bound, whatever is written on the leaves.
+  spec folio = @leaves[..@order[point.leaf] + 1].count(leaf => leaf.status.survives)
   claim result.starts_with(if point.side == :recto { "{folio}r" } else { "{folio}v" })
 
   line = point.line.map(number => ":{number}") else ""
-  "{@folios[point.leaf]}{point.side.letter}{line}"
+  "{@folios[@order[point.leaf]]}{point.side.letter}{line}"
 }
 
-pub fn Survey.cite_span(self, from: Point, to: Point) -> Text { span(@cite(from), @cite(to)) }
+// Part of the reading that keeps to consecutive folios.
+pub data Span { from: Point, to: Point }
+
+// Divides what's read from one point to another wherever the folios jump.
+pub fn Survey.spans(self, from: Point, to: Point) -> List<Span> {
+  var found = List<Span>(), start = from, previous = from.leaf
+  for turn in from.leaf + 1..=to.leaf {
+    if not @as_read[turn].status.survives { continue }
+    if @read_folios[turn] != @read_folios[previous] + 1 {
+      found.push(Span { from: start, to: Point { leaf: previous, side: :verso } })
+      start = Point { leaf: turn, side: :recto }
+    }
+
+    previous = turn
+  }
+
+  found + [Span { from: start, to }]
+}
+
+// As in "1r–4v, 9r–12v, 5r–8v".
+pub fn Survey.cite_spans(self, from: Point, to: Point) -> Text {
+  @spans(from, to).map(part => span(@cite(part.from), @cite(part.to))).join(", ")
+}
 
 // A start or an end that hasn't been marked is a question mark.
 pub fn Survey.cite_passage(self, passage: Passage) -> Text {
   if passage.opening is none { return "?–{@cite(passage.to)}" }
   if passage.closing is none { return "{@cite(passage.from)}–?" }
-  @cite_span(passage.from, passage.to)
+  @cite_spans(passage.from, passage.to)
 }
 
 // The folios of a gathering, as in "ff. 8–13", or none if the whole of it is gone.

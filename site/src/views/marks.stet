@@ -49,7 +49,7 @@ pub view MarkList(place: Place, marks: List<Mark>) {
 }
 
 view MarkRow(place: Place, index: Size, mark: Mark) {
-  live point = reading.PlacedMark { leaf: desk.survey.position_of(place), mark }.point()
+  live point = reading.PlacedMark { leaf: desk.survey.turn_of(place), mark }.point()
   live summary = "{mark.name} {mark.event.verb}"
 
   <li>
@@ -77,8 +77,8 @@ view MarkRow(place: Place, index: Size, mark: Mark) {
 
 // Fills in a new mark with the text that's running or has broken off, and its usual side.
 fn likely_mark(place: Place, event: Event) -> Mark {
-  position = desk.survey.position_of(place)
-  earlier = desk.survey.marks.filter(placed => placed.leaf <= position)
+  turn = desk.survey.turn_of(place)
+  earlier = desk.survey.marks.filter(placed => placed.leaf <= turn)
   unfinished = earlier.last_where(placed => {
     latest = reading.latest_of(placed.mark.name, earlier) else return false
     if event == :resumes { latest.event == :breaks_off } else { latest.event.opens }

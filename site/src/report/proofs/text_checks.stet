@@ -3,7 +3,7 @@ part of text_checks
 
 proof fn crossings_cover_every_loss(all: [Discrepancy], survey: Survey) {
   require every loss in survey.crossings {
-    loss.verdict.is_settled or any found in all { is_query_of(found, loss) }
+    loss.verdict.is_settled or any found in all { is_query_of(found, loss, survey) }
   }
 
   claim query_every_text_at_its_loss(all, survey)
@@ -15,11 +15,11 @@ proof fn crossings_cover_every_loss(all: [Discrepancy], survey: Survey) {
 
 // Whether a loss's folio and finding hold for each leaf that's lost in it.
 spec fn speaks_for_its_leaves(loss: Lacuna, survey: Survey) -> Bool {
-  every at, folio in survey.folios {
-    if loss.from <= at < loss.to and survey.leaves.get(at)?.status == :lost {
-      survey.folios.get(loss.leaf) == folio
+  every at, folio in survey.read_folios {
+    if loss.from <= at < loss.to and survey.as_read.get(at)?.status == :lost {
+      survey.read_folios.get(loss.leaf) == folio
         and loss.titles().first() == loss.within
-        and if loss.verdict.is_settled { gap_rules.is_made_good(at, survey.leaves) }
+        and if loss.verdict.is_settled { gap_rules.is_made_good(at, survey.as_read) }
     }
   }
 }

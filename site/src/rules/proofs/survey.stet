@@ -3,13 +3,13 @@ part of survey
 
 // A folio only rises at a surviving leaf, and a run has one on each side, or an end of the book.
 proof fn a_run_has_its_own_folio(survey: Survey, run: Run) {
-  require run.from < run.to <= survey.leaves.size
-  require every at in run.from..run.to { not survey.leaves[at].status.survives }
-  require gap_rules.is_edge(survey.leaves, run.from) and gap_rules.is_edge(survey.leaves, run.to)
-  require run.lost == gap_rules.count_lost(survey.leaves[run.from..run.to])
+  require run.from < run.to <= survey.as_read.size
+  require every at in run.from..run.to { not survey.as_read[at].status.survives }
+  require gap_rules.is_edge(survey.as_read, run.from) and gap_rules.is_edge(survey.as_read, run.to)
+  require run.lost == gap_rules.count_lost(survey.as_read[run.from..run.to])
   claim is_whole_place(survey, run)
 
-  (leaves, folios) = (survey.leaves, survey.folios)
+  (leaves, folios) = (survey.as_read, survey.read_folios)
   prove every at in run.from..run.to { folios[at] == folios[run.from] } by {
     folios_rise(survey, run.from, at)
   }
@@ -30,10 +30,10 @@ proof fn a_run_has_its_own_folio(survey: Survey, run: Run) {
 }
 
 proof fn folios_rise(survey: Survey, first: Int, last: Int) {
-  require 0 <= first <= last < survey.leaves.size
-  claim survey.folios[first] <= survey.folios[last]
-  claim (survey.folios[first] == survey.folios[last])
-    == every at in first + 1..last + 1 { not survey.leaves[at].status.survives }
+  require 0 <= first <= last < survey.as_read.size
+  claim survey.read_folios[first] <= survey.read_folios[last]
+  claim (survey.read_folios[first] == survey.read_folios[last])
+    == every at in first + 1..last + 1 { not survey.as_read[at].status.survives }
 
   if first < last { folios_rise(survey, first, last - 1) }
 }

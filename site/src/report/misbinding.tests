@@ -1,0 +1,185 @@
+// What's reported of books that aren't read as they're bound.
+import ../rules/gathering { Gathering }
+import ../rules/leaf { Mark }
+import ../rules/manuscript { Manuscript }
+import ../rules/reading { Point }
+import ../rules/sketch { move, random_misbound_books }
+import ../rules/survey { Survey }
+import ./description { Rubric, book_for, entry_of }
+import ./discrepancies
+import ./rows
+import ./tei
+
+fn told(book: Manuscript, rubric: Rubric) -> List<Text> { entry_of(book).part(rubric) }
+
+fn loci(book: Manuscript) -> List<Text> {
+  lines = tei.write(Survey(book), entry_of(book)).lines().map(line => Text(line.trim()))
+  lines.filter(line => line.starts_with("<locus"))
+}
+
+// Its second and third gatherings were swapped.
+fn njal() -> Manuscript {
+  var book = book_for(["<N o o o", "o o o N>", "o o o o"])
+  book.add_mark(book.places()[0], Mark { event: :new_scribe, name: "Hand A" })
+  book.add_mark(book.places()[10], Mark { event: :new_scribe, name: "Hand B" })
+  move(edit book, 9, 12, 4)
+  book
+}
+
+test "a saga whose gatherings were swapped is complete, and is cited as it's read" {
+  var book = njal()
+  expect told(book, :contents) == ["1. Njáls saga (1r–4v, 9r–12v, 5r–8v): complete."]
+  expect told(book, :scribes) == ["Hand A: 1r–4v, 9r–10v.", "Hand B: 11r–12v, 5r–8v."]
+  expect told(book, :to_examine).is_empty()
+  expect loci(book) == [
+    `<locus from="1r" to="4v">1r–4v</locus>`,
+    `<locus from="9r" to="12v">9r–12v</locus>`,
+    `<locus from="5r" to="8v">5r–8v</locus>`,
+  ]
+
+  book.read_as_bound()
+  expect told(book, :contents) == ["1. Njáls saga (1r–8v): complete."]
+}
+
+test "leaves that are lost far apart make one gap if they're read together" {
+  var book = book_for(["<E o E]=2 x", "o o o E>", "x [E o o"])
+  move(edit book, 9, 12, 4)
+  expect told(book, :contents) == ["1. Egils saga (1r–3v, 8r–10v, 4r–7v): 1 gap."]
+  expect told(book, :lacunae) == [
+    "2 leaves lost after f. 3. Egils saga breaks off at 3v and resumes at 8r, lacking text for about 2 leaves.",
+  ]
+
+  expect told(book, :to_examine).is_empty()
+  expect told(book, :collation)[3].ends_with(" 1 leaf lost before f. 8.")
+}
+
+test "replacements that are bound elsewhere make good the loss where they're read" {
+  var book = book_for(["<N o x x o N> r r"])
+  expect told(book, :to_examine) == [
+    "2 leaves are lost, but Njáls saga has no break (after f. 2).",
+    "A replacement stands where no leaf is lost (at f. 5).",
+  ]
+
+  move(edit book, 7, 8, 4)
+  expect told(book, :to_examine).is_empty()
+  expect told(book, :contents) == ["1. Njáls saga (1r–2v, 5r–6v, 3r–4v): partly supplied."]
+  expect told(book, :lacunae)
+    == ["2 leaves lost after f. 2, and replaced. Njáls saga has no break."]
+}
+
+test "texts are listed as they're read, and keep their lines" {
+  var book = book_for(["o o o G>", "<E o o o"])
+  book.add_mark(book.places()[1], Mark { event: :ends, name: "Egils saga", line: 10 })
+  book.add_mark(book.places()[1], Mark { event: :begins, name: "Gísla saga", line: 11 })
+  move(edit book, 5, 8, none)
+  expect told(book, :contents)
+    == ["1. Egils saga (5r–8v, 1r–2r:10): complete.", "2. Gísla saga (2r:11–4v): complete."]
+  expect told(book, :to_examine).is_empty()
+  expect rows.texts(Survey(book)).map(row => row.leaf) == [4, 1]
+}
+
+test "Reorder changes only the binding of a misbound book" {
+  var book = njal()
+  book.reorder([2, 0, 1])
+  expect told(book, :contents) == ["1. Njáls saga (5r–8v, 1r–4v, 9r–12v): complete."]
+  book = njal()
+  book.reorder([0, 2, 1])
+  expect told(book, :contents) == ["1. Njáls saga (1r–12v): complete."] and book.is_read_as_bound()
+}
+
+test "a passage with an unmarked start or stop is cited by its one mark" {
+  var book = book_for(["<A o", "o o", "o o"])
+  move(edit book, 5, 6, 2)
+  expect loci(book) == [`<locus from="1r">1r–?</locus>`]
+}
+
+test "losses are listed as they're read, each after the leaf that's read before it" {
+  var book = book_for(["x <A,A>", "x o", "x o"])
+  move(edit book, 5, 6, none)
+  expect told(book, :lacunae).map(it => Text(it.cut_text(". No").0))
+    == ["1 leaf lost at the front of the book", "1 leaf lost after f. 3", "1 leaf lost after f. 1"]
+  expect rows.lacunae(Survey(book)).map(row => (row.leaf, row.location))
+    == [(4, "at the front of the book"), (0, "after f. 3"), (2, "after f. 1")]
+  expect discrepancies.find(Survey(book)).map(it => it.leaf) == [4, 0, 2]
+}
+
+test "the advice for a gap goes by the leaf that's read next" {
+  var book = book_for(["[A A>", "<A A]"])
+  move(edit book, 3, 4, none)
+  expect discrepancies.find(Survey(book)).map(it => it.advice.first_bytes(21))
+    == ["A gathering ends here"]
+}
+
+// The same leaves, bound as they're read.
+fn rebound(book: Manuscript) -> Manuscript {
+  leaves = book.leaves()
+  Manuscript(book.order().map(at => {
+    var single = Gathering(1)
+    single.set_leaf(0, leaves[at])
+    single
+  }))
+}
+
+// The discrepancies that are about texts and replacements, each with its leaf's turn.
+fn queries(survey: Survey) -> List<(Size, Text)> {
+  found =
+    discrepancies.find(survey).filter(it => it.topic == :text or it.finding == "replaces_nothing")
+  found.map(it => (survey.turns[it.leaf], it.title))
+}
+
+test "a misbound book has the same texts, states, gaps and stints as if it were bound rightly" (
+  seed: Int,
+) {
+  for book in random_misbound_books(seed) {
+    (misbound, right) = (Survey(book), Survey(rebound(book)))
+    expect misbound.passages == right.passages and misbound.stints == right.stints
+    expect rows.texts(misbound).map(it => (it.title, it.state))
+      == rows.texts(right).map(it => (it.title, it.state))
+    expect rows.lacunae(misbound).map(it => (it.missing, it.lost, it.verdict))
+      == rows.lacunae(right).map(it => (it.missing, it.lost, it.verdict))
+    expect queries(misbound) == queries(right)
+  }
+}
+
+test "the reading order changes nothing that's said of the binding" (seed: Int) {
+  for book in random_misbound_books(seed) {
+    var bound = copy book
+    bound.read_as_bound()
+    for rubric in [Rubric.extent, :collation, :numbering, :notes] {
+      expect told(book, rubric) == told(bound, rubric)
+    }
+
+    expect rows.leaves(Survey(book)) == rows.leaves(Survey(bound))
+  }
+}
+
+// The folios of the surviving leaves that are read from one turn to another.
+fn folios_read(book: Manuscript, from: Size, to: Size) -> List<Int> {
+  leaves = book.leaves()
+  read = book.order()[from..to + 1].filter(at => leaves[at].status.survives)
+  read.map(at => leaves[..at + 1].count(leaf => leaf.status.survives))
+}
+
+// Writes "1r–4v, 9r" out as its folios, or gives none if two of its spans could be one.
+fn folios_cited(citation: Str) -> List<Int>? {
+  var folios = List<Int>()
+  for part in citation.split_text(", ") {
+    ends = part.replace("v", "r").split_text("–").list().filter_map(it => it.cut('r').0.to_int())
+    if folios.last() == ends[0] - 1 { return none }
+    for folio in ends[0]..=ends[ends.size - 1] { folios.push(folio) }
+  }
+
+  folios
+}
+
+test "a citation has each folio that's read, in order, in as few spans as can be" (seed: Int) {
+  for book in random_misbound_books(seed) {
+    survey = Survey(book)
+    for (from, to) in survey.passages.map(it => (it.from, it.to))
+        + survey.stints.map(it => (it.from, it.to)) {
+      citation = survey.cite_spans(from, to)
+      expect folios_cited(citation) == folios_read(book, from.leaf, to.leaf)
+      expect citation.starts_with(survey.cite(from)) and citation.ends_with(survey.cite(to))
+    }
+  }
+}
