@@ -12,6 +12,7 @@ pub table Rubric | label: Str {
   contents       | "Contents"
   extent         | "Extent"
   collation      | "Collation"
+  order          | "Order"
   numbering      | "Numbering"
   lacunae        | "Lacunae"
   scribes        | "Scribes"
@@ -59,6 +60,7 @@ pub fn describe(survey: Survey, found: [Discrepancy]) -> Description {
     Part { rubric: :contents, paragraphs: contents(survey) },
     Part { rubric: :extent, paragraphs: [extent(survey)] },
     Part { rubric: :collation, paragraphs: gatherings(survey) },
+    Part { rubric: :order, paragraphs: order(survey) },
     Part { rubric: :numbering, paragraphs: numbering(survey) },
     Part { rubric: :lacunae, paragraphs: lacunae(survey) },
     Part {
@@ -128,6 +130,14 @@ fn gatherings(survey: Survey) -> List<Text> {
   if count == 0 { return [] }
   ["{count.with_noun("gathering", "gatherings")}: {collation.formula(survey)}."]
     + List.filled_by(count, index => collation.describe(survey, index))
+}
+
+pub fn order(survey: Survey) -> List<Text> {
+  runs = survey.all_spans().map(part => {
+    span("{survey.read_folios[part.from.leaf]}", "{survey.read_folios[part.to.leaf]}")
+  })
+
+  if runs.size > 1 { ["Bound out of order. Read ff. {runs.join(", ")}."] } else { [] }
 }
 
 fn numbering(survey: Survey) -> List<Text> {

@@ -1,6 +1,6 @@
 // What's reported of books that aren't read as they're bound.
 import ../rules/gathering { Gathering }
-import ../rules/leaf { Mark }
+import ../rules/leaf { Leaf, Mark }
 import ../rules/manuscript { Manuscript }
 import ../rules/reading { Point }
 import ../rules/sketch { move, random_misbound_books }
@@ -30,6 +30,8 @@ test "a saga whose gatherings were swapped is complete, and is cited as it's rea
   var book = njal()
   expect told(book, :contents) == ["1. Njáls saga (1r–4v, 9r–12v, 5r–8v): complete."]
   expect told(book, :scribes) == ["Hand A: 1r–4v, 9r–10v.", "Hand B: 11r–12v, 5r–8v."]
+  expect told(book, :order) == ["Bound out of order. Read ff. 1–4, 9–12, 5–8."]
+  expect entry_of(book).parts.map(part => part.rubric)[2..4] == [:collation, :order]
   expect told(book, :to_examine).is_empty()
   expect loci(book) == [
     `<locus from="1r" to="4v">1r–4v</locus>`,
@@ -39,6 +41,7 @@ test "a saga whose gatherings were swapped is complete, and is cited as it's rea
 
   book.read_as_bound()
   expect told(book, :contents) == ["1. Njáls saga (1r–8v): complete."]
+  expect told(book, :order).is_empty()
 }
 
 test "leaves that are lost far apart make one gap if they're read together" {
@@ -50,6 +53,7 @@ test "leaves that are lost far apart make one gap if they're read together" {
   ]
 
   expect told(book, :to_examine).is_empty()
+  expect told(book, :order) == ["Bound out of order. Read ff. 1–3, 8–10, 4–7."]
   expect told(book, :collation)[3].ends_with(" 1 leaf lost before f. 8.")
 }
 
@@ -75,7 +79,24 @@ test "texts are listed as they're read, and keep their lines" {
   expect told(book, :contents)
     == ["1. Egils saga (5r–8v, 1r–2r:10): complete.", "2. Gísla saga (2r:11–4v): complete."]
   expect told(book, :to_examine).is_empty()
+  expect told(book, :order) == ["Bound out of order. Read ff. 5–8, 1–4."]
   expect rows.texts(Survey(book)).map(row => row.leaf) == [4, 1]
+}
+
+test "leaves that are added or removed leave the others in their order" {
+  var book = njal()
+  _ = book.add_leaves(book.places()[8], :leaf_before, Leaf { status: :inserted })
+  expect told(book, :order) == ["Bound out of order. Read ff. 1–4, 9–13, 5–8."]
+  book.add_gatherings(3, [Gathering(4)])
+  expect told(book, :order) == ["Bound out of order. Read ff. 1–4, 9–13, 5–8, 14–17."]
+  book.remove_gathering(0)
+  expect told(book, :order) == ["Bound out of order. Read ff. 5–9, 1–4, 10–13."]
+}
+
+test "there's no Order if only leaves that are gone are out of place" {
+  var book = book_for([each("o o", "x x"), "x c"])
+  move(edit book, 3, 4, 1)
+  expect told(book, :order).is_empty() and not book.is_read_as_bound()
 }
 
 test "Reorder changes only the binding of a misbound book" {
@@ -84,7 +105,8 @@ test "Reorder changes only the binding of a misbound book" {
   expect told(book, :contents) == ["1. Njáls saga (5r–8v, 1r–4v, 9r–12v): complete."]
   book = njal()
   book.reorder([0, 2, 1])
-  expect told(book, :contents) == ["1. Njáls saga (1r–12v): complete."] and book.is_read_as_bound()
+  expect told(book, :contents) == ["1. Njáls saga (1r–12v): complete."]
+  expect told(book, :order).is_empty() and book.is_read_as_bound()
 }
 
 test "a passage with an unmarked start or stop is cited by its one mark" {
@@ -181,5 +203,14 @@ test "a citation has each folio that's read, in order, in as few spans as can be
       expect folios_cited(citation) == folios_read(book, from.leaf, to.leaf)
       expect citation.starts_with(survey.cite(from)) and citation.ends_with(survey.cite(to))
     }
+  }
+}
+
+test "Order gives each folio once, as it's read, unless that's as bound" (seed: Int) {
+  for book in random_misbound_books(seed) {
+    read = folios_read(book, 0, book.leaves().size - 1)
+    cited = told(book, :order)
+      .map(it => folios_cited(it.replace("Bound out of order. Read ff. ", "").replace(".", "")))
+    expect cited == if read.is_sorted() { [] } else { [some(read)] }
   }
 }

@@ -39,7 +39,7 @@ fn physical(survey: Survey, entry: Description) -> Xml {
     say("support", details.material),
     say("extent", description.join_given(entry.part(:extent) + [details.dimensions], " ")),
     paragraphs("foliation", entry.part(:numbering)),
-    paragraphs("collation", entry.part(:collation)),
+    paragraphs("collation", entry.part(:collation) + entry.part(:order)),
     paragraphs("condition", entry.part(:lacunae) + entry.part(:notes)),
   ])
 

@@ -1,5 +1,5 @@
 import ../rules/manuscript { Manuscript }
-import ../rules/sketch { bind, random_books }
+import ../rules/sketch { bind, random_books, random_misbound_books }
 import ./discrepancies
 
 fn lines_for(book: Manuscript) -> List<Text> {
@@ -22,7 +22,7 @@ test "words at a gap are marked defective, and no others" {
 }
 
 test "the TEI has all that the description says, for any book" (seed: Int) {
-  for book in random_books(seed) {
+  for book in random_books(seed) + random_misbound_books(seed) {
     survey = Survey(book)
     lines = lines_for(book)
     for part in description.describe(survey, discrepancies.find(survey)).parts {

@@ -247,6 +247,13 @@ pub fn Survey.spans(self, from: Point, to: Point) -> List<Span> {
   found + [Span { from: start, to }]
 }
 
+// The spans that the whole book is read in. It has more than one just if its surviving leaves
+// aren't read as bound.
+pub fn Survey.all_spans(self) -> List<Span> {
+  first = @as_read.find_where(leaf => leaf.status.survives) else return []
+  @spans(Point { leaf: first, side: :recto }, reading.last_page(@as_read))
+}
+
 // As in "1r–4v, 9r–12v, 5r–8v".
 pub fn Survey.cite_spans(self, from: Point, to: Point) -> Text {
   @spans(from, to).map(part => span(@cite(part.from), @cite(part.to))).join(", ")
