@@ -44,6 +44,28 @@ test "a saga whose gatherings were swapped is complete, and is cited as it's rea
   expect told(book, :order).is_empty()
 }
 
+test "numbers are checked as bound, unless they're older than the misbinding" {
+  var book = njal()
+  for at, number in [1, 2, 3, 4, 9, 10, 11, 12, 5, 6, 7, 8] {
+    book.renumber(book.places()[at], "{number}")
+  }
+
+  concordance: List<Text> = [
+    "Leaves are cited here by their true count. Written numbers: ff. 1–4 as 1–4; ff. 5–8 as 9–12; ff. 9–12 as 5–8.",
+  ]
+
+  expect told(book, :numbering) == concordance
+  expect told(book, :to_examine) == [
+    "The numbers go from 12 to 5 (at f. 9).",
+    "The numbers go from 4 to 9, skipping 4 leaves, but none is lost (at f. 5).",
+  ]
+
+  book.numbers_are_older = true
+  expect told(book, :numbering) == concordance and told(book, :to_examine).is_empty()
+  for at, number in ["8", "9", "10", "11"] { book.renumber(book.places()[4 + at], number) }
+  expect told(book, :to_examine) == ["The number 8 is used twice (at f. 5)."]
+}
+
 test "leaves that are lost far apart make one gap if they're read together" {
   var book = book_for(["<E o E]=2 x", "o o o E>", "x [E o o"])
   move(edit book, 9, 12, 4)
@@ -135,11 +157,13 @@ test "the advice for a gap goes by the leaf that's read next" {
 // The same leaves, bound as they're read.
 fn rebound(book: Manuscript) -> Manuscript {
   leaves = book.leaves()
-  Manuscript(book.order().map(at => {
+  singles = book.order().map(at => {
     var single = Gathering(1)
     single.set_leaf(0, leaves[at])
     single
-  }))
+  })
+
+  Manuscript(singles, numbering: book.numbering)
 }
 
 // The discrepancies that are about texts and replacements, each with its leaf's turn.
@@ -160,6 +184,20 @@ test "a misbound book has the same texts, states, gaps and stints as if it were 
     expect rows.lacunae(misbound).map(it => (it.missing, it.lost, it.verdict))
       == rows.lacunae(right).map(it => (it.missing, it.lost, it.verdict))
     expect queries(misbound) == queries(right)
+  }
+}
+
+fn slips(survey: Survey) -> List<(Size, Text)> {
+  discrepancies.find(survey)
+    .filter(it => it.topic == :numbers)
+    .map(it => (survey.turns[it.leaf], it.title))
+}
+
+test "older numbers have the slips that they'd have if the book were bound rightly" (seed: Int) {
+  for book in random_misbound_books(seed) {
+    var older = copy book
+    older.numbers_are_older = true
+    expect slips(Survey(older)) == slips(Survey(rebound(book)))
   }
 }
 

@@ -16,6 +16,11 @@ pub type Step =
 // `previous` is the leaf whose number this one was compared with, and is none for the first.
 pub data Irregularity { leaf: Size, previous: Size?, step: Step }
 
+// Gives its leaves' positions, if it was found among the leaves as they're read in this order.
+pub fn Irregularity.placed_by(self, order: [Size]) -> Irregularity {
+  Irregularity { ..self, leaf: order[@leaf], previous: @previous.map(turn => order[turn]) }
+}
+
 const max_digits = 9
 
 // A label such as "12bis" or "iv" has no value, and stands outside the sequence.

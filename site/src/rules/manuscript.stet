@@ -22,11 +22,15 @@ pub data Details {
 }
 
 // The gatherings are as they're bound. `reading_order` is none while they're read that way too.
+// `numbers_are_older` is true if the numbers were written before the misbinding, and otherwise
+// none. Since a none isn't saved, earlier versions of the page can still read a book that uses
+// neither.
 pub type Manuscript {
   pub details: Details = Details {},
   pub numbering: Numbering = :leaves,
   pub readonly gatherings: List<Gathering>,
   pub readonly reading_order: List<Size>? = none,
+  pub numbers_are_older: Bool? = none,
 }
   claim order.fits(@reading_order, count_leaves(@gatherings)),
     "the reading order must have each leaf once"
@@ -119,6 +123,7 @@ pub spec fn is_bound_alike(a: Manuscript, b: Manuscript) -> Bool {
   a.details == b.details
     and a.numbering == b.numbering
     and a.reading_order == b.reading_order
+    and a.numbers_are_older == b.numbers_are_older
     and a.gatherings.size == b.gatherings.size
     and every index, gathering in a.gatherings {
       other = b.gatherings[index]

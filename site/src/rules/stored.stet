@@ -38,6 +38,7 @@ const first_names: List<Text> = [
   `"numbering"`,
   `"gatherings"`,
   `"reading_order"`,
+  `"numbers_are_older"`,
 ]
 
 pub fn write(kept: Shelf) -> Text {

@@ -62,7 +62,14 @@ pub fn Survey.new(book: Manuscript) -> Survey {
   claim result.book == book and result.leaves == book.leaves()
   claim result.order == book.order()
   claim result.lacunae == lacunae.compare(result.as_read, result.marks, result.passages)
-  claim result.irregularities == foliation.irregularities(result.leaves, book.numbering)
+  claim result.irregularities
+    == if book.numbers_are_older == true {
+      foliation.irregularities(result.as_read, book.numbering)
+        .map(odd => odd.placed_by(result.order))
+    } else {
+      foliation.irregularities(result.leaves, book.numbering)
+    }
+
   claim result.stints == scribes.stints(result.as_read)
   claim result.tally == tally.tally(result.leaves)
   claim result.tally.surviving == book.leaves().count(leaf => leaf.status.survives)
@@ -75,6 +82,12 @@ pub fn Survey.new(book: Manuscript) -> Survey {
   marks = reading.text_marks(as_read)
   passages = reading.passages(as_read, marks)
   stints = scribes.stints(as_read)
+  irregularities = if book.numbers_are_older == true {
+    foliation.irregularities(as_read, book.numbering).map(odd => odd.placed_by(positions))
+  } else {
+    foliation.irregularities(leaves, book.numbering)
+  }
+
   Survey {
     book,
     leaves,
@@ -92,7 +105,7 @@ pub fn Survey.new(book: Manuscript) -> Survey {
     scribes: scribes.names(stints),
     lacunae: lacunae.compare(as_read, marks, passages),
     crossings: lacunae.crossings(as_read, passages),
-    irregularities: foliation.irregularities(leaves, book.numbering),
+    irregularities,
   }
 }
 
