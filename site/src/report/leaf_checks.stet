@@ -2,7 +2,7 @@
 import ../rules/foliation { Irregularity }
 import ../rules/gap_rules
 import ../rules/leaf { Status }
-import ../rules/survey { Survey }
+import ../rules/survey { Survey, roman }
 import ./discrepancy { Discrepancy, leaves, leaves_are }
 
 // Whether each slip that was found in the written numbers is among these discrepancies.
@@ -24,7 +24,36 @@ pub fn find(survey: Survey) -> List<Discrepancy> {
     }
   }
 
+  found + unsewable(survey)
+}
+
+// A gathering is queried once, however many of its sheets would cross others.
+fn unsewable(survey: Survey) -> List<Discrepancy> {
+  if survey.book.is_read_as_bound() { return [] }
+  mates = survey.order.map(at => survey.mate_of(at).map(mate => survey.turns[mate]))
+  var found = List<Discrepancy>()
+  for index, gathering in survey.book.gatherings {
+    leaf = survey.start_of(index)
+    if not gathering.folds.any(fold => is_crossed(survey.turns[leaf + fold.first], mates)) { continue }
+    found.push(Discrepancy {
+      leaf,
+      topic: :structure,
+      finding: "crossed",
+      location: "at {survey.cite_leaf(leaf)}",
+      title: "A sheet of gathering {roman(index + 1)} would cross another in the reading order",
+      advice: "The book couldn't have been sewn that way. The two leaves of a sheet move together, so check where its other leaf is read, and that they're really joined.",
+    })
+  }
+
   found
+}
+
+// Whether another sheet has just one of its leaves inside this leaf's. `mates` has the turn of each
+// leaf's mate, by its own turn.
+fn is_crossed(turn: Size, mates: [Size?]) -> Bool {
+  mate = mates[turn] else return false
+  (low, high) = (min(turn, mate), max(turn, mate))
+  mates[low + 1..high].any(other => other is some(at) and not (low < at < high))
 }
 
 fn from_number(odd: Irregularity, survey: Survey) -> Discrepancy? {

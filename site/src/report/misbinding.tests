@@ -252,3 +252,58 @@ test "Order gives each folio once, as it's read, unless that's as bound" (seed: 
     expect cited == if read.is_sorted() { [] } else { [some(read)] }
   }
 }
+
+test "a sheet that's turned halfway is queried, until its other half is turned too" {
+  var book = book_for(["<G o o o o o o G>"])
+  move(edit book, 2, 2, 3)
+  expect told(book, :order) == ["Bound out of order. Read ff. 1, 3, 2, 4–8."]
+  expect told(book, :to_examine)
+    == ["A sheet of gathering I would cross another in the reading order (at f. 1)."]
+  move(edit book, 6, 6, 7)
+  expect told(book, :to_examine).is_empty()
+  expect told(book, :order) == ["Bound out of order. Read ff. 1, 3, 2, 4–5, 7, 6, 8."]
+  expect told(book, :contents)
+    == ["1. Gísla saga (1r–1v, 3r–3v, 2r–2v, 4r–5v, 7r–7v, 6r–6v, 8r–8v): complete."]
+  expect told(book, :collation)[1] == "I, ff. 1–8. Sheets: 1+8, 2+7, 3+6, 4+5."
+}
+
+test "sheets of two gatherings can cross, gone or not, and each is explained by itself" {
+  var book = book_for(["c c", "o o"])
+  move(edit book, 3, 3, 1)
+  book.explain(book.places()[2], discrepancies.find(Survey(book))[1].answer("Cut apart."))
+  expect told(book, :to_examine) == [
+    "A sheet of gathering I would cross another in the reading order (at leaf 1 of gathering I).",
+  ]
+  book.add_gatherings(0, [Gathering(2)])
+  expect told(book, :explained)
+    == ["A sheet of gathering III would cross another in the reading order (at f. 3). Cut apart."]
+}
+
+// The first leaf of each gathering that has a sheet whose leaves alternate with another's.
+fn truly_crossed(book: Manuscript) -> List<Size> {
+  read = book.order()
+  var sheets = List<(Size, List<Int>)>(), start = 0
+  for gathering in book.gatherings {
+    for fold in gathering.folds {
+      sheets.push((start, [fold.first, fold.last].filter_map(at => read.find(start + at)).sorted()))
+    }
+
+    start += gathering.leaves.size
+  }
+
+  var found = List<Size>()
+  for (first, a) in sheets {
+    for (_, b) in sheets {
+      if a[0] < b[0] < a[1] < b[1] or b[0] < a[0] < b[1] < a[1] { found.push_unique(first) }
+    }
+  }
+
+  found
+}
+
+test "a gathering is queried once just if a sheet of it would cross another" (seed: Int) {
+  for book in random_misbound_books(seed) {
+    found = discrepancies.find(Survey(book)).filter(it => it.finding == "crossed")
+    expect found.map(it => it.leaf).sorted() == truly_crossed(book)
+  }
+}
