@@ -1,7 +1,7 @@
 // The geometry of a gathering's diagram. Its leaves stand in a row, with the folds hanging below
 // them and bands for the texts and scribes above.
 import ../rules/gathering { Fold, Gathering }
-import ../rules/reading { Point }
+import ../rules/reading { Passage, Point }
 import ../rules/survey { Survey }
 
 pub const leaf_width = 48
@@ -48,7 +48,8 @@ pub fn stitches(gathering: Gathering) -> List<(Int, Int)> {
   innermost.map(fold => (middle(fold), depth(fold, gathering) - 7))
 }
 
-// A band is `cut` where it carries on into another gathering, or where its end isn't known.
+// A band is `cut` where it carries on into another gathering or after a jump, or where its end
+// isn't known.
 pub type Edge = whole | torn | cut
 
 // `from` and `to` are measured in leaves. `hue` is the position of `name` among its kind.
@@ -60,17 +61,59 @@ pub fn text_bands(survey: Survey) -> List<Band> {
   reaches = survey.passages.map(passage => Reach {
     name: passage.title,
     from: passage.from,
-    to: passage.to,
+    to: end_of(passage, survey),
     left: edge_at(passage.opening?.event.borders_gap),
     right: edge_at(passage.closing?.event.borders_gap),
   })
 
-  lay_out(reaches, survey.titles)
+  rebind(lay_out(reaches, survey.titles), survey)
+}
+
+// One that's never closed runs into the page where the next text starts, but not across a jump.
+fn end_of(passage: Passage, survey: Survey) -> Point {
+  last = passage.to.leaf
+  if passage.covers(last) or is_bound_next(last, survey) { return passage.to }
+  Point { leaf: last - 1, side: :verso }
 }
 
 pub fn scribe_bands(survey: Survey) -> List<Band> {
   reaches = survey.stints.map(stint => Reach { name: stint.scribe, from: stint.from, to: stint.to })
-  lay_out(reaches, survey.scribes)
+  rebind(lay_out(reaches, survey.scribes), survey)
+}
+
+// Whether the leaf at this turn is bound just after the one that's read before it.
+fn is_bound_next(turn: Size, survey: Survey) -> Bool {
+  survey.order.get(turn - 1) == survey.order[turn] - 1
+}
+
+// Cuts bands that are laid out as the book is read, and moves each piece to where it's bound.
+fn rebind(bands: [Band], survey: Survey) -> List<Band> {
+  // The first turn and the size of each run of leaves that's read as it's bound.
+  var runs = List<(Size, Size)>()
+  for turn in 0..survey.order.size {
+    if edit runs.last() is some(run) and is_bound_next(turn, survey) {
+      run.1 += 1
+    } else {
+      runs.push((turn, 1))
+    }
+  }
+
+  bands.flat_map(band => runs.flat_map(((turn, size)) => {
+    start = F64(survey.order[turn])
+    clip([band], turn, size)
+      .map(piece => Band { ..piece, from: start + piece.from, to: start + piece.to })
+  }))
+}
+
+// The folio that's read next, by the position of each leaf where the reading jumps.
+pub fn jumps(survey: Survey) -> Map<Size, Size> {
+  spans = survey.all_spans()
+  var found = Map<Size, Size>()
+  for at in 1..spans.size {
+    found[survey.order[spans[at - 1].to.leaf]] = survey.read_folios[spans[at].from.leaf]
+  }
+
+  found
 }
 
 fn edge_at(borders_gap: Bool?) -> Edge {

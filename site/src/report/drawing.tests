@@ -1,5 +1,5 @@
 import ../rules/example
-import ../rules/sketch { random_books }
+import ../rules/sketch { bind, move, random_books, random_misbound_books }
 
 fn shown(bands: [Band]) -> List<Text> {
   bands.map(band => {
@@ -48,6 +48,55 @@ test "in any book, each text is drawn from its first leaf to its last, and each 
       for outer in gathering.folds {
         inside = gathering.folds.filter(fold => outer.first < fold.first < outer.last)
         expect inside.all(fold => depth(fold, gathering) < depth(outer, gathering))
+      }
+    }
+  }
+}
+
+test "a text is drawn over its own leaves, and cut where the reading jumps" {
+  var book = bind(["<A o o o", "o A] <B B>", "o o o o"])
+  move(edit book, 9, 12, 4)
+  expect shown(text_bands(Survey(book))) == [
+    "A whole 0.00 4.00 cut",
+    "A cut 8.00 12.00 cut",
+    "A cut 4.00 6.00 torn",
+    "B whole 6.00 8.00 whole",
+  ]
+
+  expect jumps(Survey(book)).map((at, folio) => (at, folio)) == [(3, 9), (11, 5)]
+}
+
+test "a jump leads from one surviving leaf to another" {
+  var book = bind(["o o o x", "o o o o", "x o o o"])
+  expect jumps(Survey(book)).is_empty()
+  move(edit book, 9, 12, 4)
+  expect jumps(Survey(book)).map((at, folio) => (at, folio)) == [(2, 8), (11, 4)]
+}
+
+test "a text that isn't closed doesn't follow a jump to the next text's leaf" {
+  var book = bind(["<B B>", "<A o"])
+  move(edit book, 3, 4, none)
+  expect shown(text_bands(Survey(book))) == ["A whole 2.00 4.00 cut", "B whole 0.00 2.00 whole"]
+}
+
+test "in a misbound book, each text and scribe is drawn over just the leaves that it's read on" (
+  seed: Int,
+) {
+  for book in random_misbound_books(seed) {
+    survey = Survey(book)
+    (texts, hands) = (text_bands(survey), scribe_bands(survey))
+    for turn, at in book.order() {
+      for scribe in survey.scribes {
+        expect clip(hands, at, 1).any(it => it.name == scribe)
+          == survey.stints.any(it => it.scribe == scribe and it.from.leaf <= turn <= it.to.leaf)
+      }
+
+      for title in survey.titles {
+        own = survey.passages.filter(it => it.title == title)
+        runs_in =
+          turn > 0 and survey.order[turn - 1] + 1 == at and own.any(it => it.to.leaf == turn)
+        expect clip(texts, at, 1).any(it => it.name == title)
+          == (runs_in or own.any(it => it.covers(turn)))
       }
     }
   }

@@ -139,6 +139,19 @@ button.leaf[aria-pressed="true"] { box-shadow: 0 0 0 2px var(--gold), 0 0 0 4px 
   text-align: center;
 }
 
+/* Where the reading jumps. It hangs over the leaf's fore-edge. */
+.jump {
+  padding-inline: 0.2rem;
+  border-radius: 3px;
+  background: #4a3824;
+  box-shadow: 0 0 0 1.5px var(--sheet);
+  color: #fff;
+  font: 700 0.7rem/0.9rem var(--font-sans);
+  white-space: nowrap;
+}
+
+.leaf .jump { position: absolute; top: 1.75rem; right: -3px }
+
 /* The folds. */
 .folds { display: block; width: 100%; height: auto }
 .folds path { fill: none; stroke: var(--ink); stroke-width: 2.25 }

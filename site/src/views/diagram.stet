@@ -13,6 +13,7 @@ const hue_count = 6
 
 live text_bands = drawing.text_bands(desk.survey)
 live scribe_bands = drawing.scribe_bands(desk.survey)
+live jumps = drawing.jumps(desk.survey)
 
 pub view Diagram() {
   if desk.book.gatherings.is_empty() {
@@ -121,6 +122,8 @@ fn label_for(band: Band) -> Text {
 view LeafButton(leaf: Leaf, place: Place, position: Size, is_picked: Bool) {
   live is_queried = desk.open_discrepancies.any(found => found.leaf == position)
   live opening = leaf.marks.first_where(mark => mark.event == :begins)?.name
+  live next_folio = copy @jumps.get(position)
+  live jump = @next_folio.map(folio => ", read on at f. {folio}") else ""
 
   <button
     id="leaf-{position}"
@@ -128,7 +131,7 @@ view LeafButton(leaf: Leaf, place: Place, position: Size, is_picked: Bool) {
     class.is-picked={is_picked}
     class.is-queried={@is_queried}
     aria-label={desk.survey.cite_leaf(position)}
-    aria-description="{leaf.status.label}{if @is_queried { ", to examine" } else { "" }}"
+    aria-description="{leaf.status.label}{if @is_queried { ", to examine" } else { "" }}{@jump}"
     aria-pressed={desk.selected == place}
     tabindex={if place.leaf == 0 or desk.selected == place { 0 } else { -1 }}
     on.click={desk.show_leaf(position)}
@@ -137,6 +140,7 @@ view LeafButton(leaf: Leaf, place: Place, position: Size, is_picked: Bool) {
       <span class="written">{leaf.number}</span>
       if @opening is some(title) { <Initial title={title}/> }
       <span class="folio">"{desk.survey.folios[position]}"</span>
+      if @next_folio is some(folio) { <span class="jump">"→{folio}"</span> }
     } else {
       <span class="absence">
         if leaf.status == :lost { "lost" } else { "cut" }
@@ -177,6 +181,7 @@ view Legend() {
         <li><span class="leaf swatch is-{status.name}"></span>{status.label}</li>
       }
       <li><span class="leaf swatch is-queried"></span>"To examine"</li>
+      if not @jumps.is_empty() { <li><span class="jump">"→"</span>"The folio that's read next"</li> }
     </ul>
     <p>
       "Each leaf shows its place in the true count, with the number that's written on it in the top "
