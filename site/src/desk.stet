@@ -31,6 +31,7 @@ pub type Form =
   | rename(role: Role, name: Text)
   | explain(Discrepancy)
   | number_run(from: Place)
+  | out_of_place(from: Place)
   | mark(place: Place, index: Size?, mark: Mark)
 
 pub table Section | label: Str {

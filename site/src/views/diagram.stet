@@ -8,6 +8,7 @@ import ../rules/manuscript { Place }
 import ../rules/survey { roman }
 import ../rules/tally
 import ./gathering_forms { GatheringMenu }
+import ./misbinding { OrderNotice }
 
 const hue_count = 6
 
@@ -42,6 +43,7 @@ pub view Diagram() {
       <Icon name={icons.arrow_up_down}/>"Reorder"
     </button>
   </div>
+  if not desk.book.is_read_as_bound() { <OrderNotice/> }
   <div class="gatherings">
     for index, gathering in desk.book.gatherings key index {
       <GatheringFigure index={index} gathering={gathering}/>

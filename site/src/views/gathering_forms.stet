@@ -78,6 +78,7 @@ pub view ReorderGatherings() {
   <FormDialog title="Reorder gatherings" accept="Use this order" on.accept={rebind()}>
     <p class="muted">
       "Drag them into the order that they're bound in. Each keeps its texts and numbers."
+      if not desk.book.is_read_as_bound() { " The leaves will be read in the same order as now." }
     </p>
     <Sortable
       items={@rows}

@@ -6,6 +6,7 @@ import ../rules/manuscript { Place }
 import ../rules/survey { roman }
 import ./fold_form { FoldForm }
 import ./marks { MarkList }
+import ./misbinding { OrderPart }
 import ./numbers { NumberField }
 import ./queries { LeafQueries }
 
@@ -57,6 +58,7 @@ view LeafForm(place: Place, position: Size, leaf: Leaf) {
   <LeafQueries position={position}/>
   if leaf.status.survives { <MarkList place={place} marks={leaf.marks}/> }
   <FoldForm place={place}/>
+  <OrderPart place={place}/>
   <label>
     "Note on this leaf"
     <textarea

@@ -76,6 +76,23 @@ pub view Help() {
       "A reference such as 15v:18 means the back of the fifteenth surviving leaf, line 18. Your work "
       "is kept only in this browser, so save a file of anything that matters."
     </p>
+    <h3>"If the book is misbound"</h3>
+    <p>
+      "Enter it as it's bound today. Then pick the first leaf of a run that's in the wrong place, "
+      "press “Bound out of place…”, and give its last leaf and the leaf that it's read after. “Read "
+      "as bound” resets the whole order. A leaf that's bound back to front belongs in a note."
+    </p>
+    <p>
+      "Texts, gaps, losses and scribes then follow the reading order, and are cited as in “1r–4v, "
+      "9r–12v, 5r–8v”. The description gives that order, and a sheet that would cross another in it "
+      "is queried. Folios, folds and the drawing stay as bound, and an arrow shows where to read on. "
+      "Written numbers are checked as bound too, unless you tick “The numbers are older than the "
+      "misbinding”."
+    </p>
+    <p>
+      "While the two orders differ, Reorder changes only the binding. A new leaf is read beside its "
+      "neighbor in the gathering, and a new gathering just before the leaf that's bound after it."
+    </p>
     <shortcuts.Sheet commands={all_commands}/>
     <footer><button on.click={desk.close_form()}>"Close"</button></footer>
   </dialog.Dialog>

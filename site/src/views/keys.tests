@@ -44,4 +44,5 @@ test "the keys undo and redo, and open the help" {
   expect tab.texts(css(".term-lost")) == ["8 lost"]
   tab.press("?")
   expect tab.count(css("dialog dt")) == 8
+  expect tab.has_text(css("dialog"), "Bound out of place…")
 }
