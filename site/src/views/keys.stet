@@ -55,7 +55,8 @@ fn go_to(leaf: Int) {
 
 pub view Help() {
   <dialog.Dialog class="help" aria-label="How it works" on.close={desk.close_form()}>
-    <h2>"How it works"</h2>
+    // The help is longer than some screens, and would open scrolled down to its button.
+    <h2 tabindex="-1" autofocus>"How it works"</h2>
     <p>
       "A medieval book is sewn from gatherings of folded sheets, and each sheet makes two joined "
       "leaves. When leaves fall out, the folds, the old page numbers and the text each tell part of "
@@ -93,6 +94,7 @@ pub view Help() {
       "While the two orders differ, Reorder changes only the binding. A new leaf is read beside its "
       "neighbor in the gathering, and a new gathering just before the leaf that's bound after it."
     </p>
+    <h3>"Keys"</h3>
     <shortcuts.Sheet commands={all_commands}/>
     <footer><button on.click={desk.close_form()}>"Close"</button></footer>
   </dialog.Dialog>

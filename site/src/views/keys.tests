@@ -46,3 +46,10 @@ test "the keys undo and redo, and open the help" {
   expect tab.count(css("dialog dt")) == 8
   expect tab.has_text(css("dialog"), "Bound out of place…")
 }
+
+test "the help opens at its top on a phone" {
+  tab = open_tab("/")
+  tab.resize(360, 740)
+  tab.click("How it works")
+  expect tab.bounding_box(css("dialog h2")).y > 0.0
+}

@@ -7,7 +7,8 @@
   gap: 0.4rem 1rem;
   margin-bottom: 0.875rem;
   padding: 0.5rem 0.75rem;
-  background: var(--secondary);
+  background: var(--sheet);
+  border: 1px solid var(--rule);
   border-radius: 8px;
   font-size: 0.88rem;
 }
