@@ -7,10 +7,10 @@ pub table Topic | label: Str {
   structure     | "Structure"
 }
 
-// `leaf` is a position among all the leaves as bound, and `location` says where that is. `finding` names
-// the kind of problem with its figures, and `subject` is the text that it concerns, if any. Neither
-// mentions a folio, so they stay the same when leaves are added elsewhere. `mark` is the one on
-// that leaf that it's about, and `repeat` is as in a MarkKey.
+// `leaf` is a position among all the leaves as bound, and `location` says where that is. `finding`
+// names the kind of problem with its figures, and `subject` is the text that it concerns, if any.
+// Neither mentions a folio, so they stay the same when leaves are added elsewhere. `mark` is the
+// one on that leaf that it's about, and `repeat` is as in a MarkKey.
 pub data Discrepancy {
   leaf: Size,
   topic: Topic,

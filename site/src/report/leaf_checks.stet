@@ -34,7 +34,10 @@ fn unsewable(survey: Survey) -> List<Discrepancy> {
   var found = List<Discrepancy>()
   for index, gathering in survey.book.gatherings {
     leaf = survey.start_of(index)
-    if not gathering.folds.any(fold => is_crossed(survey.turns[leaf + fold.first], mates)) { continue }
+    if not gathering.folds.any(fold => is_crossed(survey.turns[leaf + fold.first], mates)) {
+      continue
+    }
+
     found.push(Discrepancy {
       leaf,
       topic: :structure,

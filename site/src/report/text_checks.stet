@@ -30,7 +30,9 @@ pub spec fn query_every_text_at_its_loss(all: [Discrepancy], survey: Survey) -> 
       if gap_rules.has_lost(passage, at, survey.as_read)
           and not gap_rules.is_made_good(at, survey.as_read) {
         any found in all {
-          found.subject == passage.title and survey.turns.get(found.leaf) is some(turn) and survey.read_folios.get(turn) == folio
+          found.subject == passage.title
+            and survey.turns.get(found.leaf) is some(turn)
+            and survey.read_folios.get(turn) == folio
         }
       }
     }
@@ -210,7 +212,8 @@ fn out_of_turn(survey: Survey) -> List<Discrepancy> {
       })
     }
 
-    if interrupted is some(other) and not keeps_to_slips(placed.leaf, stop else placed.leaf, survey) {
+    if interrupted is some(other)
+        and not keeps_to_slips(placed.leaf, stop else placed.leaf, survey) {
       title = "{subject} starts in the middle of {other}"
       advice = "Check the two texts' leaves and lines, or mark where the first breaks off."
       found.push(Discrepancy {

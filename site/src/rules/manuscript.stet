@@ -32,7 +32,9 @@ pub type Manuscript {
   pub readonly reading_order: List<Size>? = none,
   pub numbers_are_older: Bool? = none,
 }
-  claim order.fits(@reading_order, count_leaves(@gatherings)),
+  claim if @reading_order is some(given) {
+    given.size == @gatherings.sum(gathering => gathering.leaves.size) and order.is_whole(given)
+  },
     "the reading order must have each leaf once"
 
 pub Manuscript is Json
@@ -70,11 +72,17 @@ pub fn Manuscript.start_of(self, gathering: Size) -> Size { count_leaves(@gather
 
 // The leaves' positions, in the order that they're read.
 pub fn Manuscript.order(self) -> List<Size> {
+  claim order.has_each_once(result, @gatherings.sum(gathering => gathering.leaves.size))
+
   @reading_order else order.as_bound(count_leaves(@gatherings))
 }
 
 // Each leaf's turn, by its position.
-pub fn Manuscript.turns(self) -> List<Size> { order.turns(@order()) }
+pub fn Manuscript.turns(self) -> List<Size> {
+  claim result.size == @gatherings.sum(gathering => gathering.leaves.size)
+
+  order.turns(@order())
+}
 
 pub fn Manuscript.is_read_as_bound(self) -> Bool { @order().is_sorted() }
 
@@ -363,7 +371,13 @@ pub fn Manuscript.reorder(edit self, binding: [Size]) {
   claim every at, was in binding { @gatherings[at] == old @gatherings[was] }
 
   turns = @turns()
-  ranks = binding.flat_map(was => turns[@start_of(was)..@start_of(was + 1)].list())
+  var ranks = List<Size>()
+  for at, was in binding {
+    invariant ranks.size == binding[..at].map(it => @gatherings[it]).sum(it => it.leaves.size)
+
+    ranks.extend(turns[@start_of(was)..@start_of(was + 1)])
+  }
+
   @reading_order = if @is_read_as_bound() { none } else { order.by_rank(ranks) }
   @gatherings = binding.map(was => @gatherings[was])
 }

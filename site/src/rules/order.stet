@@ -10,17 +10,15 @@ pub spec fn has_each_once(order: [Size], count: Int) -> Bool {
     and every at in 0..count { order.has(at) }
 }
 
-// The same test, for a file that's opened. None stands for the bound order.
-pub fn fits(given: List<Size>?, count: Int) -> Bool {
-  claim result == if given is some(order) { has_each_once(order, count) }
+// The same test, for a file that's opened.
+pub fn is_whole(order: [Size]) -> Bool {
+  claim result == has_each_once(order, order.size)
 
-  order = given else return true
-  if order.size != count { return false }
-  var is_read = List.filled(count, false)
+  var is_read = List.filled(order.size, false)
   for turn, at in order {
     invariant every leaf, flag in is_read { flag == order[..turn].has(leaf) }
 
-    if at >= count or is_read[at] { return false }
+    if at >= order.size or is_read[at] { return false }
     is_read[at] = true
   }
 

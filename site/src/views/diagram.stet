@@ -183,7 +183,9 @@ view Legend() {
         <li><span class="leaf swatch is-{status.name}"></span>{status.label}</li>
       }
       <li><span class="leaf swatch is-queried"></span>"To examine"</li>
-      if not @jumps.is_empty() { <li><span class="jump">"→"</span>"The folio that's read next"</li> }
+      if not @jumps.is_empty() {
+        <li><span class="jump">"→"</span>"The folio that's read next"</li>
+      }
     </ul>
     <p>
       "Each leaf shows its place in the true count, with the number that's written on it in the top "
