@@ -126,12 +126,16 @@ pub fn Manuscript.places(self) -> List<Place> {
   places
 }
 
-// Whether two manuscripts can differ only in what's recorded of their leaves.
-pub spec fn is_bound_alike(a: Manuscript, b: Manuscript) -> Bool {
+spec fn same_settings(a: Manuscript, b: Manuscript) -> Bool {
   a.details == b.details
     and a.numbering == b.numbering
-    and a.reading_order == b.reading_order
     and a.numbers_are_older == b.numbers_are_older
+}
+
+// Whether two manuscripts can differ only in what's recorded of their leaves.
+pub spec fn is_bound_alike(a: Manuscript, b: Manuscript) -> Bool {
+  same_settings(a, b)
+    and a.reading_order == b.reading_order
     and a.gatherings.size == b.gatherings.size
     and every index, gathering in a.gatherings {
       other = b.gatherings[index]
@@ -303,6 +307,8 @@ pub fn Manuscript.separate(edit self, place: Place) {
 // is read just after the one before it in its gathering, or else just before the one after it.
 pub fn Manuscript.add_leaves(edit self, place: Place, addition: Addition, leaf: Leaf) -> Place {
   require @has(place)
+  claim same_settings(self, old self) and result.gathering == place.gathering
+  claim @gatherings == (old @gatherings).with_item_at(place.gathering, @gatherings[place.gathering])
 
   start = @start_of(place.gathering)
   var ranks = @turns()
@@ -319,6 +325,8 @@ pub fn Manuscript.add_leaves(edit self, place: Place, addition: Addition, leaf: 
 // They're read just before the leaf that's bound after them, or else last.
 pub fn Manuscript.add_gatherings(edit self, index: Size, take added: List<Gathering>) {
   require index <= @gatherings.size
+  claim same_settings(self, old self)
+  claim @gatherings == (old @gatherings)[..index] + old added + (old @gatherings)[index..]
 
   start = @start_of(index)
   var ranks = @turns()
@@ -330,6 +338,7 @@ pub fn Manuscript.add_gatherings(edit self, index: Size, take added: List<Gather
 
 pub fn Manuscript.remove_gathering(edit self, index: Size) {
   require index < @gatherings.size
+  claim same_settings(self, old self) and @gatherings == (old @gatherings).without(index)
 
   var ranks = @turns()
   ranks.remove_range(@start_of(index), @start_of(index + 1))
@@ -341,7 +350,7 @@ pub fn Manuscript.remove_gathering(edit self, index: Size) {
 pub fn Manuscript.remove_leaf(edit self, place: Place) {
   require @has(place)
   spec before = old @gatherings[place.gathering]
-  claim @details == old @details and @numbering == old @numbering
+  claim same_settings(self, old self)
   claim if before.leaves.size == 1 {
     @gatherings == (old @gatherings).without(place.gathering)
   } else {
@@ -366,7 +375,7 @@ pub fn Manuscript.remove_leaf(edit self, place: Place) {
 pub fn Manuscript.reorder(edit self, binding: [Size]) {
   require binding.size == @gatherings.size
   require every was in 0..binding.size { binding.has(was) }
-  claim @details == old @details and @numbering == old @numbering
+  claim same_settings(self, old self)
   claim @gatherings.size == old @gatherings.size
   claim every at, was in binding { @gatherings[at] == old @gatherings[was] }
 
@@ -391,6 +400,23 @@ pub table Refusal | reason: Str {
 // Has the leaves that are bound at `first..=last` read after another, or else at the front.
 pub fn Manuscript.read_after(edit self, first: Size, last: Size, after: Size?) {
   require [first, last, after else 0].all(at => at < count_leaves(@gatherings))
+  spec was = old @turns()
+  claim fails == (last < first or (after is some(own) and first <= own <= last))
+  claim if fails { self == old self }
+  claim same_but_for_order(self, old self)
+  claim if succeeds {
+    now = order.spelled_out(@reading_order, was.size)
+    every later, b in now {
+      every a in now[..later] {
+        match (first <= a <= last, first <= b <= last) {
+          (true, true) => a < b
+          (false, false) => was[a] < was[b]
+          (false, true) => after is some(lead) and was[a] <= was[lead]
+          (true, false) => if after is some(lead) { was[lead] < was[b] }
+        }
+      }
+    }
+  }
 
   if last < first { fail Refusal.ends_too_soon }
   if after is some(own) and first <= own <= last { fail Refusal.follows_itself }
@@ -403,4 +429,14 @@ pub fn Manuscript.read_after(edit self, first: Size, last: Size, after: Size?) {
   }))
 }
 
-pub fn Manuscript.read_as_bound(edit self) { @reading_order = none }
+pub fn Manuscript.read_as_bound(edit self) {
+  claim same_but_for_order(self, old self) and @reading_order is none
+
+  @reading_order = none
+}
+
+// Whether two manuscripts have the same gatherings, and so the same folios, folds, leaves and
+// marks.
+spec fn same_but_for_order(a: Manuscript, b: Manuscript) -> Bool {
+  a.gatherings == b.gatherings and same_settings(a, b)
+}

@@ -43,11 +43,21 @@ pub spec fn are_inverse(order: [Size], turns: [Size]) -> Bool {
     and every at, turn in turns { turn < order.size and order[turn] == at }
 }
 
+pub spec fn spelled_out(given: List<Size>?, count: Int) -> [Int] {
+  if given is some(order) { order.map(at => Int(at)) } else { range_list(0, count) }
+}
+
 // Reads the leaves from the lowest rank to the highest, and those of one rank as they're bound. An
 // edit only has to give each leaf a rank, so none can be missed or repeated. The bound order is
 // given as none.
 pub fn by_rank(ranks: [Size]) -> List<Size>? {
   claim if result is some(order) { has_each_once(order, ranks.size) }
+  claim (result is none) == ranks.is_sorted()
+  claim every later, b in spelled_out(result, ranks.size) {
+    every a in spelled_out(result, ranks.size)[..later] {
+      ranks[a] < ranks[b] or (ranks[a] == ranks[b] and a < b)
+    }
+  }
 
   if ranks.is_sorted() { return none }
   as_bound(ranks.size).sorted_by(at => ranks[at])

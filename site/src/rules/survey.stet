@@ -61,6 +61,9 @@ pub type Survey {
 pub fn Survey.new(book: Manuscript) -> Survey {
   claim result.book == book and result.leaves == book.leaves()
   claim result.order == book.order()
+  claim result.marks == reading.text_marks(result.as_read)
+  claim result.passages == reading.passages(result.as_read, result.marks)
+  claim result.crossings == lacunae.crossings(result.as_read, result.passages)
   claim result.lacunae == lacunae.compare(result.as_read, result.marks, result.passages)
   claim result.irregularities
     == if book.numbers_are_older == true {
@@ -106,6 +109,18 @@ pub fn Survey.new(book: Manuscript) -> Survey {
     lacunae: lacunae.compare(as_read, marks, passages),
     crossings: lacunae.crossings(as_read, passages),
     irregularities,
+  }
+}
+
+// A misbound book has the same texts, gaps and stints as one that has its leaves bound rightly.
+pub proof fn misbinding_changes_no_finding(misbound: Manuscript, right: Manuscript) {
+  require right.reading_order is none
+  claim if Survey(misbound) returns a and Survey(right) returns b and b.leaves == a.as_read {
+    a.marks == b.marks
+      and a.passages == b.passages
+      and a.lacunae == b.lacunae
+      and a.crossings == b.crossings
+      and a.stints == b.stints
   }
 }
 
