@@ -307,6 +307,7 @@ pub fn Manuscript.separate(edit self, place: Place) {
 // is read just after the one before it in its gathering, or else just before the one after it.
 pub fn Manuscript.add_leaves(edit self, place: Place, addition: Addition, leaf: Leaf) -> Place {
   require @has(place)
+  claim if old @reading_order is none { @reading_order is none }
   claim same_settings(self, old self) and result.gathering == place.gathering
   claim @gatherings == (old @gatherings).with_item_at(place.gathering, @gatherings[place.gathering])
 
@@ -325,6 +326,7 @@ pub fn Manuscript.add_leaves(edit self, place: Place, addition: Addition, leaf: 
 // They're read just before the leaf that's bound after them, or else last.
 pub fn Manuscript.add_gatherings(edit self, index: Size, take added: List<Gathering>) {
   require index <= @gatherings.size
+  claim if old @reading_order is none { @reading_order is none }
   claim same_settings(self, old self)
   claim @gatherings == (old @gatherings)[..index] + old added + (old @gatherings)[index..]
 
@@ -338,6 +340,7 @@ pub fn Manuscript.add_gatherings(edit self, index: Size, take added: List<Gather
 
 pub fn Manuscript.remove_gathering(edit self, index: Size) {
   require index < @gatherings.size
+  claim if old @reading_order is none { @reading_order is none }
   claim same_settings(self, old self) and @gatherings == (old @gatherings).without(index)
 
   var ranks = @turns()
@@ -350,6 +353,7 @@ pub fn Manuscript.remove_gathering(edit self, index: Size) {
 pub fn Manuscript.remove_leaf(edit self, place: Place) {
   require @has(place)
   spec before = old @gatherings[place.gathering]
+  claim if old @reading_order is none { @reading_order is none }
   claim same_settings(self, old self)
   claim if before.leaves.size == 1 {
     @gatherings == (old @gatherings).without(place.gathering)
@@ -375,6 +379,7 @@ pub fn Manuscript.remove_leaf(edit self, place: Place) {
 pub fn Manuscript.reorder(edit self, binding: [Size]) {
   require binding.size == @gatherings.size
   require every was in 0..binding.size { binding.has(was) }
+  claim if old @reading_order is none { @reading_order is none }
   claim same_settings(self, old self)
   claim @gatherings.size == old @gatherings.size
   claim every at, was in binding { @gatherings[at] == old @gatherings[was] }

@@ -127,3 +127,10 @@ test "whatever is edited, the reading order agrees with a plain list" (seed: Int
 
   expect json.decode<Manuscript>(json.encode(book)) == book
 }
+
+test "a file that spells out the bound order is still read as bound after Reorder" {
+  var book =
+    json.decode<Manuscript>("\{\"reading_order\":[0,1,2,3,4,5],{json.encode(six_leaves())[1..]}")
+  book.reorder([1, 0])
+  expect book.is_read_as_bound()
+}
