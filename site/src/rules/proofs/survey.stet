@@ -10,9 +10,7 @@ proof fn a_run_has_its_own_folio(survey: Survey, run: Run) {
   claim is_whole_place(survey, run)
 
   (leaves, folios) = (survey.as_read, survey.read_folios)
-  prove every at in run.from..run.to { folios[at] == folios[run.from] } by {
-    only_survivors_change_the_folio(survey, run.from, at)
-  }
+  prove every at in run.from..run.to { folios[at] == folios[run.from] }
 
   prove every at in run.to..leaves.size { folios[at] != folios[run.from] } by {
     only_survivors_change_the_folio(survey, run.from, at)
