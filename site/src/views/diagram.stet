@@ -81,6 +81,7 @@ view GatheringFigure(index: Size, gathering: Gathering) {
               place={Place { gathering: index, leaf: at }}
               position={@start + at}
               is_picked={@picked.has(at)}
+              next_folio={@jumps.get(@start + at)}
             />
           }
         </div>
@@ -121,11 +122,9 @@ fn label_for(band: Band) -> Text {
 }
 
 // Tab stops only at the first leaf of each gathering, and the arrows reach the rest.
-view LeafButton(leaf: Leaf, place: Place, position: Size, is_picked: Bool) {
+view LeafButton(leaf: Leaf, place: Place, position: Size, is_picked: Bool, next_folio: Size?) {
   live is_queried = desk.open_discrepancies.any(found => found.leaf == position)
   live opening = leaf.marks.first_where(mark => mark.event == :begins)?.name
-  live next_folio = copy @jumps.get(position)
-  live jump = @next_folio.map(folio => ", read on at f. {folio}") else ""
 
   <button
     id="leaf-{position}"
@@ -133,7 +132,7 @@ view LeafButton(leaf: Leaf, place: Place, position: Size, is_picked: Bool) {
     class.is-picked={is_picked}
     class.is-queried={@is_queried}
     aria-label={desk.survey.cite_leaf(position)}
-    aria-description="{leaf.status.label}{if @is_queried { ", to examine" } else { "" }}{@jump}"
+    aria-description="{leaf.status.label}{if @is_queried { ", to examine" } else { "" }}{tell_jump(next_folio)}"
     aria-pressed={desk.selected == place}
     tabindex={if place.leaf == 0 or desk.selected == place { 0 } else { -1 }}
     on.click={desk.show_leaf(position)}
@@ -142,7 +141,7 @@ view LeafButton(leaf: Leaf, place: Place, position: Size, is_picked: Bool) {
       <span class="written">{leaf.number}</span>
       if @opening is some(title) { <Initial title={title}/> }
       <span class="folio">"{desk.survey.folios[position]}"</span>
-      if @next_folio is some(folio) { <span class="jump">"→{folio}"</span> }
+      if next_folio is some(folio) { <span class="jump">"→{folio}"</span> }
     } else {
       <span class="absence">
         if leaf.status == :lost { "lost" } else { "cut" }
@@ -150,6 +149,8 @@ view LeafButton(leaf: Leaf, place: Place, position: Size, is_picked: Bool) {
     }
   </button>
 }
+
+fn tell_jump(next_folio: Size?) -> Text { next_folio.map(folio => ", read on at f. {folio}") else "" }
 
 // A painted capital, as a scribe would put at the start of a saga.
 view Initial(title: Str) {
