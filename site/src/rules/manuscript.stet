@@ -296,10 +296,14 @@ pub fn Manuscript.set_gathering(edit self, index: Size, take revised: Gathering)
 
 // Returns false, and changes nothing, if this leaf can't be joined to that one of its gathering.
 pub fn Manuscript.join(edit self, place: Place, other: Size) -> Bool {
+  claim @reading_order == old @reading_order
+
   @gatherings[place.gathering].join(place.leaf, other)
 }
 
 pub fn Manuscript.separate(edit self, place: Place) {
+  claim @reading_order == old @reading_order
+
   @gatherings[place.gathering].separate(place.leaf)
 }
 

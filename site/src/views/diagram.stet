@@ -150,7 +150,9 @@ view LeafButton(leaf: Leaf, place: Place, position: Size, is_picked: Bool, next_
   </button>
 }
 
-fn tell_jump(next_folio: Size?) -> Text { next_folio.map(folio => ", read on at f. {folio}") else "" }
+fn tell_jump(next_folio: Size?) -> Text {
+  next_folio.map(folio => ", read on at f. {folio}") else ""
+}
 
 // A painted capital, as a scribe would put at the start of a saga.
 view Initial(title: Str) {
