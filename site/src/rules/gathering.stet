@@ -156,6 +156,27 @@ pub fn Gathering.remove(edit self, at: Size) {
   })
 }
 
+// Where a leaf ends up when the one at `from` is moved to `to`.
+fn after_move(position: Size, from: Size, to: Size) -> Size {
+  if position == from { to } else { after_insert(after_remove(position, from), to) }
+}
+
+// Moves a leaf so that it has the position `to`, and keeps every pair. Returns false, and changes
+// nothing, if its fold would cross another.
+pub fn Gathering.move(edit self, from: Size, to: Size) -> Bool {
+  require from < @leaves.size and to < @leaves.size and from != to
+
+  var moved = self
+  moved.remove(from)
+  moved.insert(to, @leaves[from])
+  if @mate_of(from) is some(mate) and not moved.join(to, after_move(mate, from, to)) {
+    return false
+  }
+
+  self = moved
+  true
+}
+
 // Whether `after` is `before` with a sheet put around its leaves in `from..to`, and with just the
 // same pairs otherwise.
 pub spec fn has_new_sheet(

@@ -34,6 +34,26 @@ test "a sheet goes at the center or around another, but not across one" {
   expect not gathering.wrap(0, 2, Leaf {})
 }
 
+test "a single leaf can be moved anywhere in its gathering, and the others keep their mates" {
+  var gathering = Gathering(5)
+  gathering.set_leaf(4, Leaf { note: "Single" })
+  expect gathering.move(4, 1)
+  expect mates(gathering) == [4, -1, 3, 2, 0] and gathering.leaves[1].note == "Single"
+}
+
+test "a joined leaf keeps its mate when it's moved, even to the mate's other side" {
+  var gathering = Gathering(4)
+  gathering.set_leaf(0, Leaf { note: "Outer" })
+  expect gathering.move(0, 3)
+  expect mates(gathering) == [1, 0, 3, 2] and gathering.leaves[3].note == "Outer"
+}
+
+test "a move is refused if the leaf's fold would cross another" {
+  var gathering = Gathering(4)
+  (from, to) = each((0, 1), (1, 0), (1, 3), (3, 2))
+  expect not gathering.move(from, to) and gathering == Gathering(4)
+}
+
 test "a file can't hold a gathering that couldn't be sewn" {
   file = `{"leaves": [{}, {}, {}, {}], "folds": [{"first": 0, "last": 3}, SECOND]}`
   expect json.try_decode<Gathering>(file.replace("SECOND", `{"first": 1, "last": 2}`)) is not none
