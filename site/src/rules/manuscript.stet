@@ -3,6 +3,7 @@ import json { Json }
 import ./additions { Addition }
 import ./gathering { Gathering }
 import ./leaf { Explanation, Leaf, Mark, Status }
+import ./moves { Beside }
 import ./order
 
 // A paginated book has a number on each side. Only the recto's is entered, so those go up by two.
@@ -375,6 +376,22 @@ pub fn Manuscript.remove_leaf(edit self, place: Place) {
     @gatherings[place.gathering].remove(place.leaf)
     @reading_order = order.by_rank(ranks)
   }
+}
+
+// Moves a leaf beside another, and returns where it then is. It's read where a new leaf would be.
+pub fn Manuscript.move_leaf(edit self, place: Place, beside: Beside, other: Place) -> Place {
+  require @has(place) and @has(other)
+
+  var gatherings = copy @gatherings
+  to = moves.move(edit gatherings, place, beside, other)
+  if to == place and other.gathering == place.gathering { return place }
+  var ranks = @turns()
+  ranks.remove(@start_of(place.gathering) + place.leaf)
+  start = count_leaves(gatherings[..to.gathering])
+  ranks.insert(start + to.leaf, ranks[start + max(to.leaf - 1, 0)])
+  @gatherings = gatherings
+  @reading_order = order.by_rank(ranks)
+  to
 }
 
 // Rebinds the gatherings, each with its texts and numbers. `binding` has their old positions, and
