@@ -35,7 +35,9 @@ pub fn move(edit gatherings: List<Gathering>, place: Place, beside: Beside, othe
     gatherings[place.gathering].remove(place.leaf)
   } else {
     gatherings.remove(place.gathering)
-    if place.gathering < other.gathering { return Place { gathering: other.gathering - 1, leaf: at } }
+    if place.gathering < other.gathering {
+      return Place { gathering: other.gathering - 1, leaf: at }
+    }
   }
 
   Place { ..other, leaf: at }
