@@ -13,6 +13,7 @@ import ./views/keys
 import ./views/library { DeleteForm }
 import ./views/marks { MarkForm }
 import ./views/misbinding { OutOfPlaceForm }
+import ./views/move_form { MoveForm }
 import ./views/numbers { NumberRun }
 import ./views/queries { ExplainForm, QueryList }
 import ./views/tables { Concordance, RenameForm, TextsAndGaps }
@@ -80,6 +81,7 @@ view OpenForm(form: desk.Form) {
     :rename(role, name) => <RenameForm role={role} name={name}/>
     :explain(found) => <ExplainForm found={found}/>
     :number_run(from) => <NumberRun place={from}/>
+    :move(from) => <MoveForm place={from}/>
     :out_of_place(from) => <OutOfPlaceForm place={from}/>
     :mark(place, index, mark) => <MarkForm place={place} index={index} mark={mark}/>
   }

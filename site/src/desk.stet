@@ -10,6 +10,7 @@ import ./report/discrepancies
 import ./report/discrepancy { Discrepancy }
 import ./rules/leaf { Mark }
 import ./rules/manuscript { Details, Manuscript, Place }
+import ./rules/moves { Beside }
 import ./rules/names { Role }
 import ./rules/shelf { Shelf }
 import ./rules/survey { Survey }
@@ -31,6 +32,7 @@ pub type Form =
   | rename(role: Role, name: Text)
   | explain(Discrepancy)
   | number_run(from: Place)
+  | move(from: Place)
   | out_of_place(from: Place)
   | mark(place: Place, index: Size?, mark: Mark)
 
@@ -80,6 +82,17 @@ pub fn change(make: fn(edit Manuscript)) -> ignorable Bool {
   if changed == @book { return true }
   @history.record(Version { book: @book, selected: @selected })
   save(changed)
+}
+
+// Moves a leaf, which stays selected. That's a step of Undo even if it only passes leaves that are
+// just like it, or else Undo would take back an earlier change.
+pub fn move_leaf(place: Place, beside: Beside, other: Place) {
+  finish_typing()
+  var changed = copy @book
+  to = changed.move_leaf(place, beside, other)
+  if changed == @book and to == place { return }
+  @history.record(Version { book: @book, selected: @selected })
+  if save(changed) { show_leaf(@survey.position_of(to)) }
 }
 
 // Saves a field at each key, trimmed. All the keys up to `finish_typing` are one step of Undo.

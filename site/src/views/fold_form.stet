@@ -1,4 +1,4 @@
-// The part of a leaf's form that joins it to another, adds leaves around it, or removes it.
+// The part of a leaf's form that joins it to another, adds leaves by it, or moves or removes it.
 import widgets/toasts
 import ../desk
 import ../rules/additions { Addition }
@@ -11,6 +11,7 @@ pub view FoldForm(place: Place) {
     <h3>"Fold"</h3>
     <Mate place={place}/>
     <AddLeaves place={place}/>
+    <button class="small" on.click={desk.open_form(:move(place))}>"Move this leaf…"</button>
     <button class="small ghost danger" on.click={remove(place)}>
       "Remove this leaf from the record"
     </button>

@@ -51,7 +51,7 @@ pub view OutOfPlaceForm(place: Place) {
   </FormDialog>
 }
 
-view LeafOptions() {
+pub view LeafOptions() {
   for at, leaf in desk.survey.leaves key at {
     absence = if leaf.status.survives { "" } else { " ({leaf.status.name})" }
     <option value="{at}">"{desk.survey.cite_leaf(at)}{absence}"</option>
