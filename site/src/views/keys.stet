@@ -77,6 +77,18 @@ pub view Help() {
       "A reference such as 15v:18 means the back of the fifteenth surviving leaf, line 18. Your work "
       "is kept only in this browser, so save a file of anything that matters."
     </p>
+    <h3>"If you entered a leaf in the wrong place"</h3>
+    <p>
+      "Pick it, press “Move this leaf…”, and give the leaf that it goes just before or after. It "
+      "joins that leaf's gathering, with its status, number, marks, note, explanations and mate, and "
+      "is read where a new leaf there would be. A gathering that's left empty is removed. Separate a "
+      "leaf from its mate first if it has to leave its gathering, or if its fold would cross another."
+    </p>
+    <p>
+      "A move corrects your own record of the binding, so the folios are counted again. If the "
+      "record is right and the mistake is the binder's, use “Bound out of place…”, which changes "
+      "only the order of reading."
+    </p>
     <h3>"If the book is misbound"</h3>
     <p>
       "Enter it as it's bound today. Then pick the first leaf of a run that's in the wrong place, "

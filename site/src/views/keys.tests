@@ -45,6 +45,7 @@ test "the keys undo and redo, and open the help" {
   tab.press("?")
   expect tab.count(css("dialog dt")) == 8
   expect tab.has_text(css("dialog"), "Bound out of place…")
+  expect tab.has_text(css("dialog"), "Move this leaf…")
 }
 
 test "the help opens at its top on a phone" {
