@@ -4,4 +4,4 @@
 .add-leaves { display: grid; grid-template-columns: 4fr 5fr auto; gap: 0.35rem; margin: 0 }
 .add-leaves select { min-width: 0 }
 
-.part > .danger { justify-self: start }
+.part > button { justify-self: start }
