@@ -157,14 +157,35 @@ pub fn Gathering.remove(edit self, at: Size) {
 }
 
 // Where a leaf ends up when the one at `from` is moved to `to`.
-fn after_move(position: Size, from: Size, to: Size) -> Size {
+pub fn after_move(position: Size, from: Size, to: Size) -> Size {
   if position == from { to } else { after_insert(after_remove(position, from), to) }
+}
+
+// Whether moving a leaf would put just one leaf of another sheet between it and its mate.
+pub spec fn would_cross(gathering: Gathering, from: Size, to: Size) -> Bool {
+  mate = gathering.mate_of(from) else return false
+  (low, high) = (min(to, after_move(mate, from, to)), max(to, after_move(mate, from, to)))
+  any fold in gathering.folds {
+    (low < after_move(fold.first, from, to) < high)
+      != (low < after_move(fold.last, from, to) < high)
+  }
+}
+
+// Whether `after` is `before` with one leaf moved, and with just the same pairs.
+pub spec fn has_moved_leaf(after: Gathering, before: Gathering, from: Size, to: Size) -> Bool {
+  after.leaves.size == before.leaves.size and every a, leaf in before.leaves {
+    after.leaves.get(after_move(a, from, to)) == leaf and every b in 0..before.leaves.size {
+      after.are_joined(after_move(a, from, to), after_move(b, from, to)) == before.are_joined(a, b)
+    }
+  }
 }
 
 // Moves a leaf so that it has the position `to`, and keeps every pair. Returns false, and changes
 // nothing, if its fold would cross another.
 pub fn Gathering.move(edit self, from: Size, to: Size) -> Bool {
   require from < @leaves.size and to < @leaves.size and from != to
+  claim result == not would_cross(old self, from, to)
+  claim if result { has_moved_leaf(self, old self, from, to) } else { self == old self }
 
   var moved = self
   moved.remove(from)

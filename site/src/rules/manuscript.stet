@@ -6,6 +6,8 @@ import ./leaf { Explanation, Leaf, Mark, Status }
 import ./moves { Beside }
 import ./order
 
+part proofs/manuscript
+
 // A paginated book has a number on each side. Only the recto's is entered, so those go up by two.
 pub table Numbering | label: Str | step: Int {
   leaves            | "Leaves"   | 1
@@ -381,9 +383,31 @@ pub fn Manuscript.remove_leaf(edit self, place: Place) {
 // Moves a leaf beside another, and returns where it then is. It's read where a new leaf would be.
 pub fn Manuscript.move_leaf(edit self, place: Place, beside: Beside, other: Place) -> Place {
   require @has(place) and @has(other)
+  spec from = position_in(old @gatherings, place)
+  spec was = old @turns()
+  claim fails == moves.is_barred(old @gatherings, place, beside, other)
+  claim if fails or moves.stands_there(place, beside, other) { self == old self }
+  claim if old @reading_order is none { @reading_order is none }
+  claim same_settings(self, old self)
+  claim if succeeds {
+    moves.has_moved(@gatherings, old @gatherings, place, beside, other, result)
+  }
+
+  // No leaf is lost, doubled or changed, and only this one passes any other.
+  claim if succeeds {
+    @has(result)
+      and @leaf_at(result) == old @leaf_at(place)
+      and @leaves().without(position_in(@gatherings, result)) == (old @leaves()).without(from)
+  }
+
+  claim if succeeds and not moves.stands_there(place, beside, other) {
+    now = order.spelled_out(@reading_order, was.size)
+    order.reads_as_new(now, was.without(from), position_in(@gatherings, result), result.leaf == 0)
+  }
 
   var gatherings = copy @gatherings
   to = moves.move(edit gatherings, place, beside, other)
+  proof a_move_keeps_the_other_leaves(gatherings, @gatherings, place, beside, other, to)
   if to == place and other.gathering == place.gathering { return place }
   var ranks = @turns()
   ranks.remove(@start_of(place.gathering) + place.leaf)

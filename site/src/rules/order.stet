@@ -47,6 +47,26 @@ pub spec fn spelled_out(given: List<Size>?, count: Int) -> [Int] {
   if given is some(order) { order.map(at => Int(at)) } else { range_list(0, count) }
 }
 
+// Whether the leaf at the position `new` is read just after the one that's bound before it, or just
+// before the next if it's first in its gathering, and the other leaves are read by their old turns.
+pub spec fn reads_as_new(order: [Int], old_turns: [Size], new: Int, is_first: Bool) -> Bool {
+  neighbor = old_turns.get(if is_first { new } else { new - 1 }) else return false
+  turns = old_turns[..new] + [neighbor] + old_turns[new..]
+  every later, b in order {
+    every a in order[..later] {
+      0 <= a < turns.size
+        and 0 <= b < turns.size
+        and if a == new {
+          if is_first { neighbor <= turns[b] } else { neighbor < turns[b] }
+        } else if b == new {
+          if is_first { turns[a] < neighbor } else { turns[a] <= neighbor }
+        } else {
+          turns[a] < turns[b]
+        }
+    }
+  }
+}
+
 // Reads the leaves from the lowest rank to the highest, and those of one rank as they're bound. An
 // edit only has to give each leaf a rank, so none can be missed or repeated. The bound order is
 // given as none.
