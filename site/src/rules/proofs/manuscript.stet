@@ -22,13 +22,10 @@ proof fn a_place_has_its_position(gatherings: [Gathering], place: Place) {
 
   rows = rows_without(gatherings, place)
   prove leaves_of(gatherings) == gatherings[0].leaves + leaves_of(gatherings[1..])
-  prove rows.flat_map(row => row) == rows[0] + rows[1..].flat_map(row => row)
   if place.gathering > 0 {
     later = Place { ..place, gathering: place.gathering - 1 }
     a_place_has_its_position(gatherings[1..], later)
     prove rows[1..] == rows_without(gatherings[1..], later)
-    prove position_in(gatherings, place)
-      == gatherings[0].leaves.size + position_in(gatherings[1..], later)
   } else {
     flat_map_same(rows[1..], row => row, gatherings[1..], it => it.leaves)
   }
