@@ -1,6 +1,8 @@
 import json
 import test_tabs { BrowserTab, css, open_tab }
+import ../report/description { book_for }
 import ../rules/sketch { bind }
+import ./browsing { open_with, shelved }
 
 with test_tabs
 
@@ -57,4 +59,118 @@ test "explaining one end of a one-leaf fragment leaves the other to examine" {
   tab.type("What you found", "The exemplar lacked the start.")
   tab.click("Save explanation")
   expect tab.texts(css(".is-explained h3")) == ["A has a gap, but no leaf is lost"]
+}
+
+const off_the_loss = "The gap in Egils saga doesn't meet the lost leaves"
+const shortfall = "Egils saga lacks text for about 5 leaves, but only 2 leaves are lost"
+
+fn open_row(row: Str) -> BrowserTab { open_with(shelved([json.encode(book_for([row]))], 0)) }
+
+fn change_mark(tab: BrowserTab, folio: Str, mark: Str, fields: [(Str, Str)]) {
+  tab.click(folio)
+  tab.click("Edit: {mark}")
+  for (label, value) in fields { tab.type(label, value) }
+  tab.click("Save mark")
+  tab.click("Close this leaf")
+}
+
+fn explain_as(tab: BrowserTab, button: Str, text: Str) {
+  tab.click(button)
+  tab.type("What you found", text)
+  tab.click("Save explanation")
+}
+
+// What the description has under "Explained", and under "To examine".
+fn queries(tab: BrowserTab) -> (List<Text>, List<Text>) {
+  tab.click("Description")
+  explained = tab.texts(css(".entry [aria-label='Explained'] p"))
+  to_examine = tab.texts(css(".entry [aria-label='To examine'] p"))
+  tab.click("Gatherings")
+  (explained, to_examine)
+}
+
+fn with_rubbed_page() -> BrowserTab {
+  tab = open_row("<E o E]=2 x x [E o E>")
+  change_mark(tab, "f. 3", "Egils saga breaks off", [("Side", "Recto")])
+  explain_as(tab, "Explain: {off_the_loss}", "3v is rubbed.")
+  tab
+}
+
+test "a gap's explanation lapses when its break or its resumption is put on another leaf" {
+  tab = with_rubbed_page()
+  (folio, mark, leaf, side) = each(
+    ("f. 3", "Egils saga breaks off", "f. 1", "Verso"),
+    ("f. 4", "Egils saga resumes", "f. 6", "Recto"),
+  )
+
+  change_mark(tab, folio, mark, [("Leaf", leaf), ("Side", side)])
+  expect queries(tab) == ([], ["{off_the_loss} (after f. 3)."])
+  tab.click("Undo")
+  expect queries(tab) == (["{off_the_loss} (after f. 3). 3v is rubbed."], [])
+}
+
+test "a gap's explanation outlasts a line, a new title, a leaf before it and a reload" {
+  tab = with_rubbed_page()
+  change_mark(tab, "f. 3", "Egils saga breaks off", [("Line", "12")])
+  expect queries(tab) == (["{off_the_loss} (after f. 3). 3v is rubbed."], [])
+  tab.click("Texts and gaps")
+  tab.click("Rename Egils saga")
+  tab.type("Title", "Egla")
+  tab.click("Rename it")
+  tab.click("Gatherings")
+  tab.click("f. 1")
+  tab.type("Where to add", "leaf before this")
+  tab.type("Kind to add", "Inserted")
+  tab.click("Add")
+  tab.reload()
+  expect queries(tab)
+    == (["The gap in Egla doesn't meet the lost leaves (after f. 4). 3v is rubbed."], [])
+}
+
+fn give_the_rest_to_gisli(tab: BrowserTab) {
+  title = ("Title", "Gísla saga")
+  change_mark(tab, "f. 4", "Egils saga resumes", [("What happens", "Begins imperfectly"), title])
+  change_mark(tab, "f. 6", "Egils saga ends", [title])
+}
+
+const shared_shortfall =
+  "Egils saga and Gísla saga lack text for about 5 leaves, but only 2 leaves are lost (after f. 3)."
+
+test "a gap's explanation lapses when its resumption becomes another saga's beginning" {
+  tab = open_row("<E o E]=5 x x [E o E>")
+  explain_as(tab, "Explain: {shortfall}", "Abridged.")
+  give_the_rest_to_gisli(tab)
+  expect queries(tab) == ([], [shared_shortfall])
+}
+
+// A file from before a gap's explanation named its marks, less the fields that had their defaults.
+const older_file = `
+  {"gatherings": [{
+    "leaves": [
+      {"marks": [{"event": "begins", "name": "Egils saga"}]},
+      {},
+      {"marks": [{"event": "breaks_off", "name": "Egils saga", "side": "verso", "missing": 5}]},
+      {"status": "lost", "explanations": [
+        {"finding": "too_few_lost 2 5", "subject": "Egils saga", "text": "Abridged."}
+      ]},
+      {"status": "lost"},
+      {"marks": [{"event": "resumes", "name": "Egils saga"}]},
+      {},
+      {"marks": [{"event": "ends", "name": "Egils saga", "side": "verso"}]}
+    ],
+    "folds": [
+      {"first": 0, "last": 7}, {"first": 1, "last": 6},
+      {"first": 2, "last": 5}, {"first": 3, "last": 4}
+    ]
+  }]}
+  `
+
+test "an older file's explanation of a gap holds, and goes by its marks once it's saved again" {
+  tab = open_tab("/")
+  tab.add_file("book.json", "application/json", older_file.bytes)
+  tab.type(css("input[type=file]"), "book.json")
+  expect queries(tab) == (["{shortfall} (after f. 3). Abridged."], [])
+  explain_as(tab, "Reword: {shortfall}", "Abridged.")
+  give_the_rest_to_gisli(tab)
+  expect queries(tab) == ([], [shared_shortfall])
 }
