@@ -1,5 +1,6 @@
 // The list of discrepancies to examine.
 import ../rules/leaf { Explanation }
+import ../rules/manuscript { Manuscript }
 import ../rules/reading { PlacedMark }
 import ../rules/survey { Survey }
 import ./discrepancy { Discrepancy }
@@ -26,6 +27,11 @@ pub fn find(survey: Survey) -> List<Discrepancy> {
   }
 
   all.sorted_by(found => survey.turns[found.leaf])
+}
+
+// Records the cataloger's answer to one of the book's discrepancies. A blank one withdraws it.
+pub fn explain(edit book: Manuscript, found: Discrepancy, text: Str) {
+  book.explain(book.places()[found.leaf], found.answer(text))
 }
 
 // Where a leaf has the same finding twice, each says which mark it's about.

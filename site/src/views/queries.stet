@@ -2,6 +2,7 @@
 import icons { Icon }
 import unicode
 import ../desk
+import ../report/discrepancies
 import ../report/discrepancy { Discrepancy }
 import ./form_dialog { FormDialog }
 
@@ -63,8 +64,7 @@ pub view ExplainForm(found: Discrepancy) {
   var text = found.explanation else ""
 
   fn save() {
-    explanation = found.answer(unicode.trim(@text))
-    desk.change(book => book.explain(desk.survey.places[found.leaf], explanation))
+    desk.change(book => discrepancies.explain(edit book, found, unicode.trim(@text)))
     desk.close_form()
   }
 

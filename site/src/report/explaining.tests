@@ -1,0 +1,110 @@
+// Which edits a gap's explanation outlasts.
+import ../rules/gathering { Gathering }
+import ../rules/leaf { Event, Leaf, Mark, Side }
+import ../rules/manuscript { Manuscript, Place }
+import ../rules/names
+import ../rules/sketch { random_books, random_misbound_books }
+import ../rules/survey { Survey }
+import ./discrepancies
+import ./discrepancy { Discrepancy }
+
+fn queries(book: Manuscript) -> List<Discrepancy> { discrepancies.find(Survey(book)) }
+
+fn reasons(book: Manuscript) -> List<Text> { queries(book).filter_map(it => it.explanation) }
+
+// One of a gap's marks, in a book where just that gap has been explained.
+data Explained { book: Manuscript, place: Place, index: Size }
+
+fn Explained.mark(self) -> Mark { @book.leaf_at(@place).marks[@index] }
+
+fn Explained.changed(self, to: Place, mark: Mark) -> Manuscript {
+  var book = copy @book
+  book.change_mark(@place, @index, to, mark)
+  book
+}
+
+// Explains each queried gap in turn. Every mark is first given words of its own, to be known by.
+fn explained_gaps(take book: Manuscript) -> List<Explained> {
+  for at, place in book.places() {
+    for index, mark in copy book.leaf_at(place).marks {
+      book.change_mark(place, index, place, Mark { ..mark, words: "{at}.{index}" })
+    }
+  }
+
+  survey = Survey(book)
+  var all = List<Explained>()
+  for gap in survey.lacunae.filter(it => not it.verdict.is_settled) {
+    marks = [gap.broken, gap.resumed].filter_map(placed => placed)
+    first = marks.first() else continue
+    found = queries(book).first_where(it => {
+      it.leaf == survey.order[gap.leaf]
+        and it.finding.starts_with(gap.verdict.name)
+        and (gap.lost > 0 or it.mark == first.mark)
+    })
+
+    var explained = copy book
+    discrepancies.explain(edit explained, found else panic("the gap is queried"), "Rubbed.")
+    for placed in marks {
+      place = survey.places[survey.order[placed.leaf]]
+      index = book.leaf_at(place).marks.find(placed.mark) else panic("it's on its leaf")
+      all.push(Explained { book: explained, place, index })
+    }
+  }
+
+  all
+}
+
+fn random_explained_gaps(seed: Int) -> List<Explained> {
+  explained_gaps(random_books(seed)[0]) + explained_gaps(random_misbound_books(seed)[1])
+}
+
+// The book with this mark given another side, kind, text or nearby leaf.
+fn corrections(gap: Explained) -> List<Manuscript> {
+  mark = gap.mark()
+  others = Side.all.map(side => Mark { ..mark, side })
+    + Event.all.map(event => Mark { ..mark, event })
+    + ["A", "B"].map(name => Mark { ..mark, name })
+  var books = others.filter(it => it != mark).map(it => gap.changed(gap.place, it))
+  for to in gap.book.places() {
+    is_near = to.gathering == gap.place.gathering and 0 < (to.leaf - gap.place.leaf).abs() <= 2
+    if not is_near or not gap.book.leaf_at(to).status.survives { continue }
+    var moved = gap.changed(to, mark)
+    books.push(moved)
+
+    // The gap may then have its old shape again, though the mark has another leaf.
+    moved.remove_leaf(gap.place)
+    books.push(moved)
+  }
+
+  books
+}
+
+test "a gap's explanation lapses when either mark has another leaf, side, kind or text" (
+  seed: Int,
+) {
+  set_time_limit(120s)
+  for gap in random_explained_gaps(seed) {
+    expect reasons(gap.book) == ["Rubbed."]
+    for book in corrections(gap) { expect reasons(book) == [] }
+  }
+}
+
+// The findings, and the order of the marks.
+fn outline(book: Manuscript) -> (List<Text>, List<Text>) {
+  (queries(book).map(it => it.finding), Survey(book).marks.map(placed => placed.mark.words))
+}
+
+test "a gap's explanation outlasts a line, a new title and leaves outside it" (seed: Int) {
+  set_time_limit(120s)
+  for gap in random_explained_gaps(seed) {
+    // A line can change the finding, or the order of a page's marks.
+    lined = gap.changed(gap.place, Mark { ..gap.mark(), line: 12 })
+    if outline(lined) == outline(gap.book) { expect reasons(lined) == ["Rubbed."] }
+
+    var book = copy gap.book
+    names.rename(edit book, :text, gap.mark().name, "Egla")
+    book.add_gatherings(book.gatherings.size, [Gathering(2)])
+    if book.is_read_as_bound() { book.add_gatherings(0, [Gathering(2)]) }
+    expect reasons(book) == ["Rubbed."]
+  }
+}
