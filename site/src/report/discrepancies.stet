@@ -16,7 +16,7 @@ pub fn find(survey: Survey) -> List<Discrepancy> {
   }
 
   // Nothing is set aside unless the cataloger has explained that very finding, at that leaf and
-  // mark.
+  // gap or mark.
   claim every found in result { has_its_explanation(found, survey) }
 
   var all = text_checks.find(survey) + leaf_checks.find(survey)
@@ -31,7 +31,16 @@ pub fn find(survey: Survey) -> List<Discrepancy> {
 
 // Records the cataloger's answer to one of the book's discrepancies. A blank one withdraws it.
 pub fn explain(edit book: Manuscript, found: Discrepancy, text: Str) {
-  book.explain(book.places()[found.leaf], found.answer(text))
+  (places, order) = (book.places(), book.order())
+  if not text.is_empty() {
+    for placed in found.borders { book.identify_marks(places[order[placed.leaf]]) }
+  }
+
+  // It's found again, since its gap's marks may have had no ids.
+  identified = find(Survey(book))
+      .first_where(it => are_alike(it, found) and it.mark_key() == found.mark_key())
+    else panic("the book has no such discrepancy")
+  book.explain(places[found.leaf], identified.answer(text))
 }
 
 // Where a leaf has the same finding twice, each says which mark it's about.
@@ -48,7 +57,7 @@ fn tell_apart(edit all: List<Discrepancy>, survey: Survey) {
     point = PlacedMark { leaf: survey.turns[found.leaf], mark }.point()
     all[at].location = "where it {mark.event.verb} at {survey.cite(point)}"
     all[at].repeat =
-      plain[..at].count(it => it.leaf == found.leaf and it.answer("") == found.answer(""))
+      plain[..at].count(it => are_alike(it, found) and it.mark_key() == found.mark_key())
   }
 }
 
@@ -66,7 +75,12 @@ spec fn has_its_explanation(found: Discrepancy, survey: Survey) -> Bool {
 
 spec fn is_about(given: Explanation, found: Discrepancy) -> Bool {
   (given.finding, given.subject) == (found.finding, found.subject)
-    and if given.mark is some(key) {
+    and if given.gap is some(gap) {
+      gap.intact == found.intact
+        and not found.borders.is_empty()
+        and found.borders.all(placed => placed.mark.id is not none)
+        and gap.ids == found.borders.filter_map(placed => placed.mark.id)
+    } else if given.mark is some(key) {
       found.mark?.event == key.event and found.mark?.side == key.side and found.repeat == key.repeat
     }
 }

@@ -188,7 +188,7 @@ fn is_explained_one_by_one(take book: Manuscript) -> Bool {
   all = find(Survey(book))
   var expected: List<Text?> = List.filled(all.size, none)
   for at, found in all {
-    book.explain(book.places()[found.leaf], found.answer("Reason {at}"))
+    explain(edit book, found, "Reason {at}")
     expected[at] = "Reason {at}"
     if find(Survey(book)).map(it => it.explanation) != expected { return false }
   }
@@ -218,12 +218,12 @@ fn reasons(book: Manuscript) -> List<Text> {
 test "an explanation stays with its mark when another is added or settled, or it's given a line" {
   var book = bind(["o <A,A]"])
   [before, place] = book.places() else panic("there are two leaves")
-  book.explain(place, find(Survey(book))[0].answer("Unfinished"))
+  explain(edit book, find(Survey(book))[0], "Unfinished")
   book.change_mark(place, 0, place, leaf.Mark { event: :begins_midway, name: "A" })
   book.change_mark(place, 1, place, leaf.Mark { ..book.leaf_at(place).marks[1], line: 9 })
   expect reasons(book)
     == ["where it begins imperfectly at 2r: open", "where it breaks off at 2v:9: Unfinished"]
-  book.explain(place, find(Survey(book))[0].answer("Bad exemplar"))
+  explain(edit book, find(Survey(book))[0], "Bad exemplar")
   expect book.set_status(before, :lost) and reasons(book) == ["at f. 1: Unfinished"]
 }
 
@@ -232,6 +232,20 @@ test "a saved explanation that names no mark holds for both gaps, until one is r
   place = book.places()[0]
   book.explain(place, Explanation { finding: "no_loss 0 0", subject: "A", text: "Old" })
   expect find(Survey(book)).map(it => it.explanation else "open") == ["Old", "Old"]
-  book.explain(place, find(Survey(book))[1].answer("New"))
+  explain(edit book, find(Survey(book))[1], "New")
   expect find(Survey(book)).map(it => it.explanation else "open") == ["open", "New"]
+}
+
+test "a saved explanation that names a mark but no gap holds for just that mark's gap" {
+  var book = bind(["(A,A] o"])
+  mark = leaf.MarkKey { event: :breaks_off, side: :verso, repeat: 0 }
+  book.explain(book.places()[0], Explanation {
+    finding: "no_loss 0 0",
+    subject: "A",
+    text: "Old",
+    mark,
+  })
+
+  explain(edit book, find(Survey(book))[0], "New")
+  expect find(Survey(book)).map(it => it.explanation else "open") == ["New", "Old"]
 }

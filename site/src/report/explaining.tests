@@ -3,7 +3,7 @@ import ../rules/gathering { Gathering }
 import ../rules/leaf { Event, Leaf, Mark, Side }
 import ../rules/manuscript { Manuscript, Place }
 import ../rules/names
-import ../rules/sketch { random_books, random_misbound_books }
+import ../rules/sketch { bind, move, random_books, random_misbound_books }
 import ../rules/survey { Survey }
 import ./discrepancies
 import ./discrepancy { Discrepancy }
@@ -107,4 +107,36 @@ test "a gap's explanation outlasts a line, a new title and leaves outside it" (s
     if book.is_read_as_bound() { book.add_gatherings(0, [Gathering(2)]) }
     expect reasons(book) == ["Rubbed."]
   }
+}
+
+test "a lapsed explanation doesn't come back when its leaves' marks get new ids" {
+  var book = bind(["<A o A]=5 x x [A o A>"])
+  places = book.places()
+  discrepancies.explain(edit book, queries(book)[0], "Abridged.")
+  book.change_mark(places[2], 0, places[1], book.leaf_at(places[2]).marks[0])
+  discrepancies.explain(edit book, queries(book)[0], "3 is rubbed.")
+  book.remove_leaf(places[2])
+  expect queries(book)[0].finding == "too_few_lost 2 5" and reasons(book) == []
+}
+
+test "an explanation stays with its gap, though a page has two that are alike" {
+  var book = bind(["<A o o A>"])
+  place = book.places()[1]
+  for (event, line) in [(Event.breaks_off, 5), (:resumes, 8), (:breaks_off, 20), (:resumes, 25)] {
+    book.add_mark(place, Mark { event, name: "A", line })
+  }
+
+  explained = each(0, 1)
+  discrepancies.explain(edit book, queries(book)[explained], "A hole.")
+  for _ in 0..2 { book.remove_mark(place, 0) }
+  expect queries(book).size == 1 and reasons(book).size == explained
+}
+
+test "a gap's explanation outlasts a slip inside it, but not another original leaf" {
+  var book = bind(["<A o A] o x [A o A>"])
+  discrepancies.explain(edit book, queries(book)[0], "4 is rubbed.")
+  _ = book.add_leaves(book.places()[2], :leaf_after, Leaf { status: :inserted })
+  expect reasons(book) == ["4 is rubbed."]
+  move(edit book, 2, 2, 3)
+  expect reasons(book) == []
 }

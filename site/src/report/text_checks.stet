@@ -7,13 +7,15 @@ import ./discrepancy { Discrepancy, leaves, leaves_are }
 
 part proofs/text_checks
 
-// Whether a discrepancy is about this lacuna. It has the lacuna's figures, so an explanation of it
-// lapses when they change.
+// Whether a discrepancy is about this lacuna. It has the lacuna's figures and marks, so an
+// explanation of it lapses when they change.
 pub spec fn is_query_of(found: Discrepancy, lacuna: Lacuna, survey: Survey) -> Bool {
   survey.order.get(lacuna.leaf) == found.leaf
     and found.topic == :text
     and found.subject == (lacuna.titles().first() else "")
     and found.finding == "{lacuna.verdict.name} {lacuna.lost} {lacuna.missing else 0}"
+    and found.borders == [lacuna.broken, lacuna.resumed].filter_map(placed => placed)
+    and found.intact == survey.as_read.slice(lacuna.from, lacuna.to)?.count(it => it.status == :original)
 }
 
 // Whether each gap or loss that's queried is among these discrepancies.
@@ -124,8 +126,18 @@ fn from_lacuna(lacuna: Lacuna, location: Str, survey: Survey) -> Discrepancy? {
 
   finding = "{lacuna.verdict.name} {lost} {missing}"
   mark = if lost > 0 { none } else { lacuna.broken?.mark else lacuna.resumed?.mark }
-  leaf = survey.order[lacuna.leaf]
-  Discrepancy { leaf, topic: :text, finding, subject, mark, location, title, advice }
+  Discrepancy {
+    leaf: survey.order[lacuna.leaf],
+    topic: :text,
+    finding,
+    subject,
+    mark,
+    borders: [lacuna.broken, lacuna.resumed].filter_map(placed => placed),
+    intact: survey.as_read[lacuna.from..lacuna.to].count(it => it.status == :original),
+    location,
+    title,
+    advice,
+  }
 }
 
 // One gap can take the end of a text and the start of the next.

@@ -33,7 +33,8 @@ pub type Line = Int where 1 <= it <= 999, "Give a line from 1 to 999."
 pub type Estimate = Int where 1 <= it <= 999, "Give a number of leaves from 1 to 999."
 
 // `name` is a text's title, or a scribe's name. `missing` is how many leaves the cataloger thinks
-// the absent text would fill, and `words` quotes the manuscript at this point.
+// the absent text would fill, and `words` quotes the manuscript at this point. A mark gets an `id`
+// when its gap is explained, and loses it if it's given another leaf, side, kind or text.
 pub data Mark {
   event: Event,
   name: Text,
@@ -41,20 +42,31 @@ pub data Mark {
   line: Line? = none,
   missing: Estimate? = none,
   words: Text = "",
+  id: Size? = none,
 }
 
 // Which of a text's marks on a leaf a discrepancy is about. It has no line, so that one can be
 // added later. `repeat` counts the earlier discrepancies that are alike in all else.
 pub data MarkKey { event: Event, side: Side, repeat: Size }
 
-// The cataloger's answer to a discrepancy at a leaf, which is known by its finding, subject and
-// mark.
-pub data Explanation { finding: Text, subject: Text, text: Text, mark: MarkKey? = none }
+// Which gap a discrepancy is about: the ids of its marks, and how many original leaves survive in it.
+pub data GapKey { ids: List<Size>, intact: Size }
 
-// Whether this answers the discrepancy that `other` is for. Older saved work names no marks, and
-// its explanations hold for any.
+// The cataloger's answer to a discrepancy at a leaf, which is known by its finding and subject, and
+// by its gap or else its mark.
+pub data Explanation {
+  finding: Text,
+  subject: Text,
+  text: Text,
+  mark: MarkKey? = none,
+  gap: GapKey? = none,
+}
+
+// Whether this answers the discrepancy that `other` is for. Older saved work names no gaps, and the
+// oldest no marks either. Its explanations hold for any.
 pub fn Explanation.covers(self, other: Explanation) -> Bool {
-  @finding == other.finding and @subject == other.subject and (@mark is none or @mark == other.mark)
+  if @finding != other.finding or @subject != other.subject { return false }
+  if @gap is none { @mark is none or @mark == other.mark } else { @gap == other.gap }
 }
 
 pub data Leaf {

@@ -219,7 +219,8 @@ pub fn Manuscript.explain(edit self, place: Place, explanation: Explanation) {
   require @has(place)
   spec others = (old @leaf_at(place)).explanations.filter(it => {
     (it.finding, it.subject) != (explanation.finding, explanation.subject)
-      or (it.mark is not none and it.mark != explanation.mark)
+      or (it.gap is not none and it.gap != explanation.gap)
+      or (it.gap is none and it.mark is not none and it.mark != explanation.mark)
   })
 
   claim same_but_for_leaf(self, old self, place)
@@ -234,14 +235,49 @@ pub fn Manuscript.explain(edit self, place: Place, explanation: Explanation) {
   @set_leaf(place, leaf)
 }
 
+// Whether a mark has this id, or an explanation still names one that had it.
+fn Manuscript.uses_id(self, id: Size) -> Bool {
+  @gatherings.any(gathering => gathering.leaves.any(leaf => {
+    leaf.marks.any(mark => mark.id == id)
+      or leaf.explanations.any(given => given.gap is some(gap) and gap.ids.has(id))
+  }))
+}
+
+// Gives an id to each of a leaf's marks that borders a gap, and has none yet.
+pub fn Manuscript.identify_marks(edit self, place: Place) {
+  require @has(place)
+  spec before = old @leaf_at(place).marks
+  claim same_but_for_leaf(self, old self, place)
+  claim @leaf_at(place) == Leaf { ..old @leaf_at(place), marks: @leaf_at(place).marks }
+  claim @leaf_at(place).marks.size == before.size and every index, mark in @leaf_at(place).marks {
+    if before[index].event.borders_gap and before[index].id is none {
+      mark == Mark { ..before[index], id: mark.id }
+        and mark.id is some(id)
+        and not (old self).uses_id(id)
+    } else {
+      mark == before[index]
+    }
+  }
+
+  var leaf = copy @leaf_at(place), next: Size = 0
+  for edit mark in leaf.marks {
+    if not mark.event.borders_gap or mark.id is not none { continue }
+    while @uses_id(next) { next += 1 }
+    mark.id = next
+    next += 1
+  }
+
+  @set_leaf(place, leaf)
+}
+
 pub fn Manuscript.add_mark(edit self, place: Place, mark: Mark) {
   require @has(place) and @leaf_at(place).status.survives
   claim same_but_for_leaf(self, old self, place)
   claim @leaf_at(place) == Leaf { ..old @leaf_at(place), marks: @leaf_at(place).marks }
-  claim @leaf_at(place).marks == old @leaf_at(place).marks + [mark]
+  claim @leaf_at(place).marks == old @leaf_at(place).marks + [Mark { ..mark, id: none }]
 
   leaf = @leaf_at(place)
-  @set_leaf(place, Leaf { ..leaf, marks: leaf.marks + [mark] })
+  @set_leaf(place, Leaf { ..leaf, marks: leaf.marks + [Mark { ..mark, id: none }] })
 }
 
 pub fn Manuscript.remove_mark(edit self, place: Place, index: Size) {
@@ -262,11 +298,20 @@ pub fn Manuscript.change_mark(edit self, place: Place, index: Size, to: Place, m
   require @has(to) and @leaf_at(to).status.survives
   spec before = old @leaf_at(place).marks
   claim is_bound_alike(self, old self)
+
+  // It keeps its id, and so its gap's explanation, just if it has the same leaf, side, kind and
+  // text.
   claim if to == place {
-    @leaf_at(place).marks == before.with_item_at(index, mark)
+    is_same = mark.side == before[index].side
+      and mark.event == before[index].event
+      and mark.name == before[index].name
+    @leaf_at(place).marks == before.with_item_at(index, Mark {
+      ..mark,
+      id: if is_same { before[index].id } else { none },
+    })
   } else {
     @leaf_at(place).marks == before.without(index)
-      and @leaf_at(to).marks == old @leaf_at(to).marks + [mark]
+      and @leaf_at(to).marks == old @leaf_at(to).marks + [Mark { ..mark, id: none }]
   }
 
   claim @leaf_at(place) == Leaf { ..old @leaf_at(place), marks: @leaf_at(place).marks }
@@ -277,7 +322,9 @@ pub fn Manuscript.change_mark(edit self, place: Place, index: Size, to: Place, m
 
   if to == place {
     var leaf = copy @leaf_at(place)
-    leaf.marks[index] = mark
+    was = leaf.marks[index]
+    is_alike = was.side == mark.side and was.event == mark.event and was.name == mark.name
+    leaf.marks[index] = Mark { ..mark, id: if is_alike { was.id } else { none } }
     @set_leaf(place, leaf)
   } else {
     @remove_mark(place, index)

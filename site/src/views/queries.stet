@@ -72,8 +72,8 @@ pub view ExplainForm(found: Discrepancy) {
     <p>"{found.title} ({found.location})."</p>
     <label>"What you found" <textarea rows="3" autofocus value={edit @text}></textarea></label>
     <p class="muted">
-      "This goes into the description. If you leave it blank, or if the figures change, the "
-      "discrepancy is to be examined again."
+      "This goes into the description. If you leave it blank, or if the figures or a gap's marks "
+      "change, the discrepancy is to be examined again."
     </p>
   </FormDialog>
 }
