@@ -240,3 +240,28 @@ test "a saga that starts on a slip and runs on over another's leaves is queried"
   expect entry_for(["<E o i:<G,G> o o E> o"]).part(:to_examine).is_empty()
   expect entry_for(["<E E> i:<G o G> o o"]).part(:to_examine).is_empty()
 }
+
+test "a saga's replaced last leaf doesn't make good the gathering that's lost after it" {
+  rest = ["x x x x x x x x", "<G o o G>"]
+  entry = entry_for(["<E o o x r:E>"] + rest)
+  expect entry.part(:lacunae) == [
+    "1 leaf lost after f. 3, and replaced. Egils saga has no break.",
+    "8 leaves lost after f. 4. No text is recorded.",
+  ]
+
+  expect entry.part(:to_examine) == ["8 leaves are lost where no text is recorded (after f. 4)."]
+  expect entry_for(["<E o o o r:E>"] + rest).part(:lacunae)
+    == ["8 leaves lost after f. 5, and replaced. Egils saga has no break."]
+}
+
+test "nor do its replaced first leaves make good the gathering that's lost before it" {
+  entry = entry_for(["x x x x", "r:<G r x x o o o G>"])
+  expect entry.part(:contents) == ["1. Gísla saga (1r–6v): partly supplied."]
+  expect entry.part(:lacunae) == [
+    "4 leaves lost at the front of the book. No text is recorded.",
+    "2 leaves lost after f. 2, and replaced. Gísla saga has no break.",
+  ]
+
+  expect entry.part(:to_examine)
+    == ["4 leaves are lost where no text is recorded (at the front of the book)."]
+}
