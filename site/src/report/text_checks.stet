@@ -15,7 +15,8 @@ pub spec fn is_query_of(found: Discrepancy, lacuna: Lacuna, survey: Survey) -> B
     and found.subject == (lacuna.titles().first() else "")
     and found.finding == "{lacuna.verdict.name} {lacuna.lost} {lacuna.missing else 0}"
     and found.borders == [lacuna.broken, lacuna.resumed].filter_map(placed => placed)
-    and found.intact == survey.as_read.slice(lacuna.from, lacuna.to)?.count(it => it.status == :original)
+    and found.intact
+      == survey.as_read.slice(lacuna.from, lacuna.to)?.count(it => it.status == :original)
 }
 
 // Whether each gap or loss that's queried is among these discrepancies.

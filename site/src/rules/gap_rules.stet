@@ -218,6 +218,61 @@ pub spec fn makes_good(supply: Int, lost: Int, leaves: [Leaf]) -> Bool {
     }
 }
 
+// Whether a loss that no gap takes is called replaced just when a replacement serves it. One that
+// has a loss of its own text to make good serves none that's outside every text.
+pub spec fn is_served_rightly(
+  loss: Lacuna,
+  leaves: [Leaf],
+  marks: [PlacedMark],
+  passages: [Passage],
+) -> Bool {
+  is_in_a_text = any passage in passages {
+    passage.from.leaf < loss.from and loss.to <= passage.to.leaf
+  }
+
+  is_served = any supply in 0..leaves.size {
+    (any at in loss.from..loss.to { makes_good(supply, at, leaves) })
+      and (is_in_a_text or not stands_by_own_loss(supply, leaves, marks, passages))
+  }
+
+  if loss.broken is none and loss.resumed is none { (loss.verdict == :supplied) == is_served }
+}
+
+// Whether the run that has this replacement stands beside a lost leaf of a text that's on the run.
+// Either that text runs across the leaf, or the run's nearest mark to it borders a gap there.
+pub spec fn stands_by_own_loss(
+  supply: Int,
+  leaves: [Leaf],
+  marks: [PlacedMark],
+  passages: [Passage],
+) -> Bool {
+  any lost, leaf in leaves {
+    is_crossed = any passage in passages {
+      passage.from.leaf < lost < passage.to.leaf
+        and any at in 0..leaves.size { is_in_run(at, supply, leaves) and passage.covers(at) }
+    }
+
+    is_in_gap = if lost < supply {
+      marks.first_where(it => is_in_run(it.leaf, supply, leaves)) is some(first) and picks_up(first)
+    } else {
+      marks.last_where(it => is_in_run(it.leaf, supply, leaves)) is some(last) and is_break(last)
+    }
+
+    leaf.status == :lost and is_unbroken(leaves, supply, lost) and (is_crossed or is_in_gap)
+  }
+}
+
+spec fn is_in_run(at: Int, supply: Int, leaves: [Leaf]) -> Bool {
+  leaves.get(at)?.status == :replacement and is_unbroken(leaves, supply, at)
+}
+
+// Whether only replacements and cancelled leaves come between two leaves.
+spec fn is_unbroken(leaves: [Leaf], one: Int, other: Int) -> Bool {
+  every at, leaf in leaves {
+    if one < at < other or other < at < one { leaf.status is :replacement | :cancelled }
+  }
+}
+
 // Whether the leaf `at` is lost from between a passage's marked start and stop. Only original
 // leaves are lost, so a passage that's all on inserted leaves has lost none.
 pub spec fn has_lost(passage: Passage, at: Int, leaves: [Leaf]) -> Bool {

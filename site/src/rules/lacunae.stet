@@ -6,8 +6,8 @@
 // leaves is a loss that the text doesn't show.
 import ./gap_rules {
   adds_up, borders_among, count_lost, has_marks_in_reach, is_break, is_edge, is_honest_of_supply,
-  is_judged_rightly, is_taken_by_its_neighbors, picks_up, runs_share_out, share_a_gap, share_out,
-  takes_no_distant_loss,
+  is_judged_rightly, is_served_rightly, is_taken_by_its_neighbors, picks_up, runs_share_out,
+  share_a_gap, share_out, takes_no_distant_loss,
 }
 import ./leaf { Event, Leaf }
 import ./reading { Passage, PlacedMark }
@@ -50,6 +50,7 @@ fn is_intact(leaf: Leaf) -> Bool { leaf.status == :original }
 
 pub fn compare(leaves: [Leaf], marks: [PlacedMark], passages: [Passage]) -> List<Lacuna> {
   require marks.all(placed => leaves[placed.leaf].status.survives)
+  proved require every passage in passages { reading.has_surviving_ends(passage, leaves) }
   spec stops = borders_among(marks, leaves)
 
   // No lost leaf is overlooked, or counted twice, and those that are lost together stay together.
@@ -68,6 +69,7 @@ pub fn compare(leaves: [Leaf], marks: [PlacedMark], passages: [Passage]) -> List
   // Each has the estimates of its own marks, and the finding that the rules give it.
   claim every lacuna in result { is_judged_rightly(lacuna, leaves) }
   claim every lacuna in result { is_honest_of_supply(lacuna, leaves) }
+  claim every lacuna in result { is_served_rightly(lacuna, leaves, marks, passages) }
 
   // Each break, resumption and imperfect beginning is in just one gap.
   claim result.filter_map(lacuna => lacuna.broken) == marks.filter(is_break)

@@ -49,7 +49,7 @@ pub data Mark {
 // added later. `repeat` counts the earlier discrepancies that are alike in all else.
 pub data MarkKey { event: Event, side: Side, repeat: Size }
 
-// Which gap a discrepancy is about: the ids of its marks, and how many original leaves survive in it.
+// Which gap a discrepancy is about: its marks' ids, and how many original leaves survive in it.
 pub data GapKey { ids: List<Size>, intact: Size }
 
 // The cataloger's answer to a discrepancy at a leaf, which is known by its finding and subject, and
