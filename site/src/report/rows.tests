@@ -50,6 +50,8 @@ test "a replaced loss names the text across it, or else the first on its replace
   expect told("r:<A,A>,<B x B>") == ["B has no break: none"]
   expect told("<A r:A>,<B,B> x r:<C,C>") == ["A has no break: none"]
   expect told("<A,A> r x r:<B,B>") == ["B has no break: none"]
+  expect told("x r:<A,A> x") == ["A has no break: none", "A has no break: none"]
+  expect told("<A x r:A> x r:<B,B>") == ["A has no break: none", "B has no break: none"]
   expect told("<A,A> x r <B,B>") == ["No text is recorded: unknown"]
 }
 
@@ -65,6 +67,17 @@ fn known_leaves(title: Str, survey: Survey) -> List<Size> {
   known
 }
 
+// Whether a replacement's run has another loss on its far side, which it may serve instead.
+fn has_loss_beyond(supply: Size, loss: Lacuna, survey: Survey) -> Bool {
+  beyond = if supply < loss.from {
+    survey.leaves[..supply].reversed()
+  } else {
+    survey.leaves[supply..].list()
+  }
+
+  beyond.first_where(leaf => leaf.status is not :replacement | :cancelled)?.status == :lost
+}
+
 fn supplies_are_told(row: Str) -> Bool {
   survey = Survey(bind([row]))
   texts(survey).all(text => {
@@ -74,9 +87,11 @@ fn supplies_are_told(row: Str) -> Bool {
     is_wholly = text.state.contains("wholly supplied")
     is_all_new = statuses.all(status => status is not :original | :inserted)
     beside = survey.lacunae.filter(it => {
-      known.any(
-        at => survey.leaves[at].status == :replacement and (at + 1 == it.from or at == it.to)
-      )
+      known.any(at => {
+        survey.leaves[at].status == :replacement
+          and (at + 1 == it.from or at == it.to)
+          and not has_loss_beyond(at, it, survey)
+      })
     })
 
     (is_partly != is_wholly or not statuses.has(:replacement))

@@ -195,7 +195,8 @@ pub spec fn is_all_made_good(stretch: [Leaf]) -> Bool {
   }
 }
 
-// A loss that no gap takes is queried, unless it has been made good.
+// A loss that no gap takes is queried, unless it has been made good. One that's outside every text
+// may be queried beside a replacement too, as `is_served_rightly` says.
 spec fn is_loss_judged(loss: Lacuna, leaves: [Leaf]) -> Bool {
   is_replaced = any supply in 0..leaves.size {
     any at in loss.from..loss.to { makes_good(supply, at, leaves) }
@@ -204,7 +205,7 @@ spec fn is_loss_judged(loss: Lacuna, leaves: [Leaf]) -> Bool {
   loss.lost > 0 and match loss.verdict {
     :supplied => is_replaced
     :runs_on => not is_replaced and loss.within is not none
-    :outside_texts => not is_replaced and loss.within is none
+    :outside_texts => loss.within is none
     else => false
   }
 }
@@ -262,7 +263,7 @@ pub spec fn stands_by_own_loss(
   }
 }
 
-spec fn is_in_run(at: Int, supply: Int, leaves: [Leaf]) -> Bool {
+pub spec fn is_in_run(at: Int, supply: Int, leaves: [Leaf]) -> Bool {
   leaves.get(at)?.status == :replacement and is_unbroken(leaves, supply, at)
 }
 

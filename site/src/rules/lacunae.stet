@@ -50,7 +50,6 @@ fn is_intact(leaf: Leaf) -> Bool { leaf.status == :original }
 
 pub fn compare(leaves: [Leaf], marks: [PlacedMark], passages: [Passage]) -> List<Lacuna> {
   require marks.all(placed => leaves[placed.leaf].status.survives)
-  proved require every passage in passages { reading.has_surviving_ends(passage, leaves) }
   spec stops = borders_among(marks, leaves)
 
   // No lost leaf is overlooked, or counted twice, and those that are lost together stay together.
@@ -122,7 +121,7 @@ pub fn compare(leaves: [Leaf], marks: [PlacedMark], passages: [Passage]) -> List
     broken = only_if(borders.get(index - 1), [:breaks_off])
     resumed = only_if(borders.get(index), [:resumes, :begins_midway])
     after_mark = if index == 0 or from == to { from } else { from + 1 }
-    found.append(compare_stretch(leaves, after_mark, to, broken, resumed, passages))
+    found.append(compare_stretch(leaves, after_mark, to, broken, resumed, marks, passages))
     from = to
   }
 
@@ -136,6 +135,7 @@ fn compare_stretch(
   to: Size,
   broken: PlacedMark?,
   resumed: PlacedMark?,
+  marks: [PlacedMark],
   passages: [Passage],
 ) -> List<Lacuna> {
   require from <= to <= leaves.size
@@ -154,6 +154,7 @@ fn compare_stretch(
     == if resumed is some(last) { [last] } else { [] }
   claim every lacuna in result { is_judged_rightly(lacuna, leaves) }
   claim every lacuna in result { is_honest_of_supply(lacuna, leaves) }
+  claim every lacuna in result { is_served_rightly(lacuna, leaves, marks, passages) }
   claim every lacuna in result { has_marks_in_reach(lacuna, broken, resumed, leaves) }
   claim if is_shared {
     result.size == 1 and result[0].broken == broken and result[0].resumed == resumed
@@ -180,7 +181,7 @@ fn compare_stretch(
 
   var found = List<Lacuna>()
   if broken is not none { found.push(gap(leaves, from, start, broken, none)) }
-  found.append(losses(leaves, start, end, passages))
+  found.append(losses(leaves, start, end, marks, passages))
   if resumed is not none { found.push(gap(leaves, end, to, none, resumed)) }
   found
 }
@@ -302,7 +303,13 @@ pub fn runs(leaves: [Leaf], from: Size, to: Size) -> List<Run> {
 }
 
 // The runs of lost leaves in a stretch that no gap takes.
-fn losses(leaves: [Leaf], from: Size, to: Size, passages: [Passage]) -> List<Lacuna> {
+fn losses(
+  leaves: [Leaf],
+  from: Size,
+  to: Size,
+  marks: [PlacedMark],
+  passages: [Passage],
+) -> List<Lacuna> {
   require from <= to <= leaves.size
   claim result.sum(lacuna => lacuna.lost) == count_lost(leaves[from..to])
   claim share_out(result, leaves, from, to)
@@ -312,7 +319,9 @@ fn losses(leaves: [Leaf], from: Size, to: Size, passages: [Passage]) -> List<Lac
   }
 
   claim if is_edge(leaves, from) and is_edge(leaves, to) {
-    every lacuna in result { is_judged_rightly(lacuna, leaves) }
+    every lacuna in result {
+      is_judged_rightly(lacuna, leaves) and is_served_rightly(lacuna, leaves, marks, passages)
+    }
   }
 
   claim result.filter_map(lacuna => lacuna.broken) == []
@@ -327,15 +336,36 @@ fn losses(leaves: [Leaf], from: Size, to: Size, passages: [Passage]) -> List<Lac
     every lacuna in result { lacuna.within == only.title }
   }
 
-  runs(leaves, from, to).map(run => loss(leaves, run, passages))
+  runs(leaves, from, to).map(run => loss(leaves, run, marks, passages))
 }
 
-fn loss(leaves: [Leaf], run: Run, passages: [Passage]) -> Lacuna {
+fn loss(leaves: [Leaf], run: Run, marks: [PlacedMark], passages: [Passage]) -> Lacuna {
+  proved require run.from < run.to <= leaves.size
+    and 0 < run.lost == count_lost(leaves[run.from..run.to])
+  proved require leaves[run.from..run.to].all(leaf => not leaf.status.survives)
   claim result.lost == run.lost and result.missing is none
+  claim if is_edge(leaves, run.from) and is_edge(leaves, run.to) {
+    is_served_rightly(result, leaves, marks, passages) and is_judged_rightly(result, leaves)
+  }
+
+  claim is_honest_of_supply(result, leaves)
 
   Run { from, to, lost } = run
-  replacements = run.replacements(leaves)
   across = passages.last_where(passage => passage.from.leaf < from and to <= passage.to.leaf)?.title
+  replacements = run.replacements(leaves)
+    .filter(at => across is not none or not has_own_loss(at, leaves, marks, passages))
+  prove every at in replacements {
+    any own in from..to { gap_rules.makes_good(at, own, leaves) }
+  }
+
+  prove if is_edge(leaves, from) and is_edge(leaves, to) {
+    every supply in 0..leaves.size {
+      every own in from..to {
+        if gap_rules.makes_good(supply, own, leaves) { supply == from - 1 or supply == to }
+      }
+    }
+  }
+
   supplied = passages.first_where(passage => replacements.any(at => passage.covers(at)))?.title
   within = if across is none { supplied } else { across }
   Lacuna {
@@ -353,6 +383,35 @@ fn loss(leaves: [Leaf], run: Run, passages: [Passage]) -> Lacuna {
     within,
   }
 }
+
+// Whether the unbroken run of replacements that has this one stands beside a loss inside a text
+// that's on the run. Cancelled leaves don't break a run.
+fn has_own_loss(supply: Size, leaves: [Leaf], marks: [PlacedMark], passages: [Passage]) -> Bool {
+  require leaves.get(supply)?.status == :replacement
+  claim result == gap_rules.stands_by_own_loss(supply, leaves, marks, passages)
+
+  before = leaves[..supply].find_last_where(breaks_supply) else -1
+  after = leaves[supply..].find_where(breaks_supply).map(offset => supply + offset) else leaves.size
+  var run = List<Int>()
+  for at in before + 1..after {
+    invariant every own: Int {
+      run.has(own) == (own < at and gap_rules.is_in_run(own, supply, leaves))
+    }
+
+    if leaves[at].status == :replacement { run.push(at) }
+  }
+
+  own = passages.filter(passage => run.any(at => passage.covers(at)))
+  first = marks.first_where(placed => run.has(placed.leaf))?.mark.event
+  last = marks.last_where(placed => run.has(placed.leaf))?.mark.event
+  goes_back =
+    own.any(it => it.from.leaf < before < it.to.leaf) or first is some(:resumes | :begins_midway)
+  goes_on = own.any(it => it.from.leaf < after < it.to.leaf) or last == :breaks_off
+  (goes_back and leaves.get(before)?.status == :lost)
+    or (goes_on and leaves.get(after)?.status == :lost)
+}
+
+fn breaks_supply(leaf: Leaf) -> Bool { leaf.status is not :replacement | :cancelled }
 
 // Each loss, once for each text that's marked as running across it. Where one text lies inside
 // another, the lacuna there names only one of them.
@@ -375,5 +434,5 @@ fn losses_of(passage: Passage, leaves: [Leaf]) -> List<Lacuna> {
   (first, last) = (passage.from.leaf, passage.to.leaf)
   if passage.closing is none or last <= first { return [] }
   if not leaves[first..last + 1].any(leaf => leaf.status is :original | :replacement) { return [] }
-  losses(leaves, first, last, [passage])
+  losses(leaves, first, last, [], [passage])
 }

@@ -167,3 +167,29 @@ test "a gap is replaced just when it would pass, and a whole supply is beside ea
   rows = random_rows(seed) + random_gaps(seed)
   expect rows.filter(row => not gaps_heed_replacements(row)) == []
 }
+
+test "a replacement that has a loss in its own text serves none outside every text" {
+  expect judged("<A x r r:A> x") == ["supplied 1 at 1", "outside_texts 1 at 4"]
+  expect judged("<A x c r c r:A> c x") == ["supplied 1 at 1", "outside_texts 1 at 7"]
+  expect judged("<A x r:A> r:<B,B> x") == ["supplied 1 at 1", "outside_texts 1 at 4"]
+
+  // A text's gap is inside it too.
+  expect judged("<A A] x r:[A,A> x") == ["unestimated 1 at 2", "outside_texts 1 at 4"]
+  expect judged("x r:<A,A] x") == ["outside_texts 1 at 0", "unestimated 1 at 2"]
+}
+
+test "any other replacement serves the losses on both sides of it" {
+  for row in [
+    "x r:<A,A> x",
+    "<A x r x A>",
+    "<A x r:A>,<B x B>",
+    "<A x r i r:A> x",
+    "<A x r:A> x r:<B,B>",
+    "<A x r:<B,B> x",
+  ] {
+    expect lacunae_of(sketch(row)).map(lacuna => lacuna.verdict) == [:supplied, :supplied]
+  }
+
+  expect judged("<A A] x r:<B,B> x") == ["unestimated 1 at 2", "supplied 1 at 4"]
+  expect judged("<A r:A> x x x") == ["supplied 3 at 2"]
+}

@@ -53,6 +53,7 @@ pub type Survey {
       and gap_rules.is_edge(@as_read, lacuna.to)
       and gap_rules.takes_no_distant_loss(lacuna, @as_read)
       and gap_rules.is_judged_rightly(lacuna, @as_read)
+      and gap_rules.is_served_rightly(lacuna, @as_read, @marks, @passages)
   }
   claim gap_rules.are_crossings(@crossings, @passages, @as_read)
   // No lost leaf is called replaced unless a replacement stands beside the place where it was lost.
