@@ -151,3 +151,35 @@ test "a leaf that's moved far is scrolled into sight" {
   leaf = tab.bounding_box("f. 90")
   expect 0.0 < leaf.y and leaf.y + leaf.height < tab.bounding_box(css(".margin")).y
 }
+
+fn warnings(tab: BrowserTab, beside: Str, other: Str) -> List<Text> {
+  tab.type("Put it", beside)
+  tab.type("Which leaf", other)
+  tab.texts(css("dialog .warning"))
+}
+
+test "the dialog names the leaves that a move would give to another scribe" {
+  tab = open_tab("/")
+  before = part(tab, "Scribes")
+  tab.click("f. 20")
+  tab.click("Move this leaf…")
+  expect warnings(tab, "Just after", "f. 21") == ["This changes the scribe of ff. 22–30."]
+  expect warnings(tab, "Just after", "f. 19") == []
+  expect warnings(tab, "Just after", "f. 20") == []
+  expect warnings(tab, "Just before", "f. 19") == ["This changes the scribe of f. 19."]
+  expect warnings(tab, "Just after", "f. 3") == ["This changes the scribe of ff. 4–19."]
+  tab.click("Cancel")
+  expect part(tab, "Scribes") == before and tab.is_disabled("Undo")
+  tab.click("Close this leaf")
+  move(tab, "f. 20", "Just after", "f. 21")
+  expect part(tab, "Scribes").has("Hand C: 21r–30v, 31r–31v.")
+}
+
+test "a move among one scribe's leaves has no warning" {
+  var book = book_for(["o i o o o"])
+  book.add_mark(book.places()[0], Mark { event: :new_scribe, name: "Hand A" })
+  tab = open_book(book)
+  tab.click("f. 2")
+  tab.click("Move this leaf…")
+  expect warnings(tab, "Just after", "f. 4") == []
+}
