@@ -1,8 +1,10 @@
 import json
 import test_tabs { BrowserTab, css, open_tab }
 import ../report/description { book_for }
+import ../report/moving { given_away }
 import ../rules/leaf { Mark }
 import ../rules/manuscript { Manuscript }
+import ../rules/moves { Beside }
 import ../rules/sketch
 import ./browsing { open_with, shelved }
 
@@ -182,4 +184,33 @@ test "a move among one scribe's leaves has no warning" {
   tab.click("f. 2")
   tab.click("Move this leaf…")
   expect warnings(tab, "Just after", "f. 4") == []
+}
+
+// The folios in a warning, one by one.
+fn named_in(warning: Str) -> List<Int> {
+  spans = warning.cut('.').1 else panic("it cites a folio")
+  spans.replace(".", "").trim().split_text(", ").list().flat_map(span => {
+    ends = span.split_text("–").list().filter_map(end => end.to_int())
+    List.filled_by(ends[ends.size - 1] - ends[0] + 1, at => ends[0] + at)
+  })
+}
+
+test "every move in a misbound book warns of just the leaves whose scribes it changes" {
+  set_time_limit(120s)
+  var book = book_for(["o i x o o", "i", "o i o"])
+  places = book.places()
+  book.add_mark(places[0], Mark { event: :new_scribe, name: "Hand A", side: :verso })
+  book.add_mark(places[1], Mark { event: :new_scribe, name: "Hand B" })
+  book.add_mark(places[6], Mark { event: :new_scribe, name: "Hand A", line: 9 })
+  sketch.move(edit book, 7, 9, 4)
+  tab = open_book(book)
+  (position, label) = each((0, "f. 1"), (1, "f. 2"), (2, "leaf 3 of gathering I"), (5, "f. 5"))
+  tab.click(label)
+  tab.click("Move this leaf…")
+  for at, other in tab.texts(css("dialog label:last-child option")) {
+    for beside in Beside.all {
+      expect warnings(tab, beside.label, other).flat_map(warning => named_in(warning))
+        == given_away(book, places[position], beside, places[at])
+    }
+  }
 }
