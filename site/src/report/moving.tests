@@ -1,8 +1,11 @@
 // What's reported of a book after one of its leaves is moved.
+import random
 import ../rules/leaf { Mark }
 import ../rules/manuscript { Manuscript, Place }
 import ../rules/moves { Beside, Obstacle }
-import ../rules/sketch { move }
+import ../rules/scribes
+import ../rules/sketch { move, random_books, random_misbound_books }
+import ../rules/survey { Survey }
 import ./description { Rubric, book_for, entry_of }
 
 fn told(book: Manuscript, rubric: Rubric) -> List<Text> { entry_of(book).part(rubric) }
@@ -99,12 +102,15 @@ test "a joined leaf can't leave its gathering, or cross another's fold" {
   expect book == before
 }
 
-// Each surviving leaf's scribes, by its note. They're found by walking through the book as it's read.
+// Each surviving leaf's scribes, by its note. They're found by walking through the book as it's
+// read.
 fn hands(book: Manuscript) -> Map<Text, List<Text>> {
   leaves = book.leaves()
   var found = Map<Text, List<Text>>(), writing: List<Text> = []
   for leaf in book.order().map(at => leaves[at]).filter(it => it.status.survives) {
-    changes = leaf.marks.filter(mark => mark.event == :new_scribe).sorted_by(mark => (Int(mark.side), mark.line else 1))
+    changes = leaf.marks
+      .filter(mark => mark.event == :new_scribe)
+      .sorted_by(mark => (Int(mark.side), mark.line else 1))
     if changes.any(mark => mark.side == :recto and (mark.line else 1) == 1) { writing = [] }
     for mark in changes { writing.push_unique(mark.name) }
     found[leaf.note] = writing.sorted()
@@ -126,4 +132,16 @@ pub fn given_away(take book: Manuscript, place: Place, beside: Beside, other: Pl
   _ = book.move_leaf(place, beside, other) catch _ { return [] }
   after = hands(book)
   List.filled_by(folio, at => at + 1).filter(it => before.get("{it}") != after.get("{it}"))
+}
+
+test "a move names just the leaves whose scribes it changes, in any book" (seed: Int) {
+  var rng = random.new(seed)
+  for book in random_books(seed) + random_misbound_books(seed) {
+    (places, folios) = (book.places(), Survey(book).folios)
+    for place in places.filter(it => book.gatherings[it.gathering].mate_of(it.leaf) is none) {
+      (beside, other) = (Beside.all[rng.below(2)], places[rng.below(places.size)])
+      expect scribes.changed_by_move(book, place, beside, other).map(at => Int(folios[at]))
+        == given_away(book, place, beside, other)
+    }
+  }
 }

@@ -1,5 +1,8 @@
 // Finds which leaves each scribe wrote.
 import ./leaf { Leaf, Line }
+import ./manuscript { Manuscript, Place }
+import ./moves { Beside }
+import ./order
 import ./reading { PlacedMark, Point }
 
 // One scribe's work, from where that hand takes over until the next one does.
@@ -46,5 +49,35 @@ fn just_before(next: Point, from: Point, leaves: [Leaf]) -> Point {
 pub fn names(all: [Stint]) -> List<Text> {
   var found = List<Text>()
   for stint in all { found.push_unique(stint.scribe) }
+  found
+}
+
+// The positions of the surviving leaves that would have other scribes after a move. There are none
+// if it would be refused.
+pub fn changed_by_move(book: Manuscript, place: Place, beside: Beside, other: Place) -> List<Size> {
+  require book.has(place) and book.has(other)
+  claim if moves.is_barred(book.gatherings, place, beside, other) { result.is_empty() }
+
+  var moved = copy book
+  to = moved.move_leaf(place, beside, other) catch _ { return [] }
+  before = of_each_leaf(book)
+
+  // The leaf's scribes are put back in its old place, so that the two lists run in step.
+  var after = of_each_leaf(moved)
+  own = after.remove(moved.start_of(to.gathering) + to.leaf)
+  after.insert(book.start_of(place.gathering) + place.leaf, own)
+  order.as_bound(before.size).filter(at => before[at] != after[at])
+}
+
+// Each leaf's scribes, by its position. A leaf that's gone has none.
+fn of_each_leaf(book: Manuscript) -> List<Set<Text>> {
+  (leaves, positions) = (book.leaves(), book.order())
+  var found = List.filled(leaves.size, Set<Text>())
+  for stint in stints(positions.map(at => leaves[at])) {
+    for at in positions[stint.from.leaf..stint.to.leaf + 1] {
+      if leaves[at].status.survives { found[at].add(stint.scribe) }
+    }
+  }
+
   found
 }

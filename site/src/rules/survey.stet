@@ -307,6 +307,17 @@ pub fn cite_folios(first: Int, last: Int) -> Text {
   if first == last { "f. {first}" } else { "ff. {first}–{last}" }
 }
 
+// Gives rising folios in runs, as in "ff. 2, 5–7".
+pub fn cite_all(folios: [Size]) -> Text {
+  runs = List
+    .filled_by(folios.size, at => at)
+    .chunks_by(at => folios[at] - at)
+    .map(run => span("{folios[run[0]]}", "{folios[run[run.size - 1]]}"))
+  "{if folios.size == 1 { "f." } else { "ff." }} {runs.join(", ")}"
+}
+
+expect cite_all([4]) == "f. 4" and cite_all([2, 5, 6, 7, 9]) == "ff. 2, 5–7, 9"
+
 pub fn span(first: Str, last: Str) -> Text {
   if first == last { first } else { "{first}–{last}" }
 }

@@ -82,7 +82,8 @@ pub view Help() {
       "Pick it, press “Move this leaf…”, and give the leaf that it goes just before or after. It "
       "joins that leaf's gathering, with its status, number, marks, note, explanations and mate, and "
       "is read where a new leaf there would be. A gathering that's left empty is removed. Separate a "
-      "leaf from its mate first if it has to leave its gathering, or if its fold would cross another."
+      "leaf from its mate first if it has to leave its gathering, or if its fold would cross another. "
+      "A scribe runs on to the next mark, so the dialog warns you of any leaves whose scribe would change."
     </p>
     <p>
       "A move corrects your own record of the binding, so the folios are counted again. If the "

@@ -2,7 +2,8 @@
 import ../desk
 import ../rules/manuscript { Place }
 import ../rules/moves { Beside, Obstacle }
-import ../rules/survey { roman }
+import ../rules/scribes
+import ../rules/survey { cite_all, roman }
 import ./form_dialog { FormDialog }
 import ./misbinding { LeafOptions }
 
@@ -13,6 +14,8 @@ pub view MoveForm(place: Place) {
   var obstacle: Obstacle? = none
 
   live target = desk.survey.places[@other]
+  live given_away =
+    scribes.changed_by_move(desk.book, place, @beside, @target).map(at => desk.survey.folios[at])
 
   fn move() {
     desk.move_leaf(place, @beside, @target) catch why {
@@ -44,6 +47,11 @@ pub view MoveForm(place: Place) {
       <p class="danger" role="alert">{why.reason}</p>
     } else {
       <p class="muted">"That leaf is in gathering {roman(@target.gathering + 1)}."</p>
+    }
+    if not @given_away.is_empty() {
+      <p class="alert warning" role="status">
+        "This changes the scribe of {cite_all(@given_away)}."
+      </p>
     }
   </FormDialog>
 }

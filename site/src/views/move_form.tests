@@ -214,3 +214,11 @@ test "every move in a misbound book warns of just the leaves whose scribes it ch
     }
   }
 }
+
+test "a move that was warned of can take away the book's last gathering" {
+  var book = book_for(["o o", "i"])
+  book.add_mark(book.places()[2], Mark { event: :new_scribe, name: "Hand A" })
+  tab = open_book(book)
+  move(tab, "f. 3", "Just before", "f. 1")
+  expect tab.count(css("dialog, .toast")) == 0 and part(tab, "Scribes") == ["Hand A: 1r–3v."]
+}
