@@ -265,3 +265,19 @@ test "nor do its replaced first leaves make good the gathering that's lost befor
   expect entry.part(:to_examine)
     == ["4 leaves are lost where no text is recorded (at the front of the book)."]
 }
+
+test "a saga that only begins and ends on inserted leaves keeps its own loss" {
+  entry = entry_for(["<E o o E]", "i:<G x r o o o i:G>"])
+  expect entry.part(:contents)
+    == ["1. Egils saga (1r–4v): ends imperfectly.", "2. Gísla saga (5r–10v): partly supplied."]
+  expect entry.part(:lacunae) == [
+    "No leaf is known to be lost. Egils saga breaks off at 4v.",
+    "1 leaf lost after f. 5, and replaced. Gísla saga has no break.",
+  ]
+
+  expect entry.part(:to_examine) == ["Egils saga has a gap, but no leaf is lost (at f. 4)."]
+}
+
+test "such a saga divides another's gap" {
+  expect entry_for(["<E o E]=1 x", "i:<G o o o o i:G>", "x [E o E>"]).part(:to_examine) == []
+}
