@@ -86,6 +86,20 @@ pub spec fn is_on_slips(title: Str, marks: [PlacedMark], leaves: [Leaf]) -> Bool
   }
 }
 
+// Whether each mark that a lacuna reaches past is that of a text whose surviving leaves are all
+// inserted.
+pub spec fn passes_only_slips(lacuna: Lacuna, marks: [PlacedMark], leaves: [Leaf]) -> Bool {
+  every placed in marks {
+    if lacuna.from <= placed.leaf < lacuna.to {
+      every at, leaf in leaves {
+        if leaf.status.survives and reading.is_on(placed.mark.name, at, marks) {
+          leaf.status == :inserted
+        }
+      }
+    }
+  }
+}
+
 pub spec fn is_break(placed: PlacedMark) -> Bool { placed.mark.event == :breaks_off }
 
 pub spec fn picks_up(placed: PlacedMark) -> Bool { placed.mark.event is :resumes | :begins_midway }
