@@ -72,13 +72,30 @@ pub spec fn is_edge(leaves: [Leaf], at: Int) -> Bool {
 }
 
 // The marks that a gap stops at. Those of a whole text on inserted leaves aren't among them.
-pub spec fn borders_among(marks: [PlacedMark], leaves: [Leaf]) -> [PlacedMark] {
-  marks.filter(placed => not is_on_slips(placed.mark.name, marks, leaves))
+pub spec fn borders_among(
+  marks: [PlacedMark],
+  passages: [Passage],
+  leaves: [Leaf],
+) -> [PlacedMark] {
+  marks.filter(placed => not is_on_slips(placed.mark.name, marks, passages, leaves))
 }
 
-pub spec fn is_on_slips(title: Str, marks: [PlacedMark], leaves: [Leaf]) -> Bool {
+pub spec fn is_on_slips(
+  title: Str,
+  marks: [PlacedMark],
+  passages: [Passage],
+  leaves: [Leaf],
+) -> Bool {
   has_end = any placed in marks { placed.mark.name == title and placed.mark.event == :ends }
-  has_end and every placed in marks {
+  has_no_other_leaf = every passage in passages {
+    every at in passage.from.leaf..passage.to.leaf + 1 {
+      if passage.title == title and passage.covers(at) and leaves.get(at)?.status.survives == true {
+        leaves.get(at)?.status == :inserted
+      }
+    }
+  }
+
+  has_end and has_no_other_leaf and every placed in marks {
     if placed.mark.name == title {
       leaves.get(placed.leaf)?.status == :inserted
         and placed.mark.event is :begins | :ends | :new_scribe

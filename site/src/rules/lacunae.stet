@@ -12,6 +12,8 @@ import ./gap_rules {
 import ./leaf { Event, Leaf }
 import ./reading { Passage, PlacedMark }
 
+part proofs/lacunae
+
 pub table Verdict | label: Str               | is_settled: Bool {
   agrees          | "Agrees"                 | true
   unestimated     | "Loss fits, no estimate" | true
@@ -51,7 +53,7 @@ fn is_intact(leaf: Leaf) -> Bool { leaf.status == :original }
 pub fn compare(leaves: [Leaf], marks: [PlacedMark], passages: [Passage]) -> List<Lacuna> {
   require marks.all(placed => leaves[placed.leaf].status.survives)
   proved require reading.are_in_order(marks) and reading.are_passages_of(passages, marks)
-  spec stops = borders_among(marks, leaves)
+  spec stops = borders_among(marks, passages, leaves)
 
   // No lost leaf is overlooked, or counted twice, and those that are lost together stay together.
   claim result.sum(lacuna => lacuna.lost) == count_lost(leaves)
@@ -96,7 +98,7 @@ pub fn compare(leaves: [Leaf], marks: [PlacedMark], passages: [Passage]) -> List
     }
   }
 
-  borders = marks.filter(placed => not is_aside(placed.mark.name, marks, leaves))
+  borders = marks.filter(placed => not is_aside(placed.mark.name, marks, passages, leaves))
   prove borders == stops
   prove borders.filter(is_break) == marks.filter(is_break)
   prove borders.filter(picks_up) == marks.filter(picks_up)
@@ -127,6 +129,10 @@ pub fn compare(leaves: [Leaf], marks: [PlacedMark], passages: [Passage]) -> List
     after_mark = if index == 0 or from == to { from } else { from + 1 }
     found.append(compare_stretch(leaves, after_mark, to, broken, resumed, marks, passages))
     from = to
+  }
+
+  prove every lacuna in found { gap_rules.passes_only_slips(lacuna, marks, leaves) } by {
+    a_lacuna_passes_only_slips(lacuna, marks, passages, leaves)
   }
 
   found
@@ -195,15 +201,27 @@ fn only_if(placed: PlacedMark?, events: [Event]) -> PlacedMark? {
   if events.has(found.mark.event) { found } else { none }
 }
 
-// A whole text that's on inserted leaves, such as a verse on a slip, has no bearing on the gaps in
-// the texts around it.
-fn is_aside(title: Str, marks: [PlacedMark], leaves: [Leaf]) -> Bool {
-  claim result == gap_rules.is_on_slips(title, marks, leaves)
+// A whole text that's all on inserted leaves, such as a verse on a slip, has no bearing on the gaps
+// in the texts around it.
+fn is_aside(title: Str, marks: [PlacedMark], passages: [Passage], leaves: [Leaf]) -> Bool {
+  claim result == gap_rules.is_on_slips(title, marks, passages, leaves)
 
   own = marks.filter(placed => placed.mark.name == title)
-  own.any(placed => placed.mark.event == :ends) and own.all(placed => {
-    leaves[placed.leaf].status == :inserted and not placed.mark.event.borders_gap
-  })
+  own.any(placed => placed.mark.event == :ends)
+    and own.all(placed => {
+      leaves[placed.leaf].status == :inserted and not placed.mark.event.borders_gap
+    })
+    and passages.all(passage => passage.title != title or keeps_to_slips(passage, leaves))
+}
+
+fn keeps_to_slips(passage: Passage, leaves: [Leaf]) -> Bool {
+  for at in passage.from.leaf..=passage.to.leaf {
+    if passage.covers(at) and leaves.get(at)?.status is some(:original | :replacement) {
+      return false
+    }
+  }
+
+  true
 }
 
 fn gap(leaves: [Leaf], from: Size, to: Size, broken: PlacedMark?, resumed: PlacedMark?) -> Lacuna {

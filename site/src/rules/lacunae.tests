@@ -66,6 +66,17 @@ test "a text on a slip doesn't split the gap that it's bound into" {
   expect judged("<A A]=1 i:<B,B> x [A A>") == ["agrees 1 at 3"]
 }
 
+test "a text divides a gap unless every surviving leaf that it's on is inserted" {
+  expect judged("<A A] i:<B c i x i:B> [A A>") == ["unestimated 1 at 5"]
+  expect judged("<A A] i:<B,B> x [A i:<B,B> A>") == ["unestimated 1 at 3"]
+  expect judged("<A A] x i:<B o i:B> x [A A>") == ["unestimated 1 at 2", "unestimated 1 at 6"]
+  expect judged("<A A] i:<B x r i:B> [A A>")
+    == ["no_loss 0 at 1", "supplied 1 at 3", "no_loss 0 at 6"]
+
+  // It's taken to run on from a start whose end isn't marked.
+  expect judged("<A A] i:<B x o i:<B,B>") == ["no_loss 0 at 1", "runs_on 1 at 3"]
+}
+
 test "an original leaf parts a break from any mark but its own text's resumption" {
   for next in ["(B B>", "[B B>", "(A A>"] {
     expect judged("<A A] x o x {next}") == ["unestimated 1 at 2", "unestimated 1 at 4"]
@@ -104,10 +115,11 @@ test "every break and resumption is in exactly one lacuna" (leaves: List<Leaf>) 
 // Walks away from a mark, as far as an original leaf or the next mark that counts.
 fn lost_in_reach(leaves: [Leaf], start: Int, step: Int) -> Int {
   marks = reading.text_marks(leaves)
+  passages = reading.passages(leaves, marks)
   var at = start + step, lost = 0
   while leaves.get(at) is some(leaf) {
     if leaf.status == :original { break }
-    if leaf.marks.any(mark => not is_aside(mark.name, marks, leaves)) { break }
+    if leaf.marks.any(mark => not is_aside(mark.name, marks, passages, leaves)) { break }
     if leaf.status == :lost { lost += 1 }
     at += step
   }

@@ -52,6 +52,7 @@ pub type Survey {
     gap_rules.is_edge(@as_read, lacuna.from)
       and gap_rules.is_edge(@as_read, lacuna.to)
       and gap_rules.takes_no_distant_loss(lacuna, @as_read)
+      and gap_rules.passes_only_slips(lacuna, @marks, @as_read)
       and gap_rules.is_judged_rightly(lacuna, @as_read)
       and gap_rules.is_served_rightly(lacuna, @as_read, @marks, @passages)
   }
