@@ -1,7 +1,8 @@
 import ../rules/gathering { Gathering }
+import ../rules/leaf { Event, Line, Mark, Side }
 import ../rules/manuscript { Manuscript }
 import ../rules/names
-import ../rules/sketch { random_books, random_gaps, random_rows, sketch }
+import ../rules/sketch { entry_orders, random_books, random_gaps, random_rows, sketch }
 import ./discrepancies
 
 // A row's original leaves are nested sheets, and its later ones are single.
@@ -280,4 +281,54 @@ test "a saga that only begins and ends on inserted leaves keeps its own loss" {
 
 test "such a saga divides another's gap" {
   expect entry_for(["<E o E]=1 x", "i:<G o o o o i:G>", "x [E o E>"]).part(:to_examine) == []
+}
+
+// A row's entry, for each order that these marks could be entered in on one of its leaves.
+fn entries_with(row: Str, at: Size, marks: [Mark]) -> List<Description> {
+  entry_orders(marks).map(entered => {
+    var book = book_for([row])
+    for mark in entered { book.add_mark(book.places()[at], mark) }
+    entry_of(book)
+  })
+}
+
+fn egil(event: Event, side: Side = :recto, line: Line? = none) -> Mark {
+  Mark { event, name: "Egils saga", side, line }
+}
+
+test "a saga that begins, breaks off and resumes on one page doesn't begin imperfectly" {
+  for entry in entries_with("x o o E>", 1, [egil(:begins), egil(:breaks_off), egil(:resumes)]) {
+    expect entry.part(:contents) == ["1. Egils saga (1r, 1r–3v): 1 gap."]
+    expect entry.part(:to_examine) == [
+      "1 leaf is lost where no text is recorded (at the front of the book).",
+      "Egils saga has a gap, but no leaf is lost (at f. 1).",
+    ]
+  }
+}
+
+test "an end that has no line follows its page's break and resumption" {
+  marks = [
+    egil(:ends, side: :verso),
+    egil(:breaks_off, side: :verso, line: 10),
+    egil(:resumes, side: :verso, line: 15),
+  ]
+
+  for entry in entries_with("<E o o x", 2, marks) {
+    expect entry.part(:contents) == ["1. Egils saga (1r–3v:10, 3v:15–3v): 1 gap."]
+  }
+}
+
+test "a fragment that begins imperfectly with no line is the first on its page" {
+  marks = [
+    Mark { event: :begins, name: "Vísa", line: 20 },
+    Mark { event: :ends, name: "Vísa", line: 28 },
+    Mark { ..egil(:begins_midway), missing: 1 },
+    egil(:ends),
+  ]
+
+  for entry in entries_with("x o o o", 1, marks) {
+    expect entry.part(:contents)
+      == ["1. Egils saga (1r): begins imperfectly.", "2. Vísa (1r:20–1r:28): complete."]
+    expect entry.part(:to_examine) == []
+  }
 }

@@ -112,6 +112,17 @@ pub fn random_misbound_books(seed: Int) -> List<Manuscript> {
   books
 }
 
+// Each order that these marks could be entered in.
+pub fn entry_orders(marks: [Mark]) -> List<List<Mark>> {
+  if marks.is_empty() { return [[]] }
+  var orders = List<List<Mark>>()
+  for at, mark in marks {
+    for rest in entry_orders(marks[..at] + marks[at + 1..]) { orders.push([mark] + rest) }
+  }
+
+  orders
+}
+
 fn written_on(take leaf: Leaf, edit rng: random.Rng) -> Leaf {
   leaf.number = ["", "1", "2", "3", "5", "2bis"][rng.below(6)]
   if rng.chance(0.1) { leaf.note = "Torn & <stained>" }
