@@ -1,4 +1,6 @@
-import ./sketch { sketch }
+import random
+import ./leaf { Estimate, Event }
+import ./sketch { entry_orders, sketch }
 
 fn read_out(row: Str) -> List<Text> {
   leaves = sketch(row)
@@ -59,4 +61,64 @@ test "line numbers come first, even if the texts then overlap" {
 test "written numbers never change where a text is read to be" (book: List<Leaf>, number: Text) {
   renumbered = book.map(leaf => Leaf { ..leaf, number })
   expect passages(renumbered, text_marks(renumbered)) == passages(book, text_marks(book))
+}
+
+fn random_mark(name: Str, event: Event, edit rng: random.Rng) -> Mark {
+  line = if rng.chance(0.5) { Line.of(rng.between(1, 4)) } else { none }
+  Mark { event, name, line, missing: Estimate.of(rng.below(2)), words: ["", "ok"][rng.below(2)] }
+}
+
+// The marks of text A on a page, as they're read after these earlier ones.
+fn own_order(earlier: Str, marks: [Mark]) -> List<Mark> {
+  read = text_marks(sketch(earlier) + [Leaf { marks }])
+  read.filter(placed => placed.leaf == 1 and placed.mark.name == "A").map(placed => placed.mark)
+}
+
+test "the order of a text's marks never depends on which was entered first" (seed: Int) {
+  var rng = random.new(seed)
+  for earlier in ["o", "<A", "<A,A]", "<A,A>", "<B"] {
+    marks = List.filled_by(rng.between(2, 5), _ => {
+      random_mark(if rng.chance(0.8) { "A" } else { "B" }, Event.all[rng.below(5)], edit rng)
+    })
+
+    wanted = own_order(earlier, marks)
+    for entered in entry_orders(marks) { expect own_order(earlier, entered) == wanted }
+  }
+}
+
+// Whether a text begins first, resumes only after a break, and ends last.
+fn is_orderly(events: [Event]) -> Bool {
+  every at, event in events {
+    match event {
+      :begins | :begins_midway => at == 0
+      :resumes => events.get(at - 1) == :breaks_off
+      :ends => at == events.size - 1
+      else => true
+    }
+  }
+}
+
+// Whether it also stops just once after each start.
+fn is_paired(events: [Event]) -> Bool {
+  is_orderly(events) and every at, event in events { event.opens == (at % 2 == 0) }
+}
+
+test "a text begins first, resumes after a break and ends last, if its lines allow" (seed: Int) {
+  var rng = random.new(seed)
+  for earlier in ["o", "<A", "<A,A]"] {
+    var events: List<Event> = if earlier == "o" { [Event.all[rng.below(2)]] } else { [] }
+    for event in [Event.breaks_off, :resumes, :breaks_off, :resumes, :ends] {
+      if rng.chance(0.8) { events.push(event) }
+    }
+
+    marks = events.map(event => random_mark("A", event, edit rng))
+    before = sketch(earlier)[0].marks
+    allowed = entry_orders(marks)
+      .filter(order => order.filter_map(mark => mark.line).is_sorted())
+      .map(order => (before + order).map(mark => mark.event))
+    verse = [Event.begins, :ends].map(event => random_mark("B", event, edit rng))
+    found = (before + own_order(earlier, marks + verse)).map(mark => mark.event)
+    if allowed.any(order => is_orderly(order)) { expect is_orderly(found) }
+    if allowed.any(order => is_paired(order)) { expect is_paired(found) }
+  }
 }
