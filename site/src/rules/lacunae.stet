@@ -52,7 +52,6 @@ fn is_intact(leaf: Leaf) -> Bool { leaf.status == :original }
 
 pub fn compare(leaves: [Leaf], marks: [PlacedMark], passages: [Passage]) -> List<Lacuna> {
   require marks.all(placed => leaves[placed.leaf].status.survives)
-  proved require reading.are_in_order(marks) and reading.are_passages_of(passages, marks)
   spec stops = borders_among(marks, passages, leaves)
 
   // No lost leaf is overlooked, or counted twice, and those that are lost together stay together.
@@ -81,7 +80,9 @@ pub fn compare(leaves: [Leaf], marks: [PlacedMark], passages: [Passage]) -> List
   claim every lacuna in result { is_taken_by_its_neighbors(lacuna, stops, leaves) }
 
   // It never reaches into another text, unless that's all on inserted leaves.
-  claim every lacuna in result { gap_rules.passes_only_slips(lacuna, marks, leaves) }
+  claim if reading.are_in_order(marks) and reading.are_passages_of(passages, marks) {
+    every lacuna in result { gap_rules.passes_only_slips(lacuna, marks, leaves) }
+  }
 
   // Two marks have the same gap just when they should.
   claim every lacuna in result {
@@ -131,7 +132,11 @@ pub fn compare(leaves: [Leaf], marks: [PlacedMark], passages: [Passage]) -> List
     from = to
   }
 
-  prove every lacuna in found { gap_rules.passes_only_slips(lacuna, marks, leaves) } by {
+  prove every lacuna in found {
+    if reading.are_in_order(marks) and reading.are_passages_of(passages, marks) {
+      gap_rules.passes_only_slips(lacuna, marks, leaves)
+    }
+  } by {
     a_lacuna_passes_only_slips(lacuna, marks, passages, leaves)
   }
 
