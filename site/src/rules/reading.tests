@@ -58,6 +58,46 @@ test "line numbers come first, even if the texts then overlap" {
   expect order_on_page("<A", marks) == ["B begins", "A ends"]
 }
 
+// How a page is read, whichever order its marks are entered in. They're given as in "<A A]:10".
+fn readings(running: Str, page: Str) -> List<Text> {
+  marks = page.words().list().map(word => {
+    (mark, line) = word.cut(':')
+    Mark { ..sketch(mark)[0].marks[0], side: :recto, line: Line.of(line?.to_int() else 0) }
+  })
+
+  var found = List<Text>()
+  for entered in entry_orders(marks) {
+    read = text_marks(sketch(running) + [Leaf { marks: entered }]).filter(it => it.leaf == 1)
+    words = page.words().list()
+    found.push_unique(
+      read.map(it => Text(words[marks.find(it.mark) else panic("it was entered")])).join(" ")
+    )
+  }
+
+  found
+}
+
+test "these pages are read as they're written here, whichever mark is entered first" {
+  for (running, page) in [
+    ("o", "<A:1 A]:10 [A"),
+    ("o", "<A:5 A> <A:15 A]:20"),
+    ("<A", "A> <A"),
+    ("<A", "A] <B B> [A"),
+
+    // A resumption that has no line is at the top, unless a break needs it.
+    ("<A,A]", "[A A] [A:15"),
+    ("<A,A]", "[A:15 A]:20 [A"),
+
+    // A passage doesn't enclose another's lines, unless it's a fragment at the top of the page.
+    ("o", "<B:5 B>:10 <A A>:25"),
+    ("o", "(A A>:25 <B:25 B>:28"),
+    ("o", "(A <B:5 B>:10 A>:25"),
+    ("<A,A]", "(B B> [A A>"),
+  ] {
+    expect readings(running, page) == [page]
+  }
+}
+
 test "written numbers never change where a text is read to be" (book: List<Leaf>, number: Text) {
   renumbered = book.map(leaf => Leaf { ..leaf, number })
   expect passages(renumbered, text_marks(renumbered)) == passages(book, text_marks(book))
