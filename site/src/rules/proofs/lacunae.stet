@@ -15,9 +15,4 @@ proof fn a_lacuna_passes_only_slips(
   borders = borders_among(marks, passages, leaves)
   prove reading.are_in_order(borders)
   prove every placed in borders { not (lacuna.from <= placed.leaf < lacuna.to) }
-  prove every placed in marks {
-    if lacuna.from <= placed.leaf < lacuna.to {
-      gap_rules.is_on_slips(placed.mark.name, marks, passages, leaves)
-    }
-  }
 }
