@@ -1,5 +1,5 @@
 // The README's rules for gaps and losses, as the claims in lacunae.stet state them. They're written
-// leaf by leaf, and share no helper with the code that they check.
+// leaf by leaf, and share no helper with the code that they check, apart from `Passage.covers`.
 import ./lacunae { Lacuna, Run }
 import ./leaf { Leaf }
 import ./reading { Passage, PlacedMark }

@@ -237,10 +237,23 @@ pub fn Manuscript.explain(edit self, place: Place, explanation: Explanation) {
 
 // Whether a mark has this id, or an explanation still names one that had it.
 fn Manuscript.uses_id(self, id: Size) -> Bool {
+  claim result or is_new_id(id, self)
+
   @gatherings.any(gathering => gathering.leaves.any(leaf => {
     leaf.marks.any(mark => mark.id == id)
       or leaf.explanations.any(given => given.gap is some(gap) and gap.ids.has(id))
   }))
+}
+
+spec fn is_new_id(id: Size, book: Manuscript) -> Bool {
+  every place: Place {
+    if book.has(place) {
+      leaf = book.leaf_at(place)
+      (every mark in leaf.marks { mark.id != id }) and every given in leaf.explanations {
+        if given.gap is some(gap) { not gap.ids.has(id) }
+      }
+    }
+  }
 }
 
 // Gives an id to each of a leaf's marks that borders a gap, and has none yet.
@@ -253,17 +266,31 @@ pub fn Manuscript.identify_marks(edit self, place: Place) {
     if before[index].event.borders_gap and before[index].id is none {
       mark == Mark { ..before[index], id: mark.id }
         and mark.id is some(id)
-        and not (old self).uses_id(id)
+        and is_new_id(id, old self)
+        and every earlier in 0..index { @leaf_at(place).marks[earlier].id != id }
     } else {
       mark == before[index]
     }
   }
 
   var leaf = copy @leaf_at(place), next: Size = 0
-  for edit mark in leaf.marks {
+  for index, mark in @leaf_at(place).marks {
+    invariant leaf == Leaf { ..@leaf_at(place), marks: leaf.marks }
+    invariant leaf.marks.size == before.size and every at, done in leaf.marks {
+      if at < index and before[at].event.borders_gap and before[at].id is none {
+        done == Mark { ..before[at], id: done.id }
+          and done.id is some(id)
+          and id < next
+          and is_new_id(id, self)
+          and every earlier in 0..at { leaf.marks[earlier].id != id }
+      } else {
+        done == before[at]
+      }
+    }
+
     if not mark.event.borders_gap or mark.id is not none { continue }
     while @uses_id(next) { next += 1 }
-    mark.id = next
+    leaf.marks[index].id = next
     next += 1
   }
 
