@@ -1,3 +1,5 @@
+import ../rules/leaf { Side }
+import ../rules/manuscript { Manuscript }
 import ../rules/sketch { bind, random_rows }
 
 fn state(row: Str) -> Text { texts(Survey(bind([row])))[0].state }
@@ -118,4 +120,21 @@ test "a loss is charged to each text that runs across it, unless that's all on i
   expect state("<A i:<B o x A>") == "runs across a loss"
   expect state("<A i:<B,B]=3 x r A>") == "partly supplied"
   expect states("<A A] i:<B x i:B> [A A>") == ["1 gap", "complete"]
+}
+
+// A row whose text has a hole in the page before its gap, and another in the page after it.
+fn with_holes(row: Str) -> Manuscript {
+  var book = bind(["<A A],[A,A] {row} [A,A],[A A>"])
+  places = book.places()
+  for (place, side) in [(places[1], Side.verso), (places[places.size - 2], Side.recto)] {
+    for index, mark in copy book.leaf_at(place).marks {
+      book.change_mark(place, index, place, Mark { ..mark, side })
+    }
+  }
+
+  book
+}
+
+test "a replaced gap isn't counted, though its pages have other marks just like its own" {
+  expect texts(Survey(with_holes("x r")))[0].state == "2 gaps, partly supplied"
 }
