@@ -138,3 +138,17 @@ fn with_holes(row: Str) -> Manuscript {
 test "a replaced gap isn't counted, though its pages have other marks just like its own" {
   expect texts(Survey(with_holes("x r")))[0].state == "2 gaps, partly supplied"
 }
+
+test "telling marks apart by their words never changes a text's state" (seed: Int) {
+  for row in random_rows(seed) {
+    book = with_holes(row)
+    var quoted = copy book
+    for place in book.places() {
+      for index, mark in book.leaf_at(place).marks {
+        quoted.change_mark(place, index, place, Mark { ..mark, words: "{index}" })
+      }
+    }
+
+    expect texts(Survey(quoted)) == texts(Survey(book))
+  }
+}
