@@ -275,7 +275,6 @@ pub fn Manuscript.identify_marks(edit self, place: Place) {
 
   var leaf = copy @leaf_at(place), next: Size = 0
   for index, mark in @leaf_at(place).marks {
-    invariant leaf == Leaf { ..@leaf_at(place), marks: leaf.marks }
     invariant leaf.marks.size == before.size and every at, done in leaf.marks {
       if at < index and before[at].event.borders_gap and before[at].id is none {
         done == Mark { ..before[at], id: done.id }
