@@ -1,7 +1,7 @@
-import ../rules/sketch { bind }
+import ../rules/sketch { sew_as_sheets }
 
 test "a gathering can be wholly lost, or wholly inserted" {
-  survey = Survey(bind(["x x x x", "i i", "x x o x"]))
+  survey = Survey(sew_as_sheets(["x x x x", "i i", "x x o x"]))
   expect formula(survey) == "I⁴⁻⁴, II⁰⁺², III⁴⁻³"
   expect [0, 1, 2].map(index => describe(survey, index)) == [
     "I, 4 leaves, wholly lost.",

@@ -1,37 +1,17 @@
 import ../rules/gathering { Gathering }
 import ../rules/leaf { Event, Line, Mark, Side }
 import ../rules/manuscript { Manuscript }
-import ../rules/names
-import ../rules/sketch { entry_orders, random_books, random_gaps, random_rows, sketch }
-import ./discrepancies
-
-// A row's original leaves are nested sheets, and its later ones are single.
-fn sew(row: Str) -> Gathering {
-  sketched = sketch(row)
-  var gathering = Gathering(max(sketched.count(leaf => leaf.status.is_original), 1))
-  for at, leaf in sketched {
-    if leaf.status.is_original { gathering.set_leaf(at, leaf) } else { gathering.insert(at, leaf) }
-  }
-
-  if gathering.leaves.size > sketched.size { gathering.remove(sketched.size) }
-  gathering
+import ../rules/sketch {
+  entry_orders, random_books, random_gaps, random_rows, sew_with_singles, sketch,
 }
+import ./discrepancies
 
 pub fn entry_of(book: Manuscript) -> Description {
   surveyed = Survey(book)
   describe(surveyed, discrepancies.find(surveyed))
 }
 
-pub fn book_for(sketches: [Str]) -> Manuscript {
-  var book = Manuscript(sketches.map(row => sew(row)))
-  for title in ["Egils saga", "Gísla saga", "Njáls saga"] {
-    names.rename(edit book, :text, title[..1], title)
-  }
-
-  book
-}
-
-fn entry_for(sketches: [Str]) -> Description { entry_of(book_for(sketches)) }
+fn entry_for(sketches: [Str]) -> Description { entry_of(sew_with_singles(sketches)) }
 
 test "a break doesn't take in a loss from further on" {
   entry = entry_for(["<E E]=3 x o o o o o", "o o o x x o o o"])
@@ -286,7 +266,7 @@ test "such a saga divides another's gap" {
 // A row's entry, for each order that these marks could be entered in on one of its leaves.
 fn entries_with(row: Str, at: Size, marks: [Mark]) -> List<Description> {
   entry_orders(marks).map(entered => {
-    var book = book_for([row])
+    var book = sew_with_singles([row])
     for mark in entered { book.add_mark(book.places()[at], mark) }
     entry_of(book)
   })

@@ -2,13 +2,13 @@ import ../rules/example
 import ../rules/gathering { Gathering }
 import ../rules/leaf { Explanation, Leaf }
 import ../rules/manuscript { Manuscript, Numbering }
-import ../rules/sketch { bind, random_books, random_nestings }
+import ../rules/sketch { random_books, random_nestings, sew_as_sheets }
 
 fn told(book: Manuscript) -> List<Text> {
   find(Survey(book)).map(found => "{found.title}, {found.location}")
 }
 
-fn advice(rows: [Str]) -> Text { find(Survey(bind(rows)))[0].advice }
+fn advice(rows: [Str]) -> Text { find(Survey(sew_as_sheets(rows)))[0].advice }
 
 test "the example has five puzzles, in the order of the book" {
   expect told(example.manuscript()) == [
@@ -21,25 +21,29 @@ test "the example has five puzzles, in the order of the book" {
 }
 
 test "a sound book has none, and nor has an empty one" {
-  expect told(bind(["<A A]=2 x x", "[A c A> <B,B>"])).is_empty() and told(bind([])).is_empty()
+  expect told(sew_as_sheets(["<A A]=2 x x", "[A c A> <B,B>"])).is_empty()
+    and told(sew_as_sheets([])).is_empty()
 }
 
 test "marks that don't pair up are reported" {
-  expect told(bind(["<A o B> o"])) == [
+  expect told(sew_as_sheets(["<A o B> o"])) == [
     "A starts, but its end isn't marked, at f. 1",
     "B stops, but its start isn't marked, at f. 3",
   ]
 
-  expect told(bind(["<A <B A> B>"])) == ["B starts in the middle of A, at f. 2"]
-  expect told(bind(["x [A A> o"])) == ["A resumes, but hasn't broken off, at f. 1"]
-  expect told(bind(["<A A> x [A,A>"])) == ["A resumes, but hasn't broken off, at f. 3"]
+  expect told(sew_as_sheets(["<A <B A> B>"])) == ["B starts in the middle of A, at f. 2"]
+  expect told(sew_as_sheets(["x [A A> o"])) == ["A resumes, but hasn't broken off, at f. 1"]
+  expect told(sew_as_sheets(["<A A> x [A,A>"])) == ["A resumes, but hasn't broken off, at f. 3"]
 }
 
 test "only a text that keeps to inserted leaves may start in the middle of another" {
-  expect told(bind(["<A o", "i:<B r:B>", "x A>"])).has("B starts in the middle of A, at f. 3")
-  expect told(bind(["<A o", "i:<B i", "o A>"])) == ["B starts, but its end isn't marked, at f. 3"]
-  expect told(bind(["<A o", "i:<B i:B>", "o A>"])).is_empty()
-  expect told(bind(["<A x", "r:<B r:B>", "o A>"])) == ["B starts in the middle of A, at f. 2"]
+  expect told(sew_as_sheets(["<A o", "i:<B r:B>", "x A>"]))
+    .has("B starts in the middle of A, at f. 3")
+  expect told(sew_as_sheets(["<A o", "i:<B i", "o A>"]))
+    == ["B starts, but its end isn't marked, at f. 3"]
+  expect told(sew_as_sheets(["<A o", "i:<B i:B>", "o A>"])).is_empty()
+  expect told(sew_as_sheets(["<A x", "r:<B r:B>", "o A>"]))
+    == ["B starts in the middle of A, at f. 2"]
 }
 
 // Where the text that opens at this mark is marked as stopping, as a position among the marks.
@@ -79,40 +83,41 @@ fn overlaps_are_told(book: Manuscript) -> Bool {
 }
 
 test "a start in the middle of another text is queried, unless it keeps to slips" (seed: Int) {
-  expect random_nestings(seed).filter(row => not overlaps_are_told(bind([row]))) == []
+  expect random_nestings(seed).filter(row => not overlaps_are_told(sew_as_sheets([row]))) == []
   expect random_books(seed).all(book => overlaps_are_told(book))
 }
 
 test "each text that runs across a loss is queried once, unless the loss is replaced" {
-  expect told(bind(["<A <B x x B> A>"])) == [
+  expect told(sew_as_sheets(["<A <B x x B> A>"])) == [
     "B starts in the middle of A, at f. 2",
     "2 leaves are lost, but B has no break, after f. 2",
     "2 leaves are lost, but A has no break, after f. 2",
   ]
 
-  expect told(bind(["<A o", "i i:<B,B]", "x x", "r r", "o A>"])).is_empty()
+  expect told(sew_as_sheets(["<A o", "i i:<B,B]", "x x", "r r", "o A>"])).is_empty()
 }
 
 test "a gap that two texts share names them both" {
-  expect told(bind(["<A,A]=1 x (B=2 B>"]))
+  expect told(sew_as_sheets(["<A,A]=1 x (B=2 B>"]))
     == ["A and B lack text for about 3 leaves, but only 1 leaf is lost, after f. 1"]
 }
 
 test "a gathering that's oddly made up is reported" {
-  expect told(bind(["o o o"])) == ["An original leaf has no mate, at f. 3"]
-  expect told(bind(["c i"])) == ["A later leaf is joined to an original one, at f. 1"]
-  expect told(bind(["o i"])) == ["A later leaf is joined to an original one, at f. 2"]
-  expect told(bind(["o o", "r r"])) == ["A replacement stands where no leaf is lost, at f. 3"]
-  expect told(bind(["r r", "x x"])).is_empty()
+  expect told(sew_as_sheets(["o o o"])) == ["An original leaf has no mate, at f. 3"]
+  expect told(sew_as_sheets(["c i"])) == ["A later leaf is joined to an original one, at f. 1"]
+  expect told(sew_as_sheets(["o i"])) == ["A later leaf is joined to an original one, at f. 2"]
+  expect told(sew_as_sheets(["o o", "r r"]))
+    == ["A replacement stands where no leaf is lost, at f. 3"]
+  expect told(sew_as_sheets(["r r", "x x"])).is_empty()
 }
 
 test "a replacement isn't queried if only cancelled leaves part it from its loss" {
-  expect told(bind(["<A,A> x", "c c", "r r"])).is_empty()
-  expect told(bind(["r r", "c c", "x <A,A>"])).is_empty()
-  expect told(bind(["x x", "r r", "c c", "r r"])).is_empty()
-  expect told(bind(["o c", "r r", "c c", "r r"]))
+  expect told(sew_as_sheets(["<A,A> x", "c c", "r r"])).is_empty()
+  expect told(sew_as_sheets(["r r", "c c", "x <A,A>"])).is_empty()
+  expect told(sew_as_sheets(["x x", "r r", "c c", "r r"])).is_empty()
+  expect told(sew_as_sheets(["o c", "r r", "c c", "r r"]))
     == ["A replacement stands where no leaf is lost, at f. 2"]
-  expect told(bind(["x x", "i r"])) == [
+  expect told(sew_as_sheets(["x x", "i r"])) == [
     "2 leaves are lost where no text is recorded, at the front of the book",
     "A replacement stands where no leaf is lost, at f. 2",
   ]
@@ -138,11 +143,11 @@ test "every lacuna that isn't settled is listed, in any book" (leaves: List<Leaf
 }
 
 test "each kind of mismatch gives its own figures" {
-  expect told(bind(["<A,A]=1 x x [A,A>"]))
+  expect told(sew_as_sheets(["<A,A]=1 x x [A,A>"]))
     == ["A lacks text for about 1 leaf, but 2 leaves are lost, after f. 1"]
-  expect told(bind(["<A,A] o x [A,A>"]))
+  expect told(sew_as_sheets(["<A,A] o x [A,A>"]))
     == ["The gap in A doesn't meet the lost leaves, after f. 2"]
-  expect told(bind(["x x"]))
+  expect told(sew_as_sheets(["x x"]))
     == ["2 leaves are lost where no text is recorded, at the front of the book"]
 }
 
@@ -170,7 +175,7 @@ fn are_explained(book: Manuscript) -> List<Bool> {
 }
 
 test "an explanation of the numbers lapses when either of them changes, or the leaves between" {
-  var book = bind(["o c c o"])
+  var book = sew_as_sheets(["o c c o"])
   [first, second, _, last] = book.places() else panic("there are four leaves")
   book.renumber_all([(first, "1"), (last, "6")])
   finding = find(Survey(book))[0].finding
@@ -199,7 +204,7 @@ fn is_explained_one_by_one(take book: Manuscript) -> Bool {
 test "an explanation sets aside just its own discrepancy, however crowded the leaf" (
   marks: List<(leaf.Event, leaf.Side)>,
 ) {
-  var book = bind([each("o o o", "x o x", "<B o B>")])
+  var book = sew_as_sheets([each("o o o", "x o x", "<B o B>")])
   for (event, side) in marks[..min(marks.size, 8)] {
     book.add_mark(book.places()[1], leaf.Mark { event, side, name: "A" })
   }
@@ -216,7 +221,7 @@ fn reasons(book: Manuscript) -> List<Text> {
 }
 
 test "an explanation stays with its mark when another is added or settled, or it's given a line" {
-  var book = bind(["o <A,A]"])
+  var book = sew_as_sheets(["o <A,A]"])
   [before, place] = book.places() else panic("there are two leaves")
   explain(edit book, find(Survey(book))[0], "Unfinished")
   book.change_mark(place, 0, place, leaf.Mark { event: :begins_midway, name: "A" })
@@ -228,7 +233,7 @@ test "an explanation stays with its mark when another is added or settled, or it
 }
 
 test "a saved explanation that names no mark holds for both gaps, until one is reworded" {
-  var book = bind(["(A,A] o"])
+  var book = sew_as_sheets(["(A,A] o"])
   place = book.places()[0]
   book.explain(place, Explanation { finding: "no_loss 0 0", subject: "A", text: "Old" })
   expect find(Survey(book)).map(it => it.explanation else "open") == ["Old", "Old"]
@@ -237,7 +242,7 @@ test "a saved explanation that names no mark holds for both gaps, until one is r
 }
 
 test "a saved explanation that names a mark but no gap holds for just that mark's gap" {
-  var book = bind(["(A,A] o"])
+  var book = sew_as_sheets(["(A,A] o"])
   mark = leaf.MarkKey { event: :breaks_off, side: :verso, repeat: 0 }
   book.explain(book.places()[0], Explanation {
     finding: "no_loss 0 0",

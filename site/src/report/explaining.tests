@@ -3,7 +3,7 @@ import ../rules/gathering { Gathering }
 import ../rules/leaf { Event, Leaf, Mark, Side }
 import ../rules/manuscript { Manuscript, Place }
 import ../rules/names
-import ../rules/sketch { bind, move, random_books, random_misbound_books }
+import ../rules/sketch { move, random_books, random_misbound_books, sew_as_sheets }
 import ../rules/survey { Survey }
 import ./discrepancies
 import ./discrepancy { Discrepancy }
@@ -110,7 +110,7 @@ test "a gap's explanation outlasts a line, a new title and leaves outside it" (s
 }
 
 test "a lapsed explanation doesn't come back when its leaves' marks get new ids" {
-  var book = bind(["<A o A]=5 x x [A o A>"])
+  var book = sew_as_sheets(["<A o A]=5 x x [A o A>"])
   places = book.places()
   discrepancies.explain(edit book, queries(book)[0], "Abridged.")
   book.change_mark(places[2], 0, places[1], book.leaf_at(places[2]).marks[0])
@@ -120,7 +120,7 @@ test "a lapsed explanation doesn't come back when its leaves' marks get new ids"
 }
 
 test "an explanation stays with its gap, though a page has two that are alike" {
-  var book = bind(["<A o o A>"])
+  var book = sew_as_sheets(["<A o o A>"])
   place = book.places()[1]
   for (event, line) in [(Event.breaks_off, 5), (:resumes, 8), (:breaks_off, 20), (:resumes, 25)] {
     book.add_mark(place, Mark { event, name: "A", line })
@@ -133,7 +133,7 @@ test "an explanation stays with its gap, though a page has two that are alike" {
 }
 
 test "a gap's explanation outlasts a slip inside it, but not another original leaf" {
-  var book = bind(["<A o A] o x [A o A>"])
+  var book = sew_as_sheets(["<A o A] o x [A o A>"])
   discrepancies.explain(edit book, queries(book)[0], "4 is rubbed.")
   _ = book.add_leaves(book.places()[2], :leaf_after, Leaf { status: :inserted })
   expect reasons(book) == ["4 is rubbed."]

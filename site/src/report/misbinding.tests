@@ -3,9 +3,9 @@ import ../rules/gathering { Gathering }
 import ../rules/leaf { Leaf, Mark }
 import ../rules/manuscript { Manuscript }
 import ../rules/reading { Point }
-import ../rules/sketch { move, random_misbound_books }
+import ../rules/sketch { move, random_misbound_books, sew_with_singles }
 import ../rules/survey { Survey }
-import ./description { Rubric, book_for, entry_of }
+import ./description { Rubric, entry_of }
 import ./discrepancies
 import ./rows
 import ./tei
@@ -19,7 +19,7 @@ fn loci(book: Manuscript) -> List<Text> {
 
 // Its second and third gatherings were swapped.
 fn njal() -> Manuscript {
-  var book = book_for(["<N o o o", "o o o N>", "o o o o"])
+  var book = sew_with_singles(["<N o o o", "o o o N>", "o o o o"])
   book.add_mark(book.places()[0], Mark { event: :new_scribe, name: "Hand A" })
   book.add_mark(book.places()[10], Mark { event: :new_scribe, name: "Hand B" })
   move(edit book, 9, 12, 4)
@@ -67,7 +67,7 @@ test "numbers are checked as bound, unless they're older than the misbinding" {
 }
 
 test "leaves that are lost far apart make one gap if they're read together" {
-  var book = book_for(["<E o E]=2 x", "o o o E>", "x [E o o"])
+  var book = sew_with_singles(["<E o E]=2 x", "o o o E>", "x [E o o"])
   move(edit book, 9, 12, 4)
   expect told(book, :contents) == ["1. Egils saga (1r–3v, 8r–10v, 4r–7v): 1 gap."]
   expect told(book, :lacunae) == [
@@ -80,7 +80,7 @@ test "leaves that are lost far apart make one gap if they're read together" {
 }
 
 test "replacements that are bound elsewhere make good the loss where they're read" {
-  var book = book_for(["<N o x x o N> r r"])
+  var book = sew_with_singles(["<N o x x o N> r r"])
   expect told(book, :to_examine) == [
     "2 leaves are lost, but Njáls saga has no break (after f. 2).",
     "A replacement stands where no leaf is lost (at f. 5).",
@@ -94,7 +94,7 @@ test "replacements that are bound elsewhere make good the loss where they're rea
 }
 
 test "texts are listed as they're read, and keep their lines" {
-  var book = book_for(["o o o G>", "<E o o o"])
+  var book = sew_with_singles(["o o o G>", "<E o o o"])
   book.add_mark(book.places()[1], Mark { event: :ends, name: "Egils saga", line: 10 })
   book.add_mark(book.places()[1], Mark { event: :begins, name: "Gísla saga", line: 11 })
   move(edit book, 5, 8, none)
@@ -116,7 +116,7 @@ test "leaves that are added or removed leave the others in their order" {
 }
 
 test "there's no Order if only leaves that are gone are out of place" {
-  var book = book_for([each("o o", "x x"), "x c"])
+  var book = sew_with_singles([each("o o", "x x"), "x c"])
   move(edit book, 3, 4, 1)
   expect told(book, :order).is_empty() and not book.is_read_as_bound()
 }
@@ -132,13 +132,13 @@ test "Reorder changes only the binding of a misbound book" {
 }
 
 test "a passage with an unmarked start or stop is cited by its one mark" {
-  var book = book_for(["<A o", "o o", "o o"])
+  var book = sew_with_singles(["<A o", "o o", "o o"])
   move(edit book, 5, 6, 2)
   expect loci(book) == [`<locus from="1r">1r–?</locus>`]
 }
 
 test "losses are listed as they're read, each after the leaf that's read before it" {
-  var book = book_for(["x <A,A>", "x o", "x o"])
+  var book = sew_with_singles(["x <A,A>", "x o", "x o"])
   move(edit book, 5, 6, none)
   expect told(book, :lacunae).map(it => Text(it.cut_text(". No").0))
     == ["1 leaf lost at the front of the book", "1 leaf lost after f. 3", "1 leaf lost after f. 1"]
@@ -148,7 +148,7 @@ test "losses are listed as they're read, each after the leaf that's read before 
 }
 
 test "the advice for a gap goes by the leaf that's read next" {
-  var book = book_for(["[A A>", "<A A]"])
+  var book = sew_with_singles(["[A A>", "<A A]"])
   move(edit book, 3, 4, none)
   expect discrepancies.find(Survey(book)).map(it => it.advice.first_bytes(21))
     == ["A gathering ends here"]
@@ -254,7 +254,7 @@ test "Order gives each folio once, as it's read, unless that's as bound" (seed: 
 }
 
 test "a sheet that's turned halfway is queried, until its other half is turned too" {
-  var book = book_for(["<G o o o o o o G>"])
+  var book = sew_with_singles(["<G o o o o o o G>"])
   move(edit book, 2, 2, 3)
   expect told(book, :order) == ["Bound out of order. Read ff. 1, 3, 2, 4–8."]
   expect told(book, :to_examine)
@@ -268,7 +268,7 @@ test "a sheet that's turned halfway is queried, until its other half is turned t
 }
 
 test "sheets of two gatherings can cross, gone or not, and each is explained by itself" {
-  var book = book_for(["c c", "o o"])
+  var book = sew_with_singles(["c c", "o o"])
   move(edit book, 3, 3, 1)
   book.explain(book.places()[2], discrepancies.find(Survey(book))[1].answer("Cut apart."))
   expect told(book, :to_examine) == [

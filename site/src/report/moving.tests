@@ -4,9 +4,9 @@ import ../rules/leaf { Mark }
 import ../rules/manuscript { Manuscript, Place }
 import ../rules/moves { Beside, Obstacle }
 import ../rules/scribes
-import ../rules/sketch { move, random_books, random_misbound_books }
+import ../rules/sketch { move, random_books, random_misbound_books, sew_with_singles }
 import ../rules/survey { Survey }
-import ./description { Rubric, book_for, entry_of }
+import ./description { Rubric, entry_of }
 
 fn told(book: Manuscript, rubric: Rubric) -> List<Text> { entry_of(book).part(rubric) }
 
@@ -17,7 +17,7 @@ fn move_leaf(edit book: Manuscript, leaf: Size, beside: Beside, other: Size) -> 
 }
 
 test "a slip takes its number, its note and its verse with it" {
-  var book = book_for(["<E i o o E>"])
+  var book = sew_with_singles(["<E i o o E>"])
   slip = book.places()[1]
   book.renumber(slip, "1bis")
   book.set_note(slip, "A paper slip.")
@@ -32,7 +32,7 @@ test "a slip takes its number, its note and its verse with it" {
 }
 
 test "the last leaf of one gathering can become the first of the next" {
-  var book = book_for(["o o o o i", "o o o o"])
+  var book = sew_with_singles(["o o o o i", "o o o o"])
   expect told(book, :collation)[0] == "2 gatherings: I⁴⁺¹, II⁴."
   expect move_leaf(edit book, 5, :before, 6) == Place { gathering: 1, leaf: 0 }
   expect told(book, :collation) == [
@@ -43,14 +43,14 @@ test "the last leaf of one gathering can become the first of the next" {
 }
 
 test "a joined leaf takes its fold and its text with it" {
-  var book = book_for(["<N i o o N>"])
+  var book = sew_with_singles(["<N i o o N>"])
   _ = move_leaf(edit book, 1, :after, 2)
   expect told(book, :contents) == ["1. Njáls saga (2r–5v): complete."]
   expect told(book, :collation)[1] == "I, ff. 1–5. Sheets: 2+5, 3+4. Single: 1. F. 1 is inserted."
 }
 
 test "a replacement that's moved beside a loss makes it good" {
-  var book = book_for(["<N o x x o N> r"])
+  var book = sew_with_singles(["<N o x x o N> r"])
   expect told(book, :to_examine).size == 2
   _ = move_leaf(edit book, 7, :after, 4)
   expect told(book, :to_examine).is_empty() and told(book, :order).is_empty()
@@ -60,21 +60,21 @@ test "a replacement that's moved beside a loss makes it good" {
 }
 
 test "a gathering that's left with no leaves is removed" {
-  var book = book_for(["o o o o", "i", "o o o o"])
+  var book = sew_with_singles(["o o o o", "i", "o o o o"])
   expect told(book, :collation)[0] == "3 gatherings: I⁴, II⁰⁺¹, III⁴."
   expect move_leaf(edit book, 5, :after, 4) == Place { gathering: 0, leaf: 4 }
   expect told(book, :collation)[0] == "2 gatherings: I⁴⁺¹, II⁴."
 }
 
 test "a gathering's only leaf is read with the gathering that takes its place" {
-  var book = book_for(["o o", "i", "o o"])
+  var book = sew_with_singles(["o o", "i", "o o"])
   move(edit book, 3, 3, none)
   expect move_leaf(edit book, 3, :before, 4) == Place { gathering: 1, leaf: 0 }
   expect told(book, :collation)[0] == "2 gatherings: I², II²⁺¹." and book.is_read_as_bound()
 }
 
 test "a leaf that's moved in a misbound book is read with its new neighbors" {
-  var book = book_for(["o i o o o", "o o o o", "o o o o"])
+  var book = sew_with_singles(["o i o o o", "o o o o", "o o o o"])
   move(edit book, 10, 13, 5)
   expect told(book, :order) == ["Bound out of order. Read ff. 1–5, 10–13, 6–9."]
   _ = move_leaf(edit book, 2, :after, 11)
@@ -84,7 +84,7 @@ test "a leaf that's moved in a misbound book is read with its new neighbors" {
 }
 
 test "a move that's refused, or that goes nowhere, leaves the reading order as it was" {
-  var book = book_for(["<N o x x o N> r"])
+  var book = sew_with_singles(["<N o x x o N> r"])
   move(edit book, 7, 7, 4)
   before = copy book
   expect move_leaf(edit book, 7, each(Beside.before, Beside.after), 7) fails Obstacle.itself
@@ -95,7 +95,7 @@ test "a move that's refused, or that goes nowhere, leaves the reading order as i
 }
 
 test "a joined leaf can't leave its gathering, or cross another's fold" {
-  before = book_for(["<E o o o", "o o o E>"])
+  before = sew_with_singles(["<E o o o", "o o o E>"])
   var book = copy before
   expect move_leaf(edit book, 4, :before, 5) fails Obstacle.mate
   expect move_leaf(edit book, 1, :after, 2) fails Obstacle.fold

@@ -1,8 +1,8 @@
 import ../rules/leaf { Side }
 import ../rules/manuscript { Manuscript }
-import ../rules/sketch { bind, random_rows }
+import ../rules/sketch { random_rows, sew_as_sheets }
 
-fn state(row: Str) -> Text { texts(Survey(bind([row])))[0].state }
+fn state(row: Str) -> Text { texts(Survey(sew_as_sheets([row])))[0].state }
 
 test "a text is only called complete if nothing of it is known to be missing" {
   expect state("<A c A> o") == "complete"
@@ -12,7 +12,7 @@ test "a text is only called complete if nothing of it is known to be missing" {
   expect state("<A x r A>") == "partly supplied"
 }
 
-fn states(row: Str) -> List<Text> { texts(Survey(bind([row]))).map(text => text.state) }
+fn states(row: Str) -> List<Text> { texts(Survey(sew_as_sheets([row]))).map(text => text.state) }
 
 test "a supply takes the place of the gap, beginning or end that it fills, and no other" {
   expect state("r x (A A>") == "partly supplied"
@@ -44,7 +44,7 @@ test "a text that isn't closed isn't on the leaf where the next one starts" {
 }
 
 fn told(row: Str) -> List<Text> {
-  lacunae(Survey(bind([row]))).map(it => "{it.text}: {it.missing}")
+  lacunae(Survey(sew_as_sheets([row]))).map(it => "{it.text}: {it.missing}")
 }
 
 test "a replaced loss names the text across it, or else the first on its replacement" {
@@ -81,7 +81,7 @@ fn has_loss_beyond(supply: Size, loss: Lacuna, survey: Survey) -> Bool {
 }
 
 fn supplies_are_told(row: Str) -> Bool {
-  survey = Survey(bind([row]))
+  survey = Survey(sew_as_sheets([row]))
   texts(survey).all(text => {
     known = known_leaves(text.title, survey)
     statuses = known.map(at => survey.leaves[at].status)
@@ -109,7 +109,7 @@ test "a text on a replacement is always called supplied, and its loss names a te
 }
 
 test "a leaf that's gone shows no number, though it had one" {
-  var book = bind(["o x"])
+  var book = sew_as_sheets(["o x"])
   for place in book.places() { book.renumber(place, "7") }
   expect leaves(Survey(book)).map(row => (row.folio, row.number)) == [(1, "7"), (none, "")]
 }
@@ -124,7 +124,7 @@ test "a loss is charged to each text that runs across it, unless that's all on i
 
 // A row whose text has a hole in the page before its gap, and another in the page after it.
 fn with_holes(row: Str) -> Manuscript {
-  var book = bind(["<A A],[A,A] {row} [A,A],[A A>"])
+  var book = sew_as_sheets(["<A A],[A,A] {row} [A,A],[A A>"])
   places = book.places()
   for (place, side) in [(places[1], Side.verso), (places[places.size - 2], Side.recto)] {
     for index, mark in copy book.leaf_at(place).marks {

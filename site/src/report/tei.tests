@@ -1,5 +1,5 @@
 import ../rules/manuscript { Manuscript }
-import ../rules/sketch { bind, random_books, random_misbound_books }
+import ../rules/sketch { random_books, random_misbound_books, sew_as_sheets }
 import ./discrepancies
 
 fn lines_for(book: Manuscript) -> List<Text> {
@@ -9,12 +9,12 @@ fn lines_for(book: Manuscript) -> List<Text> {
 }
 
 test "a start or an end that isn't marked isn't given as a fact" {
-  expect lines_for(bind(["A> <B"])).filter(line => line.starts_with("<locus"))
+  expect lines_for(sew_as_sheets(["A> <B"])).filter(line => line.starts_with("<locus"))
     == [`<locus to="1v">?–1v</locus>`, `<locus from="2r">2r–?</locus>`]
 }
 
 test "words at a gap are marked defective, and no others" {
-  var book = bind(["o o"])
+  var book = sew_as_sheets(["o o"])
   book.add_mark(book.places()[0], Mark { event: :begins, name: "A", words: "Maðr hét" })
   book.add_mark(book.places()[1], Mark { event: :breaks_off, name: "A", words: "ok mælti" })
   expect lines_for(book).filter(line => line.contains("incipit") or line.contains("explicit"))

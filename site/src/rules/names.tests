@@ -1,8 +1,8 @@
-import ./sketch { bind, random_books }
+import ./sketch { random_books, sew_as_sheets }
 
 // The scribe has the same name as the first text.
 fn renamed_to(role: Role, typed: Str) -> List<Text> {
-  var book = bind(["<A A>", "<B,B>"])
+  var book = sew_as_sheets(["<A A>", "<B,B>"])
   book.add_mark(book.places()[0], Mark { event: :new_scribe, name: "A" })
   rename(edit book, role, "A", typed)
   book.leaves().flat_map(leaf => leaf.marks.map(mark => copy mark.name))
@@ -17,7 +17,7 @@ test "a new name is tidied, and takes the spelling of another of its kind" {
 }
 
 test "spellings are unified among texts and among scribes, but not between them" {
-  var book = bind(["<A a>", "<B,B>"])
+  var book = sew_as_sheets(["<A a>", "<B,B>"])
   for name in ["b  c", "a", "B C"] {
     book.add_mark(book.places()[2], Mark { event: :new_scribe, name })
   }

@@ -4,10 +4,10 @@ import ./additions { Addition }
 import ./gathering { Gathering }
 import ./leaf { Leaf }
 import ./manuscript { Manuscript, Refusal }
-import ./sketch { bind }
+import ./sketch { sew_as_sheets }
 import ./stored
 
-fn six_leaves() -> Manuscript { bind(["o x", "o o c o"]) }
+fn six_leaves() -> Manuscript { sew_as_sheets(["o x", "o o c o"]) }
 
 test "a run is read in its bound order, wherever its leaves were read before" {
   var book = six_leaves()
@@ -35,7 +35,7 @@ test "a run that's moved back leaves the book as it was" {
 }
 
 fn with_order(listed: Str) -> Text {
-  "\{\"reading_order\":{listed},{json.encode(bind(["o x o"]))[1..]}"
+  "\{\"reading_order\":{listed},{json.encode(sew_as_sheets(["o x o"]))[1..]}"
 }
 
 test "a file or a stored manuscript is damaged if its order misses or repeats a leaf" {

@@ -7,7 +7,8 @@
 //
 //     <A  begins    (A  begins imperfectly    [A  resumes    A]  breaks off    A>  ends
 //
-// A mark can end with an estimate of the missing leaves, as in "A]=2".
+// A mark can end with an estimate of the missing leaves, as in "A]=2". A text's title is
+// its letter, but E, G and N stand for Egils saga, Gísla saga and Njáls saga.
 import random
 import ./additions { Addition }
 import ./gathering { Gathering }
@@ -16,12 +17,35 @@ import ./manuscript { Manuscript, Numbering }
 
 pub fn sketch(row: Str) -> List<Leaf> { row.words().list().map(word => sketch_leaf(word)) }
 
-// Sews each row into a gathering of nested sheets.
-pub fn bind(rows: [Str]) -> Manuscript {
+// Makes each row a gathering of nested sheets, in which inserted leaves and replacements have mates
+// like any other.
+pub fn sew_as_sheets(rows: [Str]) -> Manuscript {
   gatherings = rows.map(row => {
     leaves = sketch(row)
     var gathering = Gathering(leaves.size)
     for at, leaf in leaves { gathering.set_leaf(at, leaf) }
+    gathering
+  })
+
+  Manuscript(gatherings)
+}
+
+// Makes each row a gathering whose original leaves are nested sheets. Its inserted leaves and
+// replacements are single.
+pub fn sew_with_singles(rows: [Str]) -> Manuscript {
+  gatherings = rows.map(row => {
+    leaves = sketch(row)
+    var gathering = Gathering(max(leaves.count(leaf => leaf.status.is_original), 1))
+    for at, leaf in leaves {
+      if leaf.status.is_original {
+        gathering.set_leaf(at, leaf)
+      } else {
+        gathering.insert(at, leaf)
+      }
+    }
+
+    // A gathering can't start empty, so a row that has no original leaf has one to spare.
+    if gathering.leaves.size > leaves.size { gathering.remove(leaves.size) }
     gathering
   })
 
@@ -75,7 +99,7 @@ pub fn random_nestings(seed: Int) -> List<Text> {
 pub fn random_books(seed: Int) -> List<Manuscript> {
   var rng = random.new(seed), books = List<Manuscript>()
   for rows in random_rows(seed).chunks(4) {
-    var gatherings = bind(rows[..rng.between(1, rows.size)].map(row => row[..])).gatherings
+    var gatherings = sew_as_sheets(rows[..rng.between(1, rows.size)].map(row => row[..])).gatherings
     numbering = Numbering.all[rng.below(Numbering.all.size)]
     for edit gathering in gatherings {
       added = Leaf { status: Status.all[rng.below(Status.all.size)] }
@@ -155,7 +179,7 @@ fn sketch_leaf(word: Str) -> Leaf {
 
 fn sketch_mark(part: Str) -> Mark {
   (signed, estimate) = part.cut('=')
-  (event, name) = match signed[0] {
+  (event, letter) = match signed[0] {
     '<' => (Event.begins, signed[1..])
     '(' => (Event.begins_midway, signed[1..])
     '[' => (Event.resumes, signed[1..])
@@ -163,5 +187,9 @@ fn sketch_mark(part: Str) -> Mark {
   }
 
   missing = Estimate.of((estimate else "").to_int() else 0)
-  Mark { event, name, side: if event.opens { :recto } else { :verso }, missing }
+  Mark { event, name: title_of(letter), side: if event.opens { :recto } else { :verso }, missing }
+}
+
+fn title_of(letter: Str) -> Text {
+  ["Egils saga", "Gísla saga", "Njáls saga"].first_where(it => it.starts_with(letter)) else letter
 }

@@ -1,10 +1,10 @@
 import ./manuscript { Details }
-import ./sketch { bind, random_books }
+import ./sketch { random_books, sew_as_sheets }
 
 // Its name looks like JSON, and like the start of another manuscript.
 fn awkward(shelfmark: Str) -> Manuscript {
   name = `} \" {"gatherings": []} \`
-  Manuscript(bind(["<A,A> x"]).gatherings, details: Details { shelfmark, name })
+  Manuscript(sew_as_sheets(["<A,A> x"]).gatherings, details: Details { shelfmark, name })
 }
 
 // The same manuscripts with ids, or as earlier versions of the page wrote them.

@@ -2,10 +2,10 @@
 import json
 import test_tabs { BrowserTab, css, open_tab, role }
 import ../rules/manuscript { Details, Manuscript }
-import ../rules/sketch { bind }
+import ../rules/sketch { sew_as_sheets }
 
 pub fn fragment(shelfmark: Str) -> Text {
-  json.encode(Manuscript(bind(["o o o o"]).gatherings, details: Details { shelfmark }))
+  json.encode(Manuscript(sew_as_sheets(["o o o o"]).gatherings, details: Details { shelfmark }))
 }
 
 // The stored text, as the first version of the page wrote it.

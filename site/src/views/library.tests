@@ -1,6 +1,6 @@
 import json
 import test_tabs { css, open_tab, role }
-import ../rules/sketch { bind }
+import ../rules/sketch { sew_as_sheets }
 import ../rules/stored
 
 with test_tabs
@@ -108,7 +108,7 @@ test "a tab that has missed another's work doesn't save over it" {
 
 test "a file's titles are one text, whatever their capitals" {
   tab = open_tab("/")
-  tab.add_file("book.json", "application/json", json.encode(bind(["<A a] x [A,a>"])).bytes)
+  tab.add_file("book.json", "application/json", json.encode(sew_as_sheets(["<A a] x [A,a>"])).bytes)
   tab.type(css("input[type=file]"), "book.json")
   tab.click("Description")
   expect tab.texts(css(".entry [aria-label='Contents'] p")) == ["1. A (1r–2v, 3r–3v): 1 gap."]
@@ -167,7 +167,7 @@ test "whichever change is refused, the page says just that and goes no further" 
   if changes.get(each(0..changes.size + 1)) is some(clicks) {
     for target in clicks { tab.click(target) }
   } else {
-    tab.add_file("book.json", "application/json", json.encode(bind(["o o"])).bytes)
+    tab.add_file("book.json", "application/json", json.encode(sew_as_sheets(["o o"])).bytes)
     tab.type(css("input[type=file]"), "book.json")
   }
 

@@ -1,7 +1,7 @@
 import json
 import test_tabs { BrowserTab, css, open_tab }
 import ../rules/manuscript { Manuscript }
-import ../rules/sketch { bind }
+import ../rules/sketch { sew_as_sheets }
 
 with test_tabs
 
@@ -147,7 +147,7 @@ fn open_book(book: Manuscript) -> BrowserTab {
 }
 
 test "an estimate that a file has on a resumption outlasts an edit" {
-  tab = open_book(bind(["<A,A] x [A=3 A>"]))
+  tab = open_book(sew_as_sheets(["<A,A] x [A=3 A>"]))
   tab.click("f. 2")
   tab.click("Edit: A resumes")
   tab.click("Save mark")
@@ -157,7 +157,7 @@ test "an estimate that a file has on a resumption outlasts an edit" {
 test "saving any kind of mark as it stands changes nothing" {
   event = Event.all[each(0..Event.all.size)]
   words = if event == :new_scribe { "" } else { "ok mælti" }
-  var book = bind(["o o"])
+  var book = sew_as_sheets(["o o"])
   book.add_mark(book.places()[1], Mark {
     event,
     name: "A",

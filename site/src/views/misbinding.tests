@@ -1,8 +1,8 @@
 import json
 import test_tabs { BrowserTab, css, open_tab, role }
-import ../report/description { book_for }
 import ../rules/leaf { Mark }
 import ../rules/manuscript { Manuscript }
+import ../rules/sketch { sew_with_singles }
 import ./browsing { open_with, shelved }
 
 with test_tabs
@@ -28,7 +28,7 @@ fn part(tab: BrowserTab, title: Str) -> List<Text> {
 
 // Its second and third gatherings were swapped after it was numbered.
 fn open_njal() -> BrowserTab {
-  var book = book_for(["<N o o o", "o o o N>", "o o o o"])
+  var book = sew_with_singles(["<N o o o", "o o o N>", "o o o o"])
   book.add_mark(book.places()[0], Mark { event: :new_scribe, name: "Hand A" })
   book.add_mark(book.places()[10], Mark { event: :new_scribe, name: "Hand B" })
   for at, number in [1, 2, 3, 4, 9, 10, 11, 12, 5, 6, 7, 8] {
@@ -89,7 +89,7 @@ test "the numbers are queried as bound until the box is ticked, and lead to thei
 }
 
 test "a run that's refused says why, and changes nothing" {
-  tab = open_book(book_for(["o E> <G G>", "<E o o o"]))
+  tab = open_book(sew_with_singles(["o E> <G G>", "<E o o o"]))
   move(tab, "f. 5", "f. 8", "f. 6")
   expect tab.texts(css("dialog [role=alert]"))
     == ["The run can't be read after one of its own leaves."]
@@ -104,7 +104,7 @@ test "a run that's refused says why, and changes nothing" {
 }
 
 test "a run can start at a lost leaf and follow one, and the tables lead to the right leaves" {
-  tab = open_book(book_for(["<E o E]=2 x", "o o E> <G,G>", "x [E o o"]))
+  tab = open_book(sew_with_singles(["<E o E]=2 x", "o o E> <G,G>", "x [E o o"]))
   move(tab, "leaf 1 of gathering III", "f. 10", "leaf 4 of gathering I (lost)")
   tab.click("Texts and gaps")
   expect tab.count(css("td", text: "1r–3v, 8r–10v, 4r–6v")) == 1
@@ -114,7 +114,7 @@ test "a run can start at a lost leaf and follow one, and the tables lead to the 
 }
 
 test "a book whose lost leaves alone are out of place can still be read as bound" {
-  tab = open_book(book_for(["o o", "x x"]))
+  tab = open_book(sew_with_singles(["o o", "x x"]))
   move(tab, "leaf 1 of gathering II", "leaf 2 of gathering II (lost)", "The front of the book")
   expect tab.texts(css(".order-notice p")) == ["Only leaves that are gone are out of order."]
   tab.click("Read as bound")
@@ -122,7 +122,7 @@ test "a book whose lost leaves alone are out of place can still be read as bound
 }
 
 test "a new mark is offered the text that's running as the book is read" {
-  tab = open_book(book_for(["o o", "<E o"]))
+  tab = open_book(sew_with_singles(["o o", "<E o"]))
   move(tab, "f. 3", "f. 4", "The front of the book")
   tab.click("f. 2")
   tab.click("Text ends")

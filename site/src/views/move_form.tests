@@ -1,11 +1,10 @@
 import json
 import test_tabs { BrowserTab, css, open_tab }
-import ../report/description { book_for }
 import ../report/moving { given_away }
 import ../rules/leaf { Mark }
 import ../rules/manuscript { Manuscript }
 import ../rules/moves { Beside }
-import ../rules/sketch
+import ../rules/sketch { sew_with_singles }
 import ./browsing { open_with, shelved }
 
 with test_tabs
@@ -30,7 +29,7 @@ fn part(tab: BrowserTab, title: Str) -> List<Text> {
 fn selected(tab: BrowserTab) -> List<Text> { tab.texts(css(".inspector hgroup > *")) }
 
 fn with_slip() -> Manuscript {
-  var book = book_for(["<E i o o E>"])
+  var book = sew_with_singles(["<E i o o E>"])
   slip = book.places()[1]
   book.renumber(slip, "1bis")
   book.set_note(slip, "A paper slip.")
@@ -68,7 +67,7 @@ test "one Undo takes a move back, with the selection" {
 }
 
 test "Undo of a move past a leaf that's just like it doesn't take back an earlier change" {
-  tab = open_book(book_for(["o i i o"]))
+  tab = open_book(sew_with_singles(["o i i o"]))
   tab.click("f. 4")
   tab.click("Lost")
   move(tab, "f. 2", "Just after", "f. 3")
@@ -78,7 +77,7 @@ test "Undo of a move past a leaf that's just like it doesn't take back an earlie
 }
 
 test "a leaf stays selected in another gathering, even if its own is removed" {
-  tab = open_book(book_for(["o o o o", "i", "o o o o"]))
+  tab = open_book(sew_with_singles(["o o o o", "i", "o o o o"]))
   move(tab, "f. 5", "Just before", "f. 6")
   expect selected(tab) == ["Folio 5", "Gathering II, leaf 1"]
   expect tab.texts(css(".gathering .folios")) == ["ff. 1–4", "ff. 5–9"]
@@ -88,7 +87,7 @@ test "a leaf stays selected in another gathering, even if its own is removed" {
 }
 
 test "a leaf can go beside one that's gone, and one that's gone can be moved" {
-  tab = open_book(book_for(["<N o x x o N> r"]))
+  tab = open_book(sew_with_singles(["<N o x x o N> r"]))
   expect tab.count(css(".query")) == 2
   move(tab, "f. 5", "Just after", "leaf 4 of gathering I (lost)")
   tab.click("Close this leaf")
@@ -98,7 +97,7 @@ test "a leaf can go beside one that's gone, and one that's gone can be moved" {
 }
 
 test "a move that's refused says why, and changes nothing" {
-  tab = open_book(book_for(["o o o o", "o o"]))
+  tab = open_book(sew_with_singles(["o o o o", "o o"]))
   (other, reason) = each(
     ("f. 1", "A leaf can't go before or after itself."),
     ("f. 2", "Its fold would cross another there. Separate it from its mate first."),
@@ -115,7 +114,7 @@ test "a move that's refused says why, and changes nothing" {
 }
 
 test "the dialog starts where the leaf stands, and moving it there changes nothing" {
-  var book = book_for(["<N o x x o N> r"])
+  var book = sew_with_singles(["<N o x x o N> r"])
   sketch.move(edit book, 7, 7, 4)
   tab = open_book(book)
   (leaf, heading) = each(("f. 1", "Folio 1"), ("f. 5", "Folio 5"))
@@ -127,7 +126,7 @@ test "the dialog starts where the leaf stands, and moving it there changes nothi
 }
 
 test "the dialog closes if another tab takes away the leaves that it names" {
-  tab = open_book(book_for(["o i o", "o o"]))
+  tab = open_book(sew_with_singles(["o i o", "o o"]))
   tab.click("f. 2")
   tab.click("Move this leaf…")
   tab.type("Which leaf", "f. 5")
@@ -139,7 +138,12 @@ test "the dialog closes if another tab takes away the leaves that it names" {
 
 test "a tab that missed another's work doesn't save a move over it" {
   tab = open_book(with_slip())
-  tab.store(:unsent, "manuscripts", shelved([json.encode(book_for(["o o"]))], 0), is_heard: false)
+  tab.store(
+    :unsent,
+    "manuscripts",
+    shelved([json.encode(sew_with_singles(["o o"]))], 0),
+    is_heard: false,
+  )
   move(tab, "f. 2", "Just after", "f. 5")
   expect tab.has_text(css(".toast"), "Another tab had changed your work")
   expect tab.count(css("dialog, .inspector")) == 0 and tab.is_disabled("Undo")
@@ -147,7 +151,7 @@ test "a tab that missed another's work doesn't save a move over it" {
 }
 
 test "a leaf that's moved far is scrolled into sight" {
-  tab = open_book(book_for(["o i o"] + List.filled(12, "o o o o o o o o")))
+  tab = open_book(sew_with_singles(["o i o"] + List.filled(12, "o o o o o o o o")))
   tab.resize(360, 740)
   move(tab, "f. 2", "Just after", "f. 90")
   leaf = tab.bounding_box("f. 90")
@@ -178,7 +182,7 @@ test "the dialog names the leaves that a move would give to another scribe" {
 }
 
 test "a move among one scribe's leaves has no warning" {
-  var book = book_for(["o i o o o"])
+  var book = sew_with_singles(["o i o o o"])
   book.add_mark(book.places()[0], Mark { event: :new_scribe, name: "Hand A" })
   tab = open_book(book)
   tab.click("f. 2")
@@ -197,7 +201,7 @@ fn named_in(warning: Str) -> List<Int> {
 
 test "every move in a misbound book warns of just the leaves whose scribes it changes" {
   set_time_limit(120s)
-  var book = book_for(["o i x o o", "i", "o i o"])
+  var book = sew_with_singles(["o i x o o", "i", "o i o"])
   places = book.places()
   book.add_mark(places[0], Mark { event: :new_scribe, name: "Hand A", side: :verso })
   book.add_mark(places[1], Mark { event: :new_scribe, name: "Hand B" })
@@ -216,7 +220,7 @@ test "every move in a misbound book warns of just the leaves whose scribes it ch
 }
 
 test "a move that was warned of can take away the book's last gathering" {
-  var book = book_for(["o o", "i"])
+  var book = sew_with_singles(["o o", "i"])
   book.add_mark(book.places()[2], Mark { event: :new_scribe, name: "Hand A" })
   tab = open_book(book)
   move(tab, "f. 3", "Just before", "f. 1")

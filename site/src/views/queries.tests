@@ -1,7 +1,6 @@
 import json
 import test_tabs { BrowserTab, css, open_tab }
-import ../report/description { book_for }
-import ../rules/sketch { bind }
+import ../rules/sketch { sew_as_sheets, sew_with_singles }
 import ./browsing { open_with, shelved }
 
 with test_tabs
@@ -53,7 +52,7 @@ test "an explanation follows its text to a new title" {
 
 test "explaining one end of a one-leaf fragment leaves the other to examine" {
   tab = open_tab("/")
-  tab.add_file("book.json", "application/json", json.encode(bind(["(A,A]"])).bytes)
+  tab.add_file("book.json", "application/json", json.encode(sew_as_sheets(["(A,A]"])).bytes)
   tab.type(css("input[type=file]"), "book.json")
   tab.click(css(".query:first-of-type .advice button"))
   tab.type("What you found", "The exemplar lacked the start.")
@@ -64,7 +63,9 @@ test "explaining one end of a one-leaf fragment leaves the other to examine" {
 const off_the_loss = "The gap in Egils saga doesn't meet the lost leaves"
 const shortfall = "Egils saga lacks text for about 5 leaves, but only 2 leaves are lost"
 
-fn open_row(row: Str) -> BrowserTab { open_with(shelved([json.encode(book_for([row]))], 0)) }
+fn open_row(row: Str) -> BrowserTab {
+  open_with(shelved([json.encode(sew_with_singles([row]))], 0))
+}
 
 fn change_mark(tab: BrowserTab, folio: Str, mark: Str, fields: [(Str, Str)]) {
   tab.click(folio)

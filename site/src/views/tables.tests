@@ -1,6 +1,6 @@
 import json
 import test_tabs { BrowserTab, css, open_tab }
-import ../rules/sketch { bind }
+import ../rules/sketch { sew_as_sheets }
 
 with test_tabs
 
@@ -29,7 +29,14 @@ test "every gap is set beside its loss" {
 }
 
 test "the tables and the TEI follow a book with scattered losses and supplies" {
-  book = bind(["x x", "r:<A r:A>", "<B B]=2 x x", "r r", "[B B]=3 x o", "o x o x i i x (C=2 C> o"])
+  book = sew_as_sheets([
+    "x x",
+    "r:<A r:A>",
+    "<B B]=2 x x",
+    "r r",
+    "[B B]=3 x o",
+    "o x o x i i x (C=2 C> o",
+  ])
   tab = open_tab("/")
   tab.add_file("book.json", "application/json", json.encode(book).bytes)
   tab.type(css("input[type=file]"), "book.json")
@@ -70,7 +77,7 @@ test "the tables and the TEI follow a book with scattered losses and supplies" {
 }
 
 test "a gap that's partly replaced is a queried gap in the tables and the TEI, until explained" {
-  book = bind(["<A o A]=3 x", "r i", "x x [A A>"])
+  book = sew_as_sheets(["<A o A]=3 x", "r i", "x x [A A>"])
   tab = open_tab("/")
   tab.add_file("book.json", "application/json", json.encode(book).bytes)
   tab.type(css("input[type=file]"), "book.json")
