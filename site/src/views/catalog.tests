@@ -1,4 +1,5 @@
 import test_tabs { BrowserTab, css, open_tab }
+import ./browsing { part }
 
 with test_tabs
 
@@ -6,10 +7,6 @@ fn open_description() -> BrowserTab {
   tab = open_tab("/")
   tab.click("Description")
   tab
-}
-
-fn part(tab: BrowserTab, title: Str) -> List<Text> {
-  tab.texts(css(".entry [aria-label='{title}'] p"))
 }
 
 test "the description gives the example's extent and collation" {

@@ -2,6 +2,7 @@ import json
 import test_tabs { css, open_tab, role }
 import ../rules/sketch { sew_as_sheets }
 import ../rules/stored
+import ./browsing { open_file, part, saved_file }
 
 with test_tabs
 
@@ -43,10 +44,8 @@ test "a saved file opens as the same manuscript in another browser" {
   tab = open_tab("/")
   tab.click("f. 3")
   tab.click("Lost")
-  tab.click("Save a file")
   other = open_tab("/", browser: "laptop")
-  other.add_file("saved.json", "application/json", tab.downloads()[0].body)
-  other.type(css("input[type=file]"), "saved.json")
+  open_file(other, saved_file(tab))
   for each_tab in [tab, other] { each_tab.click("Description") }
   expect other.texts(css(".entry p")) == tab.texts(css(".entry p"))
   other.click("Manuscripts")
@@ -57,8 +56,7 @@ test "a file whose folds cross is refused" {
   tab = open_tab("/")
   folds = `[{"first": 0, "last": 2}, {"first": 1, "last": 3}]`
   file = `{"gatherings": [{"leaves": [{}, {}, {}, {}], "folds": ` + folds + "}]}"
-  tab.add_file("crossed.json", "application/json", file.bytes)
-  tab.type(css("input[type=file]"), "crossed.json")
+  open_file(tab, file)
   expect tab.has_text(css(".toast"), "folds can't cross or share a leaf")
   expect tab.texts(css("h1")) == ["Example 1 4to"]
 }
@@ -108,10 +106,8 @@ test "a tab that has missed another's work doesn't save over it" {
 
 test "a file's titles are one text, whatever their capitals" {
   tab = open_tab("/")
-  tab.add_file("book.json", "application/json", json.encode(sew_as_sheets(["<A a] x [A,a>"])).bytes)
-  tab.type(css("input[type=file]"), "book.json")
-  tab.click("Description")
-  expect tab.texts(css(".entry [aria-label='Contents'] p")) == ["1. A (1r–2v, 3r–3v): 1 gap."]
+  open_file(tab, json.encode(sew_as_sheets(["<A a] x [A,a>"])))
+  expect part(tab, "Contents") == ["1. A (1r–2v, 3r–3v): 1 gap."]
 }
 
 test "the warning that work isn't saved is in sight from far down the book" {
@@ -167,8 +163,7 @@ test "whichever change is refused, the page says just that and goes no further" 
   if changes.get(each(0..changes.size + 1)) is some(clicks) {
     for target in clicks { tab.click(target) }
   } else {
-    tab.add_file("book.json", "application/json", json.encode(sew_as_sheets(["o o"])).bytes)
-    tab.type(css("input[type=file]"), "book.json")
+    open_file(tab, json.encode(sew_as_sheets(["o o"])))
   }
 
   expect tab.count(css(".toast")) == 1 and tab.has_text(css(".toast"), "that wasn't done")

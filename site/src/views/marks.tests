@@ -1,7 +1,7 @@
 import json
-import test_tabs { BrowserTab, css, open_tab }
-import ../rules/manuscript { Manuscript }
+import test_tabs { css, open_tab }
 import ../rules/sketch { sew_as_sheets }
+import ./browsing { open_file }
 
 with test_tabs
 
@@ -139,15 +139,9 @@ test "editing a mark doesn't swap two scribes who start on one page" {
   expect tab.texts(scribes)[2..] == ["Hand B: 34r.", "Hand D: 34r–49v."]
 }
 
-fn open_book(book: Manuscript) -> BrowserTab {
-  tab = open_tab("/")
-  tab.add_file("book.json", "application/json", json.encode(book).bytes)
-  tab.type(css("input[type=file]"), "book.json")
-  tab
-}
-
 test "an estimate that a file has on a resumption outlasts an edit" {
-  tab = open_book(sew_as_sheets(["<A,A] x [A=3 A>"]))
+  tab = open_tab("/")
+  open_file(tab, json.encode(sew_as_sheets(["<A,A] x [A=3 A>"])))
   tab.click("f. 2")
   tab.click("Edit: A resumes")
   tab.click("Save mark")
@@ -167,7 +161,8 @@ test "saving any kind of mark as it stands changes nothing" {
     words,
   })
 
-  tab = open_book(book)
+  tab = open_tab("/")
+  open_file(tab, json.encode(book))
   tab.click("f. 2")
   tab.click("Edit: A {event.verb}")
   tab.click("Save mark")

@@ -1,15 +1,11 @@
-import json
 import test_tabs { BrowserTab, css, open_tab, role }
 import ../rules/leaf { Mark }
-import ../rules/manuscript { Manuscript }
 import ../rules/sketch { sew_with_singles }
-import ./browsing { open_with, shelved }
+import ./browsing { open_book, open_file, part, saved_file }
 
 with test_tabs
 
 const older = "The numbers are older than the misbinding"
-
-fn open_book(book: Manuscript) -> BrowserTab { open_with(shelved([json.encode(book)], 0)) }
 
 fn move(tab: BrowserTab, first: Str, last: Str, after: Str) {
   tab.click(first)
@@ -17,13 +13,6 @@ fn move(tab: BrowserTab, first: Str, last: Str, after: Str) {
   tab.type("Last leaf of the run", last)
   tab.type("Read it after", after)
   tab.click("Read it there")
-}
-
-fn part(tab: BrowserTab, title: Str) -> List<Text> {
-  tab.click("Description")
-  paragraphs = tab.texts(css(".entry [aria-label='{title}'] p"))
-  tab.click("Gatherings")
-  paragraphs
 }
 
 // Its second and third gatherings were swapped after it was numbered.
@@ -43,10 +32,8 @@ fn open_njal() -> BrowserTab {
 test "a reading order is described and drawn, and outlasts a reload and a file" {
   tab = open_njal()
   tab.click(older)
-  tab.click("Save a file")
   other = open_tab("/", browser: "laptop")
-  other.add_file("saved.json", "application/json", tab.downloads()[0].body)
-  other.type(css("input[type=file]"), "saved.json")
+  open_file(other, saved_file(tab))
   tab.reload()
   for each_tab in [tab, other] {
     expect part(each_tab, "Contents") == ["1. Njáls saga (1r–4v, 9r–12v, 5r–8v): complete."]
@@ -146,8 +133,7 @@ test "leaves and gatherings that are added or removed on the page keep the order
 test "a file whose reading order repeats a leaf is refused" {
   tab = open_tab("/")
   file = `{"gatherings": [{"leaves": [{}, {}], "folds": []}], "reading_order": [1, 1]}`
-  tab.add_file("twice.json", "application/json", file.bytes)
-  tab.type(css("input[type=file]"), "twice.json")
+  open_file(tab, file)
   expect tab.has_text(css(".toast"), "the reading order must have each leaf once")
   expect tab.texts(css("h1")) == ["Example 1 4to"]
 }

@@ -5,11 +5,9 @@ import ../rules/leaf { Mark }
 import ../rules/manuscript { Manuscript }
 import ../rules/moves { Beside }
 import ../rules/sketch { sew_with_singles }
-import ./browsing { open_with, shelved }
+import ./browsing { open_book, part, shelved }
 
 with test_tabs
-
-fn open_book(book: Manuscript) -> BrowserTab { open_with(shelved([json.encode(book)], 0)) }
 
 fn move(tab: BrowserTab, leaf: Str, beside: Str, other: Str) {
   tab.click(leaf)
@@ -17,13 +15,6 @@ fn move(tab: BrowserTab, leaf: Str, beside: Str, other: Str) {
   tab.type("Put it", beside)
   tab.type("Which leaf", other)
   tab.click("Move it")
-}
-
-fn part(tab: BrowserTab, title: Str) -> List<Text> {
-  tab.click("Description")
-  paragraphs = tab.texts(css(".entry [aria-label='{title}'] p"))
-  tab.click("Gatherings")
-  paragraphs
 }
 
 fn selected(tab: BrowserTab) -> List<Text> { tab.texts(css(".inspector hgroup > *")) }

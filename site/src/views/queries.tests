@@ -1,7 +1,7 @@
 import json
 import test_tabs { BrowserTab, css, open_tab }
 import ../rules/sketch { sew_as_sheets, sew_with_singles }
-import ./browsing { open_with, shelved }
+import ./browsing { open_book, open_file, part }
 
 with test_tabs
 
@@ -52,8 +52,7 @@ test "an explanation follows its text to a new title" {
 
 test "explaining one end of a one-leaf fragment leaves the other to examine" {
   tab = open_tab("/")
-  tab.add_file("book.json", "application/json", json.encode(sew_as_sheets(["(A,A]"])).bytes)
-  tab.type(css("input[type=file]"), "book.json")
+  open_file(tab, json.encode(sew_as_sheets(["(A,A]"])))
   tab.click(css(".query:first-of-type .advice button"))
   tab.type("What you found", "The exemplar lacked the start.")
   tab.click("Save explanation")
@@ -62,10 +61,6 @@ test "explaining one end of a one-leaf fragment leaves the other to examine" {
 
 const off_the_loss = "The gap in Egils saga doesn't meet the lost leaves"
 const shortfall = "Egils saga lacks text for about 5 leaves, but only 2 leaves are lost"
-
-fn open_row(row: Str) -> BrowserTab {
-  open_with(shelved([json.encode(sew_with_singles([row]))], 0))
-}
 
 fn change_mark(tab: BrowserTab, folio: Str, mark: Str, fields: [(Str, Str)]) {
   tab.click(folio)
@@ -83,15 +78,11 @@ fn explain_as(tab: BrowserTab, button: Str, text: Str) {
 
 // What the description has under "Explained", and under "To examine".
 fn queries(tab: BrowserTab) -> (List<Text>, List<Text>) {
-  tab.click("Description")
-  explained = tab.texts(css(".entry [aria-label='Explained'] p"))
-  to_examine = tab.texts(css(".entry [aria-label='To examine'] p"))
-  tab.click("Gatherings")
-  (explained, to_examine)
+  (part(tab, "Explained"), part(tab, "To examine"))
 }
 
 fn with_rubbed_page() -> BrowserTab {
-  tab = open_row("<E o E]=2 x x [E o E>")
+  tab = open_book(sew_with_singles(["<E o E]=2 x x [E o E>"]))
   change_mark(tab, "f. 3", "Egils saga breaks off", [("Side", "Recto")])
   explain_as(tab, "Explain: {off_the_loss}", "3v is rubbed.")
   tab
@@ -138,7 +129,7 @@ const shared_shortfall =
   "Egils saga and Gísla saga lack text for about 5 leaves, but only 2 leaves are lost (after f. 3)."
 
 test "a gap's explanation lapses when its resumption becomes another saga's beginning" {
-  tab = open_row("<E o E]=5 x x [E o E>")
+  tab = open_book(sew_with_singles(["<E o E]=5 x x [E o E>"]))
   explain_as(tab, "Explain: {shortfall}", "Abridged.")
   give_the_rest_to_gisli(tab)
   expect queries(tab) == ([], [shared_shortfall])
@@ -168,8 +159,7 @@ const older_file = `
 
 test "an older file's explanation of a gap holds, and goes by its marks once it's saved again" {
   tab = open_tab("/")
-  tab.add_file("book.json", "application/json", older_file.bytes)
-  tab.type(css("input[type=file]"), "book.json")
+  open_file(tab, older_file)
   expect queries(tab) == (["{shortfall} (after f. 3). Abridged."], [])
   explain_as(tab, "Reword: {shortfall}", "Abridged.")
   give_the_rest_to_gisli(tab)

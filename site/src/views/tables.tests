@@ -1,6 +1,7 @@
 import json
 import test_tabs { BrowserTab, css, open_tab }
 import ../rules/sketch { sew_as_sheets }
+import ./browsing { open_file }
 
 with test_tabs
 
@@ -38,8 +39,7 @@ test "the tables and the TEI follow a book with scattered losses and supplies" {
     "o x o x i i x (C=2 C> o",
   ])
   tab = open_tab("/")
-  tab.add_file("book.json", "application/json", json.encode(book).bytes)
-  tab.type(css("input[type=file]"), "book.json")
+  open_file(tab, json.encode(book))
   tab.click("Texts and gaps")
   table = "Gaps against losses"
   expect cells(tab, table, 1) == [
@@ -79,8 +79,7 @@ test "the tables and the TEI follow a book with scattered losses and supplies" {
 test "a gap that's partly replaced is a queried gap in the tables and the TEI, until explained" {
   book = sew_as_sheets(["<A o A]=3 x", "r i", "x x [A A>"])
   tab = open_tab("/")
-  tab.add_file("book.json", "application/json", json.encode(book).bytes)
-  tab.type(css("input[type=file]"), "book.json")
+  open_file(tab, json.encode(book))
   tab.click("Texts and gaps")
   expect cells(tab, "Gaps against losses", 3) == ["3 leaves"]
   expect tab.texts(css("td .badge.danger")) == ["Partly replaced"]

@@ -1,5 +1,5 @@
 import test_tabs { BrowserTab, css, open_tab }
-import ./browsing { choose, fragment, listed, lose, lost, open_with, shelved, shown }
+import ./browsing { choose, fragment, listed, lose, lost, open_with, saved_file, shelved, shown }
 
 with test_tabs
 
@@ -149,7 +149,6 @@ test "whatever is damaged and however, every other manuscript stays as it was" (
   for at in 0..intact {
     if at == victim { continue }
     choose(tab, shelfmarks[at])
-    tab.click("Save a file")
-    expect tab.downloads().last()?.text() == books[at]
+    expect saved_file(tab) == books[at]
   }
 }
