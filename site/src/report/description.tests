@@ -4,12 +4,7 @@ import ../rules/manuscript { Manuscript }
 import ../rules/sketch {
   entry_orders, random_books, random_gaps, random_rows, sew_with_singles, sketch,
 }
-import ./discrepancies
-
-pub fn entry_of(book: Manuscript) -> Description {
-  surveyed = Survey(book)
-  describe(surveyed, discrepancies.find(surveyed))
-}
+import ./reports { entry_of }
 
 fn entry_for(sketches: [Str]) -> Description { entry_of(sew_with_singles(sketches)) }
 

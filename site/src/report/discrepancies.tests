@@ -4,14 +4,16 @@ import ../rules/leaf { Explanation, Leaf }
 import ../rules/manuscript { Manuscript, Numbering }
 import ../rules/sketch { random_books, random_nestings, sew_as_sheets }
 
-fn told(book: Manuscript) -> List<Text> {
+fn listed(book: Manuscript) -> List<Text> {
   find(Survey(book)).map(found => "{found.title}, {found.location}")
 }
+
+fn listed_for(rows: [Str]) -> List<Text> { listed(sew_as_sheets(rows)) }
 
 fn advice(rows: [Str]) -> Text { find(Survey(sew_as_sheets(rows)))[0].advice }
 
 test "the example has five puzzles, in the order of the book" {
-  expect told(example.manuscript()) == [
+  expect listed(example.manuscript()) == [
     "The number 91 is out of sequence, at f. 17",
     "Hrafnkels saga lacks text for about 3 leaves, but only 1 leaf is lost, after f. 28",
     "Bandamanna saga has a gap, but no leaf is lost, at f. 40",
@@ -21,29 +23,25 @@ test "the example has five puzzles, in the order of the book" {
 }
 
 test "a sound book has none, and nor has an empty one" {
-  expect told(sew_as_sheets(["<A A]=2 x x", "[A c A> <B,B>"])).is_empty()
-    and told(sew_as_sheets([])).is_empty()
+  expect listed_for(["<A A]=2 x x", "[A c A> <B,B>"]).is_empty() and listed_for([]).is_empty()
 }
 
 test "marks that don't pair up are reported" {
-  expect told(sew_as_sheets(["<A o B> o"])) == [
+  expect listed_for(["<A o B> o"]) == [
     "A starts, but its end isn't marked, at f. 1",
     "B stops, but its start isn't marked, at f. 3",
   ]
 
-  expect told(sew_as_sheets(["<A <B A> B>"])) == ["B starts in the middle of A, at f. 2"]
-  expect told(sew_as_sheets(["x [A A> o"])) == ["A resumes, but hasn't broken off, at f. 1"]
-  expect told(sew_as_sheets(["<A A> x [A,A>"])) == ["A resumes, but hasn't broken off, at f. 3"]
+  expect listed_for(["<A <B A> B>"]) == ["B starts in the middle of A, at f. 2"]
+  expect listed_for(["x [A A> o"]) == ["A resumes, but hasn't broken off, at f. 1"]
+  expect listed_for(["<A A> x [A,A>"]) == ["A resumes, but hasn't broken off, at f. 3"]
 }
 
 test "only a text that keeps to inserted leaves may start in the middle of another" {
-  expect told(sew_as_sheets(["<A o", "i:<B r:B>", "x A>"]))
-    .has("B starts in the middle of A, at f. 3")
-  expect told(sew_as_sheets(["<A o", "i:<B i", "o A>"]))
-    == ["B starts, but its end isn't marked, at f. 3"]
-  expect told(sew_as_sheets(["<A o", "i:<B i:B>", "o A>"])).is_empty()
-  expect told(sew_as_sheets(["<A x", "r:<B r:B>", "o A>"]))
-    == ["B starts in the middle of A, at f. 2"]
+  expect listed_for(["<A o", "i:<B r:B>", "x A>"]).has("B starts in the middle of A, at f. 3")
+  expect listed_for(["<A o", "i:<B i", "o A>"]) == ["B starts, but its end isn't marked, at f. 3"]
+  expect listed_for(["<A o", "i:<B i:B>", "o A>"]).is_empty()
+  expect listed_for(["<A x", "r:<B r:B>", "o A>"]) == ["B starts in the middle of A, at f. 2"]
 }
 
 // Where the text that opens at this mark is marked as stopping, as a position among the marks.
@@ -88,36 +86,35 @@ test "a start in the middle of another text is queried, unless it keeps to slips
 }
 
 test "each text that runs across a loss is queried once, unless the loss is replaced" {
-  expect told(sew_as_sheets(["<A <B x x B> A>"])) == [
+  expect listed_for(["<A <B x x B> A>"]) == [
     "B starts in the middle of A, at f. 2",
     "2 leaves are lost, but B has no break, after f. 2",
     "2 leaves are lost, but A has no break, after f. 2",
   ]
 
-  expect told(sew_as_sheets(["<A o", "i i:<B,B]", "x x", "r r", "o A>"])).is_empty()
+  expect listed_for(["<A o", "i i:<B,B]", "x x", "r r", "o A>"]).is_empty()
 }
 
 test "a gap that two texts share names them both" {
-  expect told(sew_as_sheets(["<A,A]=1 x (B=2 B>"]))
+  expect listed_for(["<A,A]=1 x (B=2 B>"])
     == ["A and B lack text for about 3 leaves, but only 1 leaf is lost, after f. 1"]
 }
 
 test "a gathering that's oddly made up is reported" {
-  expect told(sew_as_sheets(["o o o"])) == ["An original leaf has no mate, at f. 3"]
-  expect told(sew_as_sheets(["c i"])) == ["A later leaf is joined to an original one, at f. 1"]
-  expect told(sew_as_sheets(["o i"])) == ["A later leaf is joined to an original one, at f. 2"]
-  expect told(sew_as_sheets(["o o", "r r"]))
-    == ["A replacement stands where no leaf is lost, at f. 3"]
-  expect told(sew_as_sheets(["r r", "x x"])).is_empty()
+  expect listed_for(["o o o"]) == ["An original leaf has no mate, at f. 3"]
+  expect listed_for(["c i"]) == ["A later leaf is joined to an original one, at f. 1"]
+  expect listed_for(["o i"]) == ["A later leaf is joined to an original one, at f. 2"]
+  expect listed_for(["o o", "r r"]) == ["A replacement stands where no leaf is lost, at f. 3"]
+  expect listed_for(["r r", "x x"]).is_empty()
 }
 
 test "a replacement isn't queried if only cancelled leaves part it from its loss" {
-  expect told(sew_as_sheets(["<A,A> x", "c c", "r r"])).is_empty()
-  expect told(sew_as_sheets(["r r", "c c", "x <A,A>"])).is_empty()
-  expect told(sew_as_sheets(["x x", "r r", "c c", "r r"])).is_empty()
-  expect told(sew_as_sheets(["o c", "r r", "c c", "r r"]))
+  expect listed_for(["<A,A> x", "c c", "r r"]).is_empty()
+  expect listed_for(["r r", "c c", "x <A,A>"]).is_empty()
+  expect listed_for(["x x", "r r", "c c", "r r"]).is_empty()
+  expect listed_for(["o c", "r r", "c c", "r r"])
     == ["A replacement stands where no leaf is lost, at f. 2"]
-  expect told(sew_as_sheets(["x x", "i r"])) == [
+  expect listed_for(["x x", "i r"]) == [
     "2 leaves are lost where no text is recorded, at the front of the book",
     "A replacement stands where no leaf is lost, at f. 2",
   ]
@@ -143,29 +140,29 @@ test "every lacuna that isn't settled is listed, in any book" (leaves: List<Leaf
 }
 
 test "each kind of mismatch gives its own figures" {
-  expect told(sew_as_sheets(["<A,A]=1 x x [A,A>"]))
+  expect listed_for(["<A,A]=1 x x [A,A>"])
     == ["A lacks text for about 1 leaf, but 2 leaves are lost, after f. 1"]
-  expect told(sew_as_sheets(["<A,A] o x [A,A>"]))
+  expect listed_for(["<A,A] o x [A,A>"])
     == ["The gap in A doesn't meet the lost leaves, after f. 2"]
-  expect told(sew_as_sheets(["x x"]))
+  expect listed_for(["x x"])
     == ["2 leaves are lost where no text is recorded, at the front of the book"]
 }
 
-fn told_of_numbers(numbers: [Str], numbering: Numbering = :leaves) -> List<Text> {
+fn listed_for_numbers(numbers: [Str], numbering: Numbering = :leaves) -> List<Text> {
   var book = Manuscript([Gathering(numbers.size)], numbering: numbering)
   for at, place in book.places() { book.renumber(place, numbers[at]) }
-  told(book)
+  listed(book)
 }
 
 test "each slip in the numbers is told with the numbers themselves" {
-  expect told_of_numbers(["1", "", "", "2"])
+  expect listed_for_numbers(["1", "", "", "2"])
     == ["The numbers go from 1 to 2, passing over 2 leaves, at f. 4"]
-  expect told_of_numbers(["1", "1"]) == ["The number 1 is used twice, at f. 2"]
-  expect told_of_numbers(["5", "2"]) == ["The number 5 is out of sequence, at f. 1"]
-  expect told_of_numbers(["3", "4"])
+  expect listed_for_numbers(["1", "1"]) == ["The number 1 is used twice, at f. 2"]
+  expect listed_for_numbers(["5", "2"]) == ["The number 5 is out of sequence, at f. 1"]
+  expect listed_for_numbers(["3", "4"])
     == ["The numbers start at 3, skipping 2 leaves, but none is lost, at f. 1"]
-  expect told_of_numbers(["1", "2", "3", "1"]) == ["The numbers go from 3 to 1, at f. 4"]
-  expect told_of_numbers(["1", "4"], numbering: :pages)
+  expect listed_for_numbers(["1", "2", "3", "1"]) == ["The numbers go from 3 to 1, at f. 4"]
+  expect listed_for_numbers(["1", "4"], numbering: :pages)
     == ["The page numbers go from 1 to 4, which is a page out, at f. 2"]
 }
 

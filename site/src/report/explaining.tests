@@ -6,11 +6,11 @@ import ../rules/names
 import ../rules/sketch { move, random_books, random_misbound_books, sew_as_sheets }
 import ../rules/survey { Survey }
 import ./discrepancies
-import ./discrepancy { Discrepancy }
+import ./reports { discrepancies_of }
 
-fn queries(book: Manuscript) -> List<Discrepancy> { discrepancies.find(Survey(book)) }
-
-fn reasons(book: Manuscript) -> List<Text> { queries(book).filter_map(it => it.explanation) }
+fn reasons(book: Manuscript) -> List<Text> {
+  discrepancies_of(book).filter_map(it => it.explanation)
+}
 
 // One of a gap's marks, in a book where just that gap has been explained.
 data Explained { book: Manuscript, place: Place, index: Size }
@@ -36,7 +36,7 @@ fn explained_gaps(take book: Manuscript) -> List<Explained> {
   for gap in survey.lacunae.filter(it => not it.verdict.is_settled) {
     marks = [gap.broken, gap.resumed].filter_map(placed => placed)
     first = marks.first() else continue
-    found = queries(book).first_where(it => {
+    found = discrepancies_of(book).first_where(it => {
       it.leaf == survey.order[gap.leaf]
         and it.finding.starts_with(gap.verdict.name)
         and (gap.lost > 0 or it.mark == first.mark)
@@ -91,7 +91,10 @@ test "a gap's explanation lapses when either mark has another leaf, side, kind o
 
 // The findings, and the order of the marks.
 fn outline(book: Manuscript) -> (List<Text>, List<Text>) {
-  (queries(book).map(it => it.finding), Survey(book).marks.map(placed => placed.mark.words))
+  (
+    discrepancies_of(book).map(it => it.finding),
+    Survey(book).marks.map(placed => placed.mark.words),
+  )
 }
 
 test "a gap's explanation outlasts a line, a new title and leaves outside it" (seed: Int) {
@@ -112,11 +115,11 @@ test "a gap's explanation outlasts a line, a new title and leaves outside it" (s
 test "a lapsed explanation doesn't come back when its leaves' marks get new ids" {
   var book = sew_as_sheets(["<A o A]=5 x x [A o A>"])
   places = book.places()
-  discrepancies.explain(edit book, queries(book)[0], "Abridged.")
+  discrepancies.explain(edit book, discrepancies_of(book)[0], "Abridged.")
   book.change_mark(places[2], 0, places[1], book.leaf_at(places[2]).marks[0])
-  discrepancies.explain(edit book, queries(book)[0], "3 is rubbed.")
+  discrepancies.explain(edit book, discrepancies_of(book)[0], "3 is rubbed.")
   book.remove_leaf(places[2])
-  expect queries(book)[0].finding == "too_few_lost 2 5" and reasons(book) == []
+  expect discrepancies_of(book)[0].finding == "too_few_lost 2 5" and reasons(book) == []
 }
 
 test "an explanation stays with its gap, though a page has two that are alike" {
@@ -127,14 +130,14 @@ test "an explanation stays with its gap, though a page has two that are alike" {
   }
 
   explained = each(0, 1)
-  discrepancies.explain(edit book, queries(book)[explained], "A hole.")
+  discrepancies.explain(edit book, discrepancies_of(book)[explained], "A hole.")
   for _ in 0..2 { book.remove_mark(place, 0) }
-  expect queries(book).size == 1 and reasons(book).size == explained
+  expect discrepancies_of(book).size == 1 and reasons(book).size == explained
 }
 
 test "a gap's explanation outlasts a slip inside it, but not another original leaf" {
   var book = sew_as_sheets(["<A o A] o x [A o A>"])
-  discrepancies.explain(edit book, queries(book)[0], "4 is rubbed.")
+  discrepancies.explain(edit book, discrepancies_of(book)[0], "4 is rubbed.")
   _ = book.add_leaves(book.places()[2], :leaf_after, Leaf { status: :inserted })
   expect reasons(book) == ["4 is rubbed."]
   move(edit book, 2, 2, 3)

@@ -3,36 +3,31 @@ import ../rules/gathering { Gathering }
 import ../rules/leaf { Leaf, Mark }
 import ../rules/manuscript { Manuscript }
 import ../rules/reading { Point }
+import ../rules/samples { number_before_swap, swapped_njal }
 import ../rules/sketch { move, random_misbound_books, sew_with_singles }
 import ../rules/survey { Survey }
-import ./description { Rubric, entry_of }
+import ./description { Rubric }
 import ./discrepancies
+import ./reports { discrepancies_of, entry_of, part_of, tei_lines }
 import ./rows
-import ./tei
-
-fn told(book: Manuscript, rubric: Rubric) -> List<Text> { entry_of(book).part(rubric) }
 
 fn loci(book: Manuscript) -> List<Text> {
-  lines = tei.write(Survey(book), entry_of(book)).lines().map(line => Text(line.trim()))
-  lines.filter(line => line.starts_with("<locus"))
+  tei_lines(book).filter(line => line.starts_with("<locus"))
 }
 
-// Its second and third gatherings were swapped.
 fn njal() -> Manuscript {
-  var book = sew_with_singles(["<N o o o", "o o o N>", "o o o o"])
-  book.add_mark(book.places()[0], Mark { event: :new_scribe, name: "Hand A" })
-  book.add_mark(book.places()[10], Mark { event: :new_scribe, name: "Hand B" })
+  var book = swapped_njal()
   move(edit book, 9, 12, 4)
   book
 }
 
 test "a saga whose gatherings were swapped is complete, and is cited as it's read" {
   var book = njal()
-  expect told(book, :contents) == ["1. Njáls saga (1r–4v, 9r–12v, 5r–8v): complete."]
-  expect told(book, :scribes) == ["Hand A: 1r–4v, 9r–10v.", "Hand B: 11r–12v, 5r–8v."]
-  expect told(book, :order) == ["Bound out of order. Read ff. 1–4, 9–12, 5–8."]
+  expect part_of(book, :contents) == ["1. Njáls saga (1r–4v, 9r–12v, 5r–8v): complete."]
+  expect part_of(book, :scribes) == ["Hand A: 1r–4v, 9r–10v.", "Hand B: 11r–12v, 5r–8v."]
+  expect part_of(book, :order) == ["Bound out of order. Read ff. 1–4, 9–12, 5–8."]
   expect entry_of(book).parts.map(part => part.rubric)[2..4] == [:collation, :order]
-  expect told(book, :to_examine).is_empty()
+  expect part_of(book, :to_examine).is_empty()
   expect loci(book) == [
     `<locus from="1r" to="4v">1r–4v</locus>`,
     `<locus from="9r" to="12v">9r–12v</locus>`,
@@ -40,56 +35,53 @@ test "a saga whose gatherings were swapped is complete, and is cited as it's rea
   ]
 
   book.read_as_bound()
-  expect told(book, :contents) == ["1. Njáls saga (1r–8v): complete."]
-  expect told(book, :order).is_empty()
+  expect part_of(book, :contents) == ["1. Njáls saga (1r–8v): complete."]
+  expect part_of(book, :order).is_empty()
 }
 
 test "numbers are checked as bound, unless they're older than the misbinding" {
   var book = njal()
-  for at, number in [1, 2, 3, 4, 9, 10, 11, 12, 5, 6, 7, 8] {
-    book.renumber(book.places()[at], "{number}")
-  }
-
+  number_before_swap(edit book)
   concordance: List<Text> = [
     "Leaves are cited here by their true count. Written numbers: ff. 1–4 as 1–4; ff. 5–8 as 9–12; ff. 9–12 as 5–8.",
   ]
 
-  expect told(book, :numbering) == concordance
-  expect told(book, :to_examine) == [
+  expect part_of(book, :numbering) == concordance
+  expect part_of(book, :to_examine) == [
     "The numbers go from 12 to 5 (at f. 9).",
     "The numbers go from 4 to 9, skipping 4 leaves, but none is lost (at f. 5).",
   ]
 
   book.numbers_are_older = true
-  expect told(book, :numbering) == concordance and told(book, :to_examine).is_empty()
+  expect part_of(book, :numbering) == concordance and part_of(book, :to_examine).is_empty()
   for at, number in ["8", "9", "10", "11"] { book.renumber(book.places()[4 + at], number) }
-  expect told(book, :to_examine) == ["The number 8 is used twice (at f. 5)."]
+  expect part_of(book, :to_examine) == ["The number 8 is used twice (at f. 5)."]
 }
 
 test "leaves that are lost far apart make one gap if they're read together" {
   var book = sew_with_singles(["<E o E]=2 x", "o o o E>", "x [E o o"])
   move(edit book, 9, 12, 4)
-  expect told(book, :contents) == ["1. Egils saga (1r–3v, 8r–10v, 4r–7v): 1 gap."]
-  expect told(book, :lacunae) == [
+  expect part_of(book, :contents) == ["1. Egils saga (1r–3v, 8r–10v, 4r–7v): 1 gap."]
+  expect part_of(book, :lacunae) == [
     "2 leaves lost after f. 3. Egils saga breaks off at 3v and resumes at 8r, lacking text for about 2 leaves.",
   ]
 
-  expect told(book, :to_examine).is_empty()
-  expect told(book, :order) == ["Bound out of order. Read ff. 1–3, 8–10, 4–7."]
-  expect told(book, :collation)[3].ends_with(" 1 leaf lost before f. 8.")
+  expect part_of(book, :to_examine).is_empty()
+  expect part_of(book, :order) == ["Bound out of order. Read ff. 1–3, 8–10, 4–7."]
+  expect part_of(book, :collation)[3].ends_with(" 1 leaf lost before f. 8.")
 }
 
 test "replacements that are bound elsewhere make good the loss where they're read" {
   var book = sew_with_singles(["<N o x x o N> r r"])
-  expect told(book, :to_examine) == [
+  expect part_of(book, :to_examine) == [
     "2 leaves are lost, but Njáls saga has no break (after f. 2).",
     "A replacement stands where no leaf is lost (at f. 5).",
   ]
 
   move(edit book, 7, 8, 4)
-  expect told(book, :to_examine).is_empty()
-  expect told(book, :contents) == ["1. Njáls saga (1r–2v, 5r–6v, 3r–4v): partly supplied."]
-  expect told(book, :lacunae)
+  expect part_of(book, :to_examine).is_empty()
+  expect part_of(book, :contents) == ["1. Njáls saga (1r–2v, 5r–6v, 3r–4v): partly supplied."]
+  expect part_of(book, :lacunae)
     == ["2 leaves lost after f. 2, and replaced. Njáls saga has no break."]
 }
 
@@ -98,37 +90,37 @@ test "texts are listed as they're read, and keep their lines" {
   book.add_mark(book.places()[1], Mark { event: :ends, name: "Egils saga", line: 10 })
   book.add_mark(book.places()[1], Mark { event: :begins, name: "Gísla saga", line: 11 })
   move(edit book, 5, 8, none)
-  expect told(book, :contents)
+  expect part_of(book, :contents)
     == ["1. Egils saga (5r–8v, 1r–2r:10): complete.", "2. Gísla saga (2r:11–4v): complete."]
-  expect told(book, :to_examine).is_empty()
-  expect told(book, :order) == ["Bound out of order. Read ff. 5–8, 1–4."]
+  expect part_of(book, :to_examine).is_empty()
+  expect part_of(book, :order) == ["Bound out of order. Read ff. 5–8, 1–4."]
   expect rows.texts(Survey(book)).map(row => row.leaf) == [4, 1]
 }
 
 test "leaves that are added or removed leave the others in their order" {
   var book = njal()
   _ = book.add_leaves(book.places()[8], :leaf_before, Leaf { status: :inserted })
-  expect told(book, :order) == ["Bound out of order. Read ff. 1–4, 9–13, 5–8."]
+  expect part_of(book, :order) == ["Bound out of order. Read ff. 1–4, 9–13, 5–8."]
   book.add_gatherings(3, [Gathering(4)])
-  expect told(book, :order) == ["Bound out of order. Read ff. 1–4, 9–13, 5–8, 14–17."]
+  expect part_of(book, :order) == ["Bound out of order. Read ff. 1–4, 9–13, 5–8, 14–17."]
   book.remove_gathering(0)
-  expect told(book, :order) == ["Bound out of order. Read ff. 5–9, 1–4, 10–13."]
+  expect part_of(book, :order) == ["Bound out of order. Read ff. 5–9, 1–4, 10–13."]
 }
 
 test "there's no Order if only leaves that are gone are out of place" {
   var book = sew_with_singles([each("o o", "x x"), "x c"])
   move(edit book, 3, 4, 1)
-  expect told(book, :order).is_empty() and not book.is_read_as_bound()
+  expect part_of(book, :order).is_empty() and not book.is_read_as_bound()
 }
 
 test "Reorder changes only the binding of a misbound book" {
   var book = njal()
   book.reorder([2, 0, 1])
-  expect told(book, :contents) == ["1. Njáls saga (5r–8v, 1r–4v, 9r–12v): complete."]
+  expect part_of(book, :contents) == ["1. Njáls saga (5r–8v, 1r–4v, 9r–12v): complete."]
   book = njal()
   book.reorder([0, 2, 1])
-  expect told(book, :contents) == ["1. Njáls saga (1r–12v): complete."]
-  expect told(book, :order).is_empty() and book.is_read_as_bound()
+  expect part_of(book, :contents) == ["1. Njáls saga (1r–12v): complete."]
+  expect part_of(book, :order).is_empty() and book.is_read_as_bound()
 }
 
 test "a passage with an unmarked start or stop is cited by its one mark" {
@@ -140,18 +132,17 @@ test "a passage with an unmarked start or stop is cited by its one mark" {
 test "losses are listed as they're read, each after the leaf that's read before it" {
   var book = sew_with_singles(["x <A,A>", "x o", "x o"])
   move(edit book, 5, 6, none)
-  expect told(book, :lacunae).map(it => Text(it.cut_text(". No").0))
+  expect part_of(book, :lacunae).map(it => Text(it.cut_text(". No").0))
     == ["1 leaf lost at the front of the book", "1 leaf lost after f. 3", "1 leaf lost after f. 1"]
   expect rows.lacunae(Survey(book)).map(row => (row.leaf, row.location))
     == [(4, "at the front of the book"), (0, "after f. 3"), (2, "after f. 1")]
-  expect discrepancies.find(Survey(book)).map(it => it.leaf) == [4, 0, 2]
+  expect discrepancies_of(book).map(it => it.leaf) == [4, 0, 2]
 }
 
 test "the advice for a gap goes by the leaf that's read next" {
   var book = sew_with_singles(["[A A>", "<A A]"])
   move(edit book, 3, 4, none)
-  expect discrepancies.find(Survey(book)).map(it => it.advice.first_bytes(21))
-    == ["A gathering ends here"]
+  expect discrepancies_of(book).map(it => it.advice.first_bytes(21)) == ["A gathering ends here"]
 }
 
 // The same leaves, bound as they're read.
@@ -206,7 +197,7 @@ test "the reading order changes nothing that's said of the binding" (seed: Int) 
     var bound = copy book
     bound.read_as_bound()
     for rubric in [Rubric.extent, :collation, :numbering, :notes] {
-      expect told(book, rubric) == told(bound, rubric)
+      expect part_of(book, rubric) == part_of(bound, rubric)
     }
 
     expect rows.leaves(Survey(book)) == rows.leaves(Survey(bound))
@@ -247,7 +238,7 @@ test "a citation has each folio that's read, in order, in as few spans as can be
 test "Order gives each folio once, as it's read, unless that's as bound" (seed: Int) {
   for book in random_misbound_books(seed) {
     read = folios_read(book, 0, book.leaves().size - 1)
-    cited = told(book, :order)
+    cited = part_of(book, :order)
       .map(it => folios_cited(it.replace("Bound out of order. Read ff. ", "").replace(".", "")))
     expect cited == if read.is_sorted() { [] } else { [some(read)] }
   }
@@ -256,26 +247,26 @@ test "Order gives each folio once, as it's read, unless that's as bound" (seed: 
 test "a sheet that's turned halfway is queried, until its other half is turned too" {
   var book = sew_with_singles(["<G o o o o o o G>"])
   move(edit book, 2, 2, 3)
-  expect told(book, :order) == ["Bound out of order. Read ff. 1, 3, 2, 4–8."]
-  expect told(book, :to_examine)
+  expect part_of(book, :order) == ["Bound out of order. Read ff. 1, 3, 2, 4–8."]
+  expect part_of(book, :to_examine)
     == ["A sheet of gathering I would cross another in the reading order (at f. 1)."]
   move(edit book, 6, 6, 7)
-  expect told(book, :to_examine).is_empty()
-  expect told(book, :order) == ["Bound out of order. Read ff. 1, 3, 2, 4–5, 7, 6, 8."]
-  expect told(book, :contents)
+  expect part_of(book, :to_examine).is_empty()
+  expect part_of(book, :order) == ["Bound out of order. Read ff. 1, 3, 2, 4–5, 7, 6, 8."]
+  expect part_of(book, :contents)
     == ["1. Gísla saga (1r–1v, 3r–3v, 2r–2v, 4r–5v, 7r–7v, 6r–6v, 8r–8v): complete."]
-  expect told(book, :collation)[1] == "I, ff. 1–8. Sheets: 1+8, 2+7, 3+6, 4+5."
+  expect part_of(book, :collation)[1] == "I, ff. 1–8. Sheets: 1+8, 2+7, 3+6, 4+5."
 }
 
 test "sheets of two gatherings can cross, gone or not, and each is explained by itself" {
   var book = sew_with_singles(["c c", "o o"])
   move(edit book, 3, 3, 1)
-  book.explain(book.places()[2], discrepancies.find(Survey(book))[1].answer("Cut apart."))
-  expect told(book, :to_examine) == [
+  book.explain(book.places()[2], discrepancies_of(book)[1].answer("Cut apart."))
+  expect part_of(book, :to_examine) == [
     "A sheet of gathering I would cross another in the reading order (at leaf 1 of gathering I).",
   ]
   book.add_gatherings(0, [Gathering(2)])
-  expect told(book, :explained)
+  expect part_of(book, :explained)
     == ["A sheet of gathering III would cross another in the reading order (at f. 3). Cut apart."]
 }
 
@@ -303,7 +294,7 @@ fn truly_crossed(book: Manuscript) -> List<Size> {
 
 test "a gathering is queried once just if a sheet of it would cross another" (seed: Int) {
   for book in random_misbound_books(seed) {
-    found = discrepancies.find(Survey(book)).filter(it => it.finding == "crossed")
+    found = discrepancies_of(book).filter(it => it.finding == "crossed")
     expect found.map(it => it.leaf).sorted() == truly_crossed(book)
   }
 }

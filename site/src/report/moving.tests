@@ -1,14 +1,13 @@
 // What's reported of a book after one of its leaves is moved.
 import random
-import ../rules/leaf { Mark }
 import ../rules/manuscript { Manuscript, Place }
 import ../rules/moves { Beside, Obstacle }
+import ../rules/samples { egil_with_slip }
+import ../rules/scribe_model { given_away }
 import ../rules/scribes
 import ../rules/sketch { move, random_books, random_misbound_books, sew_with_singles }
 import ../rules/survey { Survey }
-import ./description { Rubric, entry_of }
-
-fn told(book: Manuscript, rubric: Rubric) -> List<Text> { entry_of(book).part(rubric) }
+import ./reports { part_of }
 
 // Both leaves are counted as bound, from 1, and lost leaves count too.
 fn move_leaf(edit book: Manuscript, leaf: Size, beside: Beside, other: Size) -> Place {
@@ -17,25 +16,21 @@ fn move_leaf(edit book: Manuscript, leaf: Size, beside: Beside, other: Size) -> 
 }
 
 test "a slip takes its number, its note and its verse with it" {
-  var book = sew_with_singles(["<E i o o E>"])
-  slip = book.places()[1]
-  book.renumber(slip, "1bis")
-  book.set_note(slip, "A paper slip.")
-  book.add_mark(slip, Mark { event: :begins, name: "Vísa 1" })
-  book.add_mark(slip, Mark { event: :ends, name: "Vísa 1", side: :verso })
+  var book = egil_with_slip()
   expect move_leaf(edit book, 2, :after, 4) == Place { gathering: 0, leaf: 3 }
-  expect told(book, :contents)
+  expect part_of(book, :contents)
     == ["1. Egils saga (1r–5v): complete.", "2. Vísa 1 (4r–4v): complete."]
-  expect told(book, :collation)[1] == "I, ff. 1–5. Sheets: 1+5, 2+3. Single: 4. F. 4 is inserted."
-  expect told(book, :numbering)[0].contains("f. 4 as 1bis")
-  expect told(book, :notes) == ["On f. 4: A paper slip."] and told(book, :order).is_empty()
+  expect part_of(book, :collation)[1]
+    == "I, ff. 1–5. Sheets: 1+5, 2+3. Single: 4. F. 4 is inserted."
+  expect part_of(book, :numbering)[0].contains("f. 4 as 1bis")
+  expect part_of(book, :notes) == ["On f. 4: A paper slip."] and part_of(book, :order).is_empty()
 }
 
 test "the last leaf of one gathering can become the first of the next" {
   var book = sew_with_singles(["o o o o i", "o o o o"])
-  expect told(book, :collation)[0] == "2 gatherings: I⁴⁺¹, II⁴."
+  expect part_of(book, :collation)[0] == "2 gatherings: I⁴⁺¹, II⁴."
   expect move_leaf(edit book, 5, :before, 6) == Place { gathering: 1, leaf: 0 }
-  expect told(book, :collation) == [
+  expect part_of(book, :collation) == [
     "2 gatherings: I⁴, II⁴⁺¹.",
     "I, ff. 1–4. Sheets: 1+4, 2+3.",
     "II, ff. 5–9. Sheets: 6+9, 7+8. Single: 5. F. 5 is inserted.",
@@ -45,41 +40,42 @@ test "the last leaf of one gathering can become the first of the next" {
 test "a joined leaf takes its fold and its text with it" {
   var book = sew_with_singles(["<N i o o N>"])
   _ = move_leaf(edit book, 1, :after, 2)
-  expect told(book, :contents) == ["1. Njáls saga (2r–5v): complete."]
-  expect told(book, :collation)[1] == "I, ff. 1–5. Sheets: 2+5, 3+4. Single: 1. F. 1 is inserted."
+  expect part_of(book, :contents) == ["1. Njáls saga (2r–5v): complete."]
+  expect part_of(book, :collation)[1]
+    == "I, ff. 1–5. Sheets: 2+5, 3+4. Single: 1. F. 1 is inserted."
 }
 
 test "a replacement that's moved beside a loss makes it good" {
   var book = sew_with_singles(["<N o x x o N> r"])
-  expect told(book, :to_examine).size == 2
+  expect part_of(book, :to_examine).size == 2
   _ = move_leaf(edit book, 7, :after, 4)
-  expect told(book, :to_examine).is_empty() and told(book, :order).is_empty()
-  expect told(book, :contents) == ["1. Njáls saga (1r–5v): partly supplied."]
-  expect told(book, :lacunae)
+  expect part_of(book, :to_examine).is_empty() and part_of(book, :order).is_empty()
+  expect part_of(book, :contents) == ["1. Njáls saga (1r–5v): partly supplied."]
+  expect part_of(book, :lacunae)
     == ["2 leaves lost after f. 2, and replaced. Njáls saga has no break."]
 }
 
 test "a gathering that's left with no leaves is removed" {
   var book = sew_with_singles(["o o o o", "i", "o o o o"])
-  expect told(book, :collation)[0] == "3 gatherings: I⁴, II⁰⁺¹, III⁴."
+  expect part_of(book, :collation)[0] == "3 gatherings: I⁴, II⁰⁺¹, III⁴."
   expect move_leaf(edit book, 5, :after, 4) == Place { gathering: 0, leaf: 4 }
-  expect told(book, :collation)[0] == "2 gatherings: I⁴⁺¹, II⁴."
+  expect part_of(book, :collation)[0] == "2 gatherings: I⁴⁺¹, II⁴."
 }
 
 test "a gathering's only leaf is read with the gathering that takes its place" {
   var book = sew_with_singles(["o o", "i", "o o"])
   move(edit book, 3, 3, none)
   expect move_leaf(edit book, 3, :before, 4) == Place { gathering: 1, leaf: 0 }
-  expect told(book, :collation)[0] == "2 gatherings: I², II²⁺¹." and book.is_read_as_bound()
+  expect part_of(book, :collation)[0] == "2 gatherings: I², II²⁺¹." and book.is_read_as_bound()
 }
 
 test "a leaf that's moved in a misbound book is read with its new neighbors" {
   var book = sew_with_singles(["o i o o o", "o o o o", "o o o o"])
   move(edit book, 10, 13, 5)
-  expect told(book, :order) == ["Bound out of order. Read ff. 1–5, 10–13, 6–9."]
+  expect part_of(book, :order) == ["Bound out of order. Read ff. 1–5, 10–13, 6–9."]
   _ = move_leaf(edit book, 2, :after, 11)
-  expect told(book, :order) == ["Bound out of order. Read ff. 1–4, 9–13, 5–8."]
-  expect told(book, :collation)[3]
+  expect part_of(book, :order) == ["Bound out of order. Read ff. 1–4, 9–13, 5–8."]
+  expect part_of(book, :collation)[3]
     == "III, ff. 9–13. Sheets: 9+13, 10+12. Single: 11. F. 11 is inserted."
 }
 
@@ -91,7 +87,7 @@ test "a move that's refused, or that goes nowhere, leaves the reading order as i
   expect book == before
   expect move_leaf(edit book, 7, :after, 6) == Place { gathering: 0, leaf: 6 } and book == before
   expect move_leaf(edit book, 6, :before, 7) == Place { gathering: 0, leaf: 5 } and book == before
-  expect told(book, :order) == ["Bound out of order. Read ff. 1–2, 5, 3–4."]
+  expect part_of(book, :order) == ["Bound out of order. Read ff. 1–2, 5, 3–4."]
 }
 
 test "a joined leaf can't leave its gathering, or cross another's fold" {
@@ -100,38 +96,6 @@ test "a joined leaf can't leave its gathering, or cross another's fold" {
   expect move_leaf(edit book, 4, :before, 5) fails Obstacle.mate
   expect move_leaf(edit book, 1, :after, 2) fails Obstacle.fold
   expect book == before
-}
-
-// Each surviving leaf's scribes, by its note. They're found by walking through the book as it's
-// read.
-fn hands(book: Manuscript) -> Map<Text, List<Text>> {
-  leaves = book.leaves()
-  var found = Map<Text, List<Text>>(), writing: List<Text> = []
-  for leaf in book.order().map(at => leaves[at]).filter(it => it.status.survives) {
-    changes = leaf.marks
-      .filter(mark => mark.event == :new_scribe)
-      .sorted_by(mark => (Int(mark.side), mark.line else 1))
-    if changes.any(mark => mark.side == :recto and (mark.line else 1) == 1) { writing = [] }
-    for mark in changes { writing.push_unique(mark.name) }
-    found[leaf.note] = writing.sorted()
-    if changes.last() is some(mark) { writing = [mark.name] }
-  }
-
-  found
-}
-
-// The present folios of the leaves that have other scribes once this move has been made.
-pub fn given_away(take book: Manuscript, place: Place, beside: Beside, other: Place) -> List<Int> {
-  var folio = 0
-  for own in book.places() {
-    if book.leaf_at(own).status.survives { folio += 1 }
-    book.set_note(own, "{folio}")
-  }
-
-  before = hands(book)
-  _ = book.move_leaf(place, beside, other) catch _ { return [] }
-  after = hands(book)
-  List.filled_by(folio, at => at + 1).filter(it => before.get("{it}") != after.get("{it}"))
 }
 
 test "a move names just the leaves whose scribes it changes, in any book" (seed: Int) {

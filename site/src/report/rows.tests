@@ -43,18 +43,19 @@ test "a text that isn't closed isn't on the leaf where the next one starts" {
   expect states("r:<A r <B B>") == ["not fully marked, wholly supplied", "complete"]
 }
 
-fn told(row: Str) -> List<Text> {
+// What each row of the table of gaps says of the text, and of how much is missing.
+fn gap_table(row: Str) -> List<Text> {
   lacunae(Survey(sew_as_sheets([row]))).map(it => "{it.text}: {it.missing}")
 }
 
 test "a replaced loss names the text across it, or else the first on its replacement" {
-  expect told("<A <B x r B> A>") == ["B has no break: none"]
-  expect told("r:<A,A>,<B x B>") == ["B has no break: none"]
-  expect told("<A r:A>,<B,B> x r:<C,C>") == ["A has no break: none"]
-  expect told("<A,A> r x r:<B,B>") == ["B has no break: none"]
-  expect told("x r:<A,A> x") == ["A has no break: none", "A has no break: none"]
-  expect told("<A x r:A> x r:<B,B>") == ["A has no break: none", "B has no break: none"]
-  expect told("<A,A> x r <B,B>") == ["No text is recorded: unknown"]
+  expect gap_table("<A <B x r B> A>") == ["B has no break: none"]
+  expect gap_table("r:<A,A>,<B x B>") == ["B has no break: none"]
+  expect gap_table("<A r:A>,<B,B> x r:<C,C>") == ["A has no break: none"]
+  expect gap_table("<A,A> r x r:<B,B>") == ["B has no break: none"]
+  expect gap_table("x r:<A,A> x") == ["A has no break: none", "A has no break: none"]
+  expect gap_table("<A x r:A> x r:<B,B>") == ["A has no break: none", "B has no break: none"]
+  expect gap_table("<A,A> x r <B,B>") == ["No text is recorded: unknown"]
 }
 
 // The leaves that a text is surely on: those with its marks, and those between a start and a stop.

@@ -1,5 +1,5 @@
 import test_tabs { BrowserTab, css, open_tab, role }
-import ../rules/leaf { Mark }
+import ../rules/samples { number_before_swap, swapped_njal }
 import ../rules/sketch { sew_with_singles }
 import ./browsing { open_book, open_file, part, saved_file }
 
@@ -15,15 +15,9 @@ fn move(tab: BrowserTab, first: Str, last: Str, after: Str) {
   tab.click("Read it there")
 }
 
-// Its second and third gatherings were swapped after it was numbered.
 fn open_njal() -> BrowserTab {
-  var book = sew_with_singles(["<N o o o", "o o o N>", "o o o o"])
-  book.add_mark(book.places()[0], Mark { event: :new_scribe, name: "Hand A" })
-  book.add_mark(book.places()[10], Mark { event: :new_scribe, name: "Hand B" })
-  for at, number in [1, 2, 3, 4, 9, 10, 11, 12, 5, 6, 7, 8] {
-    book.renumber(book.places()[at], "{number}")
-  }
-
+  var book = swapped_njal()
+  number_before_swap(edit book)
   tab = open_book(book)
   move(tab, "f. 9", "f. 12", "f. 4")
   tab

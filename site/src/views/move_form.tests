@@ -1,9 +1,9 @@
 import json
 import test_tabs { BrowserTab, css, open_tab }
-import ../report/moving { given_away }
 import ../rules/leaf { Mark }
-import ../rules/manuscript { Manuscript }
 import ../rules/moves { Beside }
+import ../rules/samples { egil_with_slip }
+import ../rules/scribe_model { given_away }
 import ../rules/sketch { sew_with_singles }
 import ./browsing { open_book, part, shelved }
 
@@ -19,18 +19,8 @@ fn move(tab: BrowserTab, leaf: Str, beside: Str, other: Str) {
 
 fn selected(tab: BrowserTab) -> List<Text> { tab.texts(css(".inspector hgroup > *")) }
 
-fn with_slip() -> Manuscript {
-  var book = sew_with_singles(["<E i o o E>"])
-  slip = book.places()[1]
-  book.renumber(slip, "1bis")
-  book.set_note(slip, "A paper slip.")
-  book.add_mark(slip, Mark { event: :begins, name: "Vísa 1" })
-  book.add_mark(slip, Mark { event: :ends, name: "Vísa 1", side: :verso })
-  book
-}
-
 test "a moved leaf stays selected, is drawn and described there, and outlasts a reload" {
-  tab = open_book(with_slip())
+  tab = open_book(egil_with_slip())
   move(tab, "f. 2", "Just after", "f. 4")
   expect selected(tab) == ["Folio 4", "Gathering I, leaf 4"] and tab.count(css("dialog")) == 0
   expect tab.value("Number written on the leaf") == "1bis"
@@ -48,7 +38,7 @@ test "a moved leaf stays selected, is drawn and described there, and outlasts a 
 }
 
 test "one Undo takes a move back, with the selection" {
-  tab = open_book(with_slip())
+  tab = open_book(egil_with_slip())
   move(tab, "f. 2", "Just after", "f. 4")
   tab.press("ctrl+z")
   expect selected(tab)[0] == "Folio 2" and tab.is_disabled("Undo")
@@ -128,7 +118,7 @@ test "the dialog closes if another tab takes away the leaves that it names" {
 }
 
 test "a tab that missed another's work doesn't save a move over it" {
-  tab = open_book(with_slip())
+  tab = open_book(egil_with_slip())
   tab.store(
     :unsent,
     "manuscripts",
