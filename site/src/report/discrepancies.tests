@@ -1,6 +1,6 @@
 import ../rules/example
 import ../rules/gathering { Gathering }
-import ../rules/leaf { Explanation, Leaf }
+import ../rules/leaf { Leaf }
 import ../rules/manuscript { Manuscript, Numbering }
 import ../rules/sketch { random_books, random_nestings, sew_as_sheets }
 
@@ -164,90 +164,4 @@ test "each slip in the numbers is told with the numbers themselves" {
   expect listed_for_numbers(["1", "2", "3", "1"]) == ["The numbers go from 3 to 1, at f. 4"]
   expect listed_for_numbers(["1", "4"], numbering: :pages)
     == ["The page numbers go from 1 to 4, which is a page out, at f. 2"]
-}
-
-// For each discrepancy in the numbers, whether it's explained.
-fn are_explained(book: Manuscript) -> List<Bool> {
-  find(Survey(book)).filter(it => it.topic == :numbers).map(it => it.explanation is not none)
-}
-
-test "an explanation of the numbers lapses when either of them changes, or the leaves between" {
-  var book = sew_as_sheets(["o c c o"])
-  [first, second, _, last] = book.places() else panic("there are four leaves")
-  book.renumber_all([(first, "1"), (last, "6")])
-  finding = find(Survey(book))[0].finding
-  book.explain(last, Explanation { finding, subject: "", text: "A slip." })
-  expect are_explained(book) == [true]
-
-  var shifted = copy book
-  shifted.renumber_all([(first, "2"), (last, "7")])
-  expect are_explained(shifted) == [false, false]
-  expect book.set_status(second, :lost) and are_explained(book) == [false]
-}
-
-// Explains each discrepancy in turn, in words of its own.
-fn is_explained_one_by_one(take book: Manuscript) -> Bool {
-  all = find(Survey(book))
-  var expected: List<Text?> = List.filled(all.size, none)
-  for at, found in all {
-    explain(edit book, found, "Reason {at}")
-    expected[at] = "Reason {at}"
-    if find(Survey(book)).map(it => it.explanation) != expected { return false }
-  }
-
-  true
-}
-
-test "an explanation sets aside just its own discrepancy, however crowded the leaf" (
-  marks: List<(leaf.Event, leaf.Side)>,
-) {
-  var book = sew_as_sheets([each("o o o", "x o x", "<B o B>")])
-  for (event, side) in marks[..min(marks.size, 8)] {
-    book.add_mark(book.places()[1], leaf.Mark { event, side, name: "A" })
-  }
-
-  expect is_explained_one_by_one(book)
-}
-
-test "an explanation sets aside just its own discrepancy, in any book" (seed: Int) {
-  expect is_explained_one_by_one(random_books(seed)[0])
-}
-
-fn reasons(book: Manuscript) -> List<Text> {
-  find(Survey(book)).map(it => "{it.location}: {it.explanation else "open"}")
-}
-
-test "an explanation stays with its mark when another is added or settled, or it's given a line" {
-  var book = sew_as_sheets(["o <A,A]"])
-  [before, place] = book.places() else panic("there are two leaves")
-  explain(edit book, find(Survey(book))[0], "Unfinished")
-  book.change_mark(place, 0, place, leaf.Mark { event: :begins_midway, name: "A" })
-  book.change_mark(place, 1, place, leaf.Mark { ..book.leaf_at(place).marks[1], line: 9 })
-  expect reasons(book)
-    == ["where it begins imperfectly at 2r: open", "where it breaks off at 2v:9: Unfinished"]
-  explain(edit book, find(Survey(book))[0], "Bad exemplar")
-  expect book.set_status(before, :lost) and reasons(book) == ["at f. 1: Unfinished"]
-}
-
-test "a saved explanation that names no mark holds for both gaps, until one is reworded" {
-  var book = sew_as_sheets(["(A,A] o"])
-  place = book.places()[0]
-  book.explain(place, Explanation { finding: "no_loss 0 0", subject: "A", text: "Old" })
-  expect find(Survey(book)).map(it => it.explanation else "open") == ["Old", "Old"]
-  explain(edit book, find(Survey(book))[1], "New")
-  expect find(Survey(book)).map(it => it.explanation else "open") == ["open", "New"]
-}
-
-test "a saved explanation that names a mark but no gap holds for just that mark's gap" {
-  var book = sew_as_sheets(["(A,A] o"])
-  mark = leaf.MarkKey { event: :breaks_off, side: :verso, repeat: 0 }
-  book.explain(book.places()[0], Explanation {
-    finding: "no_loss 0 0",
-    subject: "A",
-    text: "Old",
-    mark,
-  })
-
-  explain(edit book, find(Survey(book))[0], "New")
-  expect find(Survey(book)).map(it => it.explanation else "open") == ["New", "Old"]
 }

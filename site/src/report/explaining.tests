@@ -1,6 +1,6 @@
-// Which edits a gap's explanation outlasts.
+// Which discrepancy an explanation sets aside, and which edits it outlasts.
 import ../rules/gathering { Gathering }
-import ../rules/leaf { Event, Leaf, Mark, Side }
+import ../rules/leaf { Event, Explanation, Leaf, Mark, MarkKey, Side }
 import ../rules/manuscript { Manuscript, Place }
 import ../rules/names
 import ../rules/sketch { move, random_books, random_misbound_books, sew_as_sheets }
@@ -10,6 +10,69 @@ import ./reports { discrepancies_of }
 
 fn reasons(book: Manuscript) -> List<Text> {
   discrepancies_of(book).filter_map(it => it.explanation)
+}
+
+// For each discrepancy in the numbers, whether it's explained.
+fn are_explained(book: Manuscript) -> List<Bool> {
+  discrepancies_of(book).filter(it => it.topic == :numbers).map(it => it.explanation is not none)
+}
+
+test "an explanation of the numbers lapses when either of them changes, or the leaves between" {
+  var book = sew_as_sheets(["o c c o"])
+  [first, second, _, last] = book.places() else panic("there are four leaves")
+  book.renumber_all([(first, "1"), (last, "6")])
+  finding = discrepancies_of(book)[0].finding
+  book.explain(last, Explanation { finding, subject: "", text: "A slip." })
+  expect are_explained(book) == [true]
+
+  var shifted = copy book
+  shifted.renumber_all([(first, "2"), (last, "7")])
+  expect are_explained(shifted) == [false, false]
+  expect book.set_status(second, :lost) and are_explained(book) == [false]
+}
+
+// Explains each discrepancy in turn, in words of its own.
+fn is_explained_one_by_one(take book: Manuscript) -> Bool {
+  all = discrepancies_of(book)
+  var expected: List<Text?> = List.filled(all.size, none)
+  for at, found in all {
+    discrepancies.explain(edit book, found, "Reason {at}")
+    expected[at] = "Reason {at}"
+    if discrepancies_of(book).map(it => it.explanation) != expected { return false }
+  }
+
+  true
+}
+
+test "an explanation sets aside just its own discrepancy, however crowded the leaf" (
+  marks: List<(Event, Side)>,
+) {
+  var book = sew_as_sheets([each("o o o", "x o x", "<B o B>")])
+  for (event, side) in marks[..min(marks.size, 8)] {
+    book.add_mark(book.places()[1], Mark { event, side, name: "A" })
+  }
+
+  expect is_explained_one_by_one(book)
+}
+
+test "an explanation sets aside just its own discrepancy, in any book" (seed: Int) {
+  expect is_explained_one_by_one(random_books(seed)[0])
+}
+
+fn located_reasons(book: Manuscript) -> List<Text> {
+  discrepancies_of(book).map(it => "{it.location}: {it.explanation else "open"}")
+}
+
+test "an explanation stays with its mark when another is added or settled, or it's given a line" {
+  var book = sew_as_sheets(["o <A,A]"])
+  [before, place] = book.places() else panic("there are two leaves")
+  discrepancies.explain(edit book, discrepancies_of(book)[0], "Unfinished")
+  book.change_mark(place, 0, place, Mark { event: :begins_midway, name: "A" })
+  book.change_mark(place, 1, place, Mark { ..book.leaf_at(place).marks[1], line: 9 })
+  expect located_reasons(book)
+    == ["where it begins imperfectly at 2r: open", "where it breaks off at 2v:9: Unfinished"]
+  discrepancies.explain(edit book, discrepancies_of(book)[0], "Bad exemplar")
+  expect book.set_status(before, :lost) and located_reasons(book) == ["at f. 1: Unfinished"]
 }
 
 // One of a gap's marks, in a book where just that gap has been explained.
@@ -142,4 +205,27 @@ test "a gap's explanation outlasts a slip inside it, but not another original le
   expect reasons(book) == ["4 is rubbed."]
   move(edit book, 2, 2, 3)
   expect reasons(book) == []
+}
+
+test "a saved explanation that names no mark holds for both gaps, until one is reworded" {
+  var book = sew_as_sheets(["(A,A] o"])
+  place = book.places()[0]
+  book.explain(place, Explanation { finding: "no_loss 0 0", subject: "A", text: "Old" })
+  expect discrepancies_of(book).map(it => it.explanation else "open") == ["Old", "Old"]
+  discrepancies.explain(edit book, discrepancies_of(book)[1], "New")
+  expect discrepancies_of(book).map(it => it.explanation else "open") == ["open", "New"]
+}
+
+test "a saved explanation that names a mark but no gap holds for just that mark's gap" {
+  var book = sew_as_sheets(["(A,A] o"])
+  mark = MarkKey { event: :breaks_off, side: :verso, repeat: 0 }
+  book.explain(book.places()[0], Explanation {
+    finding: "no_loss 0 0",
+    subject: "A",
+    text: "Old",
+    mark,
+  })
+
+  discrepancies.explain(edit book, discrepancies_of(book)[0], "New")
+  expect discrepancies_of(book).map(it => it.explanation else "open") == ["New", "Old"]
 }
