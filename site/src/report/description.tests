@@ -4,7 +4,7 @@ import ../rules/manuscript { Manuscript }
 import ../rules/sketch {
   entry_orders, random_books, random_gaps, random_rows, sew_with_singles, sketch,
 }
-import ./reports { entry_of }
+import ./reports { entry_of, part_of }
 
 fn entry_for(sketches: [Str]) -> Description { entry_of(sew_with_singles(sketches)) }
 
@@ -306,4 +306,38 @@ test "a fragment that begins imperfectly with no line is the first on its page" 
       == ["1. Egils saga (1r): begins imperfectly.", "2. Vísa (1r:20–1r:28): complete."]
     expect entry.part(:to_examine) == []
   }
+}
+
+test "two verses on one page that have no lines go by whose beginning was entered first" {
+  verses = ["Vísa 1", "Vísa 2"]
+  marks = verses.flat_map(name => [Mark { event: :begins, name }, Mark { event: :ends, name }])
+  entries = entries_with("o o o o", 0, marks)
+  for at, entered in entry_orders(marks) {
+    [first, second] = entered.filter(mark => mark.event == :begins) else panic("two begin")
+    expect entries[at].part(:contents)
+      == ["1. {first.name} (1r): complete.", "2. {second.name} (1r): complete."]
+  }
+}
+
+test "a saga's start goes before an end on its page whose own start isn't marked" {
+  marks = [egil(:ends), Mark { event: :begins, name: "Gísla saga" }]
+  for entry in entries_with("o o o G>", 0, marks) {
+    expect entry.part(:contents)
+      == ["1. Gísla saga (1r–4v): complete.", "2. Egils saga (?–1r): not fully marked."]
+  }
+}
+
+test "a verse on a slip divides a gap once its end isn't marked" {
+  var book = sew_with_singles(["<E E]=1 i:<V,V> x [E,E>"])
+  expect part_of(book, :to_examine) == []
+  book.remove_mark(book.places()[2], 1)
+  expect part_of(book, :lacunae) == [
+    "No leaf is known to be lost. Egils saga breaks off at 2v, lacking text for about 1 leaf.",
+    "1 leaf lost after f. 3. Egils saga resumes at 4r.",
+  ]
+
+  expect part_of(book, :to_examine) == [
+    "Egils saga has a gap, but no leaf is lost (at f. 2).",
+    "V starts, but its end isn't marked (at f. 3).",
+  ]
 }

@@ -37,6 +37,17 @@ test "marks that don't pair up are reported" {
   expect listed_for(["<A A> x [A,A>"]) == ["A resumes, but hasn't broken off, at f. 3"]
 }
 
+test "the queries about one leaf's starts are listed start by start" {
+  expect listed_for(["<A [B,B>,[C C> A>"]) == [
+    "B has a gap, but no leaf is lost, at f. 2",
+    "C has a gap, but no leaf is lost, at f. 2",
+    "B resumes, but hasn't broken off, at f. 2",
+    "B starts in the middle of A, at f. 2",
+    "C resumes, but hasn't broken off, at f. 2",
+    "C starts in the middle of A, at f. 2",
+  ]
+}
+
 test "only a text that keeps to inserted leaves may start in the middle of another" {
   expect listed_for(["<A o", "i:<B r:B>", "x A>"]).has("B starts in the middle of A, at f. 3")
   expect listed_for(["<A o", "i:<B i", "o A>"]) == ["B starts, but its end isn't marked, at f. 3"]

@@ -3,10 +3,12 @@ import ../rules/gathering { Gathering }
 import ../rules/leaf { Event, Explanation, Leaf, Mark, MarkKey, Side }
 import ../rules/manuscript { Manuscript, Place }
 import ../rules/names
-import ../rules/sketch { move, random_books, random_misbound_books, sew_as_sheets }
+import ../rules/sketch {
+  move, random_books, random_misbound_books, sew_as_sheets, sew_with_singles,
+}
 import ../rules/survey { Survey }
 import ./discrepancies
-import ./reports { discrepancies_of }
+import ./reports { discrepancies_of, part_of }
 
 fn reasons(book: Manuscript) -> List<Text> {
   discrepancies_of(book).filter_map(it => it.explanation)
@@ -73,6 +75,26 @@ test "an explanation stays with its mark when another is added or settled, or it
     == ["where it begins imperfectly at 2r: open", "where it breaks off at 2v:9: Unfinished"]
   discrepancies.explain(edit book, discrepancies_of(book)[0], "Bad exemplar")
   expect book.set_status(before, :lost) and located_reasons(book) == ["at f. 1: Unfinished"]
+}
+
+test "an overlap's explanation leaves its mark's other queries, and outlasts a line but not a side" {
+  var book = sew_with_singles(["<E [G G> E>"])
+  queries: List<Text> = [
+    "Gísla saga has a gap, but no leaf is lost (at f. 2).",
+    "Gísla saga resumes, but hasn't broken off (at f. 2).",
+    "Gísla saga starts in the middle of Egils saga (at f. 2).",
+  ]
+
+  expect part_of(book, :to_examine) == queries
+  discrepancies.explain(edit book, discrepancies_of(book)[2], "In the margin.")
+  expect part_of(book, :to_examine) == queries[..2]
+
+  place = book.places()[1]
+  resumption = copy book.leaf_at(place).marks[0]
+  book.change_mark(place, 0, place, Mark { ..resumption, line: 5 })
+  expect part_of(book, :explained) == ["{queries[2]} In the margin."]
+  book.change_mark(place, 0, place, Mark { ..resumption, side: :verso })
+  expect reasons(book) == []
 }
 
 // One of a gap's marks, in a book where just that gap has been explained.

@@ -1,7 +1,7 @@
 import json
 import test_tabs { css, open_tab }
-import ../rules/sketch { sew_as_sheets }
-import ./browsing { open_file }
+import ../rules/sketch { sew_as_sheets, sew_with_singles }
+import ./browsing { open_book, open_file, part }
 
 with test_tabs
 
@@ -167,4 +167,19 @@ test "saving any kind of mark as it stands changes nothing" {
   tab.click("Edit: A {event.verb}")
   tab.click("Save mark")
   expect tab.count(css("dialog")) == 0 and tab.is_disabled("Undo")
+}
+
+test "a leaf's form lists a mark that has no line first, though it may be read last" {
+  tab = open_book(sew_with_singles(["<E o o x"]))
+  tab.click("f. 3")
+  for (kind, line) in [("Breaks off", "10"), ("Resumes", "15"), ("Text ends", "")] {
+    tab.click(kind)
+    tab.type("Side", "Verso")
+    tab.type("Line", line)
+    tab.click("Save mark")
+  }
+
+  expect tab.texts(css(".marks .what"))
+    == ["Egils saga ends", "Egils saga breaks off", "Egils saga resumes"]
+  expect part(tab, "Contents") == ["1. Egils saga (1r–3v:10, 3v:15–3v): 1 gap."]
 }

@@ -69,6 +69,14 @@ test "the numbers are queried as bound until the box is ticked, and lead to thei
   expect tab.texts(css(".inspector h2")) == ["Folio 9"]
 }
 
+test "the dialog starts where the leaf is read, and reading it there is no step of Undo" {
+  tab = open_tab("/")
+  tab.click("f. 3")
+  tab.click("Bound out of place…")
+  tab.click("Read it there")
+  expect tab.count(css("dialog, .order-notice")) == 0 and tab.is_disabled("Undo")
+}
+
 test "a run that's refused says why, and changes nothing" {
   tab = open_book(sew_with_singles(["o E> <G G>", "<E o o o"]))
   move(tab, "f. 5", "f. 8", "f. 6")

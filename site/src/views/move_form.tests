@@ -207,3 +207,17 @@ test "a move that was warned of can take away the book's last gathering" {
   move(tab, "f. 3", "Just before", "f. 1")
   expect tab.count(css("dialog, .toast")) == 0 and part(tab, "Scribes") == ["Hand A: 1r–3v."]
 }
+
+test "a slip that starts a hand takes that hand away from some leaves, and gives it to others" {
+  var book = sew_with_singles(["o i o o o o o o o"])
+  for (at, name) in [(0, "Hand A"), (1, "Hand B"), (3, "Hand A")] {
+    book.add_mark(book.places()[at], Mark { event: :new_scribe, name })
+  }
+
+  tab = open_book(book)
+  tab.click("f. 2")
+  tab.click("Move this leaf…")
+  expect warnings(tab, "Just after", "f. 6") == ["This changes the scribe of ff. 3, 7–9."]
+  tab.click("Move it")
+  expect part(tab, "Scribes") == ["Hand A: 1r–2v, 3r–5v.", "Hand B: 6r–9v."]
+}
