@@ -1,7 +1,7 @@
 // Which discrepancy an explanation sets aside, and which edits it outlasts.
 import ../rules/gathering { Gathering }
 import ../rules/leaf { Event, Explanation, Leaf, Mark, MarkKey, Side }
-import ../rules/manuscript { Manuscript, Place }
+import ../rules/manuscript { Manuscript, Numbering, Place }
 import ../rules/names
 import ../rules/sketch {
   move, random_books, random_misbound_books, sew_as_sheets, sew_with_singles,
@@ -250,4 +250,47 @@ test "a saved explanation that names a mark but no gap holds for just that mark'
 
   discrepancies.explain(edit book, discrepancies_of(book)[0], "New")
   expect discrepancies_of(book).map(it => it.explanation else "open") == ["New", "Old"]
+}
+
+fn findings(book: Manuscript) -> List<Text> { discrepancies_of(book).map(it => it.finding) }
+
+// Saved explanations are found by these spellings, so a change to one would lose people's work.
+test "each finding about the texts and the folds is spelled as it's saved" {
+  for (row, spelled) in [
+    ("<A,A]=2 [A,A>", "no_loss 0 2"),
+    ("<A,A] o x [A,A>", "away_from_loss 1 0"),
+    ("<A A]=3 x [A,A>", "too_few_lost 1 3"),
+    ("<A,A]=1 x x [A,A>", "too_many_lost 2 1"),
+    ("<A,A] x r i x [A,A>", "partly_supplied 2 0"),
+    ("<A x x A>", "runs_on 2 0"),
+    ("x o", "outside_texts 1 0"),
+    ("o A>", "no_start"),
+    ("<A o", "no_end"),
+    ("x [A,A>", "no_break"),
+    ("<A <B B> A>", "overlap"),
+    ("o", "single"),
+    ("o r o", "replaces_nothing"),
+  ] {
+    expect findings(sew_with_singles([row])) == [spelled]
+  }
+
+  expect findings(sew_as_sheets(["o i"])) == ["mixed_sheet"]
+  var misbound = sew_as_sheets(["o o o o"])
+  move(edit misbound, 1, 1, 2)
+  expect findings(misbound) == ["crossed"]
+}
+
+test "each finding about the numbers is spelled as it's saved" {
+  for (numbers, numbering, spelled) in [
+    ("1,2,3,3", Numbering.leaves, "repeats 3 3"),
+    ("1,2,3,1", :leaves, "goes_back 3 1"),
+    ("1,3,5,8", :pages, "wrong_side 5 8"),
+    ("3,4,5,6", :leaves, "skips 2 0 start 3"),
+    ("1,,,2", :leaves, "passes_over 2 1 2"),
+    ("1,9,3,4", :leaves, "stray 1 9"),
+  ] {
+    var book = Manuscript([Gathering(4)], numbering: numbering)
+    for at, number in numbers.split(',').list() { book.renumber(book.places()[at], number) }
+    expect findings(book) == [spelled]
+  }
 }

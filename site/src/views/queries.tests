@@ -1,7 +1,7 @@
 import json
 import test_tabs { BrowserTab, css, open_tab }
 import ../rules/sketch { sew_as_sheets, sew_with_singles }
-import ./browsing { open_book, open_file, part }
+import ./browsing { open_book, open_file, part, saved_file }
 
 with test_tabs
 
@@ -164,4 +164,25 @@ test "an older file's explanation of a gap holds, and goes by its marks once it'
   explain_as(tab, "Reword: {shortfall}", "Abridged.")
   give_the_rest_to_gisli(tab)
   expect queries(tab) == ([], [shared_shortfall])
+}
+
+// The example, as the page saved it in January 2027 with its five discrepancies explained.
+const explained_example: Str = embed "explained_example.json"
+
+test "a file that has explanations still opens with them" {
+  tab = open_tab("/")
+  open_file(tab, explained_example)
+  (explained, to_examine) = queries(tab)
+  expect explained.size == 5 and explained.all(it => it.ends_with(" Seen.")) and to_examine == []
+}
+
+test "explaining the example's discrepancies still saves that file" {
+  tab = open_tab("/")
+  for _ in 0..5 {
+    tab.click(css(".query:first-of-type .advice button"))
+    tab.type("What you found", "Seen.")
+    tab.click("Save explanation")
+  }
+
+  expect saved_file(tab) == explained_example.trim()
 }
