@@ -86,7 +86,7 @@ fn is_bound_next(turn: Size, survey: Survey) -> Bool {
   survey.order.get(turn - 1) == survey.order[turn] - 1
 }
 
-// Cuts bands that are laid out as the book is read, and moves each piece to where it's bound.
+// Cuts bands that are laid out as the book is read, and puts each piece where it's bound.
 fn rebind(bands: [Band], survey: Survey) -> List<Band> {
   // The first turn and the size of each run of leaves that's read as it's bound.
   var runs = List<(Size, Size)>()

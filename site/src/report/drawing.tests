@@ -1,5 +1,5 @@
 import ../rules/example
-import ../rules/sketch { move, random_books, random_misbound_books, sew_as_sheets }
+import ../rules/sketch { misbind, random_books, random_misbound_books, sew_as_sheets }
 
 fn shown(bands: [Band]) -> List<Text> {
   bands.map(band => {
@@ -55,7 +55,7 @@ test "in any book, each text is drawn from its first leaf to its last, and each 
 
 test "a text is drawn over its own leaves, and cut where the reading jumps" {
   var book = sew_as_sheets(["<A o o o", "o A] <B B>", "o o o o"])
-  move(edit book, 9, 12, 4)
+  misbind(edit book, 9, 12, 4)
   expect shown(text_bands(Survey(book))) == [
     "A whole 0.00 4.00 cut",
     "A cut 8.00 12.00 cut",
@@ -69,13 +69,13 @@ test "a text is drawn over its own leaves, and cut where the reading jumps" {
 test "a jump leads from one surviving leaf to another" {
   var book = sew_as_sheets(["o o o x", "o o o o", "x o o o"])
   expect jumps(Survey(book)).is_empty()
-  move(edit book, 9, 12, 4)
+  misbind(edit book, 9, 12, 4)
   expect jumps(Survey(book)).map((at, folio) => (at, folio)) == [(2, 8), (11, 4)]
 }
 
 test "a text that isn't closed doesn't follow a jump to the next text's leaf" {
   var book = sew_as_sheets(["<B B>", "<A o"])
-  move(edit book, 3, 4, none)
+  misbind(edit book, 3, 4, none)
   expect shown(text_bands(Survey(book))) == ["A whole 2.00 4.00 cut", "B whole 0.00 2.00 whole"]
 }
 

@@ -4,7 +4,7 @@ import ../rules/leaf { Event, Explanation, Leaf, Mark, MarkKey, Side }
 import ../rules/manuscript { Manuscript, Numbering, Place }
 import ../rules/names
 import ../rules/sketch {
-  move, random_books, random_misbound_books, sew_as_sheets, sew_with_singles,
+  misbind, random_books, random_misbound_books, sew_as_sheets, sew_with_singles,
 }
 import ../rules/survey { Survey }
 import ./discrepancies
@@ -225,7 +225,7 @@ test "a gap's explanation outlasts a slip inside it, but not another original le
   discrepancies.explain(edit book, discrepancies_of(book)[0], "4 is rubbed.")
   _ = book.add_leaves(book.places()[2], :leaf_after, Leaf { status: :inserted })
   expect reasons(book) == ["4 is rubbed."]
-  move(edit book, 2, 2, 3)
+  misbind(edit book, 2, 2, 3)
   expect reasons(book) == []
 }
 
@@ -276,7 +276,7 @@ test "each finding about the texts and the folds is spelled as it's saved" {
 
   expect findings(sew_as_sheets(["o i"])) == ["mixed_sheet"]
   var misbound = sew_as_sheets(["o o o o"])
-  move(edit misbound, 1, 1, 2)
+  misbind(edit misbound, 1, 1, 2)
   expect findings(misbound) == ["crossed"]
 }
 

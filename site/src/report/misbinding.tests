@@ -4,7 +4,7 @@ import ../rules/leaf { Leaf, Mark }
 import ../rules/manuscript { Manuscript }
 import ../rules/reading { Point }
 import ../rules/samples { number_before_swap, swapped_njal }
-import ../rules/sketch { move, random_misbound_books, sew_with_singles }
+import ../rules/sketch { misbind, random_misbound_books, sew_with_singles }
 import ../rules/survey { Survey }
 import ./description { Rubric }
 import ./discrepancies
@@ -17,7 +17,7 @@ fn loci(book: Manuscript) -> List<Text> {
 
 fn njal() -> Manuscript {
   var book = swapped_njal()
-  move(edit book, 9, 12, 4)
+  misbind(edit book, 9, 12, 4)
   book
 }
 
@@ -60,7 +60,7 @@ test "numbers are checked as bound, unless they're older than the misbinding" {
 
 test "leaves that are lost far apart make one gap if they're read together" {
   var book = sew_with_singles(["<E o E]=2 x", "o o o E>", "x [E o o"])
-  move(edit book, 9, 12, 4)
+  misbind(edit book, 9, 12, 4)
   expect part_of(book, :contents) == ["1. Egils saga (1r–3v, 8r–10v, 4r–7v): 1 gap."]
   expect part_of(book, :lacunae) == [
     "2 leaves lost after f. 3. Egils saga breaks off at 3v and resumes at 8r, lacking text for about 2 leaves.",
@@ -78,7 +78,7 @@ test "replacements that are bound elsewhere make good the loss where they're rea
     "A replacement stands where no leaf is lost (at f. 5).",
   ]
 
-  move(edit book, 7, 8, 4)
+  misbind(edit book, 7, 8, 4)
   expect part_of(book, :to_examine).is_empty()
   expect part_of(book, :contents) == ["1. Njáls saga (1r–2v, 5r–6v, 3r–4v): partly supplied."]
   expect part_of(book, :lacunae)
@@ -89,7 +89,7 @@ test "texts are listed as they're read, and keep their lines" {
   var book = sew_with_singles(["o o o G>", "<E o o o"])
   book.add_mark(book.places()[1], Mark { event: :ends, name: "Egils saga", line: 10 })
   book.add_mark(book.places()[1], Mark { event: :begins, name: "Gísla saga", line: 11 })
-  move(edit book, 5, 8, none)
+  misbind(edit book, 5, 8, none)
   expect part_of(book, :contents)
     == ["1. Egils saga (5r–8v, 1r–2r:10): complete.", "2. Gísla saga (2r:11–4v): complete."]
   expect part_of(book, :to_examine).is_empty()
@@ -109,7 +109,7 @@ test "leaves that are added or removed leave the others in their order" {
 
 test "there's no Order if only leaves that are gone are out of place" {
   var book = sew_with_singles([each("o o", "x x"), "x c"])
-  move(edit book, 3, 4, 1)
+  misbind(edit book, 3, 4, 1)
   expect part_of(book, :order).is_empty() and not book.is_read_as_bound()
 }
 
@@ -125,13 +125,13 @@ test "Reorder changes only the binding of a misbound book" {
 
 test "a passage with an unmarked start or stop is cited by its one mark" {
   var book = sew_with_singles(["<A o", "o o", "o o"])
-  move(edit book, 5, 6, 2)
+  misbind(edit book, 5, 6, 2)
   expect loci(book) == [`<locus from="1r">1r–?</locus>`]
 }
 
 test "losses are listed as they're read, each after the leaf that's read before it" {
   var book = sew_with_singles(["x <A,A>", "x o", "x o"])
-  move(edit book, 5, 6, none)
+  misbind(edit book, 5, 6, none)
   expect part_of(book, :lacunae).map(it => Text(it.cut_text(". No").0))
     == ["1 leaf lost at the front of the book", "1 leaf lost after f. 3", "1 leaf lost after f. 1"]
   expect rows.lacunae(Survey(book)).map(row => (row.leaf, row.location))
@@ -141,7 +141,7 @@ test "losses are listed as they're read, each after the leaf that's read before 
 
 test "the advice for a gap goes by the leaf that's read next" {
   var book = sew_with_singles(["[A A>", "<A A]"])
-  move(edit book, 3, 4, none)
+  misbind(edit book, 3, 4, none)
   expect discrepancies_of(book).map(it => it.advice.first_bytes(21)) == ["A gathering ends here"]
 }
 
@@ -246,11 +246,11 @@ test "Order gives each folio once, as it's read, unless that's as bound" (seed: 
 
 test "a sheet that's turned halfway is queried, until its other half is turned too" {
   var book = sew_with_singles(["<G o o o o o o G>"])
-  move(edit book, 2, 2, 3)
+  misbind(edit book, 2, 2, 3)
   expect part_of(book, :order) == ["Bound out of order. Read ff. 1, 3, 2, 4–8."]
   expect part_of(book, :to_examine)
     == ["A sheet of gathering I would cross another in the reading order (at f. 1)."]
-  move(edit book, 6, 6, 7)
+  misbind(edit book, 6, 6, 7)
   expect part_of(book, :to_examine).is_empty()
   expect part_of(book, :order) == ["Bound out of order. Read ff. 1, 3, 2, 4–5, 7, 6, 8."]
   expect part_of(book, :contents)
@@ -260,7 +260,7 @@ test "a sheet that's turned halfway is queried, until its other half is turned t
 
 test "sheets of two gatherings can cross, gone or not, and each is explained by itself" {
   var book = sew_with_singles(["c c", "o o"])
-  move(edit book, 3, 3, 1)
+  misbind(edit book, 3, 3, 1)
   book.explain(book.places()[2], discrepancies_of(book)[1].answer("Cut apart."))
   expect part_of(book, :to_examine) == [
     "A sheet of gathering I would cross another in the reading order (at leaf 1 of gathering I).",

@@ -5,7 +5,7 @@ import ../rules/moves { Beside, Obstacle }
 import ../rules/samples { egil_with_slip }
 import ../rules/scribe_model { given_away }
 import ../rules/scribes
-import ../rules/sketch { move, random_books, random_misbound_books, sew_with_singles }
+import ../rules/sketch { misbind, random_books, random_misbound_books, sew_with_singles }
 import ../rules/survey { Survey }
 import ./reports { part_of }
 
@@ -64,14 +64,14 @@ test "a gathering that's left with no leaves is removed" {
 
 test "a gathering's only leaf is read with the gathering that takes its place" {
   var book = sew_with_singles(["o o", "i", "o o"])
-  move(edit book, 3, 3, none)
+  misbind(edit book, 3, 3, none)
   expect move_leaf(edit book, 3, :before, 4) == Place { gathering: 1, leaf: 0 }
   expect part_of(book, :collation)[0] == "2 gatherings: I², II²⁺¹." and book.is_read_as_bound()
 }
 
 test "a leaf that's moved in a misbound book is read with its new neighbors" {
   var book = sew_with_singles(["o i o o o", "o o o o", "o o o o"])
-  move(edit book, 10, 13, 5)
+  misbind(edit book, 10, 13, 5)
   expect part_of(book, :order) == ["Bound out of order. Read ff. 1–5, 10–13, 6–9."]
   _ = move_leaf(edit book, 2, :after, 11)
   expect part_of(book, :order) == ["Bound out of order. Read ff. 1–4, 9–13, 5–8."]
@@ -81,7 +81,7 @@ test "a leaf that's moved in a misbound book is read with its new neighbors" {
 
 test "a move that's refused, or that goes nowhere, leaves the reading order as it was" {
   var book = sew_with_singles(["<N o x x o N> r"])
-  move(edit book, 7, 7, 4)
+  misbind(edit book, 7, 7, 4)
   before = copy book
   expect move_leaf(edit book, 7, each(Beside.before, Beside.after), 7) fails Obstacle.itself
   expect book == before

@@ -26,7 +26,7 @@ test "a run can't end before it starts, or follow one of its own leaves" {
   expect book == six_leaves()
 }
 
-test "a run that's moved back leaves the book as it was" {
+test "a run that's read in its old place again leaves the book as it was" {
   var book = six_leaves()
   book.read_after(1, 2, 5)
   expect not book.is_read_as_bound()
@@ -66,13 +66,13 @@ fn name_new_leaves(edit book: Manuscript, step: Int) {
 
 fn turn_of(note: Text, model: [Text]) -> Size { model.find(note) else panic("it isn't read") }
 
-type Edit = move | add_leaves | add_gatherings | remove_leaf | remove_gathering | rebind
+type Edit = misbind | add_leaves | add_gatherings | remove_leaf | remove_gathering | rebind
 
 fn take_step(edit book: Manuscript, edit model: List<Text>, step: Int, edit rng: random.Rng) {
   bound = notes(book.leaves())
   kind = if bound.size < 4 { Edit.add_gatherings } else { Edit.all[rng.below(Edit.all.size)] }
   match kind {
-    :move => {
+    :misbind => {
       (first, last) = (rng.below(bound.size), rng.below(bound.size))
       after = if rng.chance(0.2) { none } else { some(rng.below(bound.size)) }
       if last < first or (after is some(own) and first <= own <= last) { return }

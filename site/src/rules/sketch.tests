@@ -116,7 +116,7 @@ pub fn random_books(seed: Int) -> List<Manuscript> {
 
 // Has a run of leaves read after another, or else at the front. All three are counted as bound,
 // from 1, and lost leaves count too.
-pub fn move(edit book: Manuscript, first: Size, last: Size, after: Size?) {
+pub fn misbind(edit book: Manuscript, first: Size, last: Size, after: Size?) {
   book.read_after(first - 1, last - 1, after.map(at => at - 1)) catch _ { panic("it was refused") }
 }
 
@@ -129,7 +129,7 @@ pub fn random_misbound_books(seed: Int) -> List<Manuscript> {
       first = rng.between(1, count)
       last = min(first + rng.below(5), count)
       after = rng.between(1, count)
-      move(edit book, first, last, if first <= after <= last { none } else { after })
+      misbind(edit book, first, last, if first <= after <= last { none } else { after })
     }
   }
 

@@ -22,14 +22,14 @@ pub view OutOfPlaceForm(place: Place) {
   var after: Size? = desk.survey.order.get(desk.survey.turn_of(place) - 1)
   var refusal: Refusal? = none
 
-  fn move() {
+  fn read_it_there() {
     var refused: Refusal? = none
     desk.change(book => book.read_after(@first, @last, @after) catch why { refused = why })
     @refusal = refused
     if refused is none { desk.close_form() }
   }
 
-  <FormDialog title="Bound out of place" accept="Read it there" on.accept={move()}>
+  <FormDialog title="Bound out of place" accept="Read it there" on.accept={read_it_there()}>
     <p class="muted">
       "The run starts at {desk.survey.cite_leaf(@first)}, and is read in its bound order. Its folios "
       "and folds stay as they are."

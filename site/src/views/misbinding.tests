@@ -7,7 +7,7 @@ with test_tabs
 
 const older = "The numbers are older than the misbinding"
 
-fn move(tab: BrowserTab, first: Str, last: Str, after: Str) {
+fn misbind(tab: BrowserTab, first: Str, last: Str, after: Str) {
   tab.click(first)
   tab.click("Bound out of place…")
   tab.type("Last leaf of the run", last)
@@ -19,7 +19,7 @@ fn open_njal() -> BrowserTab {
   var book = swapped_njal()
   number_before_swap(edit book)
   tab = open_book(book)
-  move(tab, "f. 9", "f. 12", "f. 4")
+  misbind(tab, "f. 9", "f. 12", "f. 4")
   tab
 }
 
@@ -42,7 +42,7 @@ test "a reading order is described and drawn, and outlasts a reload and a file" 
   }
 }
 
-test "Undo or Read as bound takes a move back, and either can be taken back in turn" {
+test "Undo or Read as bound takes a misbinding back, and either can be taken back in turn" {
   tab = open_njal()
   (back, again) = each(("Undo", "ctrl+shift+z"), ("Read as bound", "ctrl+z"))
   tab.click(back)
@@ -79,11 +79,11 @@ test "the dialog starts where the leaf is read, and reading it there is no step 
 
 test "a run that's refused says why, and changes nothing" {
   tab = open_book(sew_with_singles(["o E> <G G>", "<E o o o"]))
-  move(tab, "f. 5", "f. 8", "f. 6")
+  misbind(tab, "f. 5", "f. 8", "f. 6")
   expect tab.texts(css("dialog [role=alert]"))
     == ["The run can't be read after one of its own leaves."]
   tab.click("Cancel")
-  move(tab, "f. 5", "f. 3", "The front of the book")
+  misbind(tab, "f. 5", "f. 3", "The front of the book")
   expect tab.texts(css("dialog [role=alert]")) == ["The run can't end before it starts."]
   expect tab.count(css(".order-notice")) == 0 and tab.is_disabled("Undo")
   tab.type("Last leaf of the run", "f. 8")
@@ -94,7 +94,7 @@ test "a run that's refused says why, and changes nothing" {
 
 test "a run can start at a lost leaf and follow one, and the tables lead to the right leaves" {
   tab = open_book(sew_with_singles(["<E o E]=2 x", "o o E> <G,G>", "x [E o o"]))
-  move(tab, "leaf 1 of gathering III", "f. 10", "leaf 4 of gathering I (lost)")
+  misbind(tab, "leaf 1 of gathering III", "f. 10", "leaf 4 of gathering I (lost)")
   tab.click("Texts and gaps")
   expect tab.count(css("td", text: "1r–3v, 8r–10v, 4r–6v")) == 1
   tab.click("Gísla saga")
@@ -104,7 +104,7 @@ test "a run can start at a lost leaf and follow one, and the tables lead to the 
 
 test "a book whose lost leaves alone are out of place can still be read as bound" {
   tab = open_book(sew_with_singles(["o o", "x x"]))
-  move(tab, "leaf 1 of gathering II", "leaf 2 of gathering II (lost)", "The front of the book")
+  misbind(tab, "leaf 1 of gathering II", "leaf 2 of gathering II (lost)", "The front of the book")
   expect tab.texts(css(".order-notice p")) == ["Only leaves that are gone are out of order."]
   tab.click("Read as bound")
   expect tab.count(css(".order-notice")) == 0
@@ -112,7 +112,7 @@ test "a book whose lost leaves alone are out of place can still be read as bound
 
 test "a new mark is offered the text that's running as the book is read" {
   tab = open_book(sew_with_singles(["o o", "<E o"]))
-  move(tab, "f. 3", "f. 4", "The front of the book")
+  misbind(tab, "f. 3", "f. 4", "The front of the book")
   tab.click("f. 2")
   tab.click("Text ends")
   tab.click("Save mark")

@@ -4,7 +4,7 @@ import ../rules/leaf { Mark }
 import ../rules/moves { Beside }
 import ../rules/samples { egil_with_slip }
 import ../rules/scribe_model { given_away }
-import ../rules/sketch { sew_with_singles }
+import ../rules/sketch { misbind, sew_with_singles }
 import ./browsing { open_book, part, shelved }
 
 with test_tabs
@@ -96,7 +96,7 @@ test "a move that's refused says why, and changes nothing" {
 
 test "the dialog starts where the leaf stands, and moving it there changes nothing" {
   var book = sew_with_singles(["<N o x x o N> r"])
-  sketch.move(edit book, 7, 7, 4)
+  misbind(edit book, 7, 7, 4)
   tab = open_book(book)
   (leaf, heading) = each(("f. 1", "Folio 1"), ("f. 5", "Folio 5"))
   tab.click(leaf)
@@ -187,7 +187,7 @@ test "every move in a misbound book warns of just the leaves whose scribes it ch
   book.add_mark(places[0], Mark { event: :new_scribe, name: "Hand A", side: :verso })
   book.add_mark(places[1], Mark { event: :new_scribe, name: "Hand B" })
   book.add_mark(places[6], Mark { event: :new_scribe, name: "Hand A", line: 9 })
-  sketch.move(edit book, 7, 9, 4)
+  misbind(edit book, 7, 9, 4)
   tab = open_book(book)
   (position, label) = each((0, "f. 1"), (1, "f. 2"), (2, "leaf 3 of gathering I"), (5, "f. 5"))
   tab.click(label)
