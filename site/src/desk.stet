@@ -74,25 +74,33 @@ pub fn show_leaf(position: Int) {
   Window.scroll_into_view("leaf-{position}")
 }
 
-// Makes a change as one step of Undo. Returns false if it was refused, as `keep` explains.
-pub fn change(make: fn(edit Manuscript)) -> ignorable Bool {
-  finish_typing()
-  var changed = copy @book
-  make(edit changed)
-  if changed == @book { return true }
-  @history.record(Version { book: @book, selected: @selected })
-  save(changed)
+// Makes a change as one step of Undo. Returns false if it was refused, as `keep` explains. If
+// `make` fails, nothing changes.
+pub fn change<E>(make: fn(edit Manuscript) fails E) -> ignorable Bool fails E {
+  changed = draft(make)
+  changed == @book or save_step(changed)
 }
 
 // Moves a leaf, which stays selected. That's a step of Undo even if it only passes leaves that are
 // just like it, or else Undo would take back an earlier change.
 pub fn move_leaf(place: Place, beside: Beside, other: Place) {
+  var to = place
+  changed = draft(book => to = book.move_leaf(place, beside, other))
+  if changed == @book and to == place { return }
+  if save_step(changed) { show_leaf(@survey.position_of(to)) }
+}
+
+// The manuscript as a change would leave it. Any typing is finished first, as a step of its own.
+fn draft<E>(make: fn(edit Manuscript) fails E) -> Manuscript fails E {
   finish_typing()
   var changed = copy @book
-  to = changed.move_leaf(place, beside, other)
-  if changed == @book and to == place { return }
+  make(edit changed)
+  changed
+}
+
+fn save_step(changed: Manuscript) -> Bool {
   @history.record(Version { book: @book, selected: @selected })
-  if save(changed) { show_leaf(@survey.position_of(to)) }
+  save(changed)
 }
 
 // Saves a field at each key, trimmed. All the keys up to `finish_typing` are one step of Undo.

@@ -3,6 +3,7 @@ import ../desk
 import ../report/description
 import ../rules/manuscript { Place, Refusal }
 import ./form_dialog { FormDialog }
+import ./leaf_options { LeafOptions }
 
 // The part of a leaf's form that has it read elsewhere.
 pub view OrderPart(place: Place) {
@@ -23,10 +24,12 @@ pub view OutOfPlaceForm(place: Place) {
   var refusal: Refusal? = none
 
   fn read_it_there() {
-    var refused: Refusal? = none
-    desk.change(book => book.read_after(@first, @last, @after) catch why { refused = why })
-    @refusal = refused
-    if refused is none { desk.close_form() }
+    desk.change(book => book.read_after(@first, @last, @after)) catch why {
+      @refusal = why
+      return
+    }
+
+    desk.close_form()
   }
 
   <FormDialog title="Bound out of place" accept="Read it there" on.accept={read_it_there()}>
@@ -49,13 +52,6 @@ pub view OutOfPlaceForm(place: Place) {
     </div>
     if @refusal is some(why) { <p class="danger" role="alert">{why.reason}</p> }
   </FormDialog>
-}
-
-pub view LeafOptions() {
-  for at, leaf in desk.survey.leaves key at {
-    absence = if leaf.status.survives { "" } else { " ({leaf.status.name})" }
-    <option value="{at}">"{desk.survey.cite_leaf(at)}{absence}"</option>
-  }
 }
 
 // Shown above the drawing of a book that isn't read as bound.

@@ -5,7 +5,7 @@ import ../rules/moves { Beside, Obstacle }
 import ../rules/scribes
 import ../rules/survey { cite_all, roman }
 import ./form_dialog { FormDialog }
-import ./misbinding { LeafOptions }
+import ./leaf_options { LeafOptions }
 
 pub view MoveForm(place: Place) {
   // It starts with the leaf just where it stands, if its gathering has another leaf to say that by.

@@ -1,0 +1,9 @@
+// The choices of a <select> that asks for any leaf of the book, by its position.
+import ../desk
+
+pub view LeafOptions() {
+  for at, leaf in desk.survey.leaves key at {
+    absence = if leaf.status.survives { "" } else { " ({leaf.status.name})" }
+    <option value="{at}">"{desk.survey.cite_leaf(at)}{absence}"</option>
+  }
+}
