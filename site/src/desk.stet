@@ -9,9 +9,10 @@ import ./report/description
 import ./report/discrepancies
 import ./report/discrepancy { Discrepancy }
 import ./rules/leaf { Mark }
-import ./rules/manuscript { Details, Manuscript, Place }
+import ./rules/manuscript { Details, Manuscript }
 import ./rules/moves { Beside }
 import ./rules/names { Role }
+import ./rules/place { Place }
 import ./rules/shelf { Shelf }
 import ./rules/survey { Survey }
 

@@ -1,8 +1,9 @@
 // Which discrepancy an explanation sets aside, and which edits it outlasts.
 import ../rules/gathering { Gathering }
 import ../rules/leaf { Event, Explanation, Leaf, Mark, MarkKey, Side }
-import ../rules/manuscript { Manuscript, Numbering, Place }
+import ../rules/manuscript { Manuscript, Numbering }
 import ../rules/names
+import ../rules/place { Place }
 import ../rules/sketch {
   misbind, random_books, random_misbound_books, sew_as_sheets, sew_with_singles,
 }

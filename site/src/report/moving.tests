@@ -1,7 +1,8 @@
 // What's reported of a book after one of its leaves is moved.
 import random
-import ../rules/manuscript { Manuscript, Place }
+import ../rules/manuscript { Manuscript }
 import ../rules/moves { Beside, Obstacle }
+import ../rules/place { Place }
 import ../rules/samples { egil_with_slip }
 import ../rules/scribe_model { given_away }
 import ../rules/scribes

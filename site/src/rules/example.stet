@@ -3,7 +3,8 @@
 import ./foliation { Sequence }
 import ./gathering { Gathering }
 import ./leaf { Leaf, Mark, Status }
-import ./manuscript { Details, Manuscript, Place }
+import ./manuscript { Details, Manuscript }
+import ./place { Place }
 
 const gisli = "Gísla saga"
 const hrafnkell = "Hrafnkels saga"

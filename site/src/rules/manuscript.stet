@@ -5,6 +5,7 @@ import ./gathering { Gathering }
 import ./leaf { Explanation, Leaf, Mark, Status }
 import ./moves { Beside }
 import ./order
+import ./place { Place }
 
 part proofs/manuscript
 
@@ -49,9 +50,6 @@ pub fn Manuscript.new(
 ) -> Manuscript {
   Manuscript { details, numbering, gatherings }
 }
-
-// Where a leaf is: its gathering's position, and its own position in that.
-pub data Place { gathering: Size, leaf: Size }
 
 pub fn Manuscript.has(self, place: Place) -> Bool {
   place.gathering < @gatherings.size and place.leaf < @gatherings[place.gathering].leaves.size

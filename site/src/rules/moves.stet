@@ -1,6 +1,6 @@
 // Moving a leaf that was entered in the wrong place.
 import ./gathering { Gathering, has_moved_leaf, has_new_leaf, lacks_only, would_cross }
-import ./manuscript { Place }
+import ./place { Place }
 
 pub table Beside | label: Str {
   before         | "Just before"

@@ -1,6 +1,7 @@
 // A plain model of which leaves each scribe wrote, to check the warning that a move gives.
-import ./manuscript { Manuscript, Place }
+import ./manuscript { Manuscript }
 import ./moves { Beside }
+import ./place { Place }
 
 // Each surviving leaf's scribes, by its note. They're found by walking through the book as it's
 // read.

@@ -1,8 +1,9 @@
 // Finds which leaves each scribe wrote.
 import ./leaf { Leaf, Line }
-import ./manuscript { Manuscript, Place }
+import ./manuscript { Manuscript }
 import ./moves { Beside }
 import ./order
+import ./place { Place }
 import ./reading { PlacedMark, Point }
 
 // One scribe's work, from where that hand takes over until the next one does.

@@ -3,8 +3,9 @@ import ./foliation { Irregularity }
 import ./gap_rules
 import ./lacunae { Lacuna, Run }
 import ./leaf { Leaf }
-import ./manuscript { Manuscript, Place }
+import ./manuscript { Manuscript }
 import ./order
+import ./place { Place }
 import ./reading { Passage, PlacedMark, Point }
 import ./scribes { Stint }
 import ./tally { Tally }

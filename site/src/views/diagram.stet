@@ -4,7 +4,7 @@ import ../desk
 import ../report/drawing { Band }
 import ../rules/gathering { Gathering }
 import ../rules/leaf { Leaf, Status }
-import ../rules/manuscript { Place }
+import ../rules/place { Place }
 import ../rules/survey { roman }
 import ../rules/tally
 import ./gathering_forms { GatheringMenu }

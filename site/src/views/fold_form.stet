@@ -3,7 +3,7 @@ import widgets/toasts
 import ../desk
 import ../rules/additions { Addition }
 import ../rules/leaf { Leaf, Status }
-import ../rules/manuscript { Place }
+import ../rules/place { Place }
 import ../rules/survey { roman }
 
 pub view FoldForm(place: Place) {

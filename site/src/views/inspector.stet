@@ -2,7 +2,7 @@
 import icons { Icon }
 import ../desk
 import ../rules/leaf { Leaf, Status }
-import ../rules/manuscript { Place }
+import ../rules/place { Place }
 import ../rules/survey { roman }
 import ./fold_form { FoldForm }
 import ./marks { MarkList }

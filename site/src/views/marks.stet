@@ -5,8 +5,8 @@ import unicode
 import widgets/combobox
 import ../desk
 import ../rules/leaf { Estimate, Event, Line, Mark, Side }
-import ../rules/manuscript { Place }
 import ../rules/names { Role }
+import ../rules/place { Place }
 import ../rules/reading
 import ./form_dialog { FormDialog }
 

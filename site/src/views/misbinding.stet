@@ -1,7 +1,8 @@
 // Recording that a book's leaves aren't read as they're bound.
 import ../desk
 import ../report/description
-import ../rules/manuscript { Place, Refusal }
+import ../rules/manuscript { Refusal }
+import ../rules/place { Place }
 import ./form_dialog { FormDialog }
 import ./leaf_options { LeafOptions }
 

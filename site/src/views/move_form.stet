@@ -1,7 +1,7 @@
 // The dialog that moves a leaf that was entered in the wrong place.
 import ../desk
-import ../rules/manuscript { Place }
 import ../rules/moves { Beside, Obstacle }
+import ../rules/place { Place }
 import ../rules/scribes
 import ../rules/survey { cite_all, roman }
 import ./form_dialog { FormDialog }

@@ -1,7 +1,8 @@
 // Entering the numbers that are written on the leaves, one at a time or in a run.
 import ../desk
 import ../rules/foliation { Sequence }
-import ../rules/manuscript { Numbering, Place }
+import ../rules/manuscript { Numbering }
+import ../rules/place { Place }
 import ../rules/survey { span }
 import ./form_dialog { FormDialog }
 
