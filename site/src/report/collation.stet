@@ -1,7 +1,8 @@
 // Describes the gatherings as a catalog would.
 import ../rules/leaf { Status }
-import ../rules/survey { Survey, roman }
+import ../rules/survey { Survey }
 import ../rules/tally
+import ./cite { roman }
 import ./discrepancy { leaves }
 
 const superscripts: List<Text> = ["⁰", "¹", "²", "³", "⁴", "⁵", "⁶", "⁷", "⁸", "⁹"]
@@ -25,7 +26,7 @@ pub fn formula(survey: Survey) -> Text {
 // As in "II, ff. 8–13. Sheets: 8+13, 9+12, 10+11, lost+lost. 2 leaves lost after f. 10."
 pub fn describe(survey: Survey, gathering: Size) -> Text {
   size = survey.book.gatherings[gathering].leaves.size
-  folios = survey.cite_gathering(gathering)
+  folios = cite.gathering(survey, gathering)
     else return "{roman(gathering + 1)}, {leaves(size)}, wholly lost."
   start = survey.start_of(gathering)
   sentences = ["{roman(gathering + 1)}, {folios}"]

@@ -2,7 +2,8 @@
 import ../rules/foliation
 import ../rules/lacunae { Lacuna }
 import ../rules/manuscript { Details }
-import ../rules/survey { Survey, cite_folios, span }
+import ../rules/survey { Survey }
+import ./cite
 import ./collation
 import ./discrepancy { Discrepancy, leaves }
 import ./rows { TextRow }
@@ -113,7 +114,7 @@ fn quotations(title: Str, survey: Survey) -> Text {
     survey.marks.filter(placed => placed.mark.name == title and not placed.mark.words.is_empty())
   quoted
     .map(placed => {
-      " It {placed.mark.event.verb} at {survey.cite(placed.point())}, “{placed.mark.words}”."
+      " It {placed.mark.event.verb} at {cite.point(survey, placed.point())}, “{placed.mark.words}”."
     })
     .join("")
 }
@@ -133,11 +134,8 @@ fn gatherings(survey: Survey) -> List<Text> {
 }
 
 pub fn order(survey: Survey) -> List<Text> {
-  runs = survey.all_spans().map(part => {
-    span("{survey.read_folios[part.from.leaf]}", "{survey.read_folios[part.to.leaf]}")
-  })
-
-  if runs.size > 1 { ["Bound out of order. Read ff. {runs.join(", ")}."] } else { [] }
+  read = survey.order.filter(at => survey.leaves[at].status.survives).map(at => survey.folios[at])
+  if read.is_sorted() { [] } else { ["Bound out of order. Read {cite.folios(read)}."] }
 }
 
 fn numbering(survey: Survey) -> List<Text> {
@@ -145,8 +143,8 @@ fn numbering(survey: Survey) -> List<Text> {
   if runs.is_empty() { return [] }
   stretches = runs.map(run => {
     (first, last) = (survey.leaves[run.first].number, survey.leaves[run.last].number)
-    written = if first.is_empty() { "unnumbered" } else { "as {span(first, last)}" }
-    "{cite_folios(survey.folios[run.first], survey.folios[run.last])} {written}"
+    written = if first.is_empty() { "unnumbered" } else { "as {cite.range(first, last)}" }
+    "{cite.folios_between(survey.folios[run.first], survey.folios[run.last])} {written}"
   })
 
   kind = if survey.book.numbering == :pages {
@@ -156,7 +154,7 @@ fn numbering(survey: Survey) -> List<Text> {
   }
 
   older = survey.irregularities.filter(odd => odd.step == :counts_losses).map(odd => {
-    "The numbers count the loss before {survey.cite_leaf(odd.leaf)}, so they are older than it."
+    "The numbers count the loss before {cite.leaf(survey, odd.leaf)}, so they are older than it."
   })
 
   ["Leaves are cited here by their true count. {kind}: {stretches.join("; ")}."] + older
@@ -189,7 +187,7 @@ fn tell_losses(lacuna: Lacuna, survey: Survey) -> Text {
 
   if lacuna.lost == 0 { return "No leaf is known to be lost" }
   survey.runs_of(lacuna)
-    .map(run => "{leaves(run.lost)} lost {survey.cite_loss(run.from)}")
+    .map(run => "{leaves(run.lost)} lost {cite.loss(survey, run.from)}")
     .join(", ")
 }
 
@@ -208,7 +206,7 @@ fn lacunae(survey: Survey) -> List<Text> {
 fn notes(survey: Survey) -> List<Text> {
   var found = List<Text>()
   for at, leaf in survey.leaves {
-    if not leaf.note.is_empty() { found.push("On {survey.cite_leaf(at)}: {leaf.note}") }
+    if not leaf.note.is_empty() { found.push("On {cite.leaf(survey, at)}: {leaf.note}") }
   }
 
   found

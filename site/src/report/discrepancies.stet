@@ -3,6 +3,7 @@ import ../rules/leaf { Explanation }
 import ../rules/manuscript { Manuscript }
 import ../rules/reading { PlacedMark }
 import ../rules/survey { Survey }
+import ./cite
 import ./discrepancy { Discrepancy }
 import ./leaf_checks
 import ./text_checks
@@ -55,7 +56,7 @@ fn tell_apart(edit all: List<Discrepancy>, survey: Survey) {
     mark = found.mark else continue
     if plain.count(it => are_alike(it, found)) == 1 { continue }
     point = PlacedMark { leaf: survey.turns[found.leaf], mark }.point()
-    all[at].location = "where it {mark.event.verb} at {survey.cite(point)}"
+    all[at].location = "where it {mark.event.verb} at {cite.point(survey, point)}"
     all[at].repeat =
       plain[..at].count(it => are_alike(it, found) and it.mark_key() == found.mark_key())
   }

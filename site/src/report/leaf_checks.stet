@@ -2,7 +2,8 @@
 import ../rules/foliation { Irregularity }
 import ../rules/gap_rules
 import ../rules/leaf { Status }
-import ../rules/survey { Survey, roman }
+import ../rules/survey { Survey }
+import ./cite { roman }
 import ./discrepancy { Discrepancy, leaves, leaves_are }
 
 // Whether each slip that was found in the written numbers is among these discrepancies.
@@ -19,7 +20,7 @@ pub fn find(survey: Survey) -> List<Discrepancy> {
   var found = survey.irregularities.filter_map(odd => from_number(odd, survey))
   for leaf in 0..survey.leaves.size {
     for (finding, title, advice) in oddities(leaf, survey) {
-      location = "at {survey.cite_leaf(leaf)}"
+      location = "at {cite.leaf(survey, leaf)}"
       found.push(Discrepancy { leaf, topic: :structure, finding, location, title, advice })
     }
   }
@@ -42,7 +43,7 @@ fn unsewable(survey: Survey) -> List<Discrepancy> {
       leaf,
       topic: :structure,
       finding: "crossed",
-      location: "at {survey.cite_leaf(leaf)}",
+      location: "at {cite.leaf(survey, leaf)}",
       title: "A sheet of gathering {roman(index + 1)} would cross another in the reading order",
       advice: "The book couldn't have been sewn that way. The two leaves of a sheet move together, so check where its other leaf is read, and that they're really joined.",
     })
@@ -98,7 +99,7 @@ fn from_number(odd: Irregularity, survey: Survey) -> Discrepancy? {
   }
 
   finding = "{kind} {previous else "start"} {number}"
-  location = "at {survey.cite_leaf(odd.leaf)}"
+  location = "at {cite.leaf(survey, odd.leaf)}"
   Discrepancy { leaf: odd.leaf, topic: :numbers, finding, location, title, advice }
 }
 

@@ -6,6 +6,7 @@ import ../rules/reading { Point }
 import ../rules/samples { number_before_swap, swapped_njal }
 import ../rules/sketch { misbind, random_misbound_books, sew_with_singles }
 import ../rules/survey { Survey }
+import ./cite
 import ./description { Rubric }
 import ./discrepancies
 import ./reports { discrepancies_of, entry_of, part_of, tei_lines }
@@ -228,9 +229,10 @@ test "a citation has each folio that's read, in order, in as few spans as can be
     survey = Survey(book)
     for (from, to) in survey.passages.map(it => (it.from, it.to))
         + survey.stints.map(it => (it.from, it.to)) {
-      citation = survey.cite_spans(from, to)
+      citation = cite.spans(survey, from, to)
       expect folios_cited(citation) == folios_read(book, from.leaf, to.leaf)
-      expect citation.starts_with(survey.cite(from)) and citation.ends_with(survey.cite(to))
+      expect citation.starts_with(cite.point(survey, from))
+        and citation.ends_with(cite.point(survey, to))
     }
   }
 }

@@ -6,6 +6,7 @@ import ../rules/lacunae { Lacuna, Verdict }
 import ../rules/leaf { Mark, Status }
 import ../rules/reading { Passage, PlacedMark, Point }
 import ../rules/survey { Survey }
+import ./cite
 import ./discrepancy
 import ./text_checks
 
@@ -106,7 +107,7 @@ pub fn texts(survey: Survey) -> List<TextRow> {
     TextRow {
       leaf: survey.order[passages[0].from.leaf],
       title,
-      extent: passages.map(passage => survey.cite_passage(passage)).join(", "),
+      extent: passages.map(passage => cite.passage(survey, passage)).join(", "),
       state: state_of(title, survey),
     }
   })
@@ -229,7 +230,7 @@ fn lacks_text_at(point: Point, mark: Mark?, is_outermost: Bool, found: [Lacuna])
 pub fn scribes(survey: Survey) -> List<ScribeRow> {
   survey.scribes.map(scribe => {
     stints = survey.stints.filter(stint => stint.scribe == scribe)
-    extent = stints.map(stint => survey.cite_spans(stint.from, stint.to)).join(", ")
+    extent = stints.map(stint => cite.spans(survey, stint.from, stint.to)).join(", ")
     ScribeRow { leaf: survey.order[stints[0].from.leaf], scribe, extent }
   })
 }
@@ -240,10 +241,10 @@ pub fn leaves(survey: Survey) -> List<LeafRow> {
     LeafRow {
       leaf: at,
       folio: if leaf.status.survives { survey.folios[at] } else { none },
-      place: survey.cite_place(at),
+      place: cite.place(survey, at),
       number: if leaf.status.survives { leaf.number } else { "" },
       status: leaf.status.label,
-      mate: survey.mate_of(at).map(mate => survey.cite_place(mate)) else "single",
+      mate: survey.mate_of(at).map(mate => cite.place(survey, mate)) else "single",
       marks: leaf.marks.map(mark => "{mark.name} {mark.event.verb}").join("; "),
     }
   })

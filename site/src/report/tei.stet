@@ -3,6 +3,7 @@ import markup
 import ../rules/leaf { Mark }
 import ../rules/reading { Passage }
 import ../rules/survey { Survey }
+import ./cite
 import ./description { Description }
 import ./rows { TextRow }
 
@@ -65,9 +66,9 @@ fn loci(passage: Passage, survey: Survey) -> List<Xml> {
 
 // An end that hasn't been marked is only a guess, so it isn't given as an attribute.
 fn locus(passage: Passage, survey: Survey) -> Xml {
-  from = if passage.opening is none { "" } else { " from=\"{survey.cite(passage.from)}\"" }
-  to = if passage.closing is none { "" } else { " to=\"{survey.cite(passage.to)}\"" }
-  say("locus", survey.cite_passage(passage), attributes: from + to)
+  from = if passage.opening is none { "" } else { " from=\"{cite.point(survey, passage.from)}\"" }
+  to = if passage.closing is none { "" } else { " to=\"{cite.point(survey, passage.to)}\"" }
+  say("locus", cite.passage(survey, passage), attributes: from + to)
 }
 
 fn quotation(mark: Mark) -> Xml {

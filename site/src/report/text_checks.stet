@@ -3,6 +3,7 @@ import ../rules/gap_rules
 import ../rules/lacunae { Lacuna }
 import ../rules/reading { PlacedMark }
 import ../rules/survey { Survey }
+import ./cite
 import ./discrepancy { Discrepancy, leaves, leaves_are }
 
 part proofs/text_checks
@@ -63,7 +64,7 @@ fn other_crossings(survey: Survey) -> List<Discrepancy> {
   }
 
   others = survey.crossings.filter(loss => not survey.lacunae.has(loss))
-  others.filter_map(loss => from_lacuna(loss, survey.cite_loss(loss.leaf), survey))
+  others.filter_map(loss => from_lacuna(loss, cite.loss(survey, loss.leaf), survey))
 }
 
 // What the text does at a lacuna, as in "Gísla saga breaks off at 10v and resumes at 11r".
@@ -79,14 +80,14 @@ pub fn tell_text(lacuna: Lacuna, survey: Survey) -> Text {
 }
 
 fn tell(placed: PlacedMark, survey: Survey) -> Text {
-  "{placed.mark.event.verb} at {survey.cite(placed.point())}"
+  "{placed.mark.event.verb} at {cite.point(survey, placed.point())}"
 }
 
 pub fn locate(lacuna: Lacuna, survey: Survey) -> Text {
   proved require survey.lacunae.has(lacuna)
 
-  if lacuna.lost == 0 { return "at {survey.cite_leaf(survey.order[lacuna.leaf])}" }
-  survey.runs_of(lacuna).map(run => survey.cite_loss(run.from)).join(" and ")
+  if lacuna.lost == 0 { return "at {cite.leaf(survey, survey.order[lacuna.leaf])}" }
+  survey.runs_of(lacuna).map(run => cite.loss(survey, run.from)).join(" and ")
 }
 
 fn from_lacuna(lacuna: Lacuna, location: Str, survey: Survey) -> Discrepancy? {
@@ -186,7 +187,7 @@ fn unfinished(survey: Survey) -> List<Discrepancy> {
     }
 
     (leaf, subject) = (survey.order[passage.from.leaf], passage.title)
-    location = "at {survey.cite_leaf(leaf)}"
+    location = "at {cite.leaf(survey, leaf)}"
     mark = passage.opening else passage.closing
     Discrepancy { leaf, topic: :text, finding, subject, mark, location, title, advice }
   })
@@ -207,7 +208,7 @@ fn out_of_turn(survey: Survey) -> List<Discrepancy> {
     stop = if next?.mark.event.closes else false { next?.leaf } else { none }
     if stop is not none { running.push(subject) }
 
-    location = "at {survey.cite_leaf(leaf)}"
+    location = "at {cite.leaf(survey, leaf)}"
     if placed.mark.event == :resumes
         and reading.latest_of(subject, survey.marks[..index])?.event != :breaks_off {
       title = "{subject} resumes, but hasn't broken off"

@@ -230,35 +230,6 @@ pub proof fn no_loss_is_told_twice(survey: Survey, a: Size, b: Size, run_a: Size
   }
 }
 
-// Names a leaf: "f. 12" if it survives, and otherwise by its place, as in "leaf 4 of gathering II".
-pub fn Survey.cite_leaf(self, leaf: Size) -> Text {
-  if @leaves[leaf].status.survives { return "f. {@folios[leaf]}" }
-  place = @places[leaf]
-  "leaf {place.leaf + 1} of gathering {roman(place.gathering + 1)}"
-}
-
-// Gives a leaf's gathering and its position there, as in "II.4".
-pub fn Survey.cite_place(self, leaf: Size) -> Text {
-  "{roman(@places[leaf].gathering + 1)}.{@places[leaf].leaf + 1}"
-}
-
-// Says where a leaf that's gone used to be read, as in "after f. 10".
-pub fn Survey.cite_loss(self, turn: Size) -> Text {
-  if @read_folios[turn] == 0 { "at the front of the book" } else { "after f. {@read_folios[turn]}" }
-}
-
-// Gives a folio, a side and any line, as in "16v:18".
-pub fn Survey.cite(self, point: Point) -> Text {
-  require point.leaf < @leaves.size
-
-  // It goes by the true count as bound, whatever is written on the leaves.
-  spec folio = @leaves[..@order[point.leaf] + 1].count(leaf => leaf.status.survives)
-  claim result.starts_with(if point.side == :recto { "{folio}r" } else { "{folio}v" })
-
-  line = point.line.map(number => ":{number}") else ""
-  "{@folios[@order[point.leaf]]}{point.side.letter}{line}"
-}
-
 // Part of the reading that keeps to consecutive folios.
 pub data Span { from: Point, to: Point }
 
@@ -284,59 +255,3 @@ pub fn Survey.all_spans(self) -> List<Span> {
   first = @as_read.find_where(leaf => leaf.status.survives) else return []
   @spans(Point { leaf: first, side: :recto }, reading.last_page(@as_read))
 }
-
-// As in "1r–4v, 9r–12v, 5r–8v".
-pub fn Survey.cite_spans(self, from: Point, to: Point) -> Text {
-  @spans(from, to).map(part => span(@cite(part.from), @cite(part.to))).join(", ")
-}
-
-// A start or an end that hasn't been marked is a question mark.
-pub fn Survey.cite_passage(self, passage: Passage) -> Text {
-  if passage.opening is none { return "?–{@cite(passage.to)}" }
-  if passage.closing is none { return "{@cite(passage.from)}–?" }
-  @cite_spans(passage.from, passage.to)
-}
-
-// The folios of a gathering, as in "ff. 8–13", or none if the whole of it is gone.
-pub fn Survey.cite_gathering(self, gathering: Size) -> Text? {
-  start = @start_of(gathering)
-  leaves = @book.gatherings[gathering].leaves
-  first = try leaves.find_where(leaf => leaf.status.survives)
-  cite_folios(@folios[start + first], @folios[start + leaves.size - 1])
-}
-
-pub fn cite_folios(first: Int, last: Int) -> Text {
-  if first == last { "f. {first}" } else { "ff. {first}–{last}" }
-}
-
-// Gives rising folios in runs, as in "ff. 2, 5–7".
-pub fn cite_all(folios: [Size]) -> Text {
-  runs = List
-    .filled_by(folios.size, at => at)
-    .chunks_by(at => folios[at] - at)
-    .map(run => span("{folios[run[0]]}", "{folios[run[run.size - 1]]}"))
-  "{if folios.size == 1 { "f." } else { "ff." }} {runs.join(", ")}"
-}
-
-expect cite_all([4]) == "f. 4" and cite_all([2, 5, 6, 7, 9]) == "ff. 2, 5–7, 9"
-
-pub fn span(first: Str, last: Str) -> Text {
-  if first == last { first } else { "{first}–{last}" }
-}
-
-const numerals: List<(Int, Text)> = [
-  (1000, "M"), (900, "CM"), (500, "D"), (400, "CD"), (100, "C"), (90, "XC"), (50, "L"), (40, "XL"),
-  (10, "X"), (9, "IX"), (5, "V"), (4, "IV"), (1, "I"),
-]
-
-pub fn roman(number: Size) -> Text {
-  var written = "", left = number
-  for (worth, numeral) in numerals {
-    written.add(numeral.repeat(left / worth))
-    left %= worth
-  }
-
-  written
-}
-
-expect [1, 4, 9, 14, 26, 49].map(n => roman(n)) == ["I", "IV", "IX", "XIV", "XXVI", "XLIX"]

@@ -1,11 +1,11 @@
 // Draws each gathering: its leaves, the folds that pair them, and the texts and scribes on them.
 import icons { Icon }
 import ../desk
+import ../report/cite { roman }
 import ../report/drawing { Band }
 import ../rules/gathering { Gathering }
 import ../rules/leaf { Leaf, Status }
 import ../rules/place { Place }
-import ../rules/survey { roman }
 import ../rules/tally
 import ./gathering_forms { GatheringMenu }
 import ./misbinding { OrderNotice }
@@ -66,7 +66,7 @@ view GatheringFigure(index: Size, gathering: Gathering) {
   <figure class="gathering" aria-label="Gathering {roman(index + 1)}" style.--leaves="{@size}">
     <figcaption>
       <h2>{roman(index + 1)}</h2>
-      <span class="folios">{desk.survey.cite_gathering(index) else "wholly lost"}</span>
+      <span class="folios">{cite.gathering(desk.survey, index) else "wholly lost"}</span>
       <span class="sum">{sum(gathering.leaves)}</span>
       <GatheringMenu index={index}/>
     </figcaption>
@@ -131,7 +131,7 @@ view LeafButton(leaf: Leaf, place: Place, position: Size, is_picked: Bool, next_
     class="plain leaf is-{leaf.status.name}"
     class.is-picked={is_picked}
     class.is-queried={@is_queried}
-    aria-label={desk.survey.cite_leaf(position)}
+    aria-label={cite.leaf(desk.survey, position)}
     aria-description="{leaf.status.label}{if @is_queried { ", to examine" } else { "" }}{tell_jump(next_folio)}"
     aria-pressed={desk.selected == place}
     tabindex={if place.leaf == 0 or desk.selected == place { 0 } else { -1 }}

@@ -1,10 +1,10 @@
 // The part of a leaf's form that joins it to another, adds leaves by it, or moves or removes it.
 import widgets/toasts
 import ../desk
+import ../report/cite { roman }
 import ../rules/additions { Addition }
 import ../rules/leaf { Leaf, Status }
 import ../rules/place { Place }
-import ../rules/survey { roman }
 
 pub view FoldForm(place: Place) {
   <section class="part">
@@ -30,7 +30,7 @@ view Mate(place: Place) {
       <p>
         "Joined to "
         <button class="link" aria-label="Go to its mate" on.click={desk.show_leaf(@start + mate)}>
-          {desk.survey.cite_leaf(@start + mate)}
+          {cite.leaf(desk.survey, @start + mate)}
         </button>
       </p>
       <button class="small" on.click={desk.change(book => book.separate(place))}>"Separate"</button>
@@ -40,7 +40,7 @@ view Mate(place: Place) {
       <p>"A single leaf."</p>
       for at in @candidates {
         <button class="small" on.click={join(place, at)}>
-          "Join to {desk.survey.cite_leaf(@start + at)}"
+          "Join to {cite.leaf(desk.survey, @start + at)}"
         </button>
       }
     }

@@ -4,9 +4,9 @@ import extra/sortable { Sortable }
 import widgets/menus
 import widgets/toasts
 import ../desk
+import ../report/cite { roman }
 import ../rules/gathering { Gathering }
 import ../rules/leaf { Leaf }
-import ../rules/survey { roman }
 import ./form_dialog { FormDialog }
 
 // These only limit what's added in one step, to catch a slip of the finger.
@@ -93,5 +93,5 @@ pub view ReorderGatherings() {
 }
 
 fn describe(index: Size) -> Text {
-  "{roman(index + 1)}, {desk.survey.cite_gathering(index) else "wholly lost"}"
+  "{roman(index + 1)}, {cite.gathering(desk.survey, index) else "wholly lost"}"
 }

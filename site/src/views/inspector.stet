@@ -1,9 +1,9 @@
 // The form for the selected leaf.
 import icons { Icon }
 import ../desk
+import ../report/cite { roman }
 import ../rules/leaf { Leaf, Status }
 import ../rules/place { Place }
-import ../rules/survey { roman }
 import ./fold_form { FoldForm }
 import ./marks { MarkList }
 import ./misbinding { OrderPart }

@@ -4,6 +4,7 @@ import text_search
 import unicode
 import widgets/combobox
 import ../desk
+import ../report/cite
 import ../rules/leaf { Estimate, Event, Line, Mark, Side }
 import ../rules/names { Role }
 import ../rules/place { Place }
@@ -53,7 +54,7 @@ view MarkRow(place: Place, index: Size, mark: Mark) {
   live summary = "{mark.name} {mark.event.verb}"
 
   <li>
-    <span class="at">{desk.survey.cite(@point)}</span>
+    <span class="at">{cite.point(desk.survey, @point)}</span>
     <span class="what">
       {@summary}
       if mark.missing is some(count) { ", lacking about {count.with_noun("leaf", "leaves")}" }
@@ -205,7 +206,7 @@ view PointFields(edit position: Size, edit side: Side, edit line: Line?) {
       "Leaf"
       <select value={edit @position}>
         for at, leaf in desk.survey.leaves key at {
-          if leaf.status.survives { <option value="{at}">{desk.survey.cite_leaf(at)}</option> }
+          if leaf.status.survives { <option value="{at}">{cite.leaf(desk.survey, at)}</option> }
         }
       </select>
     </label>

@@ -1,5 +1,6 @@
 // Recording that a book's leaves aren't read as they're bound.
 import ../desk
+import ../report/cite
 import ../report/description
 import ../rules/manuscript { Refusal }
 import ../rules/place { Place }
@@ -35,7 +36,7 @@ pub view OutOfPlaceForm(place: Place) {
 
   <FormDialog title="Bound out of place" accept="Read it there" on.accept={read_it_there()}>
     <p class="muted">
-      "The run starts at {desk.survey.cite_leaf(@first)}, and is read in its bound order. Its folios "
+      "The run starts at {cite.leaf(desk.survey, @first)}, and is read in its bound order. Its folios "
       "and folds stay as they are."
     </p>
     <div class="pair">

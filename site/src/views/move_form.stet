@@ -1,9 +1,9 @@
 // The dialog that moves a leaf that was entered in the wrong place.
 import ../desk
+import ../report/cite { roman }
 import ../rules/moves { Beside, Obstacle }
 import ../rules/place { Place }
 import ../rules/scribes
-import ../rules/survey { cite_all, roman }
 import ./form_dialog { FormDialog }
 import ./leaf_options { LeafOptions }
 
@@ -28,7 +28,7 @@ pub view MoveForm(place: Place) {
 
   <FormDialog title="Move this leaf" accept="Move it" on.accept={move()}>
     <p class="muted">
-      "This corrects where you entered {desk.survey.cite_leaf(desk.survey.position_of(place))}, and "
+      "This corrects where you entered {cite.leaf(desk.survey, desk.survey.position_of(place))}, and "
       "the folios are counted again. If the mistake is the binder's, use “Bound out of place…”."
     </p>
     <div class="pair">
@@ -50,7 +50,7 @@ pub view MoveForm(place: Place) {
     }
     if not @given_away.is_empty() {
       <p class="alert warning" role="status">
-        "This changes the scribe of {cite_all(@given_away)}."
+        "This changes the scribe of {cite.folios(@given_away)}."
       </p>
     }
   </FormDialog>

@@ -1,9 +1,9 @@
 // Entering the numbers that are written on the leaves, one at a time or in a run.
 import ../desk
+import ../report/cite
 import ../rules/foliation { Sequence }
 import ../rules/manuscript { Numbering }
 import ../rules/place { Place }
-import ../rules/survey { span }
 import ./form_dialog { FormDialog }
 
 type FirstNumber = Int where 1 <= it <= 99_999, "Give a number from 1 to 99,999."
@@ -83,7 +83,7 @@ pub view NumberRun(place: Place) {
   }
 
   <FormDialog
-    title="Number a run from {desk.survey.cite_leaf(@start)}"
+    title="Number a run from {cite.leaf(desk.survey, @start)}"
     accept="Number them"
     on.accept={apply()}
   >
@@ -122,6 +122,6 @@ fn likely_first(place: Place) -> FirstNumber? {
 fn preview(planned: [(Int, Text)]) -> Text {
   (some(first), some(last)) =
     (planned.first(), planned.last()) else return "No leaf will be numbered."
-  folios = survey.cite_folios(desk.survey.folios[first.0], desk.survey.folios[last.0])
-  "This writes {span(first.1, last.1)} on {folios}. Every text stays on its own leaf."
+  folios = cite.folios_between(desk.survey.folios[first.0], desk.survey.folios[last.0])
+  "This writes {cite.range(first.1, last.1)} on {folios}. Every text stays on its own leaf."
 }
