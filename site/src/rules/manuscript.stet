@@ -315,8 +315,8 @@ pub fn Manuscript.remove_mark(edit self, place: Place, index: Size) {
   @set_leaf(place, leaf)
 }
 
-// Replaces a mark with one on the leaf `to`. If that's the same leaf, it keeps its turn, which
-// orders the marks that have no lines.
+// Replaces a mark with one on the leaf `to`. If that's the same leaf, it keeps its place among
+// the leaf's marks. They're kept as they were entered, which is the last tie-break on a page.
 pub fn Manuscript.change_mark(edit self, place: Place, index: Size, to: Place, mark: Mark) {
   require @has(place) and index < @leaf_at(place).marks.size
   require @has(to) and @leaf_at(to).status.survives

@@ -1,6 +1,7 @@
 // Reads through the book's marks in order, to find which leaves each text fills.
-import ./leaf { Leaf, Line, Mark, Side }
-import ./page_order
+import ./leaf { Event, Leaf, Line, Mark, Side }
+
+part page_order
 
 // A spot in the book. `leaf` is a turn among all its leaves as read, including those that are gone.
 pub data Point { leaf: Size, side: Side, line: Line? = none }
@@ -94,34 +95,6 @@ pub fn text_marks(leaves: [Leaf]) -> List<PlacedMark> {
   }
 
   ordered
-}
-
-// Line numbers decide which of a page's marks comes next, and each text keeps its own order. Beyond
-// that, a text that's running stops before another starts, and a passage that stops on the page
-// goes before one that runs on.
-fn next_on_page(waiting: [Mark], earlier: [PlacedMark]) -> Size {
-  claim result < waiting.size and every other in waiting { not is_below(waiting[result], other) }
-
-  top_line = waiting.filter_map(mark => mark.line).min()
-  ranks = waiting.map(mark => {
-    latest = latest_of(mark.name, earlier)?.event
-    coming = page_order.next_two(waiting.filter(other => other.name == mark.name), latest)
-    stop = coming[1..].first_where(next => mark.event.opens and next.event.closes)
-    is_imperfect = mark.event == :begins_midway and mark.line is none
-    would_enclose = stop?.line is some(last)
-      and waiting.any(other => other.name != mark.name and other.line is some(line) and line < last)
-    (
-      mark.line is not none and mark.line != top_line,
-      mark != coming[0],
-      not (mark.event.closes and (latest?.opens else false)),
-      not mark.event.opens,
-      stop is none,
-      (not (is_imperfect and stop is not none), mark.event != :resumes, would_enclose),
-    )
-  })
-
-  best = ranks.min() else panic("no marks are waiting")
-  ranks.find(best) else panic("the least rank is one of them")
 }
 
 // The last of these marks that belongs to a text.

@@ -1,5 +1,5 @@
 import random
-import ./leaf { Estimate, Event }
+import ./leaf { Estimate }
 import ./sketch { entry_orders, sketch }
 
 fn read_out(row: Str) -> List<Text> {
