@@ -1,7 +1,7 @@
 // The list of discrepancies to examine.
 import ../rules/leaf { Explanation }
 import ../rules/manuscript { Manuscript }
-import ../rules/reading { PlacedMark }
+import ../rules/reading { Point }
 import ../rules/survey { Survey }
 import ./cite
 import ./discrepancy { Discrepancy }
@@ -55,7 +55,7 @@ fn tell_apart(edit all: List<Discrepancy>, survey: Survey) {
   for at, found in plain {
     mark = found.mark else continue
     if plain.count(it => are_alike(it, found)) == 1 { continue }
-    point = PlacedMark { leaf: survey.turns[found.leaf], mark }.point()
+    point = Point { leaf: survey.turns[found.leaf], side: mark.side, line: mark.line }
     all[at].location = "where it {mark.event.verb} at {cite.point(survey, point)}"
     all[at].repeat =
       plain[..at].count(it => are_alike(it, found) and it.mark_key() == found.mark_key())

@@ -62,8 +62,8 @@ pub fn text_bands(survey: Survey) -> List<Band> {
     name: passage.title,
     from: passage.from,
     to: end_of(passage, survey),
-    left: edge_at(passage.opening?.event.borders_gap),
-    right: edge_at(passage.closing?.event.borders_gap),
+    left: edge_at(passage.opening?.mark.event.borders_gap),
+    right: edge_at(passage.closing?.mark.event.borders_gap),
   })
 
   rebind(lay_out(reaches, survey.titles), survey)

@@ -3,8 +3,8 @@
 import fields
 import ../rules/gap_rules
 import ../rules/lacunae { Lacuna, Verdict }
-import ../rules/leaf { Mark, Status }
-import ../rules/reading { Passage, PlacedMark, Point }
+import ../rules/leaf { Status }
+import ../rules/reading { PlacedMark }
 import ../rules/survey { Survey }
 import ./cite
 import ./discrepancy
@@ -138,8 +138,8 @@ fn defects_of(title: Str, survey: Survey) -> List<Text> {
 
   passages = survey.passages.filter(passage => passage.title == title)
   own = (survey.lacunae + survey.crossings).filter(lacuna => lacuna.titles().has(title))
-  lacks_before = List.filled_by(passages.size, at => lacks_text_before(at, passages, own))
-  lacks_after = List.filled_by(passages.size, at => lacks_text_after(at, passages, own))
+  lacks_before = passages.map(passage => lacks_text_at(passage.opening, own))
+  lacks_after = passages.map(passage => lacks_text_at(passage.closing, own))
   gaps = List
     .filled_by(passages.size - 1, at => lacks_after[at] or lacks_before[at + 1])
     .count(is_gap => is_gap)
@@ -206,25 +206,10 @@ fn leaves_with(title: Str, survey: Survey) -> List<Size> {
   found
 }
 
-fn lacks_text_before(at: Size, passages: [Passage], found: [Lacuna]) -> Bool {
-  (from, opening) = (passages[at].from, passages[at].opening)
-  is_first = not passages[..at].any(it => it.from == from and it.opening == opening)
-  lacks_text_at(from, opening, is_first, found)
-}
-
-fn lacks_text_after(at: Size, passages: [Passage], found: [Lacuna]) -> Bool {
-  (to, closing) = (passages[at].to, passages[at].closing)
-  is_last = not passages[at + 1..].any(it => it.to == to and it.closing == closing)
-  lacks_text_at(to, closing, is_last, found)
-}
-
-// Whether a passage's mark borders a gap that hasn't been replaced. Where a page has several marks
-// that are just alike, only the outermost can border lost leaves, and so a replaced gap.
-fn lacks_text_at(point: Point, mark: Mark?, is_outermost: Bool, found: [Lacuna]) -> Bool {
-  placed = PlacedMark { leaf: point.leaf, mark: mark else return false }
-  is_replaced = is_outermost
-    and found.any(it => it.verdict == :supplied and (it.broken == placed or it.resumed == placed))
-  not is_replaced and found.any(it => it.broken == placed or it.resumed == placed)
+// Whether a passage's mark borders a gap that hasn't been replaced.
+fn lacks_text_at(mark: PlacedMark?, found: [Lacuna]) -> Bool {
+  placed = mark else return false
+  found.any(it => it.verdict != :supplied and (it.broken == placed or it.resumed == placed))
 }
 
 pub fn scribes(survey: Survey) -> List<ScribeRow> {

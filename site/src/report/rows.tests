@@ -1,4 +1,4 @@
-import ../rules/leaf { Side }
+import ../rules/leaf { Mark, Side }
 import ../rules/manuscript { Manuscript }
 import ../rules/sketch { random_rows, sew_as_sheets }
 

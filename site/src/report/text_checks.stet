@@ -188,7 +188,7 @@ fn unfinished(survey: Survey) -> List<Discrepancy> {
 
     (leaf, subject) = (survey.order[passage.from.leaf], passage.title)
     location = "at {cite.leaf(survey, leaf)}"
-    mark = passage.opening else passage.closing
+    mark = passage.opening?.mark else passage.closing?.mark
     Discrepancy { leaf, topic: :text, finding, subject, mark, location, title, advice }
   })
 }

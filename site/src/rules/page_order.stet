@@ -19,16 +19,18 @@ Precedence is Ordered
 
 // Which of a page's waiting marks is read next. They're in the order that they were entered, and a
 // tie goes to the first, which is rule 7.
-fn next_on_page(waiting: [Mark], earlier: [PlacedMark]) -> Size {
-  claim result < waiting.size and every other in waiting { not is_below(waiting[result], other) }
+fn next_on_page(waiting: [PlacedMark], earlier: [PlacedMark]) -> Size {
+  claim result < waiting.size
+    and every other in waiting { not is_below(waiting[result].mark, other.mark) }
 
-  top_line = top_line_of(waiting)
-  ranks = waiting.map(mark => {
+  marks = waiting.map(placed => placed.mark)
+  top_line = top_line_of(marks)
+  ranks = marks.map(mark => {
     latest = latest_of(mark.name, earlier)?.event
-    coming = next_two(waiting.filter(other => other.name == mark.name), latest)
+    coming = next_two(marks.filter(other => other.name == mark.name), latest)
     stop = coming[1..].first_where(next => mark.event.opens and next.event.closes)
     encloses_other = stop?.line is some(last)
-      and waiting.any(other => other.name != mark.name and other.line is some(line) and line < last)
+      and marks.any(other => other.name != mark.name and other.line is some(line) and line < last)
     Precedence {
       lines_allow: mark.line is none or mark.line == top_line,
       is_next_in_its_text: mark == coming[0],

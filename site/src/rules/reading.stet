@@ -12,13 +12,15 @@ pub fn Point.page(self) -> Int { 2 * @leaf + Int(@side) }
 // A recto's mark that has no line is taken to be on its first.
 pub fn Point.starts_leaf(self) -> Bool { @side == :recto and (@line else 1) == 1 }
 
-pub data PlacedMark { leaf: Size, mark: Mark }
+// A mark, with its leaf's turn. `index` is its place among that leaf's marks, which tells apart two
+// that are just alike.
+pub data PlacedMark { leaf: Size, index: Size, mark: Mark }
 
 pub fn PlacedMark.point(self) -> Point { Point { leaf: @leaf, side: @mark.side, line: @mark.line } }
 
 // An unbroken stretch of one text. It has no `opening` or `closing` if that hasn't been marked yet.
 // One that's never closed is taken to run until another opens, or else to the end of the book.
-pub data Passage { title: Text, from: Point, to: Point, opening: Mark?, closing: Mark? }
+pub data Passage { title: Text, from: Point, to: Point, opening: PlacedMark?, closing: PlacedMark? }
 
 // One that's never closed stops short of a leaf that the next one starts.
 pub fn Passage.covers(self, leaf: Int) -> Bool {
@@ -30,7 +32,7 @@ pub fn Passage.covers(self, leaf: Int) -> Bool {
 // it.
 pub spec fn are_marks_of(marks: [PlacedMark], leaves: [Leaf]) -> Bool {
   are_on_their_leaves = every placed in marks {
-    placed.leaf < leaves.size and leaves[placed.leaf].marks.has(placed.mark)
+    placed.leaf < leaves.size and leaves[placed.leaf].marks.get(placed.index) == placed.mark
   }
 
   are_on_their_leaves
@@ -40,14 +42,14 @@ pub spec fn are_marks_of(marks: [PlacedMark], leaves: [Leaf]) -> Bool {
 // Whether they go by leaf, then by side, and then by line wherever two marks both have one.
 pub spec fn are_in_order(marks: [PlacedMark]) -> Bool {
   every later, placed in marks {
-    every earlier in 0..later { may_precede(marks[earlier], placed.leaf, placed.mark) }
+    every earlier in 0..later { may_precede(marks[earlier], placed) }
   }
 }
 
-spec fn may_precede(placed: PlacedMark, leaf: Int, mark: Mark) -> Bool {
-  if placed.leaf != leaf { return placed.leaf < leaf }
-  if placed.mark.side != mark.side { return placed.mark.side == :recto }
-  not is_below(placed.mark, mark)
+spec fn may_precede(first: PlacedMark, second: PlacedMark) -> Bool {
+  if first.leaf != second.leaf { return first.leaf < second.leaf }
+  if first.mark.side != second.mark.side { return first.mark.side == :recto }
+  not is_below(first.mark, second.mark)
 }
 
 spec fn is_below(mark: Mark, other: Mark) -> Bool {
@@ -56,7 +58,7 @@ spec fn is_below(mark: Mark, other: Mark) -> Bool {
 
 spec fn times_marked(placed: PlacedMark, leaves: [Leaf]) -> Int {
   if placed.leaf >= leaves.size or placed.mark.event == :new_scribe { return 0 }
-  leaves[placed.leaf].marks.count_of(placed.mark)
+  if leaves[placed.leaf].marks.get(placed.index) == placed.mark { 1 } else { 0 }
 }
 
 // The marks where texts start and stop, in the order that a reader meets them.
@@ -64,7 +66,7 @@ pub fn text_marks(leaves: [Leaf]) -> List<PlacedMark> {
   claim are_marks_of(result, leaves) and are_in_order(result)
 
   var ordered = List<PlacedMark>()
-  for at, leaf in leaves {
+  for at in 0..leaves.size {
     // The earlier leaves have been read in full. Below, each mark is either read or still waiting.
     invariant are_marks_of(ordered, leaves[..at]) and are_in_order(ordered)
 
@@ -74,27 +76,50 @@ pub fn text_marks(leaves: [Leaf]) -> List<PlacedMark> {
         ordered.count_of(placed) == if is_read { times_marked(placed, leaves) } else { 0 }
       }
 
-      var waiting = leaf.marks.filter(mark => mark.side == side and mark.event != :new_scribe)
+      var waiting = marks_on_page(leaves, at, side)
       while not waiting.is_empty() {
-        invariant every mark in waiting { mark.side == side }
+        invariant every placed in waiting { placed.leaf == at and placed.mark.side == side }
 
         invariant every placed in ordered {
-          every mark in waiting { may_precede(placed, at, mark) }
+          every later in waiting { may_precede(placed, later) }
         }
 
         invariant every placed: PlacedMark {
           is_read = placed.leaf < at or (placed.leaf == at and Int(placed.mark.side) <= done)
-          left = if placed.leaf == at { waiting.count_of(placed.mark) } else { 0 }
-          ordered.count_of(placed) + left == if is_read { times_marked(placed, leaves) } else { 0 }
+          ordered.count_of(placed) + waiting.count_of(placed)
+            == if is_read { times_marked(placed, leaves) } else { 0 }
         }
 
         next = next_on_page(waiting, ordered)
-        ordered.push(PlacedMark { leaf: at, mark: waiting.remove(next) })
+        ordered.push(waiting.remove(next))
       }
     }
   }
 
   ordered
+}
+
+// The text marks on one side of a leaf, in the order that they were entered.
+fn marks_on_page(leaves: [Leaf], leaf: Size, side: Side) -> List<PlacedMark> {
+  require leaf < leaves.size
+  claim every placed: PlacedMark {
+    is_here = placed.leaf == leaf and placed.mark.side == side
+    result.count_of(placed) == if is_here { times_marked(placed, leaves) } else { 0 }
+  }
+
+  var found = List<PlacedMark>()
+  for index, mark in leaves[leaf].marks {
+    invariant every placed: PlacedMark {
+      is_done = placed.leaf == leaf and placed.mark.side == side and placed.index < index
+      found.count_of(placed) == if is_done { times_marked(placed, leaves) } else { 0 }
+    }
+
+    if mark.side == side and mark.event != :new_scribe {
+      found.push(PlacedMark { leaf, index, mark })
+    }
+  }
+
+  found
 }
 
 // The last of these marks that belongs to a text.
@@ -130,15 +155,13 @@ spec fn is_passage_at(passage: Passage, marks: [PlacedMark], index: Int) -> Bool
 }
 
 pub spec fn starts_at(passage: Passage, placed: PlacedMark) -> Bool {
-  passage.title == placed.mark.name
-    and passage.from == placed.point()
-    and passage.opening == placed.mark
+  passage.title == placed.mark.name and passage.from == placed.point() and passage.opening == placed
 }
 
 pub spec fn stops_at(passage: Passage, placed: PlacedMark) -> Bool {
   passage.title == placed.mark.name
     and passage.to == placed.point()
-    and passage.closing == placed.mark
+    and passage.closing == placed
     and passage.from.leaf <= passage.to.leaf
 }
 
@@ -180,7 +203,7 @@ pub fn passages(leaves: [Leaf], marks: [PlacedMark]) -> List<Passage> {
     if placed.mark.event.opens {
       found.push(passage_from(placed, marks[index + 1..], leaves))
     } else if not (latest_of(title, marks[..index])?.event.opens else false) {
-      found.push(Passage { title, from, to: from, opening: none, closing: placed.mark })
+      found.push(Passage { title, from, to: from, opening: none, closing: placed })
     }
   }
 
@@ -188,14 +211,14 @@ pub fn passages(leaves: [Leaf], marks: [PlacedMark]) -> List<Passage> {
 }
 
 fn passage_from(start: PlacedMark, later: [PlacedMark], leaves: [Leaf]) -> Passage {
-  (title, from, opening) = (start.mark.name, start.point(), start.mark)
+  (title, from) = (start.mark.name, start.point())
   if later.first_where(placed => placed.mark.name == title) is some(next)
       and next.mark.event.closes {
-    return Passage { title, from, to: next.point(), opening, closing: next.mark }
+    return Passage { title, from, to: next.point(), opening: start, closing: next }
   }
 
   to = later.first_where(placed => placed.mark.event.opens)?.point() else last_page(leaves)
-  Passage { title, from, to, opening, closing: none }
+  Passage { title, from, to, opening: start, closing: none }
 }
 
 // The back of the last of these leaves that survives. There has to be one.

@@ -29,8 +29,8 @@ pub fn stints(leaves: [Leaf]) -> List<Stint> {
 fn changes_of_hand(leaves: [Leaf]) -> List<PlacedMark> {
   var changes = List<PlacedMark>()
   for at, leaf in leaves {
-    for mark in leaf.marks {
-      if mark.event == :new_scribe { changes.push(PlacedMark { leaf: at, mark }) }
+    for index, mark in leaf.marks {
+      if mark.event == :new_scribe { changes.push(PlacedMark { leaf: at, index, mark }) }
     }
   }
 

@@ -50,7 +50,7 @@ pub view MarkList(place: Place, marks: List<Mark>) {
 }
 
 view MarkRow(place: Place, index: Size, mark: Mark) {
-  live point = reading.PlacedMark { leaf: desk.survey.turn_of(place), mark }.point()
+  live point = reading.PlacedMark { leaf: desk.survey.turn_of(place), index, mark }.point()
   live summary = "{mark.name} {mark.event.verb}"
 
   <li>
