@@ -1,7 +1,7 @@
 // Discrepancies between the texts and the leaves, and among the texts' own marks.
 import ../rules/gap_rules
 import ../rules/lacunae { Lacuna }
-import ../rules/reading { PlacedMark }
+import ../rules/reading { Passage, PlacedMark }
 import ../rules/survey { Survey }
 import ./cite
 import ./discrepancy { Discrepancy, leaves, leaves_are }
@@ -49,8 +49,8 @@ pub fn find(survey: Survey) -> List<Discrepancy> {
 
   all = survey.lacunae.filter_map(lacuna => from_lacuna(lacuna, locate(lacuna, survey), survey))
     + other_crossings(survey)
-    + unfinished(survey)
-    + out_of_turn(survey)
+    + survey.passages.filter_map(passage => unfinished(passage, survey))
+    + odd_starts(survey)
   proof crossings_cover_every_loss(all, survey)
   all
 }
@@ -170,83 +170,87 @@ fn where_to_look(lacuna: Lacuna, survey: Survey) -> Text {
   }
 }
 
-fn unfinished(survey: Survey) -> List<Discrepancy> {
-  survey.passages.filter(it => it.opening is none or it.closing is none).map(passage => {
-    (finding, title, advice) = if passage.opening is none {
-      (
-        "no_start",
-        "{passage.title} stops, but its start isn't marked",
-        "Mark where it begins or resumes.",
-      )
-    } else {
-      (
-        "no_end",
-        "{passage.title} starts, but its end isn't marked",
-        "Mark where it ends or breaks off.",
-      )
-    }
-
-    (leaf, subject) = (survey.order[passage.from.leaf], passage.title)
-    location = "at {cite.leaf(survey, leaf)}"
-    mark = passage.opening?.mark else passage.closing?.mark
-    Discrepancy { leaf, topic: :text, finding, subject, mark, location, title, advice }
-  })
+// Queries a passage that has only one of its two marks.
+fn unfinished(passage: Passage, survey: Survey) -> Discrepancy? {
+  match (passage.opening, passage.closing) {
+    (none, some(stop)) => at_mark(
+      stop,
+      "no_start",
+      "{passage.title} stops, but its start isn't marked",
+      "Mark where it begins or resumes.",
+      survey,
+    )
+    (some(start), none) => at_mark(
+      start,
+      "no_end",
+      "{passage.title} starts, but its end isn't marked",
+      "Mark where it ends or breaks off.",
+      survey,
+    )
+    else => none
+  }
 }
 
-// Finds texts that resume without having broken off, or that start in the middle of another.
-fn out_of_turn(survey: Survey) -> List<Discrepancy> {
+// Both queries about one start go before any about the next.
+fn odd_starts(survey: Survey) -> List<Discrepancy> {
   var found = List<Discrepancy>()
-
-  // The texts that opened before this mark and close after it.
-  var running = List<Text>()
-  for index, placed in survey.marks {
-    (leaf, subject) = (survey.order[placed.leaf], placed.mark.name)
-    running.retain(title => title != subject)
-    if not placed.mark.event.opens { continue }
-    interrupted = survey.titles.first_where(title => running.has(title))
-    next = survey.marks[index + 1..].first_where(later => later.mark.name == subject)
-    stop = if next?.mark.event.closes else false { next?.leaf } else { none }
-    if stop is not none { running.push(subject) }
-
-    location = "at {cite.leaf(survey, leaf)}"
-    if placed.mark.event == :resumes
-        and reading.latest_of(subject, survey.marks[..index])?.event != :breaks_off {
-      title = "{subject} resumes, but hasn't broken off"
-      advice =
-        "Mark the break. If it comes later in the book, the gatherings may be bound out of order."
-      found.push(Discrepancy {
-        leaf,
-        topic: :text,
-        finding: "no_break",
-        subject,
-        mark: placed.mark,
-        location,
-        title,
-        advice,
-      })
-    }
-
-    if interrupted is some(other)
-        and not keeps_to_slips(placed.leaf, stop else placed.leaf, survey) {
-      title = "{subject} starts in the middle of {other}"
-      advice = "Check the two texts' leaves and lines, or mark where the first breaks off."
-      found.push(Discrepancy {
-        leaf,
-        topic: :text,
-        finding: "overlap",
-        subject,
-        mark: placed.mark,
-        location,
-        title,
-        advice,
-      })
-    }
+  for index, passage in survey.passages {
+    earlier = survey.passages[..index]
+    if missing_break(passage, earlier, survey) is some(query) { found.push(query) }
+    if overlap(passage, earlier, survey) is some(query) { found.push(query) }
   }
 
   found
 }
 
-// A passage that's all on inserted leaves claims none of the leaves of the text around it.
-fn keeps_to_slips(first: Size, last: Size, survey: Survey) -> Bool {
-  survey.as_read[first..last + 1].all(leaf => leaf.status == :inserted or not leaf.status.survives)
+// Queries a passage that resumes, unless its text's last passage broke off.
+fn missing_break(passage: Passage, earlier: [Passage], survey: Survey) -> Discrepancy? {
+  start = try passage.opening
+  if start.mark.event != :resumes { return none }
+  previous = earlier.last_where(it => it.title == passage.title)
+  if previous?.closing?.mark.event == :breaks_off { return none }
+  at_mark(
+    start,
+    "no_break",
+    "{passage.title} resumes, but hasn't broken off",
+    "Mark the break. If it comes later in the book, the gatherings may be bound out of order.",
+    survey,
+  )
+}
+
+// Queries a passage that starts between another's marked start and stop.
+fn overlap(passage: Passage, earlier: [Passage], survey: Survey) -> Discrepancy? {
+  start = try passage.opening
+  running = earlier.filter(it => {
+    it.closing is some(stop) and reading.is_read_before(start, stop, survey.marks)
+  })
+
+  if running.is_empty() or may_interrupt(passage, survey) { return none }
+  other = try survey.titles.first_where(title => running.any(it => it.title == title))
+  at_mark(
+    start,
+    "overlap",
+    "{passage.title} starts in the middle of {other}",
+    "Check the two texts' leaves and lines, or mark where the first breaks off.",
+    survey,
+  )
+}
+
+// A passage that's all on inserted leaves claims none of the leaves of the text around it. Until
+// its stop is marked, how far it runs is a guess, so only its first leaf is held against it.
+fn may_interrupt(passage: Passage, survey: Survey) -> Bool {
+  if passage.closing is none { return survey.as_read[passage.from.leaf].status == :inserted }
+  passage.is_all_inserted(survey.as_read)
+}
+
+fn at_mark(
+  placed: PlacedMark,
+  finding: Str,
+  title: Str,
+  advice: Str,
+  survey: Survey,
+) -> Discrepancy {
+  leaf = survey.order[placed.leaf]
+  (subject, location) = (placed.mark.name, "at {cite.leaf(survey, leaf)}")
+  Discrepancy { leaf, topic: :text, finding, subject, mark: placed.mark, location, title, advice }
 }

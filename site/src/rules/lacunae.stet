@@ -99,7 +99,8 @@ pub fn compare(leaves: [Leaf], marks: [PlacedMark], passages: [Passage]) -> List
     }
   }
 
-  borders = marks.filter(placed => not is_aside(placed.mark.name, marks, passages, leaves))
+  borders =
+    marks.filter(placed => not is_whole_text_on_slips(placed.mark.name, marks, passages, leaves))
   prove borders == stops
   prove borders.filter(is_break) == marks.filter(is_break)
   prove borders.filter(picks_up) == marks.filter(picks_up)
@@ -207,8 +208,13 @@ fn only_if(placed: PlacedMark?, events: [Event]) -> PlacedMark? {
 }
 
 // A whole text that's all on inserted leaves, such as a verse on a slip, has no bearing on the gaps
-// in the texts around it.
-fn is_aside(title: Str, marks: [PlacedMark], passages: [Passage], leaves: [Leaf]) -> Bool {
+// in the texts around it. It's whole if it has an end, and no gap of its own.
+fn is_whole_text_on_slips(
+  title: Str,
+  marks: [PlacedMark],
+  passages: [Passage],
+  leaves: [Leaf],
+) -> Bool {
   claim result == gap_rules.is_on_slips(title, marks, passages, leaves)
 
   own = marks.filter(placed => placed.mark.name == title)
@@ -216,17 +222,7 @@ fn is_aside(title: Str, marks: [PlacedMark], passages: [Passage], leaves: [Leaf]
     and own.all(placed => {
       leaves[placed.leaf].status == :inserted and not placed.mark.event.borders_gap
     })
-    and passages.all(passage => passage.title != title or keeps_to_slips(passage, leaves))
-}
-
-fn keeps_to_slips(passage: Passage, leaves: [Leaf]) -> Bool {
-  for at in passage.from.leaf..=passage.to.leaf {
-    if passage.covers(at) and leaves.get(at)?.status is some(:original | :replacement) {
-      return false
-    }
-  }
-
-  true
+    and passages.all(passage => passage.title != title or passage.is_all_inserted(leaves))
 }
 
 fn gap(leaves: [Leaf], from: Size, to: Size, broken: PlacedMark?, resumed: PlacedMark?) -> Lacuna {
@@ -356,12 +352,6 @@ fn losses(
   claim every lacuna in result { adds_up(lacuna) and takes_no_distant_loss(lacuna, leaves) }
   claim every lacuna in result { gap_rules.is_bare_loss(lacuna, leaves) }
   claim every lacuna in result { is_honest_of_supply(lacuna, leaves) }
-  claim if passages is [only]
-      and only.from.leaf <= from
-      and to <= only.to.leaf
-      and leaves.get(from)?.status.survives == true {
-    every lacuna in result { lacuna.within == only.title }
-  }
 
   runs(leaves, from, to).map(run => loss(leaves, run, marks, passages))
 }
@@ -377,38 +367,23 @@ fn loss(leaves: [Leaf], run: Run, marks: [PlacedMark], passages: [Passage]) -> L
 
   claim is_honest_of_supply(result, leaves)
 
-  Run { from, to, lost } = run
-  across = passages.last_where(passage => passage.from.leaf < from and to <= passage.to.leaf)?.title
-  replacements = run.replacements(leaves)
-    .filter(at => across is not none or not has_own_loss(at, leaves, marks, passages))
-  prove every at in replacements {
-    any own in from..to { gap_rules.makes_good(at, own, leaves) }
-  }
+  across = passages.last_where(it => it.from.leaf < run.from and run.to <= it.to.leaf)
+  if across is some(passage) { return loss_within(passage.title, run, leaves) }
 
-  prove if is_edge(leaves, from) and is_edge(leaves, to) {
-    every supply in 0..leaves.size {
-      every own in from..to {
-        if gap_rules.makes_good(supply, own, leaves) { supply == from - 1 or supply == to }
-      }
-    }
-  }
+  // Outside every text, only a replacement that has no loss of its own can make it good.
+  serving = run.replacements(leaves).filter(at => not has_own_loss(at, leaves, marks, passages))
+  within = passages.first_where(passage => serving.any(at => passage.covers(at)))?.title
+  run.as_loss(leaves, if serving.is_empty() { :outside_texts } else { :supplied }, within)
+}
 
-  supplied = passages.first_where(passage => replacements.any(at => passage.covers(at)))?.title
-  within = if across is none { supplied } else { across }
-  Lacuna {
-    from,
-    to,
-    leaf: from + (leaves[from..to].find_where(is_lost) else panic("the run has a lost leaf")),
-    lost,
-    verdict: if not replacements.is_empty() {
-      :supplied
-    } else if within is none {
-      :outside_texts
-    } else {
-      :runs_on
-    },
-    within,
-  }
+// A loss that this text runs across, which any replacement beside it makes good.
+fn loss_within(title: Str, run: Run, leaves: [Leaf]) -> Lacuna {
+  run.as_loss(leaves, if run.replacements(leaves).is_empty() { :runs_on } else { :supplied }, title)
+}
+
+fn Run.as_loss(self, leaves: [Leaf], verdict: Verdict, within: Text?) -> Lacuna {
+  first_lost = leaves[@from..@to].find_where(is_lost) else panic("the run has a lost leaf")
+  Lacuna { from: @from, to: @to, leaf: @from + first_lost, lost: @lost, verdict, within }
 }
 
 // Whether the unbroken run of replacements that has this one stands beside a loss inside a text
@@ -458,8 +433,8 @@ fn losses_of(passage: Passage, leaves: [Leaf]) -> List<Lacuna> {
     }
   }
 
+  // Only original leaves are lost, so a passage that's all on inserted leaves has lost none.
   (first, last) = (passage.from.leaf, passage.to.leaf)
-  if passage.closing is none or last <= first { return [] }
-  if not leaves[first..last + 1].any(leaf => leaf.status is :original | :replacement) { return [] }
-  losses(leaves, first, last, [], [passage])
+  if passage.closing is none or last <= first or passage.is_all_inserted(leaves) { return [] }
+  runs(leaves, first, last).map(run => loss_within(passage.title, run, leaves))
 }

@@ -119,7 +119,10 @@ fn lost_in_reach(leaves: [Leaf], start: Int, step: Int) -> Int {
   var at = start + step, lost = 0
   while leaves.get(at) is some(leaf) {
     if leaf.status == :original { break }
-    if leaf.marks.any(mark => not is_aside(mark.name, marks, passages, leaves)) { break }
+    if leaf.marks.any(mark => not is_whole_text_on_slips(mark.name, marks, passages, leaves)) {
+      break
+    }
+
     if leaf.status == :lost { lost += 1 }
     at += step
   }

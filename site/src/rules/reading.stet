@@ -28,6 +28,16 @@ pub fn Passage.covers(self, leaf: Int) -> Bool {
   leaf == @from.leaf or @from.leaf < leaf < @to.leaf or (leaf == @to.leaf and not stops_short)
 }
 
+// Whether every surviving leaf that it covers is inserted, as with a verse on a slip. A replacement
+// doesn't count as inserted here, since it stands for an original leaf.
+pub fn Passage.is_all_inserted(self, leaves: [Leaf]) -> Bool {
+  for at in @from.leaf..=@to.leaf {
+    if @covers(at) and leaves.get(at)?.status is some(:original | :replacement) { return false }
+  }
+
+  true
+}
+
 // Whether these are the leaves' text marks and no others, each just once and at the leaf that has
 // it.
 pub spec fn are_marks_of(marks: [PlacedMark], leaves: [Leaf]) -> Bool {
@@ -125,6 +135,12 @@ fn marks_on_page(leaves: [Leaf], leaf: Size, side: Side) -> List<PlacedMark> {
 // The last of these marks that belongs to a text.
 pub fn latest_of(title: Str, marks: [PlacedMark]) -> Mark? {
   marks.last_where(placed => placed.mark.name == title)?.mark
+}
+
+// Whether a reader meets one of these marks before another.
+pub fn is_read_before(first: PlacedMark, second: PlacedMark, marks: [PlacedMark]) -> Bool {
+  if first.leaf != second.leaf { return first.leaf < second.leaf }
+  marks.first_where(placed => placed == first or placed == second) != second
 }
 
 // Where the text that opens at this mark stops, if its next mark is one that closes it.
@@ -246,8 +262,8 @@ pub fn leaves_of(passage: Passage, all: [Passage], leaves: [Leaf]) -> List<Size>
   inner = all.filter(it => passage.from.leaf < it.from.leaf and it.to.leaf < passage.to.leaf)
   var found = List<Size>()
   for at in passage.from.leaf..=passage.to.leaf {
-    is_aside = leaves[at].status == :inserted and inner.any(it => it.covers(at))
-    if leaves[at].status.survives and passage.covers(at) and not is_aside { found.push(at) }
+    has_other_text = leaves[at].status == :inserted and inner.any(it => it.covers(at))
+    if leaves[at].status.survives and passage.covers(at) and not has_other_text { found.push(at) }
   }
 
   found
