@@ -6,12 +6,46 @@ import ./reading { Passage, PlacedMark }
 
 pub spec fn count_lost(leaves: [Leaf]) -> Int { leaves.count(leaf => leaf.status == :lost) }
 
-pub spec fn adds_up(lacuna: Lacuna) -> Bool {
-  lacuna.lost > 0 and (lacuna.missing is none or lacuna.missing == some(lacuna.lost))
+// Whether these lacunae account for the leaves in `from..to`. No lost leaf there is overlooked or
+// counted twice, and each lacuna is sound.
+pub spec fn account_for(
+  found: [Lacuna],
+  from: Int,
+  to: Int,
+  leaves: [Leaf],
+  marks: [PlacedMark],
+  passages: [Passage],
+) -> Bool {
+  0 <= from <= to <= leaves.size
+    and found.sum(lacuna => lacuna.lost) == count_lost(leaves[from..to])
+    and share_out(found, leaves, from, to)
+    and every lacuna in found { is_sound(lacuna, leaves, marks, passages) }
+}
+
+// What holds of each lacuna by itself. It keeps together the leaves that are lost together, takes
+// none that's out of its reach, has the right figures and finding, and isn't falsely called
+// replaced.
+pub spec fn is_sound(
+  lacuna: Lacuna,
+  leaves: [Leaf],
+  marks: [PlacedMark],
+  passages: [Passage],
+) -> Bool {
+  is_gap = lacuna.broken is not none or lacuna.resumed is not none
+  is_edge(leaves, lacuna.from)
+    and is_edge(leaves, lacuna.to)
+    and takes_no_distant_loss(lacuna, leaves)
+    and has_true_figures(lacuna, leaves)
+    and (if is_gap {
+      is_gap_judged(lacuna, leaves)
+    } else {
+      is_loss_judged(lacuna, leaves, marks, passages)
+    })
+    and is_honest_of_supply(lacuna, leaves)
 }
 
 // Only a text's break and its own resumption can enclose a distant loss, and then they're queried.
-pub spec fn takes_no_distant_loss(lacuna: Lacuna, leaves: [Leaf]) -> Bool {
+spec fn takes_no_distant_loss(lacuna: Lacuna, leaves: [Leaf]) -> Bool {
   lacuna.from <= lacuna.to <= leaves.size
     and lacuna.lost == count_lost(leaves[lacuna.from..lacuna.to])
     and (is_within_reach(lacuna, leaves)
@@ -38,7 +72,7 @@ spec fn is_within_one_text(lacuna: Lacuna) -> Bool {
 
 // Whether each lost leaf in `from..to` is in just one of these lacunae, which go from front to
 // back.
-pub spec fn share_out(found: [Lacuna], leaves: [Leaf], from: Int, to: Int) -> Bool {
+spec fn share_out(found: [Lacuna], leaves: [Leaf], from: Int, to: Int) -> Bool {
   are_inside = every lacuna in found { from <= lacuna.from <= lacuna.to <= to }
   are_apart = every later, lacuna in found {
     every earlier in 0..later { found[earlier].to <= lacuna.from }
@@ -158,13 +192,12 @@ pub spec fn is_taken_by_its_neighbors(
   }
 }
 
-// Whether a lacuna's figures, its place and its finding are those that the evidence gives.
-pub spec fn is_judged_rightly(lacuna: Lacuna, leaves: [Leaf]) -> Bool {
-  is_gap = lacuna.broken is not none or lacuna.resumed is not none
+// Whether a lacuna has its own marks' estimates, is shown at its own place, and is settled by just
+// the three findings that pass.
+pub spec fn has_true_figures(lacuna: Lacuna, leaves: [Leaf]) -> Bool {
   has_its_estimate(lacuna)
-    and lacuna.verdict.is_settled == (lacuna.verdict is :agrees | :unestimated | :supplied)
     and is_shown_at_its_place(lacuna, leaves)
-    and if is_gap { is_gap_judged(lacuna, leaves) } else { is_loss_judged(lacuna, leaves) }
+    and lacuna.verdict.is_settled == (lacuna.verdict is :agrees | :unestimated | :supplied)
 }
 
 spec fn has_its_estimate(lacuna: Lacuna) -> Bool {
@@ -183,7 +216,8 @@ spec fn is_shown_at_its_place(lacuna: Lacuna, leaves: [Leaf]) -> Bool {
   lacuna.from <= lacuna.leaf < lacuna.to and leaves.get(lacuna.leaf)?.status == :lost
 }
 
-spec fn is_gap_judged(gap: Lacuna, leaves: [Leaf]) -> Bool {
+// Whether a gap has the finding that the rules give it.
+pub spec fn is_gap_judged(gap: Lacuna, leaves: [Leaf]) -> Bool {
   stops_on_verso = if gap.broken is some(first) { first.mark.side == :verso }
   starts_at_top = if gap.resumed is some(last) {
     last.mark.side == :recto and (last.mark.line is none or last.mark.line == 1)
@@ -191,6 +225,7 @@ spec fn is_gap_judged(gap: Lacuna, leaves: [Leaf]) -> Bool {
 
   meets_loss =
     gap.lost > 0 and stops_on_verso and starts_at_top and is_clear(leaves, gap.from - 1, gap.to)
+  adds_up = gap.missing is none or gap.missing == gap.lost
   has_supply = gap.from <= gap.to <= leaves.size
     and holds_supply(leaves[gap.from..gap.to])
     and not is_on_replacement(gap.broken, leaves)
@@ -204,8 +239,8 @@ spec fn is_gap_judged(gap: Lacuna, leaves: [Leaf]) -> Bool {
     :too_many_lost => meets_loss and gap.missing is some(estimate) and gap.lost > estimate
     :agrees => meets_loss and gap.missing == gap.lost and not has_supply
     :unestimated => meets_loss and gap.missing is none and not has_supply
-    :supplied => meets_loss and adds_up(gap) and is_replaced
-    :partly_supplied => meets_loss and adds_up(gap) and has_supply and not is_replaced
+    :supplied => meets_loss and adds_up and is_replaced
+    :partly_supplied => meets_loss and adds_up and has_supply and not is_replaced
     :runs_on | :outside_texts => false
   }
 }
@@ -226,33 +261,10 @@ pub spec fn is_all_made_good(stretch: [Leaf]) -> Bool {
   }
 }
 
-// A loss that no gap takes is queried, unless it has been made good. One that's outside every text
-// may be queried beside a replacement too, as `is_served_rightly` says.
-spec fn is_loss_judged(loss: Lacuna, leaves: [Leaf]) -> Bool {
-  is_replaced = any supply in 0..leaves.size {
-    any at in loss.from..loss.to { makes_good(supply, at, leaves) }
-  }
-
-  loss.lost > 0 and match loss.verdict {
-    :supplied => is_replaced
-    :runs_on => not is_replaced and loss.within is not none
-    :outside_texts => loss.within is none
-    else => false
-  }
-}
-
-// Whether a replacement stands beside a lost leaf, with no surviving leaf between them.
-pub spec fn makes_good(supply: Int, lost: Int, leaves: [Leaf]) -> Bool {
-  leaves.get(supply)?.status == :replacement
-    and leaves.get(lost)?.status == :lost
-    and every at, leaf in leaves {
-      if supply < at < lost or lost < at < supply { not leaf.status.survives }
-    }
-}
-
-// Whether a loss that no gap takes is called replaced just when a replacement serves it. One that
-// has a loss of its own text to make good serves none that's outside every text.
-pub spec fn is_served_rightly(
+// Whether a loss that no gap takes has the finding that the rules give it. It's replaced just when
+// a replacement beside it serves it, and one that has a loss of its own text to make good serves
+// none that's outside every text.
+pub spec fn is_loss_judged(
   loss: Lacuna,
   leaves: [Leaf],
   marks: [PlacedMark],
@@ -267,7 +279,21 @@ pub spec fn is_served_rightly(
       and (is_in_a_text or not stands_by_own_loss(supply, leaves, marks, passages))
   }
 
-  if loss.broken is none and loss.resumed is none { (loss.verdict == :supplied) == is_served }
+  loss.lost > 0 and match loss.verdict {
+    :supplied => is_served
+    :runs_on => not is_served and is_in_a_text and loss.within is not none
+    :outside_texts => not is_served and not is_in_a_text and loss.within is none
+    else => false
+  }
+}
+
+// Whether a replacement stands beside a lost leaf, with no surviving leaf between them.
+pub spec fn makes_good(supply: Int, lost: Int, leaves: [Leaf]) -> Bool {
+  leaves.get(supply)?.status == :replacement
+    and leaves.get(lost)?.status == :lost
+    and every at, leaf in leaves {
+      if supply < at < lost or lost < at < supply { not leaf.status.survives }
+    }
 }
 
 // Whether the run that has this replacement stands beside a lost leaf of a text that's on the run.
@@ -344,11 +370,14 @@ pub spec fn are_crossings(found: [Lacuna], passages: [Passage], leaves: [Leaf]) 
   }
 }
 
+// Whether this is a loss of the passage's own, which is queried unless it's made good.
 pub spec fn is_loss_of(loss: Lacuna, passage: Passage, leaves: [Leaf]) -> Bool {
   has_lost(passage, loss.leaf, leaves)
     and loss.within == passage.title
     and is_bare_loss(loss, leaves)
-    and is_judged_rightly(loss, leaves)
+    and loss.lost > 0
+    and has_true_figures(loss, leaves)
+    and loss.verdict == if is_made_good(loss.leaf, leaves) { :supplied } else { :runs_on }
 }
 
 // Whether a lacuna has no mark, and no leaf that survives.

@@ -5,9 +5,8 @@
 // leaf that survives, and is compared with the leaves that are lost in it. Any other run of lost
 // leaves is a loss that the text doesn't show.
 import ./gap_rules {
-  adds_up, borders_among, count_lost, has_marks_in_reach, is_break, is_edge, is_honest_of_supply,
-  is_judged_rightly, is_served_rightly, is_taken_by_its_neighbors, picks_up, runs_share_out,
-  share_a_gap, share_out, takes_no_distant_loss,
+  account_for, borders_among, count_lost, has_marks_in_reach, has_true_figures, is_break, is_edge,
+  is_honest_of_supply, is_sound, is_taken_by_its_neighbors, picks_up, runs_share_out, share_a_gap,
 }
 import ./leaf { Event, Leaf }
 import ./reading { Passage, PlacedMark }
@@ -53,24 +52,7 @@ fn is_intact(leaf: Leaf) -> Bool { leaf.status == :original }
 pub fn compare(leaves: [Leaf], marks: [PlacedMark], passages: [Passage]) -> List<Lacuna> {
   require marks.all(placed => leaves[placed.leaf].status.survives)
   spec stops = borders_among(marks, passages, leaves)
-
-  // No lost leaf is overlooked, or counted twice, and those that are lost together stay together.
-  claim result.sum(lacuna => lacuna.lost) == count_lost(leaves)
-  claim share_out(result, leaves, 0, leaves.size)
-  claim every lacuna in result { is_edge(leaves, lacuna.from) and is_edge(leaves, lacuna.to) }
-
-  // Nothing is passed as settled if no leaf is lost there, or if the estimate disagrees.
-  claim every lacuna in result {
-    if lacuna.verdict.is_settled { adds_up(lacuna) }
-  }
-
-  // Nor is a gap passed on a loss that a surviving original leaf parts from it.
-  claim every lacuna in result { takes_no_distant_loss(lacuna, leaves) }
-
-  // Each has the estimates of its own marks, and the finding that the rules give it.
-  claim every lacuna in result { is_judged_rightly(lacuna, leaves) }
-  claim every lacuna in result { is_honest_of_supply(lacuna, leaves) }
-  claim every lacuna in result { is_served_rightly(lacuna, leaves, marks, passages) }
+  claim account_for(result, 0, leaves.size, leaves, marks, passages)
 
   // Each break, resumption and imperfect beginning is in just one gap.
   claim result.filter_map(lacuna => lacuna.broken) == marks.filter(is_break)
@@ -108,8 +90,7 @@ pub fn compare(leaves: [Leaf], marks: [PlacedMark], passages: [Passage]) -> List
   for index in 0..borders.size + 1 {
     invariant index > 0 or from == 0
     invariant 0 <= from <= leaves.size and (index <= borders.size or from == leaves.size)
-    invariant found.sum(lacuna => lacuna.lost) == count_lost(leaves[..from])
-    invariant share_out(found, leaves, 0, from)
+    invariant account_for(found, 0, from, leaves, marks, passages)
     invariant found.filter_map(lacuna => lacuna.broken)
       == borders[..max(index - 1, 0)].filter(is_break)
     invariant found.filter_map(lacuna => lacuna.resumed)
@@ -161,27 +142,20 @@ fn compare_stretch(
 
   proved require if resumed is some(last) { picks_up(last) and to == last.leaf }
   proved require is_edge(leaves, from) and is_edge(leaves, to)
-  claim result.sum(lacuna => lacuna.lost) == count_lost(leaves[from..to])
   spec is_shared =
     broken is some(first) and resumed is some(last) and share_a_gap(first, last, leaves)
+  claim account_for(result, from, to, leaves, marks, passages)
+
+  // The rest is what `compare` claims of the marks, for just these two.
   claim result.filter_map(lacuna => lacuna.broken)
     == if broken is some(first) { [first] } else { [] }
   claim result.filter_map(lacuna => lacuna.resumed)
     == if resumed is some(last) { [last] } else { [] }
-  claim every lacuna in result { is_judged_rightly(lacuna, leaves) }
-  claim every lacuna in result { is_honest_of_supply(lacuna, leaves) }
-  claim every lacuna in result { is_served_rightly(lacuna, leaves, marks, passages) }
   claim every lacuna in result { has_marks_in_reach(lacuna, broken, resumed, leaves) }
   claim if is_shared {
     result.size == 1 and result[0].broken == broken and result[0].resumed == resumed
   } else {
     every lacuna in result { lacuna.broken is none or lacuna.resumed is none }
-  }
-
-  claim share_out(result, leaves, from, to)
-  claim every lacuna in result { is_edge(leaves, lacuna.from) and is_edge(leaves, lacuna.to) }
-  claim every lacuna in result {
-    takes_no_distant_loss(lacuna, leaves) and if lacuna.verdict.is_settled { adds_up(lacuna) }
   }
 
   stretch = leaves[from..to]
@@ -228,12 +202,11 @@ fn is_whole_text_on_slips(
 fn gap(leaves: [Leaf], from: Size, to: Size, broken: PlacedMark?, resumed: PlacedMark?) -> Lacuna {
   require from <= to <= leaves.size
   proved require broken is not none or if resumed is some(last) { to == last.leaf } else { false }
-  claim is_judged_rightly(result, leaves)
+  claim has_true_figures(result, leaves) and gap_rules.is_gap_judged(result, leaves)
   claim is_honest_of_supply(result, leaves)
   claim result.from == from and result.to == to
   claim result.broken == broken and result.resumed == resumed
   claim result.lost == count_lost(leaves[from..to])
-  claim if result.verdict.is_settled { adds_up(result) }
 
   stretch = leaves[from..to]
   lost = stretch.count(is_lost)
@@ -334,24 +307,11 @@ fn losses(
   passages: [Passage],
 ) -> List<Lacuna> {
   require from <= to <= leaves.size
-  claim result.sum(lacuna => lacuna.lost) == count_lost(leaves[from..to])
-  claim share_out(result, leaves, from, to)
-  claim every lacuna in result {
-    (lacuna.from == from or is_edge(leaves, lacuna.from))
-      and (lacuna.to == to or is_edge(leaves, lacuna.to))
-  }
-
-  claim if is_edge(leaves, from) and is_edge(leaves, to) {
-    every lacuna in result {
-      is_judged_rightly(lacuna, leaves) and is_served_rightly(lacuna, leaves, marks, passages)
-    }
-  }
-
+  proved require is_edge(leaves, from) and is_edge(leaves, to)
+  claim account_for(result, from, to, leaves, marks, passages)
   claim result.filter_map(lacuna => lacuna.broken) == []
   claim result.filter_map(lacuna => lacuna.resumed) == []
-  claim every lacuna in result { adds_up(lacuna) and takes_no_distant_loss(lacuna, leaves) }
   claim every lacuna in result { gap_rules.is_bare_loss(lacuna, leaves) }
-  claim every lacuna in result { is_honest_of_supply(lacuna, leaves) }
 
   runs(leaves, from, to).map(run => loss(leaves, run, marks, passages))
 }
@@ -360,12 +320,8 @@ fn loss(leaves: [Leaf], run: Run, marks: [PlacedMark], passages: [Passage]) -> L
   proved require run.from < run.to <= leaves.size
     and 0 < run.lost == count_lost(leaves[run.from..run.to])
   proved require leaves[run.from..run.to].all(leaf => not leaf.status.survives)
-  claim result.lost == run.lost and result.missing is none
-  claim if is_edge(leaves, run.from) and is_edge(leaves, run.to) {
-    is_served_rightly(result, leaves, marks, passages) and is_judged_rightly(result, leaves)
-  }
-
-  claim is_honest_of_supply(result, leaves)
+  proved require is_edge(leaves, run.from) and is_edge(leaves, run.to)
+  claim result.lost == run.lost and is_sound(result, leaves, marks, passages)
 
   across = passages.last_where(it => it.from.leaf < run.from and run.to <= it.to.leaf)
   if across is some(passage) { return loss_within(passage.title, run, leaves) }

@@ -48,18 +48,9 @@ pub type Survey {
   claim every placed in @marks { @titles.count_of(placed.mark.name) == 1 }
   claim @lacunae.filter_map(lacuna => lacuna.broken) == @marks.filter(gap_rules.is_break)
   claim @lacunae.filter_map(lacuna => lacuna.resumed) == @marks.filter(gap_rules.picks_up)
-  claim gap_rules.share_out(@lacunae, @as_read, 0, @as_read.size)
-  claim every lacuna in @lacunae {
-    gap_rules.is_edge(@as_read, lacuna.from)
-      and gap_rules.is_edge(@as_read, lacuna.to)
-      and gap_rules.takes_no_distant_loss(lacuna, @as_read)
-      and gap_rules.passes_only_slips(lacuna, @marks, @as_read)
-      and gap_rules.is_judged_rightly(lacuna, @as_read)
-      and gap_rules.is_served_rightly(lacuna, @as_read, @marks, @passages)
-  }
+  claim gap_rules.account_for(@lacunae, 0, @as_read.size, @as_read, @marks, @passages)
+  claim every lacuna in @lacunae { gap_rules.passes_only_slips(lacuna, @marks, @as_read) }
   claim gap_rules.are_crossings(@crossings, @passages, @as_read)
-  // No lost leaf is called replaced unless a replacement stands beside the place where it was lost.
-  claim every lacuna in @lacunae { gap_rules.is_honest_of_supply(lacuna, @as_read) }
 
 pub fn Survey.new(book: Manuscript) -> Survey {
   claim result.book == book and result.leaves == book.leaves()
