@@ -5,6 +5,7 @@ import ../rules/leaf { Status }
 import ../rules/survey { Survey }
 import ./cite { roman }
 import ./discrepancy { Discrepancy, leaves, leaves_are }
+import ./findings { Finding }
 
 // Whether each slip that was found in the written numbers is among these discrepancies.
 pub spec fn list_every_slip(all: [Discrepancy], survey: Survey) -> Bool {
@@ -21,7 +22,14 @@ pub fn find(survey: Survey) -> List<Discrepancy> {
   for leaf in 0..survey.leaves.size {
     for (finding, title, advice) in oddities(leaf, survey) {
       location = "at {cite.leaf(survey, leaf)}"
-      found.push(Discrepancy { leaf, topic: :structure, finding, location, title, advice })
+      found.push(Discrepancy {
+        leaf,
+        topic: :structure,
+        finding: finding.spelling(),
+        location,
+        title,
+        advice,
+      })
     }
   }
 
@@ -42,7 +50,7 @@ fn unsewable(survey: Survey) -> List<Discrepancy> {
     found.push(Discrepancy {
       leaf,
       topic: :structure,
-      finding: "crossed",
+      finding: Finding.crossed.spelling(),
       location: "at {cite.leaf(survey, leaf)}",
       title: "A sheet of gathering {roman(index + 1)} would cross another in the reading order",
       advice: "The book couldn't have been sewn that way. The two leaves of a sheet move together, so check where its other leaf is read, and that they're really joined.",
@@ -64,54 +72,48 @@ fn from_number(odd: Irregularity, survey: Survey) -> Discrepancy? {
   number = survey.leaves[odd.leaf].number
   previous = odd.previous.map(at => copy survey.leaves[at].number)
   move = previous.map(last => "go from {last} to {number}") else "start at {number}"
-  (kind, title, advice) = match odd.step {
+  (title, advice) = match odd.step {
     :in_order | :counts_losses => return none
     :repeats => (
-      "repeats",
       "The number {number} is used twice",
       "If the second is a known double, enter it as {number}bis.",
     )
     :goes_back => (
-      "goes_back",
       "The numbers {move}",
       "A new sequence may start here, or the gatherings may be bound out of order.",
     )
     :wrong_side => (
-      "wrong_side",
       "The page numbers {move}, which is a page out",
       "Enter the number on each recto. A page may have been missed, or counted twice.",
     )
     :skips(skipped, lost) => (
-      "skips {skipped} {lost}",
       "The numbers {move}, skipping {leaves(skipped)}, but {if lost == 0 { "none is" } else { leaves_are(lost) }} lost",
       "Leaves may have gone since the book was numbered, or whoever numbered it may have slipped.",
     )
     :passes_over(uncounted) => (
-      "passes_over {uncounted}",
       "The numbers {move}, passing over {leaves(uncounted)}",
       "What wasn't counted may be blank, or may have been inserted later.",
     )
     :stray => (
-      "stray",
       "The number {number} is out of sequence",
       "The other numbers agree with each other, so this one may be misread or miswritten.",
     )
   }
 
-  finding = "{kind} {previous else "start"} {number}"
+  finding = Finding.number(odd.step, previous, number).spelling()
   location = "at {cite.leaf(survey, odd.leaf)}"
   Discrepancy { leaf: odd.leaf, topic: :numbers, finding, location, title, advice }
 }
 
 // Each finding, title and piece of advice for what's odd about a leaf's place in its gathering.
-fn oddities(leaf: Size, survey: Survey) -> List<(Text, Text, Text)> {
+fn oddities(leaf: Size, survey: Survey) -> List<(Finding, Text, Text)> {
   status = survey.leaves[leaf].status
   mate = survey.mate_of(leaf).map(at => survey.leaves[at].status)
-  var found = List<(Text, Text, Text)>()
+  var found = List<(Finding, Text, Text)>()
   if status == :original and mate is none {
     found.push(
       (
-        "single",
+        :single,
         "An original leaf has no mate",
         "Look for a stub in the other half of the gathering. Its mate may be lost, or it may always have been single.",
       )
@@ -121,7 +123,7 @@ fn oddities(leaf: Size, survey: Survey) -> List<(Text, Text, Text)> {
   if not status.is_original and (mate?.is_original else false) {
     found.push(
       (
-        "mixed_sheet",
+        :mixed_sheet,
         "A later leaf is joined to an original one",
         "One sheet can't be both. If this was pasted to a stub, enter the lost leaf, and then this as a single leaf.",
       )
@@ -131,7 +133,7 @@ fn oddities(leaf: Size, survey: Survey) -> List<(Text, Text, Text)> {
   if status == :replacement and replaces_nothing(survey.turns[leaf], survey) {
     found.push(
       (
-        "replaces_nothing",
+        :replaces_nothing,
         "A replacement stands where no leaf is lost",
         "Add the lost leaf beside it, or record it as inserted.",
       )

@@ -5,6 +5,7 @@ import ../rules/reading { Passage, PlacedMark }
 import ../rules/survey { Survey }
 import ./cite
 import ./discrepancy { Discrepancy, leaves, leaves_are }
+import ./findings { Finding }
 
 part proofs/text_checks
 
@@ -126,7 +127,7 @@ fn from_lacuna(lacuna: Lacuna, location: Str, survey: Survey) -> Discrepancy? {
     )
   }
 
-  finding = "{lacuna.verdict.name} {lost} {missing}"
+  finding = Finding.lacuna(lacuna.verdict, lost, lacuna.missing).spelling()
   mark = if lost > 0 { none } else { lacuna.broken?.mark else lacuna.resumed?.mark }
   Discrepancy {
     leaf: survey.order[lacuna.leaf],
@@ -175,14 +176,14 @@ fn unfinished(passage: Passage, survey: Survey) -> Discrepancy? {
   match (passage.opening, passage.closing) {
     (none, some(stop)) => at_mark(
       stop,
-      "no_start",
+      :no_start,
       "{passage.title} stops, but its start isn't marked",
       "Mark where it begins or resumes.",
       survey,
     )
     (some(start), none) => at_mark(
       start,
-      "no_end",
+      :no_end,
       "{passage.title} starts, but its end isn't marked",
       "Mark where it ends or breaks off.",
       survey,
@@ -211,7 +212,7 @@ fn missing_break(passage: Passage, earlier: [Passage], survey: Survey) -> Discre
   if previous?.closing?.mark.event == :breaks_off { return none }
   at_mark(
     start,
-    "no_break",
+    :no_break,
     "{passage.title} resumes, but hasn't broken off",
     "Mark the break. If it comes later in the book, the gatherings may be bound out of order.",
     survey,
@@ -229,7 +230,7 @@ fn overlap(passage: Passage, earlier: [Passage], survey: Survey) -> Discrepancy?
   other = try survey.titles.first_where(title => running.any(it => it.title == title))
   at_mark(
     start,
-    "overlap",
+    :overlap,
     "{passage.title} starts in the middle of {other}",
     "Check the two texts' leaves and lines, or mark where the first breaks off.",
     survey,
@@ -245,12 +246,21 @@ fn may_interrupt(passage: Passage, survey: Survey) -> Bool {
 
 fn at_mark(
   placed: PlacedMark,
-  finding: Str,
+  finding: Finding,
   title: Str,
   advice: Str,
   survey: Survey,
 ) -> Discrepancy {
   leaf = survey.order[placed.leaf]
   (subject, location) = (placed.mark.name, "at {cite.leaf(survey, leaf)}")
-  Discrepancy { leaf, topic: :text, finding, subject, mark: placed.mark, location, title, advice }
+  Discrepancy {
+    leaf,
+    topic: :text,
+    finding: finding.spelling(),
+    subject,
+    mark: placed.mark,
+    location,
+    title,
+    advice,
+  }
 }

@@ -13,6 +13,7 @@ import ./reading { Passage, PlacedMark }
 
 part proofs/lacunae
 
+// Saved explanations have these cases' names in them, so don't rename one (report/findings.stet).
 pub table Verdict | label: Str               | is_settled: Bool {
   agrees          | "Agrees"                 | true
   unestimated     | "Loss fits, no estimate" | true
