@@ -1,7 +1,6 @@
 // The list of discrepancies to examine.
-import ../rules/leaf { Explanation }
+import ../rules/leaf { DiscrepancyKey, Explanation, MarkKey }
 import ../rules/manuscript { Manuscript }
-import ../rules/reading { Point }
 import ../rules/survey { Survey }
 import ./cite
 import ./discrepancy { Discrepancy }
@@ -24,7 +23,7 @@ pub fn find(survey: Survey) -> List<Discrepancy> {
   tell_apart(edit all, survey)
   for edit found in all {
     given = survey.leaves[found.leaf].explanations
-    found.explanation = given.first_where(it => it.covers(found.answer("")))?.text
+    found.explanation = given.first_where(it => it.covers(found.key))?.text
   }
 
   all.sorted_by(found => survey.turns[found.leaf])
@@ -33,55 +32,68 @@ pub fn find(survey: Survey) -> List<Discrepancy> {
 // Records the cataloger's answer to one of the book's discrepancies. A blank one withdraws it.
 pub fn explain(edit book: Manuscript, found: Discrepancy, text: Str) {
   (places, order) = (book.places(), book.order())
-  if not text.is_empty() {
-    for placed in found.borders { book.identify_marks(places[order[placed.leaf]]) }
+  var key = copy found.key
+
+  // A gap's explanation names its marks by their ids, which they may not have yet.
+  if found.evidence is :gap(gap) and not text.is_empty() {
+    var ids = List<Size?>()
+    for placed in gap.borders() {
+      place = places[order[placed.leaf]]
+      book.identify_marks(place)
+      ids.push(book.leaf_at(place).marks[placed.index].id)
+    }
+
+    key.gap = discrepancy.gap_key(gap, ids)
   }
 
-  // It's found again, since its gap's marks may have had no ids.
-  identified = find(Survey(book))
-      .first_where(it => are_alike(it, found) and it.mark_key() == found.mark_key())
-    else panic("the book has no such discrepancy")
-  book.explain(places[found.leaf], identified.answer(text))
+  book.explain(places[found.leaf], key, text)
 }
 
-// Where a leaf has the same finding twice, each says which mark it's about.
+// Where a leaf has the same finding twice, each says which mark it's about, and those at the same
+// kind of mark are counted.
 fn tell_apart(edit all: List<Discrepancy>, survey: Survey) {
   claim all.size == old all.size
   claim every at, found in all {
-    found == Discrepancy { ..old all[at], repeat: found.repeat, location: found.location }
+    was = old all[at]
+    found == Discrepancy { ..was, key: found.key, location: found.location }
+      and found.key == DiscrepancyKey { ..was.key, mark: found.key.mark }
+      and found.key.mark?.event == was.key.mark?.event
+      and found.key.mark?.side == was.key.mark?.side
   }
 
-  plain = copy all
-  for at, found in plain {
-    mark = found.mark else continue
-    if plain.count(it => are_alike(it, found)) == 1 { continue }
-    point = Point { leaf: survey.turns[found.leaf], side: mark.side, line: mark.line }
-    all[at].location = "where it {mark.event.verb} at {cite.point(survey, point)}"
-    all[at].repeat =
-      plain[..at].count(it => are_alike(it, found) and it.mark_key() == found.mark_key())
+  for at in 0..all.size {
+    (some(placed), some(mark)) = (all[at].evidence.own_mark(), all[at].key.mark) else continue
+    if all.count(it => are_alike(it, all[at])) == 1 { continue }
+    repeat = all[..at].count(it => {
+      are_alike(it, all[at]) and it.key.mark?.event == mark.event and it.key.mark?.side == mark.side
+    })
+
+    all[at].key.mark = MarkKey { ..mark, repeat }
+    all[at].location = "where it {mark.event.verb} at {cite.point(survey, placed.point())}"
   }
 }
 
 fn are_alike(a: Discrepancy, b: Discrepancy) -> Bool {
-  a.leaf == b.leaf and a.finding == b.finding and a.subject == b.subject
+  a.leaf == b.leaf and a.key.finding == b.key.finding and a.key.subject == b.key.subject
 }
 
 spec fn has_its_explanation(found: Discrepancy, survey: Survey) -> Bool {
   leaf = survey.leaves.get(found.leaf) else return false
   match found.explanation {
-    some(text) => any given in leaf.explanations { is_about(given, found) and given.text == text }
-    none => every given in leaf.explanations { not is_about(given, found) }
+    some(text) => any given in leaf.explanations {
+      is_about(given, found.key) and given.text == text
+    }
+    none => every given in leaf.explanations { not is_about(given, found.key) }
   }
 }
 
-spec fn is_about(given: Explanation, found: Discrepancy) -> Bool {
-  (given.finding, given.subject) == (found.finding, found.subject)
+spec fn is_about(given: Explanation, key: DiscrepancyKey) -> Bool {
+  (given.finding, given.subject) == (key.finding, key.subject)
     and if given.gap is some(gap) {
-      gap.intact == found.intact
-        and not found.borders.is_empty()
-        and found.borders.all(placed => placed.mark.id is not none)
-        and gap.ids == found.borders.filter_map(placed => placed.mark.id)
-    } else if given.mark is some(key) {
-      found.mark?.event == key.event and found.mark?.side == key.side and found.repeat == key.repeat
+      key.gap?.ids == gap.ids and key.gap?.intact == gap.intact
+    } else if given.mark is some(mark) {
+      key.mark?.event == mark.event
+        and key.mark?.side == mark.side
+        and key.mark?.repeat == mark.repeat
     }
 }

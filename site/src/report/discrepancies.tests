@@ -87,8 +87,8 @@ fn true_overlaps(survey: Survey) -> List<(Size, Text)> {
 
 fn overlaps_are_told(book: Manuscript) -> Bool {
   survey = Survey(book)
-  overlaps = find(survey).filter(it => it.finding == "overlap")
-  overlaps.map(it => (it.leaf, it.subject)) == true_overlaps(survey)
+  overlaps = find(survey).filter(it => it.key.finding == "overlap")
+  overlaps.map(it => (it.leaf, it.key.subject)) == true_overlaps(survey)
 }
 
 test "a start in the middle of another text is queried, unless it keeps to slips" (seed: Int) {
@@ -145,7 +145,7 @@ test "every lacuna that isn't settled is listed, in any book" (leaves: List<Leaf
   found = find(survey)
   for lacuna in survey.lacunae {
     is_listed =
-      found.any(it => it.leaf == lacuna.leaf and it.finding.starts_with(lacuna.verdict.name))
+      found.any(it => it.leaf == lacuna.leaf and it.key.finding.starts_with(lacuna.verdict.name))
     expect is_listed != lacuna.verdict.is_settled
   }
 }

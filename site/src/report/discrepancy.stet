@@ -1,6 +1,8 @@
 // Something in the evidence that doesn't add up, put into words for the cataloger.
-import ../rules/leaf { Explanation, GapKey, Mark, MarkKey }
+import ../rules/lacunae { Lacuna }
+import ../rules/leaf { DiscrepancyKey, GapKey, MarkKey }
 import ../rules/reading { PlacedMark }
+import ./findings { Finding }
 
 pub table Topic | label: Str {
   text          | "Text"
@@ -8,39 +10,53 @@ pub table Topic | label: Str {
   structure     | "Structure"
 }
 
-// `leaf` is a position among all the leaves as bound, and `location` says where that is. `finding`
-// names the kind of problem with its figures, and `subject` is the text that it concerns, if any.
-// Neither mentions a folio, so they stay the same when leaves are added elsewhere. `mark` is the
-// one on that leaf that it's about, and `repeat` is as in a MarkKey. If it's about a gap, `borders`
-// has that gap's marks, and `intact` counts the original leaves that survive in it.
+// What a discrepancy was found in.
+pub type Evidence = leaf | mark(PlacedMark) | gap(Lacuna)
+
+// `leaf` is a position among all the leaves as bound, and `location` says where that is. `key` is
+// all that an explanation on that leaf knows it by.
 pub data Discrepancy {
   leaf: Size,
   topic: Topic,
-  finding: Text,
-  subject: Text = "",
-  mark: Mark? = none,
-  repeat: Size = 0,
-  borders: List<PlacedMark> = [],
-  intact: Size = 0,
+  key: DiscrepancyKey,
+  evidence: Evidence = :leaf,
   location: Text,
   title: Text,
   advice: Text,
   explanation: Text? = none,
 }
 
-pub fn Discrepancy.mark_key(self) -> MarkKey? {
-  @mark.map(it => MarkKey { event: it.event, side: it.side, repeat: @repeat })
+// The key of a discrepancy that's the first of its kind on its leaf.
+pub fn key_for(finding: Finding, subject: Str = "", evidence: Evidence = :leaf) -> DiscrepancyKey {
+  claim result.mark?.event == evidence.own_mark()?.mark.event
+    and result.mark?.side == evidence.own_mark()?.mark.side
+
+  DiscrepancyKey {
+    finding: finding.spelling(),
+    subject,
+    mark: evidence.own_mark()
+      .map(it => MarkKey { event: it.mark.event, side: it.mark.side, repeat: 0 }),
+    gap: if evidence is :gap(gap) {
+      gap_key(gap, gap.borders().map(it => it.mark.id))
+    } else {
+      none
+    },
+  }
 }
 
-// It has none until each of its gap's marks has an id.
-fn Discrepancy.gap_key(self) -> GapKey? {
-  if @borders.is_empty() or @borders.any(placed => placed.mark.id is none) { return none }
-  GapKey { ids: @borders.filter_map(placed => placed.mark.id), intact: @intact }
+// The mark that's on the discrepancy's own leaf. A gap that has a lost leaf is shown there instead.
+pub fn Evidence.own_mark(self) -> PlacedMark? {
+  match self {
+    :leaf => none
+    :mark(placed) => placed
+    :gap(gap) => if gap.lost == 0 { gap.borders().first() } else { none }
+  }
 }
 
-// What's kept on its leaf when the cataloger explains it.
-pub fn Discrepancy.answer(self, text: Str) -> Explanation {
-  Explanation { finding: @finding, subject: @subject, text, mark: @mark_key(), gap: @gap_key() }
+// A gap has no key until each of its marks has an id, which it gets when the gap is explained.
+pub fn gap_key(gap: Lacuna, ids: [Size?]) -> GapKey? {
+  if ids.has(none) { return none }
+  GapKey { ids: ids.filter_map(id => id), intact: gap.intact }
 }
 
 pub fn leaves(count: Int) -> Text { count.with_noun("leaf", "leaves") }

@@ -1,6 +1,6 @@
 // Which discrepancy an explanation sets aside, and which edits it outlasts.
 import ../rules/gathering { Gathering }
-import ../rules/leaf { Event, Explanation, Leaf, Mark, MarkKey, Side }
+import ../rules/leaf { DiscrepancyKey, Event, Leaf, Mark, MarkKey, Side }
 import ../rules/manuscript { Manuscript, Numbering }
 import ../rules/names
 import ../rules/place { Place }
@@ -24,8 +24,8 @@ test "an explanation of the numbers lapses when either of them changes, or the l
   var book = sew_as_sheets(["o c c o"])
   [first, second, _, last] = book.places() else panic("there are four leaves")
   book.renumber_all([(first, "1"), (last, "6")])
-  finding = discrepancies_of(book)[0].finding
-  book.explain(last, Explanation { finding, subject: "", text: "A slip." })
+  finding = discrepancies_of(book)[0].key.finding
+  book.explain(last, DiscrepancyKey { finding }, "A slip.")
   expect are_explained(book) == [true]
 
   var shifted = copy book
@@ -124,8 +124,8 @@ fn explained_gaps(take book: Manuscript) -> List<Explained> {
     first = marks.first() else continue
     found = discrepancies_of(book).first_where(it => {
       it.leaf == survey.order[gap.leaf]
-        and it.finding.starts_with(gap.verdict.name)
-        and (gap.lost > 0 or it.mark == first.mark)
+        and it.key.finding.starts_with(gap.verdict.name)
+        and (gap.lost > 0 or it.evidence.own_mark() == first)
     })
 
     var explained = copy book
@@ -178,7 +178,7 @@ test "a gap's explanation lapses when either mark has another leaf, side, kind o
 // The findings, and the order of the marks.
 fn outline(book: Manuscript) -> (List<Text>, List<Text>) {
   (
-    discrepancies_of(book).map(it => it.finding),
+    discrepancies_of(book).map(it => it.key.finding),
     Survey(book).marks.map(placed => placed.mark.words),
   )
 }
@@ -205,7 +205,7 @@ test "a lapsed explanation doesn't come back when its leaves' marks get new ids"
   book.change_mark(places[2], 0, places[1], book.leaf_at(places[2]).marks[0])
   discrepancies.explain(edit book, discrepancies_of(book)[0], "3 is rubbed.")
   book.remove_leaf(places[2])
-  expect discrepancies_of(book)[0].finding == "too_few_lost 2 5" and reasons(book) == []
+  expect discrepancies_of(book)[0].key.finding == "too_few_lost 2 5" and reasons(book) == []
 }
 
 test "an explanation stays with its gap, though a page has two that are alike" {
@@ -233,7 +233,7 @@ test "a gap's explanation outlasts a slip inside it, but not another original le
 test "a saved explanation that names no mark holds for both gaps, until one is reworded" {
   var book = sew_as_sheets(["(A,A] o"])
   place = book.places()[0]
-  book.explain(place, Explanation { finding: "no_loss 0 0", subject: "A", text: "Old" })
+  book.explain(place, DiscrepancyKey { finding: "no_loss 0 0", subject: "A" }, "Old")
   expect discrepancies_of(book).map(it => it.explanation else "open") == ["Old", "Old"]
   discrepancies.explain(edit book, discrepancies_of(book)[1], "New")
   expect discrepancies_of(book).map(it => it.explanation else "open") == ["open", "New"]
@@ -242,18 +242,17 @@ test "a saved explanation that names no mark holds for both gaps, until one is r
 test "a saved explanation that names a mark but no gap holds for just that mark's gap" {
   var book = sew_as_sheets(["(A,A] o"])
   mark = MarkKey { event: :breaks_off, side: :verso, repeat: 0 }
-  book.explain(book.places()[0], Explanation {
-    finding: "no_loss 0 0",
-    subject: "A",
-    text: "Old",
-    mark,
-  })
+  book.explain(
+    book.places()[0],
+    DiscrepancyKey { finding: "no_loss 0 0", subject: "A", mark },
+    "Old",
+  )
 
   discrepancies.explain(edit book, discrepancies_of(book)[0], "New")
   expect discrepancies_of(book).map(it => it.explanation else "open") == ["New", "Old"]
 }
 
-fn findings(book: Manuscript) -> List<Text> { discrepancies_of(book).map(it => it.finding) }
+fn findings(book: Manuscript) -> List<Text> { discrepancies_of(book).map(it => it.key.finding) }
 
 // Saved explanations are found by these spellings, so a change to one would lose people's work.
 test "each finding about the texts and the folds is spelled as it's saved" {

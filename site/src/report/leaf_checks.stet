@@ -4,7 +4,7 @@ import ../rules/gap_rules
 import ../rules/leaf { Status }
 import ../rules/survey { Survey }
 import ./cite { roman }
-import ./discrepancy { Discrepancy, leaves, leaves_are }
+import ./discrepancy { Discrepancy, key_for, leaves, leaves_are }
 import ./findings { Finding }
 
 // Whether each slip that was found in the written numbers is among these discrepancies.
@@ -25,7 +25,7 @@ pub fn find(survey: Survey) -> List<Discrepancy> {
       found.push(Discrepancy {
         leaf,
         topic: :structure,
-        finding: finding.spelling(),
+        key: key_for(finding),
         location,
         title,
         advice,
@@ -50,7 +50,7 @@ fn unsewable(survey: Survey) -> List<Discrepancy> {
     found.push(Discrepancy {
       leaf,
       topic: :structure,
-      finding: Finding.crossed.spelling(),
+      key: key_for(:crossed),
       location: "at {cite.leaf(survey, leaf)}",
       title: "A sheet of gathering {roman(index + 1)} would cross another in the reading order",
       advice: "The book couldn't have been sewn that way. The two leaves of a sheet move together, so check where its other leaf is read, and that they're really joined.",
@@ -100,9 +100,9 @@ fn from_number(odd: Irregularity, survey: Survey) -> Discrepancy? {
     )
   }
 
-  finding = Finding.number(odd.step, previous, number).spelling()
+  key = key_for(:number(odd.step, previous, number))
   location = "at {cite.leaf(survey, odd.leaf)}"
-  Discrepancy { leaf: odd.leaf, topic: :numbers, finding, location, title, advice }
+  Discrepancy { leaf: odd.leaf, topic: :numbers, key, location, title, advice }
 }
 
 // Each finding, title and piece of advice for what's odd about a leaf's place in its gathering.

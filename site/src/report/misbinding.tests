@@ -160,8 +160,8 @@ fn rebound(book: Manuscript) -> Manuscript {
 
 // The discrepancies that are about texts and replacements, each with its leaf's turn.
 fn queries(survey: Survey) -> List<(Size, Text)> {
-  found =
-    discrepancies.find(survey).filter(it => it.topic == :text or it.finding == "replaces_nothing")
+  found = discrepancies.find(survey)
+    .filter(it => it.topic == :text or it.key.finding == "replaces_nothing")
   found.map(it => (survey.turns[it.leaf], it.title))
 }
 
@@ -263,7 +263,7 @@ test "a sheet that's turned halfway is queried, until its other half is turned t
 test "sheets of two gatherings can cross, gone or not, and each is explained by itself" {
   var book = sew_with_singles(["c c", "o o"])
   misbind(edit book, 3, 3, 1)
-  book.explain(book.places()[2], discrepancies_of(book)[1].answer("Cut apart."))
+  book.explain(book.places()[2], discrepancies_of(book)[1].key, "Cut apart.")
   expect part_of(book, :to_examine) == [
     "A sheet of gathering I would cross another in the reading order (at leaf 1 of gathering I).",
   ]
@@ -296,7 +296,7 @@ fn truly_crossed(book: Manuscript) -> List<Size> {
 
 test "a gathering is queried once just if a sheet of it would cross another" (seed: Int) {
   for book in random_misbound_books(seed) {
-    found = discrepancies_of(book).filter(it => it.finding == "crossed")
+    found = discrepancies_of(book).filter(it => it.key.finding == "crossed")
     expect found.map(it => it.leaf).sorted() == truly_crossed(book)
   }
 }

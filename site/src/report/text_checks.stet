@@ -1,24 +1,35 @@
 // Discrepancies between the texts and the leaves, and among the texts' own marks.
 import ../rules/gap_rules
 import ../rules/lacunae { Lacuna }
+import ../rules/leaf { GapKey }
 import ../rules/reading { Passage, PlacedMark }
 import ../rules/survey { Survey }
 import ./cite
-import ./discrepancy { Discrepancy, leaves, leaves_are }
+import ./discrepancy { Discrepancy, Evidence, key_for, leaves, leaves_are }
 import ./findings { Finding }
 
 part proofs/text_checks
 
-// Whether a discrepancy is about this lacuna. It has the lacuna's figures and marks, so an
-// explanation of it lapses when they change.
+// Whether a discrepancy is about this lacuna. Its key has the lacuna's figures and its marks' ids,
+// so an explanation of it lapses when they change.
 pub spec fn is_query_of(found: Discrepancy, lacuna: Lacuna, survey: Survey) -> Bool {
   survey.order.get(lacuna.leaf) == found.leaf
     and found.topic == :text
-    and found.subject == (lacuna.titles().first() else "")
-    and found.finding == "{lacuna.verdict.name} {lacuna.lost} {lacuna.missing else 0}"
-    and found.borders == [lacuna.broken, lacuna.resumed].filter_map(placed => placed)
-    and found.intact
-      == survey.as_read.slice(lacuna.from, lacuna.to)?.count(it => it.status == :original)
+    and found.key.subject == (lacuna.titles().first() else "")
+    and found.key.finding == "{lacuna.verdict.name} {lacuna.lost} {lacuna.missing else 0}"
+    and is_key_of(found.key.gap, lacuna)
+}
+
+// Whether a key names just this lacuna's marks. There's none if it has no mark, or one has no id.
+spec fn is_key_of(key: GapKey?, lacuna: Lacuna) -> Bool {
+  marks = [lacuna.broken, lacuna.resumed].filter_map(placed => placed)
+  is_named = not marks.is_empty() and marks.all(placed => placed.mark.id is not none)
+  match key {
+    some(gap) => is_named
+      and gap.ids == marks.filter_map(placed => placed.mark.id)
+      and gap.intact == lacuna.intact
+    none => not is_named
+  }
 }
 
 // Whether each gap or loss that's queried is among these discrepancies.
@@ -35,7 +46,7 @@ pub spec fn query_every_text_at_its_loss(all: [Discrepancy], survey: Survey) -> 
       if gap_rules.has_lost(passage, at, survey.as_read)
           and not gap_rules.is_made_good(at, survey.as_read) {
         any found in all {
-          found.subject == passage.title
+          found.key.subject == passage.title
             and survey.turns.get(found.leaf) is some(turn)
             and survey.read_folios.get(turn) == folio
         }
@@ -127,16 +138,13 @@ fn from_lacuna(lacuna: Lacuna, location: Str, survey: Survey) -> Discrepancy? {
     )
   }
 
-  finding = Finding.lacuna(lacuna.verdict, lost, lacuna.missing).spelling()
-  mark = if lost > 0 { none } else { lacuna.broken?.mark else lacuna.resumed?.mark }
+  evidence: Evidence = if lacuna.borders().is_empty() { :leaf } else { :gap(lacuna) }
+  key = key_for(:lacuna(lacuna.verdict, lost, lacuna.missing), subject: subject, evidence: evidence)
   Discrepancy {
     leaf: survey.order[lacuna.leaf],
     topic: :text,
-    finding,
-    subject,
-    mark,
-    borders: [lacuna.broken, lacuna.resumed].filter_map(placed => placed),
-    intact: survey.as_read[lacuna.from..lacuna.to].count(it => it.status == :original),
+    key,
+    evidence,
     location,
     title,
     advice,
@@ -252,15 +260,8 @@ fn at_mark(
   survey: Survey,
 ) -> Discrepancy {
   leaf = survey.order[placed.leaf]
-  (subject, location) = (placed.mark.name, "at {cite.leaf(survey, leaf)}")
-  Discrepancy {
-    leaf,
-    topic: :text,
-    finding: finding.spelling(),
-    subject,
-    mark: placed.mark,
-    location,
-    title,
-    advice,
-  }
+  evidence = Evidence.mark(placed)
+  key = key_for(finding, subject: placed.mark.name, evidence: evidence)
+  location = "at {cite.leaf(survey, leaf)}"
+  Discrepancy { leaf, topic: :text, key, evidence, location, title, advice }
 }

@@ -192,10 +192,11 @@ pub spec fn is_taken_by_its_neighbors(
   }
 }
 
-// Whether a lacuna has its own marks' estimates, is shown at its own place, and is settled by just
-// the three findings that pass.
+// Whether a lacuna has its own marks' estimates and its own count of original leaves, is shown at
+// its own place, and is settled by just the three findings that pass.
 pub spec fn has_true_figures(lacuna: Lacuna, leaves: [Leaf]) -> Bool {
   has_its_estimate(lacuna)
+    and lacuna.intact == leaves.slice(lacuna.from, lacuna.to)?.count(it => it.status == :original)
     and is_shown_at_its_place(lacuna, leaves)
     and lacuna.verdict.is_settled == (lacuna.verdict is :agrees | :unestimated | :supplied)
 }

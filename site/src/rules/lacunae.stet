@@ -28,19 +28,24 @@ pub table Verdict | label: Str               | is_settled: Bool {
 }
 
 // A gap, a loss, or both, which takes the lost leaves in `from..to`. `leaf` is the first of those,
-// or else the leaf that has its mark. `missing` is the cataloger's estimate, and `within` is the
-// text that runs across a loss, or else the first that's on its replacement.
+// or else the leaf that has its mark. `intact` counts the original leaves that survive in it.
+// `missing` is the cataloger's estimate, and `within` is the text that runs across a loss, or else
+// the first that's on its replacement.
 pub data Lacuna {
   from: Size,
   to: Size,
   leaf: Size,
   lost: Size,
+  intact: Size = 0,
   verdict: Verdict,
   broken: PlacedMark? = none,
   resumed: PlacedMark? = none,
   missing: Int? = none,
   within: Text? = none,
 }
+
+// Its marks, of which a gap has one or two.
+pub fn Lacuna.borders(self) -> List<PlacedMark> { [@broken, @resumed].filter_map(placed => placed) }
 
 // The texts that it concerns.
 pub fn Lacuna.titles(self) -> List<Text> {
@@ -210,7 +215,7 @@ fn gap(leaves: [Leaf], from: Size, to: Size, broken: PlacedMark?, resumed: Place
   claim result.lost == count_lost(leaves[from..to])
 
   stretch = leaves[from..to]
-  lost = stretch.count(is_lost)
+  (lost, intact) = (stretch.count(is_lost), stretch.count(is_intact))
   estimates = [broken?.mark.missing, resumed?.mark.missing].filter_map(estimate => estimate)
   missing = if estimates.is_empty() {
     none
@@ -222,7 +227,7 @@ fn gap(leaves: [Leaf], from: Size, to: Size, broken: PlacedMark?, resumed: Place
   // no original leaf left between.
   is_at_loss = (broken.map(it => it.mark.side == :verso) else true)
     and (resumed.map(it => it.point().starts_leaf()) else true)
-    and not stretch.any(is_intact)
+    and intact == 0
 
   // If the gap's own mark is on a replacement, the supply is itself defective.
   marked = [broken?.leaf, resumed?.leaf].filter_map(at => at)
@@ -234,7 +239,7 @@ fn gap(leaves: [Leaf], from: Size, to: Size, broken: PlacedMark?, resumed: Place
 
   unexplained_at = broken?.leaf else to
   leaf = stretch.find_where(is_lost).map(offset => from + offset) else unexplained_at
-  Lacuna { from, to, leaf, lost, verdict, broken, resumed, missing }
+  Lacuna { from, to, leaf, lost, intact, verdict, broken, resumed, missing }
 }
 
 fn has_supply(stretch: [Leaf]) -> Bool {

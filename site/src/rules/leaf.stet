@@ -52,8 +52,17 @@ pub data MarkKey { event: Event, side: Side, repeat: Size }
 // Which gap a discrepancy is about: its marks' ids, and how many original leaves survive in it.
 pub data GapKey { ids: List<Size>, intact: Size }
 
-// The cataloger's answer to a discrepancy at a leaf, which is known by its finding and subject, and
-// by its gap or else its mark.
+// Which of a leaf's discrepancies an explanation is for. `finding` is the kind of problem with its
+// figures, as report/findings.stet spells it, and `subject` is the text that it concerns, if any.
+pub data DiscrepancyKey {
+  finding: Text,
+  subject: Text = "",
+  mark: MarkKey? = none,
+  gap: GapKey? = none,
+}
+
+// The cataloger's answer to a discrepancy, as it's saved on its leaf. The fields beside `text` are
+// those of the discrepancy's key.
 pub data Explanation {
   finding: Text,
   subject: Text,
@@ -62,11 +71,15 @@ pub data Explanation {
   gap: GapKey? = none,
 }
 
-// Whether this answers the discrepancy that `other` is for. Older saved work names no gaps, and the
+pub fn Explanation.new(key: DiscrepancyKey, text: Str) -> Explanation {
+  Explanation { finding: key.finding, subject: key.subject, text, mark: key.mark, gap: key.gap }
+}
+
+// An explanation goes by its gap, or else by its mark. Older saved work names no gaps, and the
 // oldest no marks either. Its explanations hold for any.
-pub fn Explanation.covers(self, other: Explanation) -> Bool {
-  if @finding != other.finding or @subject != other.subject { return false }
-  if @gap is none { @mark is none or @mark == other.mark } else { @gap == other.gap }
+pub fn Explanation.covers(self, key: DiscrepancyKey) -> Bool {
+  if @finding != key.finding or @subject != key.subject { return false }
+  if @gap is none { @mark is none or @mark == key.mark } else { @gap == key.gap }
 }
 
 pub data Leaf {

@@ -2,7 +2,7 @@
 import json { Json }
 import ./additions { Addition }
 import ./gathering { Gathering }
-import ./leaf { Explanation, Leaf, Mark, Status }
+import ./leaf { DiscrepancyKey, Explanation, Leaf, Mark, Status }
 import ./moves { Beside }
 import ./order
 import ./place { Place }
@@ -213,23 +213,30 @@ pub fn Manuscript.set_note(edit self, place: Place, note: Str) {
 }
 
 // Replaces any earlier explanation of the same discrepancy. A blank one just withdraws that.
-pub fn Manuscript.explain(edit self, place: Place, explanation: Explanation) {
+pub fn Manuscript.explain(edit self, place: Place, key: DiscrepancyKey, text: Str) {
   require @has(place)
   spec others = (old @leaf_at(place)).explanations.filter(it => {
-    (it.finding, it.subject) != (explanation.finding, explanation.subject)
-      or (it.gap is not none and it.gap != explanation.gap)
-      or (it.gap is none and it.mark is not none and it.mark != explanation.mark)
+    (it.finding, it.subject) != (key.finding, key.subject)
+      or (it.gap is not none and it.gap != key.gap)
+      or (it.gap is none and it.mark is not none and it.mark != key.mark)
   })
+
+  spec given = Explanation {
+    finding: key.finding,
+    subject: key.subject,
+    text,
+    mark: key.mark,
+    gap: key.gap,
+  }
 
   claim same_but_for_leaf(self, old self, place)
   claim @leaf_at(place)
     == Leaf { ..old @leaf_at(place), explanations: @leaf_at(place).explanations }
-  claim @leaf_at(place).explanations
-    == if explanation.text.is_empty() { others } else { others + [explanation] }
+  claim @leaf_at(place).explanations == if text.is_empty() { others } else { others + [given] }
 
   var leaf = copy @leaf_at(place)
-  leaf.explanations.retain(it => not it.covers(explanation))
-  if not explanation.text.is_empty() { leaf.explanations.push(explanation) }
+  leaf.explanations.retain(it => not it.covers(key))
+  if not text.is_empty() { leaf.explanations.push(Explanation(key, text)) }
   @set_leaf(place, leaf)
 }
 

@@ -1,6 +1,6 @@
 import json
 import random
-import ./leaf { Explanation, Leaf }
+import ./leaf { DiscrepancyKey, Leaf }
 import ./manuscript { Manuscript }
 import ./sketch { random_books, random_misbound_books }
 
@@ -61,7 +61,7 @@ fn prepare(edit book: Manuscript, edit rng: random.Rng) {
   book.add_gatherings(rng.below(book.gatherings.size + 1), [Gathering(1)])
   for at, place in book.places() {
     book.set_note(place, "{at}")
-    book.explain(place, Explanation { finding: "single", subject: "", text: "Reason {at}" })
+    book.explain(place, DiscrepancyKey { finding: "single" }, "Reason {at}")
     if rng.chance(0.1) { book.separate(place) }
   }
 }
