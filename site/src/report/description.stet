@@ -134,8 +134,9 @@ fn gatherings(survey: Survey) -> List<Text> {
 }
 
 pub fn order(survey: Survey) -> List<Text> {
+  if survey.read_folios.is_sorted() { return [] }
   read = survey.order.filter(at => survey.leaves[at].status.survives).map(at => survey.folios[at])
-  if read.is_sorted() { [] } else { ["Bound out of order. Read {cite.folios(read)}."] }
+  ["Bound out of order. Read {cite.folios(read)}."]
 }
 
 fn numbering(survey: Survey) -> List<Text> {

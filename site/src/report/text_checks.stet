@@ -202,42 +202,39 @@ fn unfinished(passage: Passage, survey: Survey) -> Discrepancy? {
 
 // Both queries about one start go before any about the next.
 fn odd_starts(survey: Survey) -> List<Discrepancy> {
-  var found = List<Discrepancy>()
+  var found = List<Discrepancy>(), stops_ahead = List<PlacedMark>()
   for index, passage in survey.passages {
-    earlier = survey.passages[..index]
-    if missing_break(passage, earlier, survey) is some(query) { found.push(query) }
-    if overlap(passage, earlier, survey) is some(query) { found.push(query) }
+    start = passage.opening else continue
+    stops_ahead.retain(stop => reading.is_read_before(start, stop, survey.marks))
+    if missing_break(start, survey.passages[..index], survey) is some(query) { found.push(query) }
+    if overlap(passage, stops_ahead, survey) is some(query) { found.push(query) }
+    if passage.closing is some(stop) { stops_ahead.push(stop) }
   }
 
   found
 }
 
-// Queries a passage that resumes, unless its text's last passage broke off.
-fn missing_break(passage: Passage, earlier: [Passage], survey: Survey) -> Discrepancy? {
-  start = try passage.opening
+// Queries a resumption, unless its text's last passage broke off.
+fn missing_break(start: PlacedMark, earlier: [Passage], survey: Survey) -> Discrepancy? {
   if start.mark.event != :resumes { return none }
-  previous = earlier.last_where(it => it.title == passage.title)
+  previous = earlier.last_where(it => it.title == start.mark.name)
   if previous?.closing?.mark.event == :breaks_off { return none }
   at_mark(
     start,
     :no_break,
-    "{passage.title} resumes, but hasn't broken off",
+    "{start.mark.name} resumes, but hasn't broken off",
     "Mark the break. If it comes later in the book, the gatherings may be bound out of order.",
     survey,
   )
 }
 
-// Queries a passage that starts between another's marked start and stop.
-fn overlap(passage: Passage, earlier: [Passage], survey: Survey) -> Discrepancy? {
-  start = try passage.opening
-  running = earlier.filter(it => {
-    it.closing is some(stop) and reading.is_read_before(start, stop, survey.marks)
-  })
-
-  if running.is_empty() or may_interrupt(passage, survey) { return none }
-  other = try survey.titles.first_where(title => running.any(it => it.title == title))
+// Queries a passage that starts while others are running, and have yet to reach these stops.
+fn overlap(passage: Passage, stops_ahead: [PlacedMark], survey: Survey) -> Discrepancy? {
+  if stops_ahead.is_empty() or may_interrupt(passage, survey) { return none }
+  other = survey.titles.first_where(title => stops_ahead.any(stop => stop.mark.name == title))
+    else panic("every text is listed")
   at_mark(
-    start,
+    try passage.opening,
     :overlap,
     "{passage.title} starts in the middle of {other}",
     "Check the two texts' leaves and lines, or mark where the first breaks off.",

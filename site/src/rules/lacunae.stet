@@ -197,11 +197,11 @@ fn is_whole_text_on_slips(
 ) -> Bool {
   claim result == gap_rules.is_on_slips(title, marks, passages, leaves)
 
-  own = marks.filter(placed => placed.mark.name == title)
-  own.any(placed => placed.mark.event == :ends)
-    and own.all(placed => {
-      leaves[placed.leaf].status == :inserted and not placed.mark.event.borders_gap
-    })
+  marks.all(placed => {
+    placed.mark.name != title
+      or (leaves[placed.leaf].status == :inserted and not placed.mark.event.borders_gap)
+  })
+    and marks.any(placed => placed.mark.name == title and placed.mark.event == :ends)
     and passages.all(passage => passage.title != title or passage.is_all_inserted(leaves))
 }
 

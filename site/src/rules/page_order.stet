@@ -23,11 +23,16 @@ fn next_on_page(waiting: [PlacedMark], earlier: [PlacedMark]) -> Size {
   claim result < waiting.size
     and every other in waiting { not is_below(waiting[result].mark, other.mark) }
 
+  if waiting.size == 1 { return 0 }
   marks = waiting.map(placed => placed.mark)
   top_line = top_line_of(marks)
+  texts = Map.of(titles(waiting), title => {
+    latest = latest_of(title, earlier)?.event
+    (title, (latest, next_two(marks.filter(mark => mark.name == title), latest)))
+  })
+
   ranks = marks.map(mark => {
-    latest = latest_of(mark.name, earlier)?.event
-    coming = next_two(marks.filter(other => other.name == mark.name), latest)
+    (latest, coming) = texts.get(mark.name) else panic("each waiting text is listed")
     stop = coming[1..].first_where(next => mark.event.opens and next.event.closes)
     encloses_other = stop?.line is some(last)
       and marks.any(other => other.name != mark.name and other.line is some(line) and line < last)
@@ -44,6 +49,12 @@ fn next_on_page(waiting: [PlacedMark], earlier: [PlacedMark]) -> Size {
   })
 
   best = ranks.max() else panic("no marks are waiting")
+  prove every at, rank in ranks {
+    rank.lines_allow == (marks[at].line is none or marks[at].line == top_line)
+  }
+
+  prove any rank in ranks { rank.lines_allow }
+  prove best.lines_allow
   ranks.find(best) else panic("the best rank is one of them")
 }
 

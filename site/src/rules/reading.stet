@@ -80,6 +80,7 @@ pub fn text_marks(leaves: [Leaf]) -> List<PlacedMark> {
     // The earlier leaves have been read in full. Below, each mark is either read or still waiting.
     invariant are_marks_of(ordered, leaves[..at]) and are_in_order(ordered)
 
+    if leaves[at].marks.is_empty() { continue }
     for done, side in Side.all {
       invariant every placed: PlacedMark {
         is_read = placed.leaf < at or (placed.leaf == at and Int(placed.mark.side) < done)
@@ -140,7 +141,9 @@ pub fn latest_of(title: Str, marks: [PlacedMark]) -> Mark? {
 // Whether a reader meets one of these marks before another.
 pub fn is_read_before(first: PlacedMark, second: PlacedMark, marks: [PlacedMark]) -> Bool {
   if first.leaf != second.leaf { return first.leaf < second.leaf }
-  marks.first_where(placed => placed == first or placed == second) != second
+  from_leaf = marks[marks.partition_point(placed => placed.leaf < first.leaf)..]
+  from_leaf.first_where(placed => placed.index == first.index or placed.index == second.index)
+    != second
 }
 
 // Where the text that opens at this mark stops, if its next mark is one that closes it.
