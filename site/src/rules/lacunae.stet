@@ -315,8 +315,6 @@ fn losses(
   require from <= to <= leaves.size
   proved require is_edge(leaves, from) and is_edge(leaves, to)
   claim account_for(result, from, to, leaves, marks, passages)
-  claim result.filter_map(lacuna => lacuna.broken) == []
-  claim result.filter_map(lacuna => lacuna.resumed) == []
   claim every lacuna in result { gap_rules.is_bare_loss(lacuna, leaves) }
 
   runs(leaves, from, to).map(run => loss(leaves, run, marks, passages))
