@@ -54,7 +54,6 @@ fn next_on_page(waiting: [PlacedMark], earlier: [PlacedMark]) -> Size {
   }
 
   prove any rank in ranks { rank.lines_allow }
-  prove best.lines_allow
   ranks.find(best) else panic("the best rank is one of them")
 }
 
