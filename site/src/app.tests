@@ -88,3 +88,50 @@ test "dashes, highlights and question marks are drawn on the right leaves" {
   expect tab.count(css("path.is-picked")) == 2
   expect tab.attribute(css("path.is-picked.is-original"), "d") == "M72 0V0Q72 42 114 42H192"
 }
+
+// Keep this in step with "An example" in README.md.
+test "README.md's example gives the description that it shows" {
+  tab = open_tab("/")
+  tab.click("New")
+  tab.type("Shelfmark", "Lbs 1 8vo")
+  for target in [
+    "Save details", "Add gatherings", "Add them", "f. 4", "Lost", "f. 1", "Text begins",
+  ] {
+    tab.click(target)
+  }
+
+  tab.type("Title", "Egils saga")
+  for target in ["Save mark", "f. 3", "Breaks off"] { tab.click(target) }
+  tab.type("Missing text, in leaves", "2")
+  for target in ["Save mark", "f. 4", "Resumes", "Save mark", "f. 7", "Text ends", "Save mark"] {
+    tab.click(target)
+  }
+
+  tab.click("1 to examine")
+  tab.click(css("button", text: "Explain…"))
+  tab.type("What you found", "This copy is abridged.")
+  for target in ["Save explanation", "Description", "Copy as text"] { tab.click(target) }
+  expect tab.copied() == """
+    Lbs 1 8vo
+
+    Contents
+    1. Egils saga (1r–3v, 4r–7v): 1 gap.
+
+    Extent
+    7 leaves: 8 original, less 1 lost, plus 0 inserted.
+
+    Collation
+    1 gathering: I⁸⁻¹.
+    I, ff. 1–7. Sheets: 1+7, 2+6, 3+5, lost+4. 1 leaf lost after f. 3.
+
+    Numbering
+    Leaves are cited here by their true count. Written numbers: ff. 1–7 unnumbered.
+
+    Lacunae
+    1 leaf lost after f. 3. Egils saga breaks off at 3v and resumes at 4r, lacking text for about 2 leaves.
+
+    Explained
+    Egils saga lacks text for about 2 leaves, but only 1 leaf is lost (after f. 3). This copy is abridged.
+
+    """
+}
