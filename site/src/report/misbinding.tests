@@ -2,7 +2,6 @@
 import ../rules/gathering { Gathering }
 import ../rules/leaf { Leaf, Mark }
 import ../rules/manuscript { Manuscript }
-import ../rules/reading { Point }
 import ../rules/samples { number_before_swap, swapped_njal }
 import ../rules/sketch { misbind, random_misbound_books, sew_with_singles }
 import ../rules/survey { Survey }

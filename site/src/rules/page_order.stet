@@ -26,6 +26,8 @@ fn next_on_page(waiting: [PlacedMark], earlier: [PlacedMark]) -> Size {
   if waiting.size == 1 { return 0 }
   marks = waiting.map(placed => placed.mark)
   top_line = top_line_of(marks)
+
+  // By title, what last happened to each text, and its next two marks.
   texts = Map.of(titles(waiting), title => {
     latest = latest_of(title, earlier)?.event
     (title, (latest, next_two(marks.filter(mark => mark.name == title), latest)))
