@@ -327,6 +327,12 @@ fn loss(leaves: [Leaf], run: Run, marks: [PlacedMark], passages: [Passage]) -> L
   proved require is_edge(leaves, run.from) and is_edge(leaves, run.to)
   claim result.lost == run.lost and is_sound(result, leaves, marks, passages)
 
+  // Only the two leaves that flank a run can make it good.
+  prove every supply in 0..leaves.size {
+    (any at in run.from..run.to { gap_rules.makes_good(supply, at, leaves) })
+      == run.replacements(leaves).has(supply)
+  }
+
   across = passages.last_where(it => it.from.leaf < run.from and run.to <= it.to.leaf)
   if across is some(passage) { return loss_within(passage.title, run, leaves) }
 

@@ -209,6 +209,9 @@ pub proof fn no_loss_goes_untold(survey: Survey, at: Size) {
       survey.read_folios[run.from] == survey.read_folios[at]
     }
   }
+
+  // The lacuna that takes the leaf is the one that has its run.
+  prove any lacuna in survey.lacunae { lacuna.from <= at < lacuna.to and lacuna.lost > 0 }
 }
 
 // No two runs are cited by the same folio, whether they're in the same lacuna or not.
